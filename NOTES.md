@@ -1,0 +1,23 @@
+# Notes
+
+## Open questions
+
+- **What do the devices speak?** The spec names no protocol. We assume JSON over HTTP, with revision
+  numbers by which a register or a label refuses a message that arrives late. There's no sign-in.
+- **How long is the grace period?** We chose an hour, which an option changes.
+- **May one product leave an offer while the others keep it?** We say no, since their labels would
+  still advertise it. To drop a product, give the others an offer with a new name.
+- **What about a product with no electronic label?** It may have a paper one, which we can't see. So
+  its price may fall at the registers, but it never rises, and the change is reported as held.
+
+## Rules that must always hold
+
+1. I'm never charged more than any label for that product might be showing.
+2. A price doesn't rise until every label has confirmed it and I've had the grace period to check out.
+3. An offer is honored, on all of its products, while any label advertises it, and for the grace
+   period after that.
+4. The rules above survive a crash, a message that arrives late and a second run at the same time.
+5. A change that the report calls completed is on every register and every label, and every other
+   change is in the report too.
+6. A dead label holds up only its own product and those that share an offer with it. A broken store
+   holds up no other store.
