@@ -1,0 +1,38 @@
+// What a store's labels last confirmed that they show.
+import json { Json }
+import ./terms { Offer, Terms }
+
+// A label only takes a screen with a higher revision than the one that it shows. So once it has
+// confirmed ours, an older screen that's still on its way can't replace it.
+pub data Screen is Json { revision: Int, terms: Terms }
+
+// `confirmed` is none while the label is blank, as it is after being linked to a product.
+pub data Label is Json { id: Text, product: Text, place: Text, confirmed: Screen? }
+
+pub type Shelf { by_product: Map<Text, List<Label>>, advertised: Set<Offer> }
+
+pub fn Shelf.of(labels: [Label]) -> Shelf {
+  // No label is overlooked, and nor is any offer that one advertises.
+  claim every label in labels { result.labels_of(label.product).has(label) }
+  claim every label in labels {
+    every offer in label.offers() { result.advertises(offer) }
+  }
+
+  var by_product = Map<Text, List<Label>>(), advertised = Set<Offer>()
+  for label in labels {
+    by_product.get_or_insert(label.product, []).push(label)
+    advertised.extend(label.offers())
+  }
+
+  Shelf { by_product, advertised }
+}
+
+pub fn Label.offers(self) -> [Offer] {
+  if @confirmed is some(screen) { screen.terms.offers } else { [] }
+}
+
+pub fn Shelf.labels_of(self, product: Str) -> [Label] {
+  if @by_product.get(product) is some(labels) { labels } else { [] }
+}
+
+pub fn Shelf.advertises(self, offer: Offer) -> Bool { @advertised.has(offer) }
