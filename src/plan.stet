@@ -1,0 +1,71 @@
+// Turns the price list into one store's groups of changes.
+import graph
+import ./change { Change }
+import ./shelf { Shelf }
+import ./terms { Offer, Prices }
+
+// Changes that are tied together by offers, old or new. None completes before the others.
+pub type Group = List<Change>
+
+// The group would end `offer` for some of its products, though `kept_by` goes on advertising it.
+pub data Refusal { group: Group, offer: Offer, kept_by: Text }
+
+pub data Plan { groups: List<Group> = [], refusals: List<Refusal> = [], not_sold: List<Text> = [] }
+
+pub fn Plan.of(wanted: Prices, books: [Prices], shelves: Shelf) -> Plan {
+  var plan = Plan {}, changes = List<Change>()
+  for product, new_terms in wanted {
+    match Change.of(product, new_terms, books, shelves) {
+      some(found) => changes.push(found)
+      none => plan.not_sold.push(product)
+    }
+  }
+
+  kept = kept_offers(wanted, books)
+  for group in tie_by_offers(changes) {
+    ending = group.flat_map(member => member.ending_offers())
+    match ending.first_where(offer => kept.has(offer)) {
+      some(offer) => plan.refusals.push(Refusal { group, offer, kept_by: kept[offer] })
+      none => plan.groups.push(group)
+    }
+  }
+
+  plan
+}
+
+// Returns each offer that would remain after the whole list, with one product that has it. This
+// goes by the registers, since they also know of an offer that's still on its way to a label.
+fn kept_offers(wanted: Prices, books: [Prices]) -> Map<Offer, Text> {
+  var kept = Map<Offer, Text>()
+  for book in books {
+    for product, before in book {
+      for offer in (wanted.get(product) else before).offers { kept[offer] = product }
+    }
+  }
+
+  kept
+}
+
+// The interim terms have both the old offers and the new ones, so either kind makes a tie.
+fn tie_by_offers(changes: [Change]) -> List<Group> {
+  var ties = graph.UnionFind.new(), first_with = Map<Offer, Size>()
+  for index, member in changes {
+    for offer in member.interim.offers {
+      _ = ties.union(index, first_with.get_or_insert(offer, index))
+    }
+  }
+
+  var groups = Map<Size, Group>()
+  for index, member in changes { groups.get_or_insert(ties.find(index), []).push(member) }
+  groups.values()
+}
+
+// What every register has to confirm before any label changes.
+pub fn Plan.interim_prices(self) -> Prices {
+  var prices: Prices = Map()
+  for group in @groups {
+    for member in group { prices[member.product] = member.interim }
+  }
+
+  prices
+}
