@@ -10,3 +10,5 @@ pub fn price(cents: Cents, offers: [Offer] = []) -> Terms { Terms { cents, offer
 pub fn label(product: Str, shown: Terms, revision: Int = 1) -> Label {
   Label { id: product, product, place: "aisle 1", confirmed: Screen { revision, terms: shown } }
 }
+
+pub fn minute(minutes: Int) -> MonotonicTime { MonotonicTime.distant_past() + 1m * minutes }

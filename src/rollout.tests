@@ -1,0 +1,56 @@
+import ./change { Change }
+import ./samples { label, minute, price, three_for_two }
+import ./terms { Terms }
+
+const this_run = 7
+
+fn rollout_of(before: Terms, wanted: Terms) -> Rollout {
+  milk = Change.of("milk", wanted, [Map.of_pairs([("milk", before)])], Shelf.of([]))
+  Rollout.new([milk else panic("the store sells milk")], this_run)
+}
+
+fn Rollout.is_ready_at(edit self, minutes: Int, labels: [Label]) -> Bool {
+  @check(Shelf.of(labels), minute(minutes))
+  @is_ready(60m)
+}
+
+const old_label: Label = label("milk", price(100))
+const new_label: Label = label("milk", price(110), this_run)
+
+test "the grace period runs from when the last label confirms" {
+  var rise = rollout_of(price(100), price(110))
+  expect not rise.is_ready(0s)
+  expect not rise.is_ready_at(0, [new_label, old_label])
+  expect not rise.is_ready_at(10, [new_label, new_label])
+  expect not rise.is_ready_at(69, [new_label, new_label])
+  expect rise.is_ready_at(70, [new_label, new_label])
+}
+
+test "a label that turns up late starts the grace period again" {
+  var rise = rollout_of(price(100), price(110))
+  expect not rise.is_ready_at(0, [new_label])
+  expect not rise.is_ready_at(60, [new_label, old_label])
+  expect not rise.is_ready_at(61, [new_label, new_label])
+  expect rise.is_ready_at(121, [new_label, new_label])
+}
+
+test "a cut waits for its labels, but not for the carts" {
+  var cut = rollout_of(price(120), price(110))
+  expect not cut.is_ready_at(0, [label("milk", price(120))])
+  expect cut.is_ready_at(0, [new_label])
+}
+
+test "the right price from an earlier run isn't a confirmation, and nor is having no label" {
+  var rise = rollout_of(price(100), price(110))
+  labels = List.filled(each(0, 1), label("milk", price(110), this_run - 2))
+  expect not rise.is_ready_at(0, labels)
+  expect not rise.is_ready_at(1_000_000, labels)
+}
+
+test "an offer doesn't end while another product's label advertises it" {
+  var ending = rollout_of(price(110, [three_for_two]), price(110))
+  labels = [new_label, label("cream", price(50, [three_for_two]))]
+  expect not ending.is_ready_at(0, labels)
+  expect not ending.is_ready_at(60, labels)
+  expect ending.status == :in_doubt(:advertised(three_for_two))
+}
