@@ -1,0 +1,57 @@
+import ./plan { Plan }
+import ./samples { label, minute, price }
+
+const this_run = 7
+const old_milk: Label = label("milk", price(100))
+const old_tea: Label = label("tea", price(100))
+const new_milk: Label = label("milk", price(90), this_run)
+const new_tea: Label = label("tea", price(110), this_run)
+
+// Milk falls and tea rises. Their screens are sent at minute 0.
+fn started() -> Progress {
+  shelves = Shelf.of([old_milk, old_tea])
+  book: Prices = Map.of_pairs([("milk", price(100)), ("tea", price(100))])
+  wanted: Prices = Map.of_pairs([("milk", price(90)), ("tea", price(110))])
+  timing = Timing { grace: 60m, label_timeout: 10m }
+  var progress = Progress.new(Plan.of(wanted, [book], shelves).groups, this_run, shelves, timing)
+  progress.mark_sent(progress.pending(), minute(0))
+  progress
+}
+
+// Returns the products that go to the registers.
+fn Progress.step(edit self, minutes: Int, labels: [Label]) -> List<Text> {
+  @check(Shelf.of(labels), minute(minutes))
+  raised = @final_prices().keys()
+  @complete_ready()
+  @mark_sent(@pending(), minute(minutes))
+  raised
+}
+
+test "each group completes in its own time" {
+  var progress = started()
+  expect progress.step(1, [new_milk, new_tea]).is_empty()
+  expect progress.completed.map(change => change.product) == ["milk"] and not progress.is_over()
+  expect progress.step(61, [new_milk, new_tea]) == ["tea"]
+  expect progress.completed.size == 2 and progress.is_over()
+}
+
+test "a label is given up on at its timeout, however often it was sent" {
+  var progress = started()
+  _ = progress.step(9, [new_milk, old_tea])
+  expect progress.labels_to_replace().is_empty() and not progress.is_over()
+  _ = progress.step(10, [new_milk, old_tea])
+  expect progress.labels_to_replace().map(item => item.label) == [old_tea] and progress.is_over()
+}
+
+test "a replacement gets a timeout of its own" {
+  var progress = started()
+  _ = progress.step(10, [new_milk, Label { ..old_tea, id: "spare", confirmed: none }])
+  expect progress.labels_to_replace().is_empty() and not progress.is_over()
+}
+
+test "only a later revision means that another run has taken over" {
+  var progress = started()
+  expect not progress.is_overtaken()
+  _ = progress.step(1, [new_milk, label("tea", price(110), this_run + 1)])
+  expect progress.is_overtaken()
+}
