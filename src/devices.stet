@@ -1,0 +1,81 @@
+// Calls to a store's registers and to the gateway of its labels. DEVICES.md has the protocol.
+import error
+import json { Json }
+import uuid
+import web
+import ./shelf { Label, Screen, Shelf }
+import ./terms { Prices }
+
+// A large store's list of labels is over the client's usual limit.
+const max_reply_bytes = 1 << 30
+
+pub data DeviceError { device: Text, problem: Problem }
+pub type Problem = changed_by_another | failed(Text)
+
+type Device { name: Text, api: web.Client }
+
+// Every call is safe to repeat, so each is retried until `timeout` has passed.
+fn Device.new(name: Str, take site: web.Site, timeout: Duration) -> Device {
+  retry = web.Retry {
+    max_attempts: Int.max_value(),
+    statuses: [408, 429, 500, 502, 503, 504],
+    max_delay: 15s,
+    time_limit: timeout,
+    budget: false,
+  }
+
+  Device { name, api: web.Client { site, timeout: 30s, retry } }
+}
+
+fn Device.error(self, cause: error.Error) -> DeviceError {
+  problem: Problem = if cause.code == "409" {
+    :changed_by_another
+  } else {
+    :failed(cause.operator_message())
+  }
+
+  DeviceError { device: @name, problem }
+}
+
+fn Device.get<T: Json + Owned>(self, path: Url) -> T {
+  call = web.Request { max_body: max_reply_bytes }
+  (@api.request(path, call).parse_json<T>()) catch e { fail @error(e) }
+}
+
+fn Device.post(self, path: Url, body: Str) {
+  key = "{uuid.v4(Random.bytes(16))}"
+  call = web.Request { method: "POST", headers: [("idempotency-key", key)], body: :json(body) }
+  _ = @api.request(path, call) catch e { fail @error(e) }
+}
+
+pub type Register { device: Device }
+
+pub data Book is Json { revision: Int, prices: Prices }
+data BookUpdate is Json { replaces: Int, revision: Int, prices: Prices }
+
+pub fn Register.new(name: Str, take site: web.Site, timeout: Duration) -> Register {
+  Register { device: Device.new("register {name}", site, timeout) }
+}
+
+pub fn Register.read_book(self) -> Book { @device.get<Book>("/prices") }
+
+// The register refuses this unless it's still at the revision `replaces`. So prices that were
+// worked out from an older state, by this run or by another, never take effect.
+pub fn Register.set_prices(self, prices: Prices, replaces: Int, revision: Int) {
+  @device.post("/prices", json.encode(BookUpdate { replaces, revision, prices }))
+}
+
+pub type Gateway { device: Device }
+
+pub data LabelUpdate is Json { label: Text, product: Text, screen: Screen }
+
+pub fn Gateway.new(take site: web.Site, timeout: Duration) -> Gateway {
+  Gateway { device: Device.new("the label gateway", site, timeout) }
+}
+
+pub fn Gateway.read_shelves(self) -> Shelf { Shelf.of(@device.get<List<Label>>("/labels")) }
+
+// This only queues the screens. A label may get its screen much later, or never.
+pub fn Gateway.send(self, updates: List<LabelUpdate>) {
+  @device.post("/screens", json.encode(updates))
+}

@@ -1,0 +1,44 @@
+import web
+import ./samples { label, price, three_for_two }
+
+fn lane() -> Register { Register.new("1", web.site("http://lane.example"), 2m) }
+
+test "a write is repeated with the same key until the register answers" {
+  var http = web.FakeHttp { replies: [web.reply(500), web.reply(503), web.reply(200)] }
+  with Http = edit http { lane().set_prices(Map.of_pairs([("milk", price(90))]), 4, 9) }
+
+  expect http.sent.size == 3
+  expect http.sent[0].header("idempotency-key") == http.sent[2].header("idempotency-key")
+}
+
+test "a refused write means that someone else has changed the register" {
+  var http = web.FakeHttp { replies: [web.reply(503), web.reply(409)] }
+  with Http = edit http {
+    expect lane().set_prices(Map(), 4, 9) fails DeviceError {
+      device: "register 1",
+      problem: :changed_by_another,
+    }
+  }
+}
+
+test "a book with a price that isn't in whole cents is refused" {
+  body =
+    `{"revision":1,"prices":{"milk":{"cents":CENTS}}}`.replace("CENTS", each("1.5", "-1", "null"))
+  with Http = web.FakeHttp { replies: [web.reply(200, body)] } {
+    expect lane().read_book() fails DeviceError { problem: :failed(_), .. }
+  }
+}
+
+test "labels are read with what they've confirmed" {
+  body = """
+    [\{"id": "a", "product": "plum", "place": "", "confirmed": null},
+     \{"id": "plum", "product": "plum", "place": "aisle 1", "confirmed": \{"revision": 1, "terms":
+       \{"cents": 85, "offers": [\{"name": "Yogurt", "quantity": 3, "cents": 200}]}}}]
+    """
+  with Http = web.FakeHttp { replies: [web.reply(200, body)] } {
+    shelves = Gateway.new(web.site("http://gateway.example"), 2m).read_shelves()
+    expect shelves.labels_of("plum") is [blank, shown]
+      and blank.confirmed is none
+      and shown == label("plum", price(85, [three_for_two]))
+  }
+}
