@@ -1,0 +1,191 @@
+// Fake stores that follow DEVICES.md, and fail a test at the moment that a shopper could be
+// overcharged. They share no code with the program, so that one slip can't change both.
+import json { Json }
+import server/scenarios { FakeResponse, PeerRequest, Peers }
+
+pub const shopping_time = 60s
+
+data Deal { name: Text, quantity: Int, cents: Int }
+data Tag { cents: Int, offers: List<Deal> }
+data Picture { revision: Int, terms: Tag }
+data Message is Json { label: Text, product: Text, screen: Picture }
+data Listed is Json { id: Text, product: Text, place: Text, confirmed: Picture? }
+data Till is Json { revision: Int, prices: Map<Text, Tag> }
+data TillUpdate is Json { replaces: Int, revision: Int, prices: Map<Text, Tag> }
+
+// A mute label changes what it shows, but never says so.
+pub type Radio = works | slow(Duration) | drops(messages: Int) | mute | dead
+
+data FakeLabel { listed: Listed, showing: Picture?, radio: Radio = :works }
+data CartItem { product: Text, tag: Tag, paid_by: Moment }
+
+type FakeStore {
+  tills: Map<Text, Till>,
+  labels: Map<Text, FakeLabel>,
+  accepted_keys: Set<Text> = Set(),
+  in_the_air: List<(Moment, Message)> = [],
+  carts: List<CartItem> = [],
+}
+
+fn FakeStore.new() -> FakeStore {
+  yogurt = Tag { cents: 85, offers: [Deal { name: "Yogurt", quantity: 3, cents: 200 }] }
+  prices: Map<Text, Tag> = Map.of_pairs([
+    ("milk", Tag { cents: 200, offers: [] }),
+    ("tea", Tag { cents: 300, offers: [] }),
+    ("peach", yogurt),
+    ("plum", yogurt),
+  ])
+  till = Till { revision: 1, prices }
+  var store = FakeStore { tills: Map.of_pairs([("1", till), ("2", till)]), labels: Map() }
+  for id in ["milk-a", "tea-a", "tea-b", "peach-a", "plum-a"] {
+    store.hang(id, Picture { revision: 1, terms: prices[id.cut('-').0] })
+  }
+
+  store
+}
+
+// A label's id begins with its product.
+fn FakeStore.hang(edit self, id: Str, showing: Picture?) {
+  listed = Listed { id, product: id.cut('-').0, place: "aisle 1", confirmed: showing }
+  @labels[id] = FakeLabel { listed, showing }
+}
+
+// All that a shopper who's paying now may have read on a label.
+fn FakeStore.promises(self, now: Moment) -> List<CartItem> {
+  @carts.filter(item => item.paid_by > now) + @labels.filter_map((_, label) => {
+    CartItem { product: label.listed.product, tag: (try label.showing).terms, paid_by: now }
+  })
+}
+
+fn FakeStore.expect_no_overcharge(self, now: Moment) {
+  for promise in @promises(now) {
+    for _, till in @tills {
+      charged = till.prices.get(promise.product) else continue
+      expect charged.cents <= promise.tag.cents
+      for deal in promise.tag.offers { expect charged.offers.has(deal) }
+    }
+  }
+}
+
+fn FakeStore.deliver(edit self, message: Message, now: Moment) {
+  edit label = @labels.get(message.label) else return
+  if label.radio is :dead or label.listed.product != message.product { return }
+  if label.radio is :drops(count) and count > 0 {
+    label.radio = :drops(count - 1)
+    return
+  }
+
+  if label.showing is some(before) {
+    if before.revision >= message.screen.revision { return }
+    @carts.push(CartItem {
+      product: message.product,
+      tag: before.terms,
+      paid_by: now + shopping_time,
+    })
+  }
+
+  label.showing = message.screen
+  if label.radio is not :mute { label.listed.confirmed = message.screen }
+}
+
+fn FakeStore.update_till(edit self, name: Str, request: PeerRequest) -> FakeResponse {
+  key = request.header("idempotency-key") else return FakeResponse { status: 400 }
+  if @accepted_keys.has(key) { return FakeResponse {} }
+
+  update = json.try_decode<TillUpdate>(request.body) else panic("a malformed update")
+  advertised = @promises(request.at).flat_map(promise => promise.tag.offers)
+  edit till = @tills[name]
+  if update.replaces != till.revision { return FakeResponse { status: 409 } }
+
+  expect update.revision > till.revision
+  till.revision = update.revision
+  for product, tag in update.prices {
+    // No product loses an offer that's advertised, even on another product's label.
+    for deal in (till.prices.get(product) else tag).offers {
+      expect tag.offers.has(deal) or not advertised.has(deal)
+    }
+
+    till.prices[product] = tag
+  }
+
+  @accepted_keys.add(key)
+  FakeResponse {}
+}
+
+fn FakeStore.queue_screens(edit self, request: PeerRequest) -> FakeResponse {
+  for message in json.try_decode<List<Message>>(request.body) else panic("malformed screens") {
+    delay = if @labels.get(message.label)?.radio is some(:slow(time)) { time } else { 0s }
+    @in_the_air.push((request.at + delay, message))
+  }
+
+  FakeResponse { status: 202 }
+}
+
+fn FakeStore.run_radio(edit self, now: Moment) {
+  for (due, message) in replace(edit @in_the_air, []) {
+    if due <= now { @deliver(message, now) } else { @in_the_air.push((due, message)) }
+  }
+}
+
+fn FakeStore.respond(edit self, device: Str, request: PeerRequest) -> FakeResponse {
+  @run_radio(request.at)
+  response = match request.route {
+    ["GET", "prices"] => FakeResponse { body: json.encode(@tills[device]) }
+    ["POST", "prices"] => @update_till(device, request)
+    ["GET", "labels"] => FakeResponse { body: json.encode(@labels.map((_, label) => label.listed)) }
+    ["POST", "screens"] => @queue_screens(request)
+    else => FakeResponse { status: 404 }
+  }
+
+  @run_radio(request.at)
+  @expect_no_overcharge(request.at)
+  response
+}
+
+// A peer is named for its store and device: north-1, north-2 or north-gateway.
+pub shared type FakeStores { stores: Map<Text, FakeStore> }
+
+pub fn FakeStores.new() -> FakeStores {
+  FakeStores { stores: Map.of_pairs([("north", FakeStore.new()), ("south", FakeStore.new())]) }
+}
+
+pub FakeStores is Peers {
+  fn respond(edit self, request: PeerRequest) -> FakeResponse {
+    (store, some(device)) = request.peer.cut('-') else panic("an unknown peer")
+    @stores[store].respond(device, request)
+  }
+}
+
+pub fn FakeStores.set_radio(edit self, label: Str, radio: Radio) {
+  @stores["north"].labels[label].radio = radio
+}
+
+pub fn FakeStores.hang_blank(edit self, label: Str) { @stores["north"].hang(label, none) }
+
+pub fn FakeStores.take_down(edit self, id: Str, now: Moment) {
+  edit store = @stores["north"]
+  label = store.labels.swap_remove(id) else panic("an unknown label")
+  picture = label.showing else return
+  paid_by = now + shopping_time
+  store.carts.push(CartItem { product: label.listed.product, tag: picture.terms, paid_by })
+}
+
+fn summarize(tags: [Tag]) -> Text {
+  texts = tags.map(tag => {
+    "{tag.cents}" + tag.offers.map(deal => " {deal.quantity}/{deal.cents}").sorted().join("")
+  })
+
+  Set.of(texts).keys().join(" or ")
+}
+
+// What the registers charge, as in "85 3/200", or "200 or 210" if they differ.
+pub fn FakeStores.charged(self, product: Str, store: Str = "north") -> Text {
+  summarize(@stores[store].tills.map((_, till) => till.prices[product]))
+}
+
+// What the labels show, in the same form.
+pub fn FakeStores.shown(self, product: Str, store: Str = "north") -> Text {
+  labels = @stores[store].labels.values().filter(label => label.listed.product == product)
+  if labels.any(label => label.showing is none) { return "blank" }
+  summarize(labels.filter_map(label => label.showing?.terms))
+}

@@ -1,0 +1,61 @@
+// The stores to update, and what each of them says before a run.
+import json { Json }
+import settings
+import system
+import tasks
+import web
+import ./devices { Gateway, Register }
+import ./plan { Plan }
+import ./shelf { Shelf }
+import ./terms { Prices }
+
+type RegisterUrls = Map<Text, system.Setting> where it.size > 0, "needs at least one register"
+
+pub data Addresses is Json { gateway: system.Setting, registers: RegisterUrls }
+
+pub data BadAddress { store: Text, problem: Text }
+
+pub BadAddress is Shown {
+  fn text(self) -> Text { "store {@store}: {@problem}" }
+}
+
+pub data Store { name: Text, gateway: Gateway, registers: List<Register> }
+
+// An address that appears twice was probably pasted over one that's now missing.
+fn unused_site(store: Str, address: system.Setting, edit used: Set<Text>) -> web.Site {
+  if not used.add(address.trim_suffix("/")) {
+    fail BadAddress { store, problem: "{address} is listed twice" }
+  }
+
+  invalid = BadAddress { store, problem: "{address} isn't an http or https address" }
+  url = settings.parse_url(address) else fail invalid
+  web.site(url) catch _ { fail invalid }
+}
+
+pub fn from_config(config: Map<Text, Addresses>, timeout: Duration) -> List<Store> {
+  var all = List<Store>(), used = Set<Text>()
+  for name, addresses in config {
+    gateway = Gateway.new(unused_site(name, addresses.gateway, edit used), timeout)
+    var registers = List<Register>()
+    for lane, address in addresses.registers {
+      registers.push(Register.new(lane, unused_site(name, address, edit used), timeout))
+    }
+
+    all.push(Store { name, gateway, registers })
+  }
+
+  all
+}
+
+// `revisions` has the one that each register was at, in the store's order.
+pub data Survey { plan: Plan, shelves: Shelf, revisions: List<Int> }
+
+// Reads every device at once, and changes nothing.
+pub fn Store.survey(self, wanted: Prices) -> Survey {
+  (books, shelves) = tasks.all(
+    () => tasks.map(@registers, register => register.read_book()),
+    () => @gateway.read_shelves(),
+  )
+  plan = Plan.of(wanted, books.map(book => book.prices), shelves)
+  Survey { plan, shelves, revisions: books.map(book => book.revision) }
+}
