@@ -9,6 +9,9 @@ import ./terms { Prices }
 // A large store's list of labels is over the client's usual limit.
 const max_reply_bytes = 1 << 30
 
+// Far more than counting can reach, which leaves room to count on in any JSON reader.
+const max_revision = 1 << 52
+
 pub data DeviceError { device: Text, problem: Problem }
 pub type Problem = changed_by_another | failed(Text)
 
@@ -48,6 +51,12 @@ fn Device.post(self, path: Url, body: Str) {
   _ = @api.request(path, call) catch e { fail @error(e) }
 }
 
+fn Device.check_revision(self, revision: Int) {
+  if not 0 <= revision <= max_revision {
+    fail DeviceError { device: @name, problem: :failed("the revision {revision} is out of range") }
+  }
+}
+
 pub type Register { device: Device }
 
 pub data Book is Json { revision: Int, prices: Prices }
@@ -57,7 +66,11 @@ pub fn Register.new(name: Str, take site: web.Site, timeout: Duration) -> Regist
   Register { device: Device.new("register {name}", site, timeout) }
 }
 
-pub fn Register.read_book(self) -> Book { @device.get<Book>("/prices") }
+pub fn Register.read_book(self) -> Book {
+  book = @device.get<Book>("/prices")
+  @device.check_revision(book.revision)
+  book
+}
 
 // The register refuses this unless it's still at the revision `replaces`. So prices that were
 // worked out from an older state, by this run or by another, never take effect.
@@ -73,7 +86,14 @@ pub fn Gateway.new(take site: web.Site, timeout: Duration) -> Gateway {
   Gateway { device: Device.new("the label gateway", site, timeout) }
 }
 
-pub fn Gateway.read_shelves(self) -> Shelf { Shelf.of(@device.get<List<Label>>("/labels")) }
+pub fn Gateway.read_shelves(self) -> Shelf {
+  labels = @device.get<List<Label>>("/labels")
+  for label in labels {
+    if label.confirmed is some(screen) { @device.check_revision(screen.revision) }
+  }
+
+  Shelf.of(labels)
+}
 
 // This only queues the screens. A label may get its screen much later, or never.
 pub fn Gateway.send(self, updates: List<LabelUpdate>) {

@@ -42,3 +42,10 @@ test "labels are read with what they've confirmed" {
       and shown == label("plum", price(85, [three_for_two]))
   }
 }
+
+test "a revision that leaves no room for the next one is refused" {
+  body = `{"revision":9223372036854775807,"prices":{}}`
+  with Http = web.FakeHttp { replies: [web.reply(200, body)] } {
+    expect lane().read_book() fails DeviceError { problem: :failed(_), .. }
+  }
+}

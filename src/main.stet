@@ -6,11 +6,15 @@ import settings
 import system
 import tasks
 import web { Http }
+import ./devices { Gateway, Register }
 import ./price_list
+import ./progress { Timing }
 import ./report
 import ./stores { Addresses, Store }
 import ./terms { Prices }
+import ./update
 
+type Grace = Duration where it >= 0s, "can't be negative"
 type Timeout = Duration where it > 0s, "must be more than 0s"
 
 // Changes prices at the registers and on the shelf labels, so that nobody pays more than a label
@@ -18,6 +22,9 @@ type Timeout = Duration where it > 0s, "must be more than 0s"
 data Options {
   prices: cli.File,              // a CSV file of the new prices and offers
   stores: cli.File,              // a JSON file of each store's devices
+  dry_run: Bool,                 // print the plan, and change nothing
+  grace: Grace = 1h,             // how long a shopper may take from the shelf to the register
+  label_timeout: Timeout = 10m,  // how long a label has to confirm
   device_timeout: Timeout = 2m,  // how long to retry a call to a register or a gateway
 }
 
@@ -33,13 +40,30 @@ fn load_stores(timeout: Duration) -> List<Store> {
   stores.from_config(config, timeout)
 }
 
-fn visit(store: Store, wanted: Prices) -> StoreReport {
-  survey = store.survey(wanted) catch e {
-    return StoreReport { text: report.of_unread_store(store.name, e), is_complete: false }
+// A store's failure ends up in its report, so it never cancels the other stores.
+fn visit(store: Store, wanted: Prices, options: Options) -> StoreReport {
+  claim if options.dry_run {
+    Register.set_prices never called and Gateway.send never called
   }
 
-  text = report.of_plan(store.name, survey.plan)
-  StoreReport { text, is_complete: survey.plan.refusals.is_empty() }
+  survey = store.survey(wanted) catch e {
+    return StoreReport { text: report.of_unread_store(store.name, :device(e)), is_complete: false }
+  }
+
+  plan = survey.plan
+  if options.dry_run {
+    return StoreReport {
+      text: report.of_plan(store.name, plan),
+      is_complete: plan.refusals.is_empty(),
+    }
+  }
+
+  timing = Timing { grace: options.grace, label_timeout: options.label_timeout }
+  outcome = update.run(store, survey, timing)
+  StoreReport {
+    text: report.of_outcome(store.name, plan, outcome),
+    is_complete: plan.refusals.is_empty() and outcome.progress.waiting.is_empty(),
+  }
 }
 
 fn complain(exit_code: u8, message: Str) -> u8 {
@@ -56,7 +80,7 @@ fn main() -> u8 {
 
   // The report names each failure, so the client needn't log it too.
   reports = with Http = client.new_pool(quiet: true) {
-    tasks.map(chain, store => visit(store, wanted))
+    tasks.map(chain, store => visit(store, wanted, options))
   }
 
   io.write_stdout(reports.map(part => part.text).join("\n")) catch e {

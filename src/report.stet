@@ -1,8 +1,10 @@
 // The words that the user reads.
 import printf
 import ./change { Change }
-import ./devices { DeviceError }
 import ./plan { Group, Plan, Refusal }
+import ./progress { Pending }
+import ./rollout { Rollout, Status }
+import ./update { Outcome, Stop }
 
 // A device may put anything in a name or a place, so each line is made safe to print.
 fn line(text: Str) -> Text { printf.replace_control_chars(text) + "\n" }
@@ -43,17 +45,60 @@ fn left_out(plan: Plan) -> Text {
     + section("Not sold here", plan.not_sold)
 }
 
-fn describe_error(error: DeviceError) -> Text {
-  match error.problem {
-    :changed_by_another => "someone else has changed the prices at {error.device}"
-    :failed(why) => "{error.device} failed: {why}"
+fn describe_stop(stop: Stop) -> Text {
+  match stop {
+    :device(error) => match error.problem {
+      :changed_by_another => "someone else has changed the prices at {error.device}"
+      :failed(why) => "{error.device} failed: {why}"
+    }
+    :overtaken => "a later run has changed the labels"
+    :interrupted => "the run was interrupted"
   }
+}
+
+fn describe_status(status: Status) -> Text {
+  match status {
+    :in_doubt(:not_checked) => "the labels haven't confirmed"
+    :in_doubt(:no_label(product)) => "{product} has no label"
+    :in_doubt(:unconfirmed(label)) => "label {label.id} hasn't confirmed"
+    :in_doubt(:advertised(offer)) => "a label still advertises {offer.describe()}"
+    :confirmed(_, _) => "the labels have changed, but the registers may not have"
+  }
+}
+
+// After a stop, we don't know which registers took the last write.
+fn held_lines(rollout: Rollout, was_stopped: Bool) -> List<Text> {
+  var lines: List<Text> = [describe_status(rollout.status)]
+  for change in rollout.group {
+    lines.push("  {describe_change(change)}")
+    if not was_stopped {
+      lines.push("    registers charge {change.interim.describe()}")
+    }
+  }
+
+  lines
+}
+
+fn describe_label(item: Pending) -> Text {
+  "{item.label.place}: label {item.label.id}, for {item.label.product}"
 }
 
 pub fn of_plan(store: Str, plan: Plan) -> Text {
   line(store) + section("Planned", plan.groups.flat_map(planned_lines)) + left_out(plan)
 }
 
-pub fn of_unread_store(store: Str, error: DeviceError) -> Text {
-  line(store) + line("  Nothing was changed: {describe_error(error)}")
+pub fn of_outcome(store: Str, plan: Plan, outcome: Outcome) -> Text {
+  progress = outcome.progress
+  held = progress.waiting.flat_map(rollout => held_lines(rollout, outcome.stop is not none))
+
+  var text = line(store)
+  if outcome.stop is some(stop) { text += line("  Stopped: {describe_stop(stop)}") }
+  text += section("Completed", progress.completed.map(describe_change))
+  text += section("Held", held)
+  text += left_out(plan)
+  text + section("Replace by hand", progress.labels_to_replace().map(describe_label).sorted())
+}
+
+pub fn of_unread_store(store: Str, stop: Stop) -> Text {
+  line(store) + line("  Nothing was changed: {describe_stop(stop)}")
 }

@@ -59,3 +59,17 @@ pub fn Store.survey(self, wanted: Prices) -> Survey {
   plan = Plan.of(wanted, books.map(book => book.prices), shelves)
   Survey { plan, shelves, revisions: books.map(book => book.revision) }
 }
+
+// A label's revision can be above the registers' if they've been replaced or reset.
+pub fn Survey.highest_revision(self) -> Int {
+  var highest = @revisions.max() else panic("a store has a register")
+  for group in @plan.groups {
+    for change in group {
+      for label in @shelves.labels_of(change.product) {
+        if label.confirmed is some(screen) { highest = max(highest, screen.revision) }
+      }
+    }
+  }
+
+  highest
+}

@@ -1,0 +1,99 @@
+// Carries out one store's plan.
+//
+// Nothing is saved here. At every moment the registers honor all that a label might show or a cart
+// might hold, so a run that's cut off leaves a safe store, and the next one starts from the
+// registers.
+import backoff
+import tasks
+import ./devices { DeviceError, Gateway, LabelUpdate }
+import ./plan { Plan }
+import ./progress { Progress, Timing }
+import ./stores { Store, Survey }
+import ./terms { Prices }
+
+const first_poll = 250ms
+const slowest_poll = 30s
+
+// Why a store's update ended early.
+pub type Stop = device(DeviceError) | overtaken | interrupted
+
+pub data Outcome { progress: Progress, stop: Stop? }
+
+pub fn run(store: Store, survey: Survey, timing: Timing) -> Outcome {
+  revision = survey.highest_revision() + 1
+  var progress = Progress.new(survey.plan.groups, revision, survey.shelves, timing)
+  carry_out(store, survey, revision, edit progress) catch e {
+    stop: Stop = match e {
+      DeviceError(error) => :device(error)
+      Stop(reason) => reason
+    }
+
+    return Outcome { progress, stop }
+  }
+
+  Outcome { progress, stop: none }
+}
+
+fn carry_out(store: Store, survey: Survey, first_revision: Int, edit progress: Progress) {
+  // No label is sent anything until the registers have confirmed the interim prices.
+  claim before Gateway.send(_, _) { set_registers returned _ }
+
+  // The first write has the interim prices, and the rest have only what was last found ready.
+  claim before set_registers(_, prices, _, _) {
+    if set_registers.calls.size == 0 {
+      last Plan.interim_prices returned interim and identical(prices, interim)
+    } else {
+      last Progress.final_prices returned final and identical(prices, final)
+    }
+  }
+
+  if survey.plan.groups.is_empty() { return }
+
+  // This write is needed even if it changes no price. It shuts out earlier runs, and it makes later
+  // ones choose a higher revision than our screens have.
+  var revision = first_revision
+  set_registers(store, survey.plan.interim_prices(), survey.revisions, revision)
+
+  var polls = 0
+  loop {
+    send_screens(store.gateway, edit progress)
+    polls += 1
+    if tasks.sleep(backoff.delay_after(polls, first_poll, slowest_poll)) is not :woke {
+      fail Stop.interrupted
+    }
+
+    // The time is read after the reply, since a label may have changed just before it was sent.
+    shelves = store.gateway.read_shelves()
+    progress.check(shelves, Clock.monotonic())
+    if progress.is_overtaken() { fail Stop.overtaken }
+
+    final = progress.final_prices()
+    if not final.is_empty() {
+      replaces = List.filled(store.registers.size, revision)
+      revision += 1
+      set_registers(store, final, replaces, revision)
+    }
+
+    progress.complete_ready()
+    if progress.is_over() { return }
+  }
+}
+
+// Returns once every register has confirmed. `replaces` has the revision that each should be at.
+fn set_registers(store: Store, prices: Prices, replaces: [Int], revision: Int) {
+  tasks.each_index(store.registers.size, index => {
+    store.registers[index].set_prices(prices, replaces[index], revision)
+  })
+}
+
+// The radio may have lost a screen, so each is sent at every poll until it's confirmed.
+fn send_screens(gateway: Gateway, edit progress: Progress) {
+  pending = progress.pending()
+  if pending.is_empty() { return }
+
+  gateway.send(pending.map(item => {
+    LabelUpdate { label: item.label.id, product: item.label.product, screen: item.screen }
+  }))
+
+  progress.mark_sent(pending, Clock.monotonic())
+}
