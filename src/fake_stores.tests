@@ -22,6 +22,7 @@ data CartItem { product: Text, tag: Tag, paid_by: Moment }
 type FakeStore {
   tills: Map<Text, Till>,
   labels: Map<Text, FakeLabel>,
+  jammed_tills: Set<Text> = Set(),
   accepted_keys: Set<Text> = Set(),
   in_the_air: List<(Moment, Message)> = [],
   carts: List<CartItem> = [],
@@ -90,6 +91,7 @@ fn FakeStore.deliver(edit self, message: Message, now: Moment) {
 
 fn FakeStore.update_till(edit self, name: Str, request: PeerRequest) -> FakeResponse {
   key = request.header("idempotency-key") else return FakeResponse { status: 400 }
+  if @jammed_tills.has(name) { return FakeResponse { status: 500 } }
   if @accepted_keys.has(key) { return FakeResponse {} }
 
   update = json.try_decode<TillUpdate>(request.body) else panic("a malformed update")
@@ -159,6 +161,9 @@ pub FakeStores is Peers {
 pub fn FakeStores.set_radio(edit self, label: Str, radio: Radio) {
   @stores["north"].labels[label].radio = radio
 }
+
+// The register can still be read, but fails every write.
+pub fn FakeStores.jam_register(edit self, name: Str) { @stores["north"].jammed_tills.add(name) }
 
 pub fn FakeStores.hang_blank(edit self, label: Str) { @stores["north"].hang(label, none) }
 

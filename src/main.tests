@@ -1,10 +1,11 @@
 // These tests run the real main against fake stores, which check the rules at every call.
 import json
+import sim
 import server/scenarios {
   CommandResult, Peers, checkpoint, peer_address, run_command, set_peer, start_command, wait,
   write_file,
 }
-import ./fake_stores { FakeStores, shopping_time }
+import ./fake_stores { FakeStores, Radio, shopping_time }
 
 with scenarios
 
@@ -142,5 +143,187 @@ test "labels that are slow or miss messages are waited for" {
     Peers.set_radio("plum-a", :drops(4))
     expect run_command(command()).exit_code == 0
     expect_weekly_prices()
+  })
+}
+
+// ## Failures and other runs
+
+// Undoes the weekly list, and takes tea below where it started.
+const reverse_list = "milk,2.00,,,\ntea,2.50,,,\npeach,0.85,Yogurt,3,2\nplum,0.85,Yogurt,3,2\n"
+
+test "a store with a device down is left alone, and the other store doesn't wait for it" {
+  with_stores(() => {
+    (peer, name) = each(("north-2", "register 2"), ("north-gateway", "the label gateway"))
+    set_peer(peer, each(:down, :stall))
+    run = start_command(command(config: "both.json"))
+    wait(5s)
+    expect Peers.shown("milk", "south") == "180"
+
+    expect run.wait_for_exit(3m) == 1
+    expect run.stdout().starts_with("north\n  Nothing was changed: {name} failed: ")
+    expect Peers.charged("milk") == "200" and Peers.shown("milk") == "200"
+    expect_weekly_prices("south")
+  })
+}
+
+test "no label changes while a register won't take the cut" {
+  with_stores(() => {
+    Peers.jam_register("2")
+    run = run_command(command())
+    expect run.exit_code == 1 and run.stdout.starts_with("north\n  Stopped: register 2 failed: ")
+    expect not run.stdout.contains("Completed") and not run.stdout.contains("Replace by hand")
+    expect Peers.charged("milk") == "180 or 200" and Peers.shown("milk") == "200"
+  })
+}
+
+test "a rise that a register won't take isn't reported as completed" {
+  with_stores(() => {
+    run = start_command(command())
+    wait(10s)
+    Peers.jam_register("2")
+    expect run.wait_for_exit(3m) == 1
+    expect run.stdout().contains("  Completed:\n    milk: 2.00 -> 1.80\n  Held:\n")
+  })
+}
+
+test "labels aren't blamed when their gateway goes down" {
+  with_stores(() => {
+    Peers.set_radio("tea-a", :slow(20s))
+    run = start_command(command())
+    wait(10s)
+    set_peer("north-gateway", :down)
+    expect run.wait_for_exit(3m) == 1
+    expect run.stdout().contains("Stopped: the label gateway failed")
+    expect not run.stdout().contains("Replace by hand") and Peers.charged("tea") == "300"
+  })
+}
+
+test "a screen that arrives after a later run's is ignored" {
+  with_stores(() => {
+    write_file("reverse.csv", header + reverse_list)
+    Peers.set_radio("tea-a", :slow(5m))
+    expect run_command(command("reverse.csv")).exit_code == 1
+
+    Peers.set_radio("tea-a", :works)
+    expect run_command(command()).exit_code == 0
+    wait(5m)
+
+    // The fake's radio runs at each call.
+    expect run_command("{command()} --dry-run").exit_code == 0
+    expect_weekly_prices()
+  })
+}
+
+test "a cut made during another run's grace period isn't undone by that run's rise" {
+  with_stores(() => {
+    write_file("cut.csv", header + "tea,2.50,,,\n")
+    first = start_command(command())
+    wait(20s)
+
+    // If the labels are mute, only the registers can tell the first run about the second.
+    (radio, reason) = each(
+      (Radio.works, "a later run has changed the labels"),
+      (Radio.mute, "someone else has changed the prices at register"),
+    )
+    for label in ["tea-a", "tea-b"] { Peers.set_radio(label, radio) }
+    _ = run_command(command("cut.csv"))
+
+    expect first.wait_for_exit(3m) == 1 and first.stdout().contains("Stopped: {reason}")
+    expect Peers.charged("tea") == "250" and Peers.shown("tea") == "250"
+  })
+}
+
+test "nobody is overcharged by two opposite runs at once" {
+  set_time_limit(120s)
+  with_stores(() => {
+    write_file("reverse.csv", header + reverse_list)
+    peers = ["north-1", "north-2", "north-gateway"]
+    for peer in peers { set_peer(peer, :flaky(20)) }
+    _ = simulate(
+      only: [],
+      () => tasks.all(
+        () => run_command(command()),
+        () => {
+          wait(sim.one_of([0s, 1s, 60s]))
+          run_command(command("reverse.csv"))
+        },
+      ),
+    )
+
+    for peer in peers { set_peer(peer, :ok) }
+    expect run_command(command()).exit_code == 0
+    expect_weekly_prices()
+  })
+}
+
+test "whatever fails, nobody is overcharged, and running the list again finishes it" {
+  set_time_limit(120s)
+  with_stores(() => {
+    write_file("reverse.csv", header + reverse_list)
+    simulate(() => {
+      if run_command(command()).exit_code == 0 { expect_weekly_prices() }
+      _ = run_command(command("reverse.csv"))
+    })
+
+    expect run_command(command()).exit_code == 0
+    expect_weekly_prices()
+  })
+}
+
+// ## Generated weeks
+
+table Promotion | cells: Str   | summary: Str {
+  plain         | ",,"         | ""
+  three         | "Yogurt,3,2" | " 3/200"
+  four          | "Fruit,4,3"  | " 4/300"
+}
+
+table Health | radio: Radio {
+  good       | :works
+  sluggish   | :slow(20s)
+  too_late   | :slow(150s)
+  mute       | :mute
+}
+
+data Listing { cents: u8, promotion: Promotion }
+data Week { listings: [Listing?; 3], health: [Health; 3], killed_after_seconds: u8? }
+
+const products: List<Text> = ["tea", "peach", "plum"]
+
+fn play(week: Week) -> Text {
+  var list = copy header
+  for index, product in products {
+    Peers.set_radio("{product}-a", week.health[index].radio)
+    listing = week.listings[index] else continue
+    list += "{product},{(F64(listing.cents) / 100.0).to_fixed(2)},{listing.promotion.cells}\n"
+  }
+
+  write_file("week.csv", list)
+  run = start_command(command("week.csv"))
+  if week.killed_after_seconds is some(seconds) and run.wait_for_exit(1s * Int(seconds)) is none {
+    run.signal(:kill)
+  }
+
+  expect run.wait_for_exit(10m) is not none
+  run.stdout()
+}
+
+test "over any weeks, nobody is overcharged and the report is true" (weeks: [Week; 3]) {
+  set_time_limit(120s)
+  with_stores(() => {
+    for week in weeks {
+      printed = play(week)
+      if printed.is_empty() and week.killed_after_seconds is not none { continue }
+
+      completed = printed.cut_text("  Held:").0.cut_text("  Refused:").0
+      for index, product in products {
+        listing = week.listings[index] else continue
+        expect printed.count(" {product}: ") == 1
+        if completed.contains(" {product}: ") {
+          terms = "{listing.cents}{listing.promotion.summary}"
+          expect Peers.charged(product) == terms and Peers.shown(product) == terms
+        }
+      }
+    }
   })
 }
