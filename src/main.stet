@@ -3,6 +3,7 @@ import cli
 import client
 import io
 import settings
+import sockets
 import system
 import tasks
 import web { Http }
@@ -47,7 +48,10 @@ fn visit(store: Store, wanted: Prices, options: Options) -> StoreReport {
   }
 
   survey = store.survey(wanted) catch e {
-    return StoreReport { text: report.of_unread_store(store.name, :device(e)), is_complete: false }
+    return StoreReport {
+      text: report.of_unread_store(store.name, update.Stop.after(e)),
+      is_complete: false,
+    }
   }
 
   plan = survey.plan
@@ -79,13 +83,16 @@ fn main() -> u8 {
   chain = load_stores(options.device_timeout) catch e { return complain(2, "{e}") }
 
   // The report names each failure, so the client needn't log it too.
-  reports = with Http = client.new_pool(quiet: true) {
-    tasks.map(chain, store => visit(store, wanted, options))
+  (reports, received) = with Http = client.new_pool(quiet: true) {
+    sockets.until_signal([:int, :term, :hup], 30s, () => {
+      tasks.map(chain, store => visit(store, wanted, options))
+    })
   }
 
   io.write_stdout(reports.map(part => part.text).join("\n")) catch e {
     return complain(3, "the report was lost: {e}")
   }
 
+  if received is some(signal) { Signals.exit_with_signal(signal) }
   if reports.all(part => part.is_complete) { 0 } else { 1 }
 }

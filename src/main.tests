@@ -198,6 +198,27 @@ test "labels aren't blamed when their gateway goes down" {
   })
 }
 
+test "Ctrl-C prints the report so far, and doesn't cut the grace period short" {
+  with_stores(() => {
+    run = start_command(command())
+    wait(10s)
+    set_peer("north-gateway", each(:ok, :stall))  // So it comes during a sleep, or during a call.
+    wait(10s)
+    run.signal(:int)
+    expect run.wait_for_exit(1s) == 130
+    expect run.stdout().starts_with("""
+      north
+        Stopped: the run was interrupted
+        Completed:
+          milk: 2.00 -> 1.80
+        Held:
+          the labels have changed, but the registers may not have
+            tea: 3.00 -> 3.20
+      """)
+    expect Peers.charged("tea") == "300"
+  })
+}
+
 test "a screen that arrives after a later run's is ignored" {
   with_stores(() => {
     write_file("reverse.csv", header + reverse_list)

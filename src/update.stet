@@ -17,6 +17,11 @@ const slowest_poll = 30s
 // Why a store's update ended early.
 pub type Stop = device(DeviceError) | overtaken | interrupted
 
+// A call that we canceled ourselves isn't the device's fault.
+pub fn Stop.after(take error: DeviceError) -> Stop {
+  if tasks.is_canceled() { :interrupted } else { :device(error) }
+}
+
 pub data Outcome { progress: Progress, stop: Stop? }
 
 pub fn run(store: Store, survey: Survey, timing: Timing) -> Outcome {
@@ -24,7 +29,7 @@ pub fn run(store: Store, survey: Survey, timing: Timing) -> Outcome {
   var progress = Progress.new(survey.plan.groups, revision, survey.shelves, timing)
   carry_out(store, survey, revision, edit progress) catch e {
     stop: Stop = match e {
-      DeviceError(error) => :device(error)
+      DeviceError(error) => Stop.after(error)
       Stop(reason) => reason
     }
 
