@@ -137,6 +137,20 @@ test "a silent label holds its offer's products, until it's replaced and the lis
   })
 }
 
+test "a dead label is announced once, and its replacement joins the same run" {
+  with_stores(() => {
+    Peers.set_radio("tea-a", :dead)
+    run = start_command(command().replace("--label-timeout 40s", "--label-timeout 5s"))
+    wait(25s)
+    expect run.stderr() == "north: replace label tea-a, for tea, at aisle 1\n"
+
+    Peers.take_down("tea-a", Moment.from_ms(checkpoint().at))
+    Peers.hang_blank("tea-c")
+    expect run.wait_for_exit(5m) == 0
+    expect_weekly_prices()
+  })
+}
+
 test "labels that are slow or miss messages are waited for" {
   with_stores(() => {
     Peers.set_radio("tea-b", :slow(35s))

@@ -99,8 +99,8 @@ fn Progress.is_overdue(self, label: Label) -> Bool {
   @checked_at - sent_at >= @timing.label_timeout
 }
 
-pub fn Progress.labels_to_replace(self) -> List<Pending> {
-  @pending().filter(item => @is_overdue(item.label))
+pub fn Progress.labels_to_replace(self) -> List<Label> {
+  @pending().map(item => item.label).filter(label => @is_overdue(label))
 }
 
 // Whether all that's left, if anything, needs a person.

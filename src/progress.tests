@@ -40,7 +40,7 @@ test "a label is given up on at its timeout, however often it was sent" {
   _ = progress.step(9, [new_milk, old_tea])
   expect progress.labels_to_replace().is_empty() and not progress.is_over()
   _ = progress.step(10, [new_milk, old_tea])
-  expect progress.labels_to_replace().map(item => item.label) == [old_tea] and progress.is_over()
+  expect progress.labels_to_replace() == [old_tea] and progress.is_over()
 }
 
 test "a replacement gets a timeout of its own" {

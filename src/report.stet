@@ -2,8 +2,8 @@
 import printf
 import ./change { Change }
 import ./plan { Group, Plan, Refusal }
-import ./progress { Pending }
 import ./rollout { Rollout, Status }
+import ./shelf { Label }
 import ./update { Outcome, Stop }
 
 // A device may put anything in a name or a place, so each line is made safe to print.
@@ -79,9 +79,7 @@ fn held_lines(rollout: Rollout, was_stopped: Bool) -> List<Text> {
   lines
 }
 
-fn describe_label(item: Pending) -> Text {
-  "{item.label.place}: label {item.label.id}, for {item.label.product}"
-}
+fn describe_label(label: Label) -> Text { "{label.place}: label {label.id}, for {label.product}" }
 
 pub fn of_plan(store: Str, plan: Plan) -> Text {
   line(store) + section("Planned", plan.groups.flat_map(planned_lines)) + left_out(plan)

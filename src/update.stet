@@ -4,6 +4,7 @@
 // might hold, so a run that's cut off leaves a safe store, and the next one starts from the
 // registers.
 import backoff
+import system
 import tasks
 import ./devices { DeviceError, Gateway, LabelUpdate }
 import ./plan { Plan }
@@ -59,7 +60,7 @@ fn carry_out(store: Store, survey: Survey, first_revision: Int, edit progress: P
   var revision = first_revision
   set_registers(store, survey.plan.interim_prices(), survey.revisions, revision)
 
-  var polls = 0
+  var polls = 0, announced = Set<Text>()
   loop {
     send_screens(store.gateway, edit progress)
     polls += 1
@@ -71,6 +72,7 @@ fn carry_out(store: Store, survey: Survey, first_revision: Int, edit progress: P
     shelves = store.gateway.read_shelves()
     progress.check(shelves, Clock.monotonic())
     if progress.is_overtaken() { fail Stop.overtaken }
+    announce_silent_labels(store.name, progress, edit announced)
 
     final = progress.final_prices()
     if not final.is_empty() {
@@ -101,4 +103,14 @@ fn send_screens(gateway: Gateway, edit progress: Progress) {
   }))
 
   progress.mark_sent(pending, Clock.monotonic())
+}
+
+// The report may be an hour away, and a label that's replaced before then joins this run.
+fn announce_silent_labels(store: Str, progress: Progress, edit announced: Set<Text>) {
+  for label in progress.labels_to_replace() {
+    if announced.add(label.id) {
+      message = "{store}: replace label {label.id}, for {label.product}, at {label.place}"
+      Log.line(system.unquoted_line(message))
+    }
+  }
 }
