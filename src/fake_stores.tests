@@ -165,6 +165,10 @@ pub fn FakeStores.set_radio(edit self, label: Str, radio: Radio) {
 // The register can still be read, but fails every write.
 pub fn FakeStores.jam_register(edit self, name: Str) { @stores["north"].jammed_tills.add(name) }
 
+pub fn FakeStores.forget(edit self, register: Str, product: Str) {
+  _ = @stores["north"].tills[register].prices.swap_remove(product)
+}
+
 pub fn FakeStores.hang_blank(edit self, label: Str) { @stores["north"].hang(label, none) }
 
 pub fn FakeStores.take_down(edit self, id: Str, now: Moment) {

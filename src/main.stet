@@ -10,7 +10,7 @@ import web { Http }
 import ./devices { Gateway, Register }
 import ./price_list
 import ./progress { Timing }
-import ./report
+import ./report { Report }
 import ./stores { Addresses, Store }
 import ./terms { Prices }
 import ./update
@@ -31,8 +31,6 @@ data Options {
 
 Options is cli.Cli { prices as "PRICES" }
 
-data StoreReport { text: Text, is_complete: Bool }
-
 fn load_stores(timeout: Duration) -> List<Store> {
   config = settings.load(() => {
     settings.read_json<Map<Text, Addresses>>(cli.given<Options>().stores.path())
@@ -42,32 +40,19 @@ fn load_stores(timeout: Duration) -> List<Store> {
 }
 
 // A store's failure ends up in its report, so it never cancels the other stores.
-fn visit(store: Store, wanted: Prices, options: Options) -> StoreReport {
+fn visit(store: Store, wanted: Prices, options: Options) -> Report {
   claim if options.dry_run {
     Register.set_prices never called and Gateway.send never called
   }
 
   survey = store.survey(wanted) catch e {
-    return StoreReport {
-      text: report.of_unread_store(store.name, update.Stop.after(e)),
-      is_complete: false,
-    }
+    return report.of_unread_store(store.name, update.Stop.after(e))
   }
 
-  plan = survey.plan
-  if options.dry_run {
-    return StoreReport {
-      text: report.of_plan(store.name, plan),
-      is_complete: plan.refusals.is_empty(),
-    }
-  }
+  if options.dry_run { return report.of_plan(store.name, survey.plan) }
 
   timing = Timing { grace: options.grace, label_timeout: options.label_timeout }
-  outcome = update.run(store, survey, timing)
-  StoreReport {
-    text: report.of_outcome(store.name, plan, outcome),
-    is_complete: plan.refusals.is_empty() and outcome.progress.waiting.is_empty(),
-  }
+  report.of_outcome(store.name, survey.plan, update.run(store, survey, timing))
 }
 
 fn complain(exit_code: u8, message: Str) -> u8 {
@@ -89,10 +74,9 @@ fn main() -> u8 {
     })
   }
 
-  io.write_stdout(reports.map(part => part.text).join("\n")) catch e {
-    return complain(3, "the report was lost: {e}")
-  }
+  summary = report.combine(reports, wanted.keys())
+  io.write_stdout(summary.text) catch e { return complain(3, "the report was lost: {e}") }
 
   if received is some(signal) { Signals.exit_with_signal(signal) }
-  if reports.all(part => part.is_complete) { 0 } else { 1 }
+  if summary.is_complete { 0 } else { 1 }
 }

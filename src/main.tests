@@ -160,6 +160,46 @@ test "labels that are slow or miss messages are waited for" {
   })
 }
 
+test "a product has to be sold in some store, though not in all" {
+  with_stores(() => {
+    for register in ["1", "2"] { Peers.forget(register, "milk") }
+    printed = "north\n  Not sold here:\n    milk\n\nsouth\n  Completed:\n    milk: 2.00 -> 1.80\n"
+    write_file("list.csv", header + "milk,1.80,,,\n")
+    expect run_command(command("list.csv", "both.json")) == CommandResult { stdout: printed }
+
+    write_file("list.csv", header + "mlik,1.80,,,\n")
+    run = run_command(command("list.csv", "both.json"))
+    expect run.exit_code == 1 and run.stdout.ends_with("\nNo store sells: mlik\n")
+  })
+}
+
+test "a register that lacks one of its store's products is given it" {
+  with_stores(() => {
+    Peers.forget("2", "tea")
+    expect run_command(command()).exit_code == 0
+    expect_weekly_prices()
+  })
+}
+
+test "a rise with no label is held, and half of an offer can't be ended" {
+  with_stores(() => {
+    Peers.take_down("milk-a", Moment.from_ms(checkpoint().at))
+    write_file("list.csv", header + "milk,2.10,,,\nplum,0.85,,,\n")
+    run = run_command(command("list.csv"))
+    expect run.exit_code == 1 and run.stdout == """
+      north
+        Held:
+          milk has no label
+            milk: 2.00 -> 2.10
+              registers charge 2.00
+        Refused:
+          plum: 0.85 (Yogurt 3 for 2.00) -> 0.85; Yogurt 3 for 2.00 can't end while peach keeps it
+
+      """
+    expect Peers.charged("milk") == "200" and Peers.shown("plum") == "85 3/200"
+  })
+}
+
 // ## Failures and other runs
 
 // Undoes the weekly list, and takes tea below where it started.

@@ -6,6 +6,8 @@ import ./rollout { Rollout, Status }
 import ./shelf { Label }
 import ./update { Outcome, Stop }
 
+pub data Report { text: Text, is_complete: Bool, not_sold: Set<Text> }
+
 // A device may put anything in a name or a place, so each line is made safe to print.
 fn line(text: Str) -> Text { printf.replace_control_chars(text) + "\n" }
 
@@ -81,11 +83,12 @@ fn held_lines(rollout: Rollout, was_stopped: Bool) -> List<Text> {
 
 fn describe_label(label: Label) -> Text { "{label.place}: label {label.id}, for {label.product}" }
 
-pub fn of_plan(store: Str, plan: Plan) -> Text {
-  line(store) + section("Planned", plan.groups.flat_map(planned_lines)) + left_out(plan)
+pub fn of_plan(store: Str, plan: Plan) -> Report {
+  text = line(store) + section("Planned", plan.groups.flat_map(planned_lines)) + left_out(plan)
+  Report { text, is_complete: plan.refusals.is_empty(), not_sold: Set.of(plan.not_sold) }
 }
 
-pub fn of_outcome(store: Str, plan: Plan, outcome: Outcome) -> Text {
+pub fn of_outcome(store: Str, plan: Plan, outcome: Outcome) -> Report {
   progress = outcome.progress
   held = progress.waiting.flat_map(rollout => held_lines(rollout, outcome.stop is not none))
 
@@ -94,9 +97,23 @@ pub fn of_outcome(store: Str, plan: Plan, outcome: Outcome) -> Text {
   text += section("Completed", progress.completed.map(describe_change))
   text += section("Held", held)
   text += left_out(plan)
-  text + section("Replace by hand", progress.labels_to_replace().map(describe_label).sorted())
+  text += section("Replace by hand", progress.labels_to_replace().map(describe_label).sorted())
+
+  is_complete = plan.refusals.is_empty() and progress.waiting.is_empty()
+  Report { text, is_complete, not_sold: Set.of(plan.not_sold) }
 }
 
-pub fn of_unread_store(store: Str, stop: Stop) -> Text {
-  line(store) + line("  Nothing was changed: {describe_stop(stop)}")
+pub fn of_unread_store(store: Str, stop: Stop) -> Report {
+  text = line(store) + line("  Nothing was changed: {describe_stop(stop)}")
+  Report { text, is_complete: false, not_sold: Set() }
+}
+
+// Stores differ in what they sell, but a product that none of them knows is probably mistyped.
+pub fn combine(stores: [Report], products: [Text]) -> Report {
+  unknown = products.filter(product => stores.all(store => store.not_sold.has(product)))
+  var parts = stores.map(store => store.text)
+  if not unknown.is_empty() { parts.push(line("No store sells: {unknown.join(", ")}")) }
+
+  is_complete = unknown.is_empty() and stores.all(store => store.is_complete)
+  Report { text: parts.join("\n"), is_complete, not_sold: Set.of(unknown) }
 }
