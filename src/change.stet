@@ -8,7 +8,7 @@ import ./terms { Offer, Prices, Terms, best_of }
 
 pub type Change {
   pub readonly product: Text,
-  pub readonly charged: List<Terms>,  // at each register that knew the product
+  pub readonly charged: List<Terms>,  // by the registers before the change, with no repeats
   pub readonly interim: Terms,
   pub readonly wanted: Terms,
 }
@@ -34,7 +34,11 @@ pub fn Change.of(product: Str, wanted: Terms, books: [Prices], shelves: Shelf) -
     }
   }
 
-  charged: List<Terms> = books.filter_map(book => book.get(product))
+  var charged = List<Terms>()
+  for book in books {
+    if book.get(product) is some(before) { charged.push_unique(before) }
+  }
+
   if charged.is_empty() { return none }
 
   shown: List<Terms> = shelves.labels_of(product).filter_map(label => label.confirmed?.terms)

@@ -17,7 +17,8 @@ pub type Problem = changed_by_another | failed(Text)
 
 type Device { name: Text, api: web.Client }
 
-// Every call is safe to repeat, so each is retried until `timeout` has passed.
+// Every call is safe to repeat, so each is retried until `timeout` has passed. An attempt that
+// hangs leaves time for two more.
 fn Device.new(name: Str, take site: web.Site, timeout: Duration) -> Device {
   retry = web.Retry {
     max_attempts: Int.max_value(),
@@ -27,7 +28,7 @@ fn Device.new(name: Str, take site: web.Site, timeout: Duration) -> Device {
     budget: false,
   }
 
-  Device { name, api: web.Client { site, timeout: 30s, retry } }
+  Device { name, api: web.Client { site, timeout: timeout / 3, retry } }
 }
 
 fn Device.error(self, cause: error.Error) -> DeviceError {

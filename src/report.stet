@@ -17,7 +17,7 @@ fn section(title: Str, items: [Text]) -> Text {
 }
 
 fn describe_change(change: Change) -> Text {
-  before = Set.of(change.charged.map(terms => terms.describe())).keys().join(" or ")
+  before = change.charged.map(terms => terms.describe()).join(" or ")
   "{change.product}: {before} -> {change.wanted.describe()}"
 }
 
