@@ -10,6 +10,11 @@ pub data Timing { grace: Duration, label_timeout: Duration }
 // A label, and the screen that it hasn't confirmed.
 pub data Pending { label: Label, screen: Screen }
 
+// Whether a later run has reached the label, which will then refuse this screen.
+fn Pending.is_overtaken(self) -> Bool {
+  @label.confirmed is some(shown) and shown.revision > @screen.revision
+}
+
 pub type Progress {
   pub readonly waiting: List<Rollout>,
   pub readonly completed: List<Change> = [],
@@ -58,11 +63,7 @@ pub fn Progress.check(edit self, take shelves: Shelf, now: MonotonicTime) {
   @checked_at = now
 }
 
-// Whether a later run has reached one of the labels, which will then refuse this run's screen.
-pub fn Progress.is_overtaken(self) -> Bool {
-  @pending()
-    .any(item => item.label.confirmed is some(shown) and shown.revision > item.screen.revision)
-}
+pub fn Progress.is_overtaken(self) -> Bool { @pending().any(item => item.is_overtaken()) }
 
 // The rises and the ends of offers that the registers may take now.
 pub fn Progress.final_prices(self) -> Prices {
@@ -100,7 +101,9 @@ fn Progress.is_overdue(self, label: Label) -> Bool {
 }
 
 pub fn Progress.labels_to_replace(self) -> List<Label> {
-  @pending().map(item => item.label).filter(label => @is_overdue(label))
+  @pending()
+    .filter(item => @is_overdue(item.label) and not item.is_overtaken())
+    .map(item => item.label)
 }
 
 // Whether all that's left, if anything, needs a person.

@@ -55,3 +55,9 @@ test "only a later revision means that another run has taken over" {
   _ = progress.step(1, [new_milk, label("tea", price(110), this_run + 1)])
   expect progress.is_overtaken()
 }
+
+test "a label that has answered a later run doesn't need replacing" {
+  var progress = started()
+  _ = progress.step(30, [new_milk, label("tea", price(95), this_run + 1)])
+  expect progress.labels_to_replace().is_empty()
+}
