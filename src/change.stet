@@ -35,7 +35,11 @@ pub fn Change.of(product: Str, wanted: Terms, books: [Prices], shelves: Shelf) -
   }
 
   var charged = List<Terms>()
-  for book in books {
+  for index, book in books {
+    invariant every earlier in books[..index] {
+      if earlier.get(product) is some(before) { charged.has(before) }
+    }
+
     if book.get(product) is some(before) { charged.push_unique(before) }
   }
 

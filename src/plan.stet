@@ -62,6 +62,16 @@ fn tie_by_offers(changes: [Change]) -> List<Group> {
 
 // What every register has to confirm before any label changes.
 pub fn Plan.interim_prices(self) -> Prices {
+  claim every group in @groups {
+    every member in group { result.has(member.product) }
+  }
+
+  claim every product, sent in result {
+    any group in @groups {
+      any member in group { member.product == product and member.interim == sent }
+    }
+  }
+
   var prices: Prices = Map()
   for group in @groups {
     for member in group { prices[member.product] = member.interim }

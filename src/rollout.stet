@@ -68,6 +68,7 @@ fn Rollout.find_doubt(self, shelves: Shelf) -> Doubt? {
 pub fn Rollout.check(edit self, shelves: Shelf, now: MonotonicTime) {
   claim @group == old @group and @revision == old @revision
   claim (@status is :confirmed(_, _)) == all_confirmed(@group, @revision, shelves)
+  claim @checks == old @checks + [Check { at: now, passed: @status is :confirmed(_, _) }]
 
   doubt = @find_doubt(shelves)
   since = if @status is :confirmed(earlier, _) { earlier } else { now }
