@@ -3,7 +3,8 @@
 ## Open questions
 
 - **What do the devices speak?** The spec names no protocol. We assume JSON over HTTP, with revision
-  numbers by which a register or a label refuses a message that arrives late. There's no sign-in.
+  numbers by which a register or a label refuses a message that arrives late (DEVICES.md). There's no
+  sign-in.
 - **How long is the grace period?** We chose an hour, which an option changes.
 - **May one product leave an offer while the others keep it?** We say no, since their labels would
   still advertise it. To drop a product, give the others an offer with a new name.
@@ -21,3 +22,18 @@
    change is in the report too.
 6. A dead label holds up only its own product and those that share an offer with it. A broken store
    holds up no other store.
+
+## Other rules
+
+- A group that would end an offer that another product keeps is refused whole, even its cuts.
+- If a register or the gateway can't be read, nothing changes in that store.
+- A product that no register in a store knows is skipped there, and is an error only if no store sells
+  it. If just some of a store's registers lack it, they're given it.
+- If a label already shows less than the registers charge, they drop to that until it has changed.
+- A cut needs no grace period, but is completed only once its labels have confirmed.
+- Every listed product's labels have to confirm again, even if its price is the same.
+- A label that's linked or goes blank during the grace period starts it again. One that goes blank
+  after its timeout is listed for replacement.
+- Labels are checked up to 30 s apart, so a rise may come up to a minute later than it could.
+- A list is refused if it names a product twice, or gives one offer name two sets of terms. An offer is
+  for at least two items. A price may be 0.00.
