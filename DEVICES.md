@@ -26,6 +26,8 @@ so ignores an offer that would cost more than the single items.
   changes nothing.
 - Otherwise, unless its revision equals `replaces`, it answers 409 and changes nothing.
 - Anything else that changes its prices raises its revision too.
+- A request may name no products, and have a `revision` equal to `replaces`. A run sends that at each
+  check of the labels, to learn whether anything else has changed the register.
 
 ## The gateway
 

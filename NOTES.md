@@ -10,6 +10,9 @@
   still advertise it. To drop a product, give the others an offer with a new name.
 - **What about a product with no electronic label?** It may have a paper one, which we can't see. So
   its price may fall at the registers, but it never rises, and the change is reported as held.
+- **Should a run undo a change that someone else makes at a register?** We say no, since it may be a
+  later run, or a person who's correcting the list. The store's run stops at its next check, and says
+  at once that the register may charge more than the labels show. It can until the list is run again.
 
 ## Rules that must always hold
 
@@ -27,6 +30,8 @@
 
 - A group that would end an offer that another product keeps is refused whole, even its cuts.
 - If a register or the gateway can't be read, nothing changes in that store.
+- A register that's out of reach during a grace period has until a rise is due to come back. Meanwhile
+  no screen is sent and nothing completes. At any other time it stops its store.
 - A product that no register in a store knows is skipped there, and is an error only if no store sells
   it. If just some of a store's registers lack it, they're given it.
 - If a label already shows less than the registers charge, they drop to that until it has changed.

@@ -79,6 +79,11 @@ pub fn Register.set_prices(self, prices: Prices, replaces: Int, revision: Int) {
   @device.post("/prices", json.encode(BookUpdate { replaces, revision, prices }))
 }
 
+// A write that changes nothing is refused like any other, and is far smaller than the whole book.
+pub fn Register.check_unchanged(self, revision: Int) {
+  @device.post("/prices", json.encode(BookUpdate { replaces: revision, revision, prices: Map() }))
+}
+
 pub type Gateway { device: Device }
 
 pub data LabelUpdate is Json { label: Text, product: Text, screen: Screen }

@@ -24,6 +24,9 @@ type FakeStore {
   labels: Map<Text, FakeLabel>,
   jammed_tills: Set<Text> = Set(),
   accepted_keys: Set<Text> = Set(),
+
+  // By register and product. The program isn't to blame for these prices until it next sets them.
+  set_by_hand: Set<(Text, Text)> = Set(),
   in_the_air: List<(Moment, Message)> = [],
   carts: List<CartItem> = [],
 }
@@ -60,7 +63,8 @@ fn FakeStore.promises(self, now: Moment) -> List<CartItem> {
 
 fn FakeStore.expect_no_overcharge(self, now: Moment) {
   for promise in @promises(now) {
-    for _, till in @tills {
+    for name, till in @tills {
+      if @set_by_hand.has((name, promise.product)) { continue }
       charged = till.prices.get(promise.product) else continue
       expect charged.cents <= promise.tag.cents
       for deal in promise.tag.offers { expect charged.offers.has(deal) }
@@ -99,7 +103,8 @@ fn FakeStore.update_till(edit self, name: Str, request: PeerRequest) -> FakeResp
   edit till = @tills[name]
   if update.replaces != till.revision { return FakeResponse { status: 409 } }
 
-  expect update.revision > till.revision
+  is_a_check = update.prices.is_empty() and update.revision == till.revision
+  expect update.revision > till.revision or is_a_check
   till.revision = update.revision
   for product, tag in update.prices {
     // No product loses an offer that's advertised, even on another product's label.
@@ -108,6 +113,7 @@ fn FakeStore.update_till(edit self, name: Str, request: PeerRequest) -> FakeResp
     }
 
     till.prices[product] = tag
+    _ = @set_by_hand.swap_remove((name, product))
   }
 
   @accepted_keys.add(key)
@@ -164,6 +170,14 @@ pub fn FakeStores.set_radio(edit self, label: Str, radio: Radio) {
 
 // The register can still be read, but fails every write.
 pub fn FakeStores.jam_register(edit self, name: Str) { @stores["north"].jammed_tills.add(name) }
+
+pub fn FakeStores.set_by_hand(edit self, register: Str, product: Str, cents: Int) {
+  edit store = @stores["north"]
+  store.set_by_hand.add((register, product))
+  edit till = store.tills[register]
+  till.prices[product].cents = cents
+  till.revision += 1
+}
 
 pub fn FakeStores.forget(edit self, register: Str, product: Str) {
   _ = @stores["north"].tills[register].prices.swap_remove(product)

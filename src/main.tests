@@ -345,6 +345,62 @@ test "whatever fails, nobody is overcharged, and running the list again finishes
   })
 }
 
+// ## Registers that someone else changes
+
+test "a cut that's put back before its label confirms isn't completed, and a rerun mends it" {
+  with_stores(() => {
+    write_file("cut.csv", header + "milk,1.50,,,\n")
+    Peers.set_radio("milk-a", :slow(5s))
+    run = start_command(command("cut.csv"))
+    wait(4.5s)
+    Peers.set_by_hand(each("1", "2"), "milk", 200)
+    expect run.wait_for_exit(1m) == 1
+    expect run.stdout().contains("Stopped: someone else has changed the prices at register")
+    expect not run.stdout().contains("Completed")
+    expect run.stderr().contains("may now charge more than the labels show")
+
+    expect run_command(command("cut.csv")).exit_code == 0
+    expect Peers.charged("milk") == "150" and Peers.shown("milk") == "150"
+  })
+}
+
+test "a lost screen isn't sent again once a register has put the price back" {
+  with_stores(() => {
+    Peers.set_radio("milk-a", :dead)
+    run = start_command(command())
+    wait(10s)
+    Peers.set_by_hand("2", "milk", 200)
+    Peers.set_radio("milk-a", :works)
+    expect run.wait_for_exit(3m) == 1
+    expect Peers.shown("milk") == "200"
+  })
+}
+
+test "a register that's only down during the grace period doesn't stop the store" {
+  with_stores(() => {
+    Peers.set_radio("milk-a", each(:works, :dead))
+    run = start_command(command().replace("--grace {shopping_time}", "--grace 10m"))
+    wait(10s)
+    set_peer("north-2", :down)
+    wait(5m)
+    set_peer("north-2", :ok)
+    expect run.wait_for_exit(10m) is not none and not run.stdout().contains("Stopped")
+    expect Peers.charged("tea") == "320"
+  })
+}
+
+test "a cut isn't completed while a register can't say that it still has it" {
+  with_stores(() => {
+    write_file("cut.csv", header + "milk,1.50,,,\n")
+    Peers.set_radio("milk-a", :slow(5s))
+    run = start_command(command("cut.csv"))
+    wait(4.5s)
+    set_peer("north-2", :down)
+    expect run.wait_for_exit(3m) == 1 and run.stdout().contains("Stopped: register 2 failed")
+    expect not run.stdout().contains("Completed")
+  })
+}
+
 // ## Generated weeks
 
 table Promotion | cells: Str   | summary: Str {

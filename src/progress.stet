@@ -65,6 +65,12 @@ pub fn Progress.check(edit self, take shelves: Shelf, now: MonotonicTime) {
 
 pub fn Progress.is_overtaken(self) -> Bool { @pending().any(item => item.is_overtaken()) }
 
+pub fn Progress.is_in_grace_period(self) -> Bool {
+  @waiting.any(
+    rollout => rollout.status is :confirmed(_, _) and not rollout.is_ready(@timing.grace)
+  )
+}
+
 // The rises and the ends of offers that the registers may take now.
 pub fn Progress.final_prices(self) -> Prices {
   claim every product, final in result {

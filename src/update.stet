@@ -34,6 +34,10 @@ pub fn run(store: Store, survey: Survey, timing: Timing) -> Outcome {
       Stop(reason) => reason
     }
 
+    if stop is :device(error) and error.problem is :changed_by_another {
+      announce_other_change(store.name, error.device)
+    }
+
     return Outcome { progress, stop }
   }
 
@@ -60,9 +64,10 @@ fn carry_out(store: Store, survey: Survey, first_revision: Int, edit progress: P
   var revision = first_revision
   set_registers(store, survey.plan.interim_prices(), survey.revisions, revision)
 
+  send_screens(store.gateway, edit progress)
+
   var polls = 0, announced = Set<Text>()
   loop {
-    send_screens(store.gateway, edit progress)
     polls += 1
     if tasks.sleep(backoff.delay_after(polls, first_poll, slowest_poll)) is not :woke {
       fail Stop.interrupted
@@ -75,14 +80,20 @@ fn carry_out(store: Store, survey: Survey, first_revision: Int, edit progress: P
     announce_silent_labels(store.name, progress, edit announced)
 
     final = progress.final_prices()
-    if not final.is_empty() {
-      replaces = List.filled(store.registers.size, revision)
+    if final.is_empty() {
+      check_registers(store, revision) catch e {
+        // A register that's out of reach has until a rise is due to come back.
+        if e.problem is :failed(_) and progress.is_in_grace_period() { continue }
+        fail e
+      }
+    } else {
+      set_registers(store, final, List.filled(store.registers.size, revision), revision + 1)
       revision += 1
-      set_registers(store, final, replaces, revision)
     }
 
     progress.complete_ready()
     if progress.is_over() { return }
+    send_screens(store.gateway, edit progress)
   }
 }
 
@@ -91,6 +102,11 @@ fn set_registers(store: Store, prices: Prices, replaces: [Int], revision: Int) {
   tasks.each_index(store.registers.size, index => {
     store.registers[index].set_prices(prices, replaces[index], revision)
   })
+}
+
+// Fails unless every register is still as this run left it.
+fn check_registers(store: Store, revision: Int) {
+  tasks.each_index(store.registers.size, index => store.registers[index].check_unchanged(revision))
 }
 
 // The radio may have lost a screen, so each is sent at every poll until it's confirmed.
@@ -113,4 +129,11 @@ fn announce_silent_labels(store: Str, progress: Progress, edit announced: Set<Te
       Log.line(system.unquoted_line(message))
     }
   }
+}
+
+// This can't wait for the report, which waits for the other stores.
+fn announce_other_change(store: Str, device: Str) {
+  message = "{store}: someone else has changed the prices at {device}. Unless that was a later run,"
+    + " it may now charge more than the labels show, so run the list again"
+  Log.line(system.unquoted_line(message))
 }
