@@ -36,6 +36,8 @@
   it. If just some of a store's registers lack it, they're given it.
 - If a label already shows less than the registers charge, they drop to that until it has changed.
 - A cut needs no grace period, but is completed only once its labels have confirmed.
+- "Completed" is as of the store's last check. A completed change goes back to being held if one of
+  its labels is linked or goes blank and doesn't confirm, or if someone else changes it at a register.
 - Every listed product's labels have to confirm again, even if its price is the same.
 - A label that's linked or goes blank during the grace period starts it again. One that goes blank
   after its timeout is listed for replacement.

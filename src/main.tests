@@ -151,6 +151,41 @@ test "a dead label is announced once, and its replacement joins the same run" {
   })
 }
 
+test "a label that's linked after its product has completed is still sent its screen" {
+  with_stores(() => {
+    run = start_command(command())
+    wait(10s)
+    Peers.hang_blank("milk-b")
+    expect run.wait_for_exit(5m) == 0
+    expect_weekly_prices()
+  })
+}
+
+test "a rise is no longer completed if a dead label is linked while the run goes on" {
+  with_stores(() => {
+    write_file("list.csv", header + "milk,2.10,,,\ntea,3.20,,,\n")
+    Peers.set_radio("tea-a", :slow(90s))
+    run = start_command(command("list.csv").replace("--label-timeout 40s", "--label-timeout 2m"))
+    wait(2m)
+    expect Peers.charged("milk") == "210"
+
+    Peers.hang_blank("milk-b")
+    Peers.set_radio("milk-b", :dead)
+    expect run.wait_for_exit(5m) == 1 and run.stdout() == """
+      north
+        Completed:
+          tea: 3.00 -> 3.20
+        Held:
+          label milk-b hasn't confirmed
+            milk: 2.00 -> 2.10
+              registers charge 2.10
+        Replace by hand:
+          aisle 1: label milk-b, for milk
+
+      """
+  })
+}
+
 test "labels that are slow or miss messages are waited for" {
   with_stores(() => {
     Peers.set_radio("tea-b", :slow(35s))
@@ -304,7 +339,20 @@ test "a cut made during another run's grace period isn't undone by that run's ri
     _ = run_command(command("cut.csv"))
 
     expect first.wait_for_exit(3m) == 1 and first.stdout().contains("Stopped: {reason}")
+    expect first.stdout().contains("  Completed:\n    milk: 2.00 -> 1.80\n  Held:\n")
     expect Peers.charged("tea") == "250" and Peers.shown("tea") == "250"
+  })
+}
+
+test "a cut that a later run has replaced isn't reported as completed" {
+  with_stores(() => {
+    write_file("cut.csv", header + "milk,1.50,,,\n")
+    first = start_command(command())
+    wait(20s)
+    Peers.set_radio("milk-a", each(:works, :mute))
+    _ = run_command(command("cut.csv"))
+
+    expect first.wait_for_exit(3m) == 1 and not first.stdout().contains("Completed")
   })
 }
 
@@ -361,6 +409,27 @@ test "a cut that's put back before its label confirms isn't completed, and a rer
 
     expect run_command(command("cut.csv")).exit_code == 0
     expect Peers.charged("milk") == "150" and Peers.shown("milk") == "150"
+  })
+}
+
+test "a completed change that's undone during the run is held, and the others stay completed" {
+  with_stores(() => {
+    write_file("list.csv", header + "milk,1.50,,,\nplum,0.80,Yogurt,3,2\ntea,3.20,,,\n")
+    run = start_command(command("list.csv"))
+    wait(10s)
+    Peers.set_by_hand("2", "milk", each(200, 140))
+    expect run.wait_for_exit(30s) == 1 and run.stdout() == """
+      north
+        Stopped: someone else has changed the prices at register 2
+        Completed:
+          plum: 0.85 (Yogurt 3 for 2.00) -> 0.80 (Yogurt 3 for 2.00)
+        Held:
+          the labels have changed, but the registers may not have
+            milk: 2.00 -> 1.50
+          the labels have changed, but the registers may not have
+            tea: 3.00 -> 3.20
+
+      """
   })
 }
 

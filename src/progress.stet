@@ -16,8 +16,7 @@ fn Pending.is_overtaken(self) -> Bool {
 }
 
 pub type Progress {
-  pub readonly waiting: List<Rollout>,
-  pub readonly completed: List<Change> = [],
+  pub readonly rollouts: List<Rollout>,
   timing: Timing,
   shelves: Shelf,
   checked_at: MonotonicTime = MonotonicTime.distant_past(),
@@ -33,12 +32,13 @@ pub fn Progress.new(
   take shelves: Shelf,
   timing: Timing,
 ) -> Progress {
-  Progress { waiting: groups.map(group => Rollout.new(group, revision)), timing, shelves }
+  Progress { rollouts: groups.map(group => Rollout.new(group, revision)), timing, shelves }
 }
 
 pub fn Progress.pending(self) -> List<Pending> {
   var found = List<Pending>()
-  for rollout in @waiting {
+  for rollout in @rollouts {
+    if rollout.status is :confirmed(_, _) { continue }
     for change in rollout.group {
       screen = Screen { revision: rollout.revision, terms: change.wanted }
       for label in @shelves.labels_of(change.product) {
@@ -58,7 +58,7 @@ pub fn Progress.mark_sent(edit self, sent: [Pending], now: MonotonicTime) {
 
 // Records what the labels had confirmed by `now`.
 pub fn Progress.check(edit self, take shelves: Shelf, now: MonotonicTime) {
-  for edit rollout in @waiting { rollout.check(shelves, now) }
+  for edit rollout in @rollouts { rollout.check(shelves, now) }
   @shelves = shelves
   @checked_at = now
 }
@@ -66,23 +66,24 @@ pub fn Progress.check(edit self, take shelves: Shelf, now: MonotonicTime) {
 pub fn Progress.is_overtaken(self) -> Bool { @pending().any(item => item.is_overtaken()) }
 
 pub fn Progress.is_in_grace_period(self) -> Bool {
-  @waiting.any(
-    rollout => rollout.status is :confirmed(_, _) and not rollout.is_ready(@timing.grace)
-  )
+  @rollouts.any(rollout => {
+    rollout.status is :confirmed(_, _)
+      and not (rollout.is_written or rollout.is_ready(@timing.grace))
+  })
 }
 
 // The rises and the ends of offers that the registers may take now.
 pub fn Progress.final_prices(self) -> Prices {
   claim every product, final in result {
-    any rollout in @waiting {
+    any rollout in @rollouts {
       rollout.is_ready(@timing.grace)
         and any change in rollout.group { change.product == product and change.wanted == final }
     }
   }
 
   var prices: Prices = Map()
-  for rollout in @waiting {
-    if not rollout.is_ready(@timing.grace) { continue }
+  for rollout in @rollouts {
+    if rollout.is_written or not rollout.is_ready(@timing.grace) { continue }
     for change in rollout.group {
       if change.takes_away() { prices[change.product] = change.wanted }
     }
@@ -93,12 +94,22 @@ pub fn Progress.final_prices(self) -> Prices {
 
 // Call this once every register has confirmed `final_prices`.
 pub fn Progress.complete_ready(edit self) {
-  grace = @timing.grace
-  for rollout in @waiting {
-    if rollout.is_ready(grace) { @completed.extend(rollout.group) }
+  for edit rollout in @rollouts {
+    if rollout.is_ready(@timing.grace) { rollout.mark_written() }
   }
+}
 
-  @waiting.retain(rollout => not rollout.is_ready(grace))
+// Call this with what the registers have, once someone else has changed them.
+pub fn Progress.compare(edit self, books: [Prices]) {
+  for edit rollout in @rollouts { rollout.compare(books) }
+}
+
+pub fn Progress.completed(self) -> List<Change> {
+  @rollouts.filter(rollout => rollout.is_completed()).flat_map(rollout => rollout.group)
+}
+
+pub fn Progress.held(self) -> List<Rollout> {
+  @rollouts.filter(rollout => not rollout.is_completed())
 }
 
 fn Progress.is_overdue(self, label: Label) -> Bool {
@@ -114,6 +125,6 @@ pub fn Progress.labels_to_replace(self) -> List<Label> {
 
 // Whether all that's left, if anything, needs a person.
 pub fn Progress.is_over(self) -> Bool {
-  @waiting.all(rollout => rollout.status is :in_doubt(_))
+  @rollouts.all(rollout => rollout.is_completed() or rollout.status is :in_doubt(_))
     and @pending().all(item => @is_overdue(item.label))
 }

@@ -30,9 +30,9 @@ fn Progress.step(edit self, minutes: Int, labels: [Label]) -> List<Text> {
 test "each group completes in its own time" {
   var progress = started()
   expect progress.step(1, [new_milk, new_tea]).is_empty()
-  expect progress.completed.map(change => change.product) == ["milk"] and not progress.is_over()
+  expect progress.completed().map(change => change.product) == ["milk"] and not progress.is_over()
   expect progress.step(61, [new_milk, new_tea]) == ["tea"]
-  expect progress.completed.size == 2 and progress.is_over()
+  expect progress.completed().size == 2 and progress.is_over()
 }
 
 test "a label is given up on at its timeout, however often it was sent" {

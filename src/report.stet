@@ -73,9 +73,8 @@ fn held_lines(rollout: Rollout, was_stopped: Bool) -> List<Text> {
   var lines: List<Text> = [describe_status(rollout.status)]
   for change in rollout.group {
     lines.push("  {describe_change(change)}")
-    if not was_stopped {
-      lines.push("    registers charge {change.interim.describe()}")
-    }
+    charged = if rollout.is_written { change.wanted } else { change.interim }
+    if not was_stopped { lines.push("    registers charge {charged.describe()}") }
   }
 
   lines
@@ -90,16 +89,16 @@ pub fn of_plan(store: Str, plan: Plan) -> Report {
 
 pub fn of_outcome(store: Str, plan: Plan, outcome: Outcome) -> Report {
   progress = outcome.progress
-  held = progress.waiting.flat_map(rollout => held_lines(rollout, outcome.stop is not none))
+  held = progress.held()
 
   var text = line(store)
   if outcome.stop is some(stop) { text += line("  Stopped: {describe_stop(stop)}") }
-  text += section("Completed", progress.completed.map(describe_change))
-  text += section("Held", held)
+  text += section("Completed", progress.completed().map(describe_change))
+  text += section("Held", held.flat_map(rollout => held_lines(rollout, outcome.stop is not none)))
   text += left_out(plan)
   text += section("Replace by hand", progress.labels_to_replace().map(describe_label).sorted())
 
-  is_complete = plan.refusals.is_empty() and progress.waiting.is_empty()
+  is_complete = plan.refusals.is_empty() and held.is_empty()
   Report { text, is_complete, not_sold: Set.of(plan.not_sold) }
 }
 

@@ -1,7 +1,7 @@
 // Decides when the registers may take a group's new terms.
 import ./plan { Group }
 import ./shelf { Label, Screen, Shelf }
-import ./terms { Offer }
+import ./terms { Offer, Prices }
 
 // Why a shopper might still see the old terms.
 pub type Doubt = not_checked | no_label(product: Text) | unconfirmed(Label) | advertised(Offer)
@@ -14,6 +14,7 @@ pub type Rollout {
   pub readonly group: Group,
   pub readonly revision: Int,  // of the screens that this run sends
   pub readonly status: Status = :in_doubt(:not_checked),
+  pub readonly is_written: Bool = false,  // whether every register has taken the new terms
   checks: ProofOnly<List<Check>> = proof_only([]),
 }
   claim if @status is :confirmed(since, until) { passed_throughout(@checks, since, until) }
@@ -95,3 +96,15 @@ pub fn Rollout.is_ready(self, grace: Duration) -> Bool {
   :confirmed(since, until) = @status else return false
   until - since >= grace or not @group.any(change => change.takes_away())
 }
+
+pub fn Rollout.mark_written(edit self) { @is_written = true }
+
+// Takes back `mark_written`, unless every one of `books` still has the new terms.
+pub fn Rollout.compare(edit self, books: [Prices]) {
+  if not @group.all(change => books.all(book => book.get(change.product) == change.wanted)) {
+    @is_written = false
+  }
+}
+
+// The labels are still checked afterward, since one may yet be linked or go blank.
+pub fn Rollout.is_completed(self) -> Bool { @is_written and @status is :confirmed(_, _) }

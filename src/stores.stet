@@ -60,6 +60,11 @@ pub fn Store.survey(self, wanted: Prices) -> Survey {
   Survey { plan, shelves, revisions: books.map(book => book.revision) }
 }
 
+// A register that can't be read isn't known to have any price.
+pub fn Store.read_prices_again(self) -> List<Prices> {
+  tasks.map(@registers, register => (register.read_book().prices) catch _ { Map() })
+}
+
 // A label's revision can be above the registers' if they've been replaced or reset.
 pub fn Survey.highest_revision(self) -> Int {
   var highest = @revisions.max() else panic("a store has a register")

@@ -23,6 +23,11 @@ pub fn Stop.after(take error: DeviceError) -> Stop {
   if tasks.is_canceled() { :interrupted } else { :device(error) }
 }
 
+// Whether someone else may have undone what this run completed.
+fn Stop.is_by_another(self) -> Bool {
+  self is :overtaken or (self is :device(error) and error.problem is :changed_by_another)
+}
+
 pub data Outcome { progress: Progress, stop: Stop? }
 
 pub fn run(store: Store, survey: Survey, timing: Timing) -> Outcome {
@@ -38,6 +43,7 @@ pub fn run(store: Store, survey: Survey, timing: Timing) -> Outcome {
       announce_other_change(store.name, error.device)
     }
 
+    if stop.is_by_another() { progress.compare(store.read_prices_again()) }
     return Outcome { progress, stop }
   }
 
