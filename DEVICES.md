@@ -7,6 +7,9 @@ A product's **terms** are its price and its offers, in whole cents:
 
     {"cents": 85, "offers": [{"name": "Yogurt", "quantity": 3, "cents": 200}]}
 
+A **revision** is a whole number of up to 2^52. A run starts from the time in milliseconds since 1970,
+or from above the revisions that it reads if they're higher.
+
 ## A register
 
 Products with an equal offer (name, quantity and cents) can be mixed in it. During a change, a
@@ -26,6 +29,9 @@ so ignores an offer that would cost more than the single items.
   changes nothing.
 - Otherwise, unless its revision equals `replaces`, it answers 409 and changes nothing.
 - Anything else that changes its prices raises its revision too.
+- One that's replaced or reset may start again from a low revision. It has to start with the prices
+  that it last had, or those of another register in the store, since only the registers know what a
+  silent label may be showing.
 - A request may name no products, and have a `revision` equal to `replaces`. A run sends that at each
   check of the labels, to learn whether anything else has changed the register.
 

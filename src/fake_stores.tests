@@ -179,6 +179,15 @@ pub fn FakeStores.set_by_hand(edit self, register: Str, product: Str, cents: Int
   till.revision += 1
 }
 
+// The register keeps its prices, as if they'd been copied over, but not its revision.
+pub fn FakeStores.reset_register(edit self, name: Str) { @stores["north"].tills[name].revision = 0 }
+
+pub fn FakeStores.set_label_revision(edit self, id: Str, revision: Int) {
+  edit store = @stores["north"]
+  shown = store.labels[id].showing else panic("a blank label")
+  store.hang(id, Picture { ..shown, revision })
+}
+
 pub fn FakeStores.forget(edit self, register: Str, product: Str) {
   _ = @stores["north"].tills[register].prices.swap_remove(product)
 }

@@ -470,6 +470,53 @@ test "a cut isn't completed while a register can't say that it still has it" {
   })
 }
 
+// ## Registers that were replaced or reset
+
+test "registers with a lower revision than the labels can be updated" {
+  with_stores(() => {
+    write_file("reverse.csv", header + reverse_list)
+    expect run_command(command("reverse.csv")).exit_code == 0
+
+    Peers.set_label_revision("tea-b", each(9, 1 << 50))
+    Peers.reset_register("2")
+    if each(false, true) { Peers.reset_register("1") }
+    expect run_command(command()).exit_code == 0
+    expect_weekly_prices()
+  })
+}
+
+test "a screen from before the registers were reset can't replace a later run's" {
+  with_stores(() => {
+    write_file("cut.csv", header + "tea,2.50,,,\n")
+    for label in ["tea-a", "tea-b"] { Peers.set_radio(label, :slow(10m)) }
+    for _ in 0..2 { expect run_command(command("cut.csv")).exit_code == 1 }
+
+    // Now no device knows the revision of the screens that are still on their way.
+    for register in ["1", "2"] { Peers.reset_register(register) }
+    for label in ["tea-a", "tea-b"] { Peers.set_radio(label, :works) }
+    expect run_command(command()).exit_code == 0
+    wait(10m)
+
+    // The fake's radio runs at each call.
+    expect run_command("{command()} --dry-run").exit_code == 0
+    expect_weekly_prices()
+  })
+}
+
+test "a register that's reset during a run stops it, and a rerun finishes it" {
+  with_stores(() => {
+    run = start_command(command())
+    wait(10s)
+    Peers.reset_register("2")
+    expect run.wait_for_exit(30s) == 1
+    expect run.stdout().contains("Stopped: someone else has changed the prices at register 2")
+    expect Peers.charged("tea") == "300"
+
+    expect run_command(command()).exit_code == 0
+    expect_weekly_prices()
+  })
+}
+
 // ## Generated weeks
 
 table Promotion | cells: Str   | summary: Str {

@@ -65,9 +65,20 @@ pub fn Store.read_prices_again(self) -> List<Prices> {
   tasks.map(@registers, register => (register.read_book().prices) catch _ { Map() })
 }
 
-// A label's revision can be above the registers' if they've been replaced or reset.
-pub fn Survey.highest_revision(self) -> Int {
-  var highest = @revisions.max() else panic("a store has a register")
+// A label's revision can be above the registers' if they've been replaced or reset. So can that of
+// a screen that's still on its way, which no device reports. Only the time puts us above that one.
+pub fn Survey.next_revision(self, now: Moment) -> Int {
+  claim result > now.ms() and every revision in @revisions { result > revision }
+  claim every group in @plan.groups {
+    every change in group {
+      every label in @shelves.labels_of(change.product) {
+        if label.confirmed is some(screen) { result > screen.revision }
+      }
+    }
+  }
+
+  var highest = now.ms()
+  for revision in @revisions { highest = max(highest, revision) }
   for group in @plan.groups {
     for change in group {
       for label in @shelves.labels_of(change.product) {
@@ -76,5 +87,5 @@ pub fn Survey.highest_revision(self) -> Int {
     }
   }
 
-  highest
+  highest + 1
 }

@@ -31,7 +31,7 @@ fn Stop.is_by_another(self) -> Bool {
 pub data Outcome { progress: Progress, stop: Stop? }
 
 pub fn run(store: Store, survey: Survey, timing: Timing) -> Outcome {
-  revision = survey.highest_revision() + 1
+  revision = survey.next_revision(Clock.now())
   var progress = Progress.new(survey.plan.groups, revision, survey.shelves, timing)
   carry_out(store, survey, revision, edit progress) catch e {
     stop: Stop = match e {
