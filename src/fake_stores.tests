@@ -221,3 +221,9 @@ pub fn FakeStores.shown(self, product: Str, store: Str = "north") -> Text {
   if labels.any(label => label.showing is none) { return "blank" }
   summarize(labels.filter_map(label => label.showing?.terms))
 }
+
+// The names of the offers that any register has for the product.
+pub fn FakeStores.offers(self, product: Str) -> Set<Text> {
+  tags = @stores["north"].tills.map((_, till) => till.prices[product])
+  Set.of(tags.flat_map(tag => tag.offers.map(deal => deal.name)))
+}

@@ -525,19 +525,25 @@ table Promotion | cells: Str   | summary: Str {
   four          | "Fruit,4,3"  | " 4/300"
 }
 
-table Health | radio: Radio {
-  good       | :works
-  sluggish   | :slow(20s)
-  too_late   | :slow(150s)
-  mute       | :mute
+table Health | radio: Radio | confirms: Bool {
+  good       | :works       | true
+  sluggish   | :slow(20s)   | true
+  too_late   | :slow(150s)  | false
+  mute       | :mute        | false
 }
 
+type Product = Int where 0 <= it < 3
+type Upset = killed | raised_by_hand(Product) | register_reset
+
 data Listing { cents: u8, promotion: Promotion }
-data Week { listings: [Listing?; 3], health: [Health; 3], killed_after_seconds: u8? }
+
+// An upset comes after the given number of seconds, if the run is still going.
+data Week { listings: [Listing?; 3], health: [Health; 3], upset: (u8, Upset)? }
 
 const products: List<Text> = ["tea", "peach", "plum"]
 
-fn play(week: Week) -> Text {
+// Returns how the run ended, and the upset if it came in time.
+fn play(week: Week) -> (CommandResult, Upset?) {
   var list = copy header
   for index, product in products {
     Peers.set_radio("{product}-a", week.health[index].radio)
@@ -547,30 +553,107 @@ fn play(week: Week) -> Text {
 
   write_file("week.csv", list)
   run = start_command(command("week.csv"))
-  if week.killed_after_seconds is some(seconds) and run.wait_for_exit(1s * Int(seconds)) is none {
-    run.signal(:kill)
+  var happened: Upset? = none
+  if week.upset is some((seconds, upset)) and run.wait_for_exit(1s * Int(seconds)) is none {
+    happened = upset
+    match upset {
+      :killed => run.signal(:kill)
+      :raised_by_hand(index) => Peers.set_by_hand("2", products[index], 999)
+      :register_reset => Peers.reset_register("2")
+    }
   }
 
-  expect run.wait_for_exit(10m) is not none
-  run.stdout()
+  exit_code = run.wait_for_exit(10m) else panic("the run didn't end")
+  (CommandResult { exit_code, stdout: run.stdout() }, happened)
+}
+
+// The title of the report's section that each line with `words` is in.
+fn sections_with(report: Str, words: Str) -> List<Text> {
+  var title = "", found = List<Text>()
+  for line in report.lines() {
+    if not line.starts_with("    ") { title = line.trim().trim_suffix(":") }
+    if line.contains(words) { found.push(title) }
+  }
+
+  found
+}
+
+// The section that each product belongs in if nothing upsets the run, worked out from NOTES.md.
+fn expected_sections(week: Week) -> List<Text?> {
+  before = products.map(product => Peers.offers(product))
+  var after = copy before
+  for index, listing in week.listings {
+    promotion = listing?.promotion else continue
+    after[index] = if promotion is :plain {
+      Set()
+    } else {
+      Set.of([copy promotion.cells.cut(',').0])
+    }
+  }
+
+  listed = [0, 1, 2].filter(index => week.listings[index] is not none)
+  [0, 1, 2].map(index => {
+    if not listed.has(index) { return none }
+    var group: List<Int> = [index]
+    for _ in listed {
+      offers = Set.of(group.flat_map(member => before[member].union(after[member]).keys()))
+      for other in listed {
+        if offers.has_any(before[other].union(after[other])) { group.push_unique(other) }
+      }
+    }
+
+    ended = group.flat_map(member => before[member].difference(after[member]).keys())
+    if ended.any(offer => after.any(kept => kept.has(offer))) { return "Refused" }
+    if group.all(member => week.health[member].confirms) { "Completed" } else { "Held" }
+  })
+}
+
+fn play_and_check(week: Week) {
+  expected = expected_sections(week)
+  (run, upset) = play(week)
+  if upset is some(:killed) and run.stdout.is_empty() { return }
+
+  var is_all_completed = true
+  for index, product in products {
+    sections = sections_with(run.stdout, " {product}: ")
+    expect sections.size == Int(week.listings[index] is not none)
+    listing = week.listings[index] else continue
+    if sections[0] == "Completed" {
+      terms = "{listing.cents}{listing.promotion.summary}"
+      expect Peers.charged(product) == terms and Peers.shown(product) == terms
+    } else {
+      is_all_completed = false
+    }
+  }
+
+  expect run.exit_code == if is_all_completed { 0 } else { 1 }
+  if upset is not none { return }
+
+  // Nothing is held or refused without a reason, and just the silent labels are to be replaced.
+  var to_replace = List<Text>()
+  for index, product in products {
+    section = expected[index] else continue
+    expect sections_with(run.stdout, " {product}: ") == [section]
+    if section == "Held" and not week.health[index].confirms {
+      to_replace.push("    aisle 1: label {product}-a, for {product}\n")
+    }
+  }
+
+  expect (run.stdout.cut_text("  Replace by hand:\n").1 else "") == to_replace.sorted().join("")
 }
 
 test "over any weeks, nobody is overcharged and the report is true" (weeks: [Week; 3]) {
   set_time_limit(120s)
-  with_stores(() => {
-    for week in weeks {
-      printed = play(week)
-      if printed.is_empty() and week.killed_after_seconds is not none { continue }
+  with_stores(() => for week in weeks { play_and_check(week) })
+}
 
-      completed = printed.cut_text("  Held:").0.cut_text("  Refused:").0
-      for index, product in products {
-        listing = week.listings[index] else continue
-        expect printed.count(" {product}: ") == 1
-        if completed.contains(" {product}: ") {
-          terms = "{listing.cents}{listing.promotion.summary}"
-          expect Peers.charged(product) == terms and Peers.shown(product) == terms
-        }
-      }
-    }
-  })
+// This tries every way to tie the three products, which generated weeks may miss.
+test "whichever offers are listed, a silent label holds just the products that are tied to it" {
+  set_time_limit(120s)
+  listings: [Listing?; 3] = [
+    Listing { cents: 90, promotion: each(Promotion.all) },
+    Listing { cents: 90, promotion: each(Promotion.all) },
+    Listing { cents: 90, promotion: each(Promotion.all) },
+  ]
+  with_stores(() => play_and_check(Week { listings, health: [:good, :good, :mute], upset: none }))
 }
