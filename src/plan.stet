@@ -1,11 +1,8 @@
 // Turns the price list into one store's groups of changes.
-import graph
 import ./change { Change }
 import ./shelf { Shelf }
 import ./terms { Offer, Prices }
-
-// Changes that are tied together by offers, old or new. None completes before the others.
-pub type Group = List<Change>
+import ./ties { Group, tie_by_offers }
 
 // The group would end `offer` for some of its products, though `kept_by` goes on advertising it.
 pub data Refusal { group: Group, offer: Offer, kept_by: Text }
@@ -44,20 +41,6 @@ fn kept_offers(wanted: Prices, books: [Prices]) -> Map<Offer, Text> {
   }
 
   kept
-}
-
-// The interim terms have both the old offers and the new ones, so either kind makes a tie.
-fn tie_by_offers(changes: [Change]) -> List<Group> {
-  var ties = graph.UnionFind.new(), first_with = Map<Offer, Size>()
-  for index, member in changes {
-    for offer in member.interim.offers {
-      _ = ties.union(index, first_with.get_or_insert(offer, index))
-    }
-  }
-
-  var groups = Map<Size, Group>()
-  for index, member in changes { groups.get_or_insert(ties.find(index), []).push(member) }
-  groups.values()
 }
 
 // What every register has to confirm before any label changes.

@@ -1,9 +1,9 @@
 // How far one store's groups have come, and which labels are holding them up.
 import ./change { Change }
-import ./plan { Group }
 import ./rollout { Rollout }
 import ./shelf { Label, Screen, Shelf }
 import ./terms { Prices }
+import ./ties { Group }
 
 pub data Timing { grace: Duration, label_timeout: Duration }
 

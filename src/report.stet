@@ -1,9 +1,10 @@
 // The words that the user reads.
 import printf
 import ./change { Change }
-import ./plan { Group, Plan, Refusal }
+import ./plan { Plan, Refusal }
 import ./rollout { Rollout, Status }
 import ./shelf { Label }
+import ./ties { Group }
 import ./update { Outcome, Stop }
 
 pub data Report { text: Text, is_complete: Bool, not_sold: Set<Text> }

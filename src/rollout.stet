@@ -1,7 +1,7 @@
 // Decides when the registers may take a group's new terms.
-import ./plan { Group }
 import ./shelf { Label, Screen, Shelf }
 import ./terms { Offer, Prices }
+import ./ties { Group }
 
 // Why a shopper might still see the old terms.
 pub type Doubt = not_checked | no_label(product: Text) | unconfirmed(Label) | advertised(Offer)
