@@ -14,25 +14,46 @@ pub type Change {
 }
   claim @interim.honors(@wanted)
 
+  // So a change that takes nothing away needs no second write.
+  claim if @wanted.honors(@interim) { @interim == @wanted }
+
+// The interim terms honor what each label is known to show. They also honor whatever any register
+// did, which covers the items in carts, and the screens that an earlier run sent and no label has
+// confirmed.
+pub spec fn Change.honors_the_past(self, books: [Prices], shelves: Shelf) -> Bool {
+  (every label in shelves.labels_of(@product) {
+    if label.confirmed is some(screen) { @interim.honors(screen.terms) }
+  })
+    and every book in books {
+      if book.get(@product) is some(before) { @interim.honors(before) }
+    }
+}
+
+// Whether a register had these terms for the product, or one of its labels had confirmed them.
+pub spec fn was_offered(product: Str, terms: Terms, books: [Prices], shelves: Shelf) -> Bool {
+  (any book in books { book.get(product) == terms }) or any label in shelves.labels_of(product) {
+    label.confirmed is some(screen) and screen.terms == terms
+  }
+}
+
+// The interim terms have no price or offer that's neither old nor new.
+pub spec fn Change.makes_nothing_up(self, books: [Prices], shelves: Shelf) -> Bool {
+  (@interim.cents == @wanted.cents or any before: Terms {
+    was_offered(@product, before, books, shelves) and before.cents == @interim.cents
+  })
+    and every offer in @interim.offers {
+      @wanted.offers.has(offer) or any before: Terms {
+        was_offered(@product, before, books, shelves) and before.offers.has(offer)
+      }
+    }
+}
+
 // `books` has each register's prices. Returns none if none of them sells the product.
 pub fn Change.of(product: Str, wanted: Terms, books: [Prices], shelves: Shelf) -> Change? {
   claim (result is not none) == any book in books { book.has(product) }
   claim if result is some(change) { change.product == product and change.wanted == wanted }
-
-  // The interim terms honor what each label is known to show.
-  claim if result is some(change) {
-    every label in shelves.labels_of(product) {
-      if label.confirmed is some(screen) { change.interim.honors(screen.terms) }
-    }
-  }
-
-  // They also honor whatever any register did. That covers the items in carts, and the screens that
-  // an earlier run sent and no label has confirmed.
-  claim if result is some(change) {
-    every book in books {
-      if book.get(product) is some(before) { change.interim.honors(before) }
-    }
-  }
+  claim if result is some(change) { change.honors_the_past(books, shelves) }
+  claim if result is some(change) { change.makes_nothing_up(books, shelves) }
 
   var charged = List<Terms>()
   for index, book in books {
@@ -40,12 +61,15 @@ pub fn Change.of(product: Str, wanted: Terms, books: [Prices], shelves: Shelf) -
       if earlier.get(product) is some(before) { charged.has(before) }
     }
 
+    invariant every before in charged { was_offered(product, before, books, shelves) }
+
     if book.get(product) is some(before) { charged.push_unique(before) }
   }
 
   if charged.is_empty() { return none }
 
   shown: List<Terms> = shelves.labels_of(product).filter_map(label => label.confirmed?.terms)
+  prove every before in charged + shown { was_offered(product, before, books, shelves) }
   Change { product, charged, interim: best_of(wanted, charged + shown), wanted }
 }
 
@@ -55,6 +79,12 @@ pub fn Change.takes_away(self) -> Bool { not @wanted.honors(@interim) }
 // Whether some register has to lower its price or add an offer before a label may change.
 pub fn Change.gives(self) -> Bool { @charged.any(before => not before.honors(@interim)) }
 
+pub spec fn Change.ends(self, offer: Offer) -> Bool {
+  @interim.offers.has(offer) and not @wanted.offers.has(offer)
+}
+
 pub fn Change.ending_offers(self) -> List<Offer> {
+  claim every offer: Offer { result.has(offer) == @ends(offer) }
+
   @interim.offers.filter(offer => not @wanted.offers.has(offer))
 }

@@ -2,37 +2,157 @@
 import ./change { Change }
 import ./shelf { Shelf }
 import ./terms { Offer, Prices }
-import ./ties { Group, tie_by_offers }
+import ./ties { Group, is_one_group, tie_by_offers, times_in }
 
 // The group would end `offer` for some of its products, though `kept_by` goes on advertising it.
 pub data Refusal { group: Group, offer: Offer, kept_by: Text }
 
-pub data Plan { groups: List<Group> = [], refusals: List<Refusal> = [], not_sold: List<Text> = [] }
+// What a plan was made from, and the changes that it ties into groups.
+pub spec data Source { wanted: Prices, books: List<Prices>, shelves: Shelf, changes: List<Change> }
+
+pub type Plan {
+  pub readonly groups: List<Group>,
+  pub readonly refusals: List<Refusal>,
+  pub readonly not_sold: List<Text>,
+  pub readonly source: ProofOnly<Source>,
+}
+  // Each listed product is in the plan exactly once, and no other product is.
+  claim every product: Text {
+    @groups.sum(group => times_in(group, product))
+        + @refusals.sum(refusal => times_in(refusal.group, product))
+        + @not_sold.count_of(product)
+      == Int(@source.wanted.has(product))
+  }
+  claim every product in @not_sold { not is_sold(product, @source.books) }
+
+  // It has a change for each listed product that's sold, as `Change.of` works it out.
+  claim are_changes_for(@source.changes, @source.wanted, @source.books, @source.shelves)
+  claim every group in @groups { is_one_group(group, @source.changes) }
+  claim every refusal in @refusals { is_one_group(refusal.group, @source.changes) }
+
+  // A group is refused just when it would end an offer that a product keeps.
+  claim every group in @groups {
+    every offer: Offer {
+      not (ends(group, offer) and is_kept(offer, @source.wanted, @source.books))
+    }
+  }
+  claim every refusal in @refusals {
+    ends(refusal.group, refusal.offer)
+      and keeps(refusal.kept_by, refusal.offer, @source.wanted, @source.books)
+  }
+
+spec fn is_sold(product: Text, books: [Prices]) -> Bool {
+  any book in books { book.has(product) }
+}
+
+pub spec fn are_changes_for(
+  changes: [Change],
+  wanted: Prices,
+  books: [Prices],
+  shelves: Shelf,
+) -> Bool {
+  (every change in changes {
+    wanted.get(change.product) == change.wanted
+      and is_sold(change.product, books)
+      and change.honors_the_past(books, shelves)
+      and change.makes_nothing_up(books, shelves)
+  })
+    and every product, _ in wanted {
+      if is_sold(product, books) {
+        any change in changes { change.product == product }
+      }
+    }
+}
+
+spec fn ends(group: Group, offer: Offer) -> Bool {
+  any change in group { change.ends(offer) }
+}
+
+// Whether a register would have the offer for this product after the whole list.
+spec fn keeps(product: Text, offer: Offer, wanted: Prices, books: [Prices]) -> Bool {
+  any book in books {
+    book.get(product) is some(before) and (wanted.get(product) else before).offers.has(offer)
+  }
+}
+
+spec fn is_kept(offer: Offer, wanted: Prices, books: [Prices]) -> Bool {
+  any product: Text { keeps(product, offer, wanted, books) }
+}
 
 pub fn Plan.of(wanted: Prices, books: [Prices], shelves: Shelf) -> Plan {
-  var plan = Plan {}, changes = List<Change>()
+  claim identical(result.source.wanted, wanted)
+  claim identical(result.source.books, books) and identical(result.source.shelves, shelves)
+
+  (changes, not_sold) = work_out_changes(wanted, books, shelves)
+  kept = kept_offers(wanted, books)
+  tied = tie_by_offers(changes)
+  var groups = List<Group>(), refusals = List<Refusal>()
+  for index, group in tied {
+    invariant every product: Text {
+      groups.sum(done => times_in(done, product))
+          + refusals.sum(refusal => times_in(refusal.group, product))
+        == tied[..index].sum(done => times_in(done, product))
+    }
+
+    invariant every done in groups {
+      is_one_group(done, changes)
+        and every offer: Offer { not (ends(done, offer) and kept.has(offer)) }
+    }
+
+    invariant every refusal in refusals {
+      is_one_group(refusal.group, changes)
+        and ends(refusal.group, refusal.offer)
+        and kept.get(refusal.offer) == refusal.kept_by
+    }
+
+    match first_kept_ending(group, kept) {
+      some(offer) => refusals.push(Refusal { group, offer, kept_by: kept[offer] })
+      none => groups.push(group)
+    }
+  }
+
+  Plan {
+    groups,
+    refusals,
+    not_sold,
+    source: proof_only(Source { wanted, books, shelves, changes }),
+  }
+}
+
+// Also returns the products that no register sells.
+fn work_out_changes(wanted: Prices, books: [Prices], shelves: Shelf) -> (List<Change>, List<Text>) {
+  claim are_changes_for(result.0, wanted, books, shelves)
+  claim every product in result.1 { not is_sold(product, books) }
+  claim every product: Text {
+    times_in(result.0, product) + result.1.count_of(product) == Int(wanted.has(product))
+  }
+
+  var changes = List<Change>(), not_sold = List<Text>()
   for product, new_terms in wanted {
+    invariant every listed: Text {
+      times_in(changes, listed) + not_sold.count_of(listed)
+        == Int(wanted.has(listed) and not _rest.has(listed))
+    }
+
     match Change.of(product, new_terms, books, shelves) {
       some(found) => changes.push(found)
-      none => plan.not_sold.push(product)
+      none => not_sold.push(product)
     }
   }
 
-  kept = kept_offers(wanted, books)
-  for group in tie_by_offers(changes) {
-    ending = group.flat_map(member => member.ending_offers())
-    match ending.first_where(offer => kept.has(offer)) {
-      some(offer) => plan.refusals.push(Refusal { group, offer, kept_by: kept[offer] })
-      none => plan.groups.push(group)
-    }
-  }
-
-  plan
+  (changes, not_sold)
 }
 
 // Returns each offer that would remain after the whole list, with one product that has it. This
 // goes by the registers, since they also know of an offer that's still on its way to a label.
 fn kept_offers(wanted: Prices, books: [Prices]) -> Map<Offer, Text> {
+  claim every offer, product in result { keeps(product, offer, wanted, books) }
+  claim every book in books {
+    every product, before in book {
+      every offer in (wanted.get(product) else before).offers { result.has(offer) }
+    }
+  }
+
   var kept = Map<Offer, Text>()
   for book in books {
     for product, before in book {
@@ -41,6 +161,38 @@ fn kept_offers(wanted: Prices, books: [Prices]) -> Map<Offer, Text> {
   }
 
   kept
+}
+
+fn first_kept_ending(group: Group, kept: Map<Offer, Text>) -> Offer? {
+  claim if result is some(offer) { ends(group, offer) and kept.has(offer) }
+  claim if result is none {
+    every offer: Offer { not (ends(group, offer) and kept.has(offer)) }
+  }
+
+  for member in group {
+    if member.ending_offers().first_where(offer => kept.has(offer)) is some(offer) { return offer }
+  }
+
+  none
+}
+
+// An offer never ends for one product alone. Whatever else has it at any register is in the same
+// group, so that it waits for the same labels, and loses the offer in the same write.
+pub proof fn offers_end_together(
+  plan: Plan,
+  group: Group,
+  offer: Offer,
+  book: Prices,
+  product: Text,
+) {
+  require plan.groups.has(group), ends(group, offer)
+  require any read in plan.source.books { identical(read, book) }
+  require book.get(product) is some(before) and before.offers.has(offer)
+
+  claim any change in group { change.product == product and change.ends(offer) }
+
+  prove not keeps(product, offer, plan.source.wanted, plan.source.books)
+  prove plan.source.wanted.has(product) and is_sold(product, plan.source.books)
 }
 
 // What every register has to confirm before any label changes.

@@ -33,6 +33,8 @@ pub fn best_of(first: Terms, others: [Terms]) -> Terms {
     first.offers.has(offer) or any other in others { other.offers.has(offer) }
   }
 
+  claim if first.honors(result) { result == first }
+
   var best = first
   for other in others {
     best.cents = min(best.cents, other.cents)

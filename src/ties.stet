@@ -7,12 +7,12 @@ import ./terms { Offer }
 pub type Group = List<Change>
 
 // The interim terms have both the old offers and the new ones, so either kind makes a tie.
-pub spec fn share_an_offer(a: Change, b: Change) -> Bool {
+spec fn share_an_offer(a: Change, b: Change) -> Bool {
   any offer in a.interim.offers { b.interim.offers.has(offer) }
 }
 
 // Whether no offer ties a product that's in `side` to one that isn't.
-pub spec fn stands_apart(side: Set<Text>, changes: [Change]) -> Bool {
+spec fn stands_apart(side: Set<Text>, changes: [Change]) -> Bool {
   every a in changes {
     every b in changes {
       if share_an_offer(a, b) { side.has(a.product) == side.has(b.product) }
@@ -20,10 +20,21 @@ pub spec fn stands_apart(side: Set<Text>, changes: [Change]) -> Bool {
   }
 }
 
-pub spec fn is_on_one_side(side: Set<Text>, group: Group) -> Bool {
-  every a in group {
-    every b in group { side.has(a.product) == side.has(b.product) }
-  }
+// The group has every one of `changes` that shares an offer with a member. It has nothing
+// unrelated, since it couldn't be split without parting two changes that share an offer.
+pub spec fn is_one_group(group: Group, changes: [Change]) -> Bool {
+  (every member in group {
+    changes.has(member) and every other in changes {
+      if share_an_offer(member, other) { group.has(other) }
+    }
+  })
+    and every side: Set<Text> {
+      if stands_apart(side, changes) {
+        every a in group {
+          every b in group { side.has(a.product) == side.has(b.product) }
+        }
+      }
+    }
 }
 
 pub spec fn times_in(changes: [Change], product: Text) -> Int {
@@ -31,7 +42,7 @@ pub spec fn times_in(changes: [Change], product: Text) -> Int {
 }
 
 pub fn tie_by_offers(changes: [Change]) -> List<Group> {
-  // No change is lost, repeated or made up.
+  // No change is lost or repeated.
   claim every product: Text {
     result.sum(group => times_in(group, product)) == times_in(changes, product)
   }
@@ -40,25 +51,7 @@ pub fn tie_by_offers(changes: [Change]) -> List<Group> {
     any group in result { group.has(change) }
   }
 
-  claim every group in result {
-    every member in group { changes.has(member) }
-  }
-
-  // Changes that share an offer are in one group.
-  claim every group in result {
-    every member in group {
-      every other in changes {
-        if share_an_offer(member, other) { group.has(other) }
-      }
-    }
-  }
-
-  // Unrelated ones aren't: no group could be split without parting two that share an offer.
-  claim every side: Set<Text> {
-    if stands_apart(side, changes) {
-      every group in result { is_on_one_side(side, group) }
-    }
-  }
+  claim every group in result { is_one_group(group, changes) }
 
   numbers = group_numbers(changes)
   var groups = Map<Size, Group>()
