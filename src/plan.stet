@@ -27,6 +27,7 @@ pub type Plan {
 
   // It has a change for each listed product that's sold, as `Change.of` works it out.
   claim are_changes_for(@source.changes, @source.wanted, @source.books, @source.shelves)
+  claim one_for_each_product(@source.changes)
   claim every group in @groups { is_one_group(group, @source.changes) }
   claim every refusal in @refusals { is_one_group(refusal.group, @source.changes) }
 
@@ -62,6 +63,14 @@ pub spec fn are_changes_for(
         any change in changes { change.product == product }
       }
     }
+}
+
+spec fn one_for_each_product(changes: [Change]) -> Bool {
+  every a in changes {
+    every b in changes {
+      if a.product == b.product { a == b }
+    }
+  }
 }
 
 spec fn ends(group: Group, offer: Offer) -> Bool {
@@ -121,7 +130,7 @@ pub fn Plan.of(wanted: Prices, books: [Prices], shelves: Shelf) -> Plan {
 
 // Also returns the products that no register sells.
 fn work_out_changes(wanted: Prices, books: [Prices], shelves: Shelf) -> (List<Change>, List<Text>) {
-  claim are_changes_for(result.0, wanted, books, shelves)
+  claim are_changes_for(result.0, wanted, books, shelves) and one_for_each_product(result.0)
   claim every product in result.1 { not is_sold(product, books) }
   claim every product: Text {
     times_in(result.0, product) + result.1.count_of(product) == Int(wanted.has(product))
@@ -133,6 +142,9 @@ fn work_out_changes(wanted: Prices, books: [Prices], shelves: Shelf) -> (List<Ch
       times_in(changes, listed) + not_sold.count_of(listed)
         == Int(wanted.has(listed) and not _rest.has(listed))
     }
+
+    invariant one_for_each_product(changes)
+      and every done in changes { not _rest.has(done.product) }
 
     match Change.of(product, new_terms, books, shelves) {
       some(found) => changes.push(found)
@@ -198,7 +210,7 @@ pub proof fn offers_end_together(
 // What every register has to confirm before any label changes.
 pub fn Plan.interim_prices(self) -> Prices {
   claim every group in @groups {
-    every member in group { result.has(member.product) }
+    every member in group { result.get(member.product) == member.interim }
   }
 
   claim every product, sent in result {

@@ -1,9 +1,9 @@
 // How far one store's groups have come, and which labels are holding them up.
 import ./change { Change }
-import ./rollout { Rollout }
+import ./plan { Plan }
+import ./rollout { Reading, Rollout, all_confirmed, has_cleared }
 import ./shelf { Label, Screen, Shelf }
 import ./terms { Prices }
-import ./ties { Group }
 
 pub data Timing { grace: Duration, label_timeout: Duration }
 
@@ -17,25 +17,69 @@ fn Pending.is_overtaken(self) -> Bool {
 
 pub type Progress {
   pub readonly rollouts: List<Rollout>,
-  timing: Timing,
-  shelves: Shelf,
+  pub readonly timing: Timing,
+  pub readonly shelves: Shelf,
   checked_at: MonotonicTime = MonotonicTime.distant_past(),
 
   // By label and product. An entry outlasts the label's confirmation, so that one that keeps going
   // blank can't start the grace period again forever.
   first_sent: Map<(Text, Text), MonotonicTime> = Map(),
+  pub readonly plan: ProofOnly<Plan>,
+  pub readonly revision: ProofOnly<Int>,
+  pub readonly readings: ProofOnly<List<Reading>> = proof_only([]),
+}
+  // There's a rollout for each group of the plan, and it has seen every reading.
+  claim @rollouts.size == @plan.groups.size and every i, rollout in @rollouts {
+    rollout.group == @plan.groups[i]
+      and rollout.revision == @revision
+      and identical(rollout.readings, @readings)
+  }
+  claim if @readings.last() is some(latest) {
+    identical(latest.shelves, @shelves) and latest.at == @checked_at
+  }
+  claim every method { @is_same_run(old self) }
+
+pub spec fn Progress.is_same_run(self, other: Progress) -> Bool {
+  identical(@plan, other.plan) and @revision == other.revision and @timing == other.timing
 }
 
-pub fn Progress.new(
-  groups: [Group],
-  revision: Int,
-  take shelves: Shelf,
-  timing: Timing,
-) -> Progress {
-  Progress { rollouts: groups.map(group => Rollout.new(group, revision)), timing, shelves }
+pub fn Progress.new(plan: Plan, revision: Int, take shelves: Shelf, timing: Timing) -> Progress {
+  claim identical(result.plan, plan) and result.revision == revision and result.timing == timing
+  claim result.readings.is_empty() and every rollout in result.rollouts { not rollout.is_written }
+
+  Progress {
+    rollouts: plan.groups.map(group => Rollout.new(group, revision)),
+    timing,
+    shelves,
+    plan: proof_only(plan),
+    revision: proof_only(revision),
+  }
+}
+
+// Whether the label is on the shelves for a planned change, and hasn't confirmed that change's
+// screen.
+pub spec fn Progress.is_pending(self, label: Label, screen: Screen) -> Bool {
+  label.confirmed != screen
+    and screen.revision == @revision
+    and @shelves.labels_of(label.product).has(label)
+    and any rollout in @rollouts {
+      any change in rollout.group {
+        change.product == label.product and change.wanted == screen.terms
+      }
+    }
 }
 
 pub fn Progress.pending(self) -> List<Pending> {
+  claim every item in result { @is_pending(item.label, item.screen) }
+  claim every rollout in @rollouts {
+    every change in rollout.group {
+      every label in @shelves.labels_of(change.product) {
+        screen = Screen { revision: rollout.revision, terms: change.wanted }
+        label.confirmed == screen or result.has(Pending { label, screen })
+      }
+    }
+  }
+
   var found = List<Pending>()
   for rollout in @rollouts {
     if rollout.status is :confirmed(_, _) { continue }
@@ -51,6 +95,15 @@ pub fn Progress.pending(self) -> List<Pending> {
 }
 
 pub fn Progress.mark_sent(edit self, sent: [Pending], now: MonotonicTime) {
+  claim identical(self, Progress { ..old self, first_sent: @first_sent })
+
+  // A label's timeout runs from its first screen.
+  claim every key: (Text, Text) {
+    is_sent = any item in sent { (item.label.id, item.label.product) == key }
+    @first_sent.get(key)
+      == if is_sent { (old @first_sent).get(key) else now } else { (old @first_sent).get(key) }
+  }
+
   for item in sent {
     _ = @first_sent.get_or_insert((item.label.id, item.label.product), now)
   }
@@ -58,7 +111,11 @@ pub fn Progress.mark_sent(edit self, sent: [Pending], now: MonotonicTime) {
 
 // Records what the labels had confirmed by `now`.
 pub fn Progress.check(edit self, take shelves: Shelf, now: MonotonicTime) {
+  claim identical(@readings, old @readings + [Reading { shelves, at: now }])
+  claim every i, rollout in @rollouts { rollout.is_written == (old @rollouts)[i].is_written }
+
   for edit rollout in @rollouts { rollout.check(shelves, now) }
+  @readings = proof_only(@readings + [Reading { shelves, at: now }])
   @shelves = shelves
   @checked_at = now
 }
@@ -81,6 +138,15 @@ pub fn Progress.final_prices(self) -> Prices {
     }
   }
 
+  // None that's due is left out.
+  claim every rollout in @rollouts {
+    every change in rollout.group {
+      if rollout.is_ready(@timing.grace) and not rollout.is_written and change.takes_away() {
+        result.get(change.product) == change.wanted
+      }
+    }
+  }
+
   var prices: Prices = Map()
   for rollout in @rollouts {
     if rollout.is_written or not rollout.is_ready(@timing.grace) { continue }
@@ -94,6 +160,11 @@ pub fn Progress.final_prices(self) -> Prices {
 
 // Call this once every register has confirmed `final_prices`.
 pub fn Progress.complete_ready(edit self) {
+  claim identical(self, Progress { ..old self, rollouts: @rollouts })
+  claim every i, before in old @rollouts {
+    @rollouts[i].is_written == (before.is_written or before.is_ready(@timing.grace))
+  }
+
   for edit rollout in @rollouts {
     if rollout.is_ready(@timing.grace) { rollout.mark_written() }
   }
@@ -101,10 +172,26 @@ pub fn Progress.complete_ready(edit self) {
 
 // Call this with what the registers have, once someone else has changed them.
 pub fn Progress.compare(edit self, books: [Prices]) {
+  claim every i, rollout in @rollouts {
+    rollout.is_written
+      == ((old @rollouts)[i].is_written and every change in rollout.group {
+        every book in books { book.get(change.product) == change.wanted }
+      })
+  }
+
   for edit rollout in @rollouts { rollout.compare(books) }
 }
 
 pub fn Progress.completed(self) -> List<Change> {
+  // Each is marked as written, and the latest reading found all of its labels confirmed.
+  claim every change in result {
+    any rollout in @rollouts {
+      rollout.group.has(change)
+        and rollout.is_written
+        and all_confirmed(rollout.group, @revision, @shelves)
+    }
+  }
+
   @rollouts.filter(rollout => rollout.is_completed()).flat_map(rollout => rollout.group)
 }
 
@@ -117,7 +204,18 @@ fn Progress.is_overdue(self, label: Label) -> Bool {
   @checked_at - sent_at >= @timing.label_timeout
 }
 
+// Whether the label has had its time to confirm this run's screen, and hasn't confirmed that or a
+// later one.
+pub spec fn Progress.is_silent(self, label: Label) -> Bool {
+  (any screen: Screen { @is_pending(label, screen) })
+    and not (label.confirmed is some(shown) and shown.revision > @revision)
+    and @first_sent.get((label.id, label.product)) is some(sent_at)
+    and @checked_at - sent_at >= @timing.label_timeout
+}
+
 pub fn Progress.labels_to_replace(self) -> List<Label> {
+  claim every label: Label { result.has(label) == @is_silent(label) }
+
   @pending()
     .filter(item => @is_overdue(item.label) and not item.is_overtaken())
     .map(item => item.label)
@@ -125,6 +223,15 @@ pub fn Progress.labels_to_replace(self) -> List<Label> {
 
 // Whether all that's left, if anything, needs a person.
 pub fn Progress.is_over(self) -> Bool {
+  // No label that's holding a change up goes unreported.
+  claim if result and not @is_overtaken() {
+    every label: Label {
+      every screen: Screen {
+        if @is_pending(label, screen) { @is_silent(label) }
+      }
+    }
+  }
+
   @rollouts.all(rollout => rollout.is_completed() or rollout.status is :in_doubt(_))
     and @pending().all(item => @is_overdue(item.label))
 }

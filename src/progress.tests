@@ -1,4 +1,3 @@
-import ./plan { Plan }
 import ./samples { label, minute, price }
 
 const this_run = 7
@@ -13,7 +12,7 @@ fn started() -> Progress {
   book: Prices = Map.of_pairs([("milk", price(100)), ("tea", price(100))])
   wanted: Prices = Map.of_pairs([("milk", price(90)), ("tea", price(110))])
   timing = Timing { grace: 60m, label_timeout: 10m }
-  var progress = Progress.new(Plan.of(wanted, [book], shelves).groups, this_run, shelves, timing)
+  var progress = Progress.new(Plan.of(wanted, [book], shelves), this_run, shelves, timing)
   progress.mark_sent(progress.pending(), minute(0))
   progress
 }

@@ -8,27 +8,37 @@ pub type Doubt = not_checked | no_label(product: Text) | unconfirmed(Label) | ad
 
 pub type Status = in_doubt(Doubt) | confirmed(since: MonotonicTime, until: MonotonicTime)
 
-data Check { at: MonotonicTime, passed: Bool }
+// What the labels had confirmed by a certain time.
+pub spec data Reading { shelves: Shelf, at: MonotonicTime }
 
 pub type Rollout {
   pub readonly group: Group,
   pub readonly revision: Int,  // of the screens that this run sends
   pub readonly status: Status = :in_doubt(:not_checked),
   pub readonly is_written: Bool = false,  // whether every register has taken the new terms
-  checks: ProofOnly<List<Check>> = proof_only([]),
+  pub readonly readings: ProofOnly<List<Reading>> = proof_only([]),
 }
-  claim if @status is :confirmed(since, until) { passed_throughout(@checks, since, until) }
+  claim if @status is :confirmed(since, until) {
+    @readings.last() is some(latest) and latest.at == until and any first in 0..@readings.size {
+      @readings[first].at == since and confirmed_from(first, @group, @revision, @readings)
+    }
+  }
 
-// A check passed at `since`, and so has every one after it, up to the latest, at `until`.
-spec fn passed_throughout(checks: [Check], since: MonotonicTime, until: MonotonicTime) -> Bool {
-  checks.last() is some(latest) and latest.at == until and any first in 0..checks.size {
-    checks[first].at == since and every i in first..checks.size { checks[i].passed }
+spec fn confirmed_from(first: Int, group: Group, revision: Int, readings: [Reading]) -> Bool {
+  every i, reading in readings { i < first or all_confirmed(group, revision, reading.shelves) }
+}
+
+// Whether the group's old terms have left both the shelves and the carts: every reading over a
+// whole grace period, up to the latest, found its labels confirmed.
+pub spec fn has_cleared(group: Group, revision: Int, readings: [Reading], grace: Duration) -> Bool {
+  readings.last() is some(latest) and any first in 0..readings.size {
+    latest.at - readings[first].at >= grace and confirmed_from(first, group, revision, readings)
   }
 }
 
 // Each product has labels, and they've all confirmed its new terms in this run. No label in the
 // store advertises an offer that one of them is losing.
-spec fn all_confirmed(group: Group, revision: Int, shelves: Shelf) -> Bool {
+pub spec fn all_confirmed(group: Group, revision: Int, shelves: Shelf) -> Bool {
   every change in group {
     shelves.labels_of(change.product).size > 0
       and every label in shelves.labels_of(change.product) {
@@ -67,26 +77,28 @@ fn Rollout.find_doubt(self, shelves: Shelf) -> Doubt? {
 
 // Records what the labels had confirmed by `now`. Any doubt starts the grace period again.
 pub fn Rollout.check(edit self, shelves: Shelf, now: MonotonicTime) {
-  claim @group == old @group and @revision == old @revision
+  claim @group == old @group and @revision == old @revision and @is_written == old @is_written
   claim (@status is :confirmed(_, _)) == all_confirmed(@group, @revision, shelves)
-  claim @checks == old @checks + [Check { at: now, passed: @status is :confirmed(_, _) }]
+  claim identical(@readings, old @readings + [Reading { shelves, at: now }])
+
+  // A check that passes doesn't start the grace period again.
+  claim if old @status is :confirmed(first, _) and @status is :confirmed(kept, _) { kept == first }
 
   doubt = @find_doubt(shelves)
   since = if @status is :confirmed(earlier, _) { earlier } else { now }
   @status = if doubt is some(reason) { :in_doubt(reason) } else { :confirmed(since, now) }
-  @checks =
-    proof_only(@checks + [Check { at: now, passed: all_confirmed(@group, @revision, shelves) }])
+  @readings = proof_only(@readings + [Reading { shelves, at: now }])
 }
 
 pub fn Rollout.is_ready(self, grace: Duration) -> Bool {
-  claim if result { @checks.last() is some(latest) and latest.passed }
+  claim if result {
+    @readings.last() is some(latest) and all_confirmed(@group, @revision, latest.shelves)
+  }
 
   // A price only rises, and an offer only ends, after a whole grace period of passed checks.
   claim every change in @group {
     if result and not change.wanted.honors(change.interim) {
-      @status is :confirmed(since, until)
-        and until - since >= grace
-        and passed_throughout(@checks, since, until)
+      has_cleared(@group, @revision, @readings, grace)
     }
   }
 

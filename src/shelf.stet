@@ -10,12 +10,26 @@ pub data Screen is Json { revision: Int, terms: Terms }
 pub data Label is Json { id: Text, product: Text, place: Text, confirmed: Screen? }
 
 pub type Shelf { by_product: Map<Text, List<Label>>, advertised: Set<Offer> }
+  claim every product, labels in @by_product {
+    every label in labels { label.product == product }
+  }
 
 pub fn Shelf.of(labels: [Label]) -> Shelf {
   // No label is overlooked, and nor is any offer that one advertises.
   claim every label in labels { result.labels_of(label.product).has(label) }
   claim every label in labels {
     every offer in label.offers() { result.advertises(offer) }
+  }
+
+  // None is made up, either.
+  claim every product: Text {
+    every label in result.labels_of(product) { labels.has(label) }
+  }
+
+  claim every offer: Offer {
+    if result.advertises(offer) {
+      any label in labels { label.offers().has(offer) }
+    }
   }
 
   var by_product = Map<Text, List<Label>>(), advertised = Set<Offer>()

@@ -32,7 +32,7 @@ pub data Outcome { progress: Progress, stop: Stop? }
 
 pub fn run(store: Store, survey: Survey, timing: Timing) -> Outcome {
   revision = survey.next_revision(Clock.now())
-  var progress = Progress.new(survey.plan.groups, revision, survey.shelves, timing)
+  var progress = Progress.new(survey.plan, revision, survey.shelves, timing)
   carry_out(store, survey, revision, edit progress) catch e {
     stop: Stop = match e {
       DeviceError(error) => Stop.after(error)
