@@ -47,6 +47,9 @@ fn Device.get<T: Json + Owned>(self, path: Url) -> T {
 }
 
 fn Device.post(self, path: Url, body: Str) {
+  // `request` fails unless the device answers with a 2xx status.
+  claim if succeeds { web.Client.request returned _ }
+
   key = "{uuid.v4(Random.bytes(16))}"
   call = web.Request { method: "POST", headers: [("idempotency-key", key)], body: :json(body) }
   _ = @api.request(path, call) catch e { fail @error(e) }
@@ -76,11 +79,15 @@ pub fn Register.read_book(self) -> Book {
 // The register refuses this unless it's still at the revision `replaces`. So prices that were
 // worked out from an older state, by this run or by another, never take effect.
 pub fn Register.set_prices(self, prices: Prices, replaces: Int, revision: Int) {
+  claim if succeeds { Device.post returned _ }
+
   @device.post("/prices", json.encode(BookUpdate { replaces, revision, prices }))
 }
 
 // A write that changes nothing is refused like any other, and is far smaller than the whole book.
 pub fn Register.check_unchanged(self, revision: Int) {
+  claim if succeeds { Device.post returned _ }
+
   @device.post("/prices", json.encode(BookUpdate { replaces: revision, revision, prices: Map() }))
 }
 

@@ -4,7 +4,7 @@ import settings
 import system
 import tasks
 import web
-import ./devices { Gateway, Register }
+import ./devices { Book, Gateway, Register }
 import ./plan { Plan }
 import ./shelf { Shelf }
 import ./terms { Prices }
@@ -48,16 +48,50 @@ pub fn from_config(config: Map<Text, Addresses>, timeout: Duration) -> List<Stor
 }
 
 // `revisions` has the one that each register was at, in the store's order.
-pub data Survey { plan: Plan, shelves: Shelf, revisions: List<Int> }
+pub type Survey {
+  pub readonly plan: Plan,
+  pub readonly shelves: Shelf,
+  pub readonly revisions: List<Int>,
+}
+  claim identical(@shelves, @plan.source.shelves)
 
 // Reads every device at once, and changes nothing.
 pub fn Store.survey(self, wanted: Prices) -> Survey {
-  (books, shelves) = tasks.all(
-    () => tasks.map(@registers, register => register.read_book()),
-    () => @gateway.read_shelves(),
-  )
+  // The plan is made from the list, and from what the gateway and every register answered.
+  claim if succeeds { identical(result.plan.source.wanted, wanted) }
+  claim if succeeds {
+    any Gateway.read_shelves(gateway) returned read {
+      identical(gateway, @gateway) and identical(read, result.shelves)
+    }
+  }
+
+  claim if succeeds {
+    result.revisions.size == @registers.size
+      and result.plan.source.books.size == @registers.size
+      and every i, register in @registers {
+        any Register.read_book(asked) returned book {
+          identical(asked, register)
+            and identical(book.prices, result.plan.source.books[i])
+            and book.revision == result.revisions[i]
+        }
+      }
+  }
+
+  (books, shelves) = tasks.all(() => read_books(@registers), () => @gateway.read_shelves())
   plan = Plan.of(wanted, books.map(book => book.prices), shelves)
   Survey { plan, shelves, revisions: books.map(book => book.revision) }
+}
+
+fn read_books(registers: [Register]) -> List<Book> {
+  claim if succeeds {
+    result.size == registers.size and every i, register in registers {
+      any Register.read_book(asked) returned book {
+        identical(asked, register) and identical(book, result[i])
+      }
+    }
+  }
+
+  tasks.map(registers, register => register.read_book())
 }
 
 // A register that can't be read isn't known to have any price.

@@ -6,7 +6,7 @@
 import backoff
 import system
 import tasks
-import ./devices { DeviceError, Gateway, LabelUpdate }
+import ./devices { DeviceError, Gateway, LabelUpdate, Register }
 import ./plan { Plan }
 import ./progress { Progress, Timing }
 import ./stores { Store, Survey }
@@ -105,6 +105,17 @@ fn carry_out(store: Store, survey: Survey, first_revision: Int, edit progress: P
 
 // Returns once every register has confirmed. `replaces` has the revision that each should be at.
 fn set_registers(store: Store, prices: Prices, replaces: [Int], revision: Int) {
+  claim if succeeds {
+    every i, register in store.registers {
+      any Register.set_prices(asked, sent, replaced, next) returned _ {
+        identical(asked, register)
+          and identical(sent, prices)
+          and replaces.get(i) == replaced
+          and next == revision
+      }
+    }
+  }
+
   tasks.each_index(store.registers.size, index => {
     store.registers[index].set_prices(prices, replaces[index], revision)
   })
@@ -112,6 +123,14 @@ fn set_registers(store: Store, prices: Prices, replaces: [Int], revision: Int) {
 
 // Fails unless every register is still as this run left it.
 fn check_registers(store: Store, revision: Int) {
+  claim if succeeds {
+    every register in store.registers {
+      any Register.check_unchanged(asked, expected) returned _ {
+        identical(asked, register) and expected == revision
+      }
+    }
+  }
+
   tasks.each_index(store.registers.size, index => store.registers[index].check_unchanged(revision))
 }
 
