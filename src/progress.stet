@@ -134,6 +134,7 @@ pub fn Progress.final_prices(self) -> Prices {
   claim every product, final in result {
     any rollout in @rollouts {
       rollout.is_ready(@timing.grace)
+        and has_cleared(rollout.group, @revision, @readings, @timing.grace)
         and any change in rollout.group { change.product == product and change.wanted == final }
     }
   }

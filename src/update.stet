@@ -9,6 +9,7 @@ import tasks
 import ./devices { DeviceError, Gateway, LabelUpdate, Register }
 import ./plan { Plan }
 import ./progress { Progress, Timing }
+import ./safety { is_honored_everywhere, is_safe_to_charge, is_safe_to_show }
 import ./stores { Store, Survey }
 import ./terms { Prices }
 
@@ -31,6 +32,13 @@ fn Stop.is_by_another(self) -> Bool {
 pub data Outcome { progress: Progress, stop: Stop? }
 
 pub fn run(store: Store, survey: Survey, timing: Timing) -> Outcome {
+  // No register ever charges more than a label might be showing, or a cart might hold.
+  claim before Register.set_prices(_, prices, _, _) {
+    is_safe_to_charge(prices, survey, timing.grace)
+  }
+
+  claim before Gateway.send(_, updates) { is_safe_to_show(updates, store, survey) }
+
   revision = survey.next_revision(Clock.now())
   var progress = Progress.new(survey.plan, revision, survey.shelves, timing)
   carry_out(store, survey, revision, edit progress) catch e {
@@ -51,6 +59,14 @@ pub fn run(store: Store, survey: Survey, timing: Timing) -> Outcome {
 }
 
 fn carry_out(store: Store, survey: Survey, first_revision: Int, edit progress: Progress) {
+  proved require identical(progress.plan, survey.plan)
+
+  claim before Register.set_prices(_, prices, _, _) {
+    is_safe_to_charge(prices, survey, (old progress).timing.grace)
+  }
+
+  claim before Gateway.send(_, updates) { is_safe_to_show(updates, store, survey) }
+
   // No label is sent anything until the registers have confirmed the interim prices.
   claim before Gateway.send(_, _) { set_registers returned _ }
 
@@ -74,6 +90,11 @@ fn carry_out(store: Store, survey: Survey, first_revision: Int, edit progress: P
 
   var polls = 0, announced = Set<Text>()
   loop {
+    invariant progress.is_same_run(old progress)
+    invariant every group in survey.plan.groups {
+      every change in group { is_honored_everywhere(store, change.product, change.wanted) }
+    }
+
     polls += 1
     if tasks.sleep(backoff.delay_after(polls, first_poll, slowest_poll)) is not :woke {
       fail Stop.interrupted
@@ -105,6 +126,7 @@ fn carry_out(store: Store, survey: Survey, first_revision: Int, edit progress: P
 
 // Returns once every register has confirmed. `replaces` has the revision that each should be at.
 fn set_registers(store: Store, prices: Prices, replaces: [Int], revision: Int) {
+  claim before Register.set_prices(_, sent, _, _) { identical(sent, prices) }
   claim if succeeds {
     every i, register in store.registers {
       any Register.set_prices(asked, sent, replaced, next) returned _ {
@@ -136,6 +158,18 @@ fn check_registers(store: Store, revision: Int) {
 
 // The radio may have lost a screen, so each is sent at every poll until it's confirmed.
 fn send_screens(gateway: Gateway, edit progress: Progress) {
+  claim progress.is_same_run(old progress)
+  claim before Gateway.send(_, updates) {
+    every update in updates {
+      update.screen.revision == (old progress).revision
+        and any group in (old progress).plan.groups {
+          any change in group {
+            change.product == update.product and change.wanted == update.screen.terms
+          }
+        }
+    }
+  }
+
   pending = progress.pending()
   if pending.is_empty() { return }
 
