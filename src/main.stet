@@ -31,6 +31,16 @@ data Options {
 
 Options is cli.Cli { prices as "PRICES" }
 
+// Each store is visited with the list that was read, and the options on the command line.
+claim before visit(_, wanted, options) {
+  (any price_list.parse(_) returned listed { identical(wanted, listed) })
+    and any cli.read<Options>(_) returned asked { identical(options, asked) }
+}
+
+// Nothing changes a device but by `update.run`, whose claims therefore cover every write.
+claim never uses network except [Store.survey, update.run]
+claim never uses update.run except [visit]
+
 fn load_stores(timeout: Duration) -> List<Store> {
   config = settings.load(() => {
     settings.read_json<Map<Text, Addresses>>(cli.given<Options>().stores.path())
@@ -44,6 +54,19 @@ fn visit(store: Store, wanted: Prices, options: Options) -> Report {
   claim if options.dry_run {
     Register.set_prices never called and Gateway.send never called
   }
+
+  // The store is updated once, to the whole list, and with the times that were asked for.
+  claim before update.run(updated, planned, timing) {
+    identical(updated, store)
+      and last Store.survey(read, listed) returned found
+      and identical(read, store)
+      and identical(listed, wanted)
+      and identical(planned, found)
+      and timing.grace == options.grace
+      and timing.label_timeout == options.label_timeout
+  }
+
+  claim update.run.calls.size <= 1
 
   survey = store.survey(wanted) catch e {
     return report.of_unread_store(store.name, update.Stop.after(e))

@@ -57,6 +57,8 @@ pub type Survey {
 
 // Reads every device at once, and changes nothing.
 pub fn Store.survey(self, wanted: Prices) -> Survey {
+  claim devices.Device.post never called
+
   // The plan is made from the list, and from what the gateway and every register answered.
   claim if succeeds { identical(result.plan.source.wanted, wanted) }
   claim if succeeds {

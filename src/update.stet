@@ -39,6 +39,11 @@ pub fn run(store: Store, survey: Survey, timing: Timing) -> Outcome {
 
   claim before Gateway.send(_, updates) { is_safe_to_show(updates, store, survey) }
 
+  // Its revisions start above all that it read.
+  claim before carry_out(_, _, first, _) {
+    last Survey.next_revision(asked, _) returned first and identical(asked, survey)
+  }
+
   revision = survey.next_revision(Clock.now())
   var progress = Progress.new(survey.plan, revision, survey.shelves, timing)
   carry_out(store, survey, revision, edit progress) catch e {
@@ -59,7 +64,8 @@ pub fn run(store: Store, survey: Survey, timing: Timing) -> Outcome {
 }
 
 fn carry_out(store: Store, survey: Survey, first_revision: Int, edit progress: Progress) {
-  proved require identical(progress.plan, survey.plan)
+  proved require identical(progress.plan, survey.plan) and progress.revision == first_revision
+  proved require progress.readings.is_empty()
 
   claim before Register.set_prices(_, prices, _, _) {
     is_safe_to_charge(prices, survey, (old progress).timing.grace)
@@ -79,6 +85,29 @@ fn carry_out(store: Store, survey: Survey, first_revision: Int, edit progress: P
     }
   }
 
+  // Each write replaces what was read or last written, so a register refuses one that's out of
+  // date.
+  claim before set_registers(_, _, replaces, revision) {
+    if set_registers.calls.size == 0 {
+      replaces == survey.revisions and revision == first_revision
+    } else {
+      last set_registers(_, _, _, previous) returned _
+        and revision > previous
+        and every replaced in replaces { replaced == previous }
+    }
+  }
+
+  claim before Gateway.send(_, updates) {
+    every update in updates { update.screen.revision == first_revision }
+  }
+
+  // What's ready is decided from every reading so far, and by this run's screens.
+  claim never uses Progress.check except [check_labels]
+  claim never uses Gateway.read_shelves except [check_labels]
+  claim before Progress.final_prices(so_far) {
+    so_far.readings.size == check_labels.calls.size and so_far.revision == first_revision
+  }
+
   if survey.plan.groups.is_empty() { return }
 
   // This write is needed even if it changes no price. It shuts out earlier runs, and it makes later
@@ -91,6 +120,8 @@ fn carry_out(store: Store, survey: Survey, first_revision: Int, edit progress: P
   var polls = 0, announced = Set<Text>()
   loop {
     invariant progress.is_same_run(old progress)
+    invariant progress.readings.size == check_labels.calls.size
+    invariant last set_registers(_, _, _, previous) returned _ and previous == revision
     invariant every group in survey.plan.groups {
       every change in group { is_honored_everywhere(store, change.product, change.wanted) }
     }
@@ -100,9 +131,7 @@ fn carry_out(store: Store, survey: Survey, first_revision: Int, edit progress: P
       fail Stop.interrupted
     }
 
-    // The time is read after the reply, since a label may have changed just before it was sent.
-    shelves = store.gateway.read_shelves()
-    progress.check(shelves, Clock.monotonic())
+    check_labels(store.gateway, edit progress)
     if progress.is_overtaken() { fail Stop.overtaken }
     announce_silent_labels(store.name, progress, edit announced)
 
@@ -156,9 +185,28 @@ fn check_registers(store: Store, revision: Int) {
   tasks.each_index(store.registers.size, index => store.registers[index].check_unchanged(revision))
 }
 
+// The claims name this and not the clock, which the HTTP client also reads.
+fn read_clock() -> MonotonicTime { Clock.monotonic() }
+
+fn check_labels(gateway: Gateway, edit progress: Progress) {
+  claim progress.is_same_run(old progress)
+  claim if succeeds { progress.readings.size == old progress.readings.size + 1 }
+
+  // The time is read after the reply, since a label may have changed just before it was sent.
+  claim before Progress.check(_, shelves, now) {
+    last Gateway.read_shelves returned read
+      and identical(shelves, read)
+      and last read_clock returned now
+      and after Gateway.read_shelves returned _ { read_clock called }
+  }
+
+  shelves = gateway.read_shelves()
+  progress.check(shelves, read_clock())
+}
+
 // The radio may have lost a screen, so each is sent at every poll until it's confirmed.
 fn send_screens(gateway: Gateway, edit progress: Progress) {
-  claim progress.is_same_run(old progress)
+  claim progress.is_same_run(old progress) and identical(progress.readings, old progress.readings)
   claim before Gateway.send(_, updates) {
     every update in updates {
       update.screen.revision == (old progress).revision
@@ -177,7 +225,7 @@ fn send_screens(gateway: Gateway, edit progress: Progress) {
     LabelUpdate { label: item.label.id, product: item.label.product, screen: item.screen }
   }))
 
-  progress.mark_sent(pending, Clock.monotonic())
+  progress.mark_sent(pending, read_clock())
 }
 
 // The report may be an hour away, and a label that's replaced before then joins this run.
