@@ -222,16 +222,20 @@ pub fn Progress.labels_to_replace(self) -> List<Label> {
     .map(item => item.label)
 }
 
-// Whether all that's left, if anything, needs a person.
-pub fn Progress.is_over(self) -> Bool {
-  // No label that's holding a change up goes unreported.
-  claim if result and not @is_overtaken() {
-    every label: Label {
+// Every group whose labels have confirmed is written, and every label that hasn't is to be
+// replaced.
+pub spec fn Progress.is_settled(self) -> Bool {
+  (every rollout in @rollouts { rollout.is_written or rollout.status is :in_doubt(_) })
+    and every label: Label {
       every screen: Screen {
         if @is_pending(label, screen) { @is_silent(label) }
       }
     }
-  }
+}
+
+// Whether all that's left, if anything, needs a person.
+pub fn Progress.is_over(self) -> Bool {
+  claim if result and not @is_overtaken() { @is_settled() }
 
   @rollouts.all(rollout => rollout.is_completed() or rollout.status is :in_doubt(_))
     and @pending().all(item => @is_overdue(item.label))

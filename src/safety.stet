@@ -1,6 +1,6 @@
 // The spec's rules, in terms of the calls that one run makes in one store. `update.run` is proved
 // to keep them at every call, so it doesn't matter where a run is cut off.
-import ./change { was_offered }
+import ./change { Change, was_offered }
 import ./devices { LabelUpdate, Register }
 import ./progress { Progress }
 import ./rollout { has_cleared }
@@ -51,6 +51,24 @@ pub spec fn is_honored_everywhere(store: Store, product: Text, promised: Terms) 
       identical(asked, register)
         and prices.get(product) is some(charged)
         and charged.honors(promised)
+    }
+  }
+}
+
+// Whether every register in the store has accepted a write of exactly the change's new terms.
+pub spec fn is_written_everywhere(store: Store, change: Change) -> Bool {
+  every register in store.registers {
+    any Register.set_prices(asked, prices, _, _) returned _ {
+      identical(asked, register) and prices.get(change.product) == change.wanted
+    }
+  }
+}
+
+// Whether each group that's marked as written really was.
+pub spec fn are_marks_true(store: Store, so_far: Progress) -> Bool {
+  every rollout in so_far.rollouts {
+    every change in rollout.group {
+      if rollout.is_written { is_written_everywhere(store, change) }
     }
   }
 }

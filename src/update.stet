@@ -9,7 +9,9 @@ import tasks
 import ./devices { DeviceError, Gateway, LabelUpdate, Register }
 import ./plan { Plan }
 import ./progress { Progress, Timing }
-import ./safety { is_honored_everywhere, is_safe_to_charge, is_safe_to_show }
+import ./safety {
+  are_marks_true, is_honored_everywhere, is_safe_to_charge, is_safe_to_show, is_written_everywhere,
+}
 import ./stores { Store, Survey }
 import ./terms { Prices }
 
@@ -44,6 +46,13 @@ pub fn run(store: Store, survey: Survey, timing: Timing) -> Outcome {
     last Survey.next_revision(asked, _) returned first and identical(asked, survey)
   }
 
+  // What's completed is on every register. `Progress.completed` says that it's on every label.
+  claim identical(result.progress.plan, survey.plan) and result.progress.timing == timing
+  claim every change in result.progress.completed() { is_written_everywhere(store, change) }
+
+  // Unless it was stopped, it goes on until all that's left needs a person.
+  claim if result.stop is none { result.progress.is_settled() }
+
   revision = survey.next_revision(Clock.now())
   var progress = Progress.new(survey.plan, revision, survey.shelves, timing)
   carry_out(store, survey, revision, edit progress) catch e {
@@ -66,6 +75,10 @@ pub fn run(store: Store, survey: Survey, timing: Timing) -> Outcome {
 fn carry_out(store: Store, survey: Survey, first_revision: Int, edit progress: Progress) {
   proved require identical(progress.plan, survey.plan) and progress.revision == first_revision
   proved require progress.readings.is_empty()
+    and every rollout in progress.rollouts { not rollout.is_written }
+
+  claim progress.is_same_run(old progress) and are_marks_true(store, progress)
+  claim if succeeds { progress.is_settled() }
 
   claim before Register.set_prices(_, prices, _, _) {
     is_safe_to_charge(prices, survey, (old progress).timing.grace)
@@ -81,7 +94,9 @@ fn carry_out(store: Store, survey: Survey, first_revision: Int, edit progress: P
     if set_registers.calls.size == 0 {
       last Plan.interim_prices returned interim and identical(prices, interim)
     } else {
-      last Progress.final_prices returned final and identical(prices, final)
+      last Progress.final_prices returned final
+        and identical(prices, final)
+        and every product, terms in prices { survey.plan.source.wanted.get(product) == terms }
     }
   }
 
@@ -108,6 +123,14 @@ fn carry_out(store: Store, survey: Survey, first_revision: Int, edit progress: P
     so_far.readings.size == check_labels.calls.size and so_far.revision == first_revision
   }
 
+  // Nothing completes, and no screen is sent, until every register has said since the labels were
+  // last read that nobody else has changed it.
+  claim before Progress.complete_ready(_) { are_registers_checked() }
+  claim before Gateway.send(_, _) { are_registers_checked() }
+  claim before check_registers(_, revision) {
+    last set_registers(_, _, _, written) returned _ and written == revision
+  }
+
   if survey.plan.groups.is_empty() { return }
 
   // This write is needed even if it changes no price. It shuts out earlier runs, and it makes later
@@ -119,7 +142,11 @@ fn carry_out(store: Store, survey: Survey, first_revision: Int, edit progress: P
 
   var polls = 0, announced = Set<Text>()
   loop {
-    invariant progress.is_same_run(old progress)
+    invariant progress.is_same_run(old progress) and are_marks_true(store, progress)
+    invariant every group in survey.plan.groups {
+      every change in group { change.takes_away() or is_written_everywhere(store, change) }
+    }
+
     invariant progress.readings.size == check_labels.calls.size
     invariant last set_registers(_, _, _, previous) returned _ and previous == revision
     invariant every group in survey.plan.groups {
@@ -151,6 +178,10 @@ fn carry_out(store: Store, survey: Survey, first_revision: Int, edit progress: P
     if progress.is_over() { return }
     send_screens(store.gateway, edit progress)
   }
+}
+
+spec fn are_registers_checked() -> Bool {
+  after check_labels returned _ { set_registers returned _ or check_registers returned _ }
 }
 
 // Returns once every register has confirmed. `replaces` has the revision that each should be at.
@@ -190,6 +221,10 @@ fn read_clock() -> MonotonicTime { Clock.monotonic() }
 
 fn check_labels(gateway: Gateway, edit progress: Progress) {
   claim progress.is_same_run(old progress)
+  claim every i, rollout in progress.rollouts {
+    rollout.is_written == (old progress.rollouts)[i].is_written
+  }
+
   claim if succeeds { progress.readings.size == old progress.readings.size + 1 }
 
   // The time is read after the reply, since a label may have changed just before it was sent.
@@ -207,6 +242,7 @@ fn check_labels(gateway: Gateway, edit progress: Progress) {
 // The radio may have lost a screen, so each is sent at every poll until it's confirmed.
 fn send_screens(gateway: Gateway, edit progress: Progress) {
   claim progress.is_same_run(old progress) and identical(progress.readings, old progress.readings)
+  claim identical(progress.rollouts, old progress.rollouts)
   claim before Gateway.send(_, updates) {
     every update in updates {
       update.screen.revision == (old progress).revision
@@ -216,6 +252,19 @@ fn send_screens(gateway: Gateway, edit progress: Progress) {
           }
         }
     }
+  }
+
+  // A label's timeout only starts once the gateway has taken a screen for it.
+  claim before Progress.mark_sent(_, sent, now) {
+    last read_clock returned now
+      and last Gateway.send(_, updates) returned _
+      and every item in sent {
+        updates.has(LabelUpdate {
+          label: item.label.id,
+          product: item.label.product,
+          screen: item.screen,
+        })
+      }
   }
 
   pending = progress.pending()
