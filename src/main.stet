@@ -7,6 +7,7 @@ import sockets
 import system
 import tasks
 import web { Http }
+import ./account { Account }
 import ./devices { Gateway, Register }
 import ./price_list
 import ./progress { Timing }
@@ -68,6 +69,14 @@ fn visit(store: Store, wanted: Prices, options: Options) -> Report {
 
   claim update.run.calls.size <= 1
 
+  // The report is of that update.
+  claim before report.of_account(_, reported, _) {
+    last update.run returned outcome
+      and last Account.of(_, so_far) returned made
+      and identical(so_far, outcome.progress)
+      and identical(reported, made)
+  }
+
   survey = store.survey(wanted) catch e {
     return report.of_unread_store(store.name, update.Stop.after(e))
   }
@@ -75,7 +84,8 @@ fn visit(store: Store, wanted: Prices, options: Options) -> Report {
   if options.dry_run { return report.of_plan(store.name, survey.plan) }
 
   timing = Timing { grace: options.grace, label_timeout: options.label_timeout }
-  report.of_outcome(store.name, survey.plan, update.run(store, survey, timing))
+  outcome = update.run(store, survey, timing)
+  report.of_account(store.name, Account.of(survey.plan, outcome.progress), outcome.stop)
 }
 
 fn complain(exit_code: u8, message: Str) -> u8 {

@@ -4,6 +4,7 @@ import ./plan { Plan }
 import ./rollout { Reading, Rollout, all_confirmed, has_cleared }
 import ./shelf { Label, Screen, Shelf }
 import ./terms { Prices }
+import ./ties { times_in }
 
 pub data Timing { grace: Duration, label_timeout: Duration }
 
@@ -193,11 +194,46 @@ pub fn Progress.completed(self) -> List<Change> {
     }
   }
 
-  @rollouts.filter(rollout => rollout.is_completed()).flat_map(rollout => rollout.group)
+  claim every product: Text {
+    times_in(result, product) == @rollouts.sum(rollout => times_completed(rollout, product))
+  }
+
+  var changes = List<Change>()
+  for index, rollout in @rollouts {
+    invariant every product: Text {
+      times_in(changes, product) == @rollouts[..index].sum(done => times_completed(done, product))
+    }
+
+    if rollout.is_completed() { changes.extend(rollout.group) }
+  }
+
+  changes
+}
+
+spec fn times_completed(rollout: Rollout, product: Text) -> Int {
+  if rollout.is_completed() { times_in(rollout.group, product) } else { 0 }
 }
 
 pub fn Progress.held(self) -> List<Rollout> {
-  @rollouts.filter(rollout => not rollout.is_completed())
+  // It's all of the plan's groups that aren't completed.
+  claim every product: Text {
+    result.sum(rollout => times_in(rollout.group, product))
+        + @rollouts.sum(rollout => times_completed(rollout, product))
+      == @plan.groups.sum(group => times_in(group, product))
+  }
+
+  var found = List<Rollout>()
+  for index, rollout in @rollouts {
+    invariant every product: Text {
+      found.sum(done => times_in(done.group, product))
+          + @rollouts[..index].sum(done => times_completed(done, product))
+        == @plan.groups[..index].sum(group => times_in(group, product))
+    }
+
+    if not rollout.is_completed() { found.push(rollout) }
+  }
+
+  found
 }
 
 fn Progress.is_overdue(self, label: Label) -> Bool {

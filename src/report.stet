@@ -1,11 +1,12 @@
 // The words that the user reads.
 import printf
+import ./account { Account }
 import ./change { Change }
 import ./plan { Plan, Refusal }
 import ./rollout { Rollout, Status }
 import ./shelf { Label }
 import ./ties { Group }
-import ./update { Outcome, Stop }
+import ./update { Stop }
 
 pub data Report { text: Text, is_complete: Bool, not_sold: Set<Text> }
 
@@ -43,9 +44,8 @@ fn refused_lines(refusal: Refusal) -> List<Text> {
   refusal.group.map(change => "{describe_change(change)}; {reason}")
 }
 
-fn left_out(plan: Plan) -> Text {
-  section("Refused", plan.refusals.flat_map(refused_lines))
-    + section("Not sold here", plan.not_sold)
+fn left_out(refusals: [Refusal], not_sold: [Text]) -> Text {
+  section("Refused", refusals.flat_map(refused_lines)) + section("Not sold here", not_sold)
 }
 
 fn describe_stop(stop: Stop) -> Text {
@@ -84,23 +84,22 @@ fn held_lines(rollout: Rollout, was_stopped: Bool) -> List<Text> {
 fn describe_label(label: Label) -> Text { "{label.place}: label {label.id}, for {label.product}" }
 
 pub fn of_plan(store: Str, plan: Plan) -> Report {
-  text = line(store) + section("Planned", plan.groups.flat_map(planned_lines)) + left_out(plan)
+  text = line(store)
+    + section("Planned", plan.groups.flat_map(planned_lines))
+    + left_out(plan.refusals, plan.not_sold)
   Report { text, is_complete: plan.refusals.is_empty(), not_sold: Set.of(plan.not_sold) }
 }
 
-pub fn of_outcome(store: Str, plan: Plan, outcome: Outcome) -> Report {
-  progress = outcome.progress
-  held = progress.held()
+pub fn of_account(store: Str, done: Account, stop: Stop?) -> Report {
+  claim result.is_complete == done.is_complete()
 
   var text = line(store)
-  if outcome.stop is some(stop) { text += line("  Stopped: {describe_stop(stop)}") }
-  text += section("Completed", progress.completed().map(describe_change))
-  text += section("Held", held.flat_map(rollout => held_lines(rollout, outcome.stop is not none)))
-  text += left_out(plan)
-  text += section("Replace by hand", progress.labels_to_replace().map(describe_label).sorted())
-
-  is_complete = plan.refusals.is_empty() and held.is_empty()
-  Report { text, is_complete, not_sold: Set.of(plan.not_sold) }
+  if stop is some(reason) { text += line("  Stopped: {describe_stop(reason)}") }
+  text += section("Completed", done.completed.map(describe_change))
+  text += section("Held", done.held.flat_map(rollout => held_lines(rollout, stop is not none)))
+  text += left_out(done.refusals, done.not_sold)
+  text += section("Replace by hand", done.to_replace.map(describe_label).sorted())
+  Report { text, is_complete: done.is_complete(), not_sold: Set.of(done.not_sold) }
 }
 
 pub fn of_unread_store(store: Str, stop: Stop) -> Report {
@@ -110,6 +109,10 @@ pub fn of_unread_store(store: Str, stop: Stop) -> Report {
 
 // Stores differ in what they sell, but a product that none of them knows is probably mistyped.
 pub fn combine(stores: [Report], products: [Text]) -> Report {
+  claim if result.is_complete {
+    every store in stores { store.is_complete }
+  }
+
   unknown = products.filter(product => stores.all(store => store.not_sold.has(product)))
   var parts = stores.map(store => store.text)
   if not unknown.is_empty() { parts.push(line("No store sells: {unknown.join(", ")}")) }

@@ -33,6 +33,13 @@ fn unused_site(store: Str, address: system.Setting, edit used: Set<Text>) -> web
 }
 
 pub fn from_config(config: Map<Text, Addresses>, timeout: Duration) -> List<Store> {
+  // No store or register is left out.
+  claim if succeeds {
+    result.size == config.size and every i, entry in config.entry_list() {
+      result[i].name == entry.key and result[i].registers.size == entry.value.registers.size
+    }
+  }
+
   var all = List<Store>(), used = Set<Text>()
   for name, addresses in config {
     gateway = Gateway.new(unused_site(name, addresses.gateway, edit used), timeout)

@@ -1,0 +1,51 @@
+// What became of each listed product in one store, before it's put into words.
+import ./change { Change }
+import ./plan { Plan, Refusal }
+import ./progress { Progress }
+import ./rollout { Rollout }
+import ./shelf { Label }
+import ./ties { times_in }
+
+pub type Account {
+  pub readonly completed: List<Change>,
+  pub readonly held: List<Rollout>,
+  pub readonly refusals: List<Refusal>,
+  pub readonly not_sold: List<Text>,
+  pub readonly to_replace: List<Label>,
+}
+
+spec fn Account.times_mentioned(self, product: Text) -> Int {
+  times_in(@completed, product)
+    + @held.sum(rollout => times_in(rollout.group, product))
+    + @refusals.sum(refusal => times_in(refusal.group, product))
+    + @not_sold.count_of(product)
+}
+
+pub fn Account.of(plan: Plan, so_far: Progress) -> Account {
+  proved require identical(plan, so_far.plan)
+
+  // Each listed product is in it exactly once, and no other product is.
+  claim every product: Text {
+    result.times_mentioned(product) == Int(plan.source.wanted.has(product))
+  }
+
+  claim result.completed == so_far.completed()
+  claim every label: Label { result.to_replace.has(label) == so_far.is_silent(label) }
+
+  // It only counts as complete if each listed product was completed, or isn't sold.
+  claim if result.is_complete() {
+    every product, _ in plan.source.wanted {
+      times_in(result.completed, product) == 1 or plan.not_sold.has(product)
+    }
+  }
+
+  Account {
+    completed: so_far.completed(),
+    held: so_far.held(),
+    refusals: plan.refusals,
+    not_sold: plan.not_sold,
+    to_replace: so_far.labels_to_replace(),
+  }
+}
+
+pub fn Account.is_complete(self) -> Bool { @held.is_empty() and @refusals.is_empty() }
