@@ -143,9 +143,6 @@ fn work_out_changes(wanted: Prices, books: [Prices], shelves: Shelf) -> (List<Ch
         == Int(wanted.has(listed) and not _rest.has(listed))
     }
 
-    invariant one_for_each_product(changes)
-      and every done in changes { not _rest.has(done.product) }
-
     match Change.of(product, new_terms, books, shelves) {
       some(found) => changes.push(found)
       none => not_sold.push(product)

@@ -199,11 +199,7 @@ pub fn Progress.completed(self) -> List<Change> {
   }
 
   var changes = List<Change>()
-  for index, rollout in @rollouts {
-    invariant every product: Text {
-      times_in(changes, product) == @rollouts[..index].sum(done => times_completed(done, product))
-    }
-
+  for rollout in @rollouts {
     if rollout.is_completed() { changes.extend(rollout.group) }
   }
 

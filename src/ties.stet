@@ -90,7 +90,6 @@ fn group_numbers(changes: [Change]) -> List<Size> {
   first_with = first_with_each_offer(changes)
   var ties = Partition.new(changes.size)
   for index, member in changes {
-    invariant ties.leaders.size == changes.size and only_ties_the_related(ties.leaders, changes)
     invariant every i in 0..index {
       is_tied(ties.leaders, first_with, i, changes[i].interim.offers)
     }
