@@ -68,6 +68,7 @@ fn visit(store: Store, wanted: Prices, options: Options) -> Report {
   }
 
   claim update.run.calls.size <= 1
+  claim options.dry_run or Store.survey failed _ or update.run called
 
   // The report is of that update.
   claim before report.of_account(_, reported, _) {

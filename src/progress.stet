@@ -268,6 +268,7 @@ pub spec fn Progress.is_settled(self) -> Bool {
 // Whether all that's left, if anything, needs a person.
 pub fn Progress.is_over(self) -> Bool {
   claim if result and not @is_overtaken() { @is_settled() }
+  claim if @is_settled() { result }
 
   @rollouts.all(rollout => rollout.is_completed() or rollout.status is :in_doubt(_))
     and @pending().all(item => @is_overdue(item.label))

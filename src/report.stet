@@ -109,9 +109,10 @@ pub fn of_unread_store(store: Str, stop: Stop) -> Report {
 
 // Stores differ in what they sell, but a product that none of them knows is probably mistyped.
 pub fn combine(stores: [Report], products: [Text]) -> Report {
-  claim if result.is_complete {
-    every store in stores { store.is_complete }
-  }
+  claim result.is_complete
+    == ((every store in stores { store.is_complete }) and every product in products {
+      any store in stores { not store.not_sold.has(product) }
+    })
 
   unknown = products.filter(product => stores.all(store => store.not_sold.has(product)))
   var parts = stores.map(store => store.text)

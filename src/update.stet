@@ -12,6 +12,7 @@ import ./progress { Progress, Timing }
 import ./safety {
   are_marks_true, is_honored_everywhere, is_safe_to_charge, is_safe_to_show, is_written_everywhere,
 }
+import ./shelf { Label, Screen }
 import ./stores { Store, Survey }
 import ./terms { Prices }
 
@@ -251,6 +252,17 @@ fn send_screens(gateway: Gateway, edit progress: Progress) {
             change.product == update.product and change.wanted == update.screen.terms
           }
         }
+    }
+  }
+
+  // No label is skipped.
+  claim every label: Label {
+    every screen: Screen {
+      if succeeds and (old progress).is_pending(label, screen) {
+        any Gateway.send(_, updates) returned _ {
+          updates.has(LabelUpdate { label: label.id, product: label.product, screen })
+        }
+      }
     }
   }
 
