@@ -21,6 +21,14 @@ test "a refused write means that someone else has changed the register" {
   }
 }
 
+test "a check of a register names no prices, and leaves its revision as it was" {
+  var http = web.FakeHttp { replies: [web.reply(200)] }
+  with Http = edit http { lane().check_unchanged(4) }
+
+  expect http.sent.size == 1
+  expect http.sent[0].body.utf8() == `{"replaces":4,"revision":4,"prices":{}}`
+}
+
 test "a book with a price that isn't in whole cents is refused" {
   body =
     `{"revision":1,"prices":{"milk":{"cents":CENTS}}}`.replace("CENTS", each("1.5", "-1", "null"))

@@ -38,8 +38,17 @@ claim before visit(_, wanted, options) {
     and any cli.read<Options>(_) returned asked { identical(options, asked) }
 }
 
-// Nothing changes a device but by `update.run`, whose claims therefore cover every write.
+// There's no way to a device but the calls that the claims of these two are about.
 claim never uses network except [Store.survey, update.run]
+
+claim never uses network except [
+  Register.read_book,
+  Register.set_prices,
+  Register.check_unchanged,
+  Gateway.read_shelves,
+  Gateway.send,
+]
+
 claim never uses update.run except [visit]
 
 fn load_stores(timeout: Duration) -> List<Store> {

@@ -124,8 +124,8 @@ fn carry_out(store: Store, survey: Survey, first_revision: Int, edit progress: P
     so_far.readings.size == check_labels.calls.size and so_far.revision == first_revision
   }
 
-  // Nothing completes, and no screen is sent, until every register has said since the labels were
-  // last read that nobody else has changed it.
+  // No group is marked as written, and no screen is sent, until every register has said since the
+  // labels were last read that nobody else has changed it.
   claim before Progress.complete_ready(_) { are_registers_checked() }
   claim before Gateway.send(_, _) { are_registers_checked() }
   claim before check_registers(_, revision) {
