@@ -53,7 +53,11 @@ product's offer**. Products that aren't listed are left alone.
 To replace a label, take it off the shelf, then link a new one and unlink the old one at the gateway.
 A run that's still going picks it up. Otherwise run the same list again, as you would after a crash or
 Ctrl-C. That starts the grace period again. A new run takes over a store from one that's still
-waiting, whose remaining rises are then reported as held.
+waiting, whose unfinished changes are then reported as held.
+
+If anything else changes a register during a run, that store's run stops at its next check and says so
+at once. It doesn't undo the change, so **that register may charge more than the labels show until you
+run the list again**.
 
 It exits with 0 if everything completed, 1 if the report has something left to do, 2 for bad input and
 3 if the report couldn't be printed. Changing all 50,000 products in each of 20 stores with 10
@@ -61,20 +65,45 @@ registers took 14 s of CPU time and 1.9 GB.
 
 ## What's proved, and what's tested
 
+The proofs are about the calls that one run makes in one store, and the answers that it gets. They take
+the devices at their word ([DEVICES.md](DEVICES.md)). The numbers are those of the rules in
+[NOTES.md](NOTES.md).
+
 Proved:
 
-- The prices worked out for step 1 honor the new price and offer, all that any register honored when
-  it was read, and all that the product's labels had confirmed.
-- No label is sent anything unless step 1 has succeeded. After that, registers are only sent the new
-  prices of groups that were found ready.
-- A group with a rise or an ending offer is only ready if it passed every check over a whole grace
-  period. A check passes only if all of its labels have confirmed this run's screens, and no label's
-  last confirmed screen has an offer that the group is ending.
+- **No overcharge (1 to 3),** at every call, so wherever a run is cut off. A label is only sent the
+  listed terms, and only once every register has accepted a write that honors them. Every write honors
+  the listed terms. It also honors all that any register had or the product's labels had confirmed at
+  the start, until every reading over the whole `--grace` has found the group's labels confirmed, and
+  no label advertising an offer that it ends. [src/safety.stet](src/safety.stet) states this.
+- **Groups (3, 6).** Listed products that share an offer, old or new, are in one group, and unrelated
+  ones aren't. A group is refused just when it would end an offer that a product keeps at some register.
+  Otherwise every product that has that offer at any register is in the group, and is losing it too.
+- **Nothing is given away.** Step 1 has no price or offer that's neither old nor new.
+- **Revisions (4).** Each write names the revision that was read or last written. A run's screens have
+  a revision above the time in milliseconds, the registers' and those that their labels had confirmed
+  at the start. After each reading of the labels, every register has to accept a write or a check
+  before a screen is sent or a change first completes.
+- **The report's sections (5).** Once a store has been read and updated, even in part, each listed
+  product is in exactly one of Completed, Held, Refused and Not sold. If it's completed, every register
+  accepted exactly its new terms, and the last reading found all of its labels confirmed.
+- **Labels to replace** are just those, of planned products, that have confirmed neither this run's
+  screen nor a later run's, `--label-timeout` or more after the gateway first took a screen for them.
+  A run that isn't stopped only ends once every unconfirmed label of those products is on that list, and
+  every group whose labels have confirmed is completed.
 - A dry run sends no prices and no screens.
 
 Only tested, mostly against fake stores that look for an overcharge at every call:
 
-- That those parts add up to the rules in [NOTES.md](NOTES.md) through crashes, lost and late messages,
-  and runs at the same time.
-- Reading the price list, reaching every register, giving each check the right time and labels, tying
-  products by their offers, and the report.
+- That one run's safety carries over to the next, through crashes, lost and late messages, runs at the
+  same time and registers that were reset (4). Each run relies on some register still honoring whatever
+  a silent label shows.
+- That a completed change is taken back if someone else undoes it at a register during the run.
+- That a run ends, and that a dead label or a broken store holds up nothing else (6). Generated weeks
+  compare each product's section, and the labels to replace, with a separate model.
+- Reading the price list and the stores' addresses, the JSON and HTTP that carry each call, the report's
+  wording and the exit code.
+
+Checked at run time: that the prices, offer quantities and revisions that devices report are in range.
+
+Nothing stops a person from raising a price at a register. A run only notices, while it's still going.
