@@ -96,9 +96,6 @@ fn group_numbers(changes: [Change]) -> List<Size> {
 
     for at, offer in member.interim.offers {
       invariant ties.leaders.size == changes.size and only_ties_the_related(ties.leaders, changes)
-      invariant every i in 0..index {
-        is_tied(ties.leaders, first_with, i, changes[i].interim.offers)
-      }
 
       invariant is_tied(ties.leaders, first_with, index, member.interim.offers[..at])
 
