@@ -433,6 +433,19 @@ test "a completed change that's undone during the run is held, and the others st
   })
 }
 
+test "a cut that's put back isn't completed, though another register fails sooner" {
+  with_stores(() => {
+    run = start_command(command())
+    wait(10s)
+    set_peer("north-1", :status(404))
+    set_peer("north-2", :slow(1s))
+    Peers.set_by_hand("2", "milk", 200)
+    expect run.wait_for_exit(3m) == 1
+    expect not run.stdout().contains("Completed")
+    expect run.stderr().contains("someone else has changed the prices at register 2")
+  })
+}
+
 test "a lost screen isn't sent again once a register has put the price back" {
   with_stores(() => {
     Peers.set_radio("milk-a", :dead)
