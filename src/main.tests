@@ -446,6 +446,21 @@ test "a cut that's put back isn't completed, though another register fails soone
   })
 }
 
+test "a change at one register is announced at the next poll, whatever the other is doing" {
+  set_time_limit(120s)
+  (changed, other) = each(("1", "2"), ("2", "1"))
+  with_stores(() => {
+    run = start_command(command())
+    wait(each(10s, 50s))  // So the next poll checks the registers, or writes the rises.
+    set_peer("north-{other}", each(:ok, :status(401), :status(503), :drop, :down, :stall))
+    set_peer("north-{changed}", each(:ok, :slow(2s)))
+    Peers.set_by_hand(changed, "milk", 200)
+    wait(15s)
+    expect run.stderr().contains("someone else has changed the prices at register {changed}")
+    expect run.wait_for_exit(3m) == 1 and not run.stdout().contains("Completed")
+  })
+}
+
 test "a lost screen isn't sent again once a register has put the price back" {
   with_stores(() => {
     Peers.set_radio("milk-a", :dead)
