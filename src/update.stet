@@ -199,7 +199,7 @@ fn set_registers(store: Store, prices: Prices, replaces: [Int], revision: Int) {
     }
   }
 
-  tasks.each_index(store.registers.size, index => {
+  call_each_register(store, index => {
     store.registers[index].set_prices(prices, replaces[index], revision)
   })
 }
@@ -214,7 +214,24 @@ fn check_registers(store: Store, revision: Int) {
     }
   }
 
-  tasks.each_index(store.registers.size, index => store.registers[index].check_unchanged(revision))
+  call_each_register(store, index => store.registers[index].check_unchanged(revision))
+}
+
+// A refusal ends the other calls at once. Any other failure waits for them, since one of them may
+// yet be refused, and that matters more.
+fn call_each_register(store: Store, call: concurrent fn(Int) fails DeviceError) {
+  failures: List<DeviceError?> = tasks.map_index(store.registers.size, index => {
+    call(index) catch e {
+      if e.problem is :changed_by_another { fail e }
+      return e
+    }
+
+    none
+  })
+
+  for failure in failures {
+    if failure is some(error) { fail error }
+  }
 }
 
 // The claims name this and not the clock, which the HTTP client also reads.
