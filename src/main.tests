@@ -498,6 +498,32 @@ test "a cut isn't completed while a register can't say that it still has it" {
   })
 }
 
+// ## Labels that work
+
+test "a label that missed a screen isn't blamed for the time that a register was down" {
+  with_stores(() => {
+    Peers.set_radio("milk-a", :drops(5))
+    run = start_command(command())
+    wait(5s)
+    set_peer("north-2", :down)
+    wait(50s)
+    set_peer("north-2", :ok)
+    expect run.wait_for_exit(5m) == 0 and run.stderr() == ""
+    expect_weekly_prices()
+  })
+}
+
+test "a label that's linked again late in the grace period is sent its screen" {
+  with_stores(() => {
+    write_file("list.csv", header + "tea,3.20,,,\n")
+    run = start_command(command("list.csv"))
+    wait(50s)
+    Peers.hang_blank("tea-a")
+    expect run.wait_for_exit(5m) == 0 and run.stderr() == ""
+    expect Peers.shown("tea") == "320" and Peers.charged("tea") == "320"
+  })
+}
+
 // ## Registers that were replaced or reset
 
 test "registers with a lower revision than the labels can be updated" {
