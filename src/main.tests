@@ -524,6 +524,35 @@ test "a label that's linked again late in the grace period is sent its screen" {
   })
 }
 
+type Misses = Int where 0 <= it <= 2
+type Minutes = Int where 0 <= it <= 8
+
+table Device | peer: Str       | timeout: Duration {
+  register   | "north-2"       | 2m
+  gateway    | "north-gateway" | 10m
+}
+
+// A label is linked again and misses some screens. Up to two minutes later, a device is down for a
+// while, though not for long enough to stop the store.
+data Mishap { after: Minutes, misses: Misses, gap_seconds: u8, device: Device, outage: Minutes }
+
+test "a label that works is never to be replaced, whatever else goes wrong" (mishap: Mishap) {
+  set_time_limit(120s)
+  with_stores(() => {
+    times = "--grace 20m --label-timeout 3m --device-timeout {mishap.device.timeout}"
+    run = start_command("weekly.csv --stores north.json {times}")
+    wait(1s + 1m * mishap.after)
+    Peers.hang_blank("milk-a")
+    Peers.set_radio("milk-a", :drops(mishap.misses))
+    wait(500ms * Int(mishap.gap_seconds))
+    set_peer(mishap.device.peer, :down)
+    wait(1m * mishap.outage)
+    set_peer(mishap.device.peer, :ok)
+    expect run.wait_for_exit(30m) == 0 and run.stderr() == ""
+    expect_weekly_prices()
+  })
+}
+
 // ## Registers that were replaced or reset
 
 test "registers with a lower revision than the labels can be updated" {
