@@ -31,8 +31,7 @@
 - A group that would end an offer that another product keeps is refused whole, even its cuts.
 - If a register or the gateway can't be read, nothing changes in that store.
 - A register that's out of reach during a grace period has until a rise is due to come back. Meanwhile
-  no screen is sent and nothing new completes, but the labels' timeouts keep running. At any other time
-  it stops its store.
+  no screen is sent and nothing new completes. At any other time it stops its store.
 - A product that no register in a store knows is skipped there, and is an error only if no store sells
   it. If just some of a store's registers lack it, they're given it.
 - Registers may be replaced or reset. If all of a store's are, then rule 4 needs the clock of the
@@ -42,8 +41,10 @@
 - "Completed" is as of the store's last check. A completed change goes back to being held if one of
   its labels is linked or goes blank and doesn't confirm, or if someone else changes it at a register.
 - Every listed product's labels have to confirm again, even if its price is the same.
-- A label that's linked or goes blank during the grace period starts it again. One that goes blank
-  after its timeout is listed for replacement.
+- A label that's linked or goes blank during the grace period starts it again.
+- A label's timeout counts only the waits that follow a screen for it, and not the time spent on a
+  register or the gateway. If it goes blank, it has what's left of that time, so one that keeps going
+  blank is in the end listed for replacement.
 - Labels and registers are checked up to 30 s apart, or more while a device is being retried. So a rise
   may come a minute later than it could.
 - A list is refused if it names a product twice, or gives one offer name two sets of terms. An offer is

@@ -88,7 +88,8 @@ Proved:
   product is in exactly one of Completed, Held, Refused and Not sold. If it's completed, every register
   accepted exactly its new terms, and the last reading found all of its labels confirmed.
 - **Labels to replace** are just those, of planned products, that have confirmed neither this run's
-  screen nor a later run's, `--label-timeout` or more after the gateway first took a screen for them.
+  screen nor a later run's, after waits that add up to `--label-timeout`. A wait only counts if the
+  gateway had just taken a screen for that label.
   A run that isn't stopped only ends once every unconfirmed label of those products is on that list, and
   every group whose labels have confirmed is completed.
 - A dry run sends no prices and no screens.

@@ -8,6 +8,9 @@ import ./ties { times_in }
 
 pub data Timing { grace: Duration, label_timeout: Duration }
 
+// A label's id, and the product that it's linked to.
+type Link = (Text, Text)
+
 // A label, and the screen that it hasn't confirmed.
 pub data Pending { label: Label, screen: Screen }
 
@@ -20,11 +23,11 @@ pub type Progress {
   pub readonly rollouts: List<Rollout>,
   pub readonly timing: Timing,
   pub readonly shelves: Shelf,
-  checked_at: MonotonicTime = MonotonicTime.distant_past(),
+  just_sent: Set<Link> = Set(),  // since the labels were last read
 
-  // By label and product. An entry outlasts the label's confirmation, so that one that keeps going
-  // blank can't start the grace period again forever.
-  first_sent: Map<(Text, Text), MonotonicTime> = Map(),
+  // How long each label has been given to answer its screens, in all. An entry outlasts the label's
+  // confirmation, so that one that keeps going blank can't start the grace period again forever.
+  waited: Map<Link, Duration> = Map(),
   pub readonly plan: ProofOnly<Plan>,
   pub readonly revision: ProofOnly<Int>,
   pub readonly readings: ProofOnly<List<Reading>> = proof_only([]),
@@ -35,9 +38,7 @@ pub type Progress {
       and rollout.revision == @revision
       and identical(rollout.readings, @readings)
   }
-  claim if @readings.last() is some(latest) {
-    identical(latest.shelves, @shelves) and latest.at == @checked_at
-  }
+  claim if @readings.last() is some(latest) { identical(latest.shelves, @shelves) }
   claim every method { @is_same_run(old self) }
 
 pub spec fn Progress.is_same_run(self, other: Progress) -> Bool {
@@ -47,6 +48,7 @@ pub spec fn Progress.is_same_run(self, other: Progress) -> Bool {
 pub fn Progress.new(plan: Plan, revision: Int, take shelves: Shelf, timing: Timing) -> Progress {
   claim identical(result.plan, plan) and result.revision == revision and result.timing == timing
   claim result.readings.is_empty() and every rollout in result.rollouts { not rollout.is_written }
+  claim result.just_sent.is_empty() and result.waited.is_empty()
 
   Progress {
     rollouts: plan.groups.map(group => Rollout.new(group, revision)),
@@ -95,30 +97,38 @@ pub fn Progress.pending(self) -> List<Pending> {
   found
 }
 
-pub fn Progress.mark_sent(edit self, sent: [Pending], now: MonotonicTime) {
-  claim identical(self, Progress { ..old self, first_sent: @first_sent })
-
-  // A label's timeout runs from its first screen.
-  claim every key: (Text, Text) {
-    is_sent = any item in sent { (item.label.id, item.label.product) == key }
-    @first_sent.get(key)
-      == if is_sent { (old @first_sent).get(key) else now } else { (old @first_sent).get(key) }
+pub fn Progress.mark_sent(edit self, sent: [Pending]) {
+  claim identical(self, Progress { ..old self, just_sent: @just_sent })
+  claim every link: Link {
+    @just_sent.has(link) == any item in sent { (item.label.id, item.label.product) == link }
   }
 
-  for item in sent {
-    _ = @first_sent.get_or_insert((item.label.id, item.label.product), now)
+  @just_sent = Set.of(sent.map(item => (item.label.id, item.label.product)))
+}
+
+// Counts `pause` toward the timeout of each label that was sent a screen just before it. Other time
+// doesn't count, since a label isn't to blame for a register or a gateway that's out of reach.
+pub fn Progress.count_wait(edit self, pause: Duration) {
+  claim identical(self, Progress { ..old self, just_sent: @just_sent, waited: @waited })
+  claim @just_sent.is_empty()
+  claim every link: Link {
+    before = (old @waited).get(link)
+    @waited.get(link) == if (old @just_sent).has(link) { (before else 0s) + pause } else { before }
   }
+
+  for link in @just_sent { @waited.get_or_insert(link, 0s) += pause }
+  @just_sent = Set()
 }
 
 // Records what the labels had confirmed by `now`.
 pub fn Progress.check(edit self, take shelves: Shelf, now: MonotonicTime) {
   claim identical(@readings, old @readings + [Reading { shelves, at: now }])
   claim every i, rollout in @rollouts { rollout.is_written == (old @rollouts)[i].is_written }
+  claim identical(@just_sent, old @just_sent) and identical(@waited, old @waited)
 
   for edit rollout in @rollouts { rollout.check(shelves, now) }
   @readings = proof_only(@readings + [Reading { shelves, at: now }])
   @shelves = shelves
-  @checked_at = now
 }
 
 pub fn Progress.is_overtaken(self) -> Bool { @pending().any(item => item.is_overtaken()) }
@@ -174,6 +184,7 @@ pub fn Progress.complete_ready(edit self) {
 
 // Call this with what the registers have, once someone else has changed them.
 pub fn Progress.compare(edit self, books: [Prices]) {
+  claim identical(self, Progress { ..old self, rollouts: @rollouts })
   claim every i, rollout in @rollouts {
     rollout.is_written
       == ((old @rollouts)[i].is_written and every change in rollout.group {
@@ -233,8 +244,8 @@ pub fn Progress.held(self) -> List<Rollout> {
 }
 
 fn Progress.is_overdue(self, label: Label) -> Bool {
-  sent_at = @first_sent.get((label.id, label.product)) else return false
-  @checked_at - sent_at >= @timing.label_timeout
+  waited = @waited.get((label.id, label.product)) else return false
+  waited >= @timing.label_timeout
 }
 
 // Whether the label has had its time to confirm this run's screen, and hasn't confirmed that or a
@@ -242,8 +253,8 @@ fn Progress.is_overdue(self, label: Label) -> Bool {
 pub spec fn Progress.is_silent(self, label: Label) -> Bool {
   (any screen: Screen { @is_pending(label, screen) })
     and not (label.confirmed is some(shown) and shown.revision > @revision)
-    and @first_sent.get((label.id, label.product)) is some(sent_at)
-    and @checked_at - sent_at >= @timing.label_timeout
+    and @waited.get((label.id, label.product)) is some(waited)
+    and waited >= @timing.label_timeout
 }
 
 pub fn Progress.labels_to_replace(self) -> List<Label> {

@@ -13,16 +13,17 @@ fn started() -> Progress {
   wanted: Prices = Map.of_pairs([("milk", price(90)), ("tea", price(110))])
   timing = Timing { grace: 60m, label_timeout: 10m }
   var progress = Progress.new(Plan.of(wanted, [book], shelves), this_run, shelves, timing)
-  progress.mark_sent(progress.pending(), minute(0))
+  progress.mark_sent(progress.pending())
   progress
 }
 
-// Returns the products that go to the registers.
-fn Progress.step(edit self, minutes: Int, labels: [Label]) -> List<Text> {
+// Polls at the given minute, after a pause. Returns the products that go to the registers.
+fn Progress.step(edit self, minutes: Int, labels: [Label], pause: Duration = 1m) -> List<Text> {
   @check(Shelf.of(labels), minute(minutes))
+  @count_wait(pause)
   raised = @final_prices().keys()
   @complete_ready()
-  @mark_sent(@pending(), minute(minutes))
+  @mark_sent(@pending())
   raised
 }
 
@@ -36,15 +37,27 @@ test "each group completes in its own time" {
 
 test "a label is given up on at its timeout, however often it was sent" {
   var progress = started()
-  _ = progress.step(9, [new_milk, old_tea])
+  _ = progress.step(9, [new_milk, old_tea], 9m)
   expect progress.labels_to_replace().is_empty() and not progress.is_over()
   _ = progress.step(10, [new_milk, old_tea])
   expect progress.labels_to_replace() == [old_tea] and progress.is_over()
 }
 
+test "a label that keeps going blank is given up on once its waits add up to the timeout" {
+  var progress = started()
+  blank = Label { ..old_tea, confirmed: none }
+  for round in 1..=10 {
+    expect not progress.is_over()
+    _ = progress.step(2 * round - 1, [new_milk, new_tea])
+    _ = progress.step(2 * round, [new_milk, blank])
+  }
+
+  expect progress.labels_to_replace() == [blank] and progress.is_over()
+}
+
 test "a replacement gets a timeout of its own" {
   var progress = started()
-  _ = progress.step(10, [new_milk, Label { ..old_tea, id: "spare", confirmed: none }])
+  _ = progress.step(10, [new_milk, Label { ..old_tea, id: "spare", confirmed: none }], 10m)
   expect progress.labels_to_replace().is_empty() and not progress.is_over()
 }
 
@@ -57,6 +70,6 @@ test "only a later revision means that another run has taken over" {
 
 test "a label that has answered a later run doesn't need replacing" {
   var progress = started()
-  _ = progress.step(30, [new_milk, label("tea", price(95), this_run + 1)])
+  _ = progress.step(30, [new_milk, label("tea", price(95), this_run + 1)], 30m)
   expect progress.labels_to_replace().is_empty()
 }

@@ -124,6 +124,10 @@ fn carry_out(store: Store, survey: Survey, first_revision: Int, edit progress: P
     so_far.readings.size == check_labels.calls.size and so_far.revision == first_revision
   }
 
+  // Nothing else counts toward a label's timeout.
+  claim never uses Progress.mark_sent except [send_screens]
+  claim never uses Progress.count_wait except [check_labels]
+
   // No group is marked as written, and no screen is sent, until every register has said since the
   // labels were last read that nobody else has changed it.
   claim before Progress.complete_ready(_) { are_registers_checked() }
@@ -155,11 +159,7 @@ fn carry_out(store: Store, survey: Survey, first_revision: Int, edit progress: P
     }
 
     polls += 1
-    if tasks.sleep(backoff.delay_after(polls, first_poll, slowest_poll)) is not :woke {
-      fail Stop.interrupted
-    }
-
-    check_labels(store.gateway, edit progress)
+    check_labels(store.gateway, backoff.delay_after(polls, first_poll, slowest_poll), edit progress)
     if progress.is_overtaken() { fail Stop.overtaken }
     announce_silent_labels(store.name, progress, edit announced)
 
@@ -177,6 +177,13 @@ fn carry_out(store: Store, survey: Survey, first_revision: Int, edit progress: P
 
     progress.complete_ready()
     if progress.is_over() { return }
+    prove every group in progress.plan.groups {
+      every change in group {
+        survey.plan.source.wanted.get(change.product) == change.wanted
+          and is_honored_everywhere(store, change.product, change.wanted)
+      }
+    }
+
     send_screens(store.gateway, edit progress)
   }
 }
@@ -237,7 +244,12 @@ fn call_each_register(store: Store, call: concurrent fn(Int) fails DeviceError) 
 // The claims name this and not the clock, which the HTTP client also reads.
 fn read_clock() -> MonotonicTime { Clock.monotonic() }
 
-fn check_labels(gateway: Gateway, edit progress: Progress) {
+fn wait(pause: Duration) {
+  if tasks.sleep(pause) is not :woke { fail Stop.interrupted }
+}
+
+// Gives the labels `pause` to answer, and then reads them.
+fn check_labels(gateway: Gateway, pause: Duration, edit progress: Progress) {
   claim progress.is_same_run(old progress)
   claim every i, rollout in progress.rollouts {
     rollout.is_written == (old progress.rollouts)[i].is_written
@@ -253,8 +265,15 @@ fn check_labels(gateway: Gateway, edit progress: Progress) {
       and after Gateway.read_shelves returned _ { read_clock called }
   }
 
+  // Just the time that the labels really had before this reading counts toward their timeouts.
+  claim before Gateway.read_shelves(_) { wait(pause) returned _ }
+  claim before Progress.count_wait(_, counted) { counted == pause and Progress.check returned _ }
+  claim Progress.count_wait.calls.size == Int(succeeds)
+
+  wait(pause)
   shelves = gateway.read_shelves()
   progress.check(shelves, read_clock())
+  progress.count_wait(pause)
 }
 
 // The radio may have lost a screen, so each is sent at every poll until it's confirmed.
@@ -283,17 +302,15 @@ fn send_screens(gateway: Gateway, edit progress: Progress) {
     }
   }
 
-  // A label's timeout only starts once the gateway has taken a screen for it.
-  claim before Progress.mark_sent(_, sent, now) {
-    last read_clock returned now
-      and last Gateway.send(_, updates) returned _
-      and every item in sent {
-        updates.has(LabelUpdate {
-          label: item.label.id,
-          product: item.label.product,
-          screen: item.screen,
-        })
-      }
+  // A label is only waited for once the gateway has taken a screen for it.
+  claim before Progress.mark_sent(_, sent) {
+    last Gateway.send(_, updates) returned _ and every item in sent {
+      updates.has(LabelUpdate {
+        label: item.label.id,
+        product: item.label.product,
+        screen: item.screen,
+      })
+    }
   }
 
   pending = progress.pending()
@@ -303,7 +320,7 @@ fn send_screens(gateway: Gateway, edit progress: Progress) {
     LabelUpdate { label: item.label.id, product: item.label.product, screen: item.screen }
   }))
 
-  progress.mark_sent(pending, read_clock())
+  progress.mark_sent(pending)
 }
 
 // The report may be an hour away, and a label that's replaced before then joins this run.
