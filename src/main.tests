@@ -235,6 +235,31 @@ test "a rise with no label is held, and half of an offer can't be ended" {
   })
 }
 
+test "a leftover label that keeps an offer from ending is to be replaced" {
+  with_stores(() => {
+    for register in ["1", "2"] { Peers.forget(register, "plum") }
+    write_file("list.csv", header + "peach,0.85,,,\n")
+    expect run_command(command("list.csv")) == CommandResult {
+      exit_code: 1,
+      stdout: """
+        north
+          Held:
+            a label still advertises Yogurt 3 for 2.00
+              peach: 0.85 (Yogurt 3 for 2.00) -> 0.85
+                registers charge 0.85 (Yogurt 3 for 2.00)
+          Replace by hand:
+            aisle 1: label plum-a, for plum
+
+        """,
+      stderr: "north: replace label plum-a, for plum, at aisle 1\n",
+    }
+
+    Peers.take_down("plum-a", Moment.from_ms(checkpoint().at))
+    expect run_command(command("list.csv")).exit_code == 0
+    expect Peers.charged("peach") == "85"
+  })
+}
+
 // ## Failures and other runs
 
 // Undoes the weekly list, and takes tea below where it started.
