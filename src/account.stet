@@ -32,6 +32,15 @@ pub fn Account.of(plan: Plan, so_far: Progress) -> Account {
   claim result.completed == so_far.completed()
   claim every label: Label { result.to_replace.has(label) == so_far.is_silent(label) }
 
+  // Once the run has settled, nobody has to search for a label that's holding up a group.
+  claim every rollout in so_far.rollouts {
+    every label: Label {
+      if so_far.is_settled() and so_far.is_held_up_by(rollout, label) {
+        result.to_replace.has(label)
+      }
+    }
+  }
+
   // It only counts as complete if each listed product was completed, or isn't sold.
   claim if result.is_complete() {
     every product, _ in plan.source.wanted {

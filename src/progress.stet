@@ -276,6 +276,17 @@ pub spec fn Progress.is_settled(self) -> Bool {
     }
 }
 
+// Whether the label is on the shelves, and hasn't confirmed its change in the group, or has
+// advertised since the run began an offer that the group ends.
+pub spec fn Progress.is_held_up_by(self, rollout: Rollout, label: Label) -> Bool {
+  @shelves.labels_of(label.product).has(label) and any change in rollout.group {
+    (change.product == label.product
+        and label.confirmed != Screen { revision: @revision, terms: change.wanted })
+      or (@plan.source.shelves.labels_of(label.product).has(label)
+        and any offer in label.offers() { change.ends(offer) })
+  }
+}
+
 // Whether all that's left, if anything, needs a person.
 pub fn Progress.is_over(self) -> Bool {
   claim if result and not @is_overtaken() { @is_settled() }
