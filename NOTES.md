@@ -29,6 +29,8 @@
 ## Other rules
 
 - A group that would end an offer that another product keeps is refused whole, even its cuts.
+- A label that gets no screen, since its product isn't listed or isn't sold, keeps any offer that it
+  advertises from ending. It's listed for replacement at once.
 - If a register or the gateway can't be read, nothing changes in that store.
 - A register that's out of reach during a grace period has until a rise is due to come back. Meanwhile
   no screen is sent and nothing new completes. At any other time it stops its store.

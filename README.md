@@ -89,7 +89,8 @@ Proved:
   accepted exactly its new terms, and the last reading found all of its labels confirmed.
 - **Labels to replace** are just those, of planned products, that have confirmed neither this run's
   screen nor a later run's, after waits that add up to `--label-timeout`. A wait only counts if the
-  gateway had just taken a screen for that label.
+  gateway had just taken a screen for that label. The only others are labels that get no screen, and
+  have advertised since the start an offer that the list ends, such as a discontinued product's.
   A run that isn't stopped only ends once every unconfirmed label of those products is on that list, and
   every group whose labels have confirmed is completed.
 - A dry run sends no prices and no screens.

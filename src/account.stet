@@ -1,7 +1,7 @@
 // What became of each listed product in one store, before it's put into words.
 import ./change { Change }
 import ./plan { Plan, Refusal }
-import ./progress { Progress }
+import ./progress { Progress, no_holdup_is_hidden }
 import ./rollout { Rollout }
 import ./shelf { Label }
 import ./ties { times_in }
@@ -30,7 +30,9 @@ pub fn Account.of(plan: Plan, so_far: Progress) -> Account {
   }
 
   claim result.completed == so_far.completed()
-  claim every label: Label { result.to_replace.has(label) == so_far.is_silent(label) }
+  claim every label: Label {
+    result.to_replace.has(label) == (so_far.is_silent(label) or so_far.is_left_over(label))
+  }
 
   // Once the run has settled, nobody has to search for a label that's holding up a group.
   claim every rollout in so_far.rollouts {
@@ -39,6 +41,8 @@ pub fn Account.of(plan: Plan, so_far: Progress) -> Account {
         result.to_replace.has(label)
       }
     }
+  } by {
+    no_holdup_is_hidden(so_far, rollout, label)
   }
 
   // It only counts as complete if each listed product was completed, or isn't sold.

@@ -1,6 +1,6 @@
 // Turns the price list into one store's groups of changes.
 import ./change { Change }
-import ./shelf { Shelf }
+import ./shelf { Label, Shelf }
 import ./terms { Offer, Prices }
 import ./ties { Group, is_one_group, tie_by_offers, times_in }
 
@@ -185,6 +185,15 @@ fn first_kept_ending(group: Group, kept: Map<Offer, Text>) -> Offer? {
   none
 }
 
+// So a label that advertises an offer which is ending doesn't show its product's new terms.
+pub proof fn no_change_keeps_what_ends(plan: Plan, offer: Offer, group: Group, change: Change) {
+  require plan.ends(offer), plan.groups.has(group), group.has(change)
+  claim not change.wanted.offers.has(offer)
+
+  prove plan.source.changes.has(change)
+  prove not keeps(change.product, offer, plan.source.wanted, plan.source.books)
+}
+
 // An offer never ends for one product alone. Whatever else has it at any register is in the same
 // group, so that it waits for the same labels, and loses the offer in the same write.
 pub proof fn offers_end_together(
@@ -202,6 +211,57 @@ pub proof fn offers_end_together(
 
   prove not keeps(product, offer, plan.source.wanted, plan.source.books)
   prove plan.source.wanted.has(product) and is_sold(product, plan.source.books)
+}
+
+pub spec fn Plan.has_change_for(self, product: Text) -> Bool {
+  any group in @groups {
+    any member in group { member.product == product }
+  }
+}
+
+pub spec fn Plan.ends(self, offer: Offer) -> Bool {
+  any group in @groups { ends(group, offer) }
+}
+
+fn Plan.products(self) -> Set<Text> {
+  claim every product: Text { result.has(product) == @has_change_for(product) }
+
+  var products = Set<Text>()
+  for group in @groups {
+    for member in group { products.add(member.product) }
+  }
+
+  products
+}
+
+fn Plan.ending_offers(self) -> Set<Offer> {
+  claim every offer: Offer { result.has(offer) == @ends(offer) }
+
+  var offers = Set<Offer>()
+  for group in @groups {
+    for member in group { offers.extend(member.ending_offers()) }
+  }
+
+  offers
+}
+
+// Whether the label advertised an offer that the plan ends, and will get no screen, as when its
+// product is no longer sold. The offer can't end until someone takes that label away.
+pub spec fn Plan.leaves_over(self, label: Label) -> Bool {
+  @source.shelves.labels_of(label.product).has(label)
+    and not @has_change_for(label.product)
+    and any offer in label.offers() { @ends(offer) }
+}
+
+pub fn Plan.leftover_labels(self, shelves: Shelf) -> List<Label> {
+  proved require identical(shelves, @source.shelves)
+  claim every label: Label { result.has(label) == @leaves_over(label) }
+
+  planned = @products()
+  ending = @ending_offers()
+  shelves.all_labels().filter(label => {
+    not planned.has(label.product) and label.offers().any(offer => ending.has(offer))
+  })
 }
 
 // What every register has to confirm before any label changes.

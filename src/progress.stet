@@ -1,6 +1,6 @@
 // How far one store's groups have come, and which labels are holding them up.
 import ./change { Change }
-import ./plan { Plan }
+import ./plan { Plan, no_change_keeps_what_ends }
 import ./rollout { Reading, Rollout, all_confirmed, has_cleared }
 import ./shelf { Label, Screen, Shelf }
 import ./terms { Prices }
@@ -23,6 +23,7 @@ pub type Progress {
   pub readonly rollouts: List<Rollout>,
   pub readonly timing: Timing,
   pub readonly shelves: Shelf,
+  leftovers: List<Label>,
   just_sent: Set<Link> = Set(),  // since the labels were last read
 
   // How long each label has been given to answer its screens, in all. An entry outlasts the label's
@@ -39,6 +40,7 @@ pub type Progress {
       and identical(rollout.readings, @readings)
   }
   claim if @readings.last() is some(latest) { identical(latest.shelves, @shelves) }
+  claim every label: Label { @leftovers.has(label) == @plan.leaves_over(label) }
   claim every method { @is_same_run(old self) }
 
 pub spec fn Progress.is_same_run(self, other: Progress) -> Bool {
@@ -46,6 +48,7 @@ pub spec fn Progress.is_same_run(self, other: Progress) -> Bool {
 }
 
 pub fn Progress.new(plan: Plan, revision: Int, take shelves: Shelf, timing: Timing) -> Progress {
+  proved require identical(shelves, plan.source.shelves)
   claim identical(result.plan, plan) and result.revision == revision and result.timing == timing
   claim result.readings.is_empty() and every rollout in result.rollouts { not rollout.is_written }
   claim result.just_sent.is_empty() and result.waited.is_empty()
@@ -53,6 +56,7 @@ pub fn Progress.new(plan: Plan, revision: Int, take shelves: Shelf, timing: Timi
   Progress {
     rollouts: plan.groups.map(group => Rollout.new(group, revision)),
     timing,
+    leftovers: plan.leftover_labels(shelves),
     shelves,
     plan: proof_only(plan),
     revision: proof_only(revision),
@@ -257,12 +261,20 @@ pub spec fn Progress.is_silent(self, label: Label) -> Bool {
     and waited >= @timing.label_timeout
 }
 
-pub fn Progress.labels_to_replace(self) -> List<Label> {
-  claim every label: Label { result.has(label) == @is_silent(label) }
+// Whether the plan leaves the label over, and it's still on the shelves as it was.
+pub spec fn Progress.is_left_over(self, label: Label) -> Bool {
+  @plan.leaves_over(label) and @shelves.labels_of(label.product).has(label)
+}
 
-  @pending()
+pub fn Progress.labels_to_replace(self) -> List<Label> {
+  claim every label: Label {
+    result.has(label) == (@is_silent(label) or @is_left_over(label))
+  }
+
+  silent = @pending()
     .filter(item => @is_overdue(item.label) and not item.is_overtaken())
     .map(item => item.label)
+  silent + @leftovers.filter(label => @shelves.labels_of(label.product).has(label))
 }
 
 // Every group whose labels have confirmed is written, and every label that hasn't is to be
@@ -284,6 +296,31 @@ pub spec fn Progress.is_held_up_by(self, rollout: Rollout, label: Label) -> Bool
         and label.confirmed != Screen { revision: @revision, terms: change.wanted })
       or (@plan.source.shelves.labels_of(label.product).has(label)
         and any offer in label.offers() { change.ends(offer) })
+  }
+}
+
+pub proof fn no_holdup_is_hidden(so_far: Progress, rollout: Rollout, label: Label) {
+  require so_far.rollouts.has(rollout), so_far.is_held_up_by(rollout, label), so_far.is_settled()
+  claim so_far.is_silent(label) or so_far.is_left_over(label)
+
+  prove so_far.plan.groups.has(rollout.group)
+  prove every other in so_far.rollouts {
+    every change in other.group {
+      every offer in label.offers() {
+        if so_far.plan.ends(offer) { not change.wanted.offers.has(offer) }
+      }
+    }
+  } by {
+    no_change_keeps_what_ends(so_far.plan, offer, other.group, change)
+  }
+
+  prove every other in so_far.rollouts {
+    every change in other.group {
+      screen = Screen { revision: so_far.revision, terms: change.wanted }
+      if change.product == label.product and label.confirmed != screen {
+        so_far.is_pending(label, screen)
+      }
+    }
   }
 }
 

@@ -1,4 +1,4 @@
-import ./samples { label, minute, price }
+import ./samples { label, minute, price, three_for_two }
 
 const this_run = 7
 const old_milk: Label = label("milk", price(100))
@@ -59,6 +59,21 @@ test "a replacement gets a timeout of its own" {
   var progress = started()
   _ = progress.step(10, [new_milk, Label { ..old_tea, id: "spare", confirmed: none }], 10m)
   expect progress.labels_to_replace().is_empty() and not progress.is_over()
+}
+
+test "a leftover label is to be replaced only while it's on the shelves as it was" {
+  in_offer = price(85, [three_for_two])
+  peach = label("peach", in_offer)
+  kiwi = label("kiwi", in_offer)
+  shelves = Shelf.of([peach, kiwi, old_milk])
+  wanted: Prices = Map.of_pairs([("peach", price(85))])
+  plan = Plan.of(wanted, [Map.of_pairs([("peach", in_offer)])], shelves)
+  var progress = Progress.new(plan, this_run, shelves, Timing { grace: 60m, label_timeout: 10m })
+  expect progress.labels_to_replace() == [kiwi]
+
+  // It's taken down, or a later run puts its product back on sale.
+  _ = progress.step(1, List.filled(each(0, 1), label("kiwi", in_offer, this_run + 1)) + [peach])
+  expect progress.labels_to_replace().is_empty()
 }
 
 test "only a later revision means that another run has taken over" {

@@ -50,3 +50,18 @@ pub fn Shelf.labels_of(self, product: Str) -> [Label] {
 }
 
 pub fn Shelf.advertises(self, offer: Offer) -> Bool { @advertised.has(offer) }
+
+pub fn Shelf.all_labels(self) -> List<Label> {
+  claim every label: Label { result.has(label) == @labels_of(label.product).has(label) }
+
+  var all = List<Label>()
+  for _, labels in @by_product {
+    invariant every label: Label {
+      all.has(label) == (@labels_of(label.product).has(label) and not _rest.has(label.product))
+    }
+
+    all.extend(labels)
+  }
+
+  all
+}

@@ -161,7 +161,7 @@ fn carry_out(store: Store, survey: Survey, first_revision: Int, edit progress: P
     polls += 1
     check_labels(store.gateway, backoff.delay_after(polls, first_poll, slowest_poll), edit progress)
     if progress.is_overtaken() { fail Stop.overtaken }
-    announce_silent_labels(store.name, progress, edit announced)
+    announce_labels_to_replace(store.name, progress, edit announced)
 
     final = progress.final_prices()
     if final.is_empty() {
@@ -324,7 +324,7 @@ fn send_screens(gateway: Gateway, edit progress: Progress) {
 }
 
 // The report may be an hour away, and a label that's replaced before then joins this run.
-fn announce_silent_labels(store: Str, progress: Progress, edit announced: Set<Text>) {
+fn announce_labels_to_replace(store: Str, progress: Progress, edit announced: Set<Text>) {
   for label in progress.labels_to_replace() {
     if announced.add(label.id) {
       message = "{store}: replace label {label.id}, for {label.product}, at {label.place}"
