@@ -312,6 +312,16 @@ test "labels aren't blamed when their gateway goes down" {
   })
 }
 
+test "a 409 from the gateway doesn't mean that someone has changed the prices" {
+  with_stores(() => {
+    run = start_command(command())
+    wait(10s)
+    set_peer("north-gateway", :status(409))
+    expect run.wait_for_exit(3m) == 1 and run.stderr() == ""
+    expect run.stdout().starts_with("north\n  Stopped: the label gateway failed: ")
+  })
+}
+
 test "Ctrl-C prints the report so far, and doesn't cut the grace period short" {
   with_stores(() => {
     run = start_command(command())
