@@ -13,6 +13,8 @@ const max_reply_bytes = 1 << 30
 const max_revision = 1 << 52
 
 pub data DeviceError { device: Text, problem: Problem }
+
+// Only a register that refuses a write can tell us that someone else has changed it.
 pub type Problem = changed_by_another | failed(Text)
 
 type Device { name: Text, api: web.Client }
@@ -71,6 +73,8 @@ pub fn Register.new(name: Str, take site: web.Site, timeout: Duration) -> Regist
 }
 
 pub fn Register.read_book(self) -> Book {
+  claim if fails DeviceError(e) { e.problem is :failed(_) }
+
   book = @device.get<Book>("/prices")
   @device.check_revision(book.revision)
   book
@@ -100,6 +104,8 @@ pub fn Gateway.new(take site: web.Site, timeout: Duration) -> Gateway {
 }
 
 pub fn Gateway.read_shelves(self) -> Shelf {
+  claim if fails DeviceError(e) { e.problem is :failed(_) }
+
   labels = @device.get<List<Label>>("/labels")
   for label in labels {
     if label.confirmed is some(screen) { @device.check_revision(screen.revision) }
@@ -110,5 +116,7 @@ pub fn Gateway.read_shelves(self) -> Shelf {
 
 // This only queues the screens. A label may get its screen much later, or never.
 pub fn Gateway.send(self, updates: List<LabelUpdate>) {
+  claim if fails DeviceError(e) { e.problem is :failed(_) }
+
   @device.post("/screens", json.encode(updates))
 }
