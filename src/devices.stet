@@ -34,13 +34,7 @@ fn Device.new(name: Str, take site: web.Site, timeout: Duration) -> Device {
 }
 
 fn Device.error(self, cause: error.Error) -> DeviceError {
-  problem: Problem = if cause.code == "409" {
-    :changed_by_another
-  } else {
-    :failed(cause.operator_message())
-  }
-
-  DeviceError { device: @name, problem }
+  DeviceError { device: @name, problem: :failed(cause.operator_message()) }
 }
 
 fn Device.get<T: Json + Owned>(self, path: Url) -> T {
@@ -54,7 +48,7 @@ fn Device.post(self, path: Url, body: Str) {
 
   key = "{uuid.v4(Random.bytes(16))}"
   call = web.Request { method: "POST", headers: [("idempotency-key", key)], body: :json(body) }
-  _ = @api.request(path, call) catch e { fail @error(e) }
+  _ = @api.request(path, call)
 }
 
 fn Device.check_revision(self, revision: Int) {
@@ -80,19 +74,29 @@ pub fn Register.read_book(self) -> Book {
   book
 }
 
+fn Register.write(self, update: BookUpdate) {
+  @device.post("/prices", json.encode(update)) catch e {
+    if e.code == "409" {
+      fail DeviceError { device: @device.name, problem: :changed_by_another }
+    }
+
+    fail @device.error(e)
+  }
+}
+
 // The register refuses this unless it's still at the revision `replaces`. So prices that were
 // worked out from an older state, by this run or by another, never take effect.
 pub fn Register.set_prices(self, prices: Prices, replaces: Int, revision: Int) {
   claim if succeeds { Device.post returned _ }
 
-  @device.post("/prices", json.encode(BookUpdate { replaces, revision, prices }))
+  @write(BookUpdate { replaces, revision, prices })
 }
 
 // A write that changes nothing is refused like any other, and is far smaller than the whole book.
 pub fn Register.check_unchanged(self, revision: Int) {
   claim if succeeds { Device.post returned _ }
 
-  @device.post("/prices", json.encode(BookUpdate { replaces: revision, revision, prices: Map() }))
+  @write(BookUpdate { replaces: revision, revision, prices: Map() })
 }
 
 pub type Gateway { device: Device }
@@ -118,5 +122,5 @@ pub fn Gateway.read_shelves(self) -> Shelf {
 pub fn Gateway.send(self, updates: List<LabelUpdate>) {
   claim if fails DeviceError(e) { e.problem is :failed(_) }
 
-  @device.post("/screens", json.encode(updates))
+  @device.post("/screens", json.encode(updates)) catch e { fail @device.error(e) }
 }
