@@ -182,6 +182,10 @@ pub fn FakeStores.set_by_hand(edit self, register: Str, product: Str, cents: Int
 // The register keeps its prices, as if they'd been copied over, but not its revision.
 pub fn FakeStores.reset_register(edit self, name: Str) { @stores["north"].tills[name].revision = 0 }
 
+pub fn FakeStores.set_register_revision(edit self, name: Str, revision: Int) {
+  @stores["north"].tills[name].revision = revision
+}
+
 pub fn FakeStores.set_label_revision(edit self, id: Str, revision: Int) {
   edit store = @stores["north"]
   shown = store.labels[id].showing else panic("a blank label")

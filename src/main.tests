@@ -603,6 +603,18 @@ test "registers with a lower revision than the labels can be updated" {
   })
 }
 
+test "a register at the highest revision stops its store only until it's reset" {
+  with_stores(() => {
+    Peers.set_register_revision("2", (1 << 52) - each(0, 1))
+    run = run_command(command())
+    expect run.exit_code == 1 and run.stdout.contains("is out of range")
+
+    for register in ["1", "2"] { Peers.reset_register(register) }
+    expect run_command(command()).exit_code == 0
+    expect_weekly_prices()
+  })
+}
+
 test "a screen from before the registers were reset can't replace a later run's" {
   with_stores(() => {
     write_file("cut.csv", header + "tea,2.50,,,\n")
