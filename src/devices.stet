@@ -75,6 +75,10 @@ pub fn Register.read_book(self) -> Book {
 }
 
 fn Register.write(self, update: BookUpdate) {
+  // A register is never given a revision that a later run would refuse to read. Nor is a label,
+  // then, since a screen's revision is one that every register has taken.
+  claim before Device.post(_, _, _) { 0 <= update.revision <= 1 << 52 }
+
   @device.post("/prices", json.encode(update)) catch e {
     if e.code == "409" {
       fail DeviceError { device: @device.name, problem: :changed_by_another }
