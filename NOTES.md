@@ -38,6 +38,7 @@
   it. If just some of a store's registers lack it, they're given it.
 - Registers may be replaced or reset. If all of a store's are, then rule 4 needs the clock of the
   machine that runs the list to be later than it was for the runs before.
+- A store whose revisions have reached 2^52 can't be changed until those devices are reset or replaced.
 - If a label already shows less than the registers charge, they drop to that until it has changed.
 - A cut needs no grace period, but is completed only once its labels have confirmed.
 - "Completed" is as of the store's last check. A completed change goes back to being held if one of

@@ -79,6 +79,7 @@ fn Register.write(self, update: BookUpdate) {
   // then, since a screen's revision is one that every register has taken.
   claim before Device.post(_, _, _) { 0 <= update.revision <= 1 << 52 }
 
+  @device.check_revision(update.revision)
   @device.post("/prices", json.encode(update)) catch e {
     if e.code == "409" {
       fail DeviceError { device: @device.name, problem: :changed_by_another }

@@ -605,13 +605,23 @@ test "registers with a lower revision than the labels can be updated" {
 
 test "a register at the highest revision stops its store only until it's reset" {
   with_stores(() => {
-    Peers.set_register_revision("2", (1 << 52) - each(0, 1))
+    Peers.set_register_revision("2", 1 << 52)
     run = run_command(command())
     expect run.exit_code == 1 and run.stdout.contains("is out of range")
 
     for register in ["1", "2"] { Peers.reset_register(register) }
     expect run_command(command()).exit_code == 0
     expect_weekly_prices()
+  })
+}
+
+test "a store that runs out of revisions before its rise holds it, and can still be read" {
+  with_stores(() => {
+    Peers.set_register_revision("2", (1 << 52) - 1)
+    run = run_command(command())
+    expect run.exit_code == 1 and run.stdout.contains("is out of range")
+    expect Peers.charged("milk") == "180" and Peers.charged("tea") == "300"
+    expect run_command("{command()} --dry-run").exit_code == 0
   })
 }
 
