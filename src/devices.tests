@@ -57,3 +57,17 @@ test "a revision that leaves no room for the next one is refused" {
     expect lane().read_book() fails DeviceError { problem: :failed(_), .. }
   }
 }
+
+// A reply with no length, whose end is only marked by the connection closing.
+fn until_close(body: [u8]) -> web.SendResult {
+  :response(web.Response { status: 200, body: copy body, maybe_truncated: true })
+}
+
+test "a reply that breaks off is asked for again" {
+  var http = web.FakeHttp { replies: [until_close(`[{"id":`), until_close("[]")] }
+  with Http = edit http {
+    _ = Gateway.new(web.site("http://gateway.example"), 2m).read_shelves()
+  }
+
+  expect http.sent.size == 2
+}
