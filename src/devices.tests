@@ -71,3 +71,20 @@ test "a reply that breaks off is asked for again" {
 
   expect http.sent.size == 2
 }
+
+test "wherever a reply breaks off, and however often, the whole one is read" {
+  body = `{"revision":4,"prices":{"milk":{"cents":90}}}`
+  broken = List.filled(each(1, 6), until_close(body.bytes[..each(0..body.size)]))
+  with Http = web.FakeHttp { replies: broken + [until_close(body)] } {
+    expect lane().read_book() == Book { revision: 4, prices: Map.of_pairs([("milk", price(90))]) }
+  }
+}
+
+test "a device whose replies always break off is tried for its timeout, and no longer" {
+  started = Clock.monotonic()
+  with Http = web.FakeHttp { replies: List.filled(100, until_close(`{"revision":`)) } {
+    expect lane().read_book() fails DeviceError { problem: :failed(_), .. }
+  }
+
+  expect 100s <= Clock.monotonic() - started <= 2m
+}
