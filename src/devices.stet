@@ -1,6 +1,8 @@
 // Calls to a store's registers and to the gateway of its labels. DEVICES.md has the protocol.
+import backoff
 import error
 import json { Json }
+import tasks
 import uuid
 import web
 import ./shelf { Label, Screen, Shelf }
@@ -12,12 +14,14 @@ const max_reply_bytes = 1 << 30
 // Far more than counting can reach, which leaves room to count on in any JSON reader.
 const max_revision = 1 << 52
 
+const longest_retry_delay = 15s
+
 pub data DeviceError { device: Text, problem: Problem }
 
 // Only a register that refuses a write can tell us that someone else has changed it.
 pub type Problem = changed_by_another | failed(Text)
 
-type Device { name: Text, api: web.Client }
+type Device { name: Text, api: web.Client, timeout: Duration }
 
 // Every call is safe to repeat, so each is retried until `timeout` has passed. An attempt that
 // hangs leaves time for two more.
@@ -25,21 +29,34 @@ fn Device.new(name: Str, take site: web.Site, timeout: Duration) -> Device {
   retry = web.Retry {
     max_attempts: Int.max_value(),
     statuses: [408, 429, 500, 502, 503, 504],
-    max_delay: 15s,
+    max_delay: longest_retry_delay,
     time_limit: timeout,
     budget: false,
   }
 
-  Device { name, api: web.Client { site, timeout: timeout / 3, retry } }
+  Device { name, api: web.Client { site, timeout: timeout / 3, retry }, timeout }
 }
 
 fn Device.error(self, cause: error.Error) -> DeviceError {
   DeviceError { device: @name, problem: :failed(cause.operator_message()) }
 }
 
+// If a reply ends by closing the connection, only its JSON shows whether it broke off. The client
+// doesn't retry that, so it's done here.
 fn Device.get<T: Json + Owned>(self, path: Url) -> T {
   call = web.Request { max_body: max_reply_bytes }
-  (@api.request(path, call).parse_json<T>()) catch e { fail @error(e) }
+  var retries = backoff.Backoff.new(Int.max_value(), max_delay: longest_retry_delay)
+  tasks.limit_waits(@timeout, () => {
+    loop {
+      response = @api.request(path, call)
+      return response.parse_json<T>() catch e {
+        if response.maybe_truncated and retries.wait() { continue }
+        fail e
+      }
+    }
+  }) catch e {
+    fail @error(e)
+  }
 }
 
 fn Device.post(self, path: Url, body: Str) {
