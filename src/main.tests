@@ -359,6 +359,25 @@ test "a screen that arrives after a later run's is ignored" {
   })
 }
 
+test "an old screen can't reach a label that has been linked again since" {
+  with_stores(() => {
+    write_file("cut.csv", header + "tea,2.50,,,\n")
+    Peers.set_radio("tea-a", :slow(10m))
+    expect run_command(command("cut.csv")).exit_code == 1
+
+    // The label confirms the rise, or is off the shelf for it.
+    Peers.set_radio("tea-a", :works)
+    if each(false, true) { Peers.take_down("tea-a", Moment.from_ms(checkpoint().at)) }
+    expect run_command(command()).exit_code == 0
+    Peers.hang_blank("tea-a")
+    wait(10m)
+
+    // The fake's radio runs at each call.
+    expect run_command("{command()} --dry-run").exit_code == 0
+    expect Peers.shown("tea") == "blank"
+  })
+}
+
 test "a cut made during another run's grace period isn't undone by that run's rise" {
   with_stores(() => {
     write_file("cut.csv", header + "tea,2.50,,,\n")
