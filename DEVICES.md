@@ -50,5 +50,6 @@ itself confirmed:
 
 - A screen may arrive late, twice, out of order or never, and its confirmation may be lost.
 - A label takes a screen only for its own product, and only with a higher revision than it shows.
-- A label that has just been linked to a product is blank, and its `confirmed` is null.
+- A label that has just been linked to a product is blank, and its `confirmed` is null. It takes no
+  screen that was sent before then, since it has no revision by which to refuse an old one.
 - A label leaves the list only after it has left the shelf.

@@ -52,6 +52,7 @@ fn FakeStore.new() -> FakeStore {
 fn FakeStore.hang(edit self, id: Str, showing: Picture?) {
   listed = Listed { id, product: id.cut('-').0, place: "aisle 1", confirmed: showing }
   @labels[id] = FakeLabel { listed, showing }
+  @in_the_air.retain(((_, message)) => message.label != id)
 }
 
 // All that a shopper who's paying now may have read on a label.
