@@ -14,7 +14,13 @@ data Till is Json { revision: Int, prices: Map<Text, Tag> }
 data TillUpdate is Json { replaces: Int, revision: Int, prices: Map<Text, Tag> }
 
 // A mute label changes what it shows, but never says so.
-pub type Radio = works | slow(Duration) | drops(messages: Int) | mute | dead
+pub type Radio =
+  | works
+  | slow(Duration)
+  | drops(messages: Int)
+  | loses(confirmations: Int)
+  | mute
+  | dead
 
 data FakeLabel { listed: Listed, showing: Picture?, radio: Radio = :works }
 data CartItem { product: Text, tag: Tag, paid_by: Moment }
@@ -91,7 +97,15 @@ fn FakeStore.deliver(edit self, message: Message, now: Moment) {
   }
 
   label.showing = message.screen
-  if label.radio is not :mute { label.listed.confirmed = message.screen }
+  label.confirm()
+}
+
+fn FakeLabel.confirm(edit self) {
+  match @radio {
+    :mute => {}
+    :loses(count) if count > 0 => @radio = :loses(count - 1)
+    else => @listed.confirmed = @showing
+  }
 }
 
 fn FakeStore.update_till(edit self, name: Str, request: PeerRequest) -> FakeResponse {

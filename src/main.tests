@@ -578,6 +578,15 @@ test "a label that's linked again late in the grace period is sent its screen" {
   })
 }
 
+test "a label whose confirmations are lost confirms when its screen is sent again" {
+  with_stores(() => {
+    Peers.set_radio(each("milk-a", "tea-b", "plum-a"), :loses(each(1, 4)))
+    run = run_command(command())
+    expect run.exit_code == 0 and run.stderr == ""
+    expect_weekly_prices()
+  })
+}
+
 type Misses = Int where 0 <= it <= 2
 type Minutes = Int where 0 <= it <= 8
 
