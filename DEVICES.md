@@ -50,6 +50,8 @@ itself confirmed:
 
 - A screen may arrive late, twice, out of order or never, and its confirmation may be lost.
 - A label takes a screen only for its own product, and only with a higher revision than it shows.
+- It confirms what it shows each time that a screen for its product arrives, even one that it doesn't
+  take. That's how a run recovers a lost confirmation.
 - A label that has just been linked to a product is blank, and its `confirmed` is null. It takes no
   screen that was sent before then, since it has no revision by which to refuse an old one.
 - A label leaves the list only after it has left the shelf.

@@ -88,7 +88,11 @@ fn FakeStore.deliver(edit self, message: Message, now: Moment) {
   }
 
   if label.showing is some(before) {
-    if before.revision >= message.screen.revision { return }
+    if before.revision >= message.screen.revision {
+      label.confirm()
+      return
+    }
+
     @carts.push(CartItem {
       product: message.product,
       tag: before.terms,
