@@ -4,7 +4,8 @@
 
 - **What do the devices speak?** The spec names no protocol. We assume JSON over HTTP, with revision
   numbers by which a register or a label refuses a message that arrives late (DEVICES.md). There's no
-  sign-in.
+  sign-in. Check real labels against two of its rules above all: that a label confirms again when a
+  screen is repeated, and that linking one discards the screens that were sent to it before.
 - **How long is the grace period?** We chose an hour, which an option changes.
 - **May one product leave an offer while the others keep it?** We say no, since their labels would
   still advertise it. To drop a product, give the others an offer with a new name.
@@ -12,7 +13,18 @@
   its price may fall at the registers, but it never rises, and the change is reported as held.
 - **Should a run undo a change that someone else makes at a register?** We say no, since it may be a
   later run, or a person who's correcting the list. The store's run stops at its next check, and says
-  at once that the register may charge more than the labels show. It can until the list is run again.
+  at once that the register may charge more than the labels show. It can until a list with that
+  product is run. A change to any product stops the run, even a harmless one to an unlisted product.
+- **Should a run report an overcharge on a product that it isn't changing?** We say no: it leaves
+  unlisted and refused products alone, and may exit with 0 while a register charges more for an
+  unlisted one than its label shows. It reads every price and label, so it could list those.
+- **May all of a store's registers be reset while a screen is on its way?** Rule 4 then needs the
+  clock of the machine that runs the list, in milliseconds, to be above every revision that the store
+  has had. That fails if the clock was set back, or if a device had a revision far ahead of it. The
+  late screen can then show less than the registers charge. We allow it. The other way is for a reset
+  register to keep its revision.
+- **Does the gateway drop a screen that's already in its queue?** We assume so. A run sends every
+  unconfirmed screen again at each check, which would clog a slow radio that sent each copy.
 
 ## Rules that must always hold
 
@@ -36,10 +48,11 @@
   no screen is sent and nothing new completes. At any other time it stops its store.
 - A product that no register in a store knows is skipped there, and is an error only if no store sells
   it. If just some of a store's registers lack it, they're given it.
-- Registers may be replaced or reset. If all of a store's are, then rule 4 needs the clock of the
-  machine that runs the list to be later than it was for the runs before.
+- Registers may be replaced or reset.
+- A gateway that's out of reach for the whole device timeout stops its store, even in a grace period.
 - A store whose revisions have reached 2^52 can't be changed until those devices are reset or replaced.
-- If a label already shows less than the registers charge, they drop to that until it has changed.
+- If a label shows less than the registers charge when a run starts, they drop to that until it has
+  changed.
 - A cut needs no grace period, but is completed only once its labels have confirmed.
 - "Completed" is as of the store's last check. A completed change goes back to being held if one of
   its labels is linked or goes blank and doesn't confirm, or if someone else changes it at a register.
@@ -47,7 +60,7 @@
 - A label that's linked or goes blank during the grace period starts it again.
 - A label's timeout counts only the waits that follow a screen for it, and not the time spent on a
   register or the gateway. If it goes blank, it has what's left of that time, so one that keeps going
-  blank is in the end listed for replacement.
+  blank is in the end listed for replacement, though it may first restart the grace period many times.
 - Labels and registers are checked up to 30 s apart, or more while a device is being retried. So a rise
   may come a minute later than it could.
 - A list is refused if it names a product twice, or gives one offer name two sets of terms. An offer is

@@ -47,7 +47,7 @@ product's offer**. Products that aren't listed are left alone.
 |-|-|-|
 | `--dry-run` | | Print which side would change first, and change nothing |
 | `--grace` | `1h` | How long a shopper may take from the shelf to the register |
-| `--label-timeout` | `10m` | How long a label has to confirm. Allow for the radio to get through the whole list |
+| `--label-timeout` | `10m` | How long a label has to confirm, not counting time spent on the other devices. Allow for the radio to get through the whole list |
 | `--device-timeout` | `2m` | How long to retry a register or a gateway. One attempt gets a third of it |
 
 To replace a label, take it off the shelf, then link a new one and unlink the old one at the gateway.
@@ -57,11 +57,12 @@ waiting, whose unfinished changes are then reported as held.
 
 If anything else changes a register during a run, that store's run stops at its next check and says so
 at once. It doesn't undo the change, so **that register may charge more than the labels show until you
-run the list again**.
+run the list again**, with the changed product on it. A run never looks for an overcharge on a product
+that isn't listed, or whose change is refused.
 
 It exits with 0 if everything completed, 1 if the report has something left to do, 2 for bad input and
 3 if the report couldn't be printed. Changing all 50,000 products in each of 20 stores with 10
-registers took 14 s of CPU time and 1.9 GB.
+registers took 13 s of CPU time and 2 GB.
 
 ## What's proved, and what's tested
 
@@ -71,11 +72,12 @@ the devices at their word ([DEVICES.md](DEVICES.md)). The numbers are those of t
 
 Proved:
 
-- **No overcharge (1 to 3),** at every call, so wherever a run is cut off. A label is only sent the
-  listed terms, and only once every register has accepted a write that honors them. Every write honors
-  the listed terms. It also honors all that any register had or the product's labels had confirmed at
-  the start, until every reading over the whole `--grace` has found the group's labels confirmed, and
-  no label advertising an offer that it ends. [src/safety.stet](src/safety.stet) states this.
+- **No overcharge (1 to 3)** on the products that it changes, at every call, so wherever a run is cut
+  off. A label is only sent the listed terms, and only once every register has accepted a write that
+  honors them. Every write honors the listed terms. It also honors all that any register had or the
+  product's labels had confirmed at the start, until every reading over the whole `--grace` has found
+  the group's labels confirmed, and no label advertising an offer that it ends.
+  [src/safety.stet](src/safety.stet) states this.
 - **Groups (3, 6).** Listed products that share an offer, old or new, are in one group, and unrelated
   ones aren't. A group is refused just when it would end an offer that a product keeps at some register.
   Otherwise every product that has that offer at any register is in the group, and is losing it too.
@@ -83,24 +85,26 @@ Proved:
 - **Revisions (4).** Each write names the revision that was read or last written. A run's screens have
   a revision above the time in milliseconds, the registers' and those that their labels had confirmed
   at the start. After each reading of the labels, every register has to accept a write or a check
-  before a screen is sent or a change first completes.
+  before a screen is sent or a change first completes. No register is given a revision above 2^52.
 - **The report's sections (5).** Once a store has been read and updated, even in part, each listed
   product is in exactly one of Completed, Held, Refused and Not sold. If it's completed, every register
   accepted exactly its new terms, and the last reading found all of its labels confirmed.
-- **Labels to replace** are just those, of planned products, that have confirmed neither this run's
-  screen nor a later run's, after waits that add up to `--label-timeout`. A wait only counts if the
-  gateway had just taken a screen for that label. The only others are labels that get no screen, and
-  have advertised since the start an offer that the list ends, such as a discontinued product's.
-  A run that isn't stopped only ends once every unconfirmed label of those products is on that list, and
-  every group whose labels have confirmed is completed.
+- **Labels to replace** are of just two kinds. A silent label is a planned product's, and has confirmed
+  neither this run's screen nor a later run's, after waits that add up to `--label-timeout`. A wait only
+  counts if the gateway had just taken a screen for that label. A leftover label gets no screen, and has
+  advertised since the start an offer that the list ends.
+- **Nothing is left half done.** A run that isn't stopped only ends once every group whose labels have
+  confirmed is completed, and every unconfirmed or leftover label is on the list to replace.
 - A dry run sends no prices and no screens.
 
 Only tested, mostly against fake stores that look for an overcharge at every call:
 
 - That one run's safety carries over to the next, through crashes, lost and late messages, runs at the
   same time and registers that were reset (4). Each run relies on some register still honoring whatever
-  a silent label shows.
-- That a completed change is taken back if someone else undoes it at a register during the run.
+  a silent label shows. NOTES.md has one case of a reset that isn't safe.
+- That a completed change is taken back if someone else undoes it at a register during the run, even
+  while another register is failing.
+- That a label that works isn't listed for replacement because of an outage or a few lost messages.
 - That a run ends, and that a dead label or a broken store holds up nothing else (6). Generated weeks
   compare each product's section, and the labels to replace, with a separate model.
 - Reading the price list and the stores' addresses, the JSON and HTTP that carry each call, the report's
