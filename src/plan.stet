@@ -191,7 +191,6 @@ pub proof fn no_change_keeps_what_ends(plan: Plan, offer: Offer, group: Group, c
   claim not change.wanted.offers.has(offer)
 
   prove plan.source.changes.has(change)
-  prove not keeps(change.product, offer, plan.source.wanted, plan.source.books)
 }
 
 // An offer never ends for one product alone. Whatever else has it at any register is in the same

@@ -95,8 +95,6 @@ fn group_numbers(changes: [Change]) -> List<Size> {
     }
 
     for at, offer in member.interim.offers {
-      invariant ties.leaders.size == changes.size and only_ties_the_related(ties.leaders, changes)
-
       invariant is_tied(ties.leaders, first_with, index, member.interim.offers[..at])
 
       first = first_with[offer]
