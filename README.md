@@ -93,7 +93,7 @@ Proved:
   neither this run's screen nor a later run's, after waits that add up to `--label-timeout`. A wait only
   counts if the gateway had just taken a screen for that label. A leftover label gets no screen, and has
   advertised since the start an offer that the list ends.
-- **Nothing is left half done.** A run that isn't stopped only ends once every group whose labels have
+- **No giving up early.** A run that isn't stopped only ends once every group whose labels have
   confirmed is completed, and every unconfirmed or leftover label is on the list to replace.
 - A dry run sends no prices and no screens.
 
