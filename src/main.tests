@@ -410,7 +410,15 @@ test "a cut that a later run has replaced isn't reported as completed" {
   })
 }
 
-test "nobody is overcharged by two opposite runs at once" {
+// The second run starts with the first, once its screens are out, or as its rises fall due.
+table Overlap | delay: Duration {
+  together    | 0s
+  just_after  | 1s
+  at_the_rise | 60s
+}
+
+// The overlap is a parameter, since a simulation that draws it runs out of steps.
+test "nobody is overcharged by two opposite runs at once" (overlap: Overlap) {
   set_time_limit(120s)
   with_stores(() => {
     write_file("reverse.csv", header + reverse_list)
@@ -421,7 +429,7 @@ test "nobody is overcharged by two opposite runs at once" {
       () => tasks.all(
         () => run_command(command()),
         () => {
-          wait(sim.one_of([0s, 1s, 60s]))
+          wait(overlap.delay)
           run_command(command("reverse.csv"))
         },
       ),
