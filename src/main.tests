@@ -443,9 +443,17 @@ test "nobody is overcharged by two opposite runs at once" (overlap: Overlap) {
 
 test "whatever fails, nobody is overcharged, and running the list again finishes it" {
   set_time_limit(120s)
+
+  // One simulation hasn't the steps for every fault. Each of these leaves out a different third, so
+  // any two kinds still meet in one of them.
+  left_out = each<List<sim.FaultKind>>(
+    [:lost_request, :late_request, :slow],
+    [:lost_reply, :outage, :error],
+    [:crash, :power_loss, :clock_jump],
+  )
   with_stores(() => {
     write_file("reverse.csv", header + reverse_list)
-    simulate(() => {
+    simulate(except: left_out, () => {
       if run_command(command()).exit_code == 0 { expect_weekly_prices() }
       _ = run_command(command("reverse.csv"))
     })
