@@ -5,8 +5,8 @@ import server/scenarios { FakeResponse, PeerRequest, Peers }
 
 pub const shopping_time = 60s
 
-data Deal { name: Text, quantity: Int, cents: Int }
-data Tag { cents: Int, offers: List<Deal> }
+pub data Deal { name: Text, quantity: Int, cents: Int }
+pub data Tag { cents: Int, offers: List<Deal> = [] }
 data Picture { revision: Int, terms: Tag }
 data Message is Json { label: Text, product: Text, screen: Picture }
 data Listed is Json { id: Text, product: Text, place: Text, confirmed: Picture? }
@@ -191,11 +191,28 @@ pub fn FakeStores.set_radio(edit self, label: Str, radio: Radio) {
 pub fn FakeStores.jam_register(edit self, name: Str) { @stores["north"].jammed_tills.add(name) }
 
 pub fn FakeStores.set_by_hand(edit self, register: Str, product: Str, cents: Int) {
+  tag = Tag { ..@stores["north"].tills[register].prices[product], cents }
+  @set_terms_by_hand(register, product, tag)
+}
+
+pub fn FakeStores.set_terms_by_hand(edit self, register: Str, product: Str, tag: Tag) {
   edit store = @stores["north"]
   store.set_by_hand.add((register, product))
   edit till = store.tills[register]
-  till.prices[product].cents = cents
+  till.prices[product] = tag
   till.revision += 1
+}
+
+// For setting up a store, since it leaves nothing in the carts.
+pub fn FakeStores.clear_shelves(edit self) { @stores["north"].labels = Map() }
+
+// Adds or replaces a label that has confirmed `tag`, whatever the registers charge, or is blank.
+pub fn FakeStores.hang_by_hand(edit self, id: Str, product: Str, place: Str, tag: Tag?) {
+  edit store = @stores["north"]
+  showing = tag.map(terms => Picture { revision: 1, terms })
+  listed = Listed { id, product, place, confirmed: showing }
+  store.labels[id] = FakeLabel { listed, showing }
+  for register in store.tills.keys() { store.set_by_hand.add((register, product)) }
 }
 
 // The register keeps its prices, as if they'd been copied over, but not its revision.

@@ -2,10 +2,10 @@
 import json
 import sim
 import server/scenarios {
-  CommandResult, Peers, checkpoint, peer_address, run_command, set_peer, start_command, wait,
-  write_file,
+  CommandResult, Peers, checkpoint, peer_address, read_file, run_command, set_peer, start_command,
+  wait, write_file,
 }
-import ./fake_stores { FakeStores, Radio, shopping_time }
+import ./fake_stores { Deal, FakeStores, Radio, Tag, shopping_time }
 
 with scenarios
 
@@ -565,6 +565,152 @@ test "a cut isn't completed while a register can't say that it still has it" {
     set_peer("north-2", :down)
     expect run.wait_for_exit(3m) == 1 and run.stdout().contains("Stopped: register 2 failed")
     expect not run.stdout().contains("Completed")
+  })
+}
+
+// ## Overcharges that a run leaves alone
+
+const yogurt: Deal = Deal { name: "Yogurt", quantity: 3, cents: 200 }
+const milk_line = "milk: label L1 at aisle 1 shows 2.00, but register 2 charges 2.50"
+
+// The store is called North, and has one label for each product, which shows what's charged.
+fn with_north(scene: fn()) {
+  with_stores(() => {
+    write_file("north.json", "\{{store_json("north").replace(`"north":`, `"North":`)}}")
+    write_file("tea.csv", header + "tea,3.20,,,\n")
+    write_file("empty.csv", header)
+    Peers.clear_shelves()
+    Peers.hang_by_hand("L1", "milk", "aisle 1", Tag { cents: 200 })
+    Peers.hang_by_hand("L2", "tea", "aisle 2", Tag { cents: 300 })
+    Peers.hang_by_hand("L3", "peach", "aisle 3", Tag { cents: 85, offers: [yogurt] })
+    Peers.hang_by_hand("L4", "plum", "aisle 4", Tag { cents: 85, offers: [yogurt] })
+    scene()
+  })
+}
+
+test "an overcharge on an unlisted product is announced at once, reported and left alone" {
+  with_north(() => {
+    Peers.set_by_hand("2", "milk", 250)
+    run = start_command(command("tea.csv"))
+    wait(1s)
+    expect run.stderr() == "North: {milk_line}\n"
+
+    expect run.wait_for_exit(2m) == 1 and run.stdout() == """
+      North
+        Overcharging:
+          {milk_line}
+        Completed:
+          tea: 3.00 -> 3.20
+
+      """
+    expect run.stderr() == "North: {milk_line}\n"
+    expect Peers.charged("milk") == "200 or 250" and Peers.charged("tea") == "320"
+  })
+}
+
+test "a price that's raised by hand during a run is reported by the rerun, until it's listed" {
+  with_north(() => {
+    first = start_command(command("tea.csv"))
+    wait(10s)
+    Peers.set_by_hand("2", "milk", 250)
+    expect first.wait_for_exit(1m) == 1 and first.stderr().contains("run the list again")
+
+    rerun = run_command(command("tea.csv"))
+    expect rerun.exit_code == 1 and rerun.stdout.contains("  Overcharging:\n    {milk_line}\n")
+
+    write_file("milk.csv", header + "milk,2.00,,,\n")
+    expect run_command(command("milk.csv"))
+      == CommandResult { stdout: "North\n  Completed:\n    milk: 2.00 or 2.50 -> 2.00\n" }
+    expect run_command(command("empty.csv")) == CommandResult { stdout: "North\n" }
+  })
+}
+
+test "an overcharge on a refused product is reported, and no device is changed" {
+  with_north(() => {
+    Peers.hang_by_hand("L4", "plum", "aisle 4", Tag { cents: 50, offers: [yogurt] })
+    write_file("plum.csv", header + "plum,0.60,,,\n")
+    plum_line = "plum: label L4 at aisle 4 shows 0.50 (Yogurt 3 for 2.00),"
+      + " but register 1 charges 0.85 (Yogurt 3 for 2.00)"
+    since = checkpoint()
+    expect run_command(command("plum.csv")) == CommandResult {
+      exit_code: 1,
+      stdout: """
+        North
+          Overcharging:
+            {plum_line}
+          Refused:
+            plum: 0.85 (Yogurt 3 for 2.00) -> 0.60; Yogurt 3 for 2.00 can't end while peach keeps it
+
+        """,
+      stderr: "North: {plum_line}\n",
+    }
+
+    expect since.outgoing_calls("POST").is_empty()
+  })
+}
+
+test "a dry run of an empty list finds a higher price and a missing offer" {
+  with_north(() => {
+    Peers.set_terms_by_hand("2", "peach", Tag { cents: 80 })
+    Peers.hang_by_hand("L10", "milk", "aisle 9", Tag { cents: 199 })
+    expect run_command("empty.csv --stores north.json --dry-run") == CommandResult {
+      exit_code: 1,
+      stdout: """
+        North
+          Overcharging:
+            milk: label L10 at aisle 9 shows 1.99, but register 1 charges 2.00
+            peach: label L3 at aisle 3 shows 0.85 (Yogurt 3 for 2.00), but register 2 charges 0.80
+
+        """,
+    }
+  })
+}
+
+test "a lower price, a blank label and a product that a register doesn't know aren't overcharges" {
+  with_north(() => {
+    Peers.set_by_hand("1", "milk", 190)
+    Peers.forget("2", "tea")
+    Peers.hang_by_hand("L3", "peach", "aisle 3", none)
+    Peers.hang_by_hand("L5", "kiwi", "aisle 5", Tag { cents: 40 })
+    expect run_command("empty.csv --stores north.json --dry-run")
+      == CommandResult { stdout: "North\n" }
+  })
+}
+
+test "a run that's stopped still reports the overcharges, after why it stopped" {
+  with_north(() => {
+    Peers.set_by_hand("2", "milk", 250)
+    run = start_command(command("tea.csv"))
+    wait(10s)
+    if each(false, true) { run.signal(:int) } else { Peers.jam_register("1") }
+    expect run.wait_for_exit(5m) is some(code) and code != 0
+    expect run.stdout().lines() is ["North", stop, "  Overcharging:", found, "  Held:", ..]
+      and stop.starts_with("  Stopped: ")
+      and found == "    {milk_line}"
+  })
+}
+
+test "the register that's named is the first in the stores file that overcharges" {
+  with_north(() => {
+    config = read_file("north.json") else panic("the scene wrote it")
+    write_file("north.json", config.replace(`"1":`, `"9":`))
+    Peers.set_by_hand("1", "milk", 210)
+    Peers.set_by_hand("2", "milk", 250)
+    set_peer("north-1", :slow(1s))
+    expect run_command(command("empty.csv")).stdout.ends_with("but register 9 charges 2.10\n")
+  })
+}
+
+test "a label's odd place is safe to print, and is announced whole" {
+  with_north(() => {
+    far = "x".repeat(2000)
+    Peers.hang_by_hand("L1", "milk", "aisle\n{far}", Tag { cents: 199 })
+    line = "milk: label L1 at aisle\u{FFFD}{far} shows 1.99, but register 1 charges 2.00"
+    expect run_command(command("empty.csv")) == CommandResult {
+      exit_code: 1,
+      stdout: "North\n  Overcharging:\n    {line}\n",
+      stderr: "North: {line}\n",
+    }
   })
 }
 
