@@ -262,6 +262,14 @@ pub fn FakeStores.shown(self, product: Str, store: Str = "north") -> Text {
   summarize(labels.filter_map(label => label.showing?.terms))
 }
 
+// All that the registers and the labels hold for the product, to see whether any of it changes.
+pub fn FakeStores.snapshot(self, product: Str) -> Text {
+  store = @stores["north"]
+  tags = store.tills.filter_map((_, till) => till.prices.get(product).map(tag => copy tag))
+  labels = store.labels.values().filter(label => label.listed.product == product)
+  "{tags} {labels.filter_map(label => label.showing)}"
+}
+
 // The names of the offers that any register has for the product.
 pub fn FakeStores.offers(self, product: Str) -> Set<Text> {
   tags = @stores["north"].tills.map((_, till) => till.prices[product])

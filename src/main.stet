@@ -12,6 +12,7 @@ import ./devices { Gateway, Register }
 import ./price_list
 import ./progress { Timing }
 import ./report { Report }
+import ./shelf { Label }
 import ./stores { Addresses, Store }
 import ./terms { Prices }
 import ./update
@@ -85,6 +86,12 @@ fn visit(store: Store, wanted: Prices, options: Options) -> Report {
       and last Account.of(_, so_far) returned made
       and identical(so_far, outcome.progress)
       and identical(reported, made)
+  }
+
+  // A store never passes as clean while a shopper is known to be overcharged there.
+  claim if result.is_complete {
+    last Store.survey returned found
+      and every label: Label { not found.plan.leaves_overcharged(label) }
   }
 
   survey = store.survey(wanted) catch e {

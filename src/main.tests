@@ -714,6 +714,98 @@ test "a label's odd place is safe to print, and is announced whole" {
   })
 }
 
+table Ticket | cents: Int | deals: List<Deal> | words: Str {
+  low        | 80         | []                | "0.80"
+  high       | 85         | []                | "0.85"
+  low_offer  | 80         | [yogurt]          | "0.80 (Yogurt 3 for 2.00)"
+  high_offer | 85         | [yogurt]          | "0.85 (Yogurt 3 for 2.00)"
+}
+
+fn Ticket.tag(self) -> Tag { Tag { cents: @cents, offers: @deals } }
+
+// One product, at registers that may not know it, on labels that may be blank, and in the list.
+data Stock { registers: [Ticket?; 2], labels: [Ticket?; 2], listed: Ticket? }
+
+// These are in the order of the report, and the store is set up in the opposite one.
+const stocked_products: List<Text> = ["fig", "fig 2", "kiwi"]
+const label_numbers: List<Int> = [10, 9]
+
+// Returns the product's row of the price list, if any.
+fn Stock.set_up(self, product: Str) -> Text {
+  for index, charged in @registers {
+    if charged is some(ticket) {
+      Peers.set_terms_by_hand("{index + 1}", product, ticket.tag())
+    }
+  }
+
+  for index in reverse 0..2 {
+    tag = @labels[index].map(ticket => ticket.tag())
+    Peers.hang_by_hand("{product}/{label_numbers[index]}", product, "aisle {2 - index}", tag)
+  }
+
+  ticket = @listed else return ""
+  "{product},0.{ticket.cents},{if ticket.deals.is_empty() { ",," } else { "Yogurt,3,2" }}\n"
+}
+
+// What the report should say if the product is left alone, worked out from NOTES.md.
+fn Stock.overcharge_lines(self, product: Str) -> List<Text> {
+  var lines = List<Text>()
+  for index, confirmed in @labels {
+    shown = confirmed else continue
+    for lane, known in @registers {
+      charged = known else continue
+      if charged.cents > shown.cents or charged.deals.size < shown.deals.size {
+        label = "label {product}/{label_numbers[index]} at aisle {2 - index}"
+        register = "register {lane + 1} charges {charged.words}"
+        lines.push("{product}: {label} shows {shown.words}, but {register}")
+        break
+      }
+    }
+  }
+
+  lines
+}
+
+test "in any store, just the overcharges that are left alone are reported" (
+  stocks: [Stock; 3],
+  is_dry_run: Bool,
+) {
+  set_time_limit(120s)
+  with_stores(() => {
+    Peers.clear_shelves()
+    for register in ["1", "2"] {
+      for product in ["peach", "plum"] { Peers.forget(register, product) }
+    }
+
+    var list = copy header
+    for index in reverse 0..3 { list += stocks[index].set_up(stocked_products[index]) }
+    write_file("list.csv", list)
+    before = stocked_products.map(product => Peers.snapshot(product))
+    run = run_command(command("list.csv") + if is_dry_run { " --dry-run" } else { "" })
+
+    var expected = List<Text>()
+    for index, product in stocked_products {
+      is_refused = sections_with(run.stdout, " {product}: ").has("Refused")
+      if stocks[index].listed is not none and not is_refused { continue }
+      expected.extend(stocks[index].overcharge_lines(product))
+      expect Peers.snapshot(product) == before[index]
+    }
+
+    announced = run.stderr.lines().filter(line => not line.starts_with("north: replace label "))
+    expect announced.size == if is_dry_run { 0 } else { expected.size }
+    expect every i, line in announced { line == "north: {expected[i]}" }
+    expect sections_with(run.stdout, " shows ").size == expected.size
+    if expected.is_empty() {
+      problems = ["  Held:", "  Refused:", "No store sells"]
+      expect not run.stdout.contains("Overcharging")
+      expect run.exit_code == Int(problems.any(words => run.stdout.contains(words)))
+    } else {
+      lines = expected.map(line => "    {line}\n").join("")
+      expect run.stdout.starts_with("north\n  Overcharging:\n{lines}") and run.exit_code == 1
+    }
+  })
+}
+
 // ## Labels that work
 
 test "a label that missed a screen isn't blamed for the time that a register was down" {

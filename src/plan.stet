@@ -263,6 +263,17 @@ pub fn Plan.leftover_labels(self, shelves: Shelf) -> List<Label> {
   })
 }
 
+// Whether the label's product is unlisted or refused, and some register charges more than the label
+// has confirmed, or lacks an offer that it shows. The run won't mend that.
+pub spec fn Plan.leaves_overcharged(self, label: Label) -> Bool {
+  @source.shelves.labels_of(label.product).has(label)
+    and not @has_change_for(label.product)
+    and label.confirmed is some(screen)
+    and any book in @source.books {
+      book.get(label.product) is some(charged) and not charged.honors(screen.terms)
+    }
+}
+
 // What every register has to confirm before any label changes.
 pub fn Plan.interim_prices(self) -> Prices {
   claim every group in @groups {
