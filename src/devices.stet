@@ -83,6 +83,8 @@ pub fn Register.new(name: Str, take site: web.Site, timeout: Duration) -> Regist
   Register { device: Device.new("register {name}", site, timeout) }
 }
 
+pub fn Register.name(self) -> Text { @device.name }
+
 pub fn Register.read_book(self) -> Book {
   claim if fails DeviceError(e) { e.problem is :failed(_) }
 

@@ -81,7 +81,7 @@ fn visit(store: Store, wanted: Prices, options: Options) -> Report {
   claim options.dry_run or Store.survey failed _ or update.run called
 
   // The report is of that update.
-  claim before report.of_account(_, reported, _) {
+  claim before report.of_account(_, reported, _, _) {
     last update.run returned outcome
       and last Account.of(_, so_far) returned made
       and identical(so_far, outcome.progress)
@@ -94,15 +94,30 @@ fn visit(store: Store, wanted: Prices, options: Options) -> Report {
       and every label: Label { not found.plan.leaves_overcharged(label) }
   }
 
+  // Either report is given the overcharges that the survey found.
+  claim before report.of_plan(_, _, reported) {
+    last Store.survey returned found and identical(reported, found.overcharges)
+  }
+
+  claim before report.of_account(_, _, reported, _) {
+    last Store.survey returned found and identical(reported, found.overcharges)
+  }
+
   survey = store.survey(wanted) catch e {
     return report.of_unread_store(store.name, update.Stop.after(e))
   }
 
-  if options.dry_run { return report.of_plan(store.name, survey.plan) }
+  if options.dry_run {
+    return report.of_plan(store.name, survey.plan, survey.overcharges)
+  }
+
+  // The report may be an hour away.
+  for found in survey.overcharges { Log.line(report.warning(store.name, found)) }
 
   timing = Timing { grace: options.grace, label_timeout: options.label_timeout }
   outcome = update.run(store, survey, timing)
-  report.of_account(store.name, Account.of(survey.plan, outcome.progress), outcome.stop)
+  done = Account.of(survey.plan, outcome.progress)
+  report.of_account(store.name, done, survey.overcharges, outcome.stop)
 }
 
 fn complain(exit_code: u8, message: Str) -> u8 {

@@ -1030,15 +1030,26 @@ fn expected_sections(week: Week) -> List<Text?> {
   })
 }
 
+// An Overcharging line for each of the product's labels, if a register was raised by hand before
+// the run read it, and the run leaves it alone.
+fn expected_overcharges(week: Week, index: Product, section: Text?) -> List<Text> {
+  product = products[index]
+  is_raised = Peers.charged(product).contains("999") or week.upset == (0, :raised_by_hand(index))
+  if not is_raised or section is some("Completed" | "Held") { return [] }
+  List.filled(if product == "tea" { 2 } else { 1 }, "Overcharging")
+}
+
 fn play_and_check(week: Week) {
   expected = expected_sections(week)
+  overcharges = [0, 1, 2].map(index => expected_overcharges(week, index, expected[index]))
   (run, upset) = play(week)
   if upset is some(:killed) and run.stdout.is_empty() { return }
 
   var is_all_completed = true
   for index, product in products {
     sections = sections_with(run.stdout, " {product}: ")
-    expect sections.size == Int(week.listings[index] is not none)
+    expect sections.size == overcharges[index].size + Int(week.listings[index] is not none)
+    expect sections[..overcharges[index].size] == overcharges[index]
     listing = week.listings[index] else continue
     if sections[0] == "Completed" {
       terms = "{listing.cents}{listing.promotion.summary}"
@@ -1048,14 +1059,15 @@ fn play_and_check(week: Week) {
     }
   }
 
-  expect run.exit_code == if is_all_completed { 0 } else { 1 }
+  is_clean = is_all_completed and overcharges.all(lines => lines.is_empty())
+  expect run.exit_code == if is_clean { 0 } else { 1 }
   if upset is not none { return }
 
   // Nothing is held or refused without a reason, and just the silent labels are to be replaced.
   var to_replace = List<Text>()
   for index, product in products {
     section = expected[index] else continue
-    expect sections_with(run.stdout, " {product}: ") == [section]
+    expect sections_with(run.stdout, " {product}: ") == overcharges[index] + [section]
     if section == "Held" and not week.health[index].confirms {
       to_replace.push("    aisle 1: label {product}-a, for {product}\n")
     }
@@ -1067,6 +1079,18 @@ fn play_and_check(week: Week) {
 test "over any weeks, nobody is overcharged and the report is true" (weeks: [Week; 3]) {
   set_time_limit(120s)
   with_stores(() => for week in weeks { play_and_check(week) })
+}
+
+test "a price that's raised by hand is reported each week, until a change mends it" {
+  health: [Health; 3] = [:good; 3]
+  refused = Listing { cents: 90, promotion: :plain }
+  mended = Listing { cents: 90, promotion: :three }
+  with_stores(() => {
+    play_and_check(Week { listings: [none; 3], health, upset: (0, :raised_by_hand(each(0, 2))) })
+    play_and_check(Week { listings: [none, none, refused], health, upset: none })
+    play_and_check(Week { listings: [mended; 3], health, upset: none })
+    play_and_check(Week { listings: [none; 3], health, upset: none })
+  })
 }
 
 // This tries every way to tie the three products, which generated weeks may miss.

@@ -222,7 +222,7 @@ pub spec fn Plan.ends(self, offer: Offer) -> Bool {
   any group in @groups { ends(group, offer) }
 }
 
-fn Plan.products(self) -> Set<Text> {
+pub fn Plan.products(self) -> Set<Text> {
   claim every product: Text { result.has(product) == @has_change_for(product) }
 
   var products = Set<Text>()

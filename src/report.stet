@@ -1,7 +1,9 @@
 // The words that the user reads.
 import printf
+import system
 import ./account { Account }
 import ./change { Change }
+import ./overcharge { Overcharge }
 import ./plan { Plan, Refusal }
 import ./rollout { Rollout, Status }
 import ./shelf { Label }
@@ -83,23 +85,40 @@ fn held_lines(rollout: Rollout, was_stopped: Bool) -> List<Text> {
 
 fn describe_label(label: Label) -> Text { "{label.place}: label {label.id}, for {label.product}" }
 
-pub fn of_plan(store: Str, plan: Plan) -> Report {
-  text = line(store)
-    + section("Planned", plan.groups.flat_map(planned_lines))
-    + left_out(plan.refusals, plan.not_sold)
-  Report { text, is_complete: plan.refusals.is_empty(), not_sold: Set.of(plan.not_sold) }
+fn describe_overcharge(found: Overcharge) -> Text {
+  label = found.label
+  "{label.product}: label {label.id} at {label.place} shows {found.shown.describe()},"
+    + " but {found.register} charges {found.charged.describe()}"
 }
 
-pub fn of_account(store: Str, done: Account, stop: Stop?) -> Report {
-  claim result.is_complete == done.is_complete()
+// The report's line for an overcharge, for those who can't wait for the report.
+pub fn warning(store: Str, found: Overcharge) -> LogLine {
+  system.unquoted_line(printf.replace_control_chars("{store}: {describe_overcharge(found)}"))
+}
+
+pub fn of_plan(store: Str, plan: Plan, overcharges: [Overcharge]) -> Report {
+  claim result.is_complete == (plan.refusals.is_empty() and overcharges.is_empty())
+
+  text = line(store)
+    + section("Overcharging", overcharges.map(describe_overcharge))
+    + section("Planned", plan.groups.flat_map(planned_lines))
+    + left_out(plan.refusals, plan.not_sold)
+  is_complete = plan.refusals.is_empty() and overcharges.is_empty()
+  Report { text, is_complete, not_sold: Set.of(plan.not_sold) }
+}
+
+pub fn of_account(store: Str, done: Account, overcharges: [Overcharge], stop: Stop?) -> Report {
+  claim result.is_complete == (done.is_complete() and overcharges.is_empty())
 
   var text = line(store)
   if stop is some(reason) { text += line("  Stopped: {describe_stop(reason)}") }
+  text += section("Overcharging", overcharges.map(describe_overcharge))
   text += section("Completed", done.completed.map(describe_change))
   text += section("Held", done.held.flat_map(rollout => held_lines(rollout, stop is not none)))
   text += left_out(done.refusals, done.not_sold)
   text += section("Replace by hand", done.to_replace.map(describe_label).sorted())
-  Report { text, is_complete: done.is_complete(), not_sold: Set.of(done.not_sold) }
+  is_complete = done.is_complete() and overcharges.is_empty()
+  Report { text, is_complete, not_sold: Set.of(done.not_sold) }
 }
 
 pub fn of_unread_store(store: Str, stop: Stop) -> Report {

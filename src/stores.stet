@@ -5,6 +5,7 @@ import system
 import tasks
 import web
 import ./devices { Book, Gateway, Register }
+import ./overcharge { Overcharge, are_all_left_by }
 import ./plan { Plan }
 import ./shelf { Shelf }
 import ./terms { Prices }
@@ -59,8 +60,10 @@ pub type Survey {
   pub readonly plan: Plan,
   pub readonly shelves: Shelf,
   pub readonly revisions: List<Int>,
+  pub readonly overcharges: List<Overcharge>,
 }
   claim identical(@shelves, @plan.source.shelves)
+  claim are_all_left_by(@overcharges, @plan)
 
 // Reads every device at once, and changes nothing.
 pub fn Store.survey(self, wanted: Prices) -> Survey {
@@ -87,8 +90,11 @@ pub fn Store.survey(self, wanted: Prices) -> Survey {
   }
 
   (books, shelves) = tasks.all(() => read_books(@registers), () => @gateway.read_shelves())
-  plan = Plan.of(wanted, books.map(book => book.prices), shelves)
-  Survey { plan, shelves, revisions: books.map(book => book.revision) }
+  prices = books.map(book => book.prices)
+  plan = Plan.of(wanted, prices, shelves)
+  names = @registers.map(register => register.name())
+  overcharges = overcharge.find_all(plan, shelves, prices, names)
+  Survey { plan, shelves, revisions: books.map(book => book.revision), overcharges }
 }
 
 fn read_books(registers: [Register]) -> List<Book> {
