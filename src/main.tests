@@ -87,6 +87,23 @@ test "a bad list of stores is refused" {
   })
 }
 
+test "a check of nothing doesn't pass as clean" {
+  no_registers = `{"North": {"gateway": "http://gateway.example/", "registers": {}}}`
+  north = no_registers.replace(`{}`, `{"1": "http://register.example/"}`)
+  (list, config, flags, message) = each<(Text, Text, Str, Str)>(
+    (header, `{}`, "--dry-run", "needs at least one store"),
+    (header + "milk,1.89,,,\n", `{}`, "", "needs at least one store"),
+    ("", north, "--dry-run", "product"),
+    (header, no_registers, "--dry-run", "needs at least one register"),
+  )
+  with_stores(() => {
+    write_file("prices.csv", list)
+    write_file("stores.json", config)
+    run = run_command("prices.csv --stores stores.json {flags}")
+    expect run.exit_code == 2 and run.stdout == "" and run.stderr.contains(message)
+  })
+}
+
 test "cuts and new offers come at once, and rises after the grace period" {
   with_stores(() => {
     run = start_command(command())
