@@ -53,6 +53,11 @@ claim never uses network except [
 claim never uses update.run except [visit]
 
 fn load_stores(timeout: Duration) -> List<Store> {
+  // There's always something to check, or a run would pass as clean without reading a price.
+  claim if succeeds {
+    result.size > 0 and every store in result { store.registers.size > 0 }
+  }
+
   config = settings.load(() => {
     settings.read_json<Map<Text, Addresses>>(cli.given<Options>().stores.path())
   })
