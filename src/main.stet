@@ -13,7 +13,7 @@ import ./price_list
 import ./progress { Timing }
 import ./report { Report }
 import ./shelf { Label }
-import ./stores { Addresses, Store }
+import ./stores { Config, Store }
 import ./terms { Prices }
 import ./update
 
@@ -59,7 +59,7 @@ fn load_stores(timeout: Duration) -> List<Store> {
   }
 
   config = settings.load(() => {
-    settings.read_json<Map<Text, Addresses>>(cli.given<Options>().stores.path())
+    settings.read_json<Config>(cli.given<Options>().stores.path())
   })
 
   stores.from_config(config, timeout)

@@ -14,6 +14,8 @@ type RegisterUrls = Map<Text, system.Setting> where it.size > 0, "needs at least
 
 pub data Addresses is Json { gateway: system.Setting, registers: RegisterUrls }
 
+pub type Config = Map<Text, Addresses> where it.size > 0, "needs at least one store"
+
 pub data BadAddress { store: Text, problem: Text }
 
 pub BadAddress is Shown {
@@ -33,7 +35,7 @@ fn unused_site(store: Str, address: system.Setting, edit used: Set<Text>) -> web
   web.site(url) catch _ { fail invalid }
 }
 
-pub fn from_config(config: Map<Text, Addresses>, timeout: Duration) -> List<Store> {
+pub fn from_config(config: Config, timeout: Duration) -> List<Store> {
   // No store or register is left out.
   claim if succeeds {
     result.size == config.size and every i, entry in config.entry_list() {
