@@ -42,6 +42,15 @@ pub fn run(store: Store, survey: Survey, timing: Timing) -> Outcome {
 
   claim before Gateway.send(_, updates) { is_safe_to_show(updates, store, survey) }
 
+  // A product that's unlisted or refused is left alone, even if it's overcharged.
+  claim before Register.set_prices(_, prices, _, _) {
+    every product, _ in prices { survey.plan.has_change_for(product) }
+  }
+
+  claim before Gateway.send(_, updates) {
+    every update in updates { survey.plan.has_change_for(update.product) }
+  }
+
   // Its revisions start above all that it read.
   claim before carry_out(_, _, first, _) {
     last Survey.next_revision(asked, _) returned first and identical(asked, survey)
@@ -86,6 +95,14 @@ fn carry_out(store: Store, survey: Survey, first_revision: Int, edit progress: P
   }
 
   claim before Gateway.send(_, updates) { is_safe_to_show(updates, store, survey) }
+
+  claim before Register.set_prices(_, prices, _, _) {
+    every product, _ in prices { survey.plan.has_change_for(product) }
+  }
+
+  claim before Gateway.send(_, updates) {
+    every update in updates { survey.plan.has_change_for(update.product) }
+  }
 
   // No label is sent anything until the registers have confirmed the interim prices.
   claim before Gateway.send(_, _) { set_registers returned _ }
