@@ -1,5 +1,6 @@
 #!/usr/bin/env python3
-"""Raises every price in large stores, and replaces an offer that a tenth of the products share."""
+"""Raises every price in large stores, replaces an offer that a tenth of the products share, and
+then checks the stores for overcharges."""
 import json
 import os
 import pathlib
@@ -35,3 +36,13 @@ for store in chain.values():
     for book in store.books.values():
         assert [product for product, terms in book["prices"].items() if terms["cents"] != 110] == ["p1"]
         assert book["prices"]["p0"]["offers"] == [{"name": "Any", "quantity": 4, "cents": 300}]
+
+# Then the last register overcharges for everything, and a list with only its header finds it all.
+for store in chain.values():
+    store.books[lanes[-1]]["prices"] = {product: {"cents": 120, "offers": []} for product in prices}
+pathlib.Path("prices.csv").write_text("product,price,offer,offer_quantity,offer_price\n")
+run = subprocess.run(command, capture_output=True, text=True, timeout=300)
+
+assert run.returncode == 1, run.stderr[:1000]
+for printed in run.stdout, run.stderr:
+    assert printed.count(f", but register {lanes[-1]} charges 1.20\n") == STORES * PRODUCTS, printed[:1000]
