@@ -15,9 +15,8 @@
   later run, or a person who's correcting the list. The store's run stops at its next check, and says
   at once that the register may charge more than the labels show. It can until a list with that
   product is run. A change to any product stops the run, even a harmless one to an unlisted product.
-- **Should a run report an overcharge on a product that it isn't changing?** We say no: it leaves
-  unlisted and refused products alone, and may exit with 0 while a register charges more for an
-  unlisted one than its label shows. It reads every price and label, so it could list those.
+- **Is a store whose gateway lists no labels clean?** We say yes, since no label is overcharged. So a
+  check of the chain wouldn't notice a gateway that has lost its list.
 - **May all of a store's registers be reset while a screen is on its way?** Rule 4 then needs the
   clock of the machine that runs the list, in milliseconds, to be above every revision that the store
   has had. That fails if the clock was set back, or if a device had a revision far ahead of it. The
@@ -37,9 +36,21 @@
    change is in the report too.
 6. A dead label holds up only its own product and those that share an offer with it. A broken store
    holds up no other store.
+7. If a store could be read, every overcharge found there on an unlisted or refused product is in the
+   report, and the run doesn't exit with 0.
+8. A label that every register honors is never listed under Overcharging.
+9. Reporting an overcharge changes nothing at any register or label.
 
 ## Other rules
 
+- A label is overcharged if some register has a higher price than its confirmed screen, or lacks an
+  offer that's on it. A blank label, or a register that doesn't know the product, counts for nothing.
+- That goes by what the devices said at the start. They aren't all read at one instant, so a product
+  that another run is changing just then may be listed wrongly.
+- Overcharging comes after any Stopped line, and before the other sections. It has a line for each
+  label, sorted as text by product and then by label, which names the first register in the stores file
+  that overcharges. A refused product is under Refused too. These lines hold up nothing.
+- A stores file with no stores is bad input, and so is a store with no registers.
 - A group that would end an offer that another product keeps is refused whole, even its cuts.
 - A label that gets no screen, since its product isn't listed or isn't sold, keeps any offer that it
   advertises from ending. It's listed for replacement at once.

@@ -57,12 +57,24 @@ waiting, whose unfinished changes are then reported as held.
 
 If anything else changes a register during a run, that store's run stops at its next check and says so
 at once. It doesn't undo the change, so **that register may charge more than the labels show until you
-run the list again**, with the changed product on it. A run never looks for an overcharge on a product
-that isn't listed, or whose change is refused.
+run the list again**, with the changed product on it.
 
-It exits with 0 if everything completed, 1 if the report has something left to do, 2 for bad input and
-3 if the report couldn't be printed. Changing all 50,000 products in each of 20 stores with 10
-registers took 13 s of CPU time and 2 GB.
+A run reports any overcharge that it reads at its start on a product that's unlisted or refused. Unless
+it's a dry run, it also prints those on standard error at once. It doesn't mend them: to do that, list
+the product in a change that isn't refused. So a list with only its header checks the whole chain:
+
+    echo product,price,offer,offer_quantity,offer_price > empty.csv
+    tmp/main empty.csv --stores stores.json --dry-run
+
+A clean store's report is just its name. Otherwise:
+
+    North
+      Overcharging:
+        milk: label L1 at aisle 1 shows 2.00, but register 2 charges 2.50
+
+It exits with 0 if everything completed, 1 if the report has an overcharge or something else left to
+do, 2 for bad input and 3 if the report couldn't be printed. Changing all 50,000 products in each of 20
+stores with 10 registers took 13 s of CPU time and 2 GB.
 
 ## What's proved, and what's tested
 
@@ -95,6 +107,9 @@ Proved:
   advertised since the start an offer that the list ends.
 - **No giving up early.** A run that isn't stopped only ends once every group whose labels have
   confirmed is completed, and every unconfirmed or leftover label is on the list to replace.
+- **Overcharges that are left alone (7 to 9).** The labels that are handed to the report as overcharged
+  are just those of unlisted or refused products that some register, as read at the start, doesn't
+  honor. A store that has one never counts as complete. No write or screen names such a product.
 - A dry run sends no prices and no screens.
 
 Only tested, mostly against fake stores that look for an overcharge at every call:
@@ -107,9 +122,12 @@ Only tested, mostly against fake stores that look for an overcharge at every cal
 - That a label that works isn't listed for replacement because of an outage or a few lost messages.
 - That a run ends, and that a dead label or a broken store holds up nothing else (6). Generated weeks
   compare each product's section, and the labels to replace, with a separate model.
+- The Overcharging lines themselves: that each is printed, once, in order, with the right register and
+  terms, and on standard error too. Generated stores compare them with a separate model.
 - Reading the price list and the stores' addresses, the JSON and HTTP that carry each call, the report's
   wording and the exit code.
 
 Checked at run time: that the prices, offer quantities and revisions that devices report are in range.
 
-Nothing stops a person from raising a price at a register. A run only notices, while it's still going.
+Nothing stops a person from raising a price at a register. A run that's going stops, and the next one
+reports the overcharge, or mends it if it's changing that product.
