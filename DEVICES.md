@@ -1,7 +1,7 @@
 # What the devices have to do
 
 Each store has one or more registers, and a gateway that reaches its labels by radio. They take JSON
-over HTTP or HTTPS. The promises in README.md depend on the rules here.
+over HTTP or HTTPS, with no sign-in. The promises in README.md depend on the rules here.
 
 A product's **terms** are its price and its offers, in whole cents:
 
@@ -29,9 +29,10 @@ so ignores an offer that would cost more than the single items.
   changes nothing.
 - Otherwise, unless its revision equals `replaces`, it answers 409 and changes nothing.
 - Anything else that changes its prices raises its revision too.
-- One that's replaced or reset may start again from a low revision. It has to start with the prices
-  that it last had, or those of another register in the store, since only the registers know what a
-  silent label may be showing.
+- One that's replaced or reset has to start with the prices that it last had, or those of another
+  register in the store, since only the registers know what a silent label may be showing.
+- It starts from the revision that goes with the prices that it's given, so that the next run's screens
+  outrank any that are still on their way.
 - A request may name no products, and have a `revision` equal to `replaces`. A run sends that at each
   check of the labels, to learn whether anything else has changed the register.
 
@@ -48,6 +49,8 @@ itself confirmed:
     [{"label": "L1", "product": "milk",
       "screen": {"revision": 5, "terms": {"cents": 189, "offers": []}}}]
 
+- The gateway drops a screen that's already in its queue. A run sends every unconfirmed screen again at
+  each check, which would clog a slow radio that sent each copy.
 - A screen may arrive late, twice, out of order or never, and its confirmation may be lost.
 - A label takes a screen only for its own product, and only with a higher revision than it shows.
 - It confirms what it shows each time that a screen for its product arrives, even one that it doesn't

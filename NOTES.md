@@ -2,28 +2,8 @@
 
 ## Open questions
 
-- **What do the devices speak?** The spec names no protocol. We assume JSON over HTTP, with revision
-  numbers by which a register or a label refuses a message that arrives late (DEVICES.md). There's no
-  sign-in. Check real labels against two of its rules above all: that a label confirms again when a
-  screen is repeated, and that linking one discards the screens that were sent to it before.
-- **How long is the grace period?** We chose an hour, which an option changes.
-- **May one product leave an offer while the others keep it?** We say no, since their labels would
-  still advertise it. To drop a product, give the others an offer with a new name.
-- **What about a product with no electronic label?** It may have a paper one, which we can't see. So
-  its price may fall at the registers, but it never rises, and the change is reported as held.
-- **Should a run undo a change that someone else makes at a register?** We say no, since it may be a
-  later run, or a person who's correcting the list. The store's run stops at its next check, and says
-  at once that the register may charge more than the labels show. It can until a list with that
-  product is run. A change to any product stops the run, even a harmless one to an unlisted product.
 - **Is a store whose gateway lists no labels clean?** We say yes, since no label is overcharged. So a
   check of the chain wouldn't notice a gateway that has lost its list.
-- **May all of a store's registers be reset while a screen is on its way?** Rule 4 then needs the
-  clock of the machine that runs the list, in milliseconds, to be above every revision that the store
-  has had. That fails if the clock was set back, or if a device had a revision far ahead of it. The
-  late screen can then show less than the registers charge. We allow it. The other way is for a reset
-  register to keep its revision.
-- **Does the gateway drop a screen that's already in its queue?** We assume so. A run sends every
-  unconfirmed screen again at each check, which would clog a slow radio that sent each copy.
 
 ## Rules that must always hold
 
@@ -51,7 +31,14 @@
   label, sorted as text by product and then by label, which names the first register in the stores file
   that overcharges. A refused product is under Refused too. These lines hold up nothing.
 - A stores file with no stores is bad input, and so is a store with no registers.
-- A group that would end an offer that another product keeps is refused whole, even its cuts.
+- The grace period is an hour by default.
+- One product can't leave an offer while the others keep it. A group that would end an offer that
+  another product keeps is refused whole, even its cuts. To drop a product, give the others an offer
+  with a new name.
+- A product with no electronic label never rises, since it may have a paper one. Its price may fall at
+  the registers, and either change is reported as held.
+- A run doesn't undo someone else's change at a register. A change to any product stops that store's
+  run, even a harmless one to an unlisted product.
 - A label that gets no screen, since its product isn't listed or isn't sold, keeps any offer that it
   advertises from ending. It's listed for replacement at once.
 - If a register or the gateway can't be read, nothing changes in that store.
@@ -59,9 +46,11 @@
   no screen is sent and nothing new completes. At any other time it stops its store.
 - A product that no register in a store knows is skipped there, and is an error only if no store sells
   it. If just some of a store's registers lack it, they're given it.
-- Registers may be replaced or reset.
+- Registers may be replaced or reset, as DEVICES.md says. A run also guards against one that starts
+  from a low revision anyway, within the limit that README.md gives.
 - A gateway that's out of reach for the whole device timeout stops its store, even in a grace period.
-- A store whose revisions have reached 2^52 can't be changed until those devices are reset or replaced.
+- A store whose revisions have reached 2^52 can't be changed until those devices start again from a
+  low one. That's outside DEVICES.md, so it has the same limit.
 - If a label shows less than the registers charge when a run starts, they drop to that until it has
   changed.
 - A cut needs no grace period, but is completed only once its labels have confirmed.

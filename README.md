@@ -43,6 +43,11 @@ product's offer**. Products that aren't listed are left alone.
 [demo/stores.json](demo/stores.json) shows how to list the stores, which must include every register.
 [DEVICES.md](DEVICES.md) says what the registers and label gateways have to do.
 
+A register that's replaced or reset has to start from the revision that goes with its prices. A run
+guards against one that starts low anyway, but there's a limit: **resetting all of a store's registers
+that way, with a screen on its way, can overcharge.** Only the clock then puts the next run's screens
+above the late one, and that fails if the clock was set back, or the store's revisions were ahead of it.
+
 | Option | Default | |
 |-|-|-|
 | `--dry-run` | | Print which side would change first, and change nothing |
@@ -116,7 +121,7 @@ Only tested, mostly against fake stores that look for an overcharge at every cal
 
 - That one run's safety carries over to the next, through crashes, lost and late messages, runs at the
   same time and registers that were reset (4). Each run relies on some register still honoring whatever
-  a silent label shows. NOTES.md has one case of a reset that isn't safe.
+  a silent label shows. One kind of reset isn't safe, as said above.
 - That a completed change is taken back if someone else undoes it at a register during the run, even
   while another register is failing.
 - That a label that works isn't listed for replacement because of an outage or a few lost messages.

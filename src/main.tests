@@ -126,6 +126,16 @@ test "cuts and new offers come at once, and rises after the grace period" {
   })
 }
 
+test "the grace period is an hour by default" {
+  with_stores(() => {
+    run = start_command("weekly.csv --stores north.json")
+    wait(1h)
+    expect Peers.charged("tea") == "300" and Peers.shown("tea") == "320"
+    expect run.wait_for_exit(1m) == 0
+    expect_weekly_prices()
+  })
+}
+
 test "a silent label holds its offer's products, until it's replaced and the list is run again" {
   with_stores(() => {
     Peers.set_radio("peach-a", each(:dead, :mute))
