@@ -2,8 +2,12 @@
 
 ## Open questions
 
-- **Is a store whose gateway lists no labels clean?** We say yes, since no label is overcharged. So a
-  check of the chain wouldn't notice a gateway that has lost its list.
+- **Should a change be carried if its store couldn't be read when it was listed, and someone has set
+  that price by hand?** We say yes. Nothing shows whether they did so before or after the list, and a
+  remembered change mustn't be lost. So it may replace a price that they set later.
+- **Does a product have "no label" while its gateway lists none at all?** We say yes, since that store's
+  changes go on as today. So its cuts are forgotten, and have to be listed again once the labels are
+  back.
 
 ## Rules that must always hold
 
@@ -20,6 +24,11 @@
    report, and the run doesn't exit with 0.
 8. A label that every register honors is never listed under Overcharging.
 9. Reporting an overcharge changes nothing at any register or label.
+10. A remembered change is never lost, even through crashes or runs at the same time. It stays until a
+    later row replaces it, or it's forgotten by the rules below.
+11. A carried change never replaces a price that I listed later with that journal.
+12. Carried time never lets a price rise, or an offer end, before shoppers have had the whole grace
+    period.
 
 ## Other rules
 
@@ -30,6 +39,8 @@
 - Overcharging comes after any Stopped line, and before the other sections. It has a line for each
   label, sorted as text by product and then by label, which names the first register in the stores file
   that overcharges. A refused product is under Refused too. These lines hold up nothing.
+- A store whose gateway lists no labels at the start isn't clean. Its report says so after any Stopped
+  line and before every section, and the exit code is 1. That holds up none of its changes.
 - A stores file with no stores is bad input, and so is a store with no registers.
 - The grace period is an hour by default.
 - One product can't leave an offer while the others keep it. A group that would end an offer that
@@ -65,3 +76,34 @@
   may come a minute later than it could.
 - A list is refused if it names a product twice, or gives one offer name two sets of terms. An offer is
   for at least two items. A price may be 0.00.
+
+With a journal:
+
+- A run remembers its list for every store, by the store's name, before it calls any device. A row
+  replaces any remembered change of that product.
+- It takes on a store's other remembered changes as rows after its own, sorted as text by product, and
+  the report marks them `(carried)`. One that no store sells is an error, as a listed one is.
+- A change is forgotten once a report that calls it completed, refused, not sold or dropped has been
+  printed, unless a later run has listed it or is working on it. Until then it's carried, even if
+  nothing is left to do.
+- A product with no label is forgotten as soon as a run sees that every register has its terms. If
+  that's at the start, it isn't in the report.
+- A carried change is dropped if someone else has changed its terms at a register or on a label, even
+  to the old terms, or at a register to the wanted ones. It then counts as unlisted. Dropped comes
+  straight after Refused, and the exit code is 1.
+- A blank label, a screen that was already on its way and a register that lacks the product drop
+  nothing. Nor do the terms from before or after a write that not every register answered.
+- A later run takes a store over once it has read it, or as soon as it lists other terms for a
+  remembered change. The earlier run then stops, with no advice to run the list again. If one of its
+  writes gets in the later run's way, that run reads the store again.
+- A change that's carried, or listed again with the same terms, keeps the grace time that runs have
+  watched it wait, toward the new run's `--grace`. Its labels still have to confirm again. If devices
+  answer promptly, a handover loses two minutes at most.
+- The grace period starts again for a whole group if any of its changes is new or has other terms, if
+  any of its labels is new, has gone blank or hadn't confirmed, or if anything but this journal's runs
+  has written to any register in the store.
+- A journal that's damaged, or can't be made, read or written, is bad input. If a write fails just
+  then, the stores before it in the stores file have still remembered the list.
+- If writing fails later, that store stops. If it fails after the report, the exit code is 1, and the
+  next run reports those changes again.
+- A dry run neither makes nor changes the journal, so it doesn't find out whether it can be written.
