@@ -99,22 +99,25 @@ fn visit(store: Store, wanted: Prices, options: Options) -> Report {
       and every label: Label { not found.plan.leaves_overcharged(label) }
   }
 
-  // Either report is given the overcharges that the survey found.
-  claim before report.of_plan(_, _, reported) {
-    last Store.survey returned found and identical(reported, found.overcharges)
+  // Nor does it pass if there was no label to check.
+  claim if result.is_complete {
+    last Store.survey returned found and not found.shelves.is_empty()
+  }
+
+  // Either report is given all that the survey found.
+  claim before report.of_plan(_, reported) {
+    last Store.survey returned found and identical(reported, found)
   }
 
   claim before report.of_account(_, _, reported, _) {
-    last Store.survey returned found and identical(reported, found.overcharges)
+    last Store.survey returned found and identical(reported, found)
   }
 
   survey = store.survey(wanted) catch e {
     return report.of_unread_store(store.name, update.Stop.after(e))
   }
 
-  if options.dry_run {
-    return report.of_plan(store.name, survey.plan, survey.overcharges)
-  }
+  if options.dry_run { return report.of_plan(store.name, survey) }
 
   // The report may be an hour away.
   for found in survey.overcharges { Log.line(report.warning(store.name, found)) }
@@ -122,7 +125,7 @@ fn visit(store: Store, wanted: Prices, options: Options) -> Report {
   timing = Timing { grace: options.grace, label_timeout: options.label_timeout }
   outcome = update.run(store, survey, timing)
   done = Account.of(survey.plan, outcome.progress)
-  report.of_account(store.name, done, survey.overcharges, outcome.stop)
+  report.of_account(store.name, done, survey, outcome.stop)
 }
 
 fn complain(exit_code: u8, message: Str) -> u8 {

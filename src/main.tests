@@ -741,6 +741,35 @@ test "a label's odd place is safe to print, and is announced whole" {
   })
 }
 
+test "a store whose gateway lists no labels isn't clean" {
+  with_north(() => {
+    Peers.clear_shelves()
+    expect run_command("{command("empty.csv")} {each("", "--dry-run")}")
+      == CommandResult { exit_code: 1, stdout: "North\n  The gateway lists no labels\n" }
+  })
+}
+
+test "the changes go on in a store whose gateway lists no labels" {
+  with_north(() => {
+    Peers.clear_shelves()
+    write_file("list.csv", header + "milk,1.50,,,\n")
+    expect run_command(command("list.csv")) == CommandResult {
+      exit_code: 1,
+      stdout: """
+        North
+          The gateway lists no labels
+          Held:
+            milk has no label
+              milk: 2.00 -> 1.50
+                registers charge 1.50
+
+        """,
+    }
+
+    expect Peers.charged("milk") == "150"
+  })
+}
+
 table Ticket | cents: Int | deals: List<Deal> | words: Str {
   low        | 80         | []                | "0.80"
   high       | 85         | []                | "0.85"

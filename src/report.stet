@@ -4,9 +4,10 @@ import system
 import ./account { Account }
 import ./change { Change }
 import ./overcharge { Overcharge }
-import ./plan { Plan, Refusal }
+import ./plan { Refusal }
 import ./rollout { Rollout, Status }
 import ./shelf { Label }
+import ./stores { Survey }
 import ./ties { Group }
 import ./update { Stop }
 
@@ -96,28 +97,35 @@ pub fn warning(store: Str, found: Overcharge) -> LogLine {
   system.unquoted_line(printf.replace_control_chars("{store}: {describe_overcharge(found)}"))
 }
 
-pub fn of_plan(store: Str, plan: Plan, overcharges: [Overcharge]) -> Report {
-  claim result.is_complete == (plan.refusals.is_empty() and overcharges.is_empty())
+// What's wrong in the store, apart from the changes.
+fn findings(survey: Survey) -> Text {
+  no_labels = if survey.shelves.is_empty() { line("  The gateway lists no labels") } else { "" }
+  no_labels + section("Overcharging", survey.overcharges.map(describe_overcharge))
+}
 
+pub fn of_plan(store: Str, survey: Survey) -> Report {
+  claim result.is_complete == (survey.plan.refusals.is_empty() and survey.is_clean())
+
+  plan = survey.plan
   text = line(store)
-    + section("Overcharging", overcharges.map(describe_overcharge))
+    + findings(survey)
     + section("Planned", plan.groups.flat_map(planned_lines))
     + left_out(plan.refusals, plan.not_sold)
-  is_complete = plan.refusals.is_empty() and overcharges.is_empty()
+  is_complete = plan.refusals.is_empty() and survey.is_clean()
   Report { text, is_complete, not_sold: Set.of(plan.not_sold) }
 }
 
-pub fn of_account(store: Str, done: Account, overcharges: [Overcharge], stop: Stop?) -> Report {
-  claim result.is_complete == (done.is_complete() and overcharges.is_empty())
+pub fn of_account(store: Str, done: Account, survey: Survey, stop: Stop?) -> Report {
+  claim result.is_complete == (done.is_complete() and survey.is_clean())
 
   var text = line(store)
   if stop is some(reason) { text += line("  Stopped: {describe_stop(reason)}") }
-  text += section("Overcharging", overcharges.map(describe_overcharge))
+  text += findings(survey)
   text += section("Completed", done.completed.map(describe_change))
   text += section("Held", done.held.flat_map(rollout => held_lines(rollout, stop is not none)))
   text += left_out(done.refusals, done.not_sold)
   text += section("Replace by hand", done.to_replace.map(describe_label).sorted())
-  is_complete = done.is_complete() and overcharges.is_empty()
+  is_complete = done.is_complete() and survey.is_clean()
   Report { text, is_complete, not_sold: Set.of(done.not_sold) }
 }
 

@@ -49,6 +49,12 @@ pub fn Shelf.labels_of(self, product: Str) -> [Label] {
   if @by_product.get(product) is some(labels) { labels } else { [] }
 }
 
+pub fn Shelf.is_empty(self) -> Bool {
+  claim result == every product: Text { @labels_of(product).is_empty() }
+
+  @by_product.all((_, labels) => labels.is_empty())
+}
+
 pub fn Shelf.advertises(self, offer: Offer) -> Bool { @advertised.has(offer) }
 
 pub fn Shelf.all_labels(self) -> List<Label> {

@@ -67,6 +67,9 @@ pub type Survey {
   claim identical(@shelves, @plan.source.shelves)
   claim are_all_left_by(@overcharges, @plan)
 
+// A gateway that lists no labels may have lost its list, which would hide any overcharge.
+pub fn Survey.is_clean(self) -> Bool { @overcharges.is_empty() and not @shelves.is_empty() }
+
 // Reads every device at once, and changes nothing.
 pub fn Store.survey(self, wanted: Prices) -> Survey {
   claim devices.Device.post never called
