@@ -242,6 +242,13 @@ pub fn FakeStores.take_down(edit self, id: Str, now: Moment) {
   store.carts.push(CartItem { product: label.listed.product, tag: picture.terms, paid_by })
 }
 
+// A request's time is by the program's clock, but moving that doesn't move a shopper or a screen.
+pub fn FakeStores.allow_for_clock_jump(edit self, by: Duration) {
+  edit store = @stores["north"]
+  for edit item in store.carts { item.paid_by += by }
+  for edit sent in store.in_the_air { sent.0 += by }
+}
+
 fn summarize(tags: [Tag]) -> Text {
   texts = tags.map(tag => {
     "{tag.cents}" + tag.offers.map(deal => " {deal.quantity}/{deal.cents}").sorted().join("")

@@ -2,8 +2,8 @@
 import json
 import sim
 import server/scenarios {
-  CommandResult, Peers, checkpoint, peer_address, read_file, run_command, set_peer, start_command,
-  wait, write_file,
+  CommandResult, HostProcess, PeerResponse, Peers, checkpoint, main_host, move_clock, peer_address,
+  read_file, run_command, set_peer, start_command, wait, write_file,
 }
 import ./fake_stores { Deal, FakeStores, Radio, Tag, shopping_time }
 
@@ -468,23 +468,96 @@ test "nobody is overcharged by two opposite runs at once" (overlap: Overlap) {
   })
 }
 
+fn play_two_lists_with_faults(left_out: [sim.FaultKind], pause: Duration) {
+  with_stores(() => {
+    write_file("reverse.csv", header + reverse_list)
+    simulate(except: left_out, () => {
+      if run_command(command()).exit_code == 0 { expect_weekly_prices() }
+      wait(pause)
+      _ = run_command(command("reverse.csv"))
+    })
+
+    expect run_command(command()).exit_code == 0
+    expect_weekly_prices()
+  })
+}
+
 test "whatever fails, nobody is overcharged, and running the list again finishes it" {
   set_time_limit(120s)
 
-  // One simulation hasn't the steps for every fault. Each of these leaves out a different third, so
-  // any two kinds still meet in one of them.
+  // One simulation hasn't the steps for every fault. Each of these leaves out a different third.
   left_out = each<List<sim.FaultKind>>(
     [:lost_request, :late_request, :slow],
     [:lost_reply, :outage, :error],
     [:crash, :power_loss, :clock_jump],
   )
+  play_two_lists_with_faults(left_out, 0s)
+}
+
+// With a parameter, the faults are drawn and not tried in turn, so no kind has to be left out.
+test "nobody is overcharged by drawn faults of every kind" (pause_seconds: u8) {
+  set_time_limit(120s)
+  play_two_lists_with_faults([], 1s * Int(pause_seconds))
+}
+
+// A simulation seldom mixes three kinds by itself, so these are set by hand. A reply is lost by
+// coming after the run has stopped waiting for it.
+table Trouble  | response: PeerResponse {
+  lost_request | :stall
+  late_request | :late(10s)
+  slow         | :slow(2s)
+  lost_reply   | :slow(20s)
+  outage       | :down
+  error        | :status(500)
+  crash        | :ok
+  power_loss   | :ok
+  clock_jump   | :ok
+}
+
+table Target | peer: Str {
+  first      | "north-1"
+  second     | "north-2"
+  gateway    | "north-gateway"
+}
+
+// It's timed to meet the start of a run, its grace period or its rises.
+type Onset = Int where 0 <= it <= 70
+type Seconds = Int where 1 <= it <= 60
+
+data Fault { trouble: Trouble, target: Target, onset: Onset, lasts: Seconds }
+
+fn Fault.strike(self, run: HostProcess) {
+  wait(1s * @onset)
+  match @trouble {
+    :crash => if run.exit_code() is none { run.signal(:kill) }
+    :power_loss => main_host().power_loss()
+    :clock_jump => {
+      move_clock(1m * (@lasts - 30))
+      Peers.allow_for_clock_jump(1m * (@lasts - 30))
+    }
+    else => {
+      set_peer(@target.peer, @trouble.response, optional: true)
+      wait(1s * @lasts)
+      set_peer(@target.peer, :ok)
+    }
+  }
+}
+
+// Returns the exit code of a run that has had all of the faults.
+fn run_with_faults(arguments: Str, faults: [Fault]) -> Int {
+  run = start_command(arguments)
+  _ = tasks.map(faults, fault => fault.strike(run))
+  run.wait_for_exit(10m) else panic("the run didn't end")
+}
+
+test "nobody is overcharged when any three kinds of fault meet in one run" (faults: [Fault; 3]) {
+  set_time_limit(120s)
   with_stores(() => {
     write_file("reverse.csv", header + reverse_list)
-    simulate(except: left_out, () => {
-      if run_command(command()).exit_code == 0 { expect_weekly_prices() }
-      _ = run_command(command("reverse.csv"))
-    })
+    if run_with_faults(command(), faults) == 0 { expect_weekly_prices() }
+    _ = run_with_faults(command("reverse.csv"), faults)
 
+    wait(30s)  // The last late request has arrived by then.
     expect run_command(command()).exit_code == 0
     expect_weekly_prices()
   })
