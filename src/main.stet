@@ -9,6 +9,7 @@ import tasks
 import web { Http }
 import ./account { Account }
 import ./devices { Gateway, Register }
+import ./journal { Journal }
 import ./price_list
 import ./progress { Timing }
 import ./report { Report }
@@ -25,13 +26,14 @@ type Timeout = Duration where it > 0s, "must be more than 0s"
 data Options {
   prices: cli.File,              // a CSV file of the new prices and offers
   stores: cli.File,              // a JSON file of each store's devices
+  journal: cli.File?,            // a folder that carries unfinished changes from run to run
   dry_run: Bool,                 // print the plan, and change nothing
   grace: Grace = 1h,             // how long a shopper may take from the shelf to the register
   label_timeout: Timeout = 10m,  // how long a label has to confirm
   device_timeout: Timeout = 2m,  // how long to retry a call to a register or a gateway
 }
 
-Options is cli.Cli { prices as "PRICES" }
+Options is cli.Cli { prices as "PRICES", journal as "--journal FOLDER" }
 
 // Each store is visited with the list that was read, and the options on the command line.
 claim before visit(_, wanted, options) {
@@ -63,6 +65,16 @@ fn load_stores(timeout: Duration) -> List<Store> {
   })
 
   stores.from_config(config, timeout)
+}
+
+// Returns one for each store. This comes first, so that the list is remembered whatever follows.
+fn open_journals(chain: [Store], wanted: Prices, options: Options) -> List<Journal> {
+  claim if options.dry_run { journal.remember never called }
+
+  folder = options.journal?.path()
+  var journals = journal.open(folder, chain.map(store => store.name))
+  if folder is some(path) and not options.dry_run { journal.remember(path, edit journals, wanted) }
+  journals
 }
 
 // A store's failure ends up in its report, so it never cancels the other stores.
@@ -139,6 +151,7 @@ fn main() -> u8 {
   }
 
   chain = load_stores(options.device_timeout) catch e { return complain(2, "{e}") }
+  _ = open_journals(chain, wanted, options) catch e { return complain(2, "{e}") }
 
   // The report names each failure, so the client needn't log it too.
   (reports, received) = with Http = client.new_pool(quiet: true) {

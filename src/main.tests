@@ -3,7 +3,7 @@ import json
 import sim
 import server/scenarios {
   CommandResult, HostProcess, PeerResponse, Peers, checkpoint, main_host, move_clock, peer_address,
-  read_file, run_command, set_peer, start_command, wait, write_file,
+  read_file, run_command, set_disk_fault, set_peer, start_command, wait, write_file,
 }
 import ./fake_stores { Deal, FakeStores, Radio, Tag, shopping_time }
 
@@ -1231,4 +1231,88 @@ test "whichever offers are listed, a silent label holds just the products that a
     Listing { cents: 90, promotion: each(Promotion.all) },
   ]
   with_stores(() => play_and_check(Week { listings, health: [:good, :good, :mute], upset: none }))
+}
+
+// ## The journal's files
+
+// A run in North, with a journal and the default times.
+fn journaled(list: Str) -> Text { "{list} --stores north.json --journal journal" }
+
+// The name and the contents of each file in the journal.
+fn journal_files() -> List<(Text, List<u8>)> {
+  main_host().edit_disk(disk => {
+    disk.files.filter_map((path, contents) => {
+      name = try path.cut_text("journal/").1
+      (copy name, copy contents)
+    })
+  })
+}
+
+test "a journal that can't be made is bad input" {
+  (list, flags) = each(
+    ("tea.csv", "--journal notes.txt"),
+    ("empty.csv", "--journal notes.txt --dry-run"),
+    ("tea.csv", "--journal notes.txt/journal"),
+  )
+  with_north(() => {
+    write_file("notes.txt", "not a folder\n")
+    since = checkpoint()
+    run = run_command("{list} --stores north.json {flags}")
+    expect run.exit_code == 2 and run.stdout == "" and run.stderr.contains("can't use the journal")
+    expect since.outgoing_calls("GET").is_empty()
+  })
+}
+
+test "a journal that can't be written is bad input, even if the list is empty" {
+  with_north(() => {
+    if each(false, true) { expect run_command(journaled("empty.csv")).exit_code == 0 }
+    since = checkpoint()
+    set_disk_fault(each(:full, :error))
+    run = run_command(journaled(each("tea.csv", "empty.csv")))
+    expect run.exit_code == 2 and run.stdout == "" and run.stderr.contains("can't use the journal")
+    expect since.outgoing_calls("GET").is_empty()
+  })
+}
+
+test "a damaged journal is bad input, and no store remembers the list" {
+  with_stores(() => {
+    arguments = "{command(config: "both.json")} --journal journal"
+    expect run_command(arguments).exit_code == 0
+    [(_, north), (name, south)] = journal_files().sorted() else panic("a file for each store")
+
+    var flipped = copy south
+    flipped[flipped.size - 1] ^= 1
+    damaged = each<List<u8>>([], copy south[..south.size - 1], south + [0], flipped, north)
+    write_file("journal/{name}", damaged)
+
+    before = journal_files()
+    since = checkpoint()
+    expect run_command("{arguments} {each("", "--dry-run")}") == CommandResult {
+      exit_code: 2,
+      stderr: "reprice: can't use the journal: {name} is damaged\n",
+    }
+
+    expect since.outgoing_calls("GET").is_empty() and journal_files() == before
+  })
+}
+
+test "a dry run or a bad list makes no journal" {
+  with_north(() => {
+    expect run_command("{journaled("tea.csv")} --dry-run").exit_code == 0
+
+    write_file("twice.csv", header + "tea,3.20,,,\ntea,3.10,,,\n")
+    run = run_command(journaled("twice.csv"))
+    expect run.exit_code == 2 and run.stdout == "" and run.stderr.contains("tea is listed twice")
+    expect journal_files().is_empty()
+  })
+}
+
+test "a store with any name has a file of its own" {
+  with_stores(() => {
+    name = each("..", "../north", "SOUTH", "", "é".repeat(300))
+    north = store_json("north").replace(`"north":`, "\"{name}\":")
+    write_file("both.json", "\{{north}, {store_json("south")}}")
+    expect run_command("{command(config: "both.json")} --journal journal").exit_code == 0
+    expect Set.of(journal_files().map(((file, _)) => file.lower_ascii())).size == 2
+  })
 }

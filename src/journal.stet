@@ -1,0 +1,88 @@
+// Keeps each store's Memory in a file of its own, so that one store's writes never hold up another.
+import bytes
+import crc
+import io
+import xxh
+import ./memory { Memory }
+import ./terms { Prices }
+
+pub data Unusable { problem: Text }
+
+pub Unusable is Shown {
+  fn text(self) -> Text { "can't use the journal: {@problem}" }
+}
+
+// One run's use of one store's file. Without a file, nothing is remembered.
+pub type Journal { store: Text, file: Path? = none, run: Int = 0 }
+
+// A store may be called anything, and a disk may ignore case, so it's the hash that sets it apart.
+fn file_name(store: Str) -> Text {
+  "{store.percent_encode().first_bytes(64)}-{xxh.xxh64(store).hex(16)}.journal"
+}
+
+// A checksum comes first, since a damaged price would still decode.
+fn encode(memory: Memory) -> List<u8> {
+  body = bytes.encode(memory)
+  concat([crc.crc32(0, body).be_bytes(), body])
+}
+
+fn Journal.decode(self, saved: [u8]?) -> Memory {
+  contents = saved else return Memory.new(@store)
+  damaged = Unusable { problem: "{file_name(@store)} is damaged" }
+  checksum = contents.be32(0) else fail damaged
+  if checksum != crc.crc32(0, contents[4..]) { fail damaged }
+
+  memory = bytes.try_decode<Memory>(contents[4..]) else fail damaged
+  if memory.store != @store { fail damaged }
+  memory
+}
+
+pub fn Journal.read(self) -> Memory {
+  file = @file else return Memory.new(@store)
+  saved = io.read(file) catch e {
+    if e.reason is :missing { return @decode(none) }
+    fail Unusable { problem: e.unquoted() }
+  }
+
+  @decode(saved)
+}
+
+// Runs take turns at this, and a crash leaves the old file or the new one.
+fn Journal.change<E>(self, change: readonly fn(edit Memory) fails E) {
+  file = @file else return
+  io.update(file, saved => {
+    var memory = @decode(saved)
+    change(edit memory)
+    encode(memory)
+  }) catch io.Error(e) {
+    fail Unusable { problem: e.unquoted() }
+  }
+}
+
+// Returns a journal for each store, and changes nothing. They're all read, so that a run which
+// finds one damaged has remembered its list in none.
+pub fn open(folder: Path?, stores: [Text]) -> List<Journal> {
+  claim never uses files except [files.read]
+
+  stores.map(store => {
+    inside = folder else return Journal { store }
+    journal = Journal { store, file: "{inside}/{file_name(store)}" }
+    _ = journal.read()
+    journal
+  })
+}
+
+pub fn remember(folder: Path, edit journals: [Journal], listed: Prices) {
+  {
+    io.make_folders(folder)
+
+    // Runs take their numbers one at a time, so they come in the same order in every store.
+    _lock = io.lock("{folder}/")
+    for edit journal in journals {
+      journal.change((edit memory) => memory.remember(listed))
+      journal.run = journal.read().runs
+    }
+  } catch io.Error(e) {
+    fail Unusable { problem: e.unquoted() }
+  }
+}
