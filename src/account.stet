@@ -62,3 +62,9 @@ pub fn Account.of(plan: Plan, so_far: Progress) -> Account {
 }
 
 pub fn Account.is_complete(self) -> Bool { @held.is_empty() and @refusals.is_empty() }
+
+// The products that are completed, refused or not sold.
+pub fn Account.settled(self) -> List<Text> {
+  changes = @completed + @refusals.flat_map(refusal => refusal.group)
+  changes.map(change => change.product) + @not_sold
+}

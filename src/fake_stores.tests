@@ -234,6 +234,13 @@ pub fn FakeStores.forget(edit self, register: Str, product: Str) {
 
 pub fn FakeStores.hang_blank(edit self, label: Str) { @stores["north"].hang(label, none) }
 
+// A new label, which is blank until it gets a screen.
+pub fn FakeStores.link(edit self, id: Str, product: Str) {
+  edit store = @stores["north"]
+  store.hang(id, none)
+  store.labels[id].listed.product = product
+}
+
 pub fn FakeStores.take_down(edit self, id: Str, now: Moment) {
   edit store = @stores["north"]
   label = store.labels.swap_remove(id) else panic("an unknown label")

@@ -4,6 +4,8 @@ import crc
 import io
 import xxh
 import ./memory { Memory }
+import ./progress { Progress }
+import ./stores { Survey }
 import ./terms { Prices }
 
 pub data Unusable { problem: Text }
@@ -59,17 +61,19 @@ fn Journal.change<E>(self, change: readonly fn(edit Memory) fails E) {
   }
 }
 
-// Returns a journal for each store, and changes nothing. They're all read, so that a run which
-// finds one damaged has remembered its list in none.
-pub fn open(folder: Path?, stores: [Text]) -> List<Journal> {
+// Returns a journal for each store, and the unlisted products that any of them remembers. They're
+// all read before any is changed, so a run that finds one damaged has remembered its list in none.
+pub fn open(folder: Path?, stores: [Text], listed: Prices) -> (List<Journal>, List<Text>) {
   claim never uses files except [files.read]
 
-  stores.map(store => {
-    inside = folder else return Journal { store }
-    journal = Journal { store, file: "{inside}/{file_name(store)}" }
-    _ = journal.read()
-    journal
-  })
+  var journals = List<Journal>(), unlisted = Set<Text>()
+  for store in stores {
+    journal = Journal { store, file: folder.map(path => "{path}/{file_name(store)}") }
+    unlisted.extend(journal.read().changes.keys().filter(product => not listed.has(product)))
+    journals.push(journal)
+  }
+
+  (journals, unlisted.keys().sorted())
 }
 
 pub fn remember(folder: Path, edit journals: [Journal], listed: Prices) {
@@ -85,4 +89,14 @@ pub fn remember(folder: Path, edit journals: [Journal], listed: Prices) {
   } catch io.Error(e) {
     fail Unusable { problem: e.unquoted() }
   }
+}
+
+// Call this before the store is changed.
+pub fn Journal.take_over(self, survey: Survey) { @forget(survey.handover.finished) }
+
+// Call this only once every register has the interim prices.
+pub fn Journal.record(self, so_far: Progress) { @forget(so_far.done_without_labels()) }
+
+pub fn Journal.forget(self, products: [Text]) {
+  if not products.is_empty() { @change((edit memory) => memory.forget(@run, products)) }
 }

@@ -8,15 +8,15 @@ import system
 import tasks
 import web { Http }
 import ./account { Account }
-import ./devices { Gateway, Register }
-import ./journal { Journal }
+import ./devices { DeviceError, Gateway, Register }
+import ./journal { Journal, Unusable }
 import ./price_list
 import ./progress { Timing }
 import ./report { Report }
 import ./shelf { Label }
 import ./stores { Config, Store }
 import ./terms { Prices }
-import ./update
+import ./update { Stop }
 
 type Grace = Duration where it >= 0s, "can't be negative"
 type Timeout = Duration where it > 0s, "must be more than 0s"
@@ -36,7 +36,7 @@ data Options {
 Options is cli.Cli { prices as "PRICES", journal as "--journal FOLDER" }
 
 // Each store is visited with the list that was read, and the options on the command line.
-claim before visit(_, wanted, options) {
+claim before visit(_, _, wanted, _, options) {
   (any price_list.parse(_) returned listed { identical(wanted, listed) })
     and any cli.read<Options>(_) returned asked { identical(options, asked) }
 }
@@ -67,26 +67,33 @@ fn load_stores(timeout: Duration) -> List<Store> {
   stores.from_config(config, timeout)
 }
 
-// Returns one for each store. This comes first, so that the list is remembered whatever follows.
-fn open_journals(chain: [Store], wanted: Prices, options: Options) -> List<Journal> {
+// This comes before any store is read, so that the list is remembered whatever follows.
+fn open_journals(chain: [Store], wanted: Prices, options: Options) -> (List<Journal>, List<Text>) {
   claim if options.dry_run { journal.remember never called }
 
   folder = options.journal?.path()
-  var journals = journal.open(folder, chain.map(store => store.name))
+  (opened, remembered) = journal.open(folder, chain.map(store => store.name), wanted)
+  var journals = opened
   if folder is some(path) and not options.dry_run { journal.remember(path, edit journals, wanted) }
-  journals
+  (journals, remembered)
 }
 
 // A store's failure ends up in its report, so it never cancels the other stores.
-fn visit(store: Store, wanted: Prices, options: Options) -> Report {
+fn visit(
+  store: Store,
+  log: Journal,
+  wanted: Prices,
+  remembered: [Text],
+  options: Options,
+) -> Report {
   claim if options.dry_run {
     Register.set_prices never called and Gateway.send never called
   }
 
   // The store is updated once, to the whole list, and with the times that were asked for.
-  claim before update.run(updated, planned, timing) {
+  claim before update.run(updated, planned, timing, _) {
     identical(updated, store)
-      and last Store.survey(read, listed) returned found
+      and last Store.survey(read, listed, _, _) returned found
       and identical(read, store)
       and identical(listed, wanted)
       and identical(planned, found)
@@ -95,7 +102,7 @@ fn visit(store: Store, wanted: Prices, options: Options) -> Report {
   }
 
   claim update.run.calls.size <= 1
-  claim options.dry_run or Store.survey failed _ or update.run called
+  claim options.dry_run or Journal.read failed _ or Store.survey failed _ or update.run called
 
   // The report is of that update.
   claim before report.of_account(_, reported, _, _) {
@@ -125,8 +132,11 @@ fn visit(store: Store, wanted: Prices, options: Options) -> Report {
     last Store.survey returned found and identical(reported, found)
   }
 
-  survey = store.survey(wanted) catch e {
-    return report.of_unread_store(store.name, update.Stop.after(e))
+  survey = store.survey(wanted, log.read(), remembered) catch e {
+    return report.of_unread_store(store.name, match e {
+      DeviceError(error) => Stop.after(:device(error))
+      Unusable(problem) => Stop.after(:journal(problem))
+    })
   }
 
   if options.dry_run { return report.of_plan(store.name, survey) }
@@ -135,7 +145,7 @@ fn visit(store: Store, wanted: Prices, options: Options) -> Report {
   for found in survey.overcharges { Log.line(report.warning(store.name, found)) }
 
   timing = Timing { grace: options.grace, label_timeout: options.label_timeout }
-  outcome = update.run(store, survey, timing)
+  outcome = update.run(store, survey, timing, log)
   done = Account.of(survey.plan, outcome.progress)
   report.of_account(store.name, done, survey, outcome.stop)
 }
@@ -151,18 +161,27 @@ fn main() -> u8 {
   }
 
   chain = load_stores(options.device_timeout) catch e { return complain(2, "{e}") }
-  _ = open_journals(chain, wanted, options) catch e { return complain(2, "{e}") }
+  (journals, remembered) = open_journals(chain, wanted, options) catch e {
+    return complain(2, "{e}")
+  }
 
   // The report names each failure, so the client needn't log it too.
   (reports, received) = with Http = client.new_pool(quiet: true) {
     sockets.until_signal([:int, :term, :hup], 30s, () => {
-      tasks.map(chain, store => visit(store, wanted, options))
+      tasks.map_index(chain.size, index => {
+        visit(chain[index], journals[index], wanted, remembered, options)
+      })
     })
   }
 
-  summary = report.combine(reports, wanted.keys())
+  summary = report.combine(reports, wanted.keys() + remembered)
   io.write_stdout(summary.text) catch e { return complain(3, "the report was lost: {e}") }
 
+  var exit_code: u8 = if summary.is_complete { 0 } else { 1 }
+  for index, printed in reports {
+    journals[index].forget(printed.to_forget) catch e { exit_code = complain(1, "{e}") }
+  }
+
   if received is some(signal) { Signals.exit_with_signal(signal) }
-  if summary.is_complete { 0 } else { 1 }
+  exit_code
 }

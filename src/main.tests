@@ -1316,3 +1316,176 @@ test "a store with any name has a file of its own" {
     expect Set.of(journal_files().map(((file, _)) => file.lower_ascii())).size == 2
   })
 }
+
+// ## What's carried
+
+// The same, with short times.
+fn quickly(list: Str, config: Str = "north.json") -> Text {
+  "{command(list, config)} --journal journal"
+}
+
+fn write_list(name: Str, rows: Str) { write_file(name, header + rows) }
+
+fn kill_after(time: Duration, arguments: Str) {
+  run = start_command(arguments)
+  wait(time)
+  run.signal(:kill)
+  expect run.wait_for_exit(1s) == 137
+}
+
+fn expect_nothing_remembered() {
+  expect run_command(journaled("empty.csv")) == CommandResult { stdout: "North\n" }
+}
+
+fn replace_label(old_id: Str, id: Str, product: Str) {
+  Peers.take_down(old_id, Moment.from_ms(checkpoint().at))
+  Peers.link(id, product)
+}
+
+test "what a dead label held is carried, and waits a whole grace period for its replacement" {
+  with_north(() => {
+    Peers.set_radio("L3", :dead)
+    write_list("yogurt.csv", "plum,0.90,Yogurt,3,2.00\npeach,0.90,Yogurt,3,2.00\n")
+    first = run_command(journaled("yogurt.csv"))
+    expect first.exit_code == 1 and sections_with(first.stdout, " -> ") == ["Held", "Held"]
+
+    replace_label("L3", "L5", "peach")
+    before = journal_files()
+    expect run_command("{journaled("empty.csv")} --dry-run") == CommandResult {
+      stdout: """
+        North
+          Planned:
+            together; labels, grace period, then registers
+              peach (carried): 0.85 (Yogurt 3 for 2.00) -> 0.90 (Yogurt 3 for 2.00)
+              plum (carried): 0.85 (Yogurt 3 for 2.00) -> 0.90 (Yogurt 3 for 2.00)
+
+        """,
+    }
+
+    expect journal_files() == before
+    second = start_command(journaled("empty.csv"))
+    wait(1h)
+    expect Peers.charged("peach") == "85 3/200" and Peers.charged("plum") == "85 3/200"
+    expect second.wait_for_exit(2m) == 0
+    expect Peers.charged("peach") == "90 3/200" and Peers.charged("plum") == "90 3/200"
+    expect_nothing_remembered()
+  })
+}
+
+test "a list is remembered if the store can't be read, and a later row replaces its change" {
+  with_north(() => {
+    write_list("first.csv", "tea,3.20,,,\nplum,0.80,Yogurt,3,2\nmilk,1.90,,,\n")
+    set_peer(each("north-2", "north-gateway"), :down)
+    expect run_command(quickly("first.csv")).stdout.contains("Nothing was changed")
+
+    for peer in ["north-2", "north-gateway"] { set_peer(peer, :ok) }
+    expect run_command(command("empty.csv")) == CommandResult { stdout: "North\n" }
+
+    write_list("second.csv", "plum,0.85,Yogurt,3,2\n")
+    expect run_command(quickly("second.csv")) == CommandResult {
+      stdout: """
+        North
+          Completed:
+            plum: 0.85 (Yogurt 3 for 2.00) -> 0.85 (Yogurt 3 for 2.00)
+            milk (carried): 2.00 -> 1.90
+            tea (carried): 3.00 -> 3.20
+
+        """,
+    }
+
+    expect_nothing_remembered()
+  })
+}
+
+test "a carried change is refused or not sold as usual, and is then forgotten" {
+  with_north(() => {
+    write_list("list.csv", "plum,0.85,,,\nkiwi,0.40,,,\ntea,3.20,,,\n")
+    Peers.set_radio("L2", :dead)
+    kill_after(10s, quickly("list.csv"))
+    run = run_command(quickly("empty.csv"))
+    expect run.exit_code == 1 and run.stdout == """
+      North
+        Held:
+          label L2 hasn't confirmed
+            tea (carried): 3.00 -> 3.20
+              registers charge 3.00
+        Refused:
+          plum (carried): 0.85 (Yogurt 3 for 2.00) -> 0.85; Yogurt 3 for 2.00 can't end while peach keeps it
+        Not sold here:
+          kiwi (carried)
+        Replace by hand:
+          aisle 2: label L2, for tea
+
+      No store sells: kiwi
+
+      """
+
+    Peers.set_radio("L2", :works)
+    expect run_command(quickly("empty.csv"))
+      == CommandResult { stdout: "North\n  Completed:\n    tea (carried): 3.00 -> 3.20\n" }
+  })
+}
+
+test "a product that one store carries is an error only if no store sells it" {
+  with_stores(() => {
+    for register in ["1", "2"] { Peers.forget(register, "milk") }
+    (product, exit_code, ending) = each(("milk", 0, ""), ("mlik", 1, "\nNo store sells: mlik\n"))
+    write_list("list.csv", "{product},1.80,,,\n")
+    set_peer("north-gateway", :down)
+    expect run_command(quickly("list.csv", "both.json")).exit_code == 1
+
+    set_peer("north-gateway", :ok)
+    write_list("list.csv", "")
+    stdout = "north\n  Not sold here:\n    {product} (carried)\n\nsouth\n{ending}"
+    expect run_command(quickly("list.csv", "both.json")) == CommandResult { exit_code, stdout }
+  })
+}
+
+test "a product with no label is forgotten once every register has its terms" {
+  with_north(() => {
+    for label in ["L1", "L2"] { Peers.take_down(label, Moment.from_ms(checkpoint().at)) }
+    write_list("list.csv", "milk,1.50,,,\ntea,3.20,,,\n")
+    expect run_command(quickly("list.csv")).exit_code == 1
+
+    Peers.set_by_hand("1", "milk", 160)
+    expect run_command(quickly("empty.csv")) == CommandResult {
+      exit_code: 1,
+      stdout: """
+        North
+          Held:
+            tea has no label
+              tea (carried): 3.00 -> 3.20
+                registers charge 3.00
+
+        """,
+    }
+
+    for register in ["1", "2"] { Peers.set_by_hand(register, "tea", 320) }
+    expect_nothing_remembered()
+    Peers.set_by_hand("1", "tea", 300)
+    expect_nothing_remembered()
+  })
+}
+
+test "a change isn't forgotten if its report was lost" {
+  with_north(() => {
+    run = start_command(quickly("tea.csv"), has_piped_output: true)
+    run.close_output()
+    expect run.wait_for_exit(2m) == 3
+    expect run_command(quickly("empty.csv"))
+      == CommandResult { stdout: "North\n  Completed:\n    tea (carried): 3.20 -> 3.20\n" }
+  })
+}
+
+test "after Ctrl-C, just what wasn't reported as completed is carried" {
+  with_north(() => {
+    run = start_command(quickly("weekly.csv"))
+    wait(10s)
+    run.signal(:int)
+    expect run.wait_for_exit(1s) == 130 and sections_with(run.stdout(), "milk") == ["Completed"]
+
+    rerun = run_command(quickly("empty.csv"))
+    expect rerun.exit_code == 0 and not rerun.stdout.contains("milk")
+    expect_weekly_prices()
+  })
+}

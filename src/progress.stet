@@ -247,6 +247,29 @@ pub fn Progress.held(self) -> List<Rollout> {
   found
 }
 
+// The products that have no label, and need no write but the first or one that's been made.
+pub fn Progress.done_without_labels(self) -> List<Text> {
+  claim every product in result {
+    @shelves.labels_of(product).is_empty() and any rollout in @rollouts {
+      any change in rollout.group {
+        change.product == product and (rollout.is_written or change.interim == change.wanted)
+      }
+    }
+  }
+
+  var products = List<Text>()
+  for rollout in @rollouts {
+    for change in rollout.group {
+      is_charged = rollout.is_written or not change.takes_away()
+      if is_charged and @shelves.labels_of(change.product).is_empty() {
+        products.push(change.product)
+      }
+    }
+  }
+
+  products
+}
+
 fn Progress.is_overdue(self, label: Label) -> Bool {
   waited = @waited.get((label.id, label.product)) else return false
   waited >= @timing.label_timeout

@@ -8,10 +8,16 @@ import ./plan { Refusal }
 import ./rollout { Rollout, Status }
 import ./shelf { Label }
 import ./stores { Survey }
+import ./terms { Prices }
 import ./ties { Group }
 import ./update { Stop }
 
-pub data Report { text: Text, is_complete: Bool, not_sold: Set<Text> }
+pub data Report {
+  text: Text,
+  is_complete: Bool,
+  not_sold: Set<Text>,
+  to_forget: List<Text> = [],  // once it has been printed
+}
 
 // A device may put anything in a name or a place, so each line is made safe to print.
 fn line(text: Str) -> Text { printf.replace_control_chars(text) + "\n" }
@@ -21,9 +27,13 @@ fn section(title: Str, items: [Text]) -> Text {
   line("  {title}:") + items.map(item => line("    {item}")).join("")
 }
 
-fn describe_change(change: Change) -> Text {
+fn describe_product(product: Str, carried: Prices) -> Text {
+  if carried.has(product) { "{product} (carried)" } else { product }
+}
+
+fn describe_change(change: Change, carried: Prices) -> Text {
   before = change.charged.map(terms => terms.describe()).join(" or ")
-  "{change.product}: {before} -> {change.wanted.describe()}"
+  "{describe_product(change.product, carried)}: {before} -> {change.wanted.describe()}"
 }
 
 table order_of_steps(gives: Bool, takes_away: Bool) -> Str {
@@ -33,22 +43,24 @@ table order_of_steps(gives: Bool, takes_away: Bool) -> Str {
   true  | true  => "registers, labels, grace period, then registers again"
 }
 
-fn planned_lines(group: Group) -> List<Text> {
+fn planned_lines(group: Group, carried: Prices) -> List<Text> {
   order =
     order_of_steps(group.any(change => change.gives()), group.any(change => change.takes_away()))
-  if group is [only] { return ["{describe_change(only)}; {order}"] }
+  if group is [only] { return ["{describe_change(only, carried)}; {order}"] }
 
   heading: List<Text> = ["together; {order}"]
-  heading + group.map(change => "  {describe_change(change)}")
+  heading + group.map(change => "  {describe_change(change, carried)}")
 }
 
-fn refused_lines(refusal: Refusal) -> List<Text> {
+fn refused_lines(refusal: Refusal, carried: Prices) -> List<Text> {
   reason = "{refusal.offer.describe()} can't end while {refusal.kept_by} keeps it"
-  refusal.group.map(change => "{describe_change(change)}; {reason}")
+  refusal.group.map(change => "{describe_change(change, carried)}; {reason}")
 }
 
-fn left_out(refusals: [Refusal], not_sold: [Text]) -> Text {
-  section("Refused", refusals.flat_map(refused_lines)) + section("Not sold here", not_sold)
+fn left_out(refusals: [Refusal], not_sold: [Text], survey: Survey) -> Text {
+  carried = survey.handover.carried
+  section("Refused", refusals.flat_map(refusal => refused_lines(refusal, carried)))
+    + section("Not sold here", not_sold.map(product => describe_product(product, carried)))
 }
 
 fn describe_stop(stop: Stop) -> Text {
@@ -59,6 +71,7 @@ fn describe_stop(stop: Stop) -> Text {
     }
     :overtaken => "a later run has changed the labels"
     :interrupted => "the run was interrupted"
+    :journal(problem) => problem.text()
   }
 }
 
@@ -73,10 +86,10 @@ fn describe_status(status: Status) -> Text {
 }
 
 // After a stop, we don't know which registers took the last write.
-fn held_lines(rollout: Rollout, was_stopped: Bool) -> List<Text> {
+fn held_lines(rollout: Rollout, carried: Prices, was_stopped: Bool) -> List<Text> {
   var lines: List<Text> = [describe_status(rollout.status)]
   for change in rollout.group {
-    lines.push("  {describe_change(change)}")
+    lines.push("  {describe_change(change, carried)}")
     charged = if rollout.is_written { change.wanted } else { change.interim }
     if not was_stopped { lines.push("    registers charge {charged.describe()}") }
   }
@@ -109,24 +122,37 @@ pub fn of_plan(store: Str, survey: Survey) -> Report {
   plan = survey.plan
   text = line(store)
     + findings(survey)
-    + section("Planned", plan.groups.flat_map(planned_lines))
-    + left_out(plan.refusals, plan.not_sold)
+    + section(
+      "Planned",
+      plan.groups.flat_map(group => planned_lines(group, survey.handover.carried)),
+    )
+    + left_out(plan.refusals, plan.not_sold, survey)
   is_complete = plan.refusals.is_empty() and survey.is_clean()
-  Report { text, is_complete, not_sold: Set.of(plan.not_sold) }
+  Report { text, is_complete, not_sold: Set.of(plan.not_sold + survey.unknown) }
 }
 
 pub fn of_account(store: Str, done: Account, survey: Survey, stop: Stop?) -> Report {
-  claim result.is_complete == (done.is_complete() and survey.is_clean())
+  claim result.is_complete
+    == (done.is_complete() and survey.is_clean() and stop is not some(:journal(_)))
 
+  carried = survey.handover.carried
   var text = line(store)
   if stop is some(reason) { text += line("  Stopped: {describe_stop(reason)}") }
   text += findings(survey)
-  text += section("Completed", done.completed.map(describe_change))
-  text += section("Held", done.held.flat_map(rollout => held_lines(rollout, stop is not none)))
-  text += left_out(done.refusals, done.not_sold)
+  text += section("Completed", done.completed.map(change => describe_change(change, carried)))
+  text += section(
+    "Held",
+    done.held.flat_map(rollout => held_lines(rollout, carried, stop is not none)),
+  )
+  text += left_out(done.refusals, done.not_sold, survey)
   text += section("Replace by hand", done.to_replace.map(describe_label).sorted())
-  is_complete = done.is_complete() and survey.is_clean()
-  Report { text, is_complete, not_sold: Set.of(done.not_sold) }
+  is_complete = done.is_complete() and survey.is_clean() and stop is not some(:journal(_))
+  Report {
+    text,
+    is_complete,
+    not_sold: Set.of(done.not_sold + survey.unknown),
+    to_forget: done.settled(),
+  }
 }
 
 pub fn of_unread_store(store: Str, stop: Stop) -> Report {

@@ -5,6 +5,7 @@ import system
 import tasks
 import web
 import ./devices { Book, Gateway, Register }
+import ./memory { Handover, Memory }
 import ./overcharge { Overcharge, are_all_left_by }
 import ./plan { Plan }
 import ./shelf { Shelf }
@@ -63,6 +64,8 @@ pub type Survey {
   pub readonly shelves: Shelf,
   pub readonly revisions: List<Int>,
   pub readonly overcharges: List<Overcharge>,
+  pub readonly handover: Handover,
+  pub readonly unknown: List<Text>,  // of the products that any store remembers
 }
   claim identical(@shelves, @plan.source.shelves)
   claim are_all_left_by(@overcharges, @plan)
@@ -70,12 +73,41 @@ pub type Survey {
 // A gateway that lists no labels may have lost its list, which would hide any overcharge.
 pub fn Survey.is_clean(self) -> Bool { @overcharges.is_empty() and not @shelves.is_empty() }
 
-// Reads every device at once, and changes nothing.
-pub fn Store.survey(self, wanted: Prices) -> Survey {
+// The rows of `listed`, and then those of `carried`.
+fn join_rows(listed: Prices, carried: Prices) -> Prices {
+  claim every product: Text {
+    result.get(product) == (carried.get(product) else listed.get(product))
+  }
+
+  var rows = copy listed
+  for product, wanted in carried { rows[product] = wanted }
+  rows
+}
+
+// Reads every device at once, and changes nothing. `remembered` has the unlisted products of every
+// store's memory, since one is only an error if no store sells it.
+pub fn Store.survey(self, listed: Prices, memory: Memory, remembered: [Text]) -> Survey {
   claim devices.Device.post never called
 
-  // The plan is made from the list, and from what the gateway and every register answered.
-  claim if succeeds { identical(result.plan.source.wanted, wanted) }
+  // The plan is made from the list, from what the memory hands over, and from what the gateway and
+  // every register answered.
+  claim if succeeds {
+    every product: Text {
+      result.plan.source.wanted.get(product)
+        == (listed.get(product) else result.handover.carried.get(product))
+    }
+  }
+
+  claim if succeeds {
+    source = result.plan.source
+    last Memory.hand_over(asked, rows, books, shelves) returned handover
+      and identical(asked, memory)
+      and identical(rows, listed)
+      and identical(books, source.books)
+      and identical(shelves, source.shelves)
+      and identical(handover, result.handover)
+  }
+
   claim if succeeds {
     any Gateway.read_shelves(gateway) returned read {
       identical(gateway, @gateway) and identical(read, result.shelves)
@@ -96,10 +128,13 @@ pub fn Store.survey(self, wanted: Prices) -> Survey {
 
   (books, shelves) = tasks.all(() => read_books(@registers), () => @gateway.read_shelves())
   prices = books.map(book => book.prices)
-  plan = Plan.of(wanted, prices, shelves)
+  handover = memory.hand_over(listed, prices, shelves)
+  plan = Plan.of(join_rows(listed, handover.carried), prices, shelves)
   names = @registers.map(register => register.name())
   overcharges = overcharge.find_all(plan, shelves, prices, names)
-  Survey { plan, shelves, revisions: books.map(book => book.revision), overcharges }
+  revisions = books.map(book => book.revision)
+  unknown = remembered.filter(product => not prices.any(book => book.has(product)))
+  Survey { plan, shelves, revisions, overcharges, handover, unknown }
 }
 
 fn read_books(registers: [Register]) -> List<Book> {

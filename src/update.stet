@@ -1,12 +1,13 @@
 // Carries out one store's plan.
 //
-// Nothing is saved here. At every moment the registers honor all that a label might show or a cart
-// might hold, so a run that's cut off leaves a safe store, and the next one starts from the
-// registers.
+// At every moment the registers honor all that a label might show or a cart might hold. So a run
+// that's cut off leaves a safe store, and the next one can start from the registers, with or
+// without a journal.
 import backoff
 import system
 import tasks
 import ./devices { DeviceError, Gateway, LabelUpdate, Register }
+import ./journal { Journal, Unusable }
 import ./plan { Plan }
 import ./progress { Progress, Timing }
 import ./safety {
@@ -20,11 +21,11 @@ const first_poll = 250ms
 const slowest_poll = 30s
 
 // Why a store's update ended early.
-pub type Stop = device(DeviceError) | overtaken | interrupted
+pub type Stop = device(DeviceError) | overtaken | interrupted | journal(Unusable)
 
-// A call that we canceled ourselves isn't the device's fault.
-pub fn Stop.after(take error: DeviceError) -> Stop {
-  if tasks.is_canceled() { :interrupted } else { :device(error) }
+// A call that we canceled ourselves isn't the fault of the device or the disk.
+pub fn Stop.after(take failure: Stop) -> Stop {
+  if tasks.is_canceled() { :interrupted } else { failure }
 }
 
 // Whether someone else may have undone what this run completed.
@@ -34,7 +35,7 @@ fn Stop.is_by_another(self) -> Bool {
 
 pub data Outcome { progress: Progress, stop: Stop? }
 
-pub fn run(store: Store, survey: Survey, timing: Timing) -> Outcome {
+pub fn run(store: Store, survey: Survey, timing: Timing, journal: Journal) -> Outcome {
   // No register ever charges more than a label might be showing, or a cart might hold.
   claim before Register.set_prices(_, prices, _, _) {
     is_safe_to_charge(prices, survey, timing.grace)
@@ -52,7 +53,7 @@ pub fn run(store: Store, survey: Survey, timing: Timing) -> Outcome {
   }
 
   // Its revisions start above all that it read.
-  claim before carry_out(_, _, first, _) {
+  claim before carry_out(_, _, _, first, _) {
     last Survey.next_revision(asked, _) returned first and identical(asked, survey)
   }
 
@@ -65,9 +66,10 @@ pub fn run(store: Store, survey: Survey, timing: Timing) -> Outcome {
 
   revision = survey.next_revision(Clock.now())
   var progress = Progress.new(survey.plan, revision, survey.shelves, timing)
-  carry_out(store, survey, revision, edit progress) catch e {
+  carry_out(store, survey, journal, revision, edit progress) catch e {
     stop: Stop = match e {
-      DeviceError(error) => Stop.after(error)
+      DeviceError(error) => Stop.after(:device(error))
+      Unusable(problem) => Stop.after(:journal(problem))
       Stop(reason) => reason
     }
 
@@ -82,7 +84,13 @@ pub fn run(store: Store, survey: Survey, timing: Timing) -> Outcome {
   Outcome { progress, stop: none }
 }
 
-fn carry_out(store: Store, survey: Survey, first_revision: Int, edit progress: Progress) {
+fn carry_out(
+  store: Store,
+  survey: Survey,
+  journal: Journal,
+  first_revision: Int,
+  edit progress: Progress,
+) {
   proved require identical(progress.plan, survey.plan) and progress.revision == first_revision
   proved require progress.readings.is_empty()
     and every rollout in progress.rollouts { not rollout.is_written }
@@ -153,6 +161,7 @@ fn carry_out(store: Store, survey: Survey, first_revision: Int, edit progress: P
     last set_registers(_, _, _, written) returned _ and written == revision
   }
 
+  journal.take_over(survey)
   if survey.plan.groups.is_empty() { return }
 
   // This write is needed even if it changes no price. It shuts out earlier runs, and it makes later
@@ -160,6 +169,7 @@ fn carry_out(store: Store, survey: Survey, first_revision: Int, edit progress: P
   var revision = first_revision
   set_registers(store, survey.plan.interim_prices(), survey.revisions, revision)
 
+  journal.record(progress)
   send_screens(store.gateway, edit progress)
 
   var polls = 0, announced = Set<Text>()
@@ -178,6 +188,7 @@ fn carry_out(store: Store, survey: Survey, first_revision: Int, edit progress: P
     polls += 1
     check_labels(store.gateway, backoff.delay_after(polls, first_poll, slowest_poll), edit progress)
     if progress.is_overtaken() { fail Stop.overtaken }
+    journal.record(progress)
     announce_labels_to_replace(store.name, progress, edit announced)
 
     final = progress.final_prices()
