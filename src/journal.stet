@@ -3,16 +3,14 @@ import bytes
 import crc
 import io
 import xxh
-import ./memory { Memory }
+import ./memory { Memory, Setback }
 import ./progress { Progress }
 import ./stores { Survey }
 import ./terms { Prices }
 
-pub data Unusable { problem: Text }
-
-pub Unusable is Shown {
-  fn text(self) -> Text { "can't use the journal: {@problem}" }
-}
+// A write that got no answer is later known by its revision. So those skip this many, to stay clear
+// of the next few, which a change by hand or a run without the journal would take.
+const revision_gap = 137
 
 // One run's use of one store's file. Without a file, nothing is remembered.
 pub type Journal { store: Text, file: Path? = none, run: Int = 0 }
@@ -30,7 +28,7 @@ fn encode(memory: Memory) -> List<u8> {
 
 fn Journal.decode(self, saved: [u8]?) -> Memory {
   contents = saved else return Memory.new(@store)
-  damaged = Unusable { problem: "{file_name(@store)} is damaged" }
+  damaged = Setback.unusable("{file_name(@store)} is damaged")
   checksum = contents.be32(0) else fail damaged
   if checksum != crc.crc32(0, contents[4..]) { fail damaged }
 
@@ -43,7 +41,7 @@ pub fn Journal.read(self) -> Memory {
   file = @file else return Memory.new(@store)
   saved = io.read(file) catch e {
     if e.reason is :missing { return @decode(none) }
-    fail Unusable { problem: e.unquoted() }
+    fail Setback.unusable(e.unquoted())
   }
 
   @decode(saved)
@@ -57,7 +55,7 @@ fn Journal.change<E>(self, change: readonly fn(edit Memory) fails E) {
     change(edit memory)
     encode(memory)
   }) catch io.Error(e) {
-    fail Unusable { problem: e.unquoted() }
+    fail Setback.unusable(e.unquoted())
   }
 }
 
@@ -87,15 +85,34 @@ pub fn remember(folder: Path, edit journals: [Journal], listed: Prices) {
       journal.run = journal.read().runs
     }
   } catch io.Error(e) {
-    fail Unusable { problem: e.unquoted() }
+    fail Setback.unusable(e.unquoted())
   }
 }
 
+pub fn Journal.revision_gap(self) -> Size {
+  if @file is none { 0 } else { revision_gap }
+}
+
 // Call this before the store is changed.
-pub fn Journal.take_over(self, survey: Survey) { @forget(survey.handover.finished) }
+pub fn Journal.take_over(self, survey: Survey) {
+  @change((edit memory) => memory.take_over(@run, survey))
+}
+
+pub fn Journal.is_taken_over(self) -> Bool { @read().owner > @run }
+
+// Call these before a write goes to any register, and once they've all accepted it.
+pub fn Journal.begin_write(self, revision: Int) {
+  @change((edit memory) => memory.begin_write(@run, revision))
+}
+
+pub fn Journal.end_write(self, revision: Int) {
+  @change((edit memory) => memory.end_write(@run, revision))
+}
 
 // Call this only once every register has the interim prices.
-pub fn Journal.record(self, so_far: Progress) { @forget(so_far.done_without_labels()) }
+pub fn Journal.record(self, so_far: Progress) {
+  @change((edit memory) => memory.record(@run, so_far))
+}
 
 pub fn Journal.forget(self, products: [Text]) {
   if not products.is_empty() { @change((edit memory) => memory.forget(@run, products)) }

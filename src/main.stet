@@ -9,7 +9,8 @@ import tasks
 import web { Http }
 import ./account { Account }
 import ./devices { DeviceError, Gateway, Register }
-import ./journal { Journal, Unusable }
+import ./journal { Journal }
+import ./memory { Setback }
 import ./price_list
 import ./progress { Timing }
 import ./report { Report }
@@ -135,7 +136,7 @@ fn visit(
   survey = store.survey(wanted, log.read(), remembered) catch e {
     return report.of_unread_store(store.name, match e {
       DeviceError(error) => Stop.after(:device(error))
-      Unusable(problem) => Stop.after(:journal(problem))
+      Setback(setback) => Stop.after(:journal(setback))
     })
   }
 
@@ -148,6 +149,24 @@ fn visit(
   outcome = update.run(store, survey, timing, log)
   done = Account.of(survey.plan, outcome.progress)
   report.of_account(store.name, done, survey, outcome.stop)
+}
+
+// If the store then can't be read, the last report stands, since some registers may have changed.
+fn visit_until_current(
+  store: Store,
+  log: Journal,
+  wanted: Prices,
+  remembered: [Text],
+  options: Options,
+) -> Report {
+  var latest = visit(store, log, wanted, remembered, options)
+  while latest.is_outdated {
+    next = visit(store, log, wanted, remembered, options)
+    if not next.was_read { break }
+    latest = next
+  }
+
+  latest
 }
 
 fn complain(exit_code: u8, message: Str) -> u8 {
@@ -169,7 +188,7 @@ fn main() -> u8 {
   (reports, received) = with Http = client.new_pool(quiet: true) {
     sockets.until_signal([:int, :term, :hup], 30s, () => {
       tasks.map_index(chain.size, index => {
-        visit(chain[index], journals[index], wanted, remembered, options)
+        visit_until_current(chain[index], journals[index], wanted, remembered, options)
       })
     })
   }

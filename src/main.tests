@@ -3,7 +3,7 @@ import json
 import sim
 import server/scenarios {
   CommandResult, HostProcess, PeerResponse, Peers, checkpoint, main_host, move_clock, peer_address,
-  read_file, run_command, set_disk_fault, set_peer, start_command, wait, write_file,
+  read_file, remove_file, run_command, set_disk_fault, set_peer, start_command, wait, write_file,
 }
 import ./fake_stores { Deal, FakeStores, Radio, Tag, shopping_time }
 
@@ -1487,5 +1487,134 @@ test "after Ctrl-C, just what wasn't reported as completed is carried" {
     rerun = run_command(quickly("empty.csv"))
     expect rerun.exit_code == 0 and not rerun.stdout.contains("milk")
     expect_weekly_prices()
+  })
+}
+
+// ## Runs that share a journal
+
+fn expect_taken_over(run: HostProcess) {
+  expect run.wait_for_exit(3m) == 1 and run.stderr() == ""
+  expect run.stdout().starts_with("North\n  Stopped: a later run has taken over\n")
+}
+
+test "a run that's taken over says so, whether or not the labels tell it" {
+  with_north(() => {
+    write_list("milk.csv", "milk,1.50,,,\n")
+    first = start_command(quickly("tea.csv"))
+    wait(20s)
+    Peers.set_radio("L2", each(:works, :mute))
+    set_peer("north-1", each(:ok, :slow(3s)))
+    second = start_command(quickly("milk.csv"))
+    expect_taken_over(first)
+    expect second.wait_for_exit(5m) is not none and not second.stdout().contains("Stopped")
+  })
+}
+
+test "anyone else's write stops a run as it would without a journal" {
+  with_north(() => {
+    write_list("milk.csv", "milk,1.50,,,\n")
+    first = start_command(quickly("tea.csv"))
+    wait(20s)
+    match each(0..3) {
+      0 => Peers.set_by_hand("2", "milk", 150)
+      1 => _ = run_command(command("milk.csv"))
+      else => _ = run_command("{command("milk.csv")} --journal another")
+    }
+
+    expect first.wait_for_exit(1m) == 1 and first.stderr().contains("run the list again")
+    expect first.stdout().contains("Stopped: someone else has changed the prices at register")
+  })
+}
+
+test "a later run that can't read the store stops an earlier one only by replacing its change" {
+  with_north(() => {
+    (row, is_replaced) = each(("tea,3.10", true), ("tea,3.20", false), ("milk,1.50", false))
+    write_list("later.csv", "{row},,,\n")
+    write_file(
+      "wrong.json",
+      (read_file("north.json") else "").replace(
+        peer_address("north-gateway"),
+        peer_address("nowhere"),
+      ),
+    )
+    set_peer("nowhere", :status(404))
+
+    first = start_command(quickly("tea.csv"))
+    wait(each(20s, 55s))
+    expect run_command(quickly("later.csv", "wrong.json")).stdout.contains("Nothing was changed")
+    if is_replaced { expect_taken_over(first) } else { expect first.wait_for_exit(1m) == 0 }
+    expect Peers.charged("tea") == if is_replaced { "300" } else { "320" }
+
+    last = run_command(quickly("empty.csv"))
+    expect last.exit_code == 0 and sections_with(last.stdout, "(carried)") == ["Completed"]
+    expect last.stdout.ends_with("-> {row.cut(',').1 else ""}\n")
+  })
+}
+
+test "a run that's slow to read the store doesn't undo what a later one has finished" {
+  with_north(() => {
+    write_list("cut.csv", "tea,2.50,,,\n")
+    kill_after(10s, quickly("tea.csv"))
+    for peer in ["north-1", "north-2"] { set_peer(peer, :slow(10s)) }
+    first = start_command(quickly(each("empty.csv", "tea.csv")))
+    wait(1s)
+    for peer in ["north-1", "north-2"] { set_peer(peer, :ok) }
+    expect run_command(quickly("cut.csv")).exit_code == 0
+
+    expect_taken_over(first)
+    expect Peers.charged("tea") == "250" and Peers.shown("tea") == "250"
+    expect_nothing_remembered()
+  })
+}
+
+test "an earlier run's write that gets there first doesn't stop a later run" {
+  with_north(() => {
+    write_list("milk.csv", "milk,1.50,,,\n")
+    first = start_command(quickly("tea.csv"))
+    wait(55s)
+
+    // The rise reaches register 2 after the second run has read it, and before that run's write.
+    set_peer("north-2", :slow(10s))
+    wait(8s)
+    expect Peers.charged("tea") == "320 or 300"
+    if each(false, true) { first.signal(:kill) }
+    set_peer("north-2", :ok)
+    set_peer("north-gateway", :slow(12s))
+    second = run_command(quickly("milk.csv"))
+
+    expect second.exit_code == 0 and second.stderr == ""
+    expect Peers.charged("milk") == "150" and Peers.charged("tea") == "320"
+    expect_nothing_remembered()
+  })
+}
+
+test "a run that's taken over forgets nothing that the later one is working on" {
+  with_north(() => {
+    write_list("plum.csv", "plum,0.85,,,\ntea,3.20,,,\n")
+    write_list("peach.csv", "peach,0.85,,,\n")
+    first = start_command(quickly("plum.csv"))
+    wait(10s)
+    kill_after(10s, quickly("peach.csv"))
+    expect_taken_over(first)
+    expect sections_with(first.stdout(), "plum") == ["Refused"]
+
+    expect run_command(quickly("empty.csv")).exit_code == 0
+    expect Peers.charged("plum") == "85" and Peers.charged("peach") == "85"
+  })
+}
+
+test "a store stops if its journal fails during the run" {
+  with_north(() => {
+    run = start_command(quickly("tea.csv"))
+    wait(10s)
+    [(name, _)] = journal_files() else panic("a file for the store")
+    match each(0..3) {
+      0 => set_disk_fault(:error)
+      1 => write_file("journal/{name}", "damaged")
+      else => remove_file("journal/{name}")
+    }
+
+    expect run.wait_for_exit(2m) == 1 and Peers.charged("tea") == "300"
+    expect run.stdout().starts_with("North\n  Stopped: can't use the journal: ")
   })
 }

@@ -1,15 +1,42 @@
 // What the journal remembers of one store, and the rules for changing that.
+//
+// No run waits for another's devices. It reads the memory and then the store, and takes over only
+// if the memory's version is still the same. From then on, it checks before each write that it's
+// still the owner. That leaves at most one write of an earlier run on its way, which the registers
+// refuse unless it gets there first.
 import bytes { Bytes }
+import ./progress { Progress }
 import ./shelf { Shelf }
+import ./stores { Survey }
 import ./terms { Prices, Terms }
 
-// `run` is the latest that has listed the change.
+// Why the journal doesn't let a run go on in a store.
+pub type Setback = taken_over | outdated | unusable(Text)
+
+pub Setback is Shown {
+  fn text(self) -> Text {
+    match self {
+      :taken_over => "a later run has taken over"
+      :outdated => "another run with this journal was changing the store"
+      :unusable(problem) => "can't use the journal: {problem}"
+    }
+  }
+}
+
+// `run` is the latest that has listed the change or worked on it.
 pub data Remembered { wanted: Terms, run: Int }
 
 pub type Memory {
   pub readonly store: Text,
-  pub readonly runs: Int = 0,  // Each run is numbered as it remembers its list, starting from 1.
+  pub readonly runs: Int = 0,   // Each run is numbered as it remembers its list, starting from 1.
+  pub readonly owner: Int = 0,  // No run before this one may change the store.
   pub readonly changes: Map<Text, Remembered> = Map(),
+
+  // Goes up with anything that could make a run that's reading the store misjudge it.
+  version: Int = 0,
+
+  // Of the last write that every register accepted, and of those that have been sent since.
+  revisions: List<Int> = [],
 }
 
 pub Memory is Bytes { is_saved = true }
@@ -28,14 +55,25 @@ pub fn Memory.remember(edit self, listed: Prices) {
     listed.has(product) or @changes.get(product) == (old @changes).get(product)
   }
 
+  // No earlier run goes on with a change that's replaced, even if this one can't read the store.
+  claim every product, wanted in listed {
+    if (old @changes).get(product) is some(before) and before.wanted != wanted { @owner == @runs }
+  }
+
   @runs += 1
-  for product, wanted in listed { @changes[product] = Remembered { wanted, run: @runs } }
+  @version += 1
+  for product, wanted in listed {
+    if @changes.get(product) is some(before) and before.wanted != wanted { @owner = @runs }
+    @changes[product] = Remembered { wanted, run: @runs }
+  }
 }
 
 // What a run takes on from the runs before it.
 pub data Handover {
   carried: Prices = Map(),    // sorted by product
   finished: List<Text> = [],  // products with no label, whose terms are on every register
+  version: Int,
+  revisions: List<Int>,
 }
 
 // `books` has each register's prices.
@@ -56,7 +94,7 @@ pub fn Memory.hand_over(self, listed: Prices, books: [Prices], shelves: Shelf) -
       and every book in books { book.get(product) == change.wanted }
   }
 
-  var handover = Handover {}
+  var handover = Handover { version: @version, revisions: @revisions }
   for product in @changes.keys().filter(product => not listed.has(product)).sorted() {
     wanted = @changes[product].wanted
     if shelves.labels_of(product).is_empty() and books.all(book => book.get(product) == wanted) {
@@ -69,17 +107,68 @@ pub fn Memory.hand_over(self, listed: Prices, books: [Prices], shelves: Shelf) -
   handover
 }
 
-// A change that a later run has made its own is left for that run to finish.
+fn Memory.check_turn(self, run: Int) {
+  claim succeeds == (@owner <= run <= @runs)
+
+  if @runs < run {
+    fail Setback.unusable("it was removed or replaced during the run")
+  }
+
+  if @owner > run { fail Setback.taken_over }
+}
+
+pub fn Memory.take_over(edit self, run: Int, survey: Survey) {
+  // The plan was made from the latest rows, and no later run has begun.
+  claim if succeeds {
+    old @version == survey.handover.version and old @owner <= run
+  }
+
+  claim if succeeds { @owner == run }
+
+  if @version != survey.handover.version { fail Setback.outdated }
+  @check_turn(run)
+  @owner = run
+  @version += 1
+  for group in survey.plan.groups {
+    for change in group {
+      if edit @changes.get(change.product) is some(taken) { taken.run = max(taken.run, run) }
+    }
+  }
+
+  @forget(run, survey.handover.finished)
+}
+
+pub fn Memory.begin_write(edit self, run: Int, revision: Int) {
+  @check_turn(run)
+  @version += 1
+  @revisions.push(revision)
+}
+
+// No earlier write can take effect now, since every register has moved on.
+pub fn Memory.end_write(edit self, run: Int, revision: Int) {
+  @check_turn(run)
+  @version += 1
+  @revisions = [revision]
+}
+
+pub fn Memory.record(edit self, run: Int, so_far: Progress) {
+  @check_turn(run)
+  @forget(run, so_far.done_without_labels())
+}
+
+// A change that a later run has made its own is left for that run to finish. A run that never took
+// over may have misjudged the store, so it forgets nothing.
 pub fn Memory.forget(edit self, run: Int, products: [Text]) {
   claim every product: Text {
     before = (old @changes).get(product)
-    is_forgotten = products.has(product) and before is some(change) and change.run <= run
+    is_forgotten = products.has(product) and before is some(change) and change.run <= run <= @owner
     @changes.get(product) == if is_forgotten { none } else { before }
   }
 
   for product in products {
-    if @changes.get(product) is some(change) and change.run <= run {
+    if @changes.get(product) is some(change) and change.run <= run <= @owner {
       _ = @changes.swap_remove(product)
+      @version += 1
     }
   }
 }

@@ -17,6 +17,8 @@ pub data Report {
   is_complete: Bool,
   not_sold: Set<Text>,
   to_forget: List<Text> = [],  // once it has been printed
+  was_read: Bool = true,
+  is_outdated: Bool = false,  // whether another run with the journal got in the way
 }
 
 // A device may put anything in a name or a place, so each line is made safe to print.
@@ -71,7 +73,7 @@ fn describe_stop(stop: Stop) -> Text {
     }
     :overtaken => "a later run has changed the labels"
     :interrupted => "the run was interrupted"
-    :journal(problem) => problem.text()
+    :journal(setback) => setback.text()
   }
 }
 
@@ -152,12 +154,13 @@ pub fn of_account(store: Str, done: Account, survey: Survey, stop: Stop?) -> Rep
     is_complete,
     not_sold: Set.of(done.not_sold + survey.unknown),
     to_forget: done.settled(),
+    is_outdated: stop is some(:journal(:outdated)),
   }
 }
 
 pub fn of_unread_store(store: Str, stop: Stop) -> Report {
   text = line(store) + line("  Nothing was changed: {describe_stop(stop)}")
-  Report { text, is_complete: false, not_sold: Set() }
+  Report { text, is_complete: false, not_sold: Set(), was_read: false }
 }
 
 // Stores differ in what they sell, but a product that none of them knows is probably mistyped.

@@ -149,6 +149,14 @@ fn read_books(registers: [Register]) -> List<Book> {
   tasks.map(registers, register => register.read_book())
 }
 
+// Whether the register with this name has taken a write, since the survey, that an earlier run with
+// the same journal had on its way.
+pub fn Store.took_earlier_write(self, name: Str, survey: Survey) -> Bool {
+  index = @registers.find_where(register => register.name() == name) else return false
+  earlier = survey.handover.revisions.filter(revision => revision != survey.revisions[index])
+  not earlier.is_empty() and earlier.has(@registers[index].read_book().revision)
+}
+
 // A register that can't be read isn't known to have any price.
 pub fn Store.read_prices_again(self) -> List<Prices> {
   tasks.map(@registers, register => (register.read_book().prices) catch _ { Map() })

@@ -7,7 +7,8 @@ import backoff
 import system
 import tasks
 import ./devices { DeviceError, Gateway, LabelUpdate, Register }
-import ./journal { Journal, Unusable }
+import ./journal { Journal }
+import ./memory { Setback }
 import ./plan { Plan }
 import ./progress { Progress, Timing }
 import ./safety {
@@ -21,7 +22,7 @@ const first_poll = 250ms
 const slowest_poll = 30s
 
 // Why a store's update ended early.
-pub type Stop = device(DeviceError) | overtaken | interrupted | journal(Unusable)
+pub type Stop = device(DeviceError) | overtaken | interrupted | journal(Setback)
 
 // A call that we canceled ourselves isn't the fault of the device or the disk.
 pub fn Stop.after(take failure: Stop) -> Stop {
@@ -30,7 +31,8 @@ pub fn Stop.after(take failure: Stop) -> Stop {
 
 // Whether someone else may have undone what this run completed.
 fn Stop.is_by_another(self) -> Bool {
-  self is :overtaken or (self is :device(error) and error.problem is :changed_by_another)
+  self is :overtaken | :journal(:taken_over)
+    or (self is :device(error) and error.problem is :changed_by_another)
 }
 
 pub data Outcome { progress: Progress, stop: Stop? }
@@ -54,7 +56,9 @@ pub fn run(store: Store, survey: Survey, timing: Timing, journal: Journal) -> Ou
 
   // Its revisions start above all that it read.
   claim before carry_out(_, _, _, first, _) {
-    last Survey.next_revision(asked, _) returned first and identical(asked, survey)
+    last Survey.next_revision(asked, _) returned lowest
+      and identical(asked, survey)
+      and first >= lowest
   }
 
   // What's completed is on every register. `Progress.completed` says that it's on every label.
@@ -64,13 +68,18 @@ pub fn run(store: Store, survey: Survey, timing: Timing, journal: Journal) -> Ou
   // Unless it was stopped, it goes on until all that's left needs a person.
   claim if result.stop is none { result.progress.is_settled() }
 
-  revision = survey.next_revision(Clock.now())
+  revision = survey.next_revision(Clock.now()) + journal.revision_gap()
   var progress = Progress.new(survey.plan, revision, survey.shelves, timing)
   carry_out(store, survey, journal, revision, edit progress) catch e {
-    stop: Stop = match e {
+    var stop: Stop = match e {
       DeviceError(error) => Stop.after(:device(error))
-      Unusable(problem) => Stop.after(:journal(problem))
+      Setback(setback) => Stop.after(:journal(setback))
       Stop(reason) => reason
+    }
+
+    // If the journal can't be read, it may have been anyone.
+    if stop.is_by_another() and (journal.is_taken_over() catch _ { false }) {
+      stop = :journal(:taken_over)
     }
 
     if stop is :device(error) and error.problem is :changed_by_another {
@@ -167,8 +176,18 @@ fn carry_out(
   // This write is needed even if it changes no price. It shuts out earlier runs, and it makes later
   // ones choose a higher revision than our screens have.
   var revision = first_revision
-  set_registers(store, survey.plan.interim_prices(), survey.revisions, revision)
+  interim = survey.plan.interim_prices()
+  journal.begin_write(revision)
+  set_registers(store, interim, survey.revisions, revision) catch e {
+    is_refused = e.problem is :changed_by_another
+    if is_refused and (store.took_earlier_write(e.device, survey) catch _ { false }) {
+      fail Setback.outdated
+    }
 
+    fail e
+  }
+
+  journal.end_write(revision)
   journal.record(progress)
   send_screens(store.gateway, edit progress)
 
@@ -199,8 +218,11 @@ fn carry_out(
         fail e
       }
     } else {
-      set_registers(store, final, List.filled(store.registers.size, revision), revision + 1)
-      revision += 1
+      next = revision + 1 + journal.revision_gap()
+      journal.begin_write(next)
+      set_registers(store, final, List.filled(store.registers.size, revision), next)
+      journal.end_write(next)
+      revision = next
     }
 
     progress.complete_ready()
