@@ -190,6 +190,10 @@ pub fn FakeStores.set_radio(edit self, label: Str, radio: Radio) {
 // The register can still be read, but fails every write.
 pub fn FakeStores.jam_register(edit self, name: Str) { @stores["north"].jammed_tills.add(name) }
 
+pub fn FakeStores.mend_register(edit self, name: Str) {
+  _ = @stores["north"].jammed_tills.swap_remove(name)
+}
+
 pub fn FakeStores.set_by_hand(edit self, register: Str, product: Str, cents: Int) {
   tag = Tag { ..@stores["north"].tills[register].prices[product], cents }
   @set_terms_by_hand(register, product, tag)
@@ -239,6 +243,15 @@ pub fn FakeStores.link(edit self, id: Str, product: Str) {
   edit store = @stores["north"]
   store.hang(id, none)
   store.labels[id].listed.product = product
+}
+
+// Someone else sends the label a screen, with the lowest revision that it takes.
+pub fn FakeStores.show_by_hand(edit self, id: Str, tag: Tag) {
+  edit store = @stores["north"]
+  edit label = store.labels[id]
+  label.showing = Picture { revision: (label.showing?.revision else 0) + 1, terms: tag }
+  label.listed.confirmed = label.showing
+  for register in store.tills.keys() { store.set_by_hand.add((register, label.listed.product)) }
 }
 
 pub fn FakeStores.take_down(edit self, id: Str, now: Moment) {

@@ -101,12 +101,12 @@ pub fn Journal.take_over(self, survey: Survey) {
 pub fn Journal.is_taken_over(self) -> Bool { @read().owner > @run }
 
 // Call these before a write goes to any register, and once they've all accepted it.
-pub fn Journal.begin_write(self, revision: Int) {
-  @change((edit memory) => memory.begin_write(@run, revision))
+pub fn Journal.begin_write(self, prices: Prices, revision: Int) {
+  @change((edit memory) => memory.begin_write(@run, prices, revision))
 }
 
-pub fn Journal.end_write(self, revision: Int) {
-  @change((edit memory) => memory.end_write(@run, revision))
+pub fn Journal.end_write(self, prices: Prices, revision: Int) {
+  @change((edit memory) => memory.end_write(@run, prices, revision))
 }
 
 // Call this only once every register has the interim prices.

@@ -1618,3 +1618,117 @@ test "a store stops if its journal fails during the run" {
     expect run.stdout().starts_with("North\n  Stopped: can't use the journal: ")
   })
 }
+
+// ## Changes that are dropped
+
+test "a carried change that someone else has changed is dropped, and no device is changed" {
+  with_north(() => {
+    kill_after(40m, journaled("tea.csv"))
+    Peers.set_by_hand("2", "tea", 350)
+    tea_line = "tea: label L2 at aisle 2 shows 3.20, but register 2 charges 3.50"
+    overcharging = "North\n  Overcharging:\n    {tea_line}\n"
+    stdout = overcharging + "  Dropped:\n    tea: 3.20; someone else has changed it\n"
+
+    since = checkpoint()
+    expect run_command("{journaled("empty.csv")} --dry-run")
+      == CommandResult { exit_code: 1, stdout }
+    expect run_command(journaled("empty.csv"))
+      == CommandResult { exit_code: 1, stdout, stderr: "North: {tea_line}\n" }
+    expect run_command(journaled("empty.csv"))
+      == CommandResult { exit_code: 1, stdout: overcharging, stderr: "North: {tea_line}\n" }
+    expect since.outgoing_calls("POST").is_empty()
+  })
+}
+
+test "a change is dropped whoever changed it, and even to the old terms or the wanted ones" {
+  with_north(() => {
+    write_list("list.csv", "milk,1.50,,,\ntea,3.20,,,\n")
+    write_list("old_tea.csv", "tea,3.00,,,\n")
+    Peers.set_radio("L1", :dead)
+    kill_after(10s, quickly("list.csv"))
+    Peers.set_radio("L1", :works)
+    match each(0..5) {
+      0 => Peers.set_by_hand("2", "milk", 200)
+      1 => Peers.show_by_hand("L1", Tag { cents: 190 })
+      2 => Peers.set_by_hand("1", "tea", 320)
+      3 => Peers.show_by_hand("L2", Tag { cents: 300 })
+      else => _ = run_command(command("old_tea.csv"))
+    }
+
+    before = [Peers.snapshot("milk"), Peers.snapshot("tea")]
+    run = run_command(quickly("empty.csv"))
+    expect run.exit_code == 1 and sections_with(run.stdout, "(carried)") == ["Completed"]
+    if run.stdout.ends_with("  Dropped:\n    milk: 1.50; someone else has changed it\n") {
+      expect Peers.snapshot("milk") == before[0] and Peers.snapshot("tea") != before[1]
+    } else {
+      expect run.stdout.ends_with("  Dropped:\n    tea: 3.20; someone else has changed it\n")
+      expect Peers.snapshot("tea") == before[1] and Peers.snapshot("milk") != before[0]
+    }
+  })
+}
+
+test "a dropped product counts as unlisted, so the offer that it keeps can't end" {
+  with_north(() => {
+    write_list("list.csv", "peach,0.85,,,\nplum,0.85,,,\nkiwi,0.40,,,\n")
+    kill_after(10s, quickly("list.csv"))
+    Peers.set_by_hand("1", "plum", 80)
+    expect run_command(quickly("empty.csv")).stdout == """
+      North
+        Refused:
+          peach (carried): 0.85 (Yogurt 3 for 2.00) -> 0.85; Yogurt 3 for 2.00 can't end while plum keeps it
+        Dropped:
+          plum: 0.85; someone else has changed it
+        Not sold here:
+          kiwi (carried)
+
+      No store sells: kiwi
+
+      """
+    expect_nothing_remembered()
+  })
+}
+
+test "a row that's listed after someone else's change isn't dropped" {
+  with_north(() => {
+    kill_after(10s, quickly("tea.csv"))
+    Peers.set_by_hand("2", "tea", 350)
+    if each(false, true) {
+      set_peer("north-gateway", :down)
+      expect run_command(quickly("tea.csv")).exit_code == 1
+      set_peer("north-gateway", :ok)
+    } else {
+      kill_after(10s, quickly("tea.csv"))
+    }
+
+    expect run_command(quickly("empty.csv")).exit_code == 0 and Peers.charged("tea") == "320"
+  })
+}
+
+test "a write that only one register took isn't someone else's change" {
+  with_north(() => {
+    if each(false, true) { Peers.jam_register("2") }
+    run = start_command(quickly("weekly.csv"))
+    wait(10s)
+    Peers.jam_register("2")
+    expect run.wait_for_exit(3m) == 1 and run.stdout().contains("Stopped: register 2 failed")
+
+    Peers.mend_register("2")
+    expect run_command(quickly("empty.csv")).exit_code == 0
+    expect_weekly_prices()
+  })
+}
+
+test "a replaced change's screen that arrives late isn't someone else's change" {
+  with_north(() => {
+    write_list("cut.csv", "tea,2.50,,,\n")
+    Peers.set_radio("L2", :slow(5m))
+    expect run_command(each(quickly("cut.csv"), command("cut.csv"))).exit_code == 1
+    expect run_command(quickly("tea.csv")).exit_code == 1
+
+    wait(200s)
+    Peers.set_radio("L2", :works)
+    expect run_command("{quickly("empty.csv")} --dry-run").exit_code == 0
+    expect Peers.shown("tea") == "250"
+    expect run_command(quickly("empty.csv")).exit_code == 0 and Peers.charged("tea") == "320"
+  })
+}

@@ -5,8 +5,10 @@
 // still the owner. That leaves at most one write of an earlier run on its way, which the registers
 // refuse unless it gets there first.
 import bytes { Bytes }
+import ./change { Change }
 import ./progress { Progress }
 import ./shelf { Shelf }
+import ./sighting { Sighting }
 import ./stores { Survey }
 import ./terms { Prices, Terms }
 
@@ -37,6 +39,12 @@ pub type Memory {
 
   // Of the last write that every register accepted, and of those that have been sent since.
   revisions: List<Int> = [],
+
+  // Each product's terms in the writes that have been sent since, which any register may have.
+  unanswered: Map<Text, List<Terms>> = Map(),
+
+  // A change has none until a run has read the store after it was listed.
+  sightings: Map<Text, Sighting> = Map(),
 }
 
 pub Memory is Bytes { is_saved = true }
@@ -65,15 +73,30 @@ pub fn Memory.remember(edit self, listed: Prices) {
   for product, wanted in listed {
     if @changes.get(product) is some(before) and before.wanted != wanted { @owner = @runs }
     @changes[product] = Remembered { wanted, run: @runs }
+    _ = @sightings.swap_remove(product)
   }
 }
 
 // What a run takes on from the runs before it.
 pub data Handover {
   carried: Prices = Map(),    // sorted by product
+  dropped: Prices = Map(),    // likewise, and changed by someone else
   finished: List<Text> = [],  // products with no label, whose terms are on every register
   version: Int,
   revisions: List<Int>,
+}
+
+fn Memory.is_changed_by_another(
+  self,
+  product: Str,
+  wanted: Terms,
+  books: [Prices],
+  shelves: Shelf,
+) -> Bool {
+  seen = @sightings.get(product) else return false
+  ours = seen.charged + (@unanswered.get(product) else [])
+  books.any(book => book.get(product) is some(charged) and not ours.has(charged))
+    or shelves.labels_of(product).any(label => not seen.explains(label, wanted))
 }
 
 // `books` has each register's prices.
@@ -85,7 +108,17 @@ pub fn Memory.hand_over(self, listed: Prices, books: [Prices], shelves: Shelf) -
 
   // No other change is overlooked.
   claim every product, _ in @changes {
-    listed.has(product) or result.carried.has(product) or result.finished.has(product)
+    listed.has(product)
+      or result.carried.has(product)
+      or result.dropped.has(product)
+      or result.finished.has(product)
+  }
+
+  claim every product, wanted in result.dropped {
+    not listed.has(product)
+      and not result.carried.has(product)
+      and @changes.get(product) is some(change)
+      and change.wanted == wanted
   }
 
   claim every product in result.finished {
@@ -99,6 +132,8 @@ pub fn Memory.hand_over(self, listed: Prices, books: [Prices], shelves: Shelf) -
     wanted = @changes[product].wanted
     if shelves.labels_of(product).is_empty() and books.all(book => book.get(product) == wanted) {
       handover.finished.push(product)
+    } else if @is_changed_by_another(product, wanted, books, shelves) {
+      handover.dropped[product] = wanted
     } else {
       handover.carried[product] = wanted
     }
@@ -117,6 +152,12 @@ fn Memory.check_turn(self, run: Int) {
   if @owner > run { fail Setback.taken_over }
 }
 
+fn Memory.note_sighting(edit self, change: Change, survey: Survey) {
+  revision = survey.revisions.max() else panic("a store has a register")
+  labels = survey.shelves.labels_of(change.product)
+  @sightings[change.product] = Sighting.of(change.charged, labels, revision)
+}
+
 pub fn Memory.take_over(edit self, run: Int, survey: Survey) {
   // The plan was made from the latest rows, and no later run has begun.
   claim if succeeds {
@@ -132,23 +173,33 @@ pub fn Memory.take_over(edit self, run: Int, survey: Survey) {
   for group in survey.plan.groups {
     for change in group {
       if edit @changes.get(change.product) is some(taken) { taken.run = max(taken.run, run) }
+      @note_sighting(change, survey)
     }
+  }
+
+  for refusal in survey.plan.refusals {
+    for change in refusal.group { @note_sighting(change, survey) }
   }
 
   @forget(run, survey.handover.finished)
 }
 
-pub fn Memory.begin_write(edit self, run: Int, revision: Int) {
+pub fn Memory.begin_write(edit self, run: Int, prices: Prices, revision: Int) {
   @check_turn(run)
   @version += 1
   @revisions.push(revision)
+  for product, sent in prices { @unanswered.get_or_insert(product, []).push_unique(sent) }
 }
 
 // No earlier write can take effect now, since every register has moved on.
-pub fn Memory.end_write(edit self, run: Int, revision: Int) {
+pub fn Memory.end_write(edit self, run: Int, prices: Prices, revision: Int) {
   @check_turn(run)
   @version += 1
   @revisions = [revision]
+  @unanswered = Map()
+  for product, taken in prices {
+    if edit @sightings.get(product) is some(seen) { seen.charged = [taken] }
+  }
 }
 
 pub fn Memory.record(edit self, run: Int, so_far: Progress) {
@@ -168,6 +219,7 @@ pub fn Memory.forget(edit self, run: Int, products: [Text]) {
   for product in products {
     if @changes.get(product) is some(change) and change.run <= run <= @owner {
       _ = @changes.swap_remove(product)
+      _ = @sightings.swap_remove(product)
       @version += 1
     }
   }

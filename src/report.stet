@@ -8,7 +8,7 @@ import ./plan { Refusal }
 import ./rollout { Rollout, Status }
 import ./shelf { Label }
 import ./stores { Survey }
-import ./terms { Prices }
+import ./terms { Prices, Terms }
 import ./ties { Group }
 import ./update { Stop }
 
@@ -59,9 +59,14 @@ fn refused_lines(refusal: Refusal, carried: Prices) -> List<Text> {
   refusal.group.map(change => "{describe_change(change, carried)}; {reason}")
 }
 
+fn describe_dropped(product: Text, wanted: Terms) -> Text {
+  "{product}: {wanted.describe()}; someone else has changed it"
+}
+
 fn left_out(refusals: [Refusal], not_sold: [Text], survey: Survey) -> Text {
   carried = survey.handover.carried
   section("Refused", refusals.flat_map(refusal => refused_lines(refusal, carried)))
+    + section("Dropped", survey.handover.dropped.map(describe_dropped))
     + section("Not sold here", not_sold.map(product => describe_product(product, carried)))
 }
 
@@ -153,7 +158,7 @@ pub fn of_account(store: Str, done: Account, survey: Survey, stop: Stop?) -> Rep
     text,
     is_complete,
     not_sold: Set.of(done.not_sold + survey.unknown),
-    to_forget: done.settled(),
+    to_forget: done.settled() + survey.handover.dropped.keys(),
     is_outdated: stop is some(:journal(:outdated)),
   }
 }

@@ -71,7 +71,9 @@ pub type Survey {
   claim are_all_left_by(@overcharges, @plan)
 
 // A gateway that lists no labels may have lost its list, which would hide any overcharge.
-pub fn Survey.is_clean(self) -> Bool { @overcharges.is_empty() and not @shelves.is_empty() }
+pub fn Survey.is_clean(self) -> Bool {
+  @overcharges.is_empty() and not @shelves.is_empty() and @handover.dropped.is_empty()
+}
 
 // The rows of `listed`, and then those of `carried`.
 fn join_rows(listed: Prices, carried: Prices) -> Prices {

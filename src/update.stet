@@ -177,7 +177,7 @@ fn carry_out(
   // ones choose a higher revision than our screens have.
   var revision = first_revision
   interim = survey.plan.interim_prices()
-  journal.begin_write(revision)
+  journal.begin_write(interim, revision)
   set_registers(store, interim, survey.revisions, revision) catch e {
     is_refused = e.problem is :changed_by_another
     if is_refused and (store.took_earlier_write(e.device, survey) catch _ { false }) {
@@ -187,7 +187,7 @@ fn carry_out(
     fail e
   }
 
-  journal.end_write(revision)
+  journal.end_write(interim, revision)
   journal.record(progress)
   send_screens(store.gateway, edit progress)
 
@@ -219,9 +219,9 @@ fn carry_out(
       }
     } else {
       next = revision + 1 + journal.revision_gap()
-      journal.begin_write(next)
+      journal.begin_write(final, next)
       set_registers(store, final, List.filled(store.registers.size, revision), next)
-      journal.end_write(next)
+      journal.end_write(final, next)
       revision = next
     }
 
