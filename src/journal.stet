@@ -109,7 +109,8 @@ pub fn Journal.end_write(self, prices: Prices, revision: Int) {
   @change((edit memory) => memory.end_write(@run, prices, revision))
 }
 
-// Call this only once every register has the interim prices.
+// Call this once every register has the interim prices, and again after each reading of the labels.
+// It has to come before any screen is sent, which could hide that a label was new or blank.
 pub fn Journal.record(self, so_far: Progress) {
   @change((edit memory) => memory.record(@run, so_far))
 }

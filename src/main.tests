@@ -1732,3 +1732,128 @@ test "a replaced change's screen that arrives late isn't someone else's change" 
     expect run_command(quickly("empty.csv")).exit_code == 0 and Peers.charged("tea") == "320"
   })
 }
+
+// ## The time already waited
+
+// The run has just started, and tea has to rise between `soonest` and `latest` from now.
+fn expect_tea_to_rise(run: HostProcess, soonest: Duration, latest: Duration, to: Str = "320") {
+  wait(soonest)
+  expect Peers.charged("tea") == "300"
+  expect run.wait_for_exit(latest - soonest) == 0 and Peers.charged("tea") == to
+}
+
+test "an urgent cut comes at once, and doesn't hold up a rise that's waiting" {
+  with_north(() => {
+    write_list("milk.csv", "milk,1.50,,,\n")
+    first = start_command(journaled("tea.csv"))
+    wait(40m)
+    second = start_command(journaled("milk.csv"))
+    wait(1s)
+    expect Peers.charged("milk") == "150" and Peers.shown("milk") == "150"
+
+    expect_tea_to_rise(second, 20m - 1s, 22m)
+    expect_taken_over(first)
+    expect second.stdout() == """
+      North
+        Completed:
+          milk: 2.00 -> 1.50
+          tea (carried): 3.00 -> 3.20
+
+      """
+    expect_nothing_remembered()
+  })
+}
+
+test "the time before a crash counts toward the new grace period, and the time after it doesn't" {
+  with_north(() => {
+    kill_after(40m, journaled("tea.csv"))
+    wait(140m)
+    (flags, left) = each(("", 20m), ("--grace 2h", 80m), ("--grace 10m", 0s))
+    run = start_command("{journaled(each("empty.csv", "tea.csv"))} {flags}")
+    expect_tea_to_rise(run, left, left + 2m)
+  })
+}
+
+test "the time adds up over runs, even ones that end before the labels confirm again" {
+  with_north(() => {
+    for _ in 0..2 { kill_after(20m, journaled("tea.csv")) }
+    Peers.set_radio("L2", each(:slow(1m), :dead))
+    for _ in 0..2 { kill_after(10s, journaled("empty.csv")) }
+    wait(5m)
+    Peers.set_radio("L2", :works)
+    expect_tea_to_rise(start_command(journaled("empty.csv")), 20m, 22m)
+  })
+}
+
+test "the time is kept if a run is killed before it hears that the registers took its write" {
+  with_north(() => {
+    kill_after(40m, journaled("tea.csv"))
+    set_peer("north-2", :slow(2s))
+    kill_after(3s, journaled("empty.csv"))
+    set_peer("north-2", :ok)
+    wait(1m)
+    expect_tea_to_rise(start_command(journaled("empty.csv")), 20m, 22m)
+  })
+}
+
+type Break =
+  | cut_by_hand
+  | run_without_journal
+  | register_reset
+  | new_label
+  | blank_label
+  | other_terms
+
+test "the grace period starts again after a break, even if the run that found it is killed" {
+  with_north(() => {
+    write_list("milk.csv", "milk,1.50,,,\n")
+    write_list("other.csv", "tea,3.10,,,\n")
+    kill_after(40m, journaled("tea.csv"))
+    wait(80m)
+    match each(Break.all) {
+      :cut_by_hand => Peers.set_by_hand("1", "milk", 150)
+      :run_without_journal => _ = run_command(command("milk.csv"))
+      :register_reset => Peers.reset_register("2")
+      :new_label => Peers.link("L5", "tea")
+      :blank_label => Peers.link("L2", "tea")
+      :other_terms => {
+        set_peer("north-gateway", :down)
+        for list in ["other.csv", "tea.csv"] { _ = run_command(journaled(list)) }
+        set_peer("north-gateway", :ok)
+      }
+    }
+
+    wait(1h)
+    if each(false, true) { kill_after(100ms, journaled("empty.csv")) }
+    expect_tea_to_rise(start_command(journaled("empty.csv")), 1h, 62m)
+  })
+}
+
+test "a row with other terms waits a whole grace period, and the old ones are never charged" {
+  with_north(() => {
+    write_list("other.csv", "tea,3.10,,,\n")
+    kill_after(40m, journaled("tea.csv"))
+    wait(140m)
+    since = checkpoint()
+    expect_tea_to_rise(start_command(journaled("other.csv")), 1h, 62m, "310")
+    expect_nothing_remembered()
+    expect not since.outgoing_calls("POST").any(call => call.contains(`"cents":320`))
+  })
+}
+
+test "a new start holds up the changes that are tied to it, and no others" {
+  with_north(() => {
+    write_list("list.csv", "tea,3.20,,,\npeach,0.90,Yogurt,3,2\nplum,0.90,Yogurt,3,2\n")
+    kill_after(40m, journaled("list.csv"))
+    row = each("plum,0.95,Yogurt,3,2\n", "milk,2.00,Yogurt,3,2\n", "")
+    if row == "" { Peers.link("L4", "plum") }
+    write_list("later.csv", row)
+
+    run = start_command(journaled("later.csv"))
+    wait(22m)
+    expect Peers.charged("tea") == "320"
+    wait(38m)
+    expect Peers.charged("peach") == "85 3/200"
+    expect run.wait_for_exit(2m) == 0 and Peers.charged("peach") == "90 3/200"
+  })
+}

@@ -11,6 +11,7 @@ import ./shelf { Shelf }
 import ./sighting { Sighting }
 import ./stores { Survey }
 import ./terms { Prices, Terms }
+import ./wait { Waits }
 
 // Why the journal doesn't let a run go on in a store.
 pub type Setback = taken_over | outdated | unusable(Text)
@@ -45,6 +46,7 @@ pub type Memory {
 
   // A change has none until a run has read the store after it was listed.
   sightings: Map<Text, Sighting> = Map(),
+  waits: Waits = Map(),
 }
 
 pub Memory is Bytes { is_saved = true }
@@ -71,7 +73,11 @@ pub fn Memory.remember(edit self, listed: Prices) {
   @runs += 1
   @version += 1
   for product, wanted in listed {
-    if @changes.get(product) is some(before) and before.wanted != wanted { @owner = @runs }
+    if @changes.get(product) is some(before) and before.wanted != wanted {
+      @owner = @runs
+      _ = @waits.swap_remove(product)
+    }
+
     @changes[product] = Remembered { wanted, run: @runs }
     _ = @sightings.swap_remove(product)
   }
@@ -82,6 +88,7 @@ pub data Handover {
   carried: Prices = Map(),    // sorted by product
   dropped: Prices = Map(),    // likewise, and changed by someone else
   finished: List<Text> = [],  // products with no label, whose terms are on every register
+  waits: Waits = Map(),
   version: Int,
   revisions: List<Int>,
 }
@@ -99,8 +106,14 @@ fn Memory.is_changed_by_another(
     or shelves.labels_of(product).any(label => not seen.explains(label, wanted))
 }
 
-// `books` has each register's prices.
-pub fn Memory.hand_over(self, listed: Prices, books: [Prices], shelves: Shelf) -> Handover {
+// `books` has each register's prices, and `revisions` the one that it's at.
+pub fn Memory.hand_over(
+  self,
+  listed: Prices,
+  books: [Prices],
+  revisions: [Int],
+  shelves: Shelf,
+) -> Handover {
   // What's carried is the latest that was listed, and never stands in for one of this run's rows.
   claim every product, wanted in result.carried {
     not listed.has(product) and @changes.get(product) is some(change) and change.wanted == wanted
@@ -127,7 +140,15 @@ pub fn Memory.hand_over(self, listed: Prices, books: [Prices], shelves: Shelf) -
       and every book in books { book.get(product) == change.wanted }
   }
 
+  // No time counts if anything else has written to any register.
+  claim if every revision in revisions { @revisions.has(revision) } {
+    identical(result.waits, @waits)
+  } else {
+    result.waits.is_empty()
+  }
+
   var handover = Handover { version: @version, revisions: @revisions }
+  if revisions.all(revision => @revisions.has(revision)) { handover.waits = @waits }
   for product in @changes.keys().filter(product => not listed.has(product)).sorted() {
     wanted = @changes[product].wanted
     if shelves.labels_of(product).is_empty() and books.all(book => book.get(product) == wanted) {
@@ -170,6 +191,9 @@ pub fn Memory.take_over(edit self, run: Int, survey: Survey) {
   @check_turn(run)
   @owner = run
   @version += 1
+
+  // This run's first write will hide any that someone else has made.
+  @waits = survey.handover.waits
   for group in survey.plan.groups {
     for change in group {
       if edit @changes.get(change.product) is some(taken) { taken.run = max(taken.run, run) }
@@ -202,8 +226,12 @@ pub fn Memory.end_write(edit self, run: Int, prices: Prices, revision: Int) {
   }
 }
 
+// A run that's reading the store can do without the latest time, but has to know of a new start.
 pub fn Memory.record(edit self, run: Int, so_far: Progress) {
   @check_turn(run)
+  waits = so_far.waits()
+  if @waits.any((product, _) => not waits.has(product)) { @version += 1 }
+  @waits = waits
   @forget(run, so_far.done_without_labels())
 }
 
@@ -220,6 +248,7 @@ pub fn Memory.forget(edit self, run: Int, products: [Text]) {
     if @changes.get(product) is some(change) and change.run <= run <= @owner {
       _ = @changes.swap_remove(product)
       _ = @sightings.swap_remove(product)
+      _ = @waits.swap_remove(product)
       @version += 1
     }
   }

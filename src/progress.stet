@@ -5,6 +5,7 @@ import ./rollout { Reading, Rollout, all_confirmed, has_cleared }
 import ./shelf { Label, Screen, Shelf }
 import ./terms { Prices }
 import ./ties { times_in }
+import ./wait { Waits }
 
 pub data Timing { grace: Duration, label_timeout: Duration }
 
@@ -31,12 +32,14 @@ pub type Progress {
   waited: Map<Link, Duration> = Map(),
   pub readonly plan: ProofOnly<Plan>,
   pub readonly revision: ProofOnly<Int>,
+  pub readonly earlier: ProofOnly<Waits>,
   pub readonly readings: ProofOnly<List<Reading>> = proof_only([]),
 }
   // There's a rollout for each group of the plan, and it has seen every reading.
   claim @rollouts.size == @plan.groups.size and every i, rollout in @rollouts {
     rollout.group == @plan.groups[i]
       and rollout.revision == @revision
+      and identical(rollout.earlier.value, @earlier)
       and identical(rollout.readings, @readings)
   }
   claim if @readings.last() is some(latest) { identical(latest.shelves, @shelves) }
@@ -44,22 +47,34 @@ pub type Progress {
   claim every method { @is_same_run(old self) }
 
 pub spec fn Progress.is_same_run(self, other: Progress) -> Bool {
-  identical(@plan, other.plan) and @revision == other.revision and @timing == other.timing
+  identical(@plan, other.plan)
+    and @revision == other.revision
+    and @timing == other.timing
+    and identical(@earlier, other.earlier)
 }
 
-pub fn Progress.new(plan: Plan, revision: Int, take shelves: Shelf, timing: Timing) -> Progress {
+pub fn Progress.new(
+  plan: Plan,
+  revision: Int,
+  take shelves: Shelf,
+  timing: Timing,
+  earlier: Waits = Map(),
+) -> Progress {
   proved require identical(shelves, plan.source.shelves)
   claim identical(result.plan, plan) and result.revision == revision and result.timing == timing
+  claim identical(result.earlier, earlier)
   claim result.readings.is_empty() and every rollout in result.rollouts { not rollout.is_written }
   claim result.just_sent.is_empty() and result.waited.is_empty()
 
+  waits = Frozen.of(earlier)
   Progress {
-    rollouts: plan.groups.map(group => Rollout.new(group, revision)),
+    rollouts: plan.groups.map(group => Rollout.new(group, revision, waits, shelves)),
     timing,
     leftovers: plan.leftover_labels(shelves),
     shelves,
     plan: proof_only(plan),
     revision: proof_only(revision),
+    earlier: proof_only(earlier),
   }
 }
 
@@ -149,7 +164,7 @@ pub fn Progress.final_prices(self) -> Prices {
   claim every product, final in result {
     any rollout in @rollouts {
       rollout.is_ready(@timing.grace)
-        and has_cleared(rollout.group, @revision, @readings, @timing.grace)
+        and has_cleared(rollout.group, @revision, @readings, @timing.grace, @earlier)
         and any change in rollout.group { change.product == product and change.wanted == final }
     }
   }
@@ -245,6 +260,18 @@ pub fn Progress.held(self) -> List<Rollout> {
   }
 
   found
+}
+
+// The grace time that each change has waited so far, for a later run.
+pub fn Progress.waits(self) -> Waits {
+  var waits: Waits = Map()
+  for rollout in @rollouts {
+    for change in rollout.group {
+      if rollout.wait_of(change, @shelves) is some(wait) { waits[change.product] = wait }
+    }
+  }
+
+  waits
 }
 
 // The products that have no label, and need no write but the first or one that's been made.

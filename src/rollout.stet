@@ -1,7 +1,9 @@
 // Decides when the registers may take a group's new terms.
+import ./change { Change }
 import ./shelf { Label, Screen, Shelf }
 import ./terms { Offer, Prices }
 import ./ties { Group }
+import ./wait { Wait, Waits, have_all_waited }
 
 // Why a shopper might still see the old terms.
 pub type Doubt = not_checked | no_label(product: Text) | unconfirmed(Label) | advertised(Offer)
@@ -16,8 +18,11 @@ pub type Rollout {
   pub readonly revision: Int,  // of the screens that this run sends
   pub readonly status: Status = :in_doubt(:not_checked),
   pub readonly is_written: Bool = false,  // whether every register has taken the new terms
+  pub readonly earlier: Frozen<Waits>,
+  pub readonly head_start: Duration,  // the time from earlier runs that still counts
   pub readonly readings: ProofOnly<List<Reading>> = proof_only([]),
 }
+  claim @head_start >= 0s and is_carried(@head_start, @group, @revision, @readings, @earlier)
   claim if @status is :confirmed(since, until) {
     @readings.last() is some(latest) and latest.at == until and any first in 0..@readings.size {
       @readings[first].at == since and confirmed_from(first, @group, @revision, @readings)
@@ -28,11 +33,34 @@ spec fn confirmed_from(first: Int, group: Group, revision: Int, readings: [Readi
   every i, reading in readings { i < first or all_confirmed(group, revision, reading.shelves) }
 }
 
+// Whether the group has waited for `time` in earlier runs, and no reading has found a break since.
+spec fn is_carried(
+  time: Duration,
+  group: Group,
+  revision: Int,
+  readings: [Reading],
+  earlier: Waits,
+) -> Bool {
+  time == 0s or every reading in readings {
+    have_all_waited(group, time, earlier, revision, reading.shelves)
+  }
+}
+
 // Whether the group's old terms have left both the shelves and the carts: every reading over a
-// whole grace period, up to the latest, found its labels confirmed.
-pub spec fn has_cleared(group: Group, revision: Int, readings: [Reading], grace: Duration) -> Bool {
+// whole grace period, up to the latest, found its labels confirmed. Part of that period may have
+// been in earlier runs.
+pub spec fn has_cleared(
+  group: Group,
+  revision: Int,
+  readings: [Reading],
+  grace: Duration,
+  earlier: Waits,
+) -> Bool {
   readings.last() is some(latest) and any first in 0..readings.size {
-    latest.at - readings[first].at >= grace and confirmed_from(first, group, revision, readings)
+    confirmed_from(first, group, revision, readings) and any carried: Duration {
+      is_carried(carried, group, revision, readings, earlier)
+        and latest.at - readings[first].at + carried >= grace
+    }
   }
 }
 
@@ -52,7 +80,19 @@ pub spec fn all_confirmed(group: Group, revision: Int, shelves: Shelf) -> Bool {
   }
 }
 
-pub fn Rollout.new(take group: Group, revision: Int) -> Rollout { Rollout { group, revision } }
+// `shelves` is what the labels had confirmed before this run sent any screen.
+pub fn Rollout.new(
+  take group: Group,
+  revision: Int,
+  earlier: Frozen<Waits>,
+  shelves: Shelf,
+) -> Rollout {
+  claim result.head_start == 0s
+    or have_all_waited(result.group, result.head_start, earlier, revision, shelves)
+
+  head_start = wait.shortest(group, earlier.value, revision, shelves)
+  Rollout { group, revision, earlier, head_start }
+}
 
 fn Rollout.find_doubt(self, shelves: Shelf) -> Doubt? {
   claim (result is none) == all_confirmed(@group, @revision, shelves)
@@ -78,11 +118,16 @@ fn Rollout.find_doubt(self, shelves: Shelf) -> Doubt? {
 // Records what the labels had confirmed by `now`. Any doubt starts the grace period again.
 pub fn Rollout.check(edit self, shelves: Shelf, now: MonotonicTime) {
   claim @group == old @group and @revision == old @revision and @is_written == old @is_written
+  claim identical(@earlier, old @earlier) and @head_start <= old @head_start
   claim (@status is :confirmed(_, _)) == all_confirmed(@group, @revision, shelves)
   claim identical(@readings, old @readings + [Reading { shelves, at: now }])
 
   // A check that passes doesn't start the grace period again.
   claim if old @status is :confirmed(first, _) and @status is :confirmed(kept, _) { kept == first }
+
+  if @head_start > 0s {
+    @head_start = min(@head_start, wait.shortest(@group, @earlier.value, @revision, shelves))
+  }
 
   doubt = @find_doubt(shelves)
   since = if @status is :confirmed(earlier, _) { earlier } else { now }
@@ -98,15 +143,29 @@ pub fn Rollout.is_ready(self, grace: Duration) -> Bool {
   // A price only rises, and an offer only ends, after a whole grace period of passed checks.
   claim every change in @group {
     if result and not change.wanted.honors(change.interim) {
-      has_cleared(@group, @revision, @readings, grace)
+      has_cleared(@group, @revision, @readings, grace, @earlier)
     }
   }
 
   // It doesn't wait any longer than that.
-  claim if @status is :confirmed(since, until) and until - since >= grace { result }
+  claim if @status is :confirmed(since, until) and until - since + @head_start >= grace { result }
 
   :confirmed(since, until) = @status else return false
-  until - since >= grace or not @group.any(change => change.takes_away())
+  until - since + @head_start >= grace or not @group.any(change => change.takes_away())
+}
+
+// What a later run may count on for one of the changes. `shelves` is the latest reading.
+pub fn Rollout.wait_of(self, change: Change, shelves: Shelf) -> Wait? {
+  if @status is :confirmed(since, until) {
+    labels = shelves.labels_of(change.product).map(label => label.id)
+    time = until - since + @head_start
+    return Wait { time, terms: change.wanted, labels, revisions: [@revision] }
+  }
+
+  // The labels have yet to confirm again, and may do so after this run has gone.
+  if @head_start == 0s { return none }
+  before = try @earlier.get(change.product)
+  Wait { ..before, time: @head_start, revisions: before.revisions + [@revision] }
 }
 
 pub fn Rollout.mark_written(edit self) { @is_written = true }

@@ -1,12 +1,17 @@
-import ./change { Change }
 import ./samples { label, minute, price, three_for_two }
 import ./terms { Terms }
 
 const this_run = 7
 
-fn rollout_of(before: Terms, wanted: Terms) -> Rollout {
+fn rollout_of(
+  before: Terms,
+  wanted: Terms,
+  earlier: Waits = Map(),
+  labels: [Label] = [],
+) -> Rollout {
   milk = Change.of("milk", wanted, [Map.of_pairs([("milk", before)])], Shelf.of([]))
-  Rollout.new([milk else panic("the store sells milk")], this_run)
+  group: Group = [milk else panic("the store sells milk")]
+  Rollout.new(group, this_run, Frozen.of(earlier), Shelf.of(labels))
 }
 
 fn Rollout.is_ready_at(edit self, minutes: Int, labels: [Label]) -> Bool {
@@ -53,4 +58,39 @@ test "an offer doesn't end while another product's label advertises it" {
   expect not ending.is_ready_at(0, labels)
   expect not ending.is_ready_at(60, labels)
   expect ending.status == :in_doubt(:advertised(three_for_two))
+}
+
+const earlier_label: Label = label("milk", price(110), this_run - 2)
+
+// The label confirmed the rise in an earlier run, 40 minutes before that ended.
+fn carried_rise(at_start: [Label]) -> Rollout {
+  waited = Wait { time: 40m, terms: price(110), labels: ["milk"], revisions: [this_run - 2] }
+  rollout_of(price(100), price(110), Map.of_pairs([("milk", waited)]), at_start)
+}
+
+test "carried time counts once the labels have confirmed again" {
+  var rise = carried_rise([earlier_label])
+  expect not rise.is_ready_at(0, [earlier_label])
+  expect not rise.is_ready_at(100, [earlier_label])
+  expect not rise.is_ready_at(100, [new_label])
+  expect not rise.is_ready_at(119, [new_label])
+  expect rise.is_ready_at(120, [new_label])
+}
+
+test "carried time is lost for good to a break at any moment" {
+  broken = each<List<Label>>(
+    [],
+    [Label { ..earlier_label, confirmed: none }],
+    [earlier_label, Label { ..earlier_label, id: "another" }],
+    [label("milk", price(110), this_run - 1)],
+    [label("milk", price(100), this_run - 2)],
+  )
+  moment = each(0..3)
+  var rise = carried_rise(if moment == 0 { broken } else { [earlier_label] })
+  if moment == 2 { expect not rise.is_ready_at(0, [new_label]) }
+  if moment > 0 { expect not rise.is_ready_at(0, broken) }
+
+  expect not rise.is_ready_at(1, [new_label])
+  expect not rise.is_ready_at(60, [new_label])
+  expect rise.is_ready_at(61, [new_label])
 }

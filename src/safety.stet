@@ -36,11 +36,12 @@ spec fn may_be_promised(product: Text, promised: Terms, survey: Survey, grace: D
     })
 }
 
-// Whether the labels of the product's whole group have been confirmed for the grace period.
+// Whether the labels of the product's whole group have been confirmed for the grace period,
+// counting any time that the journal handed over.
 spec fn is_cleared(product: Text, survey: Survey, grace: Duration) -> Bool {
   last Progress.final_prices(so_far) returned _ and any group in survey.plan.groups {
     (any change in group { change.product == product })
-      and has_cleared(group, so_far.revision, so_far.readings, grace)
+      and has_cleared(group, so_far.revision, so_far.readings, grace, survey.handover.waits)
   }
 }
 

@@ -102,10 +102,11 @@ pub fn Store.survey(self, listed: Prices, memory: Memory, remembered: [Text]) ->
 
   claim if succeeds {
     source = result.plan.source
-    last Memory.hand_over(asked, rows, books, shelves) returned handover
+    last Memory.hand_over(asked, rows, books, revisions, shelves) returned handover
       and identical(asked, memory)
       and identical(rows, listed)
       and identical(books, source.books)
+      and revisions == result.revisions
       and identical(shelves, source.shelves)
       and identical(handover, result.handover)
   }
@@ -130,11 +131,11 @@ pub fn Store.survey(self, listed: Prices, memory: Memory, remembered: [Text]) ->
 
   (books, shelves) = tasks.all(() => read_books(@registers), () => @gateway.read_shelves())
   prices = books.map(book => book.prices)
-  handover = memory.hand_over(listed, prices, shelves)
+  revisions = books.map(book => book.revision)
+  handover = memory.hand_over(listed, prices, revisions, shelves)
   plan = Plan.of(join_rows(listed, handover.carried), prices, shelves)
   names = @registers.map(register => register.name())
   overcharges = overcharge.find_all(plan, shelves, prices, names)
-  revisions = books.map(book => book.revision)
   unknown = remembered.filter(product => not prices.any(book => book.has(product)))
   Survey { plan, shelves, revisions, overcharges, handover, unknown }
 }

@@ -69,7 +69,7 @@ pub fn run(store: Store, survey: Survey, timing: Timing, journal: Journal) -> Ou
   claim if result.stop is none { result.progress.is_settled() }
 
   revision = survey.next_revision(Clock.now()) + journal.revision_gap()
-  var progress = Progress.new(survey.plan, revision, survey.shelves, timing)
+  var progress = Progress.new(survey.plan, revision, survey.shelves, timing, survey.handover.waits)
   carry_out(store, survey, journal, revision, edit progress) catch e {
     var stop: Stop = match e {
       DeviceError(error) => Stop.after(:device(error))
@@ -101,6 +101,7 @@ fn carry_out(
   edit progress: Progress,
 ) {
   proved require identical(progress.plan, survey.plan) and progress.revision == first_revision
+  proved require identical(progress.earlier, survey.handover.waits)
   proved require progress.readings.is_empty()
     and every rollout in progress.rollouts { not rollout.is_written }
 
