@@ -1857,3 +1857,183 @@ test "a new start holds up the changes that are tied to it, and no others" {
     expect run.wait_for_exit(2m) == 0 and Peers.charged("peach") == "90 3/200"
   })
 }
+
+// ## The journal, whatever happens
+
+// A run with an empty list finishes all that's left, and leaves nothing for another.
+fn finish_what_is_carried() {
+  write_list("empty.csv", "")
+  run = run_command(quickly("empty.csv"))
+  expect run.exit_code == 0 and run.stderr == ""
+  expect run_command(quickly("empty.csv")) == CommandResult { stdout: "north\n" }
+}
+
+// The faults strike a run that takes over the weekly list in its grace period, and lists milk
+// again.
+fn play_handover_with_faults(kinds: [sim.FaultKind], waited: Duration) {
+  with_stores(() => {
+    write_list("milk.csv", "milk,1.50,,,\n")
+    kill_after(waited, quickly("weekly.csv"))
+    since = checkpoint()
+    run = simulate(only: kinds, () => run_command(quickly("milk.csv")))
+    was_read = not since.outgoing_calls("GET").is_empty()
+    if run.exit_code == 2 {
+      culprits = ["milk.csv", "north.json", "can't use the journal"]
+      expect not was_read and culprits.any(words => run.stderr.contains(words))
+    }
+
+    finish_what_is_carried()
+    expect Peers.charged("tea") == "320" and Peers.shown("tea") == "320"
+    expect Peers.charged("peach") == "85 4/300" and Peers.charged("plum") == "90 4/300"
+    expect Peers.charged("milk") == "150" or (not was_read and Peers.charged("milk") == "180")
+  })
+}
+
+test "a crash or a bad disk loses no change, and doesn't damage the journal" {
+  set_time_limit(120s)
+  play_handover_with_faults([each<sim.FaultKind>(:crash, :power_loss, :error)], 40s)
+}
+
+test "no change is lost or dropped by drawn faults of every kind" (waited: Seconds) {
+  set_time_limit(120s)
+  play_handover_with_faults(sim.FaultKind.all, 1s * waited)
+}
+
+test "no change is lost or dropped when any three kinds of fault meet" (faults: [Fault; 3]) {
+  set_time_limit(120s)
+  with_stores(() => {
+    write_list("rises.csv", "milk,2.10,,,\ntea,3.20,,,\n")
+    kill_after(30s, quickly("rises.csv"))
+    first = start_command(quickly("weekly.csv"))
+    wait(1s)
+    write_list("empty.csv", "")
+    _ = run_with_faults(quickly("empty.csv"), faults)
+    expect first.wait_for_exit(10m) is not none
+
+    wait(30s)  // The last late request has arrived by then.
+    finish_what_is_carried()
+    expect_weekly_prices()
+  })
+}
+
+test "three runs at once lose nothing, and the last of them finishes it" (overlap: Overlap) {
+  set_time_limit(120s)
+  with_stores(() => {
+    write_list("0.csv", "tea,3.20,,,\npeach,0.85,Yogurt,4,3\nplum,0.90,Yogurt,4,3\n")
+    write_list("1.csv", "milk,1.80,,,\n")
+    write_list("2.csv", "")
+    runs = simulate(only: [], () => tasks.map_index(3, index => {
+      if index > 0 { wait(overlap.delay) }
+      run_command(quickly("{index}.csv"))
+    }))
+
+    for run in runs {
+      expect run.stderr == "" and not run.stdout.contains("Dropped")
+      expect run.exit_code == Int(run.stdout.contains("  Stopped: a later run has taken over\n"))
+    }
+
+    expect_weekly_prices()
+    finish_what_is_carried()
+  })
+}
+
+// How a run fares before the next one starts. A blind one can't read the gateway.
+type Fate = goes_on | killed | interrupted | blind
+type Meddling = raise_milk | raise_tea | blank_label | register_reset
+type Cents = Int where 10 <= it <= 13
+
+// Peach and plum are listed together, so that nothing is refused.
+data Turn {
+  milk: Cents?,
+  tea: Cents?,
+  yogurt: (Cents, Promotion)?,
+  health: Health,
+  fate: Fate,
+  seconds: Onset,
+  meddling: Meddling?,
+}
+
+// What each product should come to in the end, worked out from the ticket.
+type Ledger {
+  expected: Map<Text, Text> = Map(),
+  unread: Set<Text> = Set(),  // listed since a run last read the store
+}
+
+// Returns the turn's rows.
+fn Ledger.list(edit self, turn: Turn) -> Text {
+  var rows = ""
+  for (product, listed) in [
+    ("milk", turn.milk.map(cents => (cents, Promotion.plain))),
+    ("tea", turn.tea.map(cents => (cents, Promotion.plain))),
+    ("peach", turn.yogurt),
+    ("plum", turn.yogurt),
+  ] {
+    (cents, promotion) = listed else continue
+    rows += "{product},{cents},{promotion.cells}\n"
+    @expected[product] = "{cents}00{promotion.summary}"
+    @unread.add(product)
+  }
+
+  if turn.fate is not :blind { @unread = Set() }
+  rows
+}
+
+// Register 1 is left alone, since a run relies on some register still honoring what's in the carts.
+fn Ledger.raise_by_hand(edit self, product: Str) {
+  Peers.set_by_hand("2", product, 9999)
+  if not @unread.has(product) { @expected[product] = "9999" }
+}
+
+// Returns the run, which may still be going.
+fn Ledger.play(edit self, turn: Turn) -> HostProcess {
+  write_list("turn.csv", @list(turn))
+  Peers.set_radio("tea-a", turn.health.radio)
+  run = start_command(
+    quickly("turn.csv", if turn.fate is :blind { "blind.json" } else { "north.json" })
+  )
+  if run.wait_for_exit(1s + 1s * turn.seconds) is none {
+    if turn.fate is :killed { run.signal(:kill) }
+    if turn.fate is :interrupted { run.signal(:int) }
+  }
+
+  match turn.meddling {
+    some(:raise_milk) => @raise_by_hand("milk")
+    some(:raise_tea) => @raise_by_hand("tea")
+    some(:blank_label) => Peers.hang_blank("plum-a")
+    some(:register_reset) => Peers.reset_register("2")
+    none => {}
+  }
+
+  run
+}
+
+test "over any runs, each product ends at the last price that anyone gave it" (turns: [Turn; 4]) {
+  set_time_limit(120s)
+  with_stores(() => {
+    config = read_file("north.json") else panic("the scene wrote it")
+    write_file("blind.json", config.replace(peer_address("north-gateway"), peer_address("nowhere")))
+    set_peer("nowhere", :status(404), optional: true)
+
+    var ledger = Ledger {}, runs = List<HostProcess>()
+    for product in ["milk", "tea", "peach", "plum"] {
+      ledger.expected[product] = Peers.charged(product)
+    }
+
+    for turn in turns { runs.push(ledger.play(turn)) }
+
+    Peers.set_radio("tea-a", :works)
+    write_list("empty.csv", "")
+    runs.push(start_command(quickly("empty.csv")))
+    for run in runs { expect run.wait_for_exit(10m) is not none }
+    for product, terms in ledger.expected {
+      charged = Peers.charged(product)
+      expect if terms == "9999" { charged.ends_with(" or 9999") } else { charged == terms }
+    }
+
+    // Only a price that was raised by hand is dropped, and nothing is left to carry.
+    is_raised = turns.any(turn => turn.meddling is some(:raise_milk | :raise_tea))
+    expect is_raised or not runs.any(run => run.stdout().contains("Dropped"))
+    last = run_command(quickly("empty.csv"))
+    expect not last.stdout.contains("(carried)") and not last.stdout.contains("Dropped")
+  })
+}
