@@ -65,6 +65,15 @@ pub fn Account.is_complete(self) -> Bool { @held.is_empty() and @refusals.is_emp
 
 // The products that are completed, refused or not sold.
 pub fn Account.settled(self) -> List<Text> {
+  claim every product: Text {
+    result.has(product)
+      == ((any change in @completed { change.product == product })
+        or (any refusal in @refusals {
+          any change in refusal.group { change.product == product }
+        })
+        or @not_sold.has(product))
+  }
+
   changes = @completed + @refusals.flat_map(refusal => refusal.group)
   changes.map(change => change.product) + @not_sold
 }

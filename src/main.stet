@@ -55,6 +55,14 @@ claim never uses network except [
 
 claim never uses update.run except [visit]
 
+// The list is remembered before any store is visited, and forgetting comes after the report.
+claim before visit(_, _, wanted, _, _) {
+  last open_journals(_, listed, _) returned _ and identical(listed, wanted)
+}
+
+claim before Journal.forget(_, _) { io.write_stdout returned _ }
+claim never uses files except [files.read, journal.remember, Journal.change]
+
 fn load_stores(timeout: Duration) -> List<Store> {
   // There's always something to check, or a run would pass as clean without reading a price.
   claim if succeeds {
@@ -71,6 +79,9 @@ fn load_stores(timeout: Duration) -> List<Store> {
 // This comes before any store is read, so that the list is remembered whatever follows.
 fn open_journals(chain: [Store], wanted: Prices, options: Options) -> (List<Journal>, List<Text>) {
   claim if options.dry_run { journal.remember never called }
+  claim if succeeds and options.journal is not none and not options.dry_run {
+    last journal.remember(_, _, listed) returned _ and identical(listed, wanted)
+  }
 
   folder = options.journal?.path()
   (opened, remembered) = journal.open(folder, chain.map(store => store.name), wanted)
@@ -88,7 +99,7 @@ fn visit(
   options: Options,
 ) -> Report {
   claim if options.dry_run {
-    Register.set_prices never called and Gateway.send never called
+    Register.set_prices never called and Gateway.send never called and Journal.change never called
   }
 
   // The store is updated once, to the whole list, and with the times that were asked for.
@@ -119,9 +130,11 @@ fn visit(
       and every label: Label { not found.plan.leaves_overcharged(label) }
   }
 
-  // Nor does it pass if there was no label to check.
+  // Nor does it pass if there was no label to check, or a change was dropped.
   claim if result.is_complete {
-    last Store.survey returned found and not found.shelves.is_empty()
+    last Store.survey returned found
+      and not found.shelves.is_empty()
+      and found.handover.dropped.is_empty()
   }
 
   // Either report is given all that the survey found.

@@ -73,6 +73,18 @@ pub fn Memory.remember(edit self, listed: Prices) {
   @runs += 1
   @version += 1
   for product, wanted in listed {
+    invariant every other: Text {
+      if not listed.has(other) or _rest.has(other) {
+        @changes.get(other) == (old @changes).get(other)
+      }
+    }
+
+    invariant every done, row in listed {
+      if not _rest.has(done) and (old @changes).get(done) is some(before) and before.wanted != row {
+        @owner == @runs
+      }
+    }
+
     if @changes.get(product) is some(before) and before.wanted != wanted {
       @owner = @runs
       _ = @waits.swap_remove(product)
@@ -149,7 +161,26 @@ pub fn Memory.hand_over(
 
   var handover = Handover { version: @version, revisions: @revisions }
   if revisions.all(revision => @revisions.has(revision)) { handover.waits = @waits }
-  for product in @changes.keys().filter(product => not listed.has(product)).sorted() {
+  unlisted = @changes.keys().filter(product => not listed.has(product)).sorted()
+  for index, product in unlisted {
+    invariant every done in unlisted[..index] {
+      handover.carried.has(done) or handover.dropped.has(done) or handover.finished.has(done)
+    }
+
+    invariant every done, row in handover.carried {
+      not listed.has(done)
+        and @changes.get(done) is some(change)
+        and change.wanted == row
+        and not @is_changed_by_another(done, row, books, shelves)
+    }
+
+    invariant every done, row in handover.dropped {
+      not listed.has(done)
+        and @changes.get(done) is some(change)
+        and change.wanted == row
+        and @is_changed_by_another(done, row, books, shelves)
+    }
+
     wanted = @changes[product].wanted
     if shelves.labels_of(product).is_empty() and books.all(book => book.get(product) == wanted) {
       handover.finished.push(product)
@@ -161,6 +192,16 @@ pub fn Memory.hand_over(
   }
 
   handover
+}
+
+// Whether it has the same changes as `before`, apart from any of `forgotten`.
+spec fn Memory.loses_only(self, before: Memory, forgotten: [Text]) -> Bool {
+  every product: Text {
+    match @changes.get(product) {
+      some(change) => before.changes.get(product) is some(was) and was.wanted == change.wanted
+      none => forgotten.has(product) or not before.changes.has(product)
+    }
+  }
 }
 
 fn Memory.check_turn(self, run: Int) {
@@ -186,6 +227,7 @@ pub fn Memory.take_over(edit self, run: Int, survey: Survey) {
   }
 
   claim if succeeds { @owner == run }
+  claim @loses_only(old self, survey.handover.finished)
 
   if @version != survey.handover.version { fail Setback.outdated }
   @check_turn(run)
@@ -209,6 +251,9 @@ pub fn Memory.take_over(edit self, run: Int, survey: Survey) {
 }
 
 pub fn Memory.begin_write(edit self, run: Int, prices: Prices, revision: Int) {
+  claim if succeeds { @owner <= run }
+  claim identical(@changes, old @changes)
+
   @check_turn(run)
   @version += 1
   @revisions.push(revision)
@@ -217,6 +262,8 @@ pub fn Memory.begin_write(edit self, run: Int, prices: Prices, revision: Int) {
 
 // No earlier write can take effect now, since every register has moved on.
 pub fn Memory.end_write(edit self, run: Int, prices: Prices, revision: Int) {
+  claim identical(@changes, old @changes)
+
   @check_turn(run)
   @version += 1
   @revisions = [revision]
@@ -228,6 +275,9 @@ pub fn Memory.end_write(edit self, run: Int, prices: Prices, revision: Int) {
 
 // A run that's reading the store can do without the latest time, but has to know of a new start.
 pub fn Memory.record(edit self, run: Int, so_far: Progress) {
+  claim if succeeds { @owner <= run }
+  claim @loses_only(old self, so_far.done_without_labels())
+
   @check_turn(run)
   waits = so_far.waits()
   if @waits.any((product, _) => not waits.has(product)) { @version += 1 }

@@ -156,6 +156,12 @@ pub fn Rollout.is_ready(self, grace: Duration) -> Bool {
 
 // What a later run may count on for one of the changes. `shelves` is the latest reading.
 pub fn Rollout.wait_of(self, change: Change, shelves: Shelf) -> Wait? {
+  // It's no more than runs have watched, without a break.
+  claim if result is some(wait) {
+    has_cleared(@group, @revision, @readings, wait.time, @earlier)
+      or is_carried(wait.time, @group, @revision, @readings, @earlier)
+  }
+
   if @status is :confirmed(since, until) {
     labels = shelves.labels_of(change.product).map(label => label.id)
     time = until - since + @head_start

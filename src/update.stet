@@ -171,6 +171,19 @@ fn carry_out(
     last set_registers(_, _, _, written) returned _ and written == revision
   }
 
+  // The journal has let each write go ahead, and knows of it. It also knows what the labels said
+  // before any of them is sent a screen.
+  claim before set_registers(_, prices, _, revision) {
+    Journal.take_over returned _
+      and last Journal.begin_write(_, noted, number) returned _
+      and identical(noted, prices)
+      and number == revision
+  }
+
+  claim before Gateway.send(_, _) {
+    Journal.record returned _ and after check_labels returned _ { Journal.record returned _ }
+  }
+
   journal.take_over(survey)
   if survey.plan.groups.is_empty() { return }
 
