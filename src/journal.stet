@@ -98,6 +98,10 @@ pub fn Journal.take_over(self, survey: Survey) {
   @change((edit memory) => memory.take_over(@run, survey))
 }
 
+pub fn Journal.has_changed_since(self, survey: Survey) -> Bool {
+  @read().version != survey.handover.version
+}
+
 pub fn Journal.is_taken_over(self) -> Bool { @read().owner > @run }
 
 // Call these before a write goes to any register, and once they've all accepted it.

@@ -153,7 +153,11 @@ fn visit(
     })
   }
 
-  if options.dry_run { return report.of_plan(store.name, survey) }
+  // Another run's write may have come between reading the journal and reading the store.
+  if options.dry_run {
+    is_outdated = log.has_changed_since(survey) catch _ { true }
+    return Report { ..report.of_plan(store.name, survey), is_outdated }
+  }
 
   // The report may be an hour away.
   for found in survey.overcharges { Log.line(report.warning(store.name, found)) }

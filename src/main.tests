@@ -1588,6 +1588,21 @@ test "an earlier run's write that gets there first doesn't stop a later run" {
   })
 }
 
+test "a rise that's written while a run reads the store isn't someone else's change" {
+  with_north(() => {
+    first = start_command(quickly("tea.csv"))
+    wait(55s)
+
+    // The second run reads the journal before the rise is sent, and register 2 after it has come.
+    set_peer("north-2", :slow(10s))
+    second = start_command("{quickly("empty.csv")} {each("", "--dry-run")}")
+    wait(1s)
+    set_peer("north-2", :ok)
+    expect first.wait_for_exit(1m) == 0
+    expect second.wait_for_exit(1m) == 0 and second.stdout() == "North\n"
+  })
+}
+
 test "a run that's taken over forgets nothing that the later one is working on" {
   with_north(() => {
     write_list("plum.csv", "plum,0.85,,,\ntea,3.20,,,\n")
@@ -1882,6 +1897,7 @@ fn play_handover_with_faults(kinds: [sim.FaultKind], waited: Duration) {
       expect not was_read and culprits.any(words => run.stderr.contains(words))
     }
 
+    if run.exit_code == 0 { expect not run.stderr.contains("can't use the journal") }
     finish_what_is_carried()
     expect Peers.charged("tea") == "320" and Peers.shown("tea") == "320"
     expect Peers.charged("peach") == "85 4/300" and Peers.charged("plum") == "90 4/300"

@@ -36,7 +36,7 @@ pub type Memory {
   pub readonly changes: Map<Text, Remembered> = Map(),
 
   // Goes up with anything that could make a run that's reading the store misjudge it.
-  version: Int = 0,
+  pub readonly version: Int = 0,
 
   // Of the last write that every register accepted, and of those that have been sent since.
   revisions: List<Int> = [],
