@@ -1682,6 +1682,20 @@ test "a change is dropped whoever changed it, and even to the old terms or the w
   })
 }
 
+test "a change is dropped if someone puts back the terms that it replaced" {
+  with_north(() => {
+    Peers.set_radio("L1", :dead)
+    for price in ["1.50", "1.40"] {
+      write_list("milk.csv", "milk,{price},,,\n")
+      expect run_command(quickly("milk.csv")).exit_code == 1
+    }
+
+    Peers.set_by_hand("2", "milk", 150)
+    stdout = "North\n  Dropped:\n    milk: 1.40; someone else has changed it\n"
+    expect run_command(quickly("empty.csv")) == CommandResult { exit_code: 1, stdout }
+  })
+}
+
 test "a dropped product counts as unlisted, so the offer that it keeps can't end" {
   with_north(() => {
     write_list("list.csv", "peach,0.85,,,\nplum,0.85,,,\nkiwi,0.40,,,\n")
@@ -1792,8 +1806,8 @@ test "the time before a crash counts toward the new grace period, and the time a
 test "the time adds up over runs, even ones that end before the labels confirm again" {
   with_north(() => {
     for _ in 0..2 { kill_after(20m, journaled("tea.csv")) }
-    Peers.set_radio("L2", each(:slow(1m), :dead))
-    for _ in 0..2 { kill_after(10s, journaled("empty.csv")) }
+    Peers.set_radio("L2", each(:works, :slow(1m), :dead))
+    for time in [100ms, 10s] { kill_after(time, journaled("empty.csv")) }
     wait(5m)
     Peers.set_radio("L2", :works)
     expect_tea_to_rise(start_command(journaled("empty.csv")), 20m, 22m)
@@ -1841,6 +1855,46 @@ test "the grace period starts again after a break, even if the run that found it
     wait(1h)
     if each(false, true) { kill_after(100ms, journaled("empty.csv")) }
     expect_tea_to_rise(start_command(journaled("empty.csv")), 1h, 62m)
+  })
+}
+
+test "a write that a run never heard back from doesn't hide someone else's" {
+  with_north(() => {
+    // Revisions that are ahead of the clock are the easiest to mix up.
+    for register in ["1", "2"] { Peers.set_register_revision(register, 1 << 50) }
+    kill_after(40m, journaled("tea.csv"))
+    if each(false, true) {
+      // The change by hand comes first, and both registers take the write.
+      Peers.set_by_hand("1", "milk", 150)
+      set_peer("north-2", :slow(2s))
+      kill_after(3s, journaled("empty.csv"))
+      set_peer("north-2", :ok)
+    } else {
+      // Neither takes it, and the change by hand has the next revision.
+      for register in ["1", "2"] { Peers.jam_register(register) }
+      kill_after(3s, journaled("empty.csv"))
+      for register in ["1", "2"] { Peers.mend_register(register) }
+      Peers.set_by_hand("1", "milk", 150)
+    }
+
+    wait(1m)
+    expect_tea_to_rise(start_command(journaled("empty.csv")), 1h, 62m)
+  })
+}
+
+test "a label that goes blank while a later run reads the store starts the grace period again" {
+  with_north(() => {
+    first = start_command(journaled("tea.csv"))
+    wait(40m)
+
+    // The first run has mended the label before the second has heard from register 2.
+    set_peer("north-2", :slow(35s))
+    second = start_command(journaled("empty.csv"))
+    wait(1s)
+    set_peer("north-2", :ok)
+    Peers.link("L2", "tea")
+    expect_tea_to_rise(second, 1h, 62m)
+    expect_taken_over(first)
   })
 }
 
