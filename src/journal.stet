@@ -15,6 +15,8 @@ const revision_gap = 137
 // One run's use of one store's file. Without a file, nothing is remembered.
 pub type Journal { store: Text, file: Path? = none, run: Int = 0 }
 
+pub spec fn Journal.is_off(self) -> Bool { @file is none }
+
 // A store may be called anything, and a disk may ignore case, so it's the hash that sets it apart.
 fn file_name(store: Str) -> Text {
   "{store.percent_encode().first_bytes(64)}-{xxh.xxh64(store).hex(16)}.journal"
@@ -38,6 +40,8 @@ fn Journal.decode(self, saved: [u8]?) -> Memory {
 }
 
 pub fn Journal.read(self) -> Memory {
+  claim if @is_off() { succeeds and result.is_blank() }
+
   file = @file else return Memory.new(@store)
   saved = io.read(file) catch e {
     if e.reason is :missing { return @decode(none) }
@@ -63,6 +67,9 @@ fn Journal.change<E>(self, change: readonly fn(edit Memory) fails E) {
 // all read before any is changed, so a run that finds one damaged has remembered its list in none.
 pub fn open(folder: Path?, stores: [Text], listed: Prices) -> (List<Journal>, List<Text>) {
   claim never uses files except [files.read]
+  claim if succeeds and folder is none {
+    every opened in result.0 { opened.is_off() }
+  }
 
   var journals = List<Journal>(), unlisted = Set<Text>()
   for store in stores {

@@ -60,6 +60,7 @@ claim before visit(_, _, wanted, _, _) {
   last open_journals(_, listed, _) returned _ and identical(listed, wanted)
 }
 
+claim before visit(_, log, _, _, options) { options.journal is not none or log.is_off() }
 claim before Journal.forget(_, _) { io.write_stdout returned _ }
 claim never uses files except [files.read, journal.remember, Journal.change]
 
@@ -81,6 +82,10 @@ fn open_journals(chain: [Store], wanted: Prices, options: Options) -> (List<Jour
   claim if options.dry_run { journal.remember never called }
   claim if succeeds and options.journal is not none and not options.dry_run {
     last journal.remember(_, _, listed) returned _ and identical(listed, wanted)
+  }
+
+  claim if succeeds and options.journal is none {
+    every opened in result.0 { opened.is_off() }
   }
 
   folder = options.journal?.path()
@@ -111,6 +116,13 @@ fn visit(
       and identical(planned, found)
       and timing.grace == options.grace
       and timing.label_timeout == options.label_timeout
+  }
+
+  // Without a journal it changes only what's listed, and waits the whole grace period itself.
+  claim before update.run(_, planned, _, _) {
+    if log.is_off() {
+      planned.handover.carried.is_empty() and planned.handover.waits.is_empty()
+    }
   }
 
   claim update.run.calls.size <= 1

@@ -51,6 +51,8 @@ pub type Memory {
 
 pub Memory is Bytes { is_saved = true }
 
+pub spec fn Memory.is_blank(self) -> Bool { @changes.is_empty() and @waits.is_empty() }
+
 pub fn Memory.new(store: Str) -> Memory { Memory { store } }
 
 // Starts a new run.

@@ -100,6 +100,10 @@ pub fn Store.survey(self, listed: Prices, memory: Memory, remembered: [Text]) ->
     }
   }
 
+  claim if succeeds and memory.is_blank() {
+    result.handover.carried.is_empty() and result.handover.waits.is_empty()
+  }
+
   claim if succeeds {
     source = result.plan.source
     last Memory.hand_over(asked, rows, books, revisions, shelves) returned handover
