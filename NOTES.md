@@ -84,18 +84,19 @@ With a journal:
 - It takes on a store's other remembered changes as rows after its own, sorted as text by product, and
   the report marks them `(carried)`. One that no store sells is an error, as a listed one is.
 - A change is forgotten once a report that calls it completed, refused, not sold or dropped has been
-  printed, unless a later run has listed it or is working on it. Until then it's carried, even if
-  nothing is left to do.
+  printed, unless a later run has listed it or is working on it, or this one stopped before it took the
+  store over. Until then it's carried, even if nothing is left to do.
 - A product with no label is forgotten as soon as a run sees that every register has its terms. If
-  that's at the start, it isn't in the report.
+  that's at the start, it isn't in the report. A rise with no label is held by every run until then.
 - A carried change is dropped if someone else has changed its terms at a register or on a label, even
   to the old terms, or at a register to the wanted ones. It then counts as unlisted. Dropped comes
   straight after Refused, and the exit code is 1.
 - A blank label, a screen that was already on its way and a register that lacks the product drop
   nothing. Nor do the terms from before or after a write that not every register answered.
 - A later run takes a store over once it has read it, or as soon as it lists other terms for a
-  remembered change. The earlier run then stops, with no advice to run the list again. If one of its
-  writes gets in the later run's way, that run reads the store again.
+  remembered change. The earlier run then stops, with no advice to run the list again. If it changes
+  the store while a later run is reading it, or just before that run's first write, the later run reads
+  the store again.
 - A change that's carried, or listed again with the same terms, keeps the grace time that runs have
   watched it wait, toward the new run's `--grace`. Its labels still have to confirm again. If devices
   answer promptly, a handover loses two minutes at most.

@@ -50,6 +50,7 @@ above the late one, and that fails if the clock was set back, or the store's rev
 
 | Option | Default | |
 |-|-|-|
+| `--journal` | | A folder that carries unfinished changes from one run to the next |
 | `--dry-run` | | Print which side would change first, and change nothing |
 | `--grace` | `1h` | How long a shopper may take from the shelf to the register |
 | `--label-timeout` | `10m` | How long a label has to confirm, not counting time spent on the other devices. Allow for the radio to get through the whole list |
@@ -57,8 +58,8 @@ above the late one, and that fails if the clock was set back, or the store's rev
 
 To replace a label, take it off the shelf, then link a new one and unlink the old one at the gateway.
 A run that's still going picks it up. Otherwise run the same list again, as you would after a crash or
-Ctrl-C. That starts the grace period again. A new run takes over a store from one that's still
-waiting, whose unfinished changes are then reported as held.
+Ctrl-C. Without a journal, that starts the grace period again. A new run takes over a store from one
+that's still waiting, whose unfinished changes are then reported as held.
 
 If anything else changes a register during a run, that store's run stops at its next check and says so
 at once. It doesn't undo the change, so **that register may charge more than the labels show until you
@@ -71,7 +72,8 @@ the product in a change that isn't refused. So a list with only its header check
     echo product,price,offer,offer_quantity,offer_price > empty.csv
     tmp/main empty.csv --stores stores.json --dry-run
 
-A clean store's report is just its name. Otherwise:
+A clean store's report is just its name. One whose gateway lists no labels isn't clean, and says so.
+An overcharge looks like this:
 
     North
       Overcharging:
@@ -79,13 +81,35 @@ A clean store's report is just its name. Otherwise:
 
 It exits with 0 if everything completed, 1 if the report has an overcharge or something else left to
 do, 2 for bad input and 3 if the report couldn't be printed. Changing all 50,000 products in each of 20
-stores with 10 registers took 13 s of CPU time and 2 GB.
+stores with 10 registers took 13 s of CPU time and 2 GB. Carrying them all from a journal took 31 s and
+2.2 GB, with a file of 7 MB for each store.
+
+## Carry unfinished changes
+
+Give every run the same `--journal FOLDER`, and each takes on what the others left unfinished. So an
+urgent cut can go out while rises are waiting, and they keep the time that they've waited:
+
+    North
+      Completed:
+        milk: 2.00 -> 1.50
+        tea (carried): 3.00 -> 3.20
+
+The run that was waiting ends with `Stopped: a later run has taken over`. After a crash, or once a dead
+label has been replaced, run a list with only its header. Add `--dry-run` to see what it would carry.
+
+- A row replaces any remembered change of its product. So to call a change off, list the old terms.
+- If someone else has changed a carried product, its change is listed under `Dropped`, and forgotten.
+- The grace period starts again if the terms or the labels have changed, or if anything else has
+  written to a register in that store. [NOTES.md](NOTES.md) has the exact rules.
+- A store is known by its name, so one that's renamed leaves its changes behind.
+- A damaged file stops every run that includes its store, and the message names it. Remove it, and
+  list that store's unfinished changes again.
 
 ## What's proved, and what's tested
 
 The proofs are about the calls that one run makes in one store, and the answers that it gets. They take
 the devices at their word ([DEVICES.md](DEVICES.md)). The numbers are those of the rules in
-[NOTES.md](NOTES.md).
+[NOTES.md](NOTES.md). A carried change counts as listed.
 
 Proved:
 
@@ -95,6 +119,14 @@ Proved:
   product's labels had confirmed at the start, until every reading over the whole `--grace` has found
   the group's labels confirmed, and no label advertising an offer that it ends.
   [src/safety.stet](src/safety.stet) states this.
+- **Carried time (12).** Part of that grace period may be time that the journal handed over, but no more
+  than the least for any change in the group, and only for the same terms. It doesn't count once a
+  check has found a label that's new, blank or showing anyone else's screen. None is handed over if a
+  register is at a revision that the journal doesn't have, or if there's no journal.
+- **What's carried (10, 11).** A row replaces its product's remembered change, and no other. Each other
+  change is carried with its remembered terms, or dropped, or has no label and is on every register.
+  The list goes to the journal before any store is read. The journal is asked before each write, and its
+  rule refuses a run once a later one has taken over or replaced a change.
 - **Groups (3, 6).** Listed products that share an offer, old or new, are in one group, and unrelated
   ones aren't. A group is refused just when it would end an offer that a product keeps at some register.
   Otherwise every product that has that offer at any register is in the group, and is losing it too.
@@ -115,13 +147,18 @@ Proved:
 - **Overcharges that are left alone (7 to 9).** The labels that are handed to the report as overcharged
   are just those of unlisted or refused products that some register, as read at the start, doesn't
   honor. A store that has one never counts as complete. No write or screen names such a product.
-- A dry run sends no prices and no screens.
+- A store never counts as complete if its gateway lists no labels, or a change was dropped.
+- A dry run sends no prices and no screens, and doesn't remember its list or take a store over.
 
 Only tested, mostly against fake stores that look for an overcharge at every call:
 
 - That one run's safety carries over to the next, through crashes, lost and late messages, runs at the
   same time and registers that were reset (4). Each run relies on some register still honoring whatever
   a silent label shows. One kind of reset isn't safe, as said above.
+- That the journal's rules add up over several runs, through crashes, a bad disk and runs at the same
+  time (10 to 12): no change is lost, no later price is replaced, and the time that's handed over was
+  really waited. Generated histories compare each product's last price with a separate model.
+- Which changes are dropped or forgotten, how little time a handover loses, and the journal's files.
 - That a completed change is taken back if someone else undoes it at a register during the run, even
   while another register is failing.
 - That a label that works isn't listed for replacement because of an outage or a few lost messages.
@@ -132,7 +169,11 @@ Only tested, mostly against fake stores that look for an overcharge at every cal
 - Reading the price list and the stores' addresses, the JSON and HTTP that carry each call, the report's
   wording and the exit code.
 
-Checked at run time: that the prices, offer quantities and revisions that devices report are in range.
+Checked at run time: that the prices, offer quantities and revisions that devices report are in range,
+and that each journal file matches its checksum.
+
+A run knows the journal's writes by their revisions, which skip ahead to stay clear of anyone else's. If
+one of them is lost and someone else's write has exactly its revision, that write isn't noticed.
 
 Nothing stops a person from raising a price at a register. A run that's going stops, and the next one
 reports the overcharge, or mends it if it's changing that product.
