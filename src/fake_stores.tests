@@ -22,6 +22,15 @@ pub type Radio =
   | mute
   | dead
 
+// How a device lists a product's offers. Sorting is by name, and then by quantity.
+pub type Order = as_written | sorted | reverse_sorted
+
+fn Tag.put_in(edit self, order: Order) {
+  if order is :as_written { return }
+  @offers.sort_by(deal => (deal.name[..], deal.quantity))
+  if order is :reverse_sorted { @offers.reverse() }
+}
+
 data FakeLabel { listed: Listed, showing: Picture?, radio: Radio = :works }
 data CartItem { product: Text, tag: Tag, paid_by: Moment }
 
@@ -30,6 +39,7 @@ type FakeStore {
   labels: Map<Text, FakeLabel>,
   jammed_tills: Set<Text> = Set(),
   accepted_keys: Set<Text> = Set(),
+  orders: Map<Text, Order> = Map(),  // by device
 
   // By register and product. The program isn't to blame for these prices until it next sets them.
   set_by_hand: Set<(Text, Text)> = Set(),
@@ -154,12 +164,29 @@ fn FakeStore.run_radio(edit self, now: Moment) {
   }
 }
 
+fn FakeStore.read_till(self, name: Str) -> Till {
+  var till = copy @tills[name]
+  for _, edit tag in till.prices { tag.put_in(@orders.get(name) else :as_written) }
+  till
+}
+
+fn FakeStore.read_labels(self) -> List<Listed> {
+  var labels: List<Listed> = @labels.map((_, label) => label.listed)
+  for edit label in labels {
+    if edit label.confirmed is some(picture) {
+      picture.terms.put_in(@orders.get("gateway") else :as_written)
+    }
+  }
+
+  labels
+}
+
 fn FakeStore.respond(edit self, device: Str, request: PeerRequest) -> FakeResponse {
   @run_radio(request.at)
   response = match request.route {
-    ["GET", "prices"] => FakeResponse { body: json.encode(@tills[device]) }
+    ["GET", "prices"] => FakeResponse { body: json.encode(@read_till(device)) }
     ["POST", "prices"] => @update_till(device, request)
-    ["GET", "labels"] => FakeResponse { body: json.encode(@labels.map((_, label) => label.listed)) }
+    ["GET", "labels"] => FakeResponse { body: json.encode(@read_labels()) }
     ["POST", "screens"] => @queue_screens(request)
     else => FakeResponse { status: 404 }
   }
@@ -185,6 +212,11 @@ pub FakeStores is Peers {
 
 pub fn FakeStores.set_radio(edit self, label: Str, radio: Radio) {
   @stores["north"].labels[label].radio = radio
+}
+
+// The device is "1", "2" or "gateway".
+pub fn FakeStores.set_order(edit self, device: Str, order: Order) {
+  @stores["north"].orders[device] = order
 }
 
 // The register can still be read, but fails every write.

@@ -1927,6 +1927,60 @@ test "a new start holds up the changes that are tied to it, and no others" {
   })
 }
 
+// ## The order of offers
+
+const new_yogurt_rows = "peach,0.85,Yogurt,4,3.00\nplum,0.85,Yogurt,4,3.00\n"
+const both_yogurts = "0.85 (Yogurt 3 for 2.00, Yogurt 4 for 3.00)"
+
+test "a change of offer is carried, with its time, though the registers sort their offers" {
+  with_north(() => {
+    for register in ["1", "2"] { Peers.set_order(register, :sorted) }
+    write_list("yogurt.csv", new_yogurt_rows)
+    write_list("milk.csv", "milk,1.50,,,\n")
+    first = start_command(journaled("yogurt.csv"))
+    wait(40m)
+    second = start_command(journaled("milk.csv"))
+    wait(20m)
+    expect Peers.charged("peach") == "85 3/200 4/300" and Peers.charged("plum") == "85 3/200 4/300"
+
+    expect second.wait_for_exit(4m) == 0 and second.stdout() == """
+      North
+        Completed:
+          milk: 2.00 -> 1.50
+          peach (carried): {both_yogurts} -> 0.85 (Yogurt 4 for 3.00)
+          plum (carried): {both_yogurts} -> 0.85 (Yogurt 4 for 3.00)
+
+      """
+    expect Peers.charged("peach") == "85 4/300" and Peers.charged("plum") == "85 4/300"
+    expect_taken_over(first)
+  })
+}
+
+test "registers that list the same offers in different orders agree, until one is taken off" {
+  with_north(() => {
+    Peers.set_order("1", :sorted)
+    Peers.set_order("2", :reverse_sorted)
+    write_list("yogurt.csv", new_yogurt_rows)
+    kill_after(40m, journaled("yogurt.csv"))
+    plan = """
+      North
+        Planned:
+          together; labels, grace period, then registers
+            peach (carried): {both_yogurts} -> 0.85 (Yogurt 4 for 3.00)
+            plum (carried): {both_yogurts} -> 0.85 (Yogurt 4 for 3.00)
+
+      """
+    expect run_command("{journaled("empty.csv")} --dry-run") == CommandResult { stdout: plan }
+    expect run_command("yogurt.csv --stores north.json --dry-run")
+      == CommandResult { stdout: plan.replace(" (carried)", "") }
+
+    Peers.set_terms_by_hand("2", "plum", Tag { cents: 85, offers: [yogurt] })
+    run = run_command("{journaled("empty.csv")} --dry-run")
+    expect run.exit_code == 1 and sections_with(run.stdout, "peach") == ["Refused"]
+    expect sections_with(run.stdout, " plum: ") == ["Overcharging", "Dropped"]
+  })
+}
+
 // ## The journal, whatever happens
 
 // A run with an empty list finishes all that's left, and leaves nothing for another.
