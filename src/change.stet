@@ -48,12 +48,20 @@ pub spec fn Change.makes_nothing_up(self, books: [Prices], shelves: Shelf) -> Bo
     }
 }
 
+// A shopper could tell any two of these apart, so they aren't reported as a false disagreement.
+spec fn all_differ(charged: [Terms]) -> Bool {
+  every i, a in charged {
+    every j, b in charged { i == j or not (a.honors(b) and b.honors(a)) }
+  }
+}
+
 // `books` has each register's prices. Returns none if none of them sells the product.
 pub fn Change.of(product: Str, wanted: Terms, books: [Prices], shelves: Shelf) -> Change? {
   claim (result is not none) == any book in books { book.has(product) }
   claim if result is some(change) { change.product == product and change.wanted == wanted }
   claim if result is some(change) { change.honors_the_past(books, shelves) }
   claim if result is some(change) { change.makes_nothing_up(books, shelves) }
+  claim if result is some(change) { all_differ(change.charged) }
 
   var charged = List<Terms>()
   for index, book in books {

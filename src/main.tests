@@ -5,7 +5,7 @@ import server/scenarios {
   CommandResult, HostProcess, PeerResponse, Peers, checkpoint, main_host, move_clock, peer_address,
   read_file, remove_file, run_command, set_disk_fault, set_peer, start_command, wait, write_file,
 }
-import ./fake_stores { Deal, FakeStores, Radio, Tag, shopping_time }
+import ./fake_stores { Deal, FakeStores, Order, Radio, Tag, shopping_time }
 
 with scenarios
 
@@ -1978,6 +1978,77 @@ test "registers that list the same offers in different orders agree, until one i
     run = run_command("{journaled("empty.csv")} --dry-run")
     expect run.exit_code == 1 and sections_with(run.stdout, "peach") == ["Refused"]
     expect sections_with(run.stdout, " plum: ") == ["Overcharging", "Dropped"]
+  })
+}
+
+const dairy: Deal = Deal { name: "Dairy", quantity: 2, cents: 150 }
+
+type Alteration = other_price | offer_added | offer_removed | offer_altered
+
+// The tag's first offer is the one that's removed or altered.
+fn Alteration.apply(self, edit tag: Tag) {
+  match self {
+    :other_price => tag.cents -= 1
+    :offer_added => tag.offers.push(Deal { ..dairy, name: "Lunch" })
+    :offer_removed => _ = tag.offers.remove(0)
+    :offer_altered => tag.offers[0].cents -= 1
+  }
+}
+
+// Peach has two offers, at the registers and on its label. Plum has none.
+fn give_peach_two_offers() -> Tag {
+  peach = Tag { cents: 85, offers: [yogurt, dairy] }
+  for (label, product, tag) in [("L3", "peach", peach), ("L4", "plum", Tag { cents: 85 })] {
+    for register in ["1", "2"] { Peers.set_terms_by_hand(register, product, tag) }
+    Peers.hang_by_hand(label, product, "aisle 3", tag)
+  }
+
+  peach
+}
+
+fn set_orders(orders: [Order; 3]) {
+  for index, device in ["1", "2", "gateway"] { Peers.set_order(device, orders[index]) }
+}
+
+test "however offers are listed, a change is dropped just if someone altered its terms" (
+  first_orders: [Order; 3],
+  later_orders: [Order; 3],
+  promotion: Promotion,
+  was_label_dead: Bool,
+  meddling: (Target, Alteration)?,
+) {
+  set_time_limit(120s)
+  with_north(() => {
+    var tag = give_peach_two_offers()
+    write_list("peach.csv", "peach,0.90,{promotion.cells}\n")
+    if was_label_dead { Peers.set_radio("L3", :dead) }
+    set_orders(first_orders)
+    kill_after(5m, "{journaled("peach.csv")} --grace 8m")
+
+    Peers.set_radio("L3", :works)
+    set_orders(later_orders)
+    if meddling is some((target, alteration)) {
+      if target is not :gateway and promotion is :four {
+        tag.offers.push(Deal { name: "Fruit", quantity: 4, cents: 300 })
+      }
+
+      alteration.apply(edit tag)
+      match target {
+        :first => Peers.set_terms_by_hand("1", "peach", tag)
+        :second => Peers.set_terms_by_hand("2", "peach", tag)
+        :gateway => Peers.hang_by_hand("L3", "peach", "aisle 3", tag)
+      }
+    }
+
+    run = start_command("{journaled("empty.csv")} --grace 8m")
+    if meddling is not none {
+      expect run.wait_for_exit(1s) == 1 and sections_with(run.stdout(), "someone") == ["Dropped"]
+      return
+    }
+
+    expect run.wait_for_exit(if was_label_dead { 8m } else { 3m }) is none
+    expect run.wait_for_exit(2m) == 0 and not run.stdout().contains(" or ")
+    expect Peers.charged("peach") == "90{promotion.summary}"
   })
 }
 
