@@ -7,6 +7,8 @@ A product's **terms** are its price and its offers, in whole cents:
 
     {"cents": 85, "offers": [{"name": "Yogurt", "quantity": 3, "cents": 200}]}
 
+A register or a gateway may list the offers in any order, and needn't keep the order that it was sent.
+
 A **revision** is a whole number of up to 2^52. A run starts from the time in milliseconds since 1970,
 or from above the revisions that it reads if they're higher. A run with a journal skips some at each
 write.

@@ -29,9 +29,14 @@
 11. A carried change never replaces a price that I listed later with that journal.
 12. Carried time never lets a price rise, or an offer end, before shoppers have had the whole grace
     period.
+13. A carried change is dropped only if someone else really changed its product's terms.
+14. The order in which a device lists offers never changes what's completed, held, dropped or
+    forgotten, or how long anything waits.
 
 ## Other rules
 
+- Terms that differ only in the order of their offers are the same. If several registers have them,
+  they're printed once, in the first one's order.
 - A label is overcharged if some register has a higher price than its confirmed screen, or lacks an
   offer that's on it. A blank label, or a register that doesn't know the product, counts for nothing.
 - That goes by what the devices said at the start. They aren't all read at one instant, so a product

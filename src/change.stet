@@ -66,12 +66,12 @@ pub fn Change.of(product: Str, wanted: Terms, books: [Prices], shelves: Shelf) -
   var charged = List<Terms>()
   for index, book in books {
     invariant every earlier in books[..index] {
-      if earlier.get(product) is some(before) { charged.has(before) }
+      if earlier.get(product) is some(before) { before.is_among(charged) }
     }
 
     invariant every before in charged { was_offered(product, before, books, shelves) }
 
-    if book.get(product) is some(before) { charged.push_unique(before) }
+    if book.get(product) is some(before) and not before.is_among(charged) { charged.push(before) }
   }
 
   if charged.is_empty() { return none }

@@ -116,7 +116,7 @@ fn Memory.is_changed_by_another(
 ) -> Bool {
   seen = @sightings.get(product) else return false
   ours = seen.charged + (@unanswered.get(product) else [])
-  books.any(book => book.get(product) is some(charged) and not ours.has(charged))
+  books.any(book => book.get(product) is some(charged) and not charged.is_among(ours))
     or shelves.labels_of(product).any(label => not seen.explains(label, wanted))
 }
 

@@ -29,6 +29,11 @@ fn Row.offers(self, line: Int) -> List<Offer> {
 }
 
 pub fn parse(text: Str) -> Prices {
+  // So the order of a device's offers can't matter when `==` compares its terms with these.
+  claim if succeeds {
+    every _, wanted in result { wanted.offers.size <= 1 }
+  }
+
   var rows = csv.named_reader(text, ',')
   for column in csv.column_names<Row>() {
     if not rows.names.has(column) {

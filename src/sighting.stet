@@ -23,5 +23,6 @@ pub fn Sighting.explains(self, label: Label, wanted: Terms) -> Bool {
   (_, before) =
     @screens.first_where(((id, _)) => id == label.id) else return shown.revision <= @revision
 
-  shown == before or before.revision < shown.revision <= @revision
+  if shown.revision == before.revision { return shown.terms.is_same_as(before.terms) }
+  before.revision < shown.revision <= @revision
 }

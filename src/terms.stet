@@ -9,6 +9,9 @@ pub data Offer is Json { name: Text, quantity: Quantity, cents: Cents }
 
 // A price for one item, and the offers that the item counts toward. A register with several offers
 // for a product gives the shopper the cheapest total.
+//
+// A device may list the offers in any order, so compare its terms by `is_same_as`. `==` will only
+// do if one side is from the price list, which gives a product one offer at most.
 pub data Terms is Json { cents: Cents, offers: List<Offer> = [] }
 
 // The terms of each product, by its code.
@@ -21,6 +24,16 @@ pub fn Terms.honors(self, promised: Terms) -> Bool {
 
   @cents <= promised.cents and promised.offers.all(offer => @offers.has(offer))
 }
+
+pub fn Terms.is_same_as(self, other: Terms) -> Bool {
+  claim result
+    == (@cents == other.cents
+      and every offer: Offer { @offers.has(offer) == other.offers.has(offer) })
+
+  @honors(other) and other.honors(self)
+}
+
+pub fn Terms.is_among(self, others: [Terms]) -> Bool { others.any(other => @is_same_as(other)) }
 
 // Returns terms that honor all of the given ones, and give nothing more away.
 pub fn best_of(first: Terms, others: [Terms]) -> Terms {
