@@ -1603,6 +1603,62 @@ test "a rise that's written while a run reads the store isn't someone else's cha
   })
 }
 
+const taken_over = "North\n  Stopped: a later run has taken over\n  Held:\n"
+
+test "a label that has confirmed a later run's screen isn't blamed" {
+  (row, flags, stop) = each(
+    ("milk,1.50", "--journal journal", "a later run has taken over"),
+    ("tea,3.10", "--journal journal", "a later run has taken over"),
+    ("tea,3.10", "", "a later run has changed the labels"),
+  )
+  with_north(() => {
+    write_list("later.csv", "{row},,,\n")
+    first = start_command("tea.csv --stores north.json {flags}")
+    wait(40m)
+    expect run_command("later.csv --stores north.json {flags} --grace 1m").exit_code == 0
+    expect first.wait_for_exit(1m) == 1 and first.stdout() == """
+      North
+        Stopped: {stop}
+        Held:
+          a later run has changed the labels
+            tea: 3.00 -> 3.20
+
+      """
+  })
+}
+
+test "a run that's taken over names the label that has confirmed neither run's screen" {
+  with_north(() => {
+    dead = each("L4", "L3")
+    offer = each("Yogurt,3,2.00", "Yogurt,4,3.00")
+    Peers.set_radio(dead, :dead)
+    write_list("yogurt.csv", "peach,0.90,{offer}\nplum,0.90,{offer}\n")
+    write_list("milk.csv", "milk,1.50,,,\n")
+    first = start_command(journaled("yogurt.csv"))
+    wait(5m)
+    expect run_command(journaled("milk.csv")).exit_code == 1
+    expect_taken_over(first)
+    expect first.stdout().starts_with("{taken_over}    label {dead} hasn't confirmed\n")
+  })
+}
+
+test "a run that's taken over before it checks the labels doesn't say that they haven't confirmed" {
+  with_north(() => {
+    write_list("cut.csv", "tea,2.50,,,\n")
+    flags = each("--journal journal", "")
+
+    // The first run reads the label only once it has confirmed the second run's screen.
+    set_peer("north-gateway", :slow(10s))
+    first = start_command("{command("tea.csv")} {flags}")
+    wait(1s)
+    set_peer("north-gateway", :ok)
+    expect run_command("{command("cut.csv")} {flags}").exit_code == 0
+
+    expect first.wait_for_exit(1m) == 1
+    expect first.stdout().contains("  Held:\n    this run didn't check the labels\n      tea: ")
+  })
+}
+
 test "a run that's taken over forgets nothing that the later one is working on" {
   with_north(() => {
     write_list("plum.csv", "plum,0.85,,,\ntea,3.20,,,\n")
