@@ -29,6 +29,20 @@ pub type Rollout {
     }
   }
 
+  // Staff are never sent to look at a label that works.
+  claim if @status is :in_doubt(:unconfirmed(label)) {
+    @readings.last() is some(latest) and is_behind(label, @group, @revision, latest.shelves)
+  }
+
+// Whether the label is one of the group's, and has confirmed neither this run's screen nor a later
+// run's.
+spec fn is_behind(label: Label, group: Group, revision: Int, shelves: Shelf) -> Bool {
+  not (label.confirmed is some(shown) and shown.revision > revision) and any change in group {
+    shelves.labels_of(change.product).has(label)
+      and label.confirmed != Screen { revision, terms: change.wanted }
+  }
+}
+
 spec fn confirmed_from(first: Int, group: Group, revision: Int, readings: [Reading]) -> Bool {
   every i, reading in readings { i < first or all_confirmed(group, revision, reading.shelves) }
 }
