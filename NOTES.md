@@ -32,6 +32,8 @@
 13. A carried change is dropped only if someone else really changed its product's terms.
 14. The order in which a device lists offers never changes what's completed, held, dropped or
     forgotten, or how long anything waits.
+15. The report never says that a label hasn't confirmed when the run saw it confirm this run's screen
+    or a later run's at its last check.
 
 ## Other rules
 
@@ -72,6 +74,10 @@
 - A cut needs no grace period, but is completed only once its labels have confirmed.
 - "Completed" is as of the store's last check. A completed change goes back to being held if one of
   its labels is linked or goes blank and doesn't confirm, or if someone else changes it at a register.
+- If a later run's screen is on one of a held group's labels, the reason names a label that has
+  confirmed neither run's screen. Failing that, it's a product with no label, or an ending offer on a
+  screen that isn't the later run's. Otherwise it's `a later run has changed the labels`.
+- If someone else stops a run before its first check, the reason is `this run didn't check the labels`.
 - Every listed product's labels have to confirm again, even if its price is the same.
 - A label that's linked or goes blank during the grace period starts it again.
 - A label's timeout counts only the waits that follow a screen for it, and not the time spent on a

@@ -1642,6 +1642,18 @@ test "a run that's taken over names the label that has confirmed neither run's s
   })
 }
 
+test "a run that's taken over still says that a product has no label" {
+  with_north(() => {
+    Peers.take_down("L4", Moment.from_ms(checkpoint().at))
+    write_list("list.csv", "peach,0.90,Yogurt,3,2\nplum,0.90,Yogurt,3,2\ntea,3.20,,,\n")
+    first = start_command(quickly("list.csv"))
+    wait(20s)
+    expect run_command(quickly("empty.csv")).exit_code == 1
+    expect_taken_over(first)
+    expect first.stdout().starts_with("{taken_over}    plum has no label\n")
+  })
+}
+
 test "a run that's taken over before it checks the labels doesn't say that they haven't confirmed" {
   with_north(() => {
     write_list("cut.csv", "tea,2.50,,,\n")

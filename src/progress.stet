@@ -15,10 +15,7 @@ type Link = (Text, Text)
 // A label, and the screen that it hasn't confirmed.
 pub data Pending { label: Label, screen: Screen }
 
-// Whether a later run has reached the label, which will then refuse this screen.
-fn Pending.is_overtaken(self) -> Bool {
-  @label.confirmed is some(shown) and shown.revision > @screen.revision
-}
+fn Pending.is_overtaken(self) -> Bool { @label.is_past(@screen.revision) }
 
 pub type Progress {
   pub readonly rollouts: List<Rollout>,

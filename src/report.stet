@@ -82,23 +82,27 @@ fn describe_stop(stop: Stop) -> Text {
   }
 }
 
-fn describe_status(status: Status) -> Text {
+fn describe_status(status: Status, stop: Stop?) -> Text {
   match status {
+    // They may well have confirmed a later run's screens.
+    :in_doubt(:not_checked) if stop is some(reason) and reason.is_by_another() =>
+      "this run didn't check the labels"
     :in_doubt(:not_checked) => "the labels haven't confirmed"
     :in_doubt(:no_label(product)) => "{product} has no label"
     :in_doubt(:unconfirmed(label)) => "label {label.id} hasn't confirmed"
     :in_doubt(:advertised(offer)) => "a label still advertises {offer.describe()}"
+    :in_doubt(:overtaken) => "a later run has changed the labels"
     :confirmed(_, _) => "the labels have changed, but the registers may not have"
   }
 }
 
 // After a stop, we don't know which registers took the last write.
-fn held_lines(rollout: Rollout, carried: Prices, was_stopped: Bool) -> List<Text> {
-  var lines: List<Text> = [describe_status(rollout.status)]
+fn held_lines(rollout: Rollout, carried: Prices, stop: Stop?) -> List<Text> {
+  var lines: List<Text> = [describe_status(rollout.status, stop)]
   for change in rollout.group {
     lines.push("  {describe_change(change, carried)}")
     charged = if rollout.is_written { change.wanted } else { change.interim }
-    if not was_stopped { lines.push("    registers charge {charged.describe()}") }
+    if stop is none { lines.push("    registers charge {charged.describe()}") }
   }
 
   lines
@@ -147,10 +151,7 @@ pub fn of_account(store: Str, done: Account, survey: Survey, stop: Stop?) -> Rep
   if stop is some(reason) { text += line("  Stopped: {describe_stop(reason)}") }
   text += findings(survey)
   text += section("Completed", done.completed.map(change => describe_change(change, carried)))
-  text += section(
-    "Held",
-    done.held.flat_map(rollout => held_lines(rollout, carried, stop is not none)),
-  )
+  text += section("Held", done.held.flat_map(rollout => held_lines(rollout, carried, stop)))
   text += left_out(done.refusals, done.not_sold, survey)
   text += section("Replace by hand", done.to_replace.map(describe_label).sorted())
   is_complete = done.is_complete() and survey.is_clean() and stop is not some(:journal(_))

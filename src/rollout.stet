@@ -6,7 +6,12 @@ import ./ties { Group }
 import ./wait { Wait, Waits, have_all_waited }
 
 // Why a shopper might still see the old terms.
-pub type Doubt = not_checked | no_label(product: Text) | unconfirmed(Label) | advertised(Offer)
+pub type Doubt =
+  | not_checked
+  | no_label(product: Text)
+  | unconfirmed(Label)
+  | advertised(Offer)
+  | overtaken  // A later run has changed some of the labels, and nothing else is in doubt.
 
 pub type Status = in_doubt(Doubt) | confirmed(since: MonotonicTime, until: MonotonicTime)
 
@@ -110,6 +115,18 @@ pub fn Rollout.new(
 
 fn Rollout.find_doubt(self, shelves: Shelf) -> Doubt? {
   claim (result is none) == all_confirmed(@group, @revision, shelves)
+  claim if result is some(:unconfirmed(label)) { is_behind(label, @group, @revision, shelves) }
+
+  // A later run never hides a label that needs looking at.
+  claim every label: Label {
+    if result is some(:overtaken) { not is_behind(label, @group, @revision, shelves) }
+  }
+
+  if @group.any(
+    change => shelves.labels_of(change.product).any(label => label.is_past(@revision))
+  ) {
+    return @find_doubt_after_later_run(shelves)
+  }
 
   for change in @group {
     labels = shelves.labels_of(change.product)
@@ -127,6 +144,25 @@ fn Rollout.find_doubt(self, shelves: Shelf) -> Doubt? {
   }
 
   none
+}
+
+// The later run's screens are nobody's fault, even if they advertise an offer that this run ends.
+fn Rollout.find_doubt_after_later_run(self, shelves: Shelf) -> Doubt {
+  for change in @group {
+    screen = Screen { revision: @revision, terms: change.wanted }
+    for label in shelves.labels_of(change.product) {
+      if label.confirmed != screen and not label.is_past(@revision) { return :unconfirmed(label) }
+    }
+  }
+
+  for change in @group {
+    if shelves.labels_of(change.product).is_empty() { return :no_label(change.product) }
+    for offer in change.ending_offers() {
+      if shelves.advertises_up_to(offer, @revision) { return :advertised(offer) }
+    }
+  }
+
+  :overtaken
 }
 
 // Records what the labels had confirmed by `now`. Any doubt starts the grace period again.

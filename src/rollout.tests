@@ -60,6 +60,22 @@ test "an offer doesn't end while another product's label advertises it" {
   expect ending.status == :in_doubt(:advertised(three_for_two))
 }
 
+test "a later run is the reason only if nothing else holds the group" {
+  in_offer = price(110, [three_for_two])
+  later = label("milk", each(price(110), in_offer), this_run + 1)
+  blank = Label { ..old_label, confirmed: none }
+  (other, reason) = each<(Label, Doubt)>(
+    (new_label, :overtaken),
+    (label("cream", in_offer, this_run + 1), :overtaken),
+    (label("cream", in_offer, each(1, this_run)), :advertised(three_for_two)),
+    (old_label, :unconfirmed(old_label)),
+    (blank, :unconfirmed(blank)),
+  )
+  var ending = rollout_of(in_offer, price(110))
+  expect not ending.is_ready_at(0, each([later, other], [other, later]))
+  expect ending.status == :in_doubt(reason)
+}
+
 const earlier_label: Label = label("milk", price(110), this_run - 2)
 
 // The label confirmed the rise in an earlier run, 40 minutes before that ended.

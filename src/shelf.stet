@@ -9,7 +9,8 @@ pub data Screen is Json { revision: Int, terms: Terms }
 // `confirmed` is none while the label is blank, as it is after being linked to a product.
 pub data Label is Json { id: Text, product: Text, place: Text, confirmed: Screen? }
 
-pub type Shelf { by_product: Map<Text, List<Label>>, advertised: Set<Offer> }
+// `advertised` has the lowest revision of the screens that show each offer.
+pub type Shelf { by_product: Map<Text, List<Label>>, advertised: Map<Offer, Int> }
   claim every product, labels in @by_product {
     every label in labels { label.product == product }
   }
@@ -32,10 +33,13 @@ pub fn Shelf.of(labels: [Label]) -> Shelf {
     }
   }
 
-  var by_product = Map<Text, List<Label>>(), advertised = Set<Offer>()
+  var by_product = Map<Text, List<Label>>(), advertised = Map<Offer, Int>()
   for label in labels {
     by_product.get_or_insert(label.product, []).push(label)
-    advertised.extend(label.offers())
+    screen = label.confirmed else continue
+    for offer in screen.terms.offers {
+      advertised[offer] = min(screen.revision, advertised.get(offer) else screen.revision)
+    }
   }
 
   Shelf { by_product, advertised }
@@ -43,6 +47,11 @@ pub fn Shelf.of(labels: [Label]) -> Shelf {
 
 pub fn Label.offers(self) -> [Offer] {
   if @confirmed is some(screen) { screen.terms.offers } else { [] }
+}
+
+// Whether a later run has reached the label, which will then refuse a screen with this revision.
+pub fn Label.is_past(self, revision: Int) -> Bool {
+  @confirmed is some(screen) and screen.revision > revision
 }
 
 pub fn Shelf.labels_of(self, product: Str) -> [Label] {
@@ -56,6 +65,11 @@ pub fn Shelf.is_empty(self) -> Bool {
 }
 
 pub fn Shelf.advertises(self, offer: Offer) -> Bool { @advertised.has(offer) }
+
+// The same, leaving out the labels that are past `revision`.
+pub fn Shelf.advertises_up_to(self, offer: Offer, revision: Int) -> Bool {
+  @advertised.get(offer) is some(lowest) and lowest <= revision
+}
 
 pub fn Shelf.all_labels(self) -> List<Label> {
   claim every label: Label { result.has(label) == @labels_of(label.product).has(label) }

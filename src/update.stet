@@ -30,7 +30,7 @@ pub fn Stop.after(take failure: Stop) -> Stop {
 }
 
 // Whether someone else may have undone what this run completed.
-fn Stop.is_by_another(self) -> Bool {
+pub fn Stop.is_by_another(self) -> Bool {
   self is :overtaken | :journal(:taken_over)
     or (self is :device(error) and error.problem is :changed_by_another)
 }
