@@ -40,6 +40,7 @@ type FakeStore {
   jammed_tills: Set<Text> = Set(),
   accepted_keys: Set<Text> = Set(),
   orders: Map<Text, Order> = Map(),  // by device
+  lists_labels: Bool = true,
 
   // By register and product. The program isn't to blame for these prices until it next sets them.
   set_by_hand: Set<(Text, Text)> = Set(),
@@ -171,6 +172,8 @@ fn FakeStore.read_till(self, name: Str) -> Till {
 }
 
 fn FakeStore.read_labels(self) -> List<Listed> {
+  if not @lists_labels { return [] }
+
   var labels: List<Listed> = @labels.map((_, label) => label.listed)
   for edit label in labels {
     if edit label.confirmed is some(picture) {
@@ -218,6 +221,9 @@ pub fn FakeStores.set_radio(edit self, label: Str, radio: Radio) {
 pub fn FakeStores.set_order(edit self, device: Str, order: Order) {
   @stores["north"].orders[device] = order
 }
+
+// While the gateway lists none, the labels stay on the shelves as they were.
+pub fn FakeStores.list_labels(edit self, is_on: Bool) { @stores["north"].lists_labels = is_on }
 
 // The register can still be read, but fails every write.
 pub fn FakeStores.jam_register(edit self, name: Str) { @stores["north"].jammed_tills.add(name) }

@@ -1467,6 +1467,62 @@ test "a product with no label is forgotten once every register has its terms" {
   })
 }
 
+test "a cut is held and carried while the gateway lists no labels" {
+  with_north(() => {
+    Peers.list_labels(false)
+    write_list("milk.csv", "milk,1.50,,,\n")
+    for (list, change) in [("milk.csv", "milk: 2.00"), ("empty.csv", "milk (carried): 1.50")] {
+      expect run_command(journaled(list)) == CommandResult {
+        exit_code: 1,
+        stdout: """
+          North
+            The gateway lists no labels
+            Held:
+              milk has no label
+                {change} -> 1.50
+                  registers charge 1.50
+
+          """,
+      }
+    }
+
+    Peers.list_labels(true)
+    expect run_command(journaled("empty.csv"))
+      == CommandResult { stdout: "North\n  Completed:\n    milk (carried): 1.50 -> 1.50\n" }
+    expect Peers.shown("milk") == "150"
+    expect_nothing_remembered()
+  })
+}
+
+test "a cut isn't forgotten if the gateway stops listing its labels during the run" {
+  with_north(() => {
+    Peers.set_radio("L1", :dead)
+    write_list("milk.csv", "milk,1.50,,,\n")
+    run = start_command(quickly("milk.csv"))
+    wait(10s)
+    Peers.list_labels(false)
+    expect run.wait_for_exit(1m) == 1 and run.stdout().contains("milk has no label")
+
+    Peers.list_labels(true)
+    Peers.set_radio("L1", :works)
+    expect run_command(quickly("empty.csv")).exit_code == 0 and Peers.shown("milk") == "150"
+  })
+}
+
+test "a cut with no label is forgotten once the gateway lists any other" {
+  with_north(() => {
+    Peers.clear_shelves()
+    write_list("milk.csv", "milk,1.50,,,\n")
+    expect run_command(quickly("milk.csv")).exit_code == 1
+    expect run_command("{quickly("empty.csv")} --dry-run").stdout.contains("milk (carried)")
+
+    Peers.link("L2", "tea")
+    expect_nothing_remembered()
+    Peers.clear_shelves()
+    expect not run_command(quickly("empty.csv")).stdout.contains("milk")
+  })
+}
+
 test "a change isn't forgotten if its report was lost" {
   with_north(() => {
     run = start_command(quickly("tea.csv"), has_piped_output: true)
