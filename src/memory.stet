@@ -154,6 +154,9 @@ pub fn Memory.hand_over(
       and every book in books { book.get(product) == change.wanted }
   }
 
+  // A gateway that lists no labels doesn't show that any product has none.
+  claim if shelves.is_empty() { result.finished.is_empty() }
+
   // No time counts if anything else has written to any register.
   claim if every revision in revisions { @revisions.has(revision) } {
     identical(result.waits, @waits)
@@ -279,6 +282,7 @@ pub fn Memory.end_write(edit self, run: Int, prices: Prices, revision: Int) {
 pub fn Memory.record(edit self, run: Int, so_far: Progress) {
   claim if succeeds { @owner <= run }
   claim @loses_only(old self, so_far.done_without_labels())
+  claim if so_far.shelves.is_empty() { @loses_only(old self, []) }
 
   @check_turn(run)
   waits = so_far.waits()
