@@ -5,9 +5,6 @@
 - **Should a change be carried if its store couldn't be read when it was listed, and someone has set
   that price by hand?** We say yes. Nothing shows whether they did so before or after the list, and a
   remembered change mustn't be lost. So it may replace a price that they set later.
-- **Does a product have "no label" while its gateway lists none at all?** We say yes, since that store's
-  changes go on as today. So its cuts are forgotten, and have to be listed again once the labels are
-  back.
 
 ## Rules that must always hold
 
@@ -99,6 +96,8 @@ With a journal:
   store over. Until then it's carried, even if nothing is left to do.
 - A product with no label is forgotten as soon as a run sees that every register has its terms. If
   that's at the start, it isn't in the report. A rise with no label is held by every run until then.
+  While the gateway lists no labels at all, at a run's start or during it, the change stays held and
+  carried instead.
 - A carried change is dropped if someone else has changed its terms at a register or on a label, even
   to the old terms, or at a register to the wanted ones. It then counts as unlisted. Dropped comes
   straight after Refused, and the exit code is 1.

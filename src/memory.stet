@@ -187,7 +187,7 @@ pub fn Memory.hand_over(
     }
 
     wanted = @changes[product].wanted
-    if shelves.labels_of(product).is_empty() and books.all(book => book.get(product) == wanted) {
+    if shelves.is_known_unlabeled(product) and books.all(book => book.get(product) == wanted) {
       handover.finished.push(product)
     } else if @is_changed_by_another(product, wanted, books, shelves) {
       handover.dropped[product] = wanted

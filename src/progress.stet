@@ -274,7 +274,7 @@ pub fn Progress.waits(self) -> Waits {
 // The products that have no label, and need no write but the first or one that's been made.
 pub fn Progress.done_without_labels(self) -> List<Text> {
   claim every product in result {
-    @shelves.labels_of(product).is_empty() and any rollout in @rollouts {
+    @shelves.is_known_unlabeled(product) and any rollout in @rollouts {
       any change in rollout.group {
         change.product == product and (rollout.is_written or change.interim == change.wanted)
       }
@@ -285,7 +285,7 @@ pub fn Progress.done_without_labels(self) -> List<Text> {
   for rollout in @rollouts {
     for change in rollout.group {
       is_charged = rollout.is_written or not change.takes_away()
-      if is_charged and @shelves.labels_of(change.product).is_empty() {
+      if is_charged and @shelves.is_known_unlabeled(change.product) {
         products.push(change.product)
       }
     }

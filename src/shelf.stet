@@ -64,6 +64,11 @@ pub fn Shelf.is_empty(self) -> Bool {
   @by_product.all((_, labels) => labels.is_empty())
 }
 
+// A gateway that lists no labels at all may only have lost its list.
+pub fn Shelf.is_known_unlabeled(self, product: Str) -> Bool {
+  @labels_of(product).is_empty() and not @is_empty()
+}
+
 pub fn Shelf.advertises(self, offer: Offer) -> Bool { @advertised.has(offer) }
 
 // The same, leaving out the labels that are past `revision`.
