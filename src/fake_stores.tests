@@ -265,9 +265,10 @@ pub fn FakeStores.set_register_revision(edit self, name: Str, revision: Int) {
 }
 
 pub fn FakeStores.set_label_revision(edit self, id: Str, revision: Int) {
-  edit store = @stores["north"]
-  shown = store.labels[id].showing else panic("a blank label")
-  store.hang(id, Picture { ..shown, revision })
+  edit label = @stores["north"].labels[id]
+  shown = label.showing else panic("a blank label")
+  label.showing = Picture { ..shown, revision }
+  label.listed.confirmed = label.showing
 }
 
 pub fn FakeStores.forget(edit self, register: Str, product: Str) {

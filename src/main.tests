@@ -1886,6 +1886,36 @@ test "a replaced change's screen that arrives late isn't someone else's change" 
   })
 }
 
+test "a label that's listed again drops a change just if someone else has changed it" {
+  was_seen = each(false, true)
+  is_changed = each(false, true)
+  with_north(() => {
+    // The registers' revision is 1, so a higher one is as if they'd been reset.
+    Peers.set_label_revision("L1", each(1, 9))
+    Peers.set_radio("L1", :dead)
+    write_list("milk.csv", "milk,1.50,,,\n")
+    Peers.list_labels(was_seen)
+    expect run_command(quickly("milk.csv")).exit_code == 1
+
+    Peers.list_labels(false)
+    if is_changed {
+      Peers.show_by_hand("L1", Tag { cents: 190 })
+
+      // If no run has seen the label, only its revision shows that the screen came after the list.
+      if not was_seen { Peers.set_label_revision("L1", checkpoint().at + 1000) }
+    }
+
+    wait(1m)
+    for _ in 0..each(0..3) { expect run_command(quickly("empty.csv")).exit_code == 1 }
+
+    Peers.list_labels(true)
+    Peers.set_radio("L1", :works)
+    run = run_command(quickly("empty.csv"))
+    expect sections_with(run.stdout, "milk") == [if is_changed { "Dropped" } else { "Completed" }]
+    expect Peers.shown("milk") == if is_changed { "190" } else { "150" }
+  })
+}
+
 // ## The time already waited
 
 // The run has just started, and tea has to rise between `soonest` and `latest` from now.
