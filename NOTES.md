@@ -103,6 +103,9 @@ With a journal:
   straight after Refused, and the exit code is 1.
 - A blank label, a screen that was already on its way and a register that lacks the product drop
   nothing. Nor do the terms from before or after a write that not every register answered.
+- A label that's listed again, after its gateway listed none, is compared with what a run last saw of
+  it. If no run has seen it since the change was listed, only a screen that outranks that of the run
+  that first read the store drops the change.
 - A later run takes a store over once it has read it, or as soon as it lists other terms for a
   remembered change. The earlier run then stops, with no advice to run the list again. If it changes
   the store while a later run is reading it, or just before that run's first write, the later run reads

@@ -101,8 +101,8 @@ pub fn Journal.revision_gap(self) -> Size {
 }
 
 // Call this before the store is changed.
-pub fn Journal.take_over(self, survey: Survey) {
-  @change((edit memory) => memory.take_over(@run, survey))
+pub fn Journal.take_over(self, survey: Survey, first_revision: Int) {
+  @change((edit memory) => memory.take_over(@run, survey, first_revision))
 }
 
 pub fn Journal.has_changed_since(self, survey: Survey) -> Bool {

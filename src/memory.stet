@@ -219,13 +219,22 @@ fn Memory.check_turn(self, run: Int) {
   if @owner > run { fail Setback.taken_over }
 }
 
-fn Memory.note_sighting(edit self, change: Change, survey: Survey) {
+fn Memory.note_sighting(edit self, change: Change, survey: Survey, first_revision: Int) {
+  // A gateway that lists no labels says nothing of them, so what was known still stands. If they've
+  // never been seen, only a screen that outranks this run's is sure to have come since.
+  if survey.shelves.is_empty() {
+    edit seen = @sightings.get_or_insert(change.product, Sighting.of([], [], first_revision))
+    seen.charged = change.charged
+    return
+  }
+
   revision = survey.revisions.max() else panic("a store has a register")
   labels = survey.shelves.labels_of(change.product)
   @sightings[change.product] = Sighting.of(change.charged, labels, revision)
 }
 
-pub fn Memory.take_over(edit self, run: Int, survey: Survey) {
+// `first_revision` is that of the run's first write, and of its screens.
+pub fn Memory.take_over(edit self, run: Int, survey: Survey, first_revision: Int) {
   // The plan was made from the latest rows, and no later run has begun.
   claim if succeeds {
     old @version == survey.handover.version and old @owner <= run
@@ -244,12 +253,12 @@ pub fn Memory.take_over(edit self, run: Int, survey: Survey) {
   for group in survey.plan.groups {
     for change in group {
       if edit @changes.get(change.product) is some(taken) { taken.run = max(taken.run, run) }
-      @note_sighting(change, survey)
+      @note_sighting(change, survey, first_revision)
     }
   }
 
   for refusal in survey.plan.refusals {
-    for change in refusal.group { @note_sighting(change, survey) }
+    for change in refusal.group { @note_sighting(change, survey, first_revision) }
   }
 
   @forget(run, survey.handover.finished)

@@ -6,7 +6,7 @@ pub data Sighting {
   charged: List<Terms>,           // by the registers, with no repeats
   screens: List<(Text, Screen)>,  // by the ids of the labels that had confirmed them
 
-  // The registers' highest. No screen that was already on its way has a higher one.
+  // No screen that was already on its way has a higher one.
   revision: Int,
 }
 

@@ -184,7 +184,7 @@ fn carry_out(
     Journal.record returned _ and after check_labels returned _ { Journal.record returned _ }
   }
 
-  journal.take_over(survey)
+  journal.take_over(survey, first_revision)
   if survey.plan.groups.is_empty() { return }
 
   // This write is needed even if it changes no price. It shuts out earlier runs, and it makes later
