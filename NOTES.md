@@ -2,9 +2,9 @@
 
 ## Open questions
 
-- **Should a change be carried if its store couldn't be read when it was listed, and someone has set
-  that price by hand?** We say yes. Nothing shows whether they did so before or after the list, and a
-  remembered change mustn't be lost. So it may replace a price that they set later.
+- **Has someone "really changed" a label by sending it a new screen with the terms that it last
+  confirmed?** We say yes, unless those are the wanted terms, so the change is dropped. The label may
+  have shown the wanted terms in between, and then they've put the old ones back.
 
 ## Rules that must always hold
 

@@ -94,11 +94,15 @@ urgent cut can go out while rises are waiting, and they keep the time that they'
         milk: 2.00 -> 1.50
         tea (carried): 3.00 -> 3.20
 
-The run that was waiting ends with `Stopped: a later run has taken over`. After a crash, or once a dead
-label has been replaced, run a list with only its header. Add `--dry-run` to see what it would carry.
+The run that was waiting ends with `Stopped: a later run has taken over`. What it holds because `a later
+run has changed the labels` needs nobody to look at a label. After a crash, or once a dead label has
+been replaced, run a list with only its header. Add `--dry-run` to see what it would carry.
 
 - A row replaces any remembered change of its product. So to call a change off, list the old terms.
 - If someone else has changed a carried product, its change is listed under `Dropped`, and forgotten.
+  There's a limit: **a change that was listed while its store couldn't be read is carried, even over a
+  price that someone has set by hand since.** Nothing shows whether they did so before or after the list.
+- While a store's gateway lists no labels, its changes stay held and carried.
 - The grace period starts again if the terms or the labels have changed, or if anything else has
   written to a register in that store. [NOTES.md](NOTES.md) has the exact rules.
 - A store is known by its name, so one that's renamed leaves its changes behind.
@@ -125,8 +129,9 @@ Proved:
   register is at a revision that the journal doesn't have, or if there's no journal.
 - **What's carried (10, 11).** A row replaces its product's remembered change, and no other. Each other
   change is carried with its remembered terms, or dropped, or has no label and is on every register.
-  The list goes to the journal before any store is read. The journal is asked before each write, and its
-  rule refuses a run once a later one has taken over or replaced a change.
+  None is forgotten for having no label on a reading in which the gateway lists none. The list goes to
+  the journal before any store is read. The journal is asked before each write, and its rule refuses a
+  run once a later one has taken over or replaced a change.
 - **Groups (3, 6).** Listed products that share an offer, old or new, are in one group, and unrelated
   ones aren't. A group is refused just when it would end an offer that a product keeps at some register.
   Otherwise every product that has that offer at any register is in the group, and is losing it too.
@@ -142,6 +147,8 @@ Proved:
   neither this run's screen nor a later run's, after waits that add up to `--label-timeout`. A wait only
   counts if the gateway had just taken a screen for that label. A leftover label gets no screen, and has
   advertised since the start an offer that the list ends.
+- **A label that's named as holding a group (15)** is one of that group's, and at the last check had
+  confirmed neither this run's screen nor a later run's.
 - **No giving up early.** A run that isn't stopped only ends once every group whose labels have
   confirmed is completed, and every unconfirmed or leftover label is on the list to replace.
 - **Overcharges that are left alone (7 to 9).** The labels that are handed to the report as overcharged
@@ -158,7 +165,9 @@ Only tested, mostly against fake stores that look for an overcharge at every cal
 - That the journal's rules add up over several runs, through crashes, a bad disk and runs at the same
   time (10 to 12): no change is lost, no later price is replaced, and the time that's handed over was
   really waited. Generated histories compare each product's last price with a separate model.
-- Which changes are dropped or forgotten, how little time a handover loses, and the journal's files.
+- Which changes are dropped or forgotten (13), how little time a handover loses, and the journal's files.
+- That the order in which devices list offers changes nothing (14), with a drawn order for each device.
+- Which reason a group is given if several things hold it, or a later run has changed its labels.
 - That a completed change is taken back if someone else undoes it at a register during the run, even
   while another register is failing.
 - That a label that works isn't listed for replacement because of an outage or a few lost messages.
