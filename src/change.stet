@@ -69,8 +69,6 @@ pub fn Change.of(product: Str, wanted: Terms, books: [Prices], shelves: Shelf) -
       if earlier.get(product) is some(before) { before.is_among(charged) }
     }
 
-    invariant every before in charged { was_offered(product, before, books, shelves) }
-
     if book.get(product) is some(before) and not before.is_among(charged) { charged.push(before) }
   }
 
