@@ -1307,6 +1307,31 @@ test "a dry run or a bad list makes no journal" {
   })
 }
 
+test "a bad offer or an empty stores file is bad input with a journal too" {
+  (rows, config, flags, message) = each(
+    (
+      "peach,0.85,Yogurt,4,3.00\npeach,0.85,Yogurt,3,2.00\n",
+      "north.json",
+      "",
+      "peach is listed twice",
+    ),
+    ("peach,0.85,Yogurt,4,3.00\nplum,0.85,Yogurt,3,2.00\n", "north.json", "", "Yogurt"),
+    (
+      "peach,0.85,Yogurt,4,\n",
+      "north.json",
+      "--dry-run",
+      "an offer needs a name, a quantity and a price",
+    ),
+    ("peach,0.85,Yogurt,4,3.00\n", "none.json", "", "needs at least one store"),
+  )
+  with_north(() => {
+    write_file("none.json", `{}`)
+    write_list("prices.csv", rows)
+    run = run_command("prices.csv --stores {config} --journal journal {flags}")
+    expect run.exit_code == 2 and run.stdout == "" and run.stderr.contains(message)
+  })
+}
+
 test "a store with any name has a file of its own" {
   with_stores(() => {
     name = each("..", "../north", "SOUTH", "", "é".repeat(300))
