@@ -102,7 +102,7 @@ been replaced, run a list with only its header. Add `--dry-run` to see what it w
 - If someone else has changed a carried product, its change is listed under `Dropped`, and forgotten.
   There's a limit: **a change that was listed while its store couldn't be read is carried, even over a
   price that someone has set by hand since.** Nothing shows whether they did so before or after the list.
-- While a store's gateway lists no labels, its changes stay held and carried.
+- While a store's gateway lists no labels, a change that's held for having no label goes on being carried.
 - The grace period starts again if the terms or the labels have changed, or if anything else has
   written to a register in that store. [NOTES.md](NOTES.md) has the exact rules.
 - A store is known by its name, so one that's renamed leaves its changes behind.

@@ -34,7 +34,7 @@ pub type Rollout {
     }
   }
 
-  // Staff are never sent to look at a label that works.
+  // Staff are never sent to look at a label that has answered.
   claim if @status is :in_doubt(:unconfirmed(label)) {
     @readings.last() is some(latest) and is_behind(label, @group, @revision, latest.shelves)
   }
@@ -113,6 +113,10 @@ pub fn Rollout.new(
   Rollout { group, revision, earlier, head_start }
 }
 
+fn Rollout.is_overtaken(self, shelves: Shelf) -> Bool {
+  @group.any(change => shelves.labels_of(change.product).any(label => label.is_past(@revision)))
+}
+
 fn Rollout.find_doubt(self, shelves: Shelf) -> Doubt? {
   claim (result is none) == all_confirmed(@group, @revision, shelves)
   claim if result is some(:unconfirmed(label)) { is_behind(label, @group, @revision, shelves) }
@@ -122,11 +126,7 @@ fn Rollout.find_doubt(self, shelves: Shelf) -> Doubt? {
     if result is some(:overtaken) { not is_behind(label, @group, @revision, shelves) }
   }
 
-  if @group.any(
-    change => shelves.labels_of(change.product).any(label => label.is_past(@revision))
-  ) {
-    return @find_doubt_after_later_run(shelves)
-  }
+  if @is_overtaken(shelves) { return @find_doubt_after_later_run(shelves) }
 
   for change in @group {
     labels = shelves.labels_of(change.product)
