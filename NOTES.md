@@ -2,9 +2,11 @@
 
 ## Open questions
 
-- **Has someone "really changed" a label by sending it a new screen with the terms that it last
-  confirmed?** We say yes, unless those are the wanted terms, so the change is dropped. The label may
-  have shown the wanted terms in between, and then they've put the old ones back.
+- **Should a row go ahead if it ends an offer that a product over the limit still has?** We say no,
+  since rule 3 outranks "every other row goes ahead". The product that's over keeps its old offers, as
+  an unlisted one does, so the group that would end one of them is refused too.
+- **Should a row that's over the limit be forgotten before the report?** We say no, as for any refused
+  row. So if its run crashes or is still waiting, a run without `--max-change` carries it out.
 
 ## Rules that must always hold
 
@@ -31,6 +33,9 @@
     forgotten, or how long anything waits.
 15. The report never says that a label hasn't confirmed when the run saw it confirm this run's screen
     or a later run's at its last check.
+16. A run never sends a register or a label anything for a product that's over its limit in that store,
+    and always reports it.
+17. A product is never said to be over the limit when it's within it at every register.
 
 ## Other rules
 
@@ -54,8 +59,8 @@
   the registers, and either change is reported as held.
 - A run doesn't undo someone else's change at a register. A change to any product stops that store's
   run, even a harmless one to an unlisted product.
-- A label that gets no screen, since its product isn't listed or isn't sold, keeps any offer that it
-  advertises from ending. It's listed for replacement at once.
+- A label that gets no screen, since its product isn't listed, isn't sold or is over the limit, keeps
+  any offer that it advertises from ending. It's listed for replacement at once.
 - If a register or the gateway can't be read, nothing changes in that store.
 - A register that's out of reach during a grace period has until a rise is due to come back. Meanwhile
   no screen is sent and nothing new completes. At any other time it stops its store.
@@ -85,6 +90,14 @@
 - A list is refused if it names a product twice, or gives one offer name two sets of terms. An offer is
   for at least two items. A price may be 0.00.
 
+With `--max-change`:
+
+- A product that's over the limit is refused alone, and ties no others together. Its line comes first
+  under Refused, in the list's order, with carried ones after the list's own.
+- It counts as refused for Overcharging and for the journal.
+- A carried change that someone else has changed is dropped, and isn't measured.
+- A run that has to read a store again measures again, and reports by its last reading.
+
 With a journal:
 
 - A run remembers its list for every store, by the store's name, before it calls any device. A row
@@ -101,6 +114,8 @@ With a journal:
 - A carried change is dropped if someone else has changed its terms at a register or on a label, even
   to the old terms, or at a register to the wanted ones. It then counts as unlisted. Dropped comes
   straight after Refused, and the exit code is 1.
+- A new screen with the terms that a label last confirmed drops the change too, unless they're the
+  wanted ones.
 - A blank label, a screen that was already on its way and a register that lacks the product drop
   nothing. Nor do the terms from before or after a write that not every register answered.
 - A label that's listed again, after its gateway listed none, is compared with what a run last saw of
