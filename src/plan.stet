@@ -1,14 +1,26 @@
 // Turns the price list into one store's groups of changes.
 import ./change { Change }
+import ./limit { Percent, is_exceeded, is_outside }
 import ./shelf { Label, Shelf }
 import ./terms { Offer, Prices }
 import ./ties { Group, is_one_group, tie_by_offers, times_in }
 
-// The group would end `offer` for some of its products, though `kept_by` goes on advertising it.
-pub data Refusal { group: Group, offer: Offer, kept_by: Text }
+pub type Reason =
+  | over_limit(Percent)
+  | offer_kept(offer: Offer, kept_by: Text)  // The group would end it for the other products.
 
-// What a plan was made from, and the changes that it ties into groups.
-pub spec data Source { wanted: Prices, books: List<Prices>, shelves: Shelf, changes: List<Change> }
+pub data Refusal { group: Group, reason: Reason }
+
+// What a plan was made from, the rows that aren't over the limit, and their changes, which it ties
+// into groups.
+pub spec data Source {
+  wanted: Prices,
+  books: List<Prices>,
+  shelves: Shelf,
+  max_change: Percent?,
+  allowed: Prices,
+  changes: List<Change>,
+}
 
 pub type Plan {
   pub readonly groups: List<Group>,
@@ -25,22 +37,51 @@ pub type Plan {
   }
   claim every product in @not_sold { not is_sold(product, @source.books) }
 
-  // It has a change for each listed product that's sold, as `Change.of` works it out.
-  claim are_changes_for(@source.changes, @source.wanted, @source.books, @source.shelves)
+  // A row is set aside just when it's over the limit, and is then refused for that.
+  claim every product: Text {
+    @source.allowed.get(product)
+      == if @source.is_over_limit(product) { none } else { @source.wanted.get(product) }
+  }
+  claim every product: Text {
+    @source.is_over_limit(product) == is_refused_as_over(product, @refusals)
+  }
+
+  // It has a change for each other product that's sold, as `Change.of` works it out.
+  claim are_changes_for(@source.changes, @source.allowed, @source.books, @source.shelves)
   claim one_for_each_product(@source.changes)
   claim every group in @groups { is_one_group(group, @source.changes) }
-  claim every refusal in @refusals { is_one_group(refusal.group, @source.changes) }
 
-  // A group is refused just when it would end an offer that a product keeps.
+  // Such a group is refused just when it would end an offer that a product keeps. One that's over
+  // the limit keeps all that it has.
   claim every group in @groups {
     every offer: Offer {
-      not (ends(group, offer) and is_kept(offer, @source.wanted, @source.books))
+      not (ends(group, offer) and is_kept(offer, @source.allowed, @source.books))
     }
   }
   claim every refusal in @refusals {
-    ends(refusal.group, refusal.offer)
-      and keeps(refusal.kept_by, refusal.offer, @source.wanted, @source.books)
+    match refusal.reason {
+      :over_limit(percent) => @source.max_change == percent and refusal.group.size == 1
+      :offer_kept(offer, kept_by) => is_one_group(refusal.group, @source.changes)
+        and ends(refusal.group, offer)
+        and keeps(kept_by, offer, @source.allowed, @source.books)
+    }
   }
+
+spec fn is_over(product: Text, wanted: Prices, books: [Prices], max_change: Percent?) -> Bool {
+  max_change is some(percent)
+    and wanted.get(product) is some(row)
+    and is_outside(percent, product, row.cents, books)
+}
+
+pub spec fn Source.is_over_limit(self, product: Text) -> Bool {
+  is_over(product, @wanted, @books, @max_change)
+}
+
+pub spec fn is_refused_as_over(product: Text, refusals: [Refusal]) -> Bool {
+  any refusal in refusals {
+    refusal.reason is :over_limit(_) and any change in refusal.group { change.product == product }
+  }
+}
 
 spec fn is_sold(product: Text, books: [Prices]) -> Bool {
   any book in books { book.has(product) }
@@ -88,12 +129,19 @@ spec fn is_kept(offer: Offer, wanted: Prices, books: [Prices]) -> Bool {
   any product: Text { keeps(product, offer, wanted, books) }
 }
 
-pub fn Plan.of(wanted: Prices, books: [Prices], shelves: Shelf) -> Plan {
-  claim identical(result.source.wanted, wanted)
+pub fn Plan.of(
+  take wanted: Prices,
+  books: [Prices],
+  shelves: Shelf,
+  max_change: Percent? = none,
+) -> Plan {
+  claim identical(result.source.wanted, wanted) and result.source.max_change == max_change
   claim identical(result.source.books, books) and identical(result.source.shelves, shelves)
 
-  (changes, not_sold) = work_out_changes(wanted, books, shelves)
-  kept = kept_offers(wanted, books)
+  spec listed = wanted
+  (allowed, over_limit) = apply_limit(wanted, books, shelves, max_change)
+  (changes, not_sold) = work_out_changes(allowed, books, shelves)
+  kept = kept_offers(allowed, books)
   tied = tie_by_offers(changes)
   var groups = List<Group>(), refusals = List<Refusal>()
   for index, group in tied {
@@ -109,23 +157,45 @@ pub fn Plan.of(wanted: Prices, books: [Prices], shelves: Shelf) -> Plan {
     }
 
     invariant every refusal in refusals {
-      is_one_group(refusal.group, changes)
-        and ends(refusal.group, refusal.offer)
-        and kept.get(refusal.offer) == refusal.kept_by
+      refusal.reason is :offer_kept(offer, kept_by)
+        and is_one_group(refusal.group, changes)
+        and ends(refusal.group, offer)
+        and kept.get(offer) == kept_by
     }
 
     match first_kept_ending(group, kept) {
-      some(offer) => refusals.push(Refusal { group, offer, kept_by: kept[offer] })
+      some(offer) => refusals.push(Refusal { group, reason: :offer_kept(offer, kept[offer]) })
       none => groups.push(group)
     }
   }
 
   Plan {
     groups,
-    refusals,
+    refusals: over_limit + refusals,
     not_sold,
-    source: proof_only(Source { wanted, books, shelves, changes }),
+    source: proof_only(Source { wanted: listed, books, shelves, max_change, allowed, changes }),
   }
+}
+
+// Returns the rows that aren't over the limit, and a refusal for each that is, in the list's order.
+fn apply_limit(
+  take wanted: Prices,
+  books: [Prices],
+  shelves: Shelf,
+  max_change: Percent?,
+) -> (Prices, List<Refusal>) {
+  percent = max_change else return (wanted, [])
+  var allowed: Prices = Map(), refusals = List<Refusal>()
+  for product, new_terms in wanted {
+    if is_exceeded(percent, product, new_terms.cents, books) {
+      change = Change.of(product, new_terms, books, shelves) else panic("a register has its price")
+      refusals.push(Refusal { group: [change], reason: :over_limit(percent) })
+    } else {
+      allowed[product] = new_terms
+    }
+  }
+
+  (allowed, refusals)
 }
 
 // Also returns the products that no register sells.
@@ -208,8 +278,8 @@ pub proof fn offers_end_together(
 
   claim any change in group { change.product == product and change.ends(offer) }
 
-  prove not keeps(product, offer, plan.source.wanted, plan.source.books)
-  prove plan.source.wanted.has(product) and is_sold(product, plan.source.books)
+  prove not keeps(product, offer, plan.source.allowed, plan.source.books)
+  prove plan.source.allowed.has(product) and is_sold(product, plan.source.books)
 }
 
 pub spec fn Plan.has_change_for(self, product: Text) -> Bool {

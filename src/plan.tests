@@ -1,8 +1,8 @@
 import ./samples { four_for_three, price, three_for_two }
 import ./terms { Terms }
 
-fn plan_for(wanted: [(Text, Terms)], book: [(Text, Terms)]) -> Plan {
-  Plan.of(Map.of_pairs(wanted), [Map.of_pairs(book)], Shelf.of([]))
+fn plan_for(wanted: [(Text, Terms)], book: [(Text, Terms)], max_change: Percent? = none) -> Plan {
+  Plan.of(Map.of_pairs(wanted), [Map.of_pairs(book)], Shelf.of([]), max_change)
 }
 
 fn Plan.grouping(self) -> Text {
@@ -34,7 +34,7 @@ test "an offer can't end for one product while another keeps it, listed or not" 
   if each(false, true) { wanted.push(("b", in_offer)) }
   plan = plan_for(wanted, [("a", in_offer), ("b", in_offer), ("c", price(85))])
   expect plan.grouping() == "c" and plan.interim_prices().keys() == ["c"]
-  expect plan.refusals is [refusal] and refusal.offer == three_for_two and refusal.kept_by == "b"
+  expect plan.refusals is [refusal] and refusal.reason == :offer_kept(three_for_two, "b")
 }
 
 test "a product can join an offer, or change its price in one, without the others being listed" {
@@ -43,4 +43,38 @@ test "a product can join an offer, or change its price in one, without the other
     [("a", in_offer), ("b", in_offer), ("c", price(85))],
   )
   expect plan.grouping() == "a+c" and plan.refusals.is_empty()
+}
+
+fn Plan.refused(self) -> List<(Text, Reason)> {
+  @refusals.map(refusal => (refusal.group.map(member => member.product).join("+"), refusal.reason))
+}
+
+test "a product over the limit is refused alone, and ties no others together" {
+  plan = plan_for(
+    [("c", in_offer), ("a", price(850, [four_for_three])), ("b", in_new_offer), ("x", price(1))],
+    [("a", in_offer), ("b", price(85)), ("c", in_offer)],
+    max_change: 50,
+  )
+  expect plan.grouping() == "c b" and plan.not_sold == ["x"]
+  expect plan.refused() == [("a", :over_limit(50))]
+}
+
+test "a product over the limit keeps its offer, and comes before the group that would end it" {
+  plan = plan_for(
+    [("a", in_new_offer), ("c", price(0, [four_for_three])), ("b", price(850))],
+    [("a", in_offer), ("b", price(85)), ("c", in_offer)],
+    max_change: 50,
+  )
+  expect plan.groups.is_empty()
+    and plan.refused()
+      == [("c", :over_limit(50)), ("b", :over_limit(50)), ("a", :offer_kept(three_for_two, "c"))]
+}
+
+test "an offer can end though a row that's over the limit would have joined it" {
+  plan = plan_for(
+    [("a", price(85)), ("b", price(850, [three_for_two]))],
+    [("a", in_offer), ("b", price(85))],
+    max_change: 50,
+  )
+  expect plan.grouping() == "a" and plan.refused() == [("b", :over_limit(50))]
 }

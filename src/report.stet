@@ -55,7 +55,11 @@ fn planned_lines(group: Group, carried: Prices) -> List<Text> {
 }
 
 fn refused_lines(refusal: Refusal, carried: Prices) -> List<Text> {
-  reason = "{refusal.offer.describe()} can't end while {refusal.kept_by} keeps it"
+  reason = match refusal.reason {
+    :over_limit(percent) => "the price changes by more than {percent}%"
+    :offer_kept(offer, kept_by) => "{offer.describe()} can't end while {kept_by} keeps it"
+  }
+
   refusal.group.map(change => "{describe_change(change, carried)}; {reason}")
 }
 
