@@ -10,6 +10,7 @@ import web { Http }
 import ./account { Account }
 import ./devices { DeviceError, Gateway, Register }
 import ./journal { Journal }
+import ./limit { Percent }
 import ./memory { Setback }
 import ./price_list
 import ./progress { Timing }
@@ -29,12 +30,15 @@ data Options {
   stores: cli.File,              // a JSON file of each store's devices
   journal: cli.File?,            // a folder that carries unfinished changes from run to run
   dry_run: Bool,                 // print the plan, and change nothing
+  max_change: Percent?,          // refuse a price that would change by more than this
   grace: Grace = 1h,             // how long a shopper may take from the shelf to the register
   label_timeout: Timeout = 10m,  // how long a label has to confirm
   device_timeout: Timeout = 2m,  // how long to retry a call to a register or a gateway
 }
 
-Options is cli.Cli { prices as "PRICES", journal as "--journal FOLDER" }
+Options is cli.Cli {
+  prices as "PRICES", journal as "--journal FOLDER", max_change as "--max-change PERCENT"
+}
 
 // Each store is visited with the list that was read, and the options on the command line.
 claim before visit(_, _, wanted, _, options) {
@@ -110,7 +114,7 @@ fn visit(
   // The store is updated once, to the whole list, and with the times that were asked for.
   claim before update.run(updated, planned, timing, _) {
     identical(updated, store)
-      and last Store.survey(read, listed, _, _) returned found
+      and last Store.survey(read, listed, _, _, _) returned found
       and identical(read, store)
       and identical(listed, wanted)
       and identical(planned, found)
@@ -158,7 +162,7 @@ fn visit(
     last Store.survey returned found and identical(reported, found)
   }
 
-  survey = store.survey(wanted, log.read(), remembered) catch e {
+  survey = store.survey(wanted, log.read(), remembered, options.max_change) catch e {
     return report.of_unread_store(store.name, match e {
       DeviceError(error) => Stop.after(:device(error))
       Setback(setback) => Stop.after(:journal(setback))
@@ -202,8 +206,14 @@ fn complain(exit_code: u8, message: Str) -> u8 {
   io.report(exit_code, "reprice: {system.unquoted_line(message)}")
 }
 
+// Whatever is wrong with the limit's value, the message says what it has to be.
+fn report_bad_options(error: cli.Error) -> u8 {
+  if "{error.name}" != "--max-change" { return cli.report(error) }
+  cli.report(cli.invalid("reprice", "--max-change has to be a whole number from 1 to 1000"))
+}
+
 fn main() -> u8 {
-  options = cli.read<Options>("reprice") catch e { return cli.report(e) }
+  options = cli.read<Options>("reprice") catch e { return report_bad_options(e) }
   wanted = price_list.parse(io.read_text(options.prices.path())) catch e {
     return complain(2, "the price list: {e}")
   }

@@ -2411,3 +2411,160 @@ test "over any runs, each product ends at the last price that anyone gave it" (t
     expect not last.stdout.contains("(carried)") and not last.stdout.contains("Dropped")
   })
 }
+
+// ## The limit on a change
+
+// A run in North, with the default times.
+fn limited(list: Str) -> Text { "{list} --stores north.json --max-change 50" }
+
+const over_half = "the price changes by more than 50%"
+
+fn was_sent(product: Str, since: scenarios.Checkpoint) -> Bool {
+  since.outgoing_calls("POST").any(call => call.contains("\"{product}\""))
+}
+
+test "a limit that isn't a whole number from 1 to 1000 is bad input" {
+  value = each("0", "1001 --dry-run", "12.5", "-5", "50%", "half", "9".repeat(30), "--dry-run", "")
+  with_north(() => {
+    since = checkpoint()
+    expect run_command("{journaled("tea.csv")} --max-change {value}") == CommandResult {
+      exit_code: 2,
+      stderr: "reprice: --max-change has to be a whole number from 1 to 1000 (see --help)\n",
+    }
+
+    expect since.outgoing_calls("GET").is_empty() and journal_files().is_empty()
+  })
+}
+
+test "a bad list is bad input with the lowest limit or the highest" {
+  with_north(() => {
+    write_list("twice.csv", "milk,1.89,,,\nmilk,189,,,\n")
+    run = run_command("twice.csv --stores north.json --max-change {each(1, 1000)}")
+    expect run.exit_code == 2 and run.stdout == "" and run.stderr.contains("milk is listed twice")
+  })
+}
+
+test "rows that are over the limit are refused, and the rest go ahead" {
+  with_north(() => {
+    write_list(
+      "list.csv",
+      "milk,189,,,\ntea,3.20,,,\npeach,0.90,Yogurt,3,2.00\nplum,0,Yogurt,3,2.00\n",
+    )
+    before = [Peers.snapshot("milk"), Peers.snapshot("plum")]
+    since = checkpoint()
+    run = start_command(limited("list.csv"))
+    expect run.wait_for_exit(62m) == 1 and run.stderr() == "" and run.stdout() == """
+      North
+        Completed:
+          tea: 3.00 -> 3.20
+          peach: 0.85 (Yogurt 3 for 2.00) -> 0.90 (Yogurt 3 for 2.00)
+        Refused:
+          milk: 2.00 -> 189.00; {over_half}
+          plum: 0.85 (Yogurt 3 for 2.00) -> 0.00 (Yogurt 3 for 2.00); {over_half}
+
+      """
+    expect [Peers.snapshot("milk"), Peers.snapshot("plum")] == before
+    expect was_sent("tea", since) and not was_sent("milk", since) and not was_sent("plum", since)
+    expect Peers.charged("tea") == "320" and Peers.charged("peach") == "90 3/200"
+  })
+}
+
+test "a change of exactly the limit passes" {
+  with_north(() => {
+    write_list("list.csv", "tea,4.50,,,\nmilk,1.00,,,\n")
+    run = start_command(limited("list.csv"))
+    expect run.wait_for_exit(62m) == 0
+    expect run.stdout() == "North\n  Completed:\n    tea: 3.00 -> 4.50\n    milk: 2.00 -> 1.00\n"
+    expect Peers.charged("tea") == "450" and Peers.charged("milk") == "100"
+  })
+}
+
+test "a change of a cent more than the limit is refused, in a dry run too" {
+  with_north(() => {
+    write_list("list.csv", "tea,4.51,,,\nmilk,0.99,,,\n")
+    since = checkpoint()
+    expect run_command("{limited("list.csv")} {each("", "--dry-run")}") == CommandResult {
+      exit_code: 1,
+      stdout: """
+        North
+          Refused:
+            tea: 3.00 -> 4.51; {over_half}
+            milk: 2.00 -> 0.99; {over_half}
+
+        """,
+    }
+
+    expect since.outgoing_calls("POST").is_empty()
+  })
+}
+
+test "a product that's over the limit at one register is refused, and its overcharge is reported" {
+  with_north(() => {
+    Peers.set_by_hand("2", "milk", 250)
+    write_list("list.csv", "milk,1.10,,,\ntea,2.90,,,\n")
+    expect run_command("{limited("list.csv")} --dry-run") == CommandResult {
+      exit_code: 1,
+      stdout: """
+        North
+          Overcharging:
+            {milk_line}
+          Planned:
+            tea: 3.00 -> 2.90; registers, then labels
+          Refused:
+            milk: 2.00 or 2.50 -> 1.10; {over_half}
+
+        """,
+    }
+  })
+}
+
+test "each store measures for itself" {
+  with_stores(() => {
+    for register in ["1", "2"] { Peers.set_by_hand(register, "milk", 100) }
+    write_list("list.csv", "milk,1.80,,,\n")
+    expect run_command("{command("list.csv", "both.json")} --max-change 50") == CommandResult {
+      exit_code: 1,
+      stdout: """
+        north
+          Refused:
+            milk: 1.00 -> 1.80; {over_half}
+
+        south
+          Completed:
+            milk: 2.00 -> 1.80
+
+        """,
+    }
+  })
+}
+
+test "an offer isn't ended while a product that's over the limit has it" {
+  with_north(() => {
+    write_list("list.csv", "peach,0.85,Yogurt,4,3\nplum,90,Yogurt,4,3\nmilk,1.80,,,\n")
+    expect run_command(limited("list.csv")) == CommandResult {
+      exit_code: 1,
+      stdout: """
+        North
+          Completed:
+            milk: 2.00 -> 1.80
+          Refused:
+            plum: 0.85 (Yogurt 3 for 2.00) -> 90.00 (Yogurt 4 for 3.00); {over_half}
+            peach: 0.85 (Yogurt 3 for 2.00) -> 0.85 (Yogurt 4 for 3.00); Yogurt 3 for 2.00 can't end while plum keeps it
+
+        """,
+    }
+
+    expect Peers.charged("peach") == "85 3/200" and Peers.charged("plum") == "85 3/200"
+  })
+}
+
+test "a label of a product that's over the limit is to be replaced if it keeps an offer from ending" {
+  with_north(() => {
+    for register in ["1", "2"] { Peers.set_terms_by_hand(register, "plum", Tag { cents: 85 }) }
+    write_list("list.csv", "peach,0.85,,,\nplum,85,,,\n")
+    run = run_command(limited("list.csv"))
+    expect run.exit_code == 1 and sections_with(run.stdout, "peach") == ["Held"]
+    expect sections_with(run.stdout, "plum") == ["Overcharging", "Refused", "Replace by hand"]
+    expect Peers.charged("peach") == "85 3/200"
+  })
+}

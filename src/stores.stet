@@ -5,6 +5,7 @@ import system
 import tasks
 import web
 import ./devices { Book, Gateway, Register }
+import ./limit { Percent }
 import ./memory { Handover, Memory }
 import ./overcharge { Overcharge, are_all_left_by }
 import ./plan { Plan }
@@ -88,7 +89,13 @@ fn join_rows(listed: Prices, carried: Prices) -> Prices {
 
 // Reads every device at once, and changes nothing. `remembered` has the unlisted products of every
 // store's memory, since one is only an error if no store sells it.
-pub fn Store.survey(self, listed: Prices, memory: Memory, remembered: [Text]) -> Survey {
+pub fn Store.survey(
+  self,
+  listed: Prices,
+  memory: Memory,
+  remembered: [Text],
+  max_change: Percent?,
+) -> Survey {
   claim devices.Device.post never called
 
   // The plan is made from the list, from what the memory hands over, and from what the gateway and
@@ -137,7 +144,7 @@ pub fn Store.survey(self, listed: Prices, memory: Memory, remembered: [Text]) ->
   prices = books.map(book => book.prices)
   revisions = books.map(book => book.revision)
   handover = memory.hand_over(listed, prices, revisions, shelves)
-  plan = Plan.of(join_rows(listed, handover.carried), prices, shelves)
+  plan = Plan.of(join_rows(listed, handover.carried), prices, shelves, max_change)
   names = @registers.map(register => register.name())
   overcharges = overcharge.find_all(plan, shelves, prices, names)
   unknown = remembered.filter(product => not prices.any(book => book.has(product)))
