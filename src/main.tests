@@ -2568,3 +2568,105 @@ test "a label of a product that's over the limit is to be replaced if it keeps a
     expect Peers.charged("peach") == "85 3/200"
   })
 }
+
+// ## The limit, with a journal
+
+// The run changes nothing, since register 1 is out of reach until it has ended.
+fn list_while_unread(rows: Str, flags: Str) {
+  write_list("list.csv", rows)
+  set_peer("north-1", :down)
+  run = start_command("{journaled("list.csv")} {flags}")
+  expect run.wait_for_exit(3m) == 1 and run.stdout().contains("Nothing was changed")
+  set_peer("north-1", :ok)
+}
+
+test "a carried change that's over the limit is refused, and then forgotten" {
+  with_north(() => {
+    list_while_unread("milk,189,,,\n", each("--max-change 50", ""))
+    arguments = "{limited("empty.csv")} --journal journal"
+    refused = CommandResult {
+      exit_code: 1,
+      stdout: "North\n  Refused:\n    milk (carried): 2.00 -> 189.00; {over_half}\n",
+    }
+
+    expect run_command("{arguments} --dry-run") == refused and run_command(arguments) == refused
+    expect run_command(arguments) == CommandResult { stdout: "North\n" }
+    expect_nothing_remembered()
+  })
+}
+
+test "a carried change isn't held to the limit of the run that listed it" {
+  with_north(() => {
+    list_while_unread("milk,0.50,,,\n", "--max-change 50")
+    expect run_command("{journaled("empty.csv")} {each("", "--max-change 75")}")
+      == CommandResult { stdout: "North\n  Completed:\n    milk (carried): 2.00 -> 0.50\n" }
+  })
+}
+
+test "carried changes that are over the limit come after the list's own, and before other refusals" {
+  with_north(() => {
+    list_while_unread("milk,189,,,\n", "")
+    write_list("list.csv", "plum,0.85,,,\ntea,0,,,\n")
+    expect run_command("{limited("list.csv")} --journal journal").stdout == """
+      North
+        Refused:
+          tea: 3.00 -> 0.00; {over_half}
+          milk (carried): 2.00 -> 189.00; {over_half}
+          plum: 0.85 (Yogurt 3 for 2.00) -> 0.85; Yogurt 3 for 2.00 can't end while peach keeps it
+
+      """
+    expect_nothing_remembered()
+  })
+}
+
+test "a run with a limit takes over a large rise that's waiting, and nobody finishes it" {
+  with_north(() => {
+    write_list("large.csv", "tea,6.00,,,\n")
+    write_list("later.csv", each("", "milk,1.50,,,\n"))
+    first = start_command(journaled("large.csv"))
+    wait(40m)
+    second = run_command("{limited("later.csv")} --journal journal")
+    expect second.exit_code == 1
+    expect second.stdout.ends_with("  Refused:\n    tea (carried): 3.00 -> 6.00; {over_half}\n")
+
+    expect_taken_over(first)
+    expect_nothing_remembered()
+    expect Peers.charged("tea") == "300" and Peers.shown("tea") == "600"
+  })
+}
+
+test "a refusal that was never printed is carried, or dropped if someone else has changed it" {
+  with_north(() => {
+    write_list("list.csv", "milk,189,,,\ntea,3.20,,,\n")
+    kill_after(10s, "{quickly("list.csv")} --max-change 50")
+    is_changed = each(false, true)
+    if is_changed { Peers.set_by_hand("1", "milk", 189) }
+
+    run = run_command("{quickly("empty.csv")} --max-change 50")
+    expect run.exit_code == 1 and sections_with(run.stdout, "tea") == ["Completed"]
+    expect sections_with(run.stdout, "milk") == [if is_changed { "Dropped" } else { "Refused" }]
+    expect_nothing_remembered()
+  })
+}
+
+test "a run that has to read the store again measures by what it then reads" {
+  with_north(() => {
+    write_list("cut.csv", "tea,1.55,,,\n")
+    first = start_command(quickly("tea.csv"))
+    wait(55s)
+
+    // The rise to 3.20 reaches the registers after the second run has read them at 3.00.
+    for peer in ["north-1", "north-2"] { set_peer(peer, :slow(10s)) }
+    wait(8s)
+    expect Peers.charged("tea") == "300"
+    first.signal(:kill)
+    for peer in ["north-1", "north-2"] { set_peer(peer, :ok) }
+    set_peer("north-gateway", :slow(12s))
+    expect run_command("{quickly("cut.csv")} --max-change 50") == CommandResult {
+      exit_code: 1,
+      stdout: "North\n  Refused:\n    tea: 3.20 -> 1.55; {over_half}\n",
+    }
+
+    expect Peers.charged("tea") == "320" and Peers.shown("tea") == "320"
+  })
+}
