@@ -341,3 +341,8 @@ pub fn FakeStores.offers(self, product: Str) -> Set<Text> {
   tags = @stores["north"].tills.map((_, till) => till.prices[product])
   Set.of(tags.flat_map(tag => tag.offers.map(deal => deal.name)))
 }
+
+// What each register charges for one item.
+pub fn FakeStores.item_prices(self, product: Str) -> List<Int> {
+  @stores["north"].tills.map((_, till) => till.prices[product].cents)
+}

@@ -1084,6 +1084,7 @@ table Health | radio: Radio | confirms: Bool {
 }
 
 type Product = Int where 0 <= it < 3
+type MaxChange = Int where 1 <= it <= 150
 type Upset = killed | raised_by_hand(Product) | register_reset
 
 data Listing { cents: u8, promotion: Promotion }
@@ -1094,7 +1095,7 @@ data Week { listings: [Listing?; 3], health: [Health; 3], upset: (u8, Upset)? }
 const products: List<Text> = ["tea", "peach", "plum"]
 
 // Returns how the run ended, and the upset if it came in time.
-fn play(week: Week) -> (CommandResult, Upset?) {
+fn play(week: Week, max_change: MaxChange?) -> (CommandResult, Upset?) {
   var list = copy header
   for index, product in products {
     Peers.set_radio("{product}-a", week.health[index].radio)
@@ -1103,7 +1104,8 @@ fn play(week: Week) -> (CommandResult, Upset?) {
   }
 
   write_file("week.csv", list)
-  run = start_command(command("week.csv"))
+  flags = if max_change is some(percent) { "--max-change {percent}" } else { "" }
+  run = start_command("{command("week.csv")} {flags}")
   var happened: Upset? = none
   if week.upset is some((seconds, upset)) and run.wait_for_exit(1s * Int(seconds)) is none {
     happened = upset
@@ -1129,11 +1131,23 @@ fn sections_with(report: Str, words: Str) -> List<Text> {
   found
 }
 
+// Whether the product is over the limit when the run reads the store, worked out from README.md.
+fn is_over_limit(week: Week, index: Product, max_change: MaxChange?) -> Bool {
+  (some(listing), some(percent)) = (week.listings[index], max_change) else return false
+  var prices = Peers.item_prices(products[index])
+  if week.upset == (0, :raised_by_hand(index)) { prices[1] = 999 }
+  prices.any(cents => {
+    most = cents * percent / 100  // A change is in whole cents, so a part of one allows no more.
+    listing.cents > cents + most or listing.cents < cents - most
+  })
+}
+
 // The section that each product belongs in if nothing upsets the run, worked out from NOTES.md.
-fn expected_sections(week: Week) -> List<Text?> {
+fn expected_sections(week: Week, is_over: [Bool]) -> List<Text?> {
   before = products.map(product => Peers.offers(product))
   var after = copy before
   for index, listing in week.listings {
+    if is_over[index] { continue }
     promotion = listing?.promotion else continue
     after[index] = if promotion is :plain {
       Set()
@@ -1142,8 +1156,9 @@ fn expected_sections(week: Week) -> List<Text?> {
     }
   }
 
-  listed = [0, 1, 2].filter(index => week.listings[index] is not none)
+  listed = [0, 1, 2].filter(index => week.listings[index] is not none and not is_over[index])
   [0, 1, 2].map(index => {
+    if is_over[index] { return "Refused" }
     if not listed.has(index) { return none }
     var group: List<Int> = [index]
     for _ in listed {
@@ -1168,11 +1183,18 @@ fn expected_overcharges(week: Week, index: Product, section: Text?) -> List<Text
   List.filled(if product == "tea" { 2 } else { 1 }, "Overcharging")
 }
 
-fn play_and_check(week: Week) {
-  expected = expected_sections(week)
+fn play_and_check(week: Week, max_change: MaxChange? = none) {
+  is_over = [0, 1, 2].map(index => is_over_limit(week, index, max_change))
+  expected = expected_sections(week, is_over)
   overcharges = [0, 1, 2].map(index => expected_overcharges(week, index, expected[index]))
-  (run, upset) = play(week)
+  since = checkpoint()
+  (run, upset) = play(week, max_change)
+  for index, product in products { expect not (is_over[index] and was_sent(product, since)) }
   if upset is some(:killed) and run.stdout.is_empty() { return }
+
+  over_lines = run.stdout.lines().filter(line => line.contains("the price changes by more than"))
+  expect over_lines.map(line => copy line.trim().cut(':').0)
+    == [0, 1, 2].filter(index => is_over[index]).map(index => copy products[index])
 
   var is_all_completed = true
   for index, product in products {
@@ -1208,6 +1230,13 @@ fn play_and_check(week: Week) {
 test "over any weeks, nobody is overcharged and the report is true" (weeks: [Week; 3]) {
   set_time_limit(120s)
   with_stores(() => for week in weeks { play_and_check(week) })
+}
+
+test "over any weeks and limits, just what's over is left alone for that" (
+  weeks: [(Week, MaxChange?); 3],
+) {
+  set_time_limit(120s)
+  with_stores(() => for (week, max_change) in weeks { play_and_check(week, max_change) })
 }
 
 test "a price that's raised by hand is reported each week, until a change mends it" {
