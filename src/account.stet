@@ -1,6 +1,6 @@
 // What became of each listed product in one store, before it's put into words.
 import ./change { Change }
-import ./plan { Plan, Refusal }
+import ./plan { Plan, Refusal, is_refused_as_over }
 import ./progress { Progress, no_holdup_is_hidden }
 import ./rollout { Rollout }
 import ./shelf { Label }
@@ -27,6 +27,11 @@ pub fn Account.of(plan: Plan, so_far: Progress) -> Account {
   // Each listed product is in it exactly once, and no other product is.
   claim every product: Text {
     result.times_mentioned(product) == Int(plan.source.wanted.has(product))
+  }
+
+  // However the run went, it has just the products that are over the limit as refused for that.
+  claim every product: Text {
+    is_refused_as_over(product, result.refusals) == plan.source.is_over_limit(product)
   }
 
   claim result.completed == so_far.completed()

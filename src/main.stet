@@ -153,6 +153,13 @@ fn visit(
       and found.handover.dropped.is_empty()
   }
 
+  // The store is measured by this run's limit, and doesn't pass if any product is over it.
+  claim before Store.survey(_, _, _, _, max_change) { max_change == options.max_change }
+  claim if result.is_complete {
+    last Store.survey returned found
+      and every product: Text { not found.plan.source.is_over_limit(product) }
+  }
+
   // Either report is given all that the survey found.
   claim before report.of_plan(_, reported) {
     last Store.survey returned found and identical(reported, found)

@@ -184,9 +184,28 @@ fn apply_limit(
   shelves: Shelf,
   max_change: Percent?,
 ) -> (Prices, List<Refusal>) {
+  claim every product: Text {
+    is_refused = is_over(product, wanted, books, max_change)
+    result.0.get(product) == (if is_refused { none } else { wanted.get(product) })
+      and result.1.sum(refusal => times_in(refusal.group, product)) == Int(is_refused)
+      and is_refused_as_over(product, result.1) == is_refused
+  }
+
+  claim every refusal in result.1 {
+    refusal.reason is :over_limit(percent) and max_change == percent and refusal.group.size == 1
+  }
+
   percent = max_change else return (wanted, [])
   var allowed: Prices = Map(), refusals = List<Refusal>()
   for product, new_terms in wanted {
+    invariant every listed: Text {
+      is_done = not _rest.has(listed)
+      is_refused = is_done and is_over(listed, wanted, books, max_change)
+      allowed.get(listed) == (if is_done and not is_refused { wanted.get(listed) } else { none })
+        and refusals.sum(refusal => times_in(refusal.group, listed)) == Int(is_refused)
+        and is_refused_as_over(listed, refusals) == is_refused
+    }
+
     if is_exceeded(percent, product, new_terms.cents, books) {
       change = Change.of(product, new_terms, books, shelves) else panic("a register has its price")
       refusals.push(Refusal { group: [change], reason: :over_limit(percent) })

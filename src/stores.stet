@@ -107,6 +107,8 @@ pub fn Store.survey(
     }
   }
 
+  claim if succeeds { result.plan.source.max_change == max_change }
+
   claim if succeeds and memory.is_blank() {
     result.handover.carried.is_empty() and result.handover.waits.is_empty()
   }

@@ -54,6 +54,15 @@ pub fn run(store: Store, survey: Survey, timing: Timing, journal: Journal) -> Ou
     every update in updates { survey.plan.has_change_for(update.product) }
   }
 
+  // So a slip in the list never reaches a register or a label.
+  claim before Register.set_prices(_, prices, _, _) {
+    every product, _ in prices { not survey.plan.source.is_over_limit(product) }
+  }
+
+  claim before Gateway.send(_, updates) {
+    every update in updates { not survey.plan.source.is_over_limit(update.product) }
+  }
+
   // Its revisions start above all that it read.
   claim before carry_out(_, _, _, first, _) {
     last Survey.next_revision(asked, _) returned lowest
