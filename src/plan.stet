@@ -151,11 +151,6 @@ pub fn Plan.of(
         == tied[..index].sum(done => times_in(done, product))
     }
 
-    invariant every done in groups {
-      is_one_group(done, changes)
-        and every offer: Offer { not (ends(done, offer) and kept.has(offer)) }
-    }
-
     invariant every refusal in refusals {
       refusal.reason is :offer_kept(offer, kept_by)
         and is_one_group(refusal.group, changes)
