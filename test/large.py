@@ -1,6 +1,6 @@
 #!/usr/bin/env python3
-"""Raises every price in large stores, replaces an offer that a tenth of the products share, and
-then checks the stores for overcharges."""
+"""Raises every price in large stores, replaces an offer that a tenth of the products share,
+checks the stores for overcharges, and then has a limit refuse half of a list."""
 import json
 import os
 import pathlib
@@ -46,3 +46,13 @@ run = subprocess.run(command, capture_output=True, text=True, timeout=300)
 assert run.returncode == 1, run.stderr[:1000]
 for printed in run.stdout, run.stderr:
     assert printed.count(f", but register {lanes[-1]} charges 1.20\n") == STORES * PRODUCTS, printed[:1000]
+
+# Then every other row is a slip, which only the last register shows to be over the limit.
+rows = [f"p{n},{'0.59' if n % 2 else '0.60'},{',,' if n % 10 else 'Any,4,3'}\n" for n in range(PRODUCTS)]
+pathlib.Path("prices.csv").write_text("product,price,offer,offer_quantity,offer_price\n" + "".join(rows))
+run = subprocess.run(command + ["--max-change", "50"], capture_output=True, text=True, timeout=300)
+
+assert run.returncode == 1, run.stderr[:1000]
+assert run.stdout.count(" -> 0.59; the price changes by more than 50%\n") == STORES * PRODUCTS // 2
+for store in chain.values():
+    assert [terms["cents"] for terms in store.books[lanes[-1]]["prices"].values()] == [60, 120] * (PRODUCTS // 2)
