@@ -96,7 +96,8 @@ With `--max-change`:
   under Refused, in the list's order, with carried ones after the list's own.
 - It counts as refused for Overcharging and for the journal.
 - A carried change that someone else has changed is dropped, and isn't measured.
-- A run that has to read a store again measures again, and reports by its last reading.
+- A run that has to read a store again measures again, and reports by its last reading. So it may refuse
+  a product that was within the limit at its first write, which some registers may have taken.
 
 With a journal:
 

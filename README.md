@@ -52,6 +52,7 @@ above the late one, and that fails if the clock was set back, or the store's rev
 |-|-|-|
 | `--journal` | | A folder that carries unfinished changes from one run to the next |
 | `--dry-run` | | Print which side would change first, and change nothing |
+| `--max-change` | no limit | Refuse a price that would change by more than this percentage, a whole number from 1 to 1000 |
 | `--grace` | `1h` | How long a shopper may take from the shelf to the register |
 | `--label-timeout` | `10m` | How long a label has to confirm, not counting time spent on the other devices. Allow for the radio to get through the whole list |
 | `--device-timeout` | `2m` | How long to retry a register or a gateway. One attempt gets a third of it |
@@ -83,6 +84,30 @@ It exits with 0 if everything completed, 1 if the report has an overcharge or so
 do, 2 for bad input and 3 if the report couldn't be printed. Changing all 50,000 products in each of 20
 stores with 10 registers took 13 s of CPU time and 2 GB. Carrying them all from a journal took 31 s and
 2.2 GB, with a file of 7 MB for each store.
+
+## Catch a slip in the list
+
+With `--max-change 50`, a row with 189 for 1.89 is refused, the rest of the list goes ahead, and the exit
+code is 1:
+
+    North
+      Completed:
+        tea: 3.00 -> 3.20
+      Refused:
+        milk: 2.00 -> 189.00; the price changes by more than 50%
+
+Each store measures for itself, by what its registers charge when it's read. A product is over the limit
+if its new price differs, up or down, from any register's by more than that share of the register's
+price. Nothing is rounded, and exactly the limit passes. So any rise from 0.00 is over, and only a limit
+below 100 catches a cut to 0. Offers aren't measured, and a register that lacks the product doesn't count.
+
+- A product that's over the limit keeps its old offers. So a group that would end one of them is refused
+  too, and has to be listed again with the mended row.
+- Carried changes are measured too, by the limit of the run that carries them. So **a large change that
+  you really mean needs runs without the option until it's completed.** A run with the option would
+  refuse it and forget it, even if its labels already show the new price.
+- A refused row stays in the journal until its report is printed. So if that run has crashed or is still
+  waiting, **a run without the option carries the slip out**, unless it lists the product again.
 
 ## Carry unfinished changes
 
@@ -132,9 +157,14 @@ Proved:
   None is forgotten for having no label on a reading in which the gateway lists none. The list goes to
   the journal before any store is read. The journal is asked before each write, and its rule refuses a
   run once a later one has taken over or replaced a change.
-- **Groups (3, 6).** Listed products that share an offer, old or new, are in one group, and unrelated
-  ones aren't. A group is refused just when it would end an offer that a product keeps at some register.
-  Otherwise every product that has that offer at any register is in the group, and is losing it too.
+- **The limit (16, 17).** Each time that a store is read, the products that are refused as over the limit
+  are just those whose new price is more than this run's `--max-change` from some register's. No write or
+  screen that follows from that reading names one. They're handed to the report however the update ends,
+  and a store that has one never counts as complete.
+- **Groups (3, 6).** Of the listed products that aren't over the limit, those that share an offer, old or
+  new, are in one group, and unrelated ones aren't. A group is refused just when it would end an offer
+  that a product keeps at some register. Otherwise every product that has that offer at any register is
+  in the group, and is losing it too.
 - **Nothing is given away.** Step 1 has no price or offer that's neither old nor new.
 - **Revisions (4).** Each write names the revision that was read or last written. A run's screens have
   a revision above the time in milliseconds, the registers' and those that their labels had confirmed
@@ -175,8 +205,10 @@ Only tested, mostly against fake stores that look for an overcharge at every cal
   compare each product's section, and the labels to replace, with a separate model.
 - The Overcharging lines themselves: that each is printed, once, in order, with the right register and
   terms, and on standard error too. Generated stores compare them with a separate model.
-- Reading the price list and the stores' addresses, the JSON and HTTP that carry each call, the report's
-  wording and the exit code.
+- The lines for products over the limit: that each is printed, and in what order. Generated weeks with
+  drawn limits compare the products that they name with a separate model.
+- Reading the options, the price list and the stores' addresses, the JSON and HTTP that carry each call,
+  the report's wording and the exit code.
 
 Checked at run time: that the prices, offer quantities and revisions that devices report are in range,
 and that each journal file matches its checksum.
