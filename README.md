@@ -138,15 +138,19 @@ been replaced, run a list with only its header. Add `--dry-run` to see what it w
 
 The proofs are about the calls that one run makes in one store, and the answers that it gets. They take
 the devices at their word ([DEVICES.md](DEVICES.md)). The numbers are those of the rules in
-[NOTES.md](NOTES.md). A carried change counts as listed.
+[NOTES.md](NOTES.md). A carried change counts as listed. All of the proofs share two gaps:
+
+- They cover one reading of the store, and the update that follows it. If another run gets in the way,
+  the store is read again, and the report may leave out what was written before that.
+- They cover what's handed to the report. That it's printed, and under the right heading, is only tested.
 
 Proved:
 
-- **No overcharge (1 to 3)** on the products that it changes, at every call, so wherever a run is cut
-  off. A label is only sent the listed terms, and only once every register has accepted a write that
-  honors them. Every write honors the listed terms. It also honors all that any register had or the
-  product's labels had confirmed at the start, until every reading over the whole `--grace` has found
-  the group's labels confirmed, and no label advertising an offer that it ends.
+- **No overcharge (1 to 3)** on the products that a run changes, wherever it's cut off. A label is only
+  sent the listed terms, and only once every register has accepted a write that honors them. Every write
+  honors the listed terms. It also honors the old ones, as read from any register or label at the start,
+  until the whole `--grace` has passed. That time only counts while every check finds the group's labels
+  confirmed, and no label advertising an offer that the group ends.
   [src/safety.stet](src/safety.stet) states this.
 - **Carried time (12).** Part of that grace period may be time that the journal handed over, but no more
   than the least for any change in the group, and only for the same terms. It doesn't count once a
@@ -154,22 +158,25 @@ Proved:
   register is at a revision that the journal doesn't have, or if there's no journal.
 - **What's carried (10, 11).** A row replaces its product's remembered change, and no other. Each other
   change is carried with its remembered terms, or dropped, or has no label and is on every register.
-  None is forgotten for having no label on a reading in which the gateway lists none. The list goes to
-  the journal before any store is read. The journal is asked before each write, and its rule refuses a
-  run once a later one has taken over or replaced a change.
-- **The limit (16, 17).** Each time that a store is read, the products that are refused as over the limit
-  are just those whose new price is more than this run's `--max-change` from some register's. No write or
-  screen that follows from that reading names one. They're handed to the report however the update ends,
-  and a store that has one never counts as complete.
+  That the right ones are dropped isn't proved. None is forgotten for having no label while the gateway
+  lists none. The list goes to the journal before any store is read. A run asks the journal before each
+  write, and is refused once a later run has taken over or replaced a change.
+- **The limit (16, 17).** A product is refused as over the limit just when its new price is more than
+  this run's `--max-change` from some register's. The update then sends nothing for it, it's handed to
+  the report, and its store doesn't count as complete. A store that's read again is measured again, so
+  a product may be written after one reading and refused after the next.
 - **Groups (3, 6).** Of the listed products that aren't over the limit, those that share an offer, old or
   new, are in one group, and unrelated ones aren't. A group is refused just when it would end an offer
   that a product keeps at some register. Otherwise every product that has that offer at any register is
   in the group, and is losing it too.
-- **Nothing is given away.** Step 1 has no price or offer that's neither old nor new.
+- **No price is made up.** In step 1, each price and offer comes from the list, a register or one of the
+  product's labels. So a label that wrongly shows 0.19 brings the registers down to 0.19 for the wait,
+  whatever `--max-change` says.
 - **Revisions (4).** Each write names the revision that was read or last written. A run's screens have
-  a revision above the time in milliseconds, the registers' and those that their labels had confirmed
-  at the start. After each reading of the labels, every register has to accept a write or a check
-  before a screen is sent or a change first completes. No register is given a revision above 2^52.
+  a revision above the registers', and above those that their labels had confirmed at the start. That
+  it's also above the clock's time is only tested. After each reading of the labels, every register has
+  to accept a write or a check before a screen is sent or a change first completes. No register is given
+  a revision above 2^52.
 - **The report's sections (5).** Once a store has been read and updated, even in part, each listed
   product is in exactly one of Completed, Held, Refused and Not sold. If it's completed, every register
   accepted exactly its new terms, and the last reading found all of its labels confirmed.
@@ -196,6 +203,7 @@ Only tested, mostly against fake stores that look for an overcharge at every cal
   time (10 to 12): no change is lost, no later price is replaced, and the time that's handed over was
   really waited. Generated histories compare each product's last price with a separate model.
 - Which changes are dropped or forgotten (13), how little time a handover loses, and the journal's files.
+  [REVIEWS.md](REVIEWS.md) has two cases that go wrong, and in one of them a change is lost.
 - That the order in which devices list offers changes nothing (14), with a drawn order for each device.
 - Which reason a group is given if several things hold it, or a later run has changed its labels.
 - That a completed change is taken back if someone else undoes it at a register during the run, even
