@@ -2699,3 +2699,41 @@ test "a run that has to read the store again measures by what it then reads" {
     expect Peers.charged("tea") == "320" and Peers.shown("tea") == "320"
   })
 }
+
+// ## The limit that a row was listed with
+
+const plum_cut = "plum: 0.85 (Yogurt 3 for 2.00) -> 0.80 (Yogurt 3 for 2.00)"
+
+test "a slip that one run refused is refused by the run that carries it, until it's listed again" {
+  with_north(() => {
+    write_list("slip.csv", "milk,0,,,\ntea,3.20,,,\n")
+    write_list("plum.csv", "plum,0.80,Yogurt,3,2.00\n")
+    before = Peers.snapshot("milk")
+    kill_after(10m, "{journaled("slip.csv")} --max-change 50")
+    run = start_command("{journaled("plum.csv")} {each("", "--max-change 200")}")
+    expect run.wait_for_exit(1h) == 1 and run.stdout() == """
+      North
+        Completed:
+          {plum_cut}
+          tea (carried): 3.00 -> 3.20
+        Refused:
+          milk (carried): 2.00 -> 0.00; {over_half}
+
+      """
+    expect Peers.snapshot("milk") == before
+
+    write_list("milk.csv", "milk,0,,,\n")
+    expect run_command(journaled("milk.csv"))
+      == CommandResult { stdout: "North\n  Completed:\n    milk: 2.00 -> 0.00\n" }
+  })
+}
+
+test "a slip keeps its limit in a store that was down" {
+  with_north(() => {
+    list_while_unread("milk,0,,,\n", "--max-change 50")
+    expect run_command("{journaled("empty.csv")} {each("", "--dry-run")}") == CommandResult {
+      exit_code: 1,
+      stdout: "North\n  Refused:\n    milk (carried): 2.00 -> 0.00; {over_half}\n",
+    }
+  })
+}
