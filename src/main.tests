@@ -2737,3 +2737,78 @@ test "a slip keeps its limit in a store that was down" {
     }
   })
 }
+
+// A run that's cut short is killed while it waits. A blind one can't read the store.
+type Course = finishes | cut_short | blind
+
+// There are few of these, so that the runs of a history often disagree about one row.
+table MilkRow | text: Str        | cents: Int? {
+  unlisted    | ""               | none
+  free        | "milk,0,,,\n"    | 0
+  cut         | "milk,1.20,,,\n" | 120
+  rise        | "milk,3.50,,,\n" | 350
+}
+
+table Caution | flags: Str        | max_change: MaxChange? {
+  no_limit    | ""                | none
+  loose       | "--max-change 60" | 60
+  tight       | "--max-change 20" | 20
+}
+
+data Attempt { milk: MilkRow, caution: Caution, course: Course }
+
+// What becomes of milk, worked out from the ticket.
+type MilkLedger { charged: Int = 200, wanted: Int? = none, max_change: MaxChange? = none }
+
+// Returns the limit that milk is refused by, if it is.
+fn MilkLedger.play(edit self, attempt: Attempt) -> MaxChange? {
+  if attempt.milk is not :unlisted {
+    @wanted = attempt.milk.cents
+    @max_change = attempt.caution.max_change
+  }
+
+  wanted = try @wanted
+  if attempt.course is :blind { return none }
+  if attempt.course is :finishes { @wanted = none }
+
+  limits: List<MaxChange> = [@max_change, attempt.caution.max_change].filter_map(percent => percent)
+  broken = limits.filter(percent => (wanted - @charged).abs() > @charged * percent / 100)
+  if not broken.is_empty() { return broken.min() }
+
+  @max_change = none
+  if wanted < @charged or attempt.course is :finishes { @charged = wanted }
+  none
+}
+
+// Returns the report, if there is one.
+fn Course.run(self, arguments: Str) -> Text {
+  set_peer("north-1", if self is :blind { :status(404) } else { :ok })
+  run = start_command(arguments)
+  if self is :cut_short and run.wait_for_exit(10s) is none { run.signal(:kill) }
+  expect run.wait_for_exit(10m) is not none
+  run.stdout()
+}
+
+test "over any runs, a row is held to its own limit and to that of the run that carries it" (
+  attempts: [Attempt; 8],
+) {
+  set_time_limit(120s)
+  with_north(() => {
+    Peers.set_radio("L2", :dead)  // So every run has something to wait for.
+    var ledger = MilkLedger {}
+    for attempt in attempts {
+      write_list("list.csv", "tea,3.00,,,\n{attempt.milk.text}")
+      since = checkpoint()
+      printed = attempt.course.run("{quickly("list.csv")} {attempt.caution.flags}")
+
+      broken = ledger.play(attempt)
+      expect Peers.charged("milk") == "{ledger.charged}"
+      if broken is some(percent) {
+        expect not was_sent("milk", since)
+        expect attempt.course is :cut_short or printed.contains("by more than {percent}%\n")
+      } else {
+        expect not printed.contains("Refused")
+      }
+    }
+  })
+}
