@@ -1,12 +1,10 @@
 # Notes
 
-## Open questions
+## Open question
 
 - **Should a row go ahead if it ends an offer that a product over the limit still has?** We say no,
   since rule 3 outranks "every other row goes ahead". The product that's over keeps its old offers, as
   an unlisted one does, so the group that would end one of them is refused too.
-- **Should a row that's over the limit be forgotten before the report?** We say no, as for any refused
-  row. So if its run crashes or is still waiting, a run without `--max-change` carries it out.
 
 ## Rules that must always hold
 
@@ -36,6 +34,7 @@
 16. A run never sends a register or a label anything for a product that's over its limit in that store,
     and always reports it.
 17. A product is never said to be over the limit when it's within it at every register.
+18. Leaving `--max-change` off a run never weakens what a change that it only carries was listed with.
 
 ## Other rules
 
@@ -95,6 +94,9 @@ With `--max-change`:
 - A product that's over the limit is refused alone, and ties no others together. Its line comes first
   under Refused, in the list's order, with carried ones after the list's own.
 - It counts as refused for Overcharging and for the journal.
+- A remembered row keeps its limit in a store until a register there has taken a write for it, even one
+  that changes no price. If the other registers didn't take that write, and someone else then writes to
+  the one that did, the limit applies again.
 - A carried change that someone else has changed is dropped, and isn't measured.
 - A run that has to read a store again measures again, and reports by its last reading. So it may refuse
   a product that was within the limit at its first write, which some registers may have taken.

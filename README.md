@@ -103,11 +103,11 @@ below 100 catches a cut to 0. Offers aren't measured, and a register that lacks 
 
 - A product that's over the limit keeps its old offers. So a group that would end one of them is refused
   too, and has to be listed again with the mended row.
-- Carried changes are measured too, by the limit of the run that carries them. So **a large change that
-  you really mean needs runs without the option until it's completed.** A run with the option would
-  refuse it and forget it, even if its labels already show the new price.
-- A refused row stays in the journal until its report is printed. So if that run has crashed or is still
-  waiting, **a run without the option carries the slip out**, unless it lists the product again.
+- With a journal, a row keeps the limit that it was listed with, in each store, until a run has begun
+  that change there. Listing the product again replaces the limit with that run's, or with none.
+- A run applies its own limit to carried changes too, and a refusal names the smaller of the two. So **a
+  large change that you really mean needs runs without the option until it's completed.** A run with the
+  option would refuse it and forget it, even if its labels already show the new price.
 
 ## Carry unfinished changes
 

@@ -3,6 +3,7 @@ import bytes
 import crc
 import io
 import xxh
+import ./limit { Percent }
 import ./memory { Memory, Setback }
 import ./progress { Progress }
 import ./stores { Survey }
@@ -81,14 +82,14 @@ pub fn open(folder: Path?, stores: [Text], listed: Prices) -> (List<Journal>, Li
   (journals, unlisted.keys().sorted())
 }
 
-pub fn remember(folder: Path, edit journals: [Journal], listed: Prices) {
+pub fn remember(folder: Path, edit journals: [Journal], listed: Prices, max_change: Percent?) {
   {
     io.make_folders(folder)
 
     // Runs take their numbers one at a time, so they come in the same order in every store.
     _lock = io.lock("{folder}/")
     for edit journal in journals {
-      journal.change((edit memory) => memory.remember(listed))
+      journal.change((edit memory) => memory.remember(listed, max_change))
       journal.run = journal.read().runs
     }
   } catch io.Error(e) {

@@ -85,7 +85,9 @@ fn load_stores(timeout: Duration) -> List<Store> {
 fn open_journals(chain: [Store], wanted: Prices, options: Options) -> (List<Journal>, List<Text>) {
   claim if options.dry_run { journal.remember never called }
   claim if succeeds and options.journal is not none and not options.dry_run {
-    last journal.remember(_, _, listed) returned _ and identical(listed, wanted)
+    last journal.remember(_, _, listed, max_change) returned _
+      and identical(listed, wanted)
+      and max_change == options.max_change
   }
 
   claim if succeeds and options.journal is none {
@@ -95,7 +97,10 @@ fn open_journals(chain: [Store], wanted: Prices, options: Options) -> (List<Jour
   folder = options.journal?.path()
   (opened, remembered) = journal.open(folder, chain.map(store => store.name), wanted)
   var journals = opened
-  if folder is some(path) and not options.dry_run { journal.remember(path, edit journals, wanted) }
+  if folder is some(path) and not options.dry_run {
+    journal.remember(path, edit journals, wanted, options.max_change)
+  }
+
   (journals, remembered)
 }
 
@@ -153,7 +158,7 @@ fn visit(
       and found.handover.dropped.is_empty()
   }
 
-  // The store is measured by this run's limit, and doesn't pass if any product is over it.
+  // The store is measured by this run's limit, and doesn't pass if any product is over one.
   claim before Store.survey(_, _, _, _, max_change) { max_change == options.max_change }
   claim if result.is_complete {
     last Store.survey returned found

@@ -2624,9 +2624,9 @@ test "a carried change that's over the limit is refused, and then forgotten" {
   })
 }
 
-test "a carried change isn't held to the limit of the run that listed it" {
+test "a carried change isn't held to a limit that it was listed again without" {
   with_north(() => {
-    list_while_unread("milk,0.50,,,\n", "--max-change 50")
+    for flags in ["--max-change 50", ""] { list_while_unread("milk,0.50,,,\n", flags) }
     expect run_command("{journaled("empty.csv")} {each("", "--max-change 75")}")
       == CommandResult { stdout: "North\n  Completed:\n    milk (carried): 2.00 -> 0.50\n" }
   })
@@ -2734,6 +2734,46 @@ test "a slip keeps its limit in a store that was down" {
     expect run_command("{journaled("empty.csv")} {each("", "--dry-run")}") == CommandResult {
       exit_code: 1,
       stdout: "North\n  Refused:\n    milk (carried): 2.00 -> 0.00; {over_half}\n",
+    }
+  })
+}
+
+test "a row loses its limit once any register has begun the change" {
+  with_north(() => {
+    // The registers drop to what the label shows, and 2.00 is far over the limit from there.
+    Peers.hang_by_hand("L1", "milk", "aisle 1", Tag { cents: 19 })
+    Peers.set_radio("L1", :dead)
+    if each(false, true) { Peers.jam_register("2") }
+    write_list("milk.csv", "milk,2.00,,,\n")
+    expect run_command("{quickly("milk.csv")} --max-change 50").exit_code == 1
+    expect Peers.item_prices("milk")[0] == 19
+
+    Peers.mend_register("2")
+    Peers.set_radio("L1", :works)
+    expect run_command(quickly("empty.csv")).exit_code == 0 and Peers.charged("milk") == "200"
+  })
+}
+
+test "a row keeps its limit if no register took the write for it" {
+  with_north(() => {
+    write_list("cut.csv", "tea,1.55,,,\n")
+    first = start_command(quickly("tea.csv"))
+    wait(55s)
+
+    // The rise to 3.20 reaches the registers between the second run's reading and its write.
+    for peer in ["north-1", "north-2"] { set_peer(peer, :slow(10s)) }
+    wait(8s)
+    first.signal(:kill)
+    for peer in ["north-1", "north-2"] { set_peer(peer, :ok) }
+    set_peer("north-gateway", :slow(12s))
+    since = checkpoint()
+    kill_after(15s, "{quickly("cut.csv")} --max-change 50")
+    expect was_sent("tea", since) and Peers.charged("tea") == "320"
+
+    set_peer("north-gateway", :ok)
+    expect run_command(quickly("empty.csv")) == CommandResult {
+      exit_code: 1,
+      stdout: "North\n  Refused:\n    tea (carried): 3.20 -> 1.55; {over_half}\n",
     }
   })
 }

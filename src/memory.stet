@@ -6,6 +6,7 @@
 // refuse unless it gets there first.
 import bytes { Bytes }
 import ./change { Change }
+import ./limit { KeptLimit, Percent }
 import ./progress { Progress }
 import ./shelf { Shelf }
 import ./sighting { Sighting }
@@ -47,6 +48,9 @@ pub type Memory {
   // A change has none until a run has read the store after it was listed.
   sightings: Map<Text, Sighting> = Map(),
   waits: Waits = Map(),
+
+  // Of the changes that were listed with one, until every register has accepted a write for them.
+  limits: Map<Text, KeptLimit> = Map(),
 }
 
 pub Memory is Bytes { is_saved = true }
@@ -56,7 +60,7 @@ pub spec fn Memory.is_blank(self) -> Bool { @changes.is_empty() and @waits.is_em
 pub fn Memory.new(store: Str) -> Memory { Memory { store } }
 
 // Starts a new run.
-pub fn Memory.remember(edit self, listed: Prices) {
+pub fn Memory.remember(edit self, listed: Prices, max_change: Percent?) {
   // A row replaces any change of its product, and the other changes stay.
   claim @runs == old @runs + 1
   claim every product, wanted in listed {
@@ -65,6 +69,16 @@ pub fn Memory.remember(edit self, listed: Prices) {
 
   claim every product: Text {
     listed.has(product) or @changes.get(product) == (old @changes).get(product)
+  }
+
+  // So does its limit, even if that's none.
+  claim every product: Text {
+    @limits.get(product)
+      == if listed.has(product) {
+        max_change.map(percent => KeptLimit { percent })
+      } else {
+        (old @limits).get(product)
+      }
   }
 
   // No earlier run goes on with a change that's replaced, even if this one can't read the store.
@@ -94,6 +108,10 @@ pub fn Memory.remember(edit self, listed: Prices) {
 
     @changes[product] = Remembered { wanted, run: @runs }
     _ = @sightings.swap_remove(product)
+    match max_change {
+      some(percent) => @limits[product] = KeptLimit { percent }
+      none => _ = @limits.swap_remove(product)
+    }
   }
 }
 
@@ -103,6 +121,7 @@ pub data Handover {
   dropped: Prices = Map(),    // likewise, and changed by someone else
   finished: List<Text> = [],  // products with no label, whose terms are on every register
   waits: Waits = Map(),
+  limits: Map<Text, Percent> = Map(),  // of the carried changes that no run has begun
   version: Int,
   revisions: List<Int>,
 }
@@ -118,6 +137,33 @@ fn Memory.is_changed_by_another(
   ours = seen.charged + (@unanswered.get(product) else [])
   books.any(book => book.get(product) is some(charged) and not charged.is_among(ours))
     or shelves.labels_of(product).any(label => not seen.explains(label, wanted))
+}
+
+// `revisions` has the one that each register is at.
+fn Memory.limits_of(self, carried: Prices, revisions: [Int]) -> Map<Text, Percent> {
+  claim @are_limits_of(result, carried, revisions)
+
+  var limits = Map<Text, Percent>()
+  for product, kept in @limits {
+    if carried.has(product) and kept.still_applies(revisions) { limits[product] = kept.percent }
+  }
+
+  limits
+}
+
+// Each carried change has the limit that it was listed with, until a register has begun it.
+spec fn Memory.are_limits_of(
+  self,
+  limits: Map<Text, Percent>,
+  carried: Prices,
+  revisions: [Int],
+) -> Bool {
+  every product: Text {
+    limits.get(product) == match @limits.get(product) {
+      some(kept) if carried.has(product) and kept.still_applies(revisions) => kept.percent
+      else => none
+    }
+  }
 }
 
 // `books` has each register's prices, and `revisions` the one that it's at.
@@ -156,6 +202,8 @@ pub fn Memory.hand_over(
 
   // A gateway that lists no labels doesn't show that any product has none.
   claim if shelves.is_empty() { result.finished.is_empty() }
+
+  claim @are_limits_of(result.limits, result.carried, revisions)
 
   // No time counts if anything else has written to any register.
   claim if every revision in revisions { @revisions.has(revision) } {
@@ -196,14 +244,17 @@ pub fn Memory.hand_over(
     }
   }
 
+  handover.limits = @limits_of(handover.carried, revisions)
   handover
 }
 
-// Whether it has the same changes as `before`, apart from any of `forgotten`.
+// Whether it has the same changes as `before`, with the same limits, apart from any of `forgotten`.
 spec fn Memory.loses_only(self, before: Memory, forgotten: [Text]) -> Bool {
   every product: Text {
     match @changes.get(product) {
-      some(change) => before.changes.get(product) is some(was) and was.wanted == change.wanted
+      some(change) => before.changes.get(product) is some(was)
+        and was.wanted == change.wanted
+        and @limits.get(product) == before.limits.get(product)
       none => forgotten.has(product) or not before.changes.has(product)
     }
   }
@@ -268,15 +319,30 @@ pub fn Memory.begin_write(edit self, run: Int, prices: Prices, revision: Int) {
   claim if succeeds { @owner <= run }
   claim identical(@changes, old @changes)
 
+  // The write may never reach a register, so it takes no limit away.
+  claim every product, before in old @limits {
+    @limits.get(product) is some(kept)
+      and kept.percent == before.percent
+      and every write in kept.writes {
+        before.writes.has(write) or (write == revision and prices.has(product))
+      }
+  }
+
   @check_turn(run)
   @version += 1
   @revisions.push(revision)
-  for product, sent in prices { @unanswered.get_or_insert(product, []).push_unique(sent) }
+  for product, sent in prices {
+    @unanswered.get_or_insert(product, []).push_unique(sent)
+    if edit @limits.get(product) is some(kept) { kept.writes.push(revision) }
+  }
 }
 
 // No earlier write can take effect now, since every register has moved on.
 pub fn Memory.end_write(edit self, run: Int, prices: Prices, revision: Int) {
   claim identical(@changes, old @changes)
+  claim every product: Text {
+    prices.has(product) or @limits.get(product) == (old @limits).get(product)
+  }
 
   @check_turn(run)
   @version += 1
@@ -284,6 +350,7 @@ pub fn Memory.end_write(edit self, run: Int, prices: Prices, revision: Int) {
   @unanswered = Map()
   for product, taken in prices {
     if edit @sightings.get(product) is some(seen) { seen.charged = [taken] }
+    _ = @limits.swap_remove(product)
   }
 }
 
@@ -307,6 +374,7 @@ pub fn Memory.forget(edit self, run: Int, products: [Text]) {
     before = (old @changes).get(product)
     is_forgotten = products.has(product) and before is some(change) and change.run <= run <= @owner
     @changes.get(product) == if is_forgotten { none } else { before }
+      and (is_forgotten or @limits.get(product) == (old @limits).get(product))
   }
 
   for product in products {
@@ -314,6 +382,7 @@ pub fn Memory.forget(edit self, run: Int, products: [Text]) {
       _ = @changes.swap_remove(product)
       _ = @sightings.swap_remove(product)
       _ = @waits.swap_remove(product)
+      _ = @limits.swap_remove(product)
       @version += 1
     }
   }

@@ -1,6 +1,6 @@
 // Turns the price list into one store's groups of changes.
 import ./change { Change }
-import ./limit { Percent, is_exceeded, is_outside }
+import ./limit { Limits, Percent }
 import ./shelf { Label, Shelf }
 import ./terms { Offer, Prices }
 import ./ties { Group, is_one_group, tie_by_offers, times_in }
@@ -17,7 +17,7 @@ pub spec data Source {
   wanted: Prices,
   books: List<Prices>,
   shelves: Shelf,
-  max_change: Percent?,
+  limits: Limits,
   allowed: Prices,
   changes: List<Change>,
 }
@@ -60,21 +60,20 @@ pub type Plan {
   }
   claim every refusal in @refusals {
     match refusal.reason {
-      :over_limit(percent) => @source.max_change == percent and refusal.group.size == 1
+      :over_limit(percent) =>
+        refusal.group is [only] and @source.limits.is_smallest(only.product, percent)
       :offer_kept(offer, kept_by) => is_one_group(refusal.group, @source.changes)
         and ends(refusal.group, offer)
         and keeps(kept_by, offer, @source.allowed, @source.books)
     }
   }
 
-spec fn is_over(product: Text, wanted: Prices, books: [Prices], max_change: Percent?) -> Bool {
-  max_change is some(percent)
-    and wanted.get(product) is some(row)
-    and is_outside(percent, product, row.cents, books)
+spec fn is_over(product: Text, wanted: Prices, books: [Prices], limits: Limits) -> Bool {
+  wanted.get(product) is some(row) and limits.are_broken(product, row.cents, books)
 }
 
 pub spec fn Source.is_over_limit(self, product: Text) -> Bool {
-  is_over(product, @wanted, @books, @max_change)
+  is_over(product, @wanted, @books, @limits)
 }
 
 pub spec fn is_refused_as_over(product: Text, refusals: [Refusal]) -> Bool {
@@ -133,13 +132,13 @@ pub fn Plan.of(
   take wanted: Prices,
   books: [Prices],
   shelves: Shelf,
-  max_change: Percent? = none,
+  limits: Limits = Limits {},
 ) -> Plan {
-  claim identical(result.source.wanted, wanted) and result.source.max_change == max_change
+  claim identical(result.source.wanted, wanted) and identical(result.source.limits, limits)
   claim identical(result.source.books, books) and identical(result.source.shelves, shelves)
 
   spec listed = wanted
-  (allowed, over_limit) = apply_limit(wanted, books, shelves, max_change)
+  (allowed, over_limit) = apply_limit(wanted, books, shelves, limits)
   (changes, not_sold) = work_out_changes(allowed, books, shelves)
   kept = kept_offers(allowed, books)
   tied = tie_by_offers(changes)
@@ -168,7 +167,7 @@ pub fn Plan.of(
     groups,
     refusals: over_limit + refusals,
     not_sold,
-    source: proof_only(Source { wanted: listed, books, shelves, max_change, allowed, changes }),
+    source: proof_only(Source { wanted: listed, books, shelves, limits, allowed, changes }),
   }
 }
 
@@ -177,31 +176,33 @@ fn apply_limit(
   take wanted: Prices,
   books: [Prices],
   shelves: Shelf,
-  max_change: Percent?,
+  limits: Limits,
 ) -> (Prices, List<Refusal>) {
   claim every product: Text {
-    is_refused = is_over(product, wanted, books, max_change)
+    is_refused = is_over(product, wanted, books, limits)
     result.0.get(product) == (if is_refused { none } else { wanted.get(product) })
       and result.1.sum(refusal => times_in(refusal.group, product)) == Int(is_refused)
       and is_refused_as_over(product, result.1) == is_refused
   }
 
   claim every refusal in result.1 {
-    refusal.reason is :over_limit(percent) and max_change == percent and refusal.group.size == 1
+    refusal.reason is :over_limit(percent)
+      and refusal.group is [only]
+      and limits.is_smallest(only.product, percent)
   }
 
-  percent = max_change else return (wanted, [])
+  if limits.is_empty() { return (wanted, []) }
   var allowed: Prices = Map(), refusals = List<Refusal>()
   for product, new_terms in wanted {
     invariant every listed: Text {
       is_done = not _rest.has(listed)
-      is_refused = is_done and is_over(listed, wanted, books, max_change)
+      is_refused = is_done and is_over(listed, wanted, books, limits)
       allowed.get(listed) == (if is_done and not is_refused { wanted.get(listed) } else { none })
         and refusals.sum(refusal => times_in(refusal.group, listed)) == Int(is_refused)
         and is_refused_as_over(listed, refusals) == is_refused
     }
 
-    if is_exceeded(percent, product, new_terms.cents, books) {
+    if limits.find_broken(product, new_terms.cents, books) is some(percent) {
       change = Change.of(product, new_terms, books, shelves) else panic("a register has its price")
       refusals.push(Refusal { group: [change], reason: :over_limit(percent) })
     } else {

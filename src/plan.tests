@@ -2,7 +2,7 @@ import ./samples { four_for_three, price, three_for_two }
 import ./terms { Terms }
 
 fn plan_for(wanted: [(Text, Terms)], book: [(Text, Terms)], max_change: Percent? = none) -> Plan {
-  Plan.of(Map.of_pairs(wanted), [Map.of_pairs(book)], Shelf.of([]), max_change)
+  Plan.of(Map.of_pairs(wanted), [Map.of_pairs(book)], Shelf.of([]), Limits { own: max_change })
 }
 
 fn Plan.grouping(self) -> Text {

@@ -5,7 +5,7 @@ import system
 import tasks
 import web
 import ./devices { Book, Gateway, Register }
-import ./limit { Percent }
+import ./limit { Limits, Percent }
 import ./memory { Handover, Memory }
 import ./overcharge { Overcharge, are_all_left_by }
 import ./plan { Plan }
@@ -107,7 +107,10 @@ pub fn Store.survey(
     }
   }
 
-  claim if succeeds { result.plan.source.max_change == max_change }
+  claim if succeeds {
+    result.plan.source.limits.own == max_change
+      and identical(result.plan.source.limits.carried, result.handover.limits)
+  }
 
   claim if succeeds and memory.is_blank() {
     result.handover.carried.is_empty() and result.handover.waits.is_empty()
@@ -146,7 +149,8 @@ pub fn Store.survey(
   prices = books.map(book => book.prices)
   revisions = books.map(book => book.revision)
   handover = memory.hand_over(listed, prices, revisions, shelves)
-  plan = Plan.of(join_rows(listed, handover.carried), prices, shelves, max_change)
+  limits = Limits { own: max_change, carried: handover.limits }
+  plan = Plan.of(join_rows(listed, handover.carried), prices, shelves, limits)
   names = @registers.map(register => register.name())
   overcharges = overcharge.find_all(plan, shelves, prices, names)
   unknown = remembered.filter(product => not prices.any(book => book.has(product)))
