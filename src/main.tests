@@ -2852,3 +2852,24 @@ test "over any runs, a row is held to its own limit and to that of the run that 
     }
   })
 }
+
+// ## The grace period that a change was listed with
+
+test "a cut with no grace period doesn't shorten that of a rise which it carries" {
+  with_north(() => {
+    write_list("milk.csv", "milk,1.50,,,\n")
+    kill_after(10m, journaled("tea.csv"))
+    run = start_command("{journaled("milk.csv")} --grace 0s")
+    wait(1s)
+    expect Peers.charged("milk") == "150" and Peers.shown("milk") == "150"
+
+    expect_tea_to_rise(run, 50m - 1s, 52m)
+    expect run.stdout() == """
+      North
+        Completed:
+          milk: 2.00 -> 1.50
+          tea (carried): 3.00 -> 3.20
+
+      """
+  })
+}
