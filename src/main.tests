@@ -2873,3 +2873,46 @@ test "a cut with no grace period doesn't shorten that of a rise which it carries
       """
   })
 }
+
+table Patience | grace: Duration {
+  hasty        | shopping_time
+  usual        | 3m
+  patient      | 6m
+}
+
+// The next run starts `minutes` after this one, which is still going unless it's cut short or
+// blind.
+data Leg { lists_tea: Bool, patience: Patience, course: Course, minutes: Misses }
+
+test "over any runs, a rise waits out the grace period that it was last listed with" (
+  first: Patience,
+  legs: [Leg; 4],
+) {
+  set_time_limit(120s)
+  with_north(() => {
+    config = read_file("north.json") else panic("the scene wrote it")
+    write_file("blind.json", config.replace(peer_address("north-gateway"), peer_address("nowhere")))
+    set_peer("nowhere", :status(404), optional: true)
+
+    var grace = first.grace, waited = 0s
+    opening = Leg { lists_tea: true, patience: first, course: :finishes, minutes: 0 }
+    for leg in [opening] + legs[..] {
+      if Peers.charged("tea") != "300" { break }
+      if leg.lists_tea { grace = leg.patience.grace }
+      list = if leg.lists_tea { "tea.csv" } else { "empty.csv" }
+      stores = if leg.course is :blind { "blind.json" } else { "north.json" }
+      run = start_command("{list} --stores {stores} --journal journal --grace {leg.patience.grace}")
+      for _ in 0..=leg.minutes * 6 {
+        wait(10s)
+        waited += 10s
+        expect waited >= grace or Peers.charged("tea") == "300"
+        if leg.course is :cut_short and run.exit_code() is none { run.signal(:kill) }
+      }
+    }
+
+    // Nor does it wait for longer than anyone asked.
+    run = start_command("{journaled("empty.csv")} --grace 0s")
+    if waited < grace { expect run.wait_for_exit(grace - waited) is none }
+    expect run.wait_for_exit(min(waited, grace) + 1m) == 0 and Peers.charged("tea") == "320"
+  })
+}
