@@ -34,7 +34,8 @@
 16. A run never sends a register or a label anything for a product that's over its limit in that store,
     and always reports it.
 17. A product is never said to be over the limit when it's within it at every register.
-18. Leaving `--max-change` off a run never weakens what a change that it only carries was listed with.
+18. Leaving `--max-change` off a run, or shortening its `--grace`, never weakens what a change that it
+    only carries was listed with.
 
 ## Other rules
 
@@ -129,8 +130,12 @@ With a journal:
   the store while a later run is reading it, or just before that run's first write, the later run reads
   the store again.
 - A change that's carried, or listed again with the same terms, keeps the grace time that runs have
-  watched it wait, toward the new run's `--grace`. Its labels still have to confirm again. If devices
-  answer promptly, a handover loses two minutes at most.
+  watched it wait. Its labels still have to confirm again. If devices answer promptly, a handover loses
+  two minutes at most.
+- Every change that the report marks `(carried)` counts toward the longest grace period, even a cut or
+  one that's refused. One that's dropped doesn't.
+- If a later run lists the same terms with a longer grace period and doesn't take the store over, the
+  earlier run reads the store again when that change falls due, and goes by the longer one.
 - The grace period starts again for a whole group if any of its changes is new or has other terms, if
   any of its labels is new, has gone blank or hadn't confirmed, or if anything but this journal's runs
   has written to any register in the store.

@@ -124,6 +124,9 @@ run has changed the labels` needs nobody to look at a label. After a crash, or o
 been replaced, run a list with only its header. Add `--dry-run` to see what it would carry.
 
 - A row replaces any remembered change of its product. So to call a change off, list the old terms.
+- A change keeps the grace period that it was last listed with. In each store, a run goes by the longest
+  of its own and those of the changes that it carries there. To shorten a wait, list the change again.
+- A change in an old journal has no limit or grace period of its own.
 - If someone else has changed a carried product, its change is listed under `Dropped`, and forgotten.
   There's a limit: **a change that was listed while its store couldn't be read is carried, even over a
   price that someone has set by hand since.** Nothing shows whether they did so before or after the list.

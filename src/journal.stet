@@ -82,14 +82,20 @@ pub fn open(folder: Path?, stores: [Text], listed: Prices) -> (List<Journal>, Li
   (journals, unlisted.keys().sorted())
 }
 
-pub fn remember(folder: Path, edit journals: [Journal], listed: Prices, max_change: Percent?) {
+pub fn remember(
+  folder: Path,
+  edit journals: [Journal],
+  listed: Prices,
+  max_change: Percent?,
+  grace: Duration,
+) {
   {
     io.make_folders(folder)
 
     // Runs take their numbers one at a time, so they come in the same order in every store.
     _lock = io.lock("{folder}/")
     for edit journal in journals {
-      journal.change((edit memory) => memory.remember(listed, max_change))
+      journal.change((edit memory) => memory.remember(listed, max_change, grace))
       journal.run = journal.read().runs
     }
   } catch io.Error(e) {
@@ -113,8 +119,8 @@ pub fn Journal.has_changed_since(self, survey: Survey) -> Bool {
 pub fn Journal.is_taken_over(self) -> Bool { @read().owner > @run }
 
 // Call these before a write goes to any register, and once they've all accepted it.
-pub fn Journal.begin_write(self, prices: Prices, revision: Int) {
-  @change((edit memory) => memory.begin_write(@run, prices, revision))
+pub fn Journal.begin_write(self, prices: Prices, revision: Int, grace: Duration) {
+  @change((edit memory) => memory.begin_write(@run, prices, revision, grace))
 }
 
 pub fn Journal.end_write(self, prices: Prices, revision: Int) {

@@ -85,9 +85,10 @@ fn load_stores(timeout: Duration) -> List<Store> {
 fn open_journals(chain: [Store], wanted: Prices, options: Options) -> (List<Journal>, List<Text>) {
   claim if options.dry_run { journal.remember never called }
   claim if succeeds and options.journal is not none and not options.dry_run {
-    last journal.remember(_, _, listed, max_change) returned _
+    last journal.remember(_, _, listed, max_change, grace) returned _
       and identical(listed, wanted)
       and max_change == options.max_change
+      and grace == options.grace
   }
 
   claim if succeeds and options.journal is none {
@@ -98,7 +99,7 @@ fn open_journals(chain: [Store], wanted: Prices, options: Options) -> (List<Jour
   (opened, remembered) = journal.open(folder, chain.map(store => store.name), wanted)
   var journals = opened
   if folder is some(path) and not options.dry_run {
-    journal.remember(path, edit journals, wanted, options.max_change)
+    journal.remember(path, edit journals, wanted, options.max_change, options.grace)
   }
 
   (journals, remembered)
@@ -116,21 +117,24 @@ fn visit(
     Register.set_prices never called and Gateway.send never called and Journal.change never called
   }
 
-  // The store is updated once, to the whole list, and with the times that were asked for.
+  // The store is updated once, to the whole list, and with the times that it and the changes
+  // which it carries were listed with.
   claim before update.run(updated, planned, timing, _) {
     identical(updated, store)
       and last Store.survey(read, listed, _, _, _) returned found
       and identical(read, store)
       and identical(listed, wanted)
       and identical(planned, found)
-      and timing.grace == options.grace
+      and timing.grace == max(options.grace, found.handover.grace)
       and timing.label_timeout == options.label_timeout
   }
 
   // Without a journal it changes only what's listed, and waits the whole grace period itself.
-  claim before update.run(_, planned, _, _) {
+  claim before update.run(_, planned, timing, _) {
     if log.is_off() {
-      planned.handover.carried.is_empty() and planned.handover.waits.is_empty()
+      planned.handover.carried.is_empty()
+        and planned.handover.waits.is_empty()
+        and timing.grace == options.grace
     }
   }
 
@@ -190,7 +194,8 @@ fn visit(
   // The report may be an hour away.
   for found in survey.overcharges { Log.line(report.warning(store.name, found)) }
 
-  timing = Timing { grace: options.grace, label_timeout: options.label_timeout }
+  grace = max(options.grace, survey.handover.grace)
+  timing = Timing { grace, label_timeout: options.label_timeout }
   outcome = update.run(store, survey, timing, log)
   done = Account.of(survey.plan, outcome.progress)
   report.of_account(store.name, done, survey, outcome.stop)

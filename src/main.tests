@@ -1,4 +1,5 @@
 // These tests run the real main against fake stores, which check the rules at every call.
+import codec
 import json
 import sim
 import server/scenarios {
@@ -2005,8 +2006,10 @@ test "the time before a crash counts toward the new grace period, and the time a
   with_north(() => {
     kill_after(40m, journaled("tea.csv"))
     wait(140m)
-    (flags, left) = each(("", 20m), ("--grace 2h", 80m), ("--grace 10m", 0s))
-    run = start_command("{journaled(each("empty.csv", "tea.csv"))} {flags}")
+    list = each("empty.csv", "tea.csv")
+    shortened = if list == "tea.csv" { 0s } else { 20m }
+    (flags, left) = each(("", 20m), ("--grace 2h", 80m), ("--grace 10m", shortened))
+    run = start_command("{journaled(list)} {flags}")
     expect_tea_to_rise(run, left, left + 2m)
   })
 }
@@ -2868,6 +2871,71 @@ test "a cut with no grace period doesn't shorten that of a rise which it carries
       North
         Completed:
           milk: 2.00 -> 1.50
+          tea (carried): 3.00 -> 3.20
+
+      """
+  })
+}
+
+test "listing a rise again gives it that run's grace period" {
+  with_north(() => {
+    write_list("both.csv", "milk,1.50,,,\ntea,3.20,,,\n")
+    kill_after(10m, journaled("tea.csv"))
+    run = start_command("{journaled("both.csv")} --grace 0s")
+    expect run.wait_for_exit(1s) == 0 and Peers.charged("tea") == "320"
+  })
+}
+
+test "a run's own rise waits as long as one that it carries, in just that store" {
+  with_stores(() => {
+    write_list("tea.csv", "tea,3.20,,,\n")
+    write_list("milk.csv", "milk,2.10,,,\n")
+    kill_after(10s, "{journaled("tea.csv")} --grace 10m")
+    run = start_command(quickly("milk.csv", "both.json"))
+    wait(10m)
+    expect Peers.charged("milk") == "200" and Peers.charged("milk", "south") == "210"
+    expect run.wait_for_exit(1m) == 0 and Peers.charged("milk") == "210"
+  })
+}
+
+test "a dropped change's grace period holds nothing up" {
+  with_north(() => {
+    write_list("milk.csv", "milk,2.10,,,\n")
+    kill_after(10s, journaled("tea.csv"))
+    Peers.set_by_hand("2", "tea", 290)
+    expect start_command(quickly("milk.csv")).wait_for_exit(2m) == 1
+    expect Peers.charged("milk") == "210"
+  })
+}
+
+test "a run that's waiting goes by a longer grace period, from one that couldn't read the store" {
+  with_north(() => {
+    kill_after(10m, journaled("tea.csv"))
+    run = start_command("{journaled("empty.csv")} --grace 0s")
+    wait(10m)
+    list_while_unread("tea,3.20,,,\n", "--grace 2h --device-timeout 1s")
+    expect_tea_to_rise(run, 100m - 10s, 102m)
+  })
+}
+
+// A run with `--max-change 50` listed milk at 0 and tea at 3.20, before a journal kept either
+// option.
+const old_journal =
+  "cea1627289cb36c97bf5b1b3b9bdba49dee6e863ec09f762437465618450a9d8c656d249de61424c321ba87416"
+    + "2282646332ab19400160eb01296b5100a4010000454e6f7274686001644374656183d1593aa98eb96162424c32"
+    + "828eb956d20182646332ab192c0160a102646332ab192c016001446d696c6b83d1593aa98eb96162424c31828e"
+    + "b956d20182646332ab18c860a102646332ab18c86001eb01296b5100a40100000464446d696c6b8207640d7201"
+    + "82646332ab0060437465618207640d720182646332ab1940016001"
+
+test "a change in an old journal has no limit or grace period of its own" {
+  with_north(() => {
+    contents = codec.from_hex(old_journal) else panic("it's hex")
+    write_file("journal/North-32e1c18d625d09df.journal", contents)
+    run = start_command(quickly("empty.csv"))
+    expect run.wait_for_exit(2m) == 0 and run.stdout() == """
+      North
+        Completed:
+          milk (carried): 2.00 -> 0.00
           tea (carried): 3.00 -> 3.20
 
       """

@@ -27,8 +27,9 @@ pub Setback is Shown {
   }
 }
 
-// `run` is the latest that has listed the change or worked on it.
-pub data Remembered { wanted: Terms, run: Int }
+// `run` is the latest that has listed the change or worked on it, and `grace` is what it was last
+// listed with. An old journal has none.
+pub data Remembered { wanted: Terms, run: Int, grace: Duration = 0s }
 
 pub type Memory {
   pub readonly store: Text,
@@ -60,11 +61,11 @@ pub spec fn Memory.is_blank(self) -> Bool { @changes.is_empty() and @waits.is_em
 pub fn Memory.new(store: Str) -> Memory { Memory { store } }
 
 // Starts a new run.
-pub fn Memory.remember(edit self, listed: Prices, max_change: Percent?) {
+pub fn Memory.remember(edit self, listed: Prices, max_change: Percent?, grace: Duration) {
   // A row replaces any change of its product, and the other changes stay.
   claim @runs == old @runs + 1
   claim every product, wanted in listed {
-    @changes.get(product) == Remembered { wanted, run: @runs }
+    @changes.get(product) == Remembered { wanted, run: @runs, grace }
   }
 
   claim every product: Text {
@@ -106,7 +107,7 @@ pub fn Memory.remember(edit self, listed: Prices, max_change: Percent?) {
       _ = @waits.swap_remove(product)
     }
 
-    @changes[product] = Remembered { wanted, run: @runs }
+    @changes[product] = Remembered { wanted, run: @runs, grace }
     _ = @sightings.swap_remove(product)
     match max_change {
       some(percent) => @limits[product] = KeptLimit { percent }
@@ -122,6 +123,7 @@ pub data Handover {
   finished: List<Text> = [],  // products with no label, whose terms are on every register
   waits: Waits = Map(),
   limits: Map<Text, Percent> = Map(),  // of the carried changes that no run has begun
+  grace: Duration = 0s,                // the longest of any change that's carried or listed
   version: Int,
   revisions: List<Int>,
 }
@@ -137,6 +139,24 @@ fn Memory.is_changed_by_another(
   ours = seen.charged + (@unanswered.get(product) else [])
   books.any(book => book.get(product) is some(charged) and not charged.is_among(ours))
     or shelves.labels_of(product).any(label => not seen.explains(label, wanted))
+}
+
+// Whether none of the products' changes was listed with a longer grace period.
+spec fn Memory.is_enough_grace(self, grace: Duration, products: Prices) -> Bool {
+  every product, change in @changes { not products.has(product) or change.grace <= grace }
+}
+
+fn Memory.longest_grace(self, products: Prices) -> Duration {
+  claim @is_enough_grace(result, products)
+  claim result == 0s
+    or any product, change in @changes { products.has(product) and change.grace == result }
+
+  var longest = 0s
+  for product, change in @changes {
+    if change.grace > longest and products.has(product) { longest = change.grace }
+  }
+
+  longest
 }
 
 // `revisions` has the one that each register is at.
@@ -203,7 +223,12 @@ pub fn Memory.hand_over(
   // A gateway that lists no labels doesn't show that any product has none.
   claim if shelves.is_empty() { result.finished.is_empty() }
 
+  // A carried change keeps what it was listed with, and nothing else makes the run wait.
   claim @are_limits_of(result.limits, result.carried, revisions)
+  claim @is_enough_grace(result.grace, result.carried)
+  claim result.grace == 0s or any product, change in @changes {
+    (listed.has(product) or result.carried.has(product)) and change.grace == result.grace
+  }
 
   // No time counts if anything else has written to any register.
   claim if every revision in revisions { @revisions.has(revision) } {
@@ -245,15 +270,17 @@ pub fn Memory.hand_over(
   }
 
   handover.limits = @limits_of(handover.carried, revisions)
+  handover.grace = max(@longest_grace(listed), @longest_grace(handover.carried))
   handover
 }
 
-// Whether it has the same changes as `before`, with the same limits, apart from any of `forgotten`.
+// Whether it has the same changes as `before`, listed with the same, apart from any of `forgotten`.
 spec fn Memory.loses_only(self, before: Memory, forgotten: [Text]) -> Bool {
   every product: Text {
     match @changes.get(product) {
       some(change) => before.changes.get(product) is some(was)
         and was.wanted == change.wanted
+        and was.grace == change.grace
         and @limits.get(product) == before.limits.get(product)
       none => forgotten.has(product) or not before.changes.has(product)
     }
@@ -315,8 +342,9 @@ pub fn Memory.take_over(edit self, run: Int, survey: Survey, first_revision: Int
   @forget(run, survey.handover.finished)
 }
 
-pub fn Memory.begin_write(edit self, run: Int, prices: Prices, revision: Int) {
-  claim if succeeds { @owner <= run }
+// `grace` is what the run goes by.
+pub fn Memory.begin_write(edit self, run: Int, prices: Prices, revision: Int, grace: Duration) {
+  claim if succeeds { @owner <= run and @is_enough_grace(grace, prices) }
   claim identical(@changes, old @changes)
 
   // The write may never reach a register, so it takes no limit away.
@@ -329,6 +357,10 @@ pub fn Memory.begin_write(edit self, run: Int, prices: Prices, revision: Int) {
   }
 
   @check_turn(run)
+
+  // A later run may have listed one of these again, and then failed to read the store.
+  if @longest_grace(prices) > grace { fail Setback.outdated }
+
   @version += 1
   @revisions.push(revision)
   for product, sent in prices {

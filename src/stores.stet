@@ -113,7 +113,9 @@ pub fn Store.survey(
   }
 
   claim if succeeds and memory.is_blank() {
-    result.handover.carried.is_empty() and result.handover.waits.is_empty()
+    result.handover.carried.is_empty()
+      and result.handover.waits.is_empty()
+      and result.handover.grace == 0s
   }
 
   claim if succeeds {

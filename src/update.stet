@@ -184,9 +184,10 @@ fn carry_out(
   // before any of them is sent a screen.
   claim before set_registers(_, prices, _, revision) {
     Journal.take_over returned _
-      and last Journal.begin_write(_, noted, number) returned _
+      and last Journal.begin_write(_, noted, number, grace) returned _
       and identical(noted, prices)
       and number == revision
+      and grace == (old progress).timing.grace
   }
 
   claim before Gateway.send(_, _) {
@@ -200,7 +201,7 @@ fn carry_out(
   // ones choose a higher revision than our screens have.
   var revision = first_revision
   interim = survey.plan.interim_prices()
-  journal.begin_write(interim, revision)
+  journal.begin_write(interim, revision, progress.timing.grace)
   set_registers(store, interim, survey.revisions, revision) catch e {
     is_refused = e.problem is :changed_by_another
     if is_refused and (store.took_earlier_write(e.device, survey) catch _ { false }) {
@@ -242,7 +243,7 @@ fn carry_out(
       }
     } else {
       next = revision + 1 + journal.revision_gap()
-      journal.begin_write(final, next)
+      journal.begin_write(final, next, progress.timing.grace)
       set_registers(store, final, List.filled(store.registers.size, revision), next)
       journal.end_write(final, next)
       revision = next
