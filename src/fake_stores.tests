@@ -38,8 +38,8 @@ type FakeStore {
   tills: Map<Text, Till>,
   labels: Map<Text, FakeLabel>,
   jammed_tills: Set<Text> = Set(),
-  accepted_keys: Set<Text> = Set(),
-  orders: Map<Text, Order> = Map(),  // by device
+  accepted_keys: Set<(Text, Text)> = Set(),  // by register
+  orders: Map<Text, Order> = Map(),          // by device
   lists_labels: Bool = true,
 
   // By register and product. The program isn't to blame for these prices until it next sets them.
@@ -123,10 +123,16 @@ fn FakeLabel.confirm(edit self) {
   }
 }
 
+// The new register starts with the prices and the revision of `model`.
+fn FakeStore.replace_till(edit self, name: Str, model: Str) {
+  @tills[name] = @tills[model]
+  @accepted_keys.retain(((register, _)) => register != name)
+}
+
 fn FakeStore.update_till(edit self, name: Str, request: PeerRequest) -> FakeResponse {
   key = request.header("idempotency-key") else return FakeResponse { status: 400 }
   if @jammed_tills.has(name) { return FakeResponse { status: 500 } }
-  if @accepted_keys.has(key) { return FakeResponse {} }
+  if @accepted_keys.has((name, key)) { return FakeResponse {} }
 
   update = json.try_decode<TillUpdate>(request.body) else panic("a malformed update")
   advertised = @promises(request.at).flat_map(promise => promise.tag.offers)
@@ -146,7 +152,7 @@ fn FakeStore.update_till(edit self, name: Str, request: PeerRequest) -> FakeResp
     _ = @set_by_hand.swap_remove((name, product))
   }
 
-  @accepted_keys.add(key)
+  @accepted_keys.add((name, key))
   FakeResponse {}
 }
 
@@ -259,6 +265,10 @@ pub fn FakeStores.hang_by_hand(edit self, id: Str, product: Str, place: Str, tag
 
 // The register keeps its prices, as if they'd been copied over, but not its revision.
 pub fn FakeStores.reset_register(edit self, name: Str) { @stores["north"].tills[name].revision = 0 }
+
+pub fn FakeStores.replace_register(edit self, name: Str, model: Str) {
+  @stores["north"].replace_till(name, model)
+}
 
 pub fn FakeStores.set_register_revision(edit self, name: Str, revision: Int) {
   @stores["north"].tills[name].revision = revision

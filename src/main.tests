@@ -1069,6 +1069,45 @@ test "a register that's reset during a run stops it, and a rerun finishes it" {
   })
 }
 
+// Register 2 is jammed, and register 1 has taken the write that's being retried there.
+fn replace_register_1_and_expect_a_stop(run: HostProcess) {
+  Peers.replace_register("1", "2")
+  Peers.mend_register("2")
+  expect run.wait_for_exit(1m) == 1
+  expect run.stdout()
+    .starts_with("North\n  Stopped: someone else has changed the prices at register 1\n  Held:\n")
+}
+
+test "no label gets a cut that a register lost by being replaced during a retry" {
+  with_north(() => {
+    write_list("milk.csv", "milk,1.50,,,\n")
+    arguments = "milk.csv --stores north.json {each("", "--journal journal")}"
+    Peers.jam_register("2")
+    since = checkpoint()
+    run = start_command(arguments)
+    wait(5s)
+    expect Peers.charged("milk") == "150 or 200"
+    replace_register_1_and_expect_a_stop(run)
+    expect sections_with(run.stdout(), "milk") == ["Held"]
+    expect not was_sent("L1", since) and Peers.shown("milk") == "200"
+
+    expect run_command(arguments).exit_code == 0
+    expect Peers.charged("milk") == "150" and Peers.shown("milk") == "150"
+  })
+}
+
+test "a rise isn't completed if a register lost it by being replaced during a retry" {
+  with_north(() => {
+    run = start_command("{command("tea.csv")} {each("", "--journal journal")}")
+    wait(55s)
+    Peers.jam_register("2")
+    wait(15s)
+    expect Peers.charged("tea") == "320 or 300"
+    replace_register_1_and_expect_a_stop(run)
+    expect sections_with(run.stdout(), "tea") == ["Held"]
+  })
+}
+
 // ## Generated weeks
 
 table Promotion | cells: Str   | summary: Str {
