@@ -34,6 +34,10 @@ fn Tag.put_in(edit self, order: Order) {
 data FakeLabel { listed: Listed, showing: Picture?, radio: Radio = :works }
 data CartItem { product: Text, tag: Tag, paid_by: Moment }
 
+// The register answers one write or check with 503, after it has answered `after` of them. The
+// other is replaced with its prices just before the retry.
+pub data Swap { register: Text, other: Text, after: Int }
+
 type FakeStore {
   tills: Map<Text, Till>,
   labels: Map<Text, FakeLabel>,
@@ -41,6 +45,7 @@ type FakeStore {
   accepted_keys: Set<(Text, Text)> = Set(),  // by register
   orders: Map<Text, Order> = Map(),          // by device
   lists_labels: Bool = true,
+  swap: Swap? = none,
 
   // By register and product. The program isn't to blame for these prices until it next sets them.
   set_by_hand: Set<(Text, Text)> = Set(),
@@ -132,6 +137,12 @@ fn FakeStore.replace_till(edit self, name: Str, model: Str) {
 fn FakeStore.update_till(edit self, name: Str, request: PeerRequest) -> FakeResponse {
   key = request.header("idempotency-key") else return FakeResponse { status: 400 }
   if @jammed_tills.has(name) { return FakeResponse { status: 500 } }
+  if edit @swap is some(swap) and swap.register == name {
+    swap.after -= 1
+    if swap.after == -1 { return FakeResponse { status: 503 } }
+    if swap.after == -2 { @replace_till(copy swap.other, name) }
+  }
+
   if @accepted_keys.has((name, key)) { return FakeResponse {} }
 
   update = json.try_decode<TillUpdate>(request.body) else panic("a malformed update")
@@ -268,6 +279,12 @@ pub fn FakeStores.reset_register(edit self, name: Str) { @stores["north"].tills[
 
 pub fn FakeStores.replace_register(edit self, name: Str, model: Str) {
   @stores["north"].replace_till(name, model)
+}
+
+pub fn FakeStores.plan_swap(edit self, take swap: Swap?) { @stores["north"].swap = swap }
+
+pub fn FakeStores.has_swapped(self) -> Bool {
+  @stores["north"].swap is some(swap) and swap.after < -1
 }
 
 pub fn FakeStores.set_register_revision(edit self, name: Str, revision: Int) {

@@ -6,7 +6,7 @@ import server/scenarios {
   CommandResult, HostProcess, PeerResponse, Peers, checkpoint, main_host, move_clock, peer_address,
   read_file, remove_file, run_command, set_disk_fault, set_peer, start_command, wait, write_file,
 }
-import ./fake_stores { Deal, FakeStores, Order, Radio, Tag, shopping_time }
+import ./fake_stores { Deal, FakeStores, Order, Radio, Swap, Tag, shopping_time }
 
 with scenarios
 
@@ -1105,6 +1105,33 @@ test "a rise isn't completed if a register lost it by being replaced during a re
     expect Peers.charged("tea") == "320 or 300"
     replace_register_1_and_expect_a_stop(run)
     expect sections_with(run.stdout(), "tea") == ["Held"]
+  })
+}
+
+const most_posts = 16
+
+test "whichever call a register is replaced during, nobody is overcharged and the report is true" {
+  set_time_limit(120s)
+  (register, other) = each(("1", "2"), ("2", "1"))
+  after = each(0..=most_posts)
+  (flags, rerun) = each(("", "weekly.csv"), ("--journal journal", "empty.csv"))
+  with_stores(() => {
+    write_list("empty.csv", "")
+    Peers.plan_swap(Swap { register, other, after })
+    run = run_command("{command()} {flags}")
+    expect after < most_posts or not Peers.has_swapped()  // So no call is left out.
+    for product in ["milk", "tea", "peach", "plum"] {
+      if sections_with(run.stdout, " {product}: ") == ["Completed"] {
+        expect Peers.charged(product) == Peers.shown(product)
+      }
+    }
+
+    stop = "  Stopped: someone else has changed the prices at register {other}\n"
+    expect run.exit_code == Int(run.stdout.contains(stop))
+
+    Peers.plan_swap(none)
+    expect run_command("{command(rerun)} {flags}").exit_code == 0
+    expect_weekly_prices()
   })
 }
 

@@ -173,7 +173,7 @@ fn carry_out(
   claim never uses Progress.count_wait except [check_labels]
 
   // No group is marked as written, and no screen is sent, until every register has said since the
-  // labels were last read that nobody else has changed it.
+  // labels were last read, and since they all had the last write, that nobody else has changed it.
   claim before Progress.complete_ready(_) { are_registers_checked() }
   claim before Gateway.send(_, _) { are_registers_checked() }
   claim before check_registers(_, revision) {
@@ -263,7 +263,8 @@ fn carry_out(
 }
 
 spec fn are_registers_checked() -> Bool {
-  after check_labels returned _ { set_registers returned _ or check_registers returned _ }
+  (after check_labels returned _ { check_registers returned _ })
+    and after set_registers returned _ { check_registers returned _ }
 }
 
 // Returns once every register has confirmed. `replaces` has the revision that each should be at.
