@@ -36,8 +36,8 @@ so ignores an offer that would cost more than the single items.
   register in the store, since only the registers know what a silent label may be showing.
 - It starts from the revision that goes with the prices that it's given, so that the next run's screens
   outrank any that are still on their way.
-- A request may name no products, and have a `revision` equal to `replaces`. A run sends that at each
-  check of the labels, to learn whether anything else has changed the register.
+- A request may name no products, and have a `revision` equal to `replaces`. A run sends that after each
+  write and at each check of the labels, to learn whether anything else has changed the register.
 
 ## The gateway
 

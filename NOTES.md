@@ -36,6 +36,8 @@
 17. A product is never said to be over the limit when it's within it at every register.
 18. Leaving `--max-change` off a run, or shortening its `--grace`, never weakens what a change that it
     only carries was listed with.
+19. No label is sent a price, and nothing is called completed, on the word of a register that was replaced
+    while another's write was being retried.
 
 ## Other rules
 
@@ -66,6 +68,8 @@
   no screen is sent and nothing new completes. At any other time it stops its store.
 - A product that no register in a store knows is skipped there, and is an error only if no store sells
   it. If just some of a store's registers lack it, they're given it.
+- A write only counts once every register has also answered a check after it. One that doesn't stops its
+  store, and the change is held. With a journal, it's then carried.
 - Registers may be replaced or reset, as DEVICES.md says. A run also guards against one that starts
   from a low revision anyway, within the limit that README.md gives.
 - A gateway that's out of reach for the whole device timeout stops its store, even in a grace period.
@@ -121,7 +125,7 @@ With a journal:
 - A new screen with the terms that a label last confirmed drops the change too, unless they're the
   wanted ones.
 - A blank label, a screen that was already on its way and a register that lacks the product drop
-  nothing. Nor do the terms from before or after a write that not every register answered.
+  nothing. Nor do the terms from before or after a write that didn't count.
 - A label that's listed again, after its gateway listed none, is compared with what a run last saw of
   it. If no run has seen it since the change was listed, only a screen that outranks that of the run
   that first read the store drops the change.

@@ -177,9 +177,9 @@ Proved:
   whatever `--max-change` says.
 - **Revisions (4).** Each write names the revision that was read or last written. A run's screens have
   a revision above the registers', and above those that their labels had confirmed at the start. That
-  it's also above the clock's time is only tested. After each reading of the labels, every register has
-  to accept a write or a check before a screen is sent or a change first completes. No register is given
-  a revision above 2^52.
+  it's also above the clock's time is only tested. No register is given a revision above 2^52.
+- **Replaced registers (19).** After each reading of the labels, and after each write has reached all of
+  the registers, every one has to accept a check before a screen is sent or a change first completes.
 - **The report's sections (5).** Once a store has been read and updated, even in part, each listed
   product is in exactly one of Completed, Held, Refused and Not sold. If it's completed, every register
   accepted exactly its new terms, and the last reading found all of its labels confirmed.

@@ -118,7 +118,7 @@ pub fn Journal.has_changed_since(self, survey: Survey) -> Bool {
 
 pub fn Journal.is_taken_over(self) -> Bool { @read().owner > @run }
 
-// Call these before a write goes to any register, and once they've all accepted it.
+// Call these before a write goes to any register, and once a check has found that they all have it.
 pub fn Journal.begin_write(self, prices: Prices, revision: Int, grace: Duration) {
   @change((edit memory) => memory.begin_write(@run, prices, revision, grace))
 }

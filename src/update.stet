@@ -172,10 +172,12 @@ fn carry_out(
   claim never uses Progress.mark_sent except [send_screens]
   claim never uses Progress.count_wait except [check_labels]
 
-  // No group is marked as written, and no screen is sent, until every register has said since the
-  // labels were last read, and since they all had the last write, that nobody else has changed it.
+  // No group is marked as written, no screen is sent and the journal counts on no write, until
+  // every register has said that nobody else has changed it. That's since the labels were last
+  // read, and since they all had the last write.
   claim before Progress.complete_ready(_) { are_registers_checked() }
   claim before Gateway.send(_, _) { are_registers_checked() }
+  claim before Journal.end_write(_, _, _) { are_registers_checked() }
   claim before check_registers(_, revision) {
     last set_registers(_, _, _, written) returned _ and written == revision
   }
@@ -211,6 +213,7 @@ fn carry_out(
     fail e
   }
 
+  check_registers(store, revision)
   journal.end_write(interim, revision)
   journal.record(progress)
   send_screens(store.gateway, edit progress)
@@ -245,6 +248,7 @@ fn carry_out(
       next = revision + 1 + journal.revision_gap()
       journal.begin_write(final, next, progress.timing.grace)
       set_registers(store, final, List.filled(store.registers.size, revision), next)
+      check_registers(store, next)
       journal.end_write(final, next)
       revision = next
     }
@@ -268,6 +272,8 @@ spec fn are_registers_checked() -> Bool {
 }
 
 // Returns once every register has confirmed. `replaces` has the revision that each should be at.
+// One may have been replaced since, with the prices of another that had yet to take the write, so
+// check them all afterward.
 fn set_registers(store: Store, prices: Prices, replaces: [Int], revision: Int) {
   claim before Register.set_prices(_, sent, _, _) { identical(sent, prices) }
   claim if succeeds {
