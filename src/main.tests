@@ -1447,11 +1447,15 @@ fn quickly(list: Str, config: Str = "north.json") -> Text {
 
 fn write_list(name: Str, rows: Str) { write_file(name, header + rows) }
 
+fn kill(run: HostProcess) {
+  run.signal(:kill)
+  expect run.wait_for_exit(1s) == 137
+}
+
 fn kill_after(time: Duration, arguments: Str) {
   run = start_command(arguments)
   wait(time)
-  run.signal(:kill)
-  expect run.wait_for_exit(1s) == 137
+  kill(run)
 }
 
 fn expect_nothing_remembered() {
@@ -2507,6 +2511,36 @@ test "over any runs, each product ends at the last price that anyone gave it" (t
     expect is_raised or not runs.any(run => run.stdout().contains("Dropped"))
     last = run_command(quickly("empty.csv"))
     expect not last.stdout.contains("(carried)") and not last.stdout.contains("Dropped")
+  })
+}
+
+// ## A run that's cut off while it remembers its list
+
+// Both stores remember a rise of tea, whose run is still waiting. off.csv calls that off.
+fn with_rise_to_call_off(scene: fn(HostProcess)) {
+  with_stores(() => {
+    write_list("tea.csv", "tea,3.20,,,\n")
+    write_list("off.csv", "tea,3.00,,,\n")
+    write_list("empty.csv", "")
+    write_file("south.json", "\{{store_json("south")}}")
+    rise = start_command(quickly("tea.csv", "both.json"))
+    wait(10s)
+    scene(rise)
+  })
+}
+
+test "a list that's called off just before Ctrl-C or a kill is called off in both stores or neither" {
+  with_rise_to_call_off(rise => {
+    kill(rise)
+    set_disk_fault(:slow(1s))
+    run = start_command(quickly("off.csv", "both.json"))
+    wait(500ms + 1s * each(0..8))
+    run.signal(each(:int, :kill))
+    set_disk_fault(:ok)
+    expect run.wait_for_exit(1m) is not none
+
+    expect run_command(quickly("empty.csv", "both.json")).exit_code == 0
+    expect Peers.charged("tea") == Peers.charged("tea", "south")
   })
 }
 
