@@ -2544,6 +2544,46 @@ test "a list that's called off just before Ctrl-C or a kill is called off in bot
   })
 }
 
+fn is_called_off(config: Str) -> Bool {
+  run = run_command("{quickly("empty.csv", config)} --dry-run")
+  expect run.exit_code == 0 and sections_with(run.stdout, "tea (carried)") == ["Planned"]
+  run.stdout.contains(" -> 3.00; ")
+}
+
+test "whatever cuts a run off, later runs of any stores go by all of its list or none" {
+  set_time_limit(120s)
+  kind = each<sim.FaultKind>(:crash, :power_loss, :error)
+  with_rise_to_call_off(rise => {
+    kill(rise)
+
+    // It can't read the stores, so every fault falls on the journal.
+    gateways = ["north-gateway", "south-gateway"]
+    for peer in gateways { set_peer(peer, :status(404), optional: true) }
+    run = simulate(only: [kind], () => run_command(quickly("off.csv", "both.json")))
+    for peer in gateways { set_peer(peer, :ok) }
+
+    is_off = is_called_off("north.json")
+    expect is_called_off("south.json") == is_off and (is_off or run.stdout.is_empty())
+    for store in ["north", "south"] {
+      expect run_command(quickly("empty.csv", "{store}.json")).exit_code == 0
+      expect Peers.charged("tea", store) == if is_off { "300" } else { "320" }
+    }
+  })
+}
+
+test "a run that's waiting goes by all or none of a list whose run was killed" {
+  with_rise_to_call_off(rise => {
+    set_disk_fault(:slow(1s))
+    run = start_command(quickly("off.csv", "both.json"))
+    wait(500ms + 1s * each(0..8))
+    kill(run)
+    set_disk_fault(:ok)
+
+    expect rise.wait_for_exit(2m) is not none
+    expect Peers.charged("tea") == Peers.charged("tea", "south")
+  })
+}
+
 // ## The limit on a change
 
 // A run in North, with the default times.
