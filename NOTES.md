@@ -38,6 +38,7 @@
     only carries was listed with.
 19. No label is sent a price, and nothing is called completed, on the word of a register that was replaced
     while another's write was being retried.
+20. My list is remembered by all of its stores or by none, whenever the run is cut off.
 
 ## Other rules
 
@@ -144,7 +145,7 @@ With a journal:
   any of its labels is new, has gone blank or hadn't confirmed, or if anything but this journal's runs
   has written to any register in the store.
 - A journal that's damaged, or can't be made, read or written, is bad input. If a write fails just
-  then, the stores before it in the stores file have still remembered the list.
+  then, the list may still have been remembered, by all of its stores.
 - If writing fails later, that store stops. If it fails after the report, the exit code is 1, and the
   next run reports those changes again.
 - A dry run neither makes nor changes the journal, so it doesn't find out whether it can be written.

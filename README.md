@@ -133,9 +133,11 @@ been replaced, run a list with only its header. Add `--dry-run` to see what it w
 - While a store's gateway lists no labels, a change that's held for having no label goes on being carried.
 - The grace period starts again if the terms or the labels have changed, or if anything else has
   written to a register in that store. [NOTES.md](NOTES.md) has the exact rules.
+- However a run is cut off, all of its stores remember its list, or none does. `--dry-run` shows which.
 - A store is known by its name, so one that's renamed leaves its changes behind.
 - A damaged file stops every run that includes its store, and the message names it. Remove it, and
-  list that store's unfinished changes again.
+  list that store's unfinished changes again. `lists.backlog`, which a run that was cut off may leave, is
+  for every store. If you have to remove that, run the list that was cut off again.
 
 ## What's proved, and what's tested
 

@@ -1,8 +1,9 @@
 // Keeps each store's Memory in a file of its own, so that one store's writes never hold up another.
-import bytes
+import bytes { Anywhere, Bytes }
 import crc
 import io
 import xxh
+import ./backlog { Backlog, Entry }
 import ./limit { Percent }
 import ./memory { Memory, Setback }
 import ./progress { Progress }
@@ -13,10 +14,13 @@ import ./terms { Prices }
 // of the next few, which a change by hand or a run without the journal would take.
 const revision_gap = 137
 
-// One run's use of one store's file. Without a file, nothing is remembered.
-pub type Journal { store: Text, file: Path? = none, run: Int = 0 }
+// It's only there while a run is remembering its list, or after one was cut off.
+const backlog_name = "lists.backlog"
 
-pub spec fn Journal.is_off(self) -> Bool { @file is none }
+// One run's use of one store's file. Without a folder, nothing is remembered.
+pub type Journal { store: Text, folder: Path? = none, run: Int = 0 }
+
+pub spec fn Journal.is_off(self) -> Bool { @folder is none }
 
 // A store may be called anything, and a disk may ignore case, so it's the hash that sets it apart.
 fn file_name(store: Str) -> Text {
@@ -24,39 +28,62 @@ fn file_name(store: Str) -> Text {
 }
 
 // A checksum comes first, since a damaged price would still decode.
-fn encode(memory: Memory) -> List<u8> {
-  body = bytes.encode(memory)
+fn encode<T: Bytes<Anywhere>>(value: T) -> List<u8> {
+  body = bytes.encode(value)
   concat([crc.crc32(0, body).be_bytes(), body])
 }
 
-fn Journal.decode(self, saved: [u8]?) -> Memory {
-  contents = saved else return Memory.new(@store)
-  damaged = Setback.unusable("{file_name(@store)} is damaged")
-  checksum = contents.be32(0) else fail damaged
-  if checksum != crc.crc32(0, contents[4..]) { fail damaged }
+fn decode<T: Bytes<Anywhere> + Owned>(contents: [u8]) -> T? {
+  checksum = try contents.be32(0)
+  if checksum != crc.crc32(0, contents[4..]) { return none }
+  bytes.try_decode<T>(contents[4..])
+}
 
-  memory = bytes.try_decode<Memory>(contents[4..]) else fail damaged
-  if memory.store != @store { fail damaged }
+fn damaged(name: Str) -> Setback { :unusable("{name} is damaged") }
+
+fn read_if_there(file: Path) -> List<u8>? {
+  io.read(file) catch e {
+    if e.reason is :missing { return none }
+    fail Setback.unusable(e.unquoted())
+  }
+}
+
+// Read this before a store's file. The other way round, a list could move between the two unseen.
+fn read_backlog(folder: Path) -> Backlog {
+  contents = read_if_there("{folder}/{backlog_name}") else return Backlog {}
+  decode<Backlog>(contents) else fail damaged(backlog_name)
+}
+
+fn save_backlog(folder: Path, backlog: Backlog) {
+  file: Path = "{folder}/{backlog_name}"
+  if backlog.entries.is_empty() { io.remove(file) } else { io.save(file, encode(backlog)) }
+}
+
+fn Journal.memory_from(self, saved: [u8]?, backlog: Backlog) -> Memory {
+  var memory = Memory.new(@store)
+  if saved is some(contents) {
+    memory = decode<Memory>(contents) else fail damaged(file_name(@store))
+    if memory.store != @store { fail damaged(file_name(@store)) }
+  }
+
+  backlog.catch_up(edit memory)
   memory
 }
 
 pub fn Journal.read(self) -> Memory {
   claim if @is_off() { succeeds and result.is_blank() }
 
-  file = @file else return Memory.new(@store)
-  saved = io.read(file) catch e {
-    if e.reason is :missing { return @decode(none) }
-    fail Setback.unusable(e.unquoted())
-  }
-
-  @decode(saved)
+  folder = @folder else return Memory.new(@store)
+  backlog = read_backlog(folder)
+  @memory_from(read_if_there("{folder}/{file_name(@store)}"), backlog)
 }
 
 // Runs take turns at this, and a crash leaves the old file or the new one.
 fn Journal.change<E>(self, change: readonly fn(edit Memory) fails E) {
-  file = @file else return
-  io.update(file, saved => {
-    var memory = @decode(saved)
+  folder = @folder else return
+  backlog = read_backlog(folder)
+  io.update("{folder}/{file_name(@store)}", saved => {
+    var memory = @memory_from(saved, backlog)
     change(edit memory)
     encode(memory)
   }) catch io.Error(e) {
@@ -74,7 +101,7 @@ pub fn open(folder: Path?, stores: [Text], listed: Prices) -> (List<Journal>, Li
 
   var journals = List<Journal>(), unlisted = Set<Text>()
   for store in stores {
-    journal = Journal { store, file: folder.map(path => "{path}/{file_name(store)}") }
+    journal = Journal { store, folder }
     unlisted.extend(journal.read().changes.keys().filter(product => not listed.has(product)))
     journals.push(journal)
   }
@@ -89,22 +116,40 @@ pub fn remember(
   max_change: Percent?,
   grace: Duration,
 ) {
+  // No store's file has the list until the backlog has it.
+  claim before Journal.change(_, _) {
+    last save_backlog(_, saved) returned _
+      and saved.entries.last() is some(entry)
+      and identical(entry.rows, listed)
+      and entry.max_change == max_change
+      and entry.grace == grace
+  }
+
   {
     io.make_folders(folder)
 
     // Runs take their numbers one at a time, so they come in the same order in every store.
     _lock = io.lock("{folder}/")
-    for edit journal in journals {
-      journal.change((edit memory) => memory.remember(listed, max_change, grace))
-      journal.run = journal.read().runs
+    for edit journal in journals { journal.run = journal.read().runs + 1 }
+
+    var backlog = read_backlog(folder)
+    runs = Map.of(journals, journal => (copy journal.store, journal.run))
+    backlog.entries.push(Entry { runs, rows: listed, max_change, grace })
+    save_backlog(folder, backlog)
+
+    for journal in journals {
+      journal.change((edit _memory) => {})  // Any change catches the file up.
+      backlog.cross_off(journal.store)
     }
+
+    save_backlog(folder, backlog)
   } catch io.Error(e) {
     fail Setback.unusable(e.unquoted())
   }
 }
 
 pub fn Journal.revision_gap(self) -> Size {
-  if @file is none { 0 } else { revision_gap }
+  if @folder is none { 0 } else { revision_gap }
 }
 
 // Call this before the store is changed.

@@ -2571,6 +2571,56 @@ test "whatever cuts a run off, later runs of any stores go by all of its list or
   })
 }
 
+// The disk fails once the list is in the backlog, and before it's in any store's file.
+fn leave_in_backlog(rows: Str, flags: Str = "") {
+  write_list("list.csv", rows)
+  before = journal_files().filter(((name, _)) => name.ends_with(".journal"))
+  set_disk_fault(:error_after(3), checks_next_run: false)
+  expect run_command("list.csv --stores both.json --journal journal {flags}").exit_code == 2
+  set_disk_fault(:ok)
+  expect journal_files().filter(((name, _)) => name.ends_with(".journal")) == before
+}
+
+test "lists that were cut off keep their order, limits and grace periods, until each store has them" {
+  with_rise_to_call_off(rise => {
+    kill(rise)
+    leave_in_backlog("tea,3.30,,,\nmilk,0,,,\n", "--max-change 50 --grace 0s")
+    leave_in_backlog("tea,3.40,,,\n", "--grace 5m")
+    for store in ["north", "south"] {
+      expect journal_files().size == 3
+      run = start_command(quickly("empty.csv", "{store}.json"))
+      expect run.wait_for_exit(5m) is none and run.wait_for_exit(1m) == 1 and run.stdout() == """
+        {store}
+          Completed:
+            tea (carried): 3.00 -> 3.40
+          Refused:
+            milk (carried): 2.00 -> 0.00; {over_half}
+
+        """
+    }
+
+    expect journal_files().size == 2
+    expect run_command(quickly("empty.csv", "both.json"))
+      == CommandResult { stdout: "north\n\nsouth\n" }
+  })
+}
+
+test "after a run was cut off, a damaged file stops just the runs that need it" {
+  with_rise_to_call_off(rise => {
+    kill(rise)
+    leave_in_backlog("tea,3.00,,,\n")
+    [(backlog, _), _, (south, _)] = journal_files().sorted() else panic("three files")
+    write_file("journal/{south}", "damaged")
+    expect run_command(quickly("empty.csv")).exit_code == 0 and Peers.shown("tea") == "300"
+
+    write_file("journal/{backlog}", "damaged")
+    expect run_command("{quickly("empty.csv")} {each("", "--dry-run")}") == CommandResult {
+      exit_code: 2,
+      stderr: "reprice: can't use the journal: {backlog} is damaged\n",
+    }
+  })
+}
+
 test "a run that's waiting goes by all or none of a list whose run was killed" {
   with_rise_to_call_off(rise => {
     set_disk_fault(:slow(1s))

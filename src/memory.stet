@@ -61,9 +61,11 @@ pub spec fn Memory.is_blank(self) -> Bool { @changes.is_empty() and @waits.is_em
 pub fn Memory.new(store: Str) -> Memory { Memory { store } }
 
 // Starts a new run.
-pub fn Memory.remember(edit self, listed: Prices, max_change: Percent?, grace: Duration) {
+pub fn Memory.remember(edit self, run: Int, listed: Prices, max_change: Percent?, grace: Duration) {
+  proved require run > @runs
+
   // A row replaces any change of its product, and the other changes stay.
-  claim @runs == old @runs + 1
+  claim @runs == run
   claim every product, wanted in listed {
     @changes.get(product) == Remembered { wanted, run: @runs, grace }
   }
@@ -87,7 +89,7 @@ pub fn Memory.remember(edit self, listed: Prices, max_change: Percent?, grace: D
     if (old @changes).get(product) is some(before) and before.wanted != wanted { @owner == @runs }
   }
 
-  @runs += 1
+  @runs = run
   @version += 1
   for product, wanted in listed {
     invariant every other: Text {
