@@ -3174,3 +3174,40 @@ test "over any runs, a rise waits out the grace period that it was last listed w
     expect run.wait_for_exit(min(waited, grace) + 1m) == 0 and Peers.charged("tea") == "320"
   })
 }
+
+// ## A reading that another run gets in the way of
+
+// Register 2 answers the run's reading, and then goes down. Register 1 takes an earlier run's rise
+// of tea, and only then answers. Returns both runs, while the later one is retrying register 2.
+fn read_across_a_rise(flags: Str) -> List<HostProcess> {
+  write_list("milk.csv", "milk,1.50,,,\n")
+  earlier = start_command(quickly("tea.csv"))
+  wait(55s)
+  set_peer("north-1", :slow(10s))
+  later = start_command("{quickly("milk.csv")} {flags}")
+  wait(1s)
+  set_peer("north-1", :ok)
+  set_peer("north-2", :status(503))
+  wait(15s)
+  expect Peers.charged("tea") == "320 or 300" and later.exit_code() is none
+  [earlier, later]
+}
+
+test "a rise that only one register took during a reading isn't dropped, and the next run finishes it" {
+  (flags, is_listed_again, milk) = each(
+    ("", true, "    milk (carried): 2.00 -> 1.40\n"),
+    ("", false, "    milk (carried): 2.00 -> 1.50\n"),
+    ("--dry-run", false, ""),
+  )
+  with_north(() => {
+    var runs = read_across_a_rise(flags)
+    write_list("other.csv", "milk,1.40,,,\n")
+    if is_listed_again { runs.push(start_command(quickly("other.csv"))) }
+    for run in runs { expect run.wait_for_exit(2m) == 1 }
+
+    set_peer("north-2", :ok)
+    stdout = "North\n  Completed:\n{milk}    tea (carried): 3.20 or 3.00 -> 3.20\n"
+    expect run_command(quickly("empty.csv")) == CommandResult { stdout }
+    for run in runs { expect not run.stdout().contains("Dropped") }
+  })
+}
