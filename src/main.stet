@@ -149,6 +149,9 @@ fn visit(
       and identical(reported, made)
   }
 
+  // Nothing is forgotten on the word of a reading that the journal didn't accept.
+  claim result.to_forget.is_empty() or Journal.take_over returned _
+
   // A store never passes as clean while a shopper is known to be overcharged there.
   claim if result.is_complete {
     last Store.survey returned found

@@ -5,6 +5,7 @@ import system
 import tasks
 import web
 import ./devices { Book, Gateway, Register }
+import ./journal { Journal }
 import ./limit { Limits, Percent }
 import ./memory { Handover, Memory }
 import ./overcharge { Overcharge, are_all_left_by }
@@ -147,6 +148,14 @@ pub fn Store.survey(
       }
   }
 
+  // Nobody is said to have changed a product unless the journal knew of every write that its runs
+  // had sent by the time that the devices answered.
+  claim if succeeds and not result.handover.dropped.is_empty() {
+    version = result.handover.version
+    (after Register.read_book returned _ { is_journal_at(version) })
+      and after Gateway.read_shelves returned _ { is_journal_at(version) }
+  }
+
   (books, shelves) = tasks.all(() => read_books(@registers), () => @gateway.read_shelves())
   prices = books.map(book => book.prices)
   revisions = books.map(book => book.revision)
@@ -157,6 +166,10 @@ pub fn Store.survey(
   overcharges = overcharge.find_all(plan, shelves, prices, names)
   unknown = remembered.filter(product => not prices.any(book => book.has(product)))
   Survey { plan, shelves, revisions, overcharges, handover, unknown }
+}
+
+spec fn is_journal_at(version: Int) -> Bool {
+  any Journal.read returned memory { memory.version == version }
 }
 
 fn read_books(registers: [Register]) -> List<Book> {
