@@ -134,6 +134,8 @@ With a journal:
   remembered change. The earlier run then stops, with no advice to run the list again. If it changes
   the store while a later run is reading it, or just before that run's first write, the later run reads
   the store again.
+- A reading that another run got in the way of drops nothing. If the store can't be read again, its
+  report stands, and the exit code is 1. A dry run's then begins `This plan may be out of date`.
 - A change that's carried, or listed again with the same terms, keeps the grace time that runs have
   watched it wait. Its labels still have to confirm again. If devices answer promptly, a handover loses
   two minutes at most.

@@ -157,10 +157,6 @@ pub fn Journal.take_over(self, survey: Survey, first_revision: Int) {
   @change((edit memory) => memory.take_over(@run, survey, first_revision))
 }
 
-pub fn Journal.has_changed_since(self, survey: Survey) -> Bool {
-  @read().version != survey.handover.version
-}
-
 pub fn Journal.is_taken_over(self) -> Bool { @read().owner > @run }
 
 // Call these before a write goes to any register, and once a check has found that they all have it.

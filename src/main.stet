@@ -139,7 +139,7 @@ fn visit(
   }
 
   claim update.run.calls.size <= 1
-  claim options.dry_run or Journal.read failed _ or Store.survey failed _ or update.run called
+  claim options.dry_run or Store.survey failed _ or update.run called
 
   // The report is of that update.
   claim before report.of_account(_, reported, _, _) {
@@ -181,18 +181,14 @@ fn visit(
     last Store.survey returned found and identical(reported, found)
   }
 
-  survey = store.survey(wanted, log.read(), remembered, options.max_change) catch e {
+  survey = store.survey(wanted, log, remembered, options.max_change) catch e {
     return report.of_unread_store(store.name, match e {
       DeviceError(error) => Stop.after(:device(error))
       Setback(setback) => Stop.after(:journal(setback))
     })
   }
 
-  // Another run's write may have come between reading the journal and reading the store.
-  if options.dry_run {
-    is_outdated = log.has_changed_since(survey) catch _ { true }
-    return Report { ..report.of_plan(store.name, survey), is_outdated }
-  }
+  if options.dry_run { return report.of_plan(store.name, survey) }
 
   // The report may be an hour away.
   for found in survey.overcharges { Log.line(report.warning(store.name, found)) }
@@ -201,7 +197,8 @@ fn visit(
   timing = Timing { grace, label_timeout: options.label_timeout }
   outcome = update.run(store, survey, timing, log)
   done = Account.of(survey.plan, outcome.progress)
-  report.of_account(store.name, done, survey, outcome.stop)
+  written = report.of_account(store.name, done, survey, outcome.stop)
+  if outcome.has_taken_over { written } else { Report { ..written, to_forget: [] } }
 }
 
 // If the store then can't be read, the last report stands, since some registers may have changed.

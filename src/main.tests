@@ -3211,3 +3211,48 @@ test "a rise that only one register took during a reading isn't dropped, and the
     for run in runs { expect not run.stdout().contains("Dropped") }
   })
 }
+
+test "a run that can't read the store again reports such a rise as carried" {
+  (flags, stdout) = each(
+    (
+      "",
+      """
+        North
+          Stopped: another run with this journal was changing the store
+          Held:
+            the labels haven't confirmed
+              milk: 2.00 -> 1.50
+            the labels haven't confirmed
+              tea (carried): 3.20 or 3.00 -> 3.20
+
+        """,
+    ),
+    (
+      "--dry-run",
+      """
+        North
+          This plan may be out of date
+          Planned:
+            milk: 2.00 -> 1.50; registers, then labels
+            tea (carried): 3.20 or 3.00 -> 3.20; registers, labels, grace period, then registers again
+
+        """,
+    ),
+  )
+  with_north(() => {
+    later = read_across_a_rise(flags)[1]
+    expect later.wait_for_exit(2m) == 1 and later.stdout() == stdout
+  })
+}
+
+test "a run that never took the store over forgets nothing, though a later one owns it" {
+  with_north(() => {
+    later = read_across_a_rise("--max-change 20")[1]
+    write_list("other.csv", "tea,3.10,,,\n")
+    expect run_command(quickly("other.csv")).exit_code == 1
+    expect later.wait_for_exit(1m) == 1 and sections_with(later.stdout(), "milk") == ["Refused"]
+
+    set_peer("north-2", :ok)
+    expect sections_with(run_command(quickly("empty.csv")).stdout, "milk (carried)") == ["Refused"]
+  })
+}

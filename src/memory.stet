@@ -127,6 +127,7 @@ pub data Handover {
   limits: Map<Text, Percent> = Map(),  // of the carried changes that no run has begun
   grace: Duration = 0s,                // the longest of any change that's carried or listed
   version: Int,
+  is_current: Bool,  // whether that was still the version once the store had been read
   revisions: List<Int>,
 }
 
@@ -188,13 +189,15 @@ spec fn Memory.are_limits_of(
   }
 }
 
-// `books` has each register's prices, and `revisions` the one that it's at.
+// `books` has each register's prices, and `revisions` the one that it's at. Unless this memory
+// `is_current`, they may have another run's write that it doesn't know of, so nothing is dropped.
 pub fn Memory.hand_over(
   self,
   listed: Prices,
   books: [Prices],
   revisions: [Int],
   shelves: Shelf,
+  is_current: Bool,
 ) -> Handover {
   // What's carried is the latest that was listed, and never stands in for one of this run's rows.
   claim every product, wanted in result.carried {
@@ -216,6 +219,7 @@ pub fn Memory.hand_over(
       and change.wanted == wanted
   }
 
+  claim result.version == @version and (is_current or result.dropped.is_empty())
   claim every product in result.finished {
     shelves.labels_of(product).is_empty()
       and @changes.get(product) is some(change)
@@ -239,7 +243,7 @@ pub fn Memory.hand_over(
     result.waits.is_empty()
   }
 
-  var handover = Handover { version: @version, revisions: @revisions }
+  var handover = Handover { version: @version, is_current, revisions: @revisions }
   if revisions.all(revision => @revisions.has(revision)) { handover.waits = @waits }
   unlisted = @changes.keys().filter(product => not listed.has(product)).sorted()
   for index, product in unlisted {
@@ -251,20 +255,21 @@ pub fn Memory.hand_over(
       not listed.has(done)
         and @changes.get(done) is some(change)
         and change.wanted == row
-        and not @is_changed_by_another(done, row, books, shelves)
+        and not (is_current and @is_changed_by_another(done, row, books, shelves))
     }
 
     invariant every done, row in handover.dropped {
       not listed.has(done)
         and @changes.get(done) is some(change)
         and change.wanted == row
+        and is_current
         and @is_changed_by_another(done, row, books, shelves)
     }
 
     wanted = @changes[product].wanted
     if shelves.is_known_unlabeled(product) and books.all(book => book.get(product) == wanted) {
       handover.finished.push(product)
-    } else if @is_changed_by_another(product, wanted, books, shelves) {
+    } else if is_current and @is_changed_by_another(product, wanted, books, shelves) {
       handover.dropped[product] = wanted
     } else {
       handover.carried[product] = wanted
@@ -317,13 +322,13 @@ fn Memory.note_sighting(edit self, change: Change, survey: Survey, first_revisio
 pub fn Memory.take_over(edit self, run: Int, survey: Survey, first_revision: Int) {
   // The plan was made from the latest rows, and no later run has begun.
   claim if succeeds {
-    old @version == survey.handover.version and old @owner <= run
+    survey.handover.is_current and old @version == survey.handover.version and old @owner <= run
   }
 
   claim if succeeds { @owner == run }
   claim @loses_only(old self, survey.handover.finished)
 
-  if @version != survey.handover.version { fail Setback.outdated }
+  if not survey.handover.is_current or @version != survey.handover.version { fail Setback.outdated }
   @check_turn(run)
   @owner = run
   @version += 1
@@ -401,8 +406,7 @@ pub fn Memory.record(edit self, run: Int, so_far: Progress) {
   @forget(run, so_far.done_without_labels())
 }
 
-// A change that a later run has made its own is left for that run to finish. A run that never took
-// over may have misjudged the store, so it forgets nothing.
+// A change that a later run has made its own is left for that run to finish.
 pub fn Memory.forget(edit self, run: Int, products: [Text]) {
   claim every product: Text {
     before = (old @changes).get(product)

@@ -135,7 +135,9 @@ pub fn of_plan(store: Str, survey: Survey) -> Report {
   claim result.is_complete == (survey.plan.refusals.is_empty() and survey.is_clean())
 
   plan = survey.plan
+  is_outdated = not survey.handover.is_current
   text = line(store)
+    + (if is_outdated { line("  This plan may be out of date") } else { "" })
     + findings(survey)
     + section(
       "Planned",
@@ -143,7 +145,7 @@ pub fn of_plan(store: Str, survey: Survey) -> Report {
     )
     + left_out(plan.refusals, plan.not_sold, survey)
   is_complete = plan.refusals.is_empty() and survey.is_clean()
-  Report { text, is_complete, not_sold: Set.of(plan.not_sold + survey.unknown) }
+  Report { text, is_complete, not_sold: Set.of(plan.not_sold + survey.unknown), is_outdated }
 }
 
 pub fn of_account(store: Str, done: Account, survey: Survey, stop: Stop?) -> Report {

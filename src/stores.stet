@@ -74,7 +74,10 @@ pub type Survey {
 
 // A gateway that lists no labels may have lost its list, which would hide any overcharge.
 pub fn Survey.is_clean(self) -> Bool {
-  @overcharges.is_empty() and not @shelves.is_empty() and @handover.dropped.is_empty()
+  @overcharges.is_empty()
+    and not @shelves.is_empty()
+    and @handover.dropped.is_empty()
+    and @handover.is_current
 }
 
 // The rows of `listed`, and then those of `carried`.
@@ -93,7 +96,7 @@ fn join_rows(listed: Prices, carried: Prices) -> Prices {
 pub fn Store.survey(
   self,
   listed: Prices,
-  memory: Memory,
+  journal: Journal,
   remembered: [Text],
   max_change: Percent?,
 ) -> Survey {
@@ -113,7 +116,7 @@ pub fn Store.survey(
       and identical(result.plan.source.limits.carried, result.handover.limits)
   }
 
-  claim if succeeds and memory.is_blank() {
+  claim if succeeds and journal.is_off() {
     result.handover.carried.is_empty()
       and result.handover.waits.is_empty()
       and result.handover.grace == 0s
@@ -121,8 +124,10 @@ pub fn Store.survey(
 
   claim if succeeds {
     source = result.plan.source
-    last Memory.hand_over(asked, rows, books, revisions, shelves) returned handover
-      and identical(asked, memory)
+    last Memory.hand_over(asked, rows, books, revisions, shelves, _) returned handover
+      and (any Journal.read(from) returned memory {
+        identical(from, journal) and identical(asked, memory)
+      })
       and identical(rows, listed)
       and identical(books, source.books)
       and revisions == result.revisions
@@ -156,10 +161,12 @@ pub fn Store.survey(
       and after Gateway.read_shelves returned _ { is_journal_at(version) }
   }
 
+  memory = journal.read()
   (books, shelves) = tasks.all(() => read_books(@registers), () => @gateway.read_shelves())
+  is_current = (journal.read().version == memory.version) catch _ { false }
   prices = books.map(book => book.prices)
   revisions = books.map(book => book.revision)
-  handover = memory.hand_over(listed, prices, revisions, shelves)
+  handover = memory.hand_over(listed, prices, revisions, shelves, is_current)
   limits = Limits { own: max_change, carried: handover.limits }
   plan = Plan.of(join_rows(listed, handover.carried), prices, shelves, limits)
   names = @registers.map(register => register.name())

@@ -35,7 +35,7 @@ pub fn Stop.is_by_another(self) -> Bool {
     or (self is :device(error) and error.problem is :changed_by_another)
 }
 
-pub data Outcome { progress: Progress, stop: Stop? }
+pub data Outcome { progress: Progress, stop: Stop?, has_taken_over: Bool }
 
 pub fn run(store: Store, survey: Survey, timing: Timing, journal: Journal) -> Outcome {
   // No register ever charges more than a label might be showing, or a cart might hold.
@@ -63,6 +63,10 @@ pub fn run(store: Store, survey: Survey, timing: Timing, journal: Journal) -> Ou
     every update in updates { not survey.plan.source.is_over_limit(update.product) }
   }
 
+  // Nothing is written until the store is this run's.
+  claim before set_registers(_, _, _, _) { Journal.take_over returned _ }
+  claim if result.has_taken_over { Journal.take_over returned _ }
+
   // Its revisions start above all that it read.
   claim before carry_out(_, _, _, first, _) {
     last Survey.next_revision(asked, _) returned lowest
@@ -79,7 +83,12 @@ pub fn run(store: Store, survey: Survey, timing: Timing, journal: Journal) -> Ou
 
   revision = survey.next_revision(Clock.now()) + journal.revision_gap()
   var progress = Progress.new(survey.plan, revision, survey.shelves, timing, survey.handover.waits)
-  carry_out(store, survey, journal, revision, edit progress) catch e {
+  var has_taken_over = false
+  {
+    journal.take_over(survey, revision)
+    has_taken_over = true
+    carry_out(store, survey, journal, revision, edit progress)
+  } catch e {
     var stop: Stop = match e {
       DeviceError(error) => Stop.after(:device(error))
       Setback(setback) => Stop.after(:journal(setback))
@@ -96,10 +105,10 @@ pub fn run(store: Store, survey: Survey, timing: Timing, journal: Journal) -> Ou
     }
 
     if stop.is_by_another() { progress.compare(store.read_prices_again()) }
-    return Outcome { progress, stop }
+    return Outcome { progress, stop, has_taken_over }
   }
 
-  Outcome { progress, stop: none }
+  Outcome { progress, stop: none, has_taken_over }
 }
 
 fn carry_out(
@@ -185,8 +194,7 @@ fn carry_out(
   // The journal has let each write go ahead, and knows of it. It also knows what the labels said
   // before any of them is sent a screen.
   claim before set_registers(_, prices, _, revision) {
-    Journal.take_over returned _
-      and last Journal.begin_write(_, noted, number, grace) returned _
+    last Journal.begin_write(_, noted, number, grace) returned _
       and identical(noted, prices)
       and number == revision
       and grace == (old progress).timing.grace
@@ -196,7 +204,6 @@ fn carry_out(
     Journal.record returned _ and after check_labels returned _ { Journal.record returned _ }
   }
 
-  journal.take_over(survey, first_revision)
   if survey.plan.groups.is_empty() { return }
 
   // This write is needed even if it changes no price. It shuts out earlier runs, and it makes later
