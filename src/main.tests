@@ -1428,6 +1428,29 @@ test "a bad offer or an empty stores file is bad input with a journal too" {
   })
 }
 
+test "a bad option, store or journal is bad input with a limit and a grace period too" {
+  north = `"North": {"gateway": "http://gateway.example/", "registers": {"1": "http://register.example/"}}`
+  south = `, "South": {"gateway": "http://gateway2.example/", "registers": {}}`
+  (row, more_stores, flags, message) = each<(Str, Str, Str, Str)>(
+    (
+      "milk,0",
+      "",
+      "journal --max-change 0",
+      "--max-change has to be a whole number from 1 to 1000",
+    ),
+    ("tea,3.20", "", "journal --grace soon", "--grace"),
+    ("milk,1.50", south, "journal --max-change 50 --grace 0s", "needs at least one register"),
+    ("tea,3.20", "", "notes.txt --max-change 50 --grace 2h", "can't use the journal"),
+  )
+  with_stores(() => {
+    write_list("prices.csv", "{row},,,\n")
+    write_file("stores.json", "\{{north}{more_stores}}")
+    write_file("notes.txt", "not a folder\n")
+    run = run_command("prices.csv --stores stores.json --journal {flags}")
+    expect run.exit_code == 2 and run.stdout == "" and run.stderr.contains(message)
+  })
+}
+
 test "a store with any name has a file of its own" {
   with_stores(() => {
     name = each("..", "../north", "SOUTH", "", "é".repeat(300))
