@@ -41,7 +41,8 @@ def wait_for_labels(run):
         time.sleep(0.1)
 
 
-first = subprocess.Popen(command("prices.csv"))
+# The next run goes by this one's grace period and limit.
+first = subprocess.Popen(command("prices.csv", "--grace", "10s", "--max-change", "50"))
 try:
     wait_for_labels(first)
 finally:
