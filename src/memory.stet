@@ -60,7 +60,7 @@ pub spec fn Memory.is_blank(self) -> Bool { @changes.is_empty() and @waits.is_em
 
 pub fn Memory.new(store: Str) -> Memory { Memory { store } }
 
-// Starts a new run.
+// Starts the run with this number.
 pub fn Memory.remember(edit self, run: Int, listed: Prices, max_change: Percent?, grace: Duration) {
   proved require run > @runs
 
@@ -281,7 +281,8 @@ pub fn Memory.hand_over(
   handover
 }
 
-// Whether it has the same changes as `before`, listed with the same, apart from any of `forgotten`.
+// Whether it has the same changes as `before`, with their limits and grace periods, apart from any
+// of `forgotten`.
 spec fn Memory.loses_only(self, before: Memory, forgotten: [Text]) -> Bool {
   every product: Text {
     match @changes.get(product) {

@@ -72,7 +72,8 @@ pub type Survey {
   claim identical(@shelves, @plan.source.shelves)
   claim are_all_left_by(@overcharges, @plan)
 
-// A gateway that lists no labels may have lost its list, which would hide any overcharge.
+// A gateway that lists no labels may have lost its list, which would hide any overcharge. A reading
+// that isn't current may hide someone else's change.
 pub fn Survey.is_clean(self) -> Bool {
   @overcharges.is_empty()
     and not @shelves.is_empty()
@@ -155,10 +156,12 @@ pub fn Store.survey(
 
   // Nobody is said to have changed a product unless the journal knew of every write that its runs
   // had sent by the time that the devices answered.
+  claim before Register.read_book(_) { Journal.read returned _ }
+  claim before Gateway.read_shelves(_) { Journal.read returned _ }
   claim if succeeds and not result.handover.dropped.is_empty() {
-    version = result.handover.version
-    (after Register.read_book returned _ { is_journal_at(version) })
-      and after Gateway.read_shelves returned _ { is_journal_at(version) }
+    (after Register.read_book returned _ { Journal.read returned _ })
+      and (after Gateway.read_shelves returned _ { Journal.read returned _ })
+      and every Journal.read returned memory { memory.version == result.handover.version }
   }
 
   memory = journal.read()
@@ -173,10 +176,6 @@ pub fn Store.survey(
   overcharges = overcharge.find_all(plan, shelves, prices, names)
   unknown = remembered.filter(product => not prices.any(book => book.has(product)))
   Survey { plan, shelves, revisions, overcharges, handover, unknown }
-}
-
-spec fn is_journal_at(version: Int) -> Bool {
-  any Journal.read returned memory { memory.version == version }
 }
 
 fn read_books(registers: [Register]) -> List<Book> {
