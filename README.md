@@ -154,7 +154,7 @@ Proved:
 - **No overcharge (1 to 3)** on the products that a run changes, wherever it's cut off. A label is only
   sent the listed terms, and only once every register has accepted a write that honors them. Every write
   honors the listed terms. It also honors the old ones, as read from any register or label at the start,
-  until the whole `--grace` has passed. That time only counts while every check finds the group's labels
+  until the whole grace period has passed. That time only counts while every check finds the group's labels
   confirmed, and no label advertising an offer that the group ends.
   [src/safety.stet](src/safety.stet) states this.
 - **Carried time (12).** Part of that grace period may be time that the journal handed over, but no more
@@ -163,13 +163,19 @@ Proved:
   register is at a revision that the journal doesn't have, or if there's no journal.
 - **What's carried (10, 11).** A row replaces its product's remembered change, and no other. Each other
   change is carried with its remembered terms, or dropped, or has no label and is on every register.
-  That the right ones are dropped isn't proved. None is forgotten for having no label while the gateway
-  lists none. The list goes to the journal before any store is read. A run asks the journal before each
-  write, and is refused once a later run has taken over or replaced a change.
-- **The limit (16, 17).** A product is refused as over the limit just when its new price is more than
-  this run's `--max-change` from some register's. The update then sends nothing for it, it's handed to
-  the report, and its store doesn't count as complete. A store that's read again is measured again, so
-  a product may be written after one reading and refused after the next.
+  None is dropped if the journal's version changed while the store was being read, but that the right
+  ones are dropped isn't proved. None is forgotten for having no label while the gateway lists none, and
+  a report names none to forget unless its run took the store over. The list goes to the journal before
+  any store is read. A run asks the journal before each write, and is refused once a later run has taken
+  over or replaced a change.
+- **What a carried change keeps (18).** The grace period is at least the run's `--grace`, and at least
+  what the journal has for each change that it carries. The change is measured by the limit that the
+  journal has for it, unless a register is at the revision of a write that was sent for it.
+- **The limit (16, 17).** A product is refused as over the limit just when its new price is further from
+  some register's than that limit or this run's `--max-change` allows. The refusal has the smaller. The
+  update then sends nothing for it, it's handed to the report, and its store doesn't count as complete.
+  A store that's read again is measured again, so a product may be written after one reading and refused
+  after the next.
 - **Groups (3, 6).** Of the listed products that aren't over the limit, those that share an offer, old or
   new, are in one group, and unrelated ones aren't. A group is refused just when it would end an offer
   that a product keeps at some register. Otherwise every product that has that offer at any register is
@@ -208,7 +214,11 @@ Only tested, mostly against fake stores that look for an overcharge at every cal
   time (10 to 12): no change is lost, no later price is replaced, and the time that's handed over was
   really waited. Generated histories compare each product's last price with a separate model.
 - Which changes are dropped or forgotten (13), how little time a handover loses, and the journal's files.
-  [REVIEWS.md](REVIEWS.md) has two cases that go wrong, and in one of them a change is lost.
+- That a row's limit and grace period last from run to run (18). Generated histories compare them with a
+  separate model.
+- That the checks catch a register that's replaced (19), with one replacement during each call in turn.
+  Three that pass old prices round among three registers, within one write and its check, could be missed.
+- That a list is remembered by all of its stores or none (20), through kills, power cuts and a bad disk.
 - That the order in which devices list offers changes nothing (14), with a drawn order for each device.
 - Which reason a group is given if several things hold it, or a later run has changed its labels.
 - That a completed change is taken back if someone else undoes it at a register during the run, even
