@@ -22,7 +22,8 @@
 8. A label that every register honors is never listed under Overcharging.
 9. Reporting an overcharge changes nothing at any register or label.
 10. A remembered change is never lost, even through crashes or runs at the same time. It stays until a
-    later row replaces it, or it's forgotten by the rules below.
+    later row replaces it, or it's forgotten by the rules below. That needs the journal's files to be left
+    alone while a run is going.
 11. A carried change never replaces a price that I listed later with that journal.
 12. Carried time never lets a price rise, or an offer end, before shoppers have had the whole grace
     period.
@@ -32,7 +33,7 @@
 15. The report never says that a label hasn't confirmed when the run saw it confirm this run's screen
     or a later run's at its last check.
 16. A run never sends a register or a label anything for a product that's over its limit in that store,
-    and always reports it.
+    and always reports it. That goes by each reading of the store, as below.
 17. A product is never said to be over the limit when it's within it at every register.
 18. Leaving `--max-change` off a run, or shortening its `--grace`, never weakens what a change that it
     only carries was listed with.
@@ -59,12 +60,13 @@
   another product keeps is refused whole, even its cuts. To drop a product, give the others an offer
   with a new name.
 - A product with no electronic label never rises, since it may have a paper one. Its price may fall at
-  the registers, and either change is reported as held.
+  the registers, and either change is reported as held. A dry run doesn't warn of that.
 - A run doesn't undo someone else's change at a register. A change to any product stops that store's
   run, even a harmless one to an unlisted product.
 - A label that gets no screen, since its product isn't listed, isn't sold or is over the limit, keeps
   any offer that it advertises from ending. It's listed for replacement at once.
-- If a register or the gateway can't be read, nothing changes in that store.
+- If a register or the gateway can't be read, nothing changes in that store. Over HTTPS, a reply with no
+  length can't be read unless the device ends TLS before it closes the connection.
 - A register that's out of reach during a grace period has until a rise is due to come back. Meanwhile
   no screen is sent and nothing new completes. At any other time it stops its store.
 - A product that no register in a store knows is skipped there, and is an error only if no store sells
@@ -122,7 +124,8 @@ With a journal:
   carried instead.
 - A carried change is dropped if someone else has changed its terms at a register or on a label, even
   to the old terms, or at a register to the wanted ones. It then counts as unlisted. Dropped comes
-  straight after Refused, and the exit code is 1.
+  straight after Refused, and the exit code is 1. That only holds once a run has read the product in that
+  store since it was listed.
 - A new screen with the terms that a label last confirmed drops the change too, unless they're the
   wanted ones.
 - A blank label, a screen that was already on its way and a register that lacks the product drop

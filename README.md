@@ -83,7 +83,8 @@ An overcharge looks like this:
 It exits with 0 if everything completed, 1 if the report has an overcharge or something else left to
 do, 2 for bad input and 3 if the report couldn't be printed. Changing all 50,000 products in each of 20
 stores with 10 registers took 13 s of CPU time and 2 GB. Carrying them all from a journal took 31 s and
-2.2 GB, with a file of 7 MB for each store.
+2.2 GB, with a file of 7 MB for each store. A large chain needs an open file for each device, and more:
+under a hard limit of 1,024, most of 300 stores with 10 registers failed.
 
 ## Catch a slip in the list
 
@@ -102,7 +103,10 @@ price. Nothing is rounded, and exactly the limit passes. So any rise from 0.00 i
 below 100 catches a cut to 0. Offers aren't measured, and a register that lacks the product doesn't count.
 
 - A product that's over the limit keeps its old offers. So a group that would end one of them is refused
-  too, and has to be listed again with the mended row.
+  too, and has to be listed again with the mended row. A slip also replaces any unfinished change of its
+  product, which has to be listed again.
+- A label that wrongly shows a low price still brings the registers down to it. The way back up is then
+  measured from there.
 - With a journal, a row keeps the limit that it was listed with, in each store, until a run has begun
   that change there. Listing the product again replaces the limit with that run's, or with none.
 - A run applies its own limit to carried changes too, and a refusal names the smaller of the two. So **a
@@ -123,13 +127,17 @@ The run that was waiting ends with `Stopped: a later run has taken over`. What i
 run has changed the labels` needs nobody to look at a label. After a crash, or once a dead label has
 been replaced, run a list with only its header. Add `--dry-run` to see what it would carry.
 
+An urgent cut can still be kept waiting. If a register takes longer to read than the gaps between an
+earlier run's rises, the cut waits for them all. A run that's suspended while it remembers its list holds
+up every later one.
+
 - A row replaces any remembered change of its product. So to call a change off, list the old terms.
 - A change keeps the grace period that it was last listed with. In each store, a run goes by the longest
   of its own and those of the changes that it carries there. To shorten a wait, list the change again.
 - A change in an old journal has no limit or grace period of its own.
 - If someone else has changed a carried product, its change is listed under `Dropped`, and forgotten.
-  There's a limit: **a change that was listed while its store couldn't be read is carried, even over a
-  price that someone has set by hand since.** Nothing shows whether they did so before or after the list.
+  There's a limit: **a change that was listed while its store couldn't be read, or didn't sell the
+  product, is carried, even over a price that someone has set by hand since.**
 - While a store's gateway lists no labels, a change that's held for having no label goes on being carried.
 - The grace period starts again if the terms or the labels have changed, or if anything else has
   written to a register in that store. [NOTES.md](NOTES.md) has the exact rules.
@@ -138,6 +146,7 @@ been replaced, run a list with only its header. Add `--dry-run` to see what it w
 - A damaged file stops every run that includes its store, and the message names it. Remove it, and
   list that store's unfinished changes again. `lists.backlog`, which a run that was cut off may leave, is
   for every store. If you have to remove that, run the list that was cut off again.
+- Remove or restore a file only while no run is going, or that run may forget a later run's change.
 
 ## What's proved, and what's tested
 
@@ -240,4 +249,5 @@ A run knows the journal's writes by their revisions, which skip ahead to stay cl
 one of them is lost and someone else's write has exactly its revision, that write isn't noticed.
 
 Nothing stops a person from raising a price at a register. A run that's going stops, and the next one
-reports the overcharge, or mends it if it's changing that product.
+reports the overcharge, or mends it if it's changing that product. Reports go by what labels have
+confirmed, so they miss an overcharge on a label whose confirmation was lost, even as its change is dropped.
