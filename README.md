@@ -166,21 +166,21 @@ Proved:
   until the whole grace period has passed. That time only counts while every check finds the group's labels
   confirmed, and no label advertising an offer that the group ends.
   [src/safety.stet](src/safety.stet) states this.
-- **Carried time (12).** Part of that grace period may be time that the journal handed over, but no more
+- **Carried time (2, 3).** Part of that grace period may be time that the journal handed over, but no more
   than the least for any change in the group, and only for the same terms. It doesn't count once a
   check has found a label that's new, blank or showing anyone else's screen. None is handed over if a
   register is at a revision that the journal doesn't have, or if there's no journal.
-- **What's carried (10, 11).** A row replaces its product's remembered change, and no other. Each other
+- **What's carried (8, 9).** A row replaces its product's remembered change, and no other. Each other
   change is carried with its remembered terms, or dropped, or has no label and is on every register.
   None is dropped if the journal's version changed while the store was being read, but that the right
   ones are dropped isn't proved. None is forgotten for having no label while the gateway lists none, and
   a report names none to forget unless its run took the store over. The list goes to the journal before
   any store is read. A run asks the journal before each write, and is refused once a later run has taken
   over or replaced a change.
-- **What a carried change keeps (18).** The grace period is at least the run's `--grace`, and at least
+- **What a carried change keeps (12).** The grace period is at least the run's `--grace`, and at least
   what the journal has for each change that it carries. The change is measured by the limit that the
   journal has for it, unless a register is at the revision of a write that was sent for it.
-- **The limit (16, 17).** A product is refused as over the limit just when its new price is further from
+- **The limit (11).** A product is refused as over the limit just when its new price is further from
   some register's than that limit or this run's `--max-change` allows. The refusal has the smaller. The
   update then sends nothing for it, it's handed to the report, and its store doesn't count as complete.
   A store that's read again is measured again, so a product may be written after one reading and refused
@@ -195,7 +195,7 @@ Proved:
 - **Revisions (4).** Each write names the revision that was read or last written. A run's screens have
   a revision above the registers', and above those that their labels had confirmed at the start. That
   it's also above the clock's time is only tested. No register is given a revision above 2^52.
-- **Replaced registers (19).** After each reading of the labels, and after each write has reached all of
+- **Replaced registers (13).** After each reading of the labels, and after each write has reached all of
   the registers, every one has to accept a check before a screen is sent or a change first completes.
 - **The report's sections (5).** Once a store has been read and updated, even in part, each listed
   product is in exactly one of Completed, Held, Refused and Not sold. If it's completed, every register
@@ -204,11 +204,11 @@ Proved:
   neither this run's screen nor a later run's, after waits that add up to `--label-timeout`. A wait only
   counts if the gateway had just taken a screen for that label. A leftover label gets no screen, and has
   advertised since the start an offer that the list ends.
-- **A label that's named as holding a group (15)** is one of that group's, and at the last check had
+- **A label that's named as holding a group (5)** is one of that group's, and at the last check had
   confirmed neither this run's screen nor a later run's.
 - **No giving up early.** A run that isn't stopped only ends once every group whose labels have
   confirmed is completed, and every unconfirmed or leftover label is on the list to replace.
-- **Overcharges that are left alone (7 to 9).** The labels that are handed to the report as overcharged
+- **Overcharges that are left alone (7).** The labels that are handed to the report as overcharged
   are just those of unlisted or refused products that some register, as read at the start, doesn't
   honor. A store that has one never counts as complete. No write or screen names such a product.
 - A store never counts as complete if its gateway lists no labels, or a change was dropped.
@@ -220,15 +220,15 @@ Only tested, mostly against fake stores that look for an overcharge at every cal
   same time and registers that were reset (4). Each run relies on some register still honoring whatever
   a silent label shows. One kind of reset isn't safe, as said above.
 - That the journal's rules add up over several runs, through crashes, a bad disk and runs at the same
-  time (10 to 12): no change is lost, no later price is replaced, and the time that's handed over was
+  time (2, 3, 8, 9): no change is lost, no later price is replaced, and the time that's handed over was
   really waited. Generated histories compare each product's last price with a separate model.
-- Which changes are dropped or forgotten (13), how little time a handover loses, and the journal's files.
-- That a row's limit and grace period last from run to run (18). Generated histories compare them with a
+- Which changes are dropped or forgotten (8), how little time a handover loses, and the journal's files.
+- That a row's limit and grace period last from run to run (12). Generated histories compare them with a
   separate model.
-- That the checks catch a register that's replaced (19), with one replacement during each call in turn.
+- That the checks catch a register that's replaced (13), with one replacement during each call in turn.
   Three that pass old prices round among three registers, within one write and its check, could be missed.
-- That a list is remembered by all of its stores or none (20), through kills, power cuts and a bad disk.
-- That the order in which devices list offers changes nothing (14), with a drawn order for each device.
+- That a list is remembered by all of its stores or none (14), through kills, power cuts and a bad disk.
+- That the order in which devices list offers changes nothing (10), with a drawn order for each device.
 - Which reason a group is given if several things hold it, or a later run has changed its labels.
 - That a completed change is taken back if someone else undoes it at a register during the run, even
   while another register is failing.
