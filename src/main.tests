@@ -88,6 +88,32 @@ test "a bad list of stores is refused" {
   })
 }
 
+test "a bad price, offer, address, timeout or journal is bad input, and the message names it" {
+  north = `"North": {"gateway": "http://gateway.example/", "registers": {"1": "http://register.example/"}}`
+  south = `, "South": {"gateway": "http://gateway2.example/", "registers": {"1": "http://register.example"}}`
+  (rows, more_stores, flags, message) = each<(Str, Str, Str, Str)>(
+    ("milk,1.899,,,\n", "", "", "line 2"),
+    ("peach,0.85,Yogurt,1,0.80\n", "", "--dry-run", "must be at least 2"),
+    ("milk,1.89,,,\n", south, "", "store South: http://register.example is listed twice"),
+    ("tea,3.20,,,\n", "", "--label-timeout 0s", "must be more than 0s"),
+    (
+      "tea,3.20,,,\n",
+      "",
+      "--journal bad_file",
+      "can't use the journal: North-32e1c18d625d09df.journal is damaged",
+    ),
+    ("", "", "--journal bad_backlog --dry-run", "can't use the journal: lists.backlog is damaged"),
+  )
+  with_stores(() => {
+    write_list("prices.csv", rows)
+    write_file("stores.json", "\{{north}{more_stores}}")
+    write_file("bad_file/North-32e1c18d625d09df.journal", "not a journal\n")
+    write_file("bad_backlog/lists.backlog", "not a backlog\n")
+    run = run_command("prices.csv --stores stores.json {flags}")
+    expect run.exit_code == 2 and run.stdout == "" and run.stderr.contains(message)
+  })
+}
+
 test "a check of nothing doesn't pass as clean" {
   no_registers = `{"North": {"gateway": "http://gateway.example/", "registers": {}}}`
   north = no_registers.replace(`{}`, `{"1": "http://register.example/"}`)
@@ -1108,6 +1134,20 @@ test "a rise isn't completed if a register lost it by being replaced during a re
   })
 }
 
+test "a register that's replaced after the first write isn't mistaken for an earlier run's write" {
+  with_north(() => {
+    // Register 2 misses the rise, so the journal knows both registers' revisions.
+    first = start_command(quickly("tea.csv"))
+    wait(10s)
+    Peers.jam_register("2")
+    expect first.wait_for_exit(3m) == 1 and Peers.charged("tea") == "320 or 300"
+
+    second = start_command(quickly("empty.csv"))
+    wait(5s)
+    replace_register_1_and_expect_a_stop(second)
+  })
+}
+
 const most_posts = 16
 
 test "whichever call a register is replaced during, nobody is overcharged and the report is true" {
@@ -1671,6 +1711,24 @@ test "a cut with no label is forgotten once the gateway lists any other" {
   })
 }
 
+test "a cut is held and carried if a register takes it, and then can't be checked" {
+  with_north(() => {
+    write_list("milk.csv", "milk,1.50,,,\n")
+    set_peer("north-1", :slow(2s))  // So register 2 has the cut well before it's checked.
+    since = checkpoint()
+    run = start_command(journaled("milk.csv"))
+    wait(3s)
+    set_peer("north-2", :status(503))
+    expect run.wait_for_exit(3m) == 1 and sections_with(run.stdout(), "milk") == ["Held"]
+    expect run.stdout().starts_with("North\n  Stopped: register 2 failed: ")
+    expect Peers.charged("milk") == "150" and not was_sent("L1", since)
+
+    set_peer("north-2", :ok)
+    expect run_command(journaled("empty.csv"))
+      == CommandResult { stdout: "North\n  Completed:\n    milk (carried): 1.50 -> 1.50\n" }
+  })
+}
+
 test "a change isn't forgotten if its report was lost" {
   with_north(() => {
     run = start_command(quickly("tea.csv"), has_piped_output: true)
@@ -2211,6 +2269,22 @@ test "a row with other terms waits a whole grace period, and the old ones are ne
     expect_tea_to_rise(start_command(journaled("other.csv")), 1h, 62m, "310")
     expect_nothing_remembered()
     expect not since.outgoing_calls("POST").any(call => call.contains(`"cents":320`))
+  })
+}
+
+test "a cut that was forgotten for having no label keeps the time that it waits once it has one" {
+  with_north(() => {
+    Peers.take_down("L3", Moment.from_ms(checkpoint().at))
+    write_list("yogurt.csv", "peach,0.80,Yogurt,3,2\nplum,0.90,Yogurt,3,2\n")
+    first = start_command(journaled("yogurt.csv"))
+    wait(200ms)
+    Peers.link("L3", "peach")
+    wait(40m)
+    kill(first)
+    expect not run_command("{journaled("empty.csv")} --dry-run").stdout.contains("peach")
+
+    second = start_command(journaled("yogurt.csv"))
+    expect second.wait_for_exit(20m) is none and second.wait_for_exit(2m) == 0
   })
 }
 

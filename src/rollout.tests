@@ -76,6 +76,23 @@ test "a later run is the reason only if nothing else holds the group" {
   expect ending.status == :in_doubt(reason)
 }
 
+test "a later run's screen in the group puts its silent label first, and excuses that run's offers" {
+  in_offer = price(110, [three_for_two])
+  book: Prices = Map.of_pairs([("cream", in_offer), ("milk", in_offer)])
+  group: Group = book.keys().filter_map(name => Change.of(name, price(110), [book], Shelf.of([])))
+  cream = label("cream", price(110), this_run)
+  later_milk = label("milk", price(110), this_run + 1)
+  later_kiwi = label("kiwi", in_offer, this_run + 1)
+  (labels, reason) = each<(List<Label>, Doubt)>(
+    ([old_label], :no_label("cream")),
+    ([old_label, later_milk], :unconfirmed(old_label)),
+    ([cream, new_label, later_kiwi], :advertised(three_for_two)),
+    ([cream, later_milk, later_kiwi], :overtaken),
+  )
+  var ending = Rollout.new(group, this_run, Frozen.of(Map()), Shelf.of([]))
+  expect not ending.is_ready_at(0, labels) and ending.status == :in_doubt(reason)
+}
+
 const earlier_label: Label = label("milk", price(110), this_run - 2)
 
 // The label confirmed the rise in an earlier run, 40 minutes before that ended.
