@@ -27,7 +27,7 @@ fn with_stores(scene: fn()) {
   scenarios.run(main, autostart: false, () => {
     write_file("north.json", "\{{store_json("north")}}")
     write_file("both.json", "\{{store_json("north")}, {store_json("south")}}")
-    write_file("weekly.csv", header + weekly_list)
+    write_list("weekly.csv", weekly_list)
     scene()
   })
 }
@@ -66,7 +66,7 @@ test "the plan says which side changes first" {
 
 test "a bad price list is refused" {
   with_stores(() => {
-    write_file("bad.csv", header + "milk,1,,,\nmilk,2,,,\n")
+    write_list("bad.csv", "milk,1,,,\nmilk,2,,,\n")
     expect run_command("bad.csv --stores north.json") == CommandResult {
       exit_code: 2,
       stderr: "reprice: the price list: line 3: milk is listed twice\n",
@@ -184,7 +184,7 @@ test "a silent label holds its offer's products, until it's replaced and the lis
       """
     expect Peers.charged("plum") == "85 3/200 4/300"
 
-    Peers.take_down("peach-a", Moment.from_ms(checkpoint().at))
+    take_down("peach-a")
     Peers.hang_blank("peach-b")
     expect run_command(command()).exit_code == 0
     expect_weekly_prices()
@@ -198,7 +198,7 @@ test "a dead label is announced once, and its replacement joins the same run" {
     wait(25s)
     expect run.stderr() == "north: replace label tea-a, for tea, at aisle 1\n"
 
-    Peers.take_down("tea-a", Moment.from_ms(checkpoint().at))
+    take_down("tea-a")
     Peers.hang_blank("tea-c")
     expect run.wait_for_exit(5m) == 0
     expect_weekly_prices()
@@ -217,7 +217,7 @@ test "a label that's linked after its product has completed is still sent its sc
 
 test "a rise is no longer completed if a dead label is linked while the run goes on" {
   with_stores(() => {
-    write_file("list.csv", header + "milk,2.10,,,\ntea,3.20,,,\n")
+    write_list("list.csv", "milk,2.10,,,\ntea,3.20,,,\n")
     Peers.set_radio("tea-a", :slow(90s))
     run = start_command(command("list.csv").replace("--label-timeout 40s", "--label-timeout 2m"))
     wait(2m)
@@ -253,10 +253,10 @@ test "a product has to be sold in some store, though not in all" {
   with_stores(() => {
     for register in ["1", "2"] { Peers.forget(register, "milk") }
     printed = "north\n  Not sold here:\n    milk\n\nsouth\n  Completed:\n    milk: 2.00 -> 1.80\n"
-    write_file("list.csv", header + "milk,1.80,,,\n")
+    write_list("list.csv", "milk,1.80,,,\n")
     expect run_command(command("list.csv", "both.json")) == CommandResult { stdout: printed }
 
-    write_file("list.csv", header + "mlik,1.80,,,\n")
+    write_list("list.csv", "mlik,1.80,,,\n")
     run = run_command(command("list.csv", "both.json"))
     expect run.exit_code == 1 and run.stdout.ends_with("\nNo store sells: mlik\n")
   })
@@ -272,8 +272,8 @@ test "a register that lacks one of its store's products is given it" {
 
 test "a rise with no label is held, and half of an offer can't be ended" {
   with_stores(() => {
-    Peers.take_down("milk-a", Moment.from_ms(checkpoint().at))
-    write_file("list.csv", header + "milk,2.10,,,\nplum,0.85,,,\n")
+    take_down("milk-a")
+    write_list("list.csv", "milk,2.10,,,\nplum,0.85,,,\n")
     run = run_command(command("list.csv"))
     expect run.exit_code == 1 and run.stdout == """
       north
@@ -292,7 +292,7 @@ test "a rise with no label is held, and half of an offer can't be ended" {
 test "a leftover label that keeps an offer from ending is to be replaced" {
   with_stores(() => {
     for register in ["1", "2"] { Peers.forget(register, "plum") }
-    write_file("list.csv", header + "peach,0.85,,,\n")
+    write_list("list.csv", "peach,0.85,,,\n")
     expect run_command(command("list.csv")) == CommandResult {
       exit_code: 1,
       stdout: """
@@ -308,7 +308,7 @@ test "a leftover label that keeps an offer from ending is to be replaced" {
       stderr: "north: replace label plum-a, for plum, at aisle 1\n",
     }
 
-    Peers.take_down("plum-a", Moment.from_ms(checkpoint().at))
+    take_down("plum-a")
     expect run_command(command("list.csv")).exit_code == 0
     expect Peers.charged("peach") == "85"
   })
@@ -399,7 +399,7 @@ test "Ctrl-C prints the report so far, and doesn't cut the grace period short" {
 
 test "a screen that arrives after a later run's is ignored" {
   with_stores(() => {
-    write_file("reverse.csv", header + reverse_list)
+    write_list("reverse.csv", reverse_list)
     Peers.set_radio("tea-a", :slow(5m))
     expect run_command(command("reverse.csv")).exit_code == 1
 
@@ -415,13 +415,13 @@ test "a screen that arrives after a later run's is ignored" {
 
 test "an old screen can't reach a label that has been linked again since" {
   with_stores(() => {
-    write_file("cut.csv", header + "tea,2.50,,,\n")
+    write_list("cut.csv", "tea,2.50,,,\n")
     Peers.set_radio("tea-a", :slow(10m))
     expect run_command(command("cut.csv")).exit_code == 1
 
     // The label confirms the rise, or is off the shelf for it.
     Peers.set_radio("tea-a", :works)
-    if each(false, true) { Peers.take_down("tea-a", Moment.from_ms(checkpoint().at)) }
+    if each(false, true) { take_down("tea-a") }
     expect run_command(command()).exit_code == 0
     Peers.hang_blank("tea-a")
     wait(10m)
@@ -434,7 +434,7 @@ test "an old screen can't reach a label that has been linked again since" {
 
 test "a cut made during another run's grace period isn't undone by that run's rise" {
   with_stores(() => {
-    write_file("cut.csv", header + "tea,2.50,,,\n")
+    write_list("cut.csv", "tea,2.50,,,\n")
     first = start_command(command())
     wait(20s)
 
@@ -454,7 +454,7 @@ test "a cut made during another run's grace period isn't undone by that run's ri
 
 test "a cut that a later run has replaced isn't reported as completed" {
   with_stores(() => {
-    write_file("cut.csv", header + "milk,1.50,,,\n")
+    write_list("cut.csv", "milk,1.50,,,\n")
     first = start_command(command())
     wait(20s)
     Peers.set_radio("milk-a", each(:works, :mute))
@@ -475,7 +475,7 @@ table Overlap | delay: Duration {
 test "nobody is overcharged by two opposite runs at once" (overlap: Overlap) {
   set_time_limit(120s)
   with_stores(() => {
-    write_file("reverse.csv", header + reverse_list)
+    write_list("reverse.csv", reverse_list)
     peers = ["north-1", "north-2", "north-gateway"]
     for peer in peers { set_peer(peer, :flaky(20)) }
     _ = simulate(
@@ -497,7 +497,7 @@ test "nobody is overcharged by two opposite runs at once" (overlap: Overlap) {
 
 fn play_two_lists_with_faults(left_out: [sim.FaultKind], pause: Duration) {
   with_stores(() => {
-    write_file("reverse.csv", header + reverse_list)
+    write_list("reverse.csv", reverse_list)
     simulate(except: left_out, () => {
       if run_command(command()).exit_code == 0 { expect_weekly_prices() }
       wait(pause)
@@ -580,7 +580,7 @@ fn run_with_faults(arguments: Str, faults: [Fault]) -> Int {
 test "nobody is overcharged when any three kinds of fault meet in one run" (faults: [Fault; 3]) {
   set_time_limit(120s)
   with_stores(() => {
-    write_file("reverse.csv", header + reverse_list)
+    write_list("reverse.csv", reverse_list)
     if run_with_faults(command(), faults) == 0 { expect_weekly_prices() }
     _ = run_with_faults(command("reverse.csv"), faults)
 
@@ -594,7 +594,7 @@ test "nobody is overcharged when any three kinds of fault meet in one run" (faul
 
 test "a cut that's put back before its label confirms isn't completed, and a rerun mends it" {
   with_stores(() => {
-    write_file("cut.csv", header + "milk,1.50,,,\n")
+    write_list("cut.csv", "milk,1.50,,,\n")
     Peers.set_radio("milk-a", :slow(5s))
     run = start_command(command("cut.csv"))
     wait(4.5s)
@@ -611,7 +611,7 @@ test "a cut that's put back before its label confirms isn't completed, and a rer
 
 test "a completed change that's undone during the run is held, and the others stay completed" {
   with_stores(() => {
-    write_file("list.csv", header + "milk,1.50,,,\nplum,0.80,Yogurt,3,2\ntea,3.20,,,\n")
+    write_list("list.csv", "milk,1.50,,,\nplum,0.80,Yogurt,3,2\ntea,3.20,,,\n")
     run = start_command(command("list.csv"))
     wait(10s)
     Peers.set_by_hand("2", "milk", each(200, 140))
@@ -685,7 +685,7 @@ test "a register that's only down during the grace period doesn't stop the store
 
 test "a cut isn't completed while a register can't say that it still has it" {
   with_stores(() => {
-    write_file("cut.csv", header + "milk,1.50,,,\n")
+    write_list("cut.csv", "milk,1.50,,,\n")
     Peers.set_radio("milk-a", :slow(5s))
     run = start_command(command("cut.csv"))
     wait(4.5s)
@@ -704,8 +704,8 @@ const milk_line = "milk: label L1 at aisle 1 shows 2.00, but register 2 charges 
 fn with_north(scene: fn()) {
   with_stores(() => {
     write_file("north.json", "\{{store_json("north").replace(`"north":`, `"North":`)}}")
-    write_file("tea.csv", header + "tea,3.20,,,\n")
-    write_file("empty.csv", header)
+    write_list("tea.csv", "tea,3.20,,,\n")
+    write_list("empty.csv", "")
     Peers.clear_shelves()
     Peers.hang_by_hand("L1", "milk", "aisle 1", Tag { cents: 200 })
     Peers.hang_by_hand("L2", "tea", "aisle 2", Tag { cents: 300 })
@@ -745,7 +745,7 @@ test "a price that's raised by hand during a run is reported by the rerun, until
     rerun = run_command(command("tea.csv"))
     expect rerun.exit_code == 1 and rerun.stdout.contains("  Overcharging:\n    {milk_line}\n")
 
-    write_file("milk.csv", header + "milk,2.00,,,\n")
+    write_list("milk.csv", "milk,2.00,,,\n")
     expect run_command(command("milk.csv"))
       == CommandResult { stdout: "North\n  Completed:\n    milk: 2.00 or 2.50 -> 2.00\n" }
     expect run_command(command("empty.csv")) == CommandResult { stdout: "North\n" }
@@ -755,7 +755,7 @@ test "a price that's raised by hand during a run is reported by the rerun, until
 test "an overcharge on a refused product is reported, and no device is changed" {
   with_north(() => {
     Peers.hang_by_hand("L4", "plum", "aisle 4", Tag { cents: 50, offers: [yogurt] })
-    write_file("plum.csv", header + "plum,0.60,,,\n")
+    write_list("plum.csv", "plum,0.60,,,\n")
     plum_line = "plum: label L4 at aisle 4 shows 0.50 (Yogurt 3 for 2.00),"
       + " but register 1 charges 0.85 (Yogurt 3 for 2.00)"
     since = checkpoint()
@@ -852,7 +852,7 @@ test "a store whose gateway lists no labels isn't clean" {
 test "the changes go on in a store whose gateway lists no labels" {
   with_north(() => {
     Peers.clear_shelves()
-    write_file("list.csv", header + "milk,1.50,,,\n")
+    write_list("list.csv", "milk,1.50,,,\n")
     expect run_command(command("list.csv")) == CommandResult {
       exit_code: 1,
       stdout: """
@@ -933,9 +933,9 @@ test "in any store, just the overcharges that are left alone are reported" (
       for product in ["peach", "plum"] { Peers.forget(register, product) }
     }
 
-    var list = copy header
-    for index in reverse 0..3 { list += stocks[index].set_up(stocked_products[index]) }
-    write_file("list.csv", list)
+    var rows = ""
+    for index in reverse 0..3 { rows += stocks[index].set_up(stocked_products[index]) }
+    write_list("list.csv", rows)
     before = stocked_products.map(product => Peers.snapshot(product))
     run = run_command(command("list.csv") + if is_dry_run { " --dry-run" } else { "" })
 
@@ -979,7 +979,7 @@ test "a label that missed a screen isn't blamed for the time that a register was
 
 test "a label that's linked again late in the grace period is sent its screen" {
   with_stores(() => {
-    write_file("list.csv", header + "tea,3.20,,,\n")
+    write_list("list.csv", "tea,3.20,,,\n")
     run = start_command(command("list.csv"))
     wait(50s)
     Peers.hang_blank("tea-a")
@@ -1030,7 +1030,7 @@ test "a label that works is never to be replaced, whatever else goes wrong" (mis
 
 test "registers with a lower revision than the labels can be updated" {
   with_stores(() => {
-    write_file("reverse.csv", header + reverse_list)
+    write_list("reverse.csv", reverse_list)
     expect run_command(command("reverse.csv")).exit_code == 0
 
     Peers.set_label_revision("tea-b", each(9, 1 << 50))
@@ -1065,7 +1065,7 @@ test "a store that runs out of revisions before its rise holds it, and can still
 
 test "a screen from before the registers were reset can't replace a later run's" {
   with_stores(() => {
-    write_file("cut.csv", header + "tea,2.50,,,\n")
+    write_list("cut.csv", "tea,2.50,,,\n")
     for label in ["tea-a", "tea-b"] { Peers.set_radio(label, :slow(10m)) }
     for _ in 0..2 { expect run_command(command("cut.csv")).exit_code == 1 }
 
@@ -1203,14 +1203,14 @@ const products: List<Text> = ["tea", "peach", "plum"]
 
 // Returns how the run ended, and the upset if it came in time.
 fn play(week: Week, max_change: MaxChange?) -> (CommandResult, Upset?) {
-  var list = copy header
+  var rows = ""
   for index, product in products {
     Peers.set_radio("{product}-a", week.health[index].radio)
     listing = week.listings[index] else continue
-    list += "{product},{(F64(listing.cents) / 100.0).to_fixed(2)},{listing.promotion.cells}\n"
+    rows += "{product},{(F64(listing.cents) / 100.0).to_fixed(2)},{listing.promotion.cells}\n"
   }
 
-  write_file("week.csv", list)
+  write_list("week.csv", rows)
   flags = if max_change is some(percent) { "--max-change {percent}" } else { "" }
   run = start_command("{command("week.csv")} {flags}")
   var happened: Upset? = none
@@ -1436,7 +1436,7 @@ test "a dry run or a bad list makes no journal" {
   with_north(() => {
     expect run_command("{journaled("tea.csv")} --dry-run").exit_code == 0
 
-    write_file("twice.csv", header + "tea,3.20,,,\ntea,3.10,,,\n")
+    write_list("twice.csv", "tea,3.20,,,\ntea,3.10,,,\n")
     run = run_command(journaled("twice.csv"))
     expect run.exit_code == 2 and run.stdout == "" and run.stderr.contains("tea is listed twice")
     expect journal_files().is_empty()
@@ -1525,8 +1525,10 @@ fn expect_nothing_remembered() {
   expect run_command(journaled("empty.csv")) == CommandResult { stdout: "North\n" }
 }
 
+fn take_down(label: Str) { Peers.take_down(label, Moment.from_ms(checkpoint().at)) }
+
 fn replace_label(old_id: Str, id: Str, product: Str) {
-  Peers.take_down(old_id, Moment.from_ms(checkpoint().at))
+  take_down(old_id)
   Peers.link(id, product)
 }
 
@@ -1631,7 +1633,7 @@ test "a product that one store carries is an error only if no store sells it" {
 
 test "a product with no label is forgotten once every register has its terms" {
   with_north(() => {
-    for label in ["L1", "L2"] { Peers.take_down(label, Moment.from_ms(checkpoint().at)) }
+    for label in ["L1", "L2"] { take_down(label) }
     write_list("list.csv", "milk,1.50,,,\ntea,3.20,,,\n")
     expect run_command(quickly("list.csv")).exit_code == 1
 
@@ -1906,7 +1908,7 @@ test "a run that's taken over names the label that has confirmed neither run's s
 
 test "a run that's taken over still says that a product has no label" {
   with_north(() => {
-    Peers.take_down("L4", Moment.from_ms(checkpoint().at))
+    take_down("L4")
     write_list("list.csv", "peach,0.90,Yogurt,3,2\nplum,0.90,Yogurt,3,2\ntea,3.20,,,\n")
     first = start_command(quickly("list.csv"))
     wait(20s)
@@ -2280,7 +2282,7 @@ test "a row with other terms waits a whole grace period, and the old ones are ne
 
 test "a cut that was forgotten for having no label keeps the time that it waits once it has one" {
   with_north(() => {
-    Peers.take_down("L3", Moment.from_ms(checkpoint().at))
+    take_down("L3")
     write_list("yogurt.csv", "peach,0.80,Yogurt,3,2\nplum,0.90,Yogurt,3,2\n")
     first = start_command(journaled("yogurt.csv"))
     wait(200ms)
