@@ -13,6 +13,8 @@ data Listed is Json { id: Text, product: Text, place: Text, confirmed: Picture? 
 data Till is Json { revision: Int, prices: Map<Text, Tag> }
 data TillUpdate is Json { replaces: Int, revision: Int, prices: Map<Text, Tag> }
 
+pub const yogurt: Deal = Deal { name: "Yogurt", quantity: 3, cents: 200 }
+
 // A mute label changes what it shows, but never says so.
 pub type Radio =
   | works
@@ -53,28 +55,34 @@ type FakeStore {
   carts: List<CartItem> = [],
 }
 
+// Each product has a label that has confirmed what both registers charge, and tea has a second one.
 fn FakeStore.new() -> FakeStore {
-  yogurt = Tag { cents: 85, offers: [Deal { name: "Yogurt", quantity: 3, cents: 200 }] }
   prices: Map<Text, Tag> = Map.of_pairs([
     ("milk", Tag { cents: 200, offers: [] }),
     ("tea", Tag { cents: 300, offers: [] }),
-    ("peach", yogurt),
-    ("plum", yogurt),
+    ("peach", Tag { cents: 85, offers: [yogurt] }),
+    ("plum", Tag { cents: 85, offers: [yogurt] }),
   ])
   till = Till { revision: 1, prices }
   var store = FakeStore { tills: Map.of_pairs([("1", till), ("2", till)]), labels: Map() }
-  for id in ["milk-a", "tea-a", "tea-b", "peach-a", "plum-a"] {
-    store.hang(id, Picture { revision: 1, terms: prices[id.cut('-').0] })
+  for (id, product, place) in [
+    ("L1", "milk", "aisle 1"),
+    ("L2", "tea", "aisle 2"),
+    ("L2b", "tea", "aisle 2"),
+    ("L3", "peach", "aisle 3"),
+    ("L4", "plum", "aisle 4"),
+  ] {
+    store.hang(id, product, place, prices[product])
   }
 
   store
 }
 
-// A label's id begins with its product.
-fn FakeStore.hang(edit self, id: Str, showing: Picture?) {
-  listed = Listed { id, product: id.cut('-').0, place: "aisle 1", confirmed: showing }
+// Adds or replaces a label that has confirmed `tag`, or is blank.
+fn FakeStore.hang(edit self, id: Str, product: Str, place: Str, tag: Tag?) {
+  showing = tag.map(terms => Picture { revision: 1, terms })
+  listed = Listed { id, product, place, confirmed: showing }
   @labels[id] = FakeLabel { listed, showing }
-  @in_the_air.retain(((_, message)) => message.label != id)
 }
 
 // All that a shopper who's paying now may have read on a label.
@@ -268,9 +276,7 @@ pub fn FakeStores.clear_shelves(edit self) { @stores["north"].labels = Map() }
 // Adds or replaces a label that has confirmed `tag`, whatever the registers charge, or is blank.
 pub fn FakeStores.hang_by_hand(edit self, id: Str, product: Str, place: Str, tag: Tag?) {
   edit store = @stores["north"]
-  showing = tag.map(terms => Picture { revision: 1, terms })
-  listed = Listed { id, product, place, confirmed: showing }
-  store.labels[id] = FakeLabel { listed, showing }
+  store.hang(id, product, place, tag)
   for register in store.tills.keys() { store.set_by_hand.add((register, product)) }
 }
 
@@ -302,13 +308,11 @@ pub fn FakeStores.forget(edit self, register: Str, product: Str) {
   _ = @stores["north"].tills[register].prices.swap_remove(product)
 }
 
-pub fn FakeStores.hang_blank(edit self, label: Str) { @stores["north"].hang(label, none) }
-
 // A new label, which is blank until it gets a screen.
 pub fn FakeStores.link(edit self, id: Str, product: Str) {
   edit store = @stores["north"]
-  store.hang(id, none)
-  store.labels[id].listed.product = product
+  store.hang(id, product, "aisle 1", none)
+  store.in_the_air.retain(((_, message)) => message.label != id)
 }
 
 // Someone else sends the label a screen, with the lowest revision that it takes.
@@ -344,13 +348,14 @@ fn summarize(tags: [Tag]) -> Text {
 }
 
 // What the registers charge, as in "85 3/200", or "200 or 210" if they differ.
-pub fn FakeStores.charged(self, product: Str, store: Str = "north") -> Text {
-  summarize(@stores[store].tills.map((_, till) => till.prices[product]))
+pub fn FakeStores.charged(self, product: Str, store: Str = "North") -> Text {
+  summarize(@stores[store.lower_ascii()].tills.map((_, till) => till.prices[product]))
 }
 
 // What the labels show, in the same form.
-pub fn FakeStores.shown(self, product: Str, store: Str = "north") -> Text {
-  labels = @stores[store].labels.values().filter(label => label.listed.product == product)
+pub fn FakeStores.shown(self, product: Str, store: Str = "North") -> Text {
+  labels =
+    @stores[store.lower_ascii()].labels.values().filter(label => label.listed.product == product)
   if labels.any(label => label.showing is none) { return "blank" }
   summarize(labels.filter_map(label => label.showing?.terms))
 }

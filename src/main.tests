@@ -6,7 +6,7 @@ import server/scenarios {
   CommandResult, HostProcess, PeerResponse, Peers, checkpoint, main_host, move_clock, peer_address,
   read_file, remove_file, run_command, set_disk_fault, set_peer, start_command, wait, write_file,
 }
-import ./fake_stores { Deal, FakeStores, Order, Radio, Swap, Tag, shopping_time }
+import ./fake_stores { Deal, FakeStores, Order, Radio, Swap, Tag, shopping_time, yogurt }
 
 with scenarios
 
@@ -17,17 +17,27 @@ const header = "product,price,offer,offer_quantity,offer_price\n"
 // A cut, a rise, and an offer that's replaced.
 const weekly_list = "milk,1.80,,,\ntea,3.20,,,\npeach,0.85,Yogurt,4,3\nplum,0.90,Yogurt,4,3\n"
 
-fn store_json(name: Str) -> Text {
-  lanes = json.object().put("1", peer_address("{name}-1")).put("2", peer_address("{name}-2"))
-  store = json.object().put("gateway", peer_address("{name}-gateway")).object("registers", lanes)
-  "\"{name}\": {store.finish()}"
+// One store of a stores file. `store` is the fake that its registers belong to.
+fn store_json(name: Str, store: Str, gateway: Str) -> Text {
+  lanes = json.object().put("1", peer_address("{store}-1")).put("2", peer_address("{store}-2"))
+  devices = json.object().put("gateway", peer_address(gateway)).object("registers", lanes)
+  "\"{name}\": {devices.finish()}"
 }
 
+// North and South start alike. blind.json has North, with a gateway that can't be read.
 fn with_stores(scene: fn()) {
   scenarios.run(main, autostart: false, () => {
-    write_file("north.json", "\{{store_json("north")}}")
-    write_file("both.json", "\{{store_json("north")}, {store_json("south")}}")
+    north = store_json("North", "north", "north-gateway")
+    south = store_json("South", "south", "south-gateway")
+    write_file("north.json", "\{{north}}")
+    write_file("south.json", "\{{south}}")
+    write_file("both.json", "\{{north}, {south}}")
+    write_file("blind.json", "\{{store_json("North", "north", "nowhere")}}")
+    set_peer("nowhere", :status(404), optional: true)
+
     write_list("weekly.csv", weekly_list)
+    write_list("tea.csv", "tea,3.20,,,\n")
+    write_list("empty.csv", "")
     scene()
   })
 }
@@ -36,7 +46,7 @@ fn command(list: Str = "weekly.csv", config: Str = "north.json") -> Text {
   "{list} --stores {config} --grace {shopping_time} --label-timeout 40s --device-timeout 45s"
 }
 
-fn expect_weekly_prices(store: Str = "north") {
+fn expect_weekly_prices(store: Str = "North") {
   for (product, terms) in [
     ("milk", "180"),
     ("tea", "320"),
@@ -51,7 +61,7 @@ test "the plan says which side changes first" {
   with_stores(() => {
     expect run_command("weekly.csv --stores north.json --dry-run") == CommandResult {
       stdout: """
-        north
+        North
           Planned:
             milk: 2.00 -> 1.80; registers, then labels
             tea: 3.00 -> 3.20; labels, grace period, then registers
@@ -142,7 +152,7 @@ test "cuts and new offers come at once, and rises after the grace period" {
     expect run.wait_for_exit(1m) == 0
     expect_weekly_prices()
     expect run.stdout() == """
-      north
+      North
         Completed:
           milk: 2.00 -> 1.80
           tea: 3.00 -> 3.20
@@ -165,27 +175,27 @@ test "the grace period is an hour by default" {
 
 test "a silent label holds its offer's products, until it's replaced and the list is run again" {
   with_stores(() => {
-    Peers.set_radio("peach-a", each(:dead, :mute))
+    Peers.set_radio("L3", each(:dead, :mute))
     run = run_command(command())
     expect run.exit_code == 1 and run.stdout == """
-      north
+      North
         Completed:
           milk: 2.00 -> 1.80
           tea: 3.00 -> 3.20
         Held:
-          label peach-a hasn't confirmed
+          label L3 hasn't confirmed
             peach: 0.85 (Yogurt 3 for 2.00) -> 0.85 (Yogurt 4 for 3.00)
               registers charge 0.85 (Yogurt 4 for 3.00, Yogurt 3 for 2.00)
             plum: 0.85 (Yogurt 3 for 2.00) -> 0.90 (Yogurt 4 for 3.00)
               registers charge 0.85 (Yogurt 4 for 3.00, Yogurt 3 for 2.00)
         Replace by hand:
-          aisle 1: label peach-a, for peach
+          aisle 3: label L3, for peach
 
       """
     expect Peers.charged("plum") == "85 3/200 4/300"
 
-    take_down("peach-a")
-    Peers.hang_blank("peach-b")
+    take_down("L3")
+    Peers.link("L3b", "peach")
     expect run_command(command()).exit_code == 0
     expect_weekly_prices()
   })
@@ -193,13 +203,13 @@ test "a silent label holds its offer's products, until it's replaced and the lis
 
 test "a dead label is announced once, and its replacement joins the same run" {
   with_stores(() => {
-    Peers.set_radio("tea-a", :dead)
+    Peers.set_radio("L2", :dead)
     run = start_command(command().replace("--label-timeout 40s", "--label-timeout 5s"))
     wait(25s)
-    expect run.stderr() == "north: replace label tea-a, for tea, at aisle 1\n"
+    expect run.stderr() == "North: replace label L2, for tea, at aisle 2\n"
 
-    take_down("tea-a")
-    Peers.hang_blank("tea-c")
+    take_down("L2")
+    Peers.link("L2c", "tea")
     expect run.wait_for_exit(5m) == 0
     expect_weekly_prices()
   })
@@ -209,7 +219,7 @@ test "a label that's linked after its product has completed is still sent its sc
   with_stores(() => {
     run = start_command(command())
     wait(10s)
-    Peers.hang_blank("milk-b")
+    Peers.link("L1b", "milk")
     expect run.wait_for_exit(5m) == 0
     expect_weekly_prices()
   })
@@ -218,23 +228,23 @@ test "a label that's linked after its product has completed is still sent its sc
 test "a rise is no longer completed if a dead label is linked while the run goes on" {
   with_stores(() => {
     write_list("list.csv", "milk,2.10,,,\ntea,3.20,,,\n")
-    Peers.set_radio("tea-a", :slow(90s))
+    Peers.set_radio("L2", :slow(90s))
     run = start_command(command("list.csv").replace("--label-timeout 40s", "--label-timeout 2m"))
     wait(2m)
     expect Peers.charged("milk") == "210"
 
-    Peers.hang_blank("milk-b")
-    Peers.set_radio("milk-b", :dead)
+    Peers.link("L1b", "milk")
+    Peers.set_radio("L1b", :dead)
     expect run.wait_for_exit(5m) == 1 and run.stdout() == """
-      north
+      North
         Completed:
           tea: 3.00 -> 3.20
         Held:
-          label milk-b hasn't confirmed
+          label L1b hasn't confirmed
             milk: 2.00 -> 2.10
               registers charge 2.10
         Replace by hand:
-          aisle 1: label milk-b, for milk
+          aisle 1: label L1b, for milk
 
       """
   })
@@ -242,8 +252,8 @@ test "a rise is no longer completed if a dead label is linked while the run goes
 
 test "labels that are slow or miss messages are waited for" {
   with_stores(() => {
-    Peers.set_radio("tea-b", :slow(35s))
-    Peers.set_radio("plum-a", :drops(4))
+    Peers.set_radio("L2b", :slow(35s))
+    Peers.set_radio("L4", :drops(4))
     expect run_command(command()).exit_code == 0
     expect_weekly_prices()
   })
@@ -252,7 +262,7 @@ test "labels that are slow or miss messages are waited for" {
 test "a product has to be sold in some store, though not in all" {
   with_stores(() => {
     for register in ["1", "2"] { Peers.forget(register, "milk") }
-    printed = "north\n  Not sold here:\n    milk\n\nsouth\n  Completed:\n    milk: 2.00 -> 1.80\n"
+    printed = "North\n  Not sold here:\n    milk\n\nSouth\n  Completed:\n    milk: 2.00 -> 1.80\n"
     write_list("list.csv", "milk,1.80,,,\n")
     expect run_command(command("list.csv", "both.json")) == CommandResult { stdout: printed }
 
@@ -272,11 +282,11 @@ test "a register that lacks one of its store's products is given it" {
 
 test "a rise with no label is held, and half of an offer can't be ended" {
   with_stores(() => {
-    take_down("milk-a")
+    take_down("L1")
     write_list("list.csv", "milk,2.10,,,\nplum,0.85,,,\n")
     run = run_command(command("list.csv"))
     expect run.exit_code == 1 and run.stdout == """
-      north
+      North
         Held:
           milk has no label
             milk: 2.00 -> 2.10
@@ -296,19 +306,19 @@ test "a leftover label that keeps an offer from ending is to be replaced" {
     expect run_command(command("list.csv")) == CommandResult {
       exit_code: 1,
       stdout: """
-        north
+        North
           Held:
             a label still advertises Yogurt 3 for 2.00
               peach: 0.85 (Yogurt 3 for 2.00) -> 0.85
                 registers charge 0.85 (Yogurt 3 for 2.00)
           Replace by hand:
-            aisle 1: label plum-a, for plum
+            aisle 4: label L4, for plum
 
         """,
-      stderr: "north: replace label plum-a, for plum, at aisle 1\n",
+      stderr: "North: replace label L4, for plum, at aisle 4\n",
     }
 
-    take_down("plum-a")
+    take_down("L4")
     expect run_command(command("list.csv")).exit_code == 0
     expect Peers.charged("peach") == "85"
   })
@@ -325,12 +335,12 @@ test "a store with a device down is left alone, and the other store doesn't wait
     set_peer(peer, each(:down, :stall))
     run = start_command(command(config: "both.json"))
     wait(5s)
-    expect Peers.shown("milk", "south") == "180"
+    expect Peers.shown("milk", "South") == "180"
 
     expect run.wait_for_exit(3m) == 1
-    expect run.stdout().starts_with("north\n  Nothing was changed: {name} failed: ")
+    expect run.stdout().starts_with("North\n  Nothing was changed: {name} failed: ")
     expect Peers.charged("milk") == "200" and Peers.shown("milk") == "200"
-    expect_weekly_prices("south")
+    expect_weekly_prices("South")
   })
 }
 
@@ -338,7 +348,7 @@ test "no label changes while a register won't take the cut" {
   with_stores(() => {
     Peers.jam_register("2")
     run = run_command(command())
-    expect run.exit_code == 1 and run.stdout.starts_with("north\n  Stopped: register 2 failed: ")
+    expect run.exit_code == 1 and run.stdout.starts_with("North\n  Stopped: register 2 failed: ")
     expect not run.stdout.contains("Completed") and not run.stdout.contains("Replace by hand")
     expect Peers.charged("milk") == "180 or 200" and Peers.shown("milk") == "200"
   })
@@ -356,7 +366,7 @@ test "a rise that a register won't take isn't reported as completed" {
 
 test "labels aren't blamed when their gateway goes down" {
   with_stores(() => {
-    Peers.set_radio("tea-a", :slow(20s))
+    Peers.set_radio("L2", :slow(20s))
     run = start_command(command())
     wait(10s)
     set_peer("north-gateway", :down)
@@ -372,7 +382,7 @@ test "a 409 from the gateway doesn't mean that someone has changed the prices" {
     wait(10s)
     set_peer("north-gateway", :status(409))
     expect run.wait_for_exit(3m) == 1 and run.stderr() == ""
-    expect run.stdout().starts_with("north\n  Stopped: the label gateway failed: ")
+    expect run.stdout().starts_with("North\n  Stopped: the label gateway failed: ")
   })
 }
 
@@ -385,7 +395,7 @@ test "Ctrl-C prints the report so far, and doesn't cut the grace period short" {
     run.signal(:int)
     expect run.wait_for_exit(1s) == 130
     expect run.stdout().starts_with("""
-      north
+      North
         Stopped: the run was interrupted
         Completed:
           milk: 2.00 -> 1.80
@@ -400,10 +410,10 @@ test "Ctrl-C prints the report so far, and doesn't cut the grace period short" {
 test "a screen that arrives after a later run's is ignored" {
   with_stores(() => {
     write_list("reverse.csv", reverse_list)
-    Peers.set_radio("tea-a", :slow(5m))
+    Peers.set_radio("L2", :slow(5m))
     expect run_command(command("reverse.csv")).exit_code == 1
 
-    Peers.set_radio("tea-a", :works)
+    Peers.set_radio("L2", :works)
     expect run_command(command()).exit_code == 0
     wait(5m)
 
@@ -416,14 +426,14 @@ test "a screen that arrives after a later run's is ignored" {
 test "an old screen can't reach a label that has been linked again since" {
   with_stores(() => {
     write_list("cut.csv", "tea,2.50,,,\n")
-    Peers.set_radio("tea-a", :slow(10m))
+    Peers.set_radio("L2", :slow(10m))
     expect run_command(command("cut.csv")).exit_code == 1
 
     // The label confirms the rise, or is off the shelf for it.
-    Peers.set_radio("tea-a", :works)
-    if each(false, true) { take_down("tea-a") }
+    Peers.set_radio("L2", :works)
+    if each(false, true) { take_down("L2") }
     expect run_command(command()).exit_code == 0
-    Peers.hang_blank("tea-a")
+    Peers.link("L2", "tea")
     wait(10m)
 
     // The fake's radio runs at each call.
@@ -443,7 +453,7 @@ test "a cut made during another run's grace period isn't undone by that run's ri
       (Radio.works, "a later run has changed the labels"),
       (Radio.mute, "someone else has changed the prices at register"),
     )
-    for label in ["tea-a", "tea-b"] { Peers.set_radio(label, radio) }
+    for label in ["L2", "L2b"] { Peers.set_radio(label, radio) }
     _ = run_command(command("cut.csv"))
 
     expect first.wait_for_exit(3m) == 1 and first.stdout().contains("Stopped: {reason}")
@@ -457,7 +467,7 @@ test "a cut that a later run has replaced isn't reported as completed" {
     write_list("cut.csv", "milk,1.50,,,\n")
     first = start_command(command())
     wait(20s)
-    Peers.set_radio("milk-a", each(:works, :mute))
+    Peers.set_radio("L1", each(:works, :mute))
     _ = run_command(command("cut.csv"))
 
     expect first.wait_for_exit(3m) == 1 and not first.stdout().contains("Completed")
@@ -595,7 +605,7 @@ test "nobody is overcharged when any three kinds of fault meet in one run" (faul
 test "a cut that's put back before its label confirms isn't completed, and a rerun mends it" {
   with_stores(() => {
     write_list("cut.csv", "milk,1.50,,,\n")
-    Peers.set_radio("milk-a", :slow(5s))
+    Peers.set_radio("L1", :slow(5s))
     run = start_command(command("cut.csv"))
     wait(4.5s)
     Peers.set_by_hand(each("1", "2"), "milk", 200)
@@ -616,7 +626,7 @@ test "a completed change that's undone during the run is held, and the others st
     wait(10s)
     Peers.set_by_hand("2", "milk", each(200, 140))
     expect run.wait_for_exit(30s) == 1 and run.stdout() == """
-      north
+      North
         Stopped: someone else has changed the prices at register 2
         Completed:
           plum: 0.85 (Yogurt 3 for 2.00) -> 0.80 (Yogurt 3 for 2.00)
@@ -660,11 +670,11 @@ test "a change at one register is announced at the next poll, whatever the other
 
 test "a lost screen isn't sent again once a register has put the price back" {
   with_stores(() => {
-    Peers.set_radio("milk-a", :dead)
+    Peers.set_radio("L1", :dead)
     run = start_command(command())
     wait(10s)
     Peers.set_by_hand("2", "milk", 200)
-    Peers.set_radio("milk-a", :works)
+    Peers.set_radio("L1", :works)
     expect run.wait_for_exit(3m) == 1
     expect Peers.shown("milk") == "200"
   })
@@ -672,7 +682,7 @@ test "a lost screen isn't sent again once a register has put the price back" {
 
 test "a register that's only down during the grace period doesn't stop the store" {
   with_stores(() => {
-    Peers.set_radio("milk-a", each(:works, :dead))
+    Peers.set_radio("L1", each(:works, :dead))
     run = start_command(command().replace("--grace {shopping_time}", "--grace 10m"))
     wait(10s)
     set_peer("north-2", :down)
@@ -686,7 +696,7 @@ test "a register that's only down during the grace period doesn't stop the store
 test "a cut isn't completed while a register can't say that it still has it" {
   with_stores(() => {
     write_list("cut.csv", "milk,1.50,,,\n")
-    Peers.set_radio("milk-a", :slow(5s))
+    Peers.set_radio("L1", :slow(5s))
     run = start_command(command("cut.csv"))
     wait(4.5s)
     set_peer("north-2", :down)
@@ -697,26 +707,10 @@ test "a cut isn't completed while a register can't say that it still has it" {
 
 // ## Overcharges that a run leaves alone
 
-const yogurt: Deal = Deal { name: "Yogurt", quantity: 3, cents: 200 }
 const milk_line = "milk: label L1 at aisle 1 shows 2.00, but register 2 charges 2.50"
 
-// The store is called North, and has one label for each product, which shows what's charged.
-fn with_north(scene: fn()) {
-  with_stores(() => {
-    write_file("north.json", "\{{store_json("north").replace(`"north":`, `"North":`)}}")
-    write_list("tea.csv", "tea,3.20,,,\n")
-    write_list("empty.csv", "")
-    Peers.clear_shelves()
-    Peers.hang_by_hand("L1", "milk", "aisle 1", Tag { cents: 200 })
-    Peers.hang_by_hand("L2", "tea", "aisle 2", Tag { cents: 300 })
-    Peers.hang_by_hand("L3", "peach", "aisle 3", Tag { cents: 85, offers: [yogurt] })
-    Peers.hang_by_hand("L4", "plum", "aisle 4", Tag { cents: 85, offers: [yogurt] })
-    scene()
-  })
-}
-
 test "an overcharge on an unlisted product is announced at once, reported and left alone" {
-  with_north(() => {
+  with_stores(() => {
     Peers.set_by_hand("2", "milk", 250)
     run = start_command(command("tea.csv"))
     wait(1s)
@@ -736,7 +730,7 @@ test "an overcharge on an unlisted product is announced at once, reported and le
 }
 
 test "a price that's raised by hand during a run is reported by the rerun, until it's listed" {
-  with_north(() => {
+  with_stores(() => {
     first = start_command(command("tea.csv"))
     wait(10s)
     Peers.set_by_hand("2", "milk", 250)
@@ -753,7 +747,7 @@ test "a price that's raised by hand during a run is reported by the rerun, until
 }
 
 test "an overcharge on a refused product is reported, and no device is changed" {
-  with_north(() => {
+  with_stores(() => {
     Peers.hang_by_hand("L4", "plum", "aisle 4", Tag { cents: 50, offers: [yogurt] })
     write_list("plum.csv", "plum,0.60,,,\n")
     plum_line = "plum: label L4 at aisle 4 shows 0.50 (Yogurt 3 for 2.00),"
@@ -777,7 +771,7 @@ test "an overcharge on a refused product is reported, and no device is changed" 
 }
 
 test "a dry run of an empty list finds a higher price and a missing offer" {
-  with_north(() => {
+  with_stores(() => {
     Peers.set_terms_by_hand("2", "peach", Tag { cents: 80 })
     Peers.hang_by_hand("L10", "milk", "aisle 9", Tag { cents: 199 })
     expect run_command("empty.csv --stores north.json --dry-run") == CommandResult {
@@ -794,7 +788,7 @@ test "a dry run of an empty list finds a higher price and a missing offer" {
 }
 
 test "a lower price, a blank label and a product that a register doesn't know aren't overcharges" {
-  with_north(() => {
+  with_stores(() => {
     Peers.set_by_hand("1", "milk", 190)
     Peers.forget("2", "tea")
     Peers.hang_by_hand("L3", "peach", "aisle 3", none)
@@ -805,7 +799,7 @@ test "a lower price, a blank label and a product that a register doesn't know ar
 }
 
 test "a run that's stopped still reports the overcharges, after why it stopped" {
-  with_north(() => {
+  with_stores(() => {
     Peers.set_by_hand("2", "milk", 250)
     run = start_command(command("tea.csv"))
     wait(10s)
@@ -818,7 +812,7 @@ test "a run that's stopped still reports the overcharges, after why it stopped" 
 }
 
 test "the register that's named is the first in the stores file that overcharges" {
-  with_north(() => {
+  with_stores(() => {
     config = read_file("north.json") else panic("the scene wrote it")
     write_file("north.json", config.replace(`"1":`, `"9":`))
     Peers.set_by_hand("1", "milk", 210)
@@ -829,7 +823,7 @@ test "the register that's named is the first in the stores file that overcharges
 }
 
 test "a label's odd place is safe to print, and is announced whole" {
-  with_north(() => {
+  with_stores(() => {
     far = "x".repeat(2000)
     Peers.hang_by_hand("L1", "milk", "aisle\n{far}", Tag { cents: 199 })
     line = "milk: label L1 at aisle\u{FFFD}{far} shows 1.99, but register 1 charges 2.00"
@@ -842,7 +836,7 @@ test "a label's odd place is safe to print, and is announced whole" {
 }
 
 test "a store whose gateway lists no labels isn't clean" {
-  with_north(() => {
+  with_stores(() => {
     Peers.clear_shelves()
     expect run_command("{command("empty.csv")} {each("", "--dry-run")}")
       == CommandResult { exit_code: 1, stdout: "North\n  The gateway lists no labels\n" }
@@ -850,7 +844,7 @@ test "a store whose gateway lists no labels isn't clean" {
 }
 
 test "the changes go on in a store whose gateway lists no labels" {
-  with_north(() => {
+  with_stores(() => {
     Peers.clear_shelves()
     write_list("list.csv", "milk,1.50,,,\n")
     expect run_command(command("list.csv")) == CommandResult {
@@ -947,9 +941,9 @@ test "in any store, just the overcharges that are left alone are reported" (
       expect Peers.snapshot(product) == before[index]
     }
 
-    announced = run.stderr.lines().filter(line => not line.starts_with("north: replace label "))
+    announced = run.stderr.lines().filter(line => not line.starts_with("North: replace label "))
     expect announced.size == if is_dry_run { 0 } else { expected.size }
-    expect every i, line in announced { line == "north: {expected[i]}" }
+    expect every i, line in announced { line == "North: {expected[i]}" }
     expect sections_with(run.stdout, " shows ").size == expected.size
     if expected.is_empty() {
       problems = ["  Held:", "  Refused:", "No store sells"]
@@ -957,7 +951,7 @@ test "in any store, just the overcharges that are left alone are reported" (
       expect run.exit_code == Int(problems.any(words => run.stdout.contains(words)))
     } else {
       lines = expected.map(line => "    {line}\n").join("")
-      expect run.stdout.starts_with("north\n  Overcharging:\n{lines}") and run.exit_code == 1
+      expect run.stdout.starts_with("North\n  Overcharging:\n{lines}") and run.exit_code == 1
     }
   })
 }
@@ -966,7 +960,7 @@ test "in any store, just the overcharges that are left alone are reported" (
 
 test "a label that missed a screen isn't blamed for the time that a register was down" {
   with_stores(() => {
-    Peers.set_radio("milk-a", :drops(5))
+    Peers.set_radio("L1", :drops(5))
     run = start_command(command())
     wait(5s)
     set_peer("north-2", :down)
@@ -982,7 +976,7 @@ test "a label that's linked again late in the grace period is sent its screen" {
     write_list("list.csv", "tea,3.20,,,\n")
     run = start_command(command("list.csv"))
     wait(50s)
-    Peers.hang_blank("tea-a")
+    Peers.link("L2", "tea")
     expect run.wait_for_exit(5m) == 0 and run.stderr() == ""
     expect Peers.shown("tea") == "320" and Peers.charged("tea") == "320"
   })
@@ -990,7 +984,7 @@ test "a label that's linked again late in the grace period is sent its screen" {
 
 test "a label whose confirmations are lost confirms when its screen is sent again" {
   with_stores(() => {
-    Peers.set_radio(each("milk-a", "tea-b", "plum-a"), :loses(each(1, 4)))
+    Peers.set_radio(each("L1", "L2b", "L4"), :loses(each(1, 4)))
     run = run_command(command())
     expect run.exit_code == 0 and run.stderr == ""
     expect_weekly_prices()
@@ -1015,8 +1009,8 @@ test "a label that works is never to be replaced, whatever else goes wrong" (mis
     times = "--grace 20m --label-timeout 3m --device-timeout {mishap.device.timeout}"
     run = start_command("weekly.csv --stores north.json {times}")
     wait(1s + 1m * mishap.after)
-    Peers.hang_blank("milk-a")
-    Peers.set_radio("milk-a", :drops(mishap.misses))
+    Peers.link("L1", "milk")
+    Peers.set_radio("L1", :drops(mishap.misses))
     wait(500ms * Int(mishap.gap_seconds))
     set_peer(mishap.device.peer, :down)
     wait(1m * mishap.outage)
@@ -1033,7 +1027,7 @@ test "registers with a lower revision than the labels can be updated" {
     write_list("reverse.csv", reverse_list)
     expect run_command(command("reverse.csv")).exit_code == 0
 
-    Peers.set_label_revision("tea-b", each(9, 1 << 50))
+    Peers.set_label_revision("L2b", each(9, 1 << 50))
     Peers.reset_register("2")
     if each(false, true) { Peers.reset_register("1") }
     expect run_command(command()).exit_code == 0
@@ -1066,12 +1060,12 @@ test "a store that runs out of revisions before its rise holds it, and can still
 test "a screen from before the registers were reset can't replace a later run's" {
   with_stores(() => {
     write_list("cut.csv", "tea,2.50,,,\n")
-    for label in ["tea-a", "tea-b"] { Peers.set_radio(label, :slow(10m)) }
+    for label in ["L2", "L2b"] { Peers.set_radio(label, :slow(10m)) }
     for _ in 0..2 { expect run_command(command("cut.csv")).exit_code == 1 }
 
     // Now no device knows the revision of the screens that are still on their way.
     for register in ["1", "2"] { Peers.reset_register(register) }
-    for label in ["tea-a", "tea-b"] { Peers.set_radio(label, :works) }
+    for label in ["L2", "L2b"] { Peers.set_radio(label, :works) }
     expect run_command(command()).exit_code == 0
     wait(10m)
 
@@ -1105,7 +1099,7 @@ fn replace_register_1_and_expect_a_stop(run: HostProcess) {
 }
 
 test "no label gets a cut that a register lost by being replaced during a retry" {
-  with_north(() => {
+  with_stores(() => {
     write_list("milk.csv", "milk,1.50,,,\n")
     arguments = "milk.csv --stores north.json {each("", "--journal journal")}"
     Peers.jam_register("2")
@@ -1123,7 +1117,7 @@ test "no label gets a cut that a register lost by being replaced during a retry"
 }
 
 test "a rise isn't completed if a register lost it by being replaced during a retry" {
-  with_north(() => {
+  with_stores(() => {
     run = start_command("{command("tea.csv")} {each("", "--journal journal")}")
     wait(55s)
     Peers.jam_register("2")
@@ -1135,7 +1129,7 @@ test "a rise isn't completed if a register lost it by being replaced during a re
 }
 
 test "a register that's replaced after the first write isn't mistaken for an earlier run's write" {
-  with_north(() => {
+  with_stores(() => {
     // Register 2 misses the rise, so the journal knows both registers' revisions.
     first = start_command(quickly("tea.csv"))
     wait(10s)
@@ -1156,7 +1150,6 @@ test "whichever call a register is replaced during, nobody is overcharged and th
   after = each(0..=most_posts)
   (flags, rerun) = each(("", "weekly.csv"), ("--journal journal", "empty.csv"))
   with_stores(() => {
-    write_list("empty.csv", "")
     Peers.plan_swap(Swap { register, other, after })
     run = run_command("{command()} {flags}")
     expect after < most_posts or not Peers.has_swapped()  // So no call is left out.
@@ -1200,12 +1193,13 @@ data Listing { cents: u8, promotion: Promotion }
 data Week { listings: [Listing?; 3], health: [Health; 3], upset: (u8, Upset)? }
 
 const products: List<Text> = ["tea", "peach", "plum"]
+const aisles: List<Int> = [2, 3, 4]
 
 // Returns how the run ended, and the upset if it came in time.
 fn play(week: Week, max_change: MaxChange?) -> (CommandResult, Upset?) {
   var rows = ""
   for index, product in products {
-    Peers.set_radio("{product}-a", week.health[index].radio)
+    Peers.set_radio("L{aisles[index]}", week.health[index].radio)
     listing = week.listings[index] else continue
     rows += "{product},{(F64(listing.cents) / 100.0).to_fixed(2)},{listing.promotion.cells}\n"
   }
@@ -1327,7 +1321,7 @@ fn play_and_check(week: Week, max_change: MaxChange? = none) {
     section = expected[index] else continue
     expect sections_with(run.stdout, " {product}: ") == overcharges[index] + [section]
     if section == "Held" and not week.health[index].confirms {
-      to_replace.push("    aisle 1: label {product}-a, for {product}\n")
+      to_replace.push("    aisle {aisles[index]}: label L{aisles[index]}, for {product}\n")
     }
   }
 
@@ -1390,7 +1384,7 @@ test "a journal that can't be made is bad input" {
     ("empty.csv", "--journal notes.txt --dry-run"),
     ("tea.csv", "--journal notes.txt/journal"),
   )
-  with_north(() => {
+  with_stores(() => {
     write_file("notes.txt", "not a folder\n")
     since = checkpoint()
     run = run_command("{list} --stores north.json {flags}")
@@ -1400,7 +1394,7 @@ test "a journal that can't be made is bad input" {
 }
 
 test "a journal that can't be written is bad input, even if the list is empty" {
-  with_north(() => {
+  with_stores(() => {
     if each(false, true) { expect run_command(journaled("empty.csv")).exit_code == 0 }
     since = checkpoint()
     set_disk_fault(each(:full, :error))
@@ -1433,7 +1427,7 @@ test "a damaged journal is bad input, and no store remembers the list" {
 }
 
 test "a dry run or a bad list makes no journal" {
-  with_north(() => {
+  with_stores(() => {
     expect run_command("{journaled("tea.csv")} --dry-run").exit_code == 0
 
     write_list("twice.csv", "tea,3.20,,,\ntea,3.10,,,\n")
@@ -1460,7 +1454,7 @@ test "a bad offer or an empty stores file is bad input with a journal too" {
     ),
     ("peach,0.85,Yogurt,4,3.00\n", "none.json", "", "needs at least one store"),
   )
-  with_north(() => {
+  with_stores(() => {
     write_file("none.json", `{}`)
     write_list("prices.csv", rows)
     run = run_command("prices.csv --stores {config} --journal journal {flags}")
@@ -1494,8 +1488,8 @@ test "a bad option, store or journal is bad input with a limit and a grace perio
 test "a store with any name has a file of its own" {
   with_stores(() => {
     name = each("..", "../north", "SOUTH", "", "é".repeat(300))
-    north = store_json("north").replace(`"north":`, "\"{name}\":")
-    write_file("both.json", "\{{north}, {store_json("south")}}")
+    config = read_file("both.json") else panic("the scene wrote it")
+    write_file("both.json", config.replace(`"North":`, "\"{name}\":"))
     expect run_command("{command(config: "both.json")} --journal journal").exit_code == 0
     expect Set.of(journal_files().map(((file, _)) => file.lower_ascii())).size == 2
   })
@@ -1527,13 +1521,16 @@ fn expect_nothing_remembered() {
 
 fn take_down(label: Str) { Peers.take_down(label, Moment.from_ms(checkpoint().at)) }
 
+// For a test that needs tea to have just the label L2.
+fn leave_tea_one_label() { Peers.take_down("L2b", Moment.epoch()) }
+
 fn replace_label(old_id: Str, id: Str, product: Str) {
   take_down(old_id)
   Peers.link(id, product)
 }
 
 test "what a dead label held is carried, and waits a whole grace period for its replacement" {
-  with_north(() => {
+  with_stores(() => {
     Peers.set_radio("L3", :dead)
     write_list("yogurt.csv", "plum,0.90,Yogurt,3,2.00\npeach,0.90,Yogurt,3,2.00\n")
     first = run_command(journaled("yogurt.csv"))
@@ -1563,7 +1560,7 @@ test "what a dead label held is carried, and waits a whole grace period for its 
 }
 
 test "a list is remembered if the store can't be read, and a later row replaces its change" {
-  with_north(() => {
+  with_stores(() => {
     write_list("first.csv", "tea,3.20,,,\nplum,0.80,Yogurt,3,2\nmilk,1.90,,,\n")
     set_peer(each("north-2", "north-gateway"), :down)
     expect run_command(quickly("first.csv")).stdout.contains("Nothing was changed")
@@ -1588,7 +1585,8 @@ test "a list is remembered if the store can't be read, and a later row replaces 
 }
 
 test "a carried change is refused or not sold as usual, and is then forgotten" {
-  with_north(() => {
+  with_stores(() => {
+    leave_tea_one_label()
     write_list("list.csv", "plum,0.85,,,\nkiwi,0.40,,,\ntea,3.20,,,\n")
     Peers.set_radio("L2", :dead)
     kill_after(10s, quickly("list.csv"))
@@ -1626,13 +1624,14 @@ test "a product that one store carries is an error only if no store sells it" {
 
     set_peer("north-gateway", :ok)
     write_list("list.csv", "")
-    stdout = "north\n  Not sold here:\n    {product} (carried)\n\nsouth\n{ending}"
+    stdout = "North\n  Not sold here:\n    {product} (carried)\n\nSouth\n{ending}"
     expect run_command(quickly("list.csv", "both.json")) == CommandResult { exit_code, stdout }
   })
 }
 
 test "a product with no label is forgotten once every register has its terms" {
-  with_north(() => {
+  with_stores(() => {
+    leave_tea_one_label()
     for label in ["L1", "L2"] { take_down(label) }
     write_list("list.csv", "milk,1.50,,,\ntea,3.20,,,\n")
     expect run_command(quickly("list.csv")).exit_code == 1
@@ -1658,7 +1657,7 @@ test "a product with no label is forgotten once every register has its terms" {
 }
 
 test "a cut is held and carried while the gateway lists no labels" {
-  with_north(() => {
+  with_stores(() => {
     Peers.list_labels(false)
     write_list("milk.csv", "milk,1.50,,,\n")
     for (list, change) in [("milk.csv", "milk: 2.00"), ("empty.csv", "milk (carried): 1.50")] {
@@ -1685,7 +1684,7 @@ test "a cut is held and carried while the gateway lists no labels" {
 }
 
 test "a cut isn't forgotten if the gateway stops listing its labels during the run" {
-  with_north(() => {
+  with_stores(() => {
     Peers.set_radio("L1", :dead)
     write_list("milk.csv", "milk,1.50,,,\n")
     run = start_command(quickly("milk.csv"))
@@ -1700,7 +1699,7 @@ test "a cut isn't forgotten if the gateway stops listing its labels during the r
 }
 
 test "a cut with no label is forgotten once the gateway lists any other" {
-  with_north(() => {
+  with_stores(() => {
     Peers.clear_shelves()
     write_list("milk.csv", "milk,1.50,,,\n")
     expect run_command(quickly("milk.csv")).exit_code == 1
@@ -1714,7 +1713,7 @@ test "a cut with no label is forgotten once the gateway lists any other" {
 }
 
 test "a cut is held and carried if a register takes it, and then can't be checked" {
-  with_north(() => {
+  with_stores(() => {
     write_list("milk.csv", "milk,1.50,,,\n")
     set_peer("north-1", :slow(2s))  // So register 2 has the cut well before it's checked.
     since = checkpoint()
@@ -1732,7 +1731,7 @@ test "a cut is held and carried if a register takes it, and then can't be checke
 }
 
 test "a change isn't forgotten if its report was lost" {
-  with_north(() => {
+  with_stores(() => {
     run = start_command(quickly("tea.csv"), has_piped_output: true)
     run.close_output()
     expect run.wait_for_exit(2m) == 3
@@ -1742,7 +1741,7 @@ test "a change isn't forgotten if its report was lost" {
 }
 
 test "after Ctrl-C, just what wasn't reported as completed is carried" {
-  with_north(() => {
+  with_stores(() => {
     run = start_command(quickly("weekly.csv"))
     wait(10s)
     run.signal(:int)
@@ -1762,7 +1761,8 @@ fn expect_taken_over(run: HostProcess) {
 }
 
 test "a run that's taken over says so, whether or not the labels tell it" {
-  with_north(() => {
+  with_stores(() => {
+    leave_tea_one_label()
     write_list("milk.csv", "milk,1.50,,,\n")
     first = start_command(quickly("tea.csv"))
     wait(20s)
@@ -1775,7 +1775,7 @@ test "a run that's taken over says so, whether or not the labels tell it" {
 }
 
 test "anyone else's write stops a run as it would without a journal" {
-  with_north(() => {
+  with_stores(() => {
     write_list("milk.csv", "milk,1.50,,,\n")
     first = start_command(quickly("tea.csv"))
     wait(20s)
@@ -1791,21 +1791,12 @@ test "anyone else's write stops a run as it would without a journal" {
 }
 
 test "a later run that can't read the store stops an earlier one only by replacing its change" {
-  with_north(() => {
+  with_stores(() => {
     (row, is_replaced) = each(("tea,3.10", true), ("tea,3.20", false), ("milk,1.50", false))
     write_list("later.csv", "{row},,,\n")
-    write_file(
-      "wrong.json",
-      (read_file("north.json") else "").replace(
-        peer_address("north-gateway"),
-        peer_address("nowhere"),
-      ),
-    )
-    set_peer("nowhere", :status(404))
-
     first = start_command(quickly("tea.csv"))
     wait(each(20s, 55s))
-    expect run_command(quickly("later.csv", "wrong.json")).stdout.contains("Nothing was changed")
+    expect run_command(quickly("later.csv", "blind.json")).stdout.contains("Nothing was changed")
     if is_replaced { expect_taken_over(first) } else { expect first.wait_for_exit(1m) == 0 }
     expect Peers.charged("tea") == if is_replaced { "300" } else { "320" }
 
@@ -1816,7 +1807,7 @@ test "a later run that can't read the store stops an earlier one only by replaci
 }
 
 test "a run that's slow to read the store doesn't undo what a later one has finished" {
-  with_north(() => {
+  with_stores(() => {
     write_list("cut.csv", "tea,2.50,,,\n")
     kill_after(10s, quickly("tea.csv"))
     for peer in ["north-1", "north-2"] { set_peer(peer, :slow(10s)) }
@@ -1832,7 +1823,7 @@ test "a run that's slow to read the store doesn't undo what a later one has fini
 }
 
 test "an earlier run's write that gets there first doesn't stop a later run" {
-  with_north(() => {
+  with_stores(() => {
     write_list("milk.csv", "milk,1.50,,,\n")
     first = start_command(quickly("tea.csv"))
     wait(55s)
@@ -1853,7 +1844,7 @@ test "an earlier run's write that gets there first doesn't stop a later run" {
 }
 
 test "a rise that's written while a run reads the store isn't someone else's change" {
-  with_north(() => {
+  with_stores(() => {
     first = start_command(quickly("tea.csv"))
     wait(55s)
 
@@ -1875,7 +1866,7 @@ test "a label that has confirmed a later run's screen isn't blamed" {
     ("tea,3.10", "--journal journal", "a later run has taken over"),
     ("tea,3.10", "", "a later run has changed the labels"),
   )
-  with_north(() => {
+  with_stores(() => {
     write_list("later.csv", "{row},,,\n")
     first = start_command("tea.csv --stores north.json {flags}")
     wait(40m)
@@ -1892,7 +1883,7 @@ test "a label that has confirmed a later run's screen isn't blamed" {
 }
 
 test "a run that's taken over names the label that has confirmed neither run's screen" {
-  with_north(() => {
+  with_stores(() => {
     dead = each("L4", "L3")
     offer = each("Yogurt,3,2.00", "Yogurt,4,3.00")
     Peers.set_radio(dead, :dead)
@@ -1907,7 +1898,7 @@ test "a run that's taken over names the label that has confirmed neither run's s
 }
 
 test "a run that's taken over still says that a product has no label" {
-  with_north(() => {
+  with_stores(() => {
     take_down("L4")
     write_list("list.csv", "peach,0.90,Yogurt,3,2\nplum,0.90,Yogurt,3,2\ntea,3.20,,,\n")
     first = start_command(quickly("list.csv"))
@@ -1919,7 +1910,7 @@ test "a run that's taken over still says that a product has no label" {
 }
 
 test "a run that's taken over before it checks the labels doesn't say that they haven't confirmed" {
-  with_north(() => {
+  with_stores(() => {
     write_list("cut.csv", "tea,2.50,,,\n")
     flags = each("--journal journal", "")
 
@@ -1936,7 +1927,7 @@ test "a run that's taken over before it checks the labels doesn't say that they 
 }
 
 test "a run that's taken over forgets nothing that the later one is working on" {
-  with_north(() => {
+  with_stores(() => {
     write_list("plum.csv", "plum,0.85,,,\ntea,3.20,,,\n")
     write_list("peach.csv", "peach,0.85,,,\n")
     first = start_command(quickly("plum.csv"))
@@ -1951,7 +1942,7 @@ test "a run that's taken over forgets nothing that the later one is working on" 
 }
 
 test "a store stops if its journal fails during the run" {
-  with_north(() => {
+  with_stores(() => {
     run = start_command(quickly("tea.csv"))
     wait(10s)
     [(name, _)] = journal_files() else panic("a file for the store")
@@ -1969,7 +1960,8 @@ test "a store stops if its journal fails during the run" {
 // ## Changes that are dropped
 
 test "a carried change that someone else has changed is dropped, and no device is changed" {
-  with_north(() => {
+  with_stores(() => {
+    leave_tea_one_label()
     kill_after(40m, journaled("tea.csv"))
     Peers.set_by_hand("2", "tea", 350)
     tea_line = "tea: label L2 at aisle 2 shows 3.20, but register 2 charges 3.50"
@@ -1988,7 +1980,8 @@ test "a carried change that someone else has changed is dropped, and no device i
 }
 
 test "a change is dropped whoever changed it, and even to the old terms or the wanted ones" {
-  with_north(() => {
+  with_stores(() => {
+    leave_tea_one_label()
     write_list("list.csv", "milk,1.50,,,\ntea,3.20,,,\n")
     write_list("old_tea.csv", "tea,3.00,,,\n")
     Peers.set_radio("L1", :dead)
@@ -2015,7 +2008,7 @@ test "a change is dropped whoever changed it, and even to the old terms or the w
 }
 
 test "a change is dropped if someone puts back the terms that it replaced" {
-  with_north(() => {
+  with_stores(() => {
     Peers.set_radio("L1", :dead)
     for price in ["1.50", "1.40"] {
       write_list("milk.csv", "milk,{price},,,\n")
@@ -2029,7 +2022,7 @@ test "a change is dropped if someone puts back the terms that it replaced" {
 }
 
 test "a dropped product counts as unlisted, so the offer that it keeps can't end" {
-  with_north(() => {
+  with_stores(() => {
     write_list("list.csv", "peach,0.85,,,\nplum,0.85,,,\nkiwi,0.40,,,\n")
     kill_after(10s, quickly("list.csv"))
     Peers.set_by_hand("1", "plum", 80)
@@ -2050,7 +2043,7 @@ test "a dropped product counts as unlisted, so the offer that it keeps can't end
 }
 
 test "a row that's listed after someone else's change isn't dropped" {
-  with_north(() => {
+  with_stores(() => {
     kill_after(10s, quickly("tea.csv"))
     Peers.set_by_hand("2", "tea", 350)
     if each(false, true) {
@@ -2066,7 +2059,7 @@ test "a row that's listed after someone else's change isn't dropped" {
 }
 
 test "a write that only one register took isn't someone else's change" {
-  with_north(() => {
+  with_stores(() => {
     if each(false, true) { Peers.jam_register("2") }
     run = start_command(quickly("weekly.csv"))
     wait(10s)
@@ -2080,7 +2073,8 @@ test "a write that only one register took isn't someone else's change" {
 }
 
 test "a replaced change's screen that arrives late isn't someone else's change" {
-  with_north(() => {
+  with_stores(() => {
+    leave_tea_one_label()
     write_list("cut.csv", "tea,2.50,,,\n")
     Peers.set_radio("L2", :slow(5m))
     expect run_command(each(quickly("cut.csv"), command("cut.csv"))).exit_code == 1
@@ -2097,7 +2091,7 @@ test "a replaced change's screen that arrives late isn't someone else's change" 
 test "a label that's listed again drops a change just if someone else has changed it" {
   was_seen = each(false, true)
   is_changed = each(false, true)
-  with_north(() => {
+  with_stores(() => {
     // The registers' revision is 1, so a higher one is as if they'd been reset.
     Peers.set_label_revision("L1", each(1, 9))
     Peers.set_radio("L1", :dead)
@@ -2140,7 +2134,7 @@ fn expect_tea_to_rise(
 }
 
 test "an urgent cut comes at once, and doesn't hold up a rise that's waiting" {
-  with_north(() => {
+  with_stores(() => {
     write_list("milk.csv", "milk,1.50,,,\n")
     first = start_command(journaled("tea.csv"))
     wait(40m)
@@ -2162,7 +2156,7 @@ test "an urgent cut comes at once, and doesn't hold up a rise that's waiting" {
 }
 
 test "the time before a crash counts toward the new grace period, and the time after it doesn't" {
-  with_north(() => {
+  with_stores(() => {
     kill_after(40m, journaled("tea.csv"))
     wait(140m)
     list = each("empty.csv", "tea.csv")
@@ -2174,7 +2168,8 @@ test "the time before a crash counts toward the new grace period, and the time a
 }
 
 test "the time adds up over runs, even ones that end before the labels confirm again" {
-  with_north(() => {
+  with_stores(() => {
+    leave_tea_one_label()
     for _ in 0..2 { kill_after(20m, journaled("tea.csv")) }
     Peers.set_radio("L2", each(:works, :slow(1m), :dead))
     for time in [100ms, 10s] { kill_after(time, journaled("empty.csv")) }
@@ -2185,7 +2180,7 @@ test "the time adds up over runs, even ones that end before the labels confirm a
 }
 
 test "the time is kept if a run is killed before it hears that the registers took its write" {
-  with_north(() => {
+  with_stores(() => {
     kill_after(40m, journaled("tea.csv"))
     set_peer("north-2", :slow(2s))
     kill_after(3s, journaled("empty.csv"))
@@ -2204,7 +2199,8 @@ type Break =
   | other_terms
 
 test "the grace period starts again after a break, even if the run that found it is killed" {
-  with_north(() => {
+  with_stores(() => {
+    leave_tea_one_label()
     write_list("milk.csv", "milk,1.50,,,\n")
     write_list("other.csv", "tea,3.10,,,\n")
     kill_after(40m, journaled("tea.csv"))
@@ -2229,7 +2225,7 @@ test "the grace period starts again after a break, even if the run that found it
 }
 
 test "a write that a run never heard back from doesn't hide someone else's" {
-  with_north(() => {
+  with_stores(() => {
     // Revisions that are ahead of the clock are the easiest to mix up.
     for register in ["1", "2"] { Peers.set_register_revision(register, 1 << 50) }
     kill_after(40m, journaled("tea.csv"))
@@ -2253,7 +2249,8 @@ test "a write that a run never heard back from doesn't hide someone else's" {
 }
 
 test "a label that goes blank while a later run reads the store starts the grace period again" {
-  with_north(() => {
+  with_stores(() => {
+    leave_tea_one_label()
     first = start_command(journaled("tea.csv"))
     wait(40m)
 
@@ -2269,7 +2266,7 @@ test "a label that goes blank while a later run reads the store starts the grace
 }
 
 test "a row with other terms waits a whole grace period, and the old ones are never charged" {
-  with_north(() => {
+  with_stores(() => {
     write_list("other.csv", "tea,3.10,,,\n")
     kill_after(40m, journaled("tea.csv"))
     wait(140m)
@@ -2281,7 +2278,7 @@ test "a row with other terms waits a whole grace period, and the old ones are ne
 }
 
 test "a cut that was forgotten for having no label keeps the time that it waits once it has one" {
-  with_north(() => {
+  with_stores(() => {
     take_down("L3")
     write_list("yogurt.csv", "peach,0.80,Yogurt,3,2\nplum,0.90,Yogurt,3,2\n")
     first = start_command(journaled("yogurt.csv"))
@@ -2297,7 +2294,7 @@ test "a cut that was forgotten for having no label keeps the time that it waits 
 }
 
 test "a new start holds up the changes that are tied to it, and no others" {
-  with_north(() => {
+  with_stores(() => {
     write_list("list.csv", "tea,3.20,,,\npeach,0.90,Yogurt,3,2\nplum,0.90,Yogurt,3,2\n")
     kill_after(40m, journaled("list.csv"))
     row = each("plum,0.95,Yogurt,3,2\n", "milk,2.00,Yogurt,3,2\n", "")
@@ -2319,7 +2316,7 @@ const new_yogurt_rows = "peach,0.85,Yogurt,4,3.00\nplum,0.85,Yogurt,4,3.00\n"
 const both_yogurts = "0.85 (Yogurt 3 for 2.00, Yogurt 4 for 3.00)"
 
 test "a change of offer is carried, with its time, though the registers sort their offers" {
-  with_north(() => {
+  with_stores(() => {
     for register in ["1", "2"] { Peers.set_order(register, :sorted) }
     write_list("yogurt.csv", new_yogurt_rows)
     write_list("milk.csv", "milk,1.50,,,\n")
@@ -2343,7 +2340,7 @@ test "a change of offer is carried, with its time, though the registers sort the
 }
 
 test "registers that list the same offers in different orders agree, until one is taken off" {
-  with_north(() => {
+  with_stores(() => {
     Peers.set_order("1", :sorted)
     Peers.set_order("2", :reverse_sorted)
     write_list("yogurt.csv", new_yogurt_rows)
@@ -2404,7 +2401,7 @@ test "however offers are listed, a change is dropped just if someone altered its
   meddling: (Target, Alteration)?,
 ) {
   set_time_limit(120s)
-  with_north(() => {
+  with_stores(() => {
     var tag = give_peach_two_offers()
     write_list("peach.csv", "peach,0.90,{promotion.cells}\n")
     if was_label_dead { Peers.set_radio("L3", :dead) }
@@ -2442,10 +2439,9 @@ test "however offers are listed, a change is dropped just if someone altered its
 
 // A run with an empty list finishes all that's left, and leaves nothing for another.
 fn finish_what_is_carried() {
-  write_list("empty.csv", "")
   run = run_command(quickly("empty.csv"))
   expect run.exit_code == 0 and run.stderr == ""
-  expect run_command(quickly("empty.csv")) == CommandResult { stdout: "north\n" }
+  expect run_command(quickly("empty.csv")) == CommandResult { stdout: "North\n" }
 }
 
 // The faults strike a run that takes over the weekly list in its grace period, and lists milk
@@ -2487,7 +2483,6 @@ test "no change is lost or dropped when any three kinds of fault meet" (faults: 
     kill_after(30s, quickly("rises.csv"))
     first = start_command(quickly("weekly.csv"))
     wait(1s)
-    write_list("empty.csv", "")
     _ = run_with_faults(quickly("empty.csv"), faults)
     expect first.wait_for_exit(10m) is not none
 
@@ -2568,7 +2563,7 @@ fn Ledger.raise_by_hand(edit self, product: Str) {
 // Returns the run, which may still be going.
 fn Ledger.play(edit self, turn: Turn) -> HostProcess {
   write_list("turn.csv", @list(turn))
-  Peers.set_radio("tea-a", turn.health.radio)
+  Peers.set_radio("L2", turn.health.radio)
   run = start_command(
     quickly("turn.csv", if turn.fate is :blind { "blind.json" } else { "north.json" })
   )
@@ -2580,7 +2575,7 @@ fn Ledger.play(edit self, turn: Turn) -> HostProcess {
   match turn.meddling {
     some(:raise_milk) => @raise_by_hand("milk")
     some(:raise_tea) => @raise_by_hand("tea")
-    some(:blank_label) => Peers.hang_blank("plum-a")
+    some(:blank_label) => Peers.link("L4", "plum")
     some(:register_reset) => Peers.reset_register("2")
     none => {}
   }
@@ -2591,10 +2586,6 @@ fn Ledger.play(edit self, turn: Turn) -> HostProcess {
 test "over any runs, each product ends at the last price that anyone gave it" (turns: [Turn; 4]) {
   set_time_limit(120s)
   with_stores(() => {
-    config = read_file("north.json") else panic("the scene wrote it")
-    write_file("blind.json", config.replace(peer_address("north-gateway"), peer_address("nowhere")))
-    set_peer("nowhere", :status(404), optional: true)
-
     var ledger = Ledger {}, runs = List<HostProcess>()
     for product in ["milk", "tea", "peach", "plum"] {
       ledger.expected[product] = Peers.charged(product)
@@ -2602,8 +2593,7 @@ test "over any runs, each product ends at the last price that anyone gave it" (t
 
     for turn in turns { runs.push(ledger.play(turn)) }
 
-    Peers.set_radio("tea-a", :works)
-    write_list("empty.csv", "")
+    Peers.set_radio("L2", :works)
     runs.push(start_command(quickly("empty.csv")))
     for run in runs { expect run.wait_for_exit(10m) is not none }
     for product, terms in ledger.expected {
@@ -2624,10 +2614,7 @@ test "over any runs, each product ends at the last price that anyone gave it" (t
 // Both stores remember a rise of tea, whose run is still waiting. off.csv calls that off.
 fn with_rise_to_call_off(scene: fn(HostProcess)) {
   with_stores(() => {
-    write_list("tea.csv", "tea,3.20,,,\n")
     write_list("off.csv", "tea,3.00,,,\n")
-    write_list("empty.csv", "")
-    write_file("south.json", "\{{store_json("south")}}")
     rise = start_command(quickly("tea.csv", "both.json"))
     wait(10s)
     scene(rise)
@@ -2645,7 +2632,7 @@ test "a list that's called off just before Ctrl-C or a kill is called off in bot
     expect run.wait_for_exit(1m) is not none
 
     expect run_command(quickly("empty.csv", "both.json")).exit_code == 0
-    expect Peers.charged("tea") == Peers.charged("tea", "south")
+    expect Peers.charged("tea") == Peers.charged("tea", "South")
   })
 }
 
@@ -2669,8 +2656,8 @@ test "whatever cuts a run off, later runs of any stores go by all of its list or
 
     is_off = is_called_off("north.json")
     expect is_called_off("south.json") == is_off and (is_off or run.stdout.is_empty())
-    for store in ["north", "south"] {
-      expect run_command(quickly("empty.csv", "{store}.json")).exit_code == 0
+    for (store, config) in [("North", "north.json"), ("South", "south.json")] {
+      expect run_command(quickly("empty.csv", config)).exit_code == 0
       expect Peers.charged("tea", store) == if is_off { "300" } else { "320" }
     }
   })
@@ -2691,9 +2678,9 @@ test "lists that were cut off keep their order, limits and grace periods, until 
     kill(rise)
     leave_in_backlog("tea,3.30,,,\nmilk,0,,,\n", "--max-change 50 --grace 0s")
     leave_in_backlog("tea,3.40,,,\n", "--grace 5m")
-    for store in ["north", "south"] {
+    for (store, config) in [("North", "north.json"), ("South", "south.json")] {
       expect journal_files().size == 3
-      run = start_command(quickly("empty.csv", "{store}.json"))
+      run = start_command(quickly("empty.csv", config))
       expect run.wait_for_exit(5m) is none and run.wait_for_exit(1m) == 1 and run.stdout() == """
         {store}
           Completed:
@@ -2706,7 +2693,7 @@ test "lists that were cut off keep their order, limits and grace periods, until 
 
     expect journal_files().size == 2
     expect run_command(quickly("empty.csv", "both.json"))
-      == CommandResult { stdout: "north\n\nsouth\n" }
+      == CommandResult { stdout: "North\n\nSouth\n" }
   })
 }
 
@@ -2714,7 +2701,7 @@ test "after a run was cut off, a damaged file stops just the runs that need it" 
   with_rise_to_call_off(rise => {
     kill(rise)
     leave_in_backlog("tea,3.00,,,\n")
-    [(backlog, _), _, (south, _)] = journal_files().sorted() else panic("three files")
+    [_, (south, _), (backlog, _)] = journal_files().sorted() else panic("three files")
     write_file("journal/{south}", "damaged")
     expect run_command(quickly("empty.csv")).exit_code == 0 and Peers.shown("tea") == "300"
 
@@ -2735,7 +2722,7 @@ test "a run that's waiting goes by all or none of a list whose run was killed" {
     set_disk_fault(:ok)
 
     expect rise.wait_for_exit(2m) is not none
-    expect Peers.charged("tea") == Peers.charged("tea", "south")
+    expect Peers.charged("tea") == Peers.charged("tea", "South")
   })
 }
 
@@ -2752,7 +2739,7 @@ fn was_sent(product: Str, since: scenarios.Checkpoint) -> Bool {
 
 test "a limit that isn't a whole number from 1 to 1000 is bad input" {
   value = each("0", "1001 --dry-run", "12.5", "-5", "50%", "half", "9".repeat(30), "--dry-run", "")
-  with_north(() => {
+  with_stores(() => {
     since = checkpoint()
     expect run_command("{journaled("tea.csv")} --max-change {value}") == CommandResult {
       exit_code: 2,
@@ -2764,7 +2751,7 @@ test "a limit that isn't a whole number from 1 to 1000 is bad input" {
 }
 
 test "a bad list is bad input with the lowest limit or the highest" {
-  with_north(() => {
+  with_stores(() => {
     write_list("twice.csv", "milk,1.89,,,\nmilk,189,,,\n")
     run = run_command("twice.csv --stores north.json --max-change {each(1, 1000)}")
     expect run.exit_code == 2 and run.stdout == "" and run.stderr.contains("milk is listed twice")
@@ -2772,7 +2759,7 @@ test "a bad list is bad input with the lowest limit or the highest" {
 }
 
 test "rows that are over the limit are refused, and the rest go ahead" {
-  with_north(() => {
+  with_stores(() => {
     write_list(
       "list.csv",
       "milk,189,,,\ntea,3.20,,,\npeach,0.90,Yogurt,3,2.00\nplum,0,Yogurt,3,2.00\n",
@@ -2797,7 +2784,7 @@ test "rows that are over the limit are refused, and the rest go ahead" {
 }
 
 test "a change of exactly the limit passes" {
-  with_north(() => {
+  with_stores(() => {
     write_list("list.csv", "tea,4.50,,,\nmilk,1.00,,,\n")
     run = start_command(limited("list.csv"))
     expect run.wait_for_exit(62m) == 0
@@ -2807,7 +2794,7 @@ test "a change of exactly the limit passes" {
 }
 
 test "a change of a cent more than the limit is refused, in a dry run too" {
-  with_north(() => {
+  with_stores(() => {
     write_list("list.csv", "tea,4.51,,,\nmilk,0.99,,,\n")
     since = checkpoint()
     expect run_command("{limited("list.csv")} {each("", "--dry-run")}") == CommandResult {
@@ -2826,7 +2813,7 @@ test "a change of a cent more than the limit is refused, in a dry run too" {
 }
 
 test "a product that's over the limit at one register is refused, and its overcharge is reported" {
-  with_north(() => {
+  with_stores(() => {
     Peers.set_by_hand("2", "milk", 250)
     write_list("list.csv", "milk,1.10,,,\ntea,2.90,,,\n")
     expect run_command("{limited("list.csv")} --dry-run") == CommandResult {
@@ -2852,11 +2839,11 @@ test "each store measures for itself" {
     expect run_command("{command("list.csv", "both.json")} --max-change 50") == CommandResult {
       exit_code: 1,
       stdout: """
-        north
+        North
           Refused:
             milk: 1.00 -> 1.80; {over_half}
 
-        south
+        South
           Completed:
             milk: 2.00 -> 1.80
 
@@ -2866,7 +2853,7 @@ test "each store measures for itself" {
 }
 
 test "an offer isn't ended while a product that's over the limit has it" {
-  with_north(() => {
+  with_stores(() => {
     write_list("list.csv", "peach,0.85,Yogurt,4,3\nplum,90,Yogurt,4,3\nmilk,1.80,,,\n")
     expect run_command(limited("list.csv")) == CommandResult {
       exit_code: 1,
@@ -2886,7 +2873,7 @@ test "an offer isn't ended while a product that's over the limit has it" {
 }
 
 test "a label of a product that's over the limit is to be replaced if it keeps an offer from ending" {
-  with_north(() => {
+  with_stores(() => {
     for register in ["1", "2"] { Peers.set_terms_by_hand(register, "plum", Tag { cents: 85 }) }
     write_list("list.csv", "peach,0.85,,,\nplum,85,,,\n")
     run = run_command(limited("list.csv"))
@@ -2908,7 +2895,7 @@ fn list_while_unread(rows: Str, flags: Str) {
 }
 
 test "a carried change that's over the limit is refused, and then forgotten" {
-  with_north(() => {
+  with_stores(() => {
     list_while_unread("milk,189,,,\n", each("--max-change 50", ""))
     arguments = "{limited("empty.csv")} --journal journal"
     refused = CommandResult {
@@ -2923,7 +2910,7 @@ test "a carried change that's over the limit is refused, and then forgotten" {
 }
 
 test "a carried change isn't held to a limit that it was listed again without" {
-  with_north(() => {
+  with_stores(() => {
     for flags in ["--max-change 50", ""] { list_while_unread("milk,0.50,,,\n", flags) }
     expect run_command("{journaled("empty.csv")} {each("", "--max-change 75")}")
       == CommandResult { stdout: "North\n  Completed:\n    milk (carried): 2.00 -> 0.50\n" }
@@ -2931,7 +2918,7 @@ test "a carried change isn't held to a limit that it was listed again without" {
 }
 
 test "carried changes that are over the limit come after the list's own, and before other refusals" {
-  with_north(() => {
+  with_stores(() => {
     list_while_unread("milk,189,,,\n", "")
     write_list("list.csv", "plum,0.85,,,\ntea,0,,,\n")
     expect run_command("{limited("list.csv")} --journal journal").stdout == """
@@ -2947,7 +2934,7 @@ test "carried changes that are over the limit come after the list's own, and bef
 }
 
 test "a run with a limit takes over a large rise that's waiting, and nobody finishes it" {
-  with_north(() => {
+  with_stores(() => {
     write_list("large.csv", "tea,6.00,,,\n")
     write_list("later.csv", each("", "milk,1.50,,,\n"))
     first = start_command(journaled("large.csv"))
@@ -2963,7 +2950,7 @@ test "a run with a limit takes over a large rise that's waiting, and nobody fini
 }
 
 test "a refusal that was never printed is carried, or dropped if someone else has changed it" {
-  with_north(() => {
+  with_stores(() => {
     write_list("list.csv", "milk,189,,,\ntea,3.20,,,\n")
     kill_after(10s, "{quickly("list.csv")} --max-change 50")
     is_changed = each(false, true)
@@ -2977,7 +2964,7 @@ test "a refusal that was never printed is carried, or dropped if someone else ha
 }
 
 test "a run that has to read the store again measures by what it then reads" {
-  with_north(() => {
+  with_stores(() => {
     write_list("cut.csv", "tea,1.55,,,\n")
     first = start_command(quickly("tea.csv"))
     wait(55s)
@@ -3003,7 +2990,7 @@ test "a run that has to read the store again measures by what it then reads" {
 const plum_cut = "plum: 0.85 (Yogurt 3 for 2.00) -> 0.80 (Yogurt 3 for 2.00)"
 
 test "a slip that one run refused is refused by the run that carries it, until it's listed again" {
-  with_north(() => {
+  with_stores(() => {
     write_list("slip.csv", "milk,0,,,\ntea,3.20,,,\n")
     write_list("plum.csv", "plum,0.80,Yogurt,3,2.00\n")
     before = Peers.snapshot("milk")
@@ -3027,7 +3014,7 @@ test "a slip that one run refused is refused by the run that carries it, until i
 }
 
 test "a slip keeps its limit in a store that was down" {
-  with_north(() => {
+  with_stores(() => {
     list_while_unread("milk,0,,,\n", "--max-change 50")
     expect run_command("{journaled("empty.csv")} {each("", "--dry-run")}") == CommandResult {
       exit_code: 1,
@@ -3037,7 +3024,7 @@ test "a slip keeps its limit in a store that was down" {
 }
 
 test "a row loses its limit once any register has begun the change" {
-  with_north(() => {
+  with_stores(() => {
     // The registers drop to what the label shows, and 2.00 is far over the limit from there.
     Peers.hang_by_hand("L1", "milk", "aisle 1", Tag { cents: 19 })
     Peers.set_radio("L1", :dead)
@@ -3053,7 +3040,7 @@ test "a row loses its limit once any register has begun the change" {
 }
 
 test "a row keeps its limit if no register took the write for it" {
-  with_north(() => {
+  with_stores(() => {
     write_list("cut.csv", "tea,1.55,,,\n")
     first = start_command(quickly("tea.csv"))
     wait(55s)
@@ -3131,7 +3118,7 @@ test "over any runs, a row is held to its own limit and to that of the run that 
   attempts: [Attempt; 8],
 ) {
   set_time_limit(120s)
-  with_north(() => {
+  with_stores(() => {
     Peers.set_radio("L2", :dead)  // So every run has something to wait for.
     var ledger = MilkLedger {}
     for attempt in attempts {
@@ -3154,7 +3141,7 @@ test "over any runs, a row is held to its own limit and to that of the run that 
 // ## The grace period that a change was listed with
 
 test "a cut with no grace period doesn't shorten that of a rise which it carries" {
-  with_north(() => {
+  with_stores(() => {
     write_list("milk.csv", "milk,1.50,,,\n")
     kill_after(10m, journaled("tea.csv"))
     run = start_command("{journaled("milk.csv")} --grace 0s")
@@ -3173,7 +3160,7 @@ test "a cut with no grace period doesn't shorten that of a rise which it carries
 }
 
 test "listing a rise again gives it that run's grace period" {
-  with_north(() => {
+  with_stores(() => {
     write_list("both.csv", "milk,1.50,,,\ntea,3.20,,,\n")
     kill_after(10m, journaled("tea.csv"))
     run = start_command("{journaled("both.csv")} --grace 0s")
@@ -3183,18 +3170,17 @@ test "listing a rise again gives it that run's grace period" {
 
 test "a run's own rise waits as long as one that it carries, in just that store" {
   with_stores(() => {
-    write_list("tea.csv", "tea,3.20,,,\n")
     write_list("milk.csv", "milk,2.10,,,\n")
     kill_after(10s, "{journaled("tea.csv")} --grace 10m")
     run = start_command(quickly("milk.csv", "both.json"))
     wait(10m)
-    expect Peers.charged("milk") == "200" and Peers.charged("milk", "south") == "210"
+    expect Peers.charged("milk") == "200" and Peers.charged("milk", "South") == "210"
     expect run.wait_for_exit(1m) == 0 and Peers.charged("milk") == "210"
   })
 }
 
 test "a dropped change's grace period holds nothing up" {
-  with_north(() => {
+  with_stores(() => {
     write_list("milk.csv", "milk,2.10,,,\n")
     kill_after(10s, journaled("tea.csv"))
     Peers.set_by_hand("2", "tea", 290)
@@ -3204,7 +3190,7 @@ test "a dropped change's grace period holds nothing up" {
 }
 
 test "a run that's waiting goes by a longer grace period, from one that couldn't read the store" {
-  with_north(() => {
+  with_stores(() => {
     kill_after(10m, journaled("tea.csv"))
     run = start_command("{journaled("empty.csv")} --grace 0s")
     wait(10m)
@@ -3227,7 +3213,7 @@ const old_journal =
     + "82646332ab0060437465618207640d720182646332ab1940016001"
 
 test "a change in an old journal has no limit or grace period of its own" {
-  with_north(() => {
+  with_stores(() => {
     write_hex(north_file, old_journal)
     run = start_command(quickly("empty.csv"))
     expect run.wait_for_exit(2m) == 0 and run.stdout() == """
@@ -3256,13 +3242,14 @@ const journal_with_a_wait =
 
 fn restore_journal_with_a_wait() {
   write_hex(north_file, journal_with_a_wait)
+  leave_tea_one_label()
   Peers.hang_by_hand("L2", "tea", "aisle 2", Tag { cents: 320 })
   Peers.set_label_revision("L2", saved_revision)
   for register in ["1", "2"] { Peers.set_register_revision(register, saved_revision) }
 }
 
 test "an earlier build's journal keeps its limits, grace periods and time waited" {
-  with_north(() => {
+  with_stores(() => {
     restore_journal_with_a_wait()
     run = start_command("{journaled("empty.csv")} --grace 0s")
     expect_tea_to_rise(run, 80m, 82m, exit_code: 1)
@@ -3278,7 +3265,7 @@ test "an earlier build's journal keeps its limits, grace periods and time waited
 }
 
 test "an earlier build's journal still shows that someone else has changed a product" {
-  with_north(() => {
+  with_stores(() => {
     restore_journal_with_a_wait()
     Peers.set_by_hand("2", "tea", 290)
     expect sections_with(run_command(journaled("empty.csv")).stdout, "tea") == ["Dropped"]
@@ -3300,7 +3287,7 @@ const old_backlog =
     + "df306463aac446596f6775727418c8031b00a3e11162454e6f72746802"
 
 test "an earlier build's journal keeps its backlog, and knows which change a register has begun" {
-  with_north(() => {
+  with_stores(() => {
     write_hex(north_file, journal_with_a_write)
     write_hex("journal/lists.backlog", old_backlog)
     Peers.hang_by_hand("L1", "milk", "aisle 1", Tag { cents: 19 })
@@ -3336,11 +3323,7 @@ test "over any runs, a rise waits out the grace period that it was last listed w
   legs: [Leg; 4],
 ) {
   set_time_limit(120s)
-  with_north(() => {
-    config = read_file("north.json") else panic("the scene wrote it")
-    write_file("blind.json", config.replace(peer_address("north-gateway"), peer_address("nowhere")))
-    set_peer("nowhere", :status(404), optional: true)
-
+  with_stores(() => {
     var grace = first.grace, waited = 0s
     opening = Leg { lists_tea: true, patience: first, course: :finishes, minutes: 0 }
     for leg in [opening] + legs[..] {
@@ -3388,7 +3371,7 @@ test "a rise that only one register took during a reading isn't dropped, and the
     ("", false, "    milk (carried): 2.00 -> 1.50\n"),
     ("--dry-run", false, ""),
   )
-  with_north(() => {
+  with_stores(() => {
     var runs = read_across_a_rise(flags)
     write_list("other.csv", "milk,1.40,,,\n")
     if is_listed_again { runs.push(start_command(quickly("other.csv"))) }
@@ -3428,14 +3411,14 @@ test "a run that can't read the store again reports such a rise as carried" {
         """,
     ),
   )
-  with_north(() => {
+  with_stores(() => {
     later = read_across_a_rise(flags)[1]
     expect later.wait_for_exit(2m) == 1 and later.stdout() == stdout
   })
 }
 
 test "a run that never took the store over forgets nothing, though a later one owns it" {
-  with_north(() => {
+  with_stores(() => {
     later = read_across_a_rise("--max-change 20")[1]
     write_list("other.csv", "tea,3.10,,,\n")
     expect run_command(quickly("other.csv")).exit_code == 1
