@@ -42,9 +42,21 @@ fn with_stores(scene: fn()) {
   })
 }
 
-fn command(list: Str = "weekly.csv", config: Str = "north.json") -> Text {
-  "{list} --stores {config} --grace {shopping_time} --label-timeout 40s --device-timeout 45s"
+fn command(list: Str, flags: [Str] = [], stores: Str = "north.json") -> Text {
+  "{list} --stores {stores} {flags.join(" ")}"
 }
+
+// The flags for a run's three times, which are short unless they're given.
+fn times(
+  grace: Duration = shopping_time,
+  label_timeout: Duration = 40s,
+  device_timeout: Duration = 45s,
+) -> Text {
+  "--grace {grace} --label-timeout {label_timeout} --device-timeout {device_timeout}"
+}
+
+const quick: Text = times()
+const journaled = "--journal journal"
 
 fn expect_weekly_prices(store: Str = "North") {
   for (product, terms) in [
@@ -59,7 +71,7 @@ fn expect_weekly_prices(store: Str = "North") {
 
 test "the plan says which side changes first" {
   with_stores(() => {
-    expect run_command("weekly.csv --stores north.json --dry-run") == CommandResult {
+    expect run_command(command("weekly.csv", ["--dry-run"])) == CommandResult {
       stdout: """
         North
           Planned:
@@ -77,7 +89,7 @@ test "the plan says which side changes first" {
 test "a bad price list is refused" {
   with_stores(() => {
     write_list("bad.csv", "milk,1,,,\nmilk,2,,,\n")
-    expect run_command("bad.csv --stores north.json") == CommandResult {
+    expect run_command(command("bad.csv")) == CommandResult {
       exit_code: 2,
       stderr: "reprice: the price list: line 3: milk is listed twice\n",
     }
@@ -93,7 +105,7 @@ test "a bad list of stores is refused" {
   )
   with_stores(() => {
     write_file("bad.json", config)
-    run = run_command("weekly.csv --stores bad.json")
+    run = run_command(command("weekly.csv", stores: "bad.json"))
     expect run.exit_code == 2 and run.stderr.contains(message)
   })
 }
@@ -119,7 +131,7 @@ test "a bad price, offer, address, timeout or journal is bad input, and the mess
     write_file("stores.json", "\{{north}{more_stores}}")
     write_file("bad_file/North-32e1c18d625d09df.journal", "not a journal\n")
     write_file("bad_backlog/lists.backlog", "not a backlog\n")
-    run = run_command("prices.csv --stores stores.json {flags}")
+    run = run_command(command("prices.csv", [flags], "stores.json"))
     expect run.exit_code == 2 and run.stdout == "" and run.stderr.contains(message)
   })
 }
@@ -136,14 +148,14 @@ test "a check of nothing doesn't pass as clean" {
   with_stores(() => {
     write_file("prices.csv", list)
     write_file("stores.json", config)
-    run = run_command("prices.csv --stores stores.json {flags}")
+    run = run_command(command("prices.csv", [flags], "stores.json"))
     expect run.exit_code == 2 and run.stdout == "" and run.stderr.contains(message)
   })
 }
 
 test "cuts and new offers come at once, and rises after the grace period" {
   with_stores(() => {
-    run = start_command(command())
+    run = start_command(command("weekly.csv", [quick]))
     wait(55s)
     expect Peers.charged("milk") == "180" and Peers.shown("milk") == "180"
     expect Peers.charged("tea") == "300" and Peers.shown("tea") == "320"
@@ -165,7 +177,7 @@ test "cuts and new offers come at once, and rises after the grace period" {
 
 test "the grace period is an hour by default" {
   with_stores(() => {
-    run = start_command("weekly.csv --stores north.json")
+    run = start_command(command("weekly.csv"))
     wait(1h)
     expect Peers.charged("tea") == "300" and Peers.shown("tea") == "320"
     expect run.wait_for_exit(1m) == 0
@@ -176,7 +188,7 @@ test "the grace period is an hour by default" {
 test "a silent label holds its offer's products, until it's replaced and the list is run again" {
   with_stores(() => {
     Peers.set_radio("L3", each(:dead, :mute))
-    run = run_command(command())
+    run = run_command(command("weekly.csv", [quick]))
     expect run.exit_code == 1 and run.stdout == """
       North
         Completed:
@@ -196,7 +208,7 @@ test "a silent label holds its offer's products, until it's replaced and the lis
 
     take_down("L3")
     Peers.link("L3b", "peach")
-    expect run_command(command()).exit_code == 0
+    expect run_command(command("weekly.csv", [quick])).exit_code == 0
     expect_weekly_prices()
   })
 }
@@ -204,7 +216,7 @@ test "a silent label holds its offer's products, until it's replaced and the lis
 test "a dead label is announced once, and its replacement joins the same run" {
   with_stores(() => {
     Peers.set_radio("L2", :dead)
-    run = start_command(command().replace("--label-timeout 40s", "--label-timeout 5s"))
+    run = start_command(command("weekly.csv", [times(label_timeout: 5s)]))
     wait(25s)
     expect run.stderr() == "North: replace label L2, for tea, at aisle 2\n"
 
@@ -217,7 +229,7 @@ test "a dead label is announced once, and its replacement joins the same run" {
 
 test "a label that's linked after its product has completed is still sent its screen" {
   with_stores(() => {
-    run = start_command(command())
+    run = start_command(command("weekly.csv", [quick]))
     wait(10s)
     Peers.link("L1b", "milk")
     expect run.wait_for_exit(5m) == 0
@@ -229,7 +241,7 @@ test "a rise is no longer completed if a dead label is linked while the run goes
   with_stores(() => {
     write_list("list.csv", "milk,2.10,,,\ntea,3.20,,,\n")
     Peers.set_radio("L2", :slow(90s))
-    run = start_command(command("list.csv").replace("--label-timeout 40s", "--label-timeout 2m"))
+    run = start_command(command("list.csv", [times(label_timeout: 2m)]))
     wait(2m)
     expect Peers.charged("milk") == "210"
 
@@ -254,7 +266,7 @@ test "labels that are slow or miss messages are waited for" {
   with_stores(() => {
     Peers.set_radio("L2b", :slow(35s))
     Peers.set_radio("L4", :drops(4))
-    expect run_command(command()).exit_code == 0
+    expect run_command(command("weekly.csv", [quick])).exit_code == 0
     expect_weekly_prices()
   })
 }
@@ -264,10 +276,11 @@ test "a product has to be sold in some store, though not in all" {
     for register in ["1", "2"] { Peers.forget(register, "milk") }
     printed = "North\n  Not sold here:\n    milk\n\nSouth\n  Completed:\n    milk: 2.00 -> 1.80\n"
     write_list("list.csv", "milk,1.80,,,\n")
-    expect run_command(command("list.csv", "both.json")) == CommandResult { stdout: printed }
+    expect run_command(command("list.csv", [quick], "both.json"))
+      == CommandResult { stdout: printed }
 
     write_list("list.csv", "mlik,1.80,,,\n")
-    run = run_command(command("list.csv", "both.json"))
+    run = run_command(command("list.csv", [quick], "both.json"))
     expect run.exit_code == 1 and run.stdout.ends_with("\nNo store sells: mlik\n")
   })
 }
@@ -275,7 +288,7 @@ test "a product has to be sold in some store, though not in all" {
 test "a register that lacks one of its store's products is given it" {
   with_stores(() => {
     Peers.forget("2", "tea")
-    expect run_command(command()).exit_code == 0
+    expect run_command(command("weekly.csv", [quick])).exit_code == 0
     expect_weekly_prices()
   })
 }
@@ -284,7 +297,7 @@ test "a rise with no label is held, and half of an offer can't be ended" {
   with_stores(() => {
     take_down("L1")
     write_list("list.csv", "milk,2.10,,,\nplum,0.85,,,\n")
-    run = run_command(command("list.csv"))
+    run = run_command(command("list.csv", [quick]))
     expect run.exit_code == 1 and run.stdout == """
       North
         Held:
@@ -303,7 +316,7 @@ test "a leftover label that keeps an offer from ending is to be replaced" {
   with_stores(() => {
     for register in ["1", "2"] { Peers.forget(register, "plum") }
     write_list("list.csv", "peach,0.85,,,\n")
-    expect run_command(command("list.csv")) == CommandResult {
+    expect run_command(command("list.csv", [quick])) == CommandResult {
       exit_code: 1,
       stdout: """
         North
@@ -319,7 +332,7 @@ test "a leftover label that keeps an offer from ending is to be replaced" {
     }
 
     take_down("L4")
-    expect run_command(command("list.csv")).exit_code == 0
+    expect run_command(command("list.csv", [quick])).exit_code == 0
     expect Peers.charged("peach") == "85"
   })
 }
@@ -333,7 +346,7 @@ test "a store with a device down is left alone, and the other store doesn't wait
   with_stores(() => {
     (peer, name) = each(("north-2", "register 2"), ("north-gateway", "the label gateway"))
     set_peer(peer, each(:down, :stall))
-    run = start_command(command(config: "both.json"))
+    run = start_command(command("weekly.csv", [quick], "both.json"))
     wait(5s)
     expect Peers.shown("milk", "South") == "180"
 
@@ -347,7 +360,7 @@ test "a store with a device down is left alone, and the other store doesn't wait
 test "no label changes while a register won't take the cut" {
   with_stores(() => {
     Peers.jam_register("2")
-    run = run_command(command())
+    run = run_command(command("weekly.csv", [quick]))
     expect run.exit_code == 1 and run.stdout.starts_with("North\n  Stopped: register 2 failed: ")
     expect not run.stdout.contains("Completed") and not run.stdout.contains("Replace by hand")
     expect Peers.charged("milk") == "180 or 200" and Peers.shown("milk") == "200"
@@ -356,7 +369,7 @@ test "no label changes while a register won't take the cut" {
 
 test "a rise that a register won't take isn't reported as completed" {
   with_stores(() => {
-    run = start_command(command())
+    run = start_command(command("weekly.csv", [quick]))
     wait(10s)
     Peers.jam_register("2")
     expect run.wait_for_exit(3m) == 1
@@ -367,7 +380,7 @@ test "a rise that a register won't take isn't reported as completed" {
 test "labels aren't blamed when their gateway goes down" {
   with_stores(() => {
     Peers.set_radio("L2", :slow(20s))
-    run = start_command(command())
+    run = start_command(command("weekly.csv", [quick]))
     wait(10s)
     set_peer("north-gateway", :down)
     expect run.wait_for_exit(3m) == 1
@@ -378,7 +391,7 @@ test "labels aren't blamed when their gateway goes down" {
 
 test "a 409 from the gateway doesn't mean that someone has changed the prices" {
   with_stores(() => {
-    run = start_command(command())
+    run = start_command(command("weekly.csv", [quick]))
     wait(10s)
     set_peer("north-gateway", :status(409))
     expect run.wait_for_exit(3m) == 1 and run.stderr() == ""
@@ -388,7 +401,7 @@ test "a 409 from the gateway doesn't mean that someone has changed the prices" {
 
 test "Ctrl-C prints the report so far, and doesn't cut the grace period short" {
   with_stores(() => {
-    run = start_command(command())
+    run = start_command(command("weekly.csv", [quick]))
     wait(10s)
     set_peer("north-gateway", each(:ok, :stall))  // So it comes during a sleep, or during a call.
     wait(10s)
@@ -411,14 +424,14 @@ test "a screen that arrives after a later run's is ignored" {
   with_stores(() => {
     write_list("reverse.csv", reverse_list)
     Peers.set_radio("L2", :slow(5m))
-    expect run_command(command("reverse.csv")).exit_code == 1
+    expect run_command(command("reverse.csv", [quick])).exit_code == 1
 
     Peers.set_radio("L2", :works)
-    expect run_command(command()).exit_code == 0
+    expect run_command(command("weekly.csv", [quick])).exit_code == 0
     wait(5m)
 
     // The fake's radio runs at each call.
-    expect run_command("{command()} --dry-run").exit_code == 0
+    expect run_command(command("weekly.csv", [quick, "--dry-run"])).exit_code == 0
     expect_weekly_prices()
   })
 }
@@ -427,17 +440,17 @@ test "an old screen can't reach a label that has been linked again since" {
   with_stores(() => {
     write_list("cut.csv", "tea,2.50,,,\n")
     Peers.set_radio("L2", :slow(10m))
-    expect run_command(command("cut.csv")).exit_code == 1
+    expect run_command(command("cut.csv", [quick])).exit_code == 1
 
     // The label confirms the rise, or is off the shelf for it.
     Peers.set_radio("L2", :works)
     if each(false, true) { take_down("L2") }
-    expect run_command(command()).exit_code == 0
+    expect run_command(command("weekly.csv", [quick])).exit_code == 0
     Peers.link("L2", "tea")
     wait(10m)
 
     // The fake's radio runs at each call.
-    expect run_command("{command()} --dry-run").exit_code == 0
+    expect run_command(command("weekly.csv", [quick, "--dry-run"])).exit_code == 0
     expect Peers.shown("tea") == "blank"
   })
 }
@@ -445,7 +458,7 @@ test "an old screen can't reach a label that has been linked again since" {
 test "a cut made during another run's grace period isn't undone by that run's rise" {
   with_stores(() => {
     write_list("cut.csv", "tea,2.50,,,\n")
-    first = start_command(command())
+    first = start_command(command("weekly.csv", [quick]))
     wait(20s)
 
     // If the labels are mute, only the registers can tell the first run about the second.
@@ -454,7 +467,7 @@ test "a cut made during another run's grace period isn't undone by that run's ri
       (Radio.mute, "someone else has changed the prices at register"),
     )
     for label in ["L2", "L2b"] { Peers.set_radio(label, radio) }
-    _ = run_command(command("cut.csv"))
+    _ = run_command(command("cut.csv", [quick]))
 
     expect first.wait_for_exit(3m) == 1 and first.stdout().contains("Stopped: {reason}")
     expect first.stdout().contains("  Completed:\n    milk: 2.00 -> 1.80\n  Held:\n")
@@ -465,10 +478,10 @@ test "a cut made during another run's grace period isn't undone by that run's ri
 test "a cut that a later run has replaced isn't reported as completed" {
   with_stores(() => {
     write_list("cut.csv", "milk,1.50,,,\n")
-    first = start_command(command())
+    first = start_command(command("weekly.csv", [quick]))
     wait(20s)
     Peers.set_radio("L1", each(:works, :mute))
-    _ = run_command(command("cut.csv"))
+    _ = run_command(command("cut.csv", [quick]))
 
     expect first.wait_for_exit(3m) == 1 and not first.stdout().contains("Completed")
   })
@@ -491,16 +504,16 @@ test "nobody is overcharged by two opposite runs at once" (overlap: Overlap) {
     _ = simulate(
       only: [],
       () => tasks.all(
-        () => run_command(command()),
+        () => run_command(command("weekly.csv", [quick])),
         () => {
           wait(overlap.delay)
-          run_command(command("reverse.csv"))
+          run_command(command("reverse.csv", [quick]))
         },
       ),
     )
 
     for peer in peers { set_peer(peer, :ok) }
-    expect run_command(command()).exit_code == 0
+    expect run_command(command("weekly.csv", [quick])).exit_code == 0
     expect_weekly_prices()
   })
 }
@@ -509,12 +522,12 @@ fn play_two_lists_with_faults(left_out: [sim.FaultKind], pause: Duration) {
   with_stores(() => {
     write_list("reverse.csv", reverse_list)
     simulate(except: left_out, () => {
-      if run_command(command()).exit_code == 0 { expect_weekly_prices() }
+      if run_command(command("weekly.csv", [quick])).exit_code == 0 { expect_weekly_prices() }
       wait(pause)
-      _ = run_command(command("reverse.csv"))
+      _ = run_command(command("reverse.csv", [quick]))
     })
 
-    expect run_command(command()).exit_code == 0
+    expect run_command(command("weekly.csv", [quick])).exit_code == 0
     expect_weekly_prices()
   })
 }
@@ -591,11 +604,11 @@ test "nobody is overcharged when any three kinds of fault meet in one run" (faul
   set_time_limit(120s)
   with_stores(() => {
     write_list("reverse.csv", reverse_list)
-    if run_with_faults(command(), faults) == 0 { expect_weekly_prices() }
-    _ = run_with_faults(command("reverse.csv"), faults)
+    if run_with_faults(command("weekly.csv", [quick]), faults) == 0 { expect_weekly_prices() }
+    _ = run_with_faults(command("reverse.csv", [quick]), faults)
 
     wait(30s)  // The last late request has arrived by then.
-    expect run_command(command()).exit_code == 0
+    expect run_command(command("weekly.csv", [quick])).exit_code == 0
     expect_weekly_prices()
   })
 }
@@ -606,7 +619,7 @@ test "a cut that's put back before its label confirms isn't completed, and a rer
   with_stores(() => {
     write_list("cut.csv", "milk,1.50,,,\n")
     Peers.set_radio("L1", :slow(5s))
-    run = start_command(command("cut.csv"))
+    run = start_command(command("cut.csv", [quick]))
     wait(4.5s)
     Peers.set_by_hand(each("1", "2"), "milk", 200)
     expect run.wait_for_exit(1m) == 1
@@ -614,7 +627,7 @@ test "a cut that's put back before its label confirms isn't completed, and a rer
     expect not run.stdout().contains("Completed")
     expect run.stderr().contains("may now charge more than the labels show")
 
-    expect run_command(command("cut.csv")).exit_code == 0
+    expect run_command(command("cut.csv", [quick])).exit_code == 0
     expect Peers.charged("milk") == "150" and Peers.shown("milk") == "150"
   })
 }
@@ -622,7 +635,7 @@ test "a cut that's put back before its label confirms isn't completed, and a rer
 test "a completed change that's undone during the run is held, and the others stay completed" {
   with_stores(() => {
     write_list("list.csv", "milk,1.50,,,\nplum,0.80,Yogurt,3,2\ntea,3.20,,,\n")
-    run = start_command(command("list.csv"))
+    run = start_command(command("list.csv", [quick]))
     wait(10s)
     Peers.set_by_hand("2", "milk", each(200, 140))
     expect run.wait_for_exit(30s) == 1 and run.stdout() == """
@@ -642,7 +655,7 @@ test "a completed change that's undone during the run is held, and the others st
 
 test "a cut that's put back isn't completed, though another register fails sooner" {
   with_stores(() => {
-    run = start_command(command())
+    run = start_command(command("weekly.csv", [quick]))
     wait(10s)
     set_peer("north-1", :status(404))
     set_peer("north-2", :slow(1s))
@@ -657,7 +670,7 @@ test "a change at one register is announced at the next poll, whatever the other
   set_time_limit(120s)
   (changed, other) = each(("1", "2"), ("2", "1"))
   with_stores(() => {
-    run = start_command(command())
+    run = start_command(command("weekly.csv", [quick]))
     wait(each(10s, 50s))  // So the next poll checks the registers, or writes the rises.
     set_peer("north-{other}", each(:ok, :status(401), :status(503), :drop, :down, :stall))
     set_peer("north-{changed}", each(:ok, :slow(2s)))
@@ -671,7 +684,7 @@ test "a change at one register is announced at the next poll, whatever the other
 test "a lost screen isn't sent again once a register has put the price back" {
   with_stores(() => {
     Peers.set_radio("L1", :dead)
-    run = start_command(command())
+    run = start_command(command("weekly.csv", [quick]))
     wait(10s)
     Peers.set_by_hand("2", "milk", 200)
     Peers.set_radio("L1", :works)
@@ -683,7 +696,7 @@ test "a lost screen isn't sent again once a register has put the price back" {
 test "a register that's only down during the grace period doesn't stop the store" {
   with_stores(() => {
     Peers.set_radio("L1", each(:works, :dead))
-    run = start_command(command().replace("--grace {shopping_time}", "--grace 10m"))
+    run = start_command(command("weekly.csv", [times(grace: 10m)]))
     wait(10s)
     set_peer("north-2", :down)
     wait(5m)
@@ -697,7 +710,7 @@ test "a cut isn't completed while a register can't say that it still has it" {
   with_stores(() => {
     write_list("cut.csv", "milk,1.50,,,\n")
     Peers.set_radio("L1", :slow(5s))
-    run = start_command(command("cut.csv"))
+    run = start_command(command("cut.csv", [quick]))
     wait(4.5s)
     set_peer("north-2", :down)
     expect run.wait_for_exit(3m) == 1 and run.stdout().contains("Stopped: register 2 failed")
@@ -712,7 +725,7 @@ const milk_line = "milk: label L1 at aisle 1 shows 2.00, but register 2 charges 
 test "an overcharge on an unlisted product is announced at once, reported and left alone" {
   with_stores(() => {
     Peers.set_by_hand("2", "milk", 250)
-    run = start_command(command("tea.csv"))
+    run = start_command(command("tea.csv", [quick]))
     wait(1s)
     expect run.stderr() == "North: {milk_line}\n"
 
@@ -731,18 +744,18 @@ test "an overcharge on an unlisted product is announced at once, reported and le
 
 test "a price that's raised by hand during a run is reported by the rerun, until it's listed" {
   with_stores(() => {
-    first = start_command(command("tea.csv"))
+    first = start_command(command("tea.csv", [quick]))
     wait(10s)
     Peers.set_by_hand("2", "milk", 250)
     expect first.wait_for_exit(1m) == 1 and first.stderr().contains("run the list again")
 
-    rerun = run_command(command("tea.csv"))
+    rerun = run_command(command("tea.csv", [quick]))
     expect rerun.exit_code == 1 and rerun.stdout.contains("  Overcharging:\n    {milk_line}\n")
 
     write_list("milk.csv", "milk,2.00,,,\n")
-    expect run_command(command("milk.csv"))
+    expect run_command(command("milk.csv", [quick]))
       == CommandResult { stdout: "North\n  Completed:\n    milk: 2.00 or 2.50 -> 2.00\n" }
-    expect run_command(command("empty.csv")) == CommandResult { stdout: "North\n" }
+    expect run_command(command("empty.csv", [quick])) == CommandResult { stdout: "North\n" }
   })
 }
 
@@ -753,7 +766,7 @@ test "an overcharge on a refused product is reported, and no device is changed" 
     plum_line = "plum: label L4 at aisle 4 shows 0.50 (Yogurt 3 for 2.00),"
       + " but register 1 charges 0.85 (Yogurt 3 for 2.00)"
     since = checkpoint()
-    expect run_command(command("plum.csv")) == CommandResult {
+    expect run_command(command("plum.csv", [quick])) == CommandResult {
       exit_code: 1,
       stdout: """
         North
@@ -774,7 +787,7 @@ test "a dry run of an empty list finds a higher price and a missing offer" {
   with_stores(() => {
     Peers.set_terms_by_hand("2", "peach", Tag { cents: 80 })
     Peers.hang_by_hand("L10", "milk", "aisle 9", Tag { cents: 199 })
-    expect run_command("empty.csv --stores north.json --dry-run") == CommandResult {
+    expect run_command(command("empty.csv", ["--dry-run"])) == CommandResult {
       exit_code: 1,
       stdout: """
         North
@@ -793,15 +806,14 @@ test "a lower price, a blank label and a product that a register doesn't know ar
     Peers.forget("2", "tea")
     Peers.hang_by_hand("L3", "peach", "aisle 3", none)
     Peers.hang_by_hand("L5", "kiwi", "aisle 5", Tag { cents: 40 })
-    expect run_command("empty.csv --stores north.json --dry-run")
-      == CommandResult { stdout: "North\n" }
+    expect run_command(command("empty.csv", ["--dry-run"])) == CommandResult { stdout: "North\n" }
   })
 }
 
 test "a run that's stopped still reports the overcharges, after why it stopped" {
   with_stores(() => {
     Peers.set_by_hand("2", "milk", 250)
-    run = start_command(command("tea.csv"))
+    run = start_command(command("tea.csv", [quick]))
     wait(10s)
     if each(false, true) { run.signal(:int) } else { Peers.jam_register("1") }
     expect run.wait_for_exit(5m) is some(code) and code != 0
@@ -818,7 +830,8 @@ test "the register that's named is the first in the stores file that overcharges
     Peers.set_by_hand("1", "milk", 210)
     Peers.set_by_hand("2", "milk", 250)
     set_peer("north-1", :slow(1s))
-    expect run_command(command("empty.csv")).stdout.ends_with("but register 9 charges 2.10\n")
+    expect run_command(command("empty.csv", [quick])).stdout
+      .ends_with("but register 9 charges 2.10\n")
   })
 }
 
@@ -827,7 +840,7 @@ test "a label's odd place is safe to print, and is announced whole" {
     far = "x".repeat(2000)
     Peers.hang_by_hand("L1", "milk", "aisle\n{far}", Tag { cents: 199 })
     line = "milk: label L1 at aisle\u{FFFD}{far} shows 1.99, but register 1 charges 2.00"
-    expect run_command(command("empty.csv")) == CommandResult {
+    expect run_command(command("empty.csv", [quick])) == CommandResult {
       exit_code: 1,
       stdout: "North\n  Overcharging:\n    {line}\n",
       stderr: "North: {line}\n",
@@ -838,7 +851,7 @@ test "a label's odd place is safe to print, and is announced whole" {
 test "a store whose gateway lists no labels isn't clean" {
   with_stores(() => {
     Peers.clear_shelves()
-    expect run_command("{command("empty.csv")} {each("", "--dry-run")}")
+    expect run_command(command("empty.csv", [quick, each("", "--dry-run")]))
       == CommandResult { exit_code: 1, stdout: "North\n  The gateway lists no labels\n" }
   })
 }
@@ -847,7 +860,7 @@ test "the changes go on in a store whose gateway lists no labels" {
   with_stores(() => {
     Peers.clear_shelves()
     write_list("list.csv", "milk,1.50,,,\n")
-    expect run_command(command("list.csv")) == CommandResult {
+    expect run_command(command("list.csv", [quick])) == CommandResult {
       exit_code: 1,
       stdout: """
         North
@@ -931,7 +944,7 @@ test "in any store, just the overcharges that are left alone are reported" (
     for index in reverse 0..3 { rows += stocks[index].set_up(stocked_products[index]) }
     write_list("list.csv", rows)
     before = stocked_products.map(product => Peers.snapshot(product))
-    run = run_command(command("list.csv") + if is_dry_run { " --dry-run" } else { "" })
+    run = run_command(command("list.csv", [quick]) + if is_dry_run { " --dry-run" } else { "" })
 
     var expected = List<Text>()
     for index, product in stocked_products {
@@ -961,7 +974,7 @@ test "in any store, just the overcharges that are left alone are reported" (
 test "a label that missed a screen isn't blamed for the time that a register was down" {
   with_stores(() => {
     Peers.set_radio("L1", :drops(5))
-    run = start_command(command())
+    run = start_command(command("weekly.csv", [quick]))
     wait(5s)
     set_peer("north-2", :down)
     wait(50s)
@@ -974,7 +987,7 @@ test "a label that missed a screen isn't blamed for the time that a register was
 test "a label that's linked again late in the grace period is sent its screen" {
   with_stores(() => {
     write_list("list.csv", "tea,3.20,,,\n")
-    run = start_command(command("list.csv"))
+    run = start_command(command("list.csv", [quick]))
     wait(50s)
     Peers.link("L2", "tea")
     expect run.wait_for_exit(5m) == 0 and run.stderr() == ""
@@ -985,7 +998,7 @@ test "a label that's linked again late in the grace period is sent its screen" {
 test "a label whose confirmations are lost confirms when its screen is sent again" {
   with_stores(() => {
     Peers.set_radio(each("L1", "L2b", "L4"), :loses(each(1, 4)))
-    run = run_command(command())
+    run = run_command(command("weekly.csv", [quick]))
     expect run.exit_code == 0 and run.stderr == ""
     expect_weekly_prices()
   })
@@ -1006,8 +1019,9 @@ data Mishap { after: Minutes, misses: Misses, gap_seconds: u8, device: Device, o
 test "a label that works is never to be replaced, whatever else goes wrong" (mishap: Mishap) {
   set_time_limit(120s)
   with_stores(() => {
-    times = "--grace 20m --label-timeout 3m --device-timeout {mishap.device.timeout}"
-    run = start_command("weekly.csv --stores north.json {times}")
+    run = start_command(command("weekly.csv", [
+      times(grace: 20m, label_timeout: 3m, device_timeout: mishap.device.timeout),
+    ]))
     wait(1s + 1m * mishap.after)
     Peers.link("L1", "milk")
     Peers.set_radio("L1", :drops(mishap.misses))
@@ -1025,12 +1039,12 @@ test "a label that works is never to be replaced, whatever else goes wrong" (mis
 test "registers with a lower revision than the labels can be updated" {
   with_stores(() => {
     write_list("reverse.csv", reverse_list)
-    expect run_command(command("reverse.csv")).exit_code == 0
+    expect run_command(command("reverse.csv", [quick])).exit_code == 0
 
     Peers.set_label_revision("L2b", each(9, 1 << 50))
     Peers.reset_register("2")
     if each(false, true) { Peers.reset_register("1") }
-    expect run_command(command()).exit_code == 0
+    expect run_command(command("weekly.csv", [quick])).exit_code == 0
     expect_weekly_prices()
   })
 }
@@ -1038,11 +1052,11 @@ test "registers with a lower revision than the labels can be updated" {
 test "a register at the highest revision stops its store only until it's reset" {
   with_stores(() => {
     Peers.set_register_revision("2", 1 << 52)
-    run = run_command(command())
+    run = run_command(command("weekly.csv", [quick]))
     expect run.exit_code == 1 and run.stdout.contains("is out of range")
 
     for register in ["1", "2"] { Peers.reset_register(register) }
-    expect run_command(command()).exit_code == 0
+    expect run_command(command("weekly.csv", [quick])).exit_code == 0
     expect_weekly_prices()
   })
 }
@@ -1050,10 +1064,10 @@ test "a register at the highest revision stops its store only until it's reset" 
 test "a store that runs out of revisions before its rise holds it, and can still be read" {
   with_stores(() => {
     Peers.set_register_revision("2", (1 << 52) - 1)
-    run = run_command(command())
+    run = run_command(command("weekly.csv", [quick]))
     expect run.exit_code == 1 and run.stdout.contains("is out of range")
     expect Peers.charged("milk") == "180" and Peers.charged("tea") == "300"
-    expect run_command("{command()} --dry-run").exit_code == 0
+    expect run_command(command("weekly.csv", [quick, "--dry-run"])).exit_code == 0
   })
 }
 
@@ -1061,30 +1075,32 @@ test "a screen from before the registers were reset can't replace a later run's"
   with_stores(() => {
     write_list("cut.csv", "tea,2.50,,,\n")
     for label in ["L2", "L2b"] { Peers.set_radio(label, :slow(10m)) }
-    for _ in 0..2 { expect run_command(command("cut.csv")).exit_code == 1 }
+    for _ in 0..2 {
+      expect run_command(command("cut.csv", [quick])).exit_code == 1
+    }
 
     // Now no device knows the revision of the screens that are still on their way.
     for register in ["1", "2"] { Peers.reset_register(register) }
     for label in ["L2", "L2b"] { Peers.set_radio(label, :works) }
-    expect run_command(command()).exit_code == 0
+    expect run_command(command("weekly.csv", [quick])).exit_code == 0
     wait(10m)
 
     // The fake's radio runs at each call.
-    expect run_command("{command()} --dry-run").exit_code == 0
+    expect run_command(command("weekly.csv", [quick, "--dry-run"])).exit_code == 0
     expect_weekly_prices()
   })
 }
 
 test "a register that's reset during a run stops it, and a rerun finishes it" {
   with_stores(() => {
-    run = start_command(command())
+    run = start_command(command("weekly.csv", [quick]))
     wait(10s)
     Peers.reset_register("2")
     expect run.wait_for_exit(30s) == 1
     expect run.stdout().contains("Stopped: someone else has changed the prices at register 2")
     expect Peers.charged("tea") == "300"
 
-    expect run_command(command()).exit_code == 0
+    expect run_command(command("weekly.csv", [quick])).exit_code == 0
     expect_weekly_prices()
   })
 }
@@ -1101,7 +1117,7 @@ fn replace_register_1_and_expect_a_stop(run: HostProcess) {
 test "no label gets a cut that a register lost by being replaced during a retry" {
   with_stores(() => {
     write_list("milk.csv", "milk,1.50,,,\n")
-    arguments = "milk.csv --stores north.json {each("", "--journal journal")}"
+    arguments = command("milk.csv", [each("", "--journal journal")])
     Peers.jam_register("2")
     since = checkpoint()
     run = start_command(arguments)
@@ -1118,7 +1134,7 @@ test "no label gets a cut that a register lost by being replaced during a retry"
 
 test "a rise isn't completed if a register lost it by being replaced during a retry" {
   with_stores(() => {
-    run = start_command("{command("tea.csv")} {each("", "--journal journal")}")
+    run = start_command(command("tea.csv", [quick, each("", "--journal journal")]))
     wait(55s)
     Peers.jam_register("2")
     wait(15s)
@@ -1131,12 +1147,12 @@ test "a rise isn't completed if a register lost it by being replaced during a re
 test "a register that's replaced after the first write isn't mistaken for an earlier run's write" {
   with_stores(() => {
     // Register 2 misses the rise, so the journal knows both registers' revisions.
-    first = start_command(quickly("tea.csv"))
+    first = start_command(command("tea.csv", [quick, journaled]))
     wait(10s)
     Peers.jam_register("2")
     expect first.wait_for_exit(3m) == 1 and Peers.charged("tea") == "320 or 300"
 
-    second = start_command(quickly("empty.csv"))
+    second = start_command(command("empty.csv", [quick, journaled]))
     wait(5s)
     replace_register_1_and_expect_a_stop(second)
   })
@@ -1151,7 +1167,7 @@ test "whichever call a register is replaced during, nobody is overcharged and th
   (flags, rerun) = each(("", "weekly.csv"), ("--journal journal", "empty.csv"))
   with_stores(() => {
     Peers.plan_swap(Swap { register, other, after })
-    run = run_command("{command()} {flags}")
+    run = run_command(command("weekly.csv", [quick, flags]))
     expect after < most_posts or not Peers.has_swapped()  // So no call is left out.
     for product in ["milk", "tea", "peach", "plum"] {
       if sections_with(run.stdout, " {product}: ") == ["Completed"] {
@@ -1163,7 +1179,7 @@ test "whichever call a register is replaced during, nobody is overcharged and th
     expect run.exit_code == Int(run.stdout.contains(stop))
 
     Peers.plan_swap(none)
-    expect run_command("{command(rerun)} {flags}").exit_code == 0
+    expect run_command(command(rerun, [quick, flags])).exit_code == 0
     expect_weekly_prices()
   })
 }
@@ -1206,7 +1222,7 @@ fn play(week: Week, max_change: MaxChange?) -> (CommandResult, Upset?) {
 
   write_list("week.csv", rows)
   flags = if max_change is some(percent) { "--max-change {percent}" } else { "" }
-  run = start_command("{command("week.csv")} {flags}")
+  run = start_command(command("week.csv", [quick, flags]))
   var happened: Upset? = none
   if week.upset is some((seconds, upset)) and run.wait_for_exit(1s * Int(seconds)) is none {
     happened = upset
@@ -1365,9 +1381,6 @@ test "whichever offers are listed, a silent label holds just the products that a
 
 // ## The journal's files
 
-// A run in North, with a journal and the default times.
-fn journaled(list: Str) -> Text { "{list} --stores north.json --journal journal" }
-
 // The name and the contents of each file in the journal.
 fn journal_files() -> List<(Text, List<u8>)> {
   main_host().edit_disk(disk => {
@@ -1387,7 +1400,7 @@ test "a journal that can't be made is bad input" {
   with_stores(() => {
     write_file("notes.txt", "not a folder\n")
     since = checkpoint()
-    run = run_command("{list} --stores north.json {flags}")
+    run = run_command(command(list, [flags]))
     expect run.exit_code == 2 and run.stdout == "" and run.stderr.contains("can't use the journal")
     expect since.outgoing_calls("GET").is_empty()
   })
@@ -1395,10 +1408,13 @@ test "a journal that can't be made is bad input" {
 
 test "a journal that can't be written is bad input, even if the list is empty" {
   with_stores(() => {
-    if each(false, true) { expect run_command(journaled("empty.csv")).exit_code == 0 }
+    if each(false, true) {
+      expect run_command(command("empty.csv", [journaled])).exit_code == 0
+    }
+
     since = checkpoint()
     set_disk_fault(each(:full, :error))
-    run = run_command(journaled(each("tea.csv", "empty.csv")))
+    run = run_command(command(each("tea.csv", "empty.csv"), [journaled]))
     expect run.exit_code == 2 and run.stdout == "" and run.stderr.contains("can't use the journal")
     expect since.outgoing_calls("GET").is_empty()
   })
@@ -1406,7 +1422,7 @@ test "a journal that can't be written is bad input, even if the list is empty" {
 
 test "a damaged journal is bad input, and no store remembers the list" {
   with_stores(() => {
-    arguments = "{command(config: "both.json")} --journal journal"
+    arguments = command("weekly.csv", [quick, journaled], "both.json")
     expect run_command(arguments).exit_code == 0
     [(_, north), (name, south)] = journal_files().sorted() else panic("a file for each store")
 
@@ -1428,10 +1444,10 @@ test "a damaged journal is bad input, and no store remembers the list" {
 
 test "a dry run or a bad list makes no journal" {
   with_stores(() => {
-    expect run_command("{journaled("tea.csv")} --dry-run").exit_code == 0
+    expect run_command(command("tea.csv", [journaled, "--dry-run"])).exit_code == 0
 
     write_list("twice.csv", "tea,3.20,,,\ntea,3.10,,,\n")
-    run = run_command(journaled("twice.csv"))
+    run = run_command(command("twice.csv", [journaled]))
     expect run.exit_code == 2 and run.stdout == "" and run.stderr.contains("tea is listed twice")
     expect journal_files().is_empty()
   })
@@ -1457,7 +1473,7 @@ test "a bad offer or an empty stores file is bad input with a journal too" {
   with_stores(() => {
     write_file("none.json", `{}`)
     write_list("prices.csv", rows)
-    run = run_command("prices.csv --stores {config} --journal journal {flags}")
+    run = run_command(command("prices.csv", [journaled, flags], config))
     expect run.exit_code == 2 and run.stdout == "" and run.stderr.contains(message)
   })
 }
@@ -1480,7 +1496,7 @@ test "a bad option, store or journal is bad input with a limit and a grace perio
     write_list("prices.csv", "{row},,,\n")
     write_file("stores.json", "\{{north}{more_stores}}")
     write_file("notes.txt", "not a folder\n")
-    run = run_command("prices.csv --stores stores.json --journal {flags}")
+    run = run_command(command("prices.csv", ["--journal {flags}"], "stores.json"))
     expect run.exit_code == 2 and run.stdout == "" and run.stderr.contains(message)
   })
 }
@@ -1490,17 +1506,12 @@ test "a store with any name has a file of its own" {
     name = each("..", "../north", "SOUTH", "", "é".repeat(300))
     config = read_file("both.json") else panic("the scene wrote it")
     write_file("both.json", config.replace(`"North":`, "\"{name}\":"))
-    expect run_command("{command(config: "both.json")} --journal journal").exit_code == 0
+    expect run_command(command("weekly.csv", [quick, journaled], "both.json")).exit_code == 0
     expect Set.of(journal_files().map(((file, _)) => file.lower_ascii())).size == 2
   })
 }
 
 // ## What's carried
-
-// The same, with short times.
-fn quickly(list: Str, config: Str = "north.json") -> Text {
-  "{command(list, config)} --journal journal"
-}
 
 fn write_list(name: Str, rows: Str) { write_file(name, header + rows) }
 
@@ -1516,7 +1527,7 @@ fn kill_after(time: Duration, arguments: Str) {
 }
 
 fn expect_nothing_remembered() {
-  expect run_command(journaled("empty.csv")) == CommandResult { stdout: "North\n" }
+  expect run_command(command("empty.csv", [journaled])) == CommandResult { stdout: "North\n" }
 }
 
 fn take_down(label: Str) { Peers.take_down(label, Moment.from_ms(checkpoint().at)) }
@@ -1533,12 +1544,12 @@ test "what a dead label held is carried, and waits a whole grace period for its 
   with_stores(() => {
     Peers.set_radio("L3", :dead)
     write_list("yogurt.csv", "plum,0.90,Yogurt,3,2.00\npeach,0.90,Yogurt,3,2.00\n")
-    first = run_command(journaled("yogurt.csv"))
+    first = run_command(command("yogurt.csv", [journaled]))
     expect first.exit_code == 1 and sections_with(first.stdout, " -> ") == ["Held", "Held"]
 
     replace_label("L3", "L5", "peach")
     before = journal_files()
-    expect run_command("{journaled("empty.csv")} --dry-run") == CommandResult {
+    expect run_command(command("empty.csv", [journaled, "--dry-run"])) == CommandResult {
       stdout: """
         North
           Planned:
@@ -1550,7 +1561,7 @@ test "what a dead label held is carried, and waits a whole grace period for its 
     }
 
     expect journal_files() == before
-    second = start_command(journaled("empty.csv"))
+    second = start_command(command("empty.csv", [journaled]))
     wait(1h)
     expect Peers.charged("peach") == "85 3/200" and Peers.charged("plum") == "85 3/200"
     expect second.wait_for_exit(2m) == 0
@@ -1563,13 +1574,14 @@ test "a list is remembered if the store can't be read, and a later row replaces 
   with_stores(() => {
     write_list("first.csv", "tea,3.20,,,\nplum,0.80,Yogurt,3,2\nmilk,1.90,,,\n")
     set_peer(each("north-2", "north-gateway"), :down)
-    expect run_command(quickly("first.csv")).stdout.contains("Nothing was changed")
+    expect run_command(command("first.csv", [quick, journaled])).stdout
+      .contains("Nothing was changed")
 
     for peer in ["north-2", "north-gateway"] { set_peer(peer, :ok) }
-    expect run_command(command("empty.csv")) == CommandResult { stdout: "North\n" }
+    expect run_command(command("empty.csv", [quick])) == CommandResult { stdout: "North\n" }
 
     write_list("second.csv", "plum,0.85,Yogurt,3,2\n")
-    expect run_command(quickly("second.csv")) == CommandResult {
+    expect run_command(command("second.csv", [quick, journaled])) == CommandResult {
       stdout: """
         North
           Completed:
@@ -1589,8 +1601,8 @@ test "a carried change is refused or not sold as usual, and is then forgotten" {
     leave_tea_one_label()
     write_list("list.csv", "plum,0.85,,,\nkiwi,0.40,,,\ntea,3.20,,,\n")
     Peers.set_radio("L2", :dead)
-    kill_after(10s, quickly("list.csv"))
-    run = run_command(quickly("empty.csv"))
+    kill_after(10s, command("list.csv", [quick, journaled]))
+    run = run_command(command("empty.csv", [quick, journaled]))
     expect run.exit_code == 1 and run.stdout == """
       North
         Held:
@@ -1609,7 +1621,7 @@ test "a carried change is refused or not sold as usual, and is then forgotten" {
       """
 
     Peers.set_radio("L2", :works)
-    expect run_command(quickly("empty.csv"))
+    expect run_command(command("empty.csv", [quick, journaled]))
       == CommandResult { stdout: "North\n  Completed:\n    tea (carried): 3.00 -> 3.20\n" }
   })
 }
@@ -1620,12 +1632,13 @@ test "a product that one store carries is an error only if no store sells it" {
     (product, exit_code, ending) = each(("milk", 0, ""), ("mlik", 1, "\nNo store sells: mlik\n"))
     write_list("list.csv", "{product},1.80,,,\n")
     set_peer("north-gateway", :down)
-    expect run_command(quickly("list.csv", "both.json")).exit_code == 1
+    expect run_command(command("list.csv", [quick, journaled], "both.json")).exit_code == 1
 
     set_peer("north-gateway", :ok)
     write_list("list.csv", "")
     stdout = "North\n  Not sold here:\n    {product} (carried)\n\nSouth\n{ending}"
-    expect run_command(quickly("list.csv", "both.json")) == CommandResult { exit_code, stdout }
+    expect run_command(command("list.csv", [quick, journaled], "both.json"))
+      == CommandResult { exit_code, stdout }
   })
 }
 
@@ -1634,10 +1647,10 @@ test "a product with no label is forgotten once every register has its terms" {
     leave_tea_one_label()
     for label in ["L1", "L2"] { take_down(label) }
     write_list("list.csv", "milk,1.50,,,\ntea,3.20,,,\n")
-    expect run_command(quickly("list.csv")).exit_code == 1
+    expect run_command(command("list.csv", [quick, journaled])).exit_code == 1
 
     Peers.set_by_hand("1", "milk", 160)
-    expect run_command(quickly("empty.csv")) == CommandResult {
+    expect run_command(command("empty.csv", [quick, journaled])) == CommandResult {
       exit_code: 1,
       stdout: """
         North
@@ -1661,7 +1674,7 @@ test "a cut is held and carried while the gateway lists no labels" {
     Peers.list_labels(false)
     write_list("milk.csv", "milk,1.50,,,\n")
     for (list, change) in [("milk.csv", "milk: 2.00"), ("empty.csv", "milk (carried): 1.50")] {
-      expect run_command(journaled(list)) == CommandResult {
+      expect run_command(command(list, [journaled])) == CommandResult {
         exit_code: 1,
         stdout: """
           North
@@ -1676,7 +1689,7 @@ test "a cut is held and carried while the gateway lists no labels" {
     }
 
     Peers.list_labels(true)
-    expect run_command(journaled("empty.csv"))
+    expect run_command(command("empty.csv", [journaled]))
       == CommandResult { stdout: "North\n  Completed:\n    milk (carried): 1.50 -> 1.50\n" }
     expect Peers.shown("milk") == "150"
     expect_nothing_remembered()
@@ -1687,14 +1700,15 @@ test "a cut isn't forgotten if the gateway stops listing its labels during the r
   with_stores(() => {
     Peers.set_radio("L1", :dead)
     write_list("milk.csv", "milk,1.50,,,\n")
-    run = start_command(quickly("milk.csv"))
+    run = start_command(command("milk.csv", [quick, journaled]))
     wait(10s)
     Peers.list_labels(false)
     expect run.wait_for_exit(1m) == 1 and run.stdout().contains("milk has no label")
 
     Peers.list_labels(true)
     Peers.set_radio("L1", :works)
-    expect run_command(quickly("empty.csv")).exit_code == 0 and Peers.shown("milk") == "150"
+    expect run_command(command("empty.csv", [quick, journaled])).exit_code == 0
+      and Peers.shown("milk") == "150"
   })
 }
 
@@ -1702,13 +1716,14 @@ test "a cut with no label is forgotten once the gateway lists any other" {
   with_stores(() => {
     Peers.clear_shelves()
     write_list("milk.csv", "milk,1.50,,,\n")
-    expect run_command(quickly("milk.csv")).exit_code == 1
-    expect run_command("{quickly("empty.csv")} --dry-run").stdout.contains("milk (carried)")
+    expect run_command(command("milk.csv", [quick, journaled])).exit_code == 1
+    expect run_command(command("empty.csv", [quick, journaled, "--dry-run"])).stdout
+      .contains("milk (carried)")
 
     Peers.link("L2", "tea")
     expect_nothing_remembered()
     Peers.clear_shelves()
-    expect not run_command(quickly("empty.csv")).stdout.contains("milk")
+    expect not run_command(command("empty.csv", [quick, journaled])).stdout.contains("milk")
   })
 }
 
@@ -1717,7 +1732,7 @@ test "a cut is held and carried if a register takes it, and then can't be checke
     write_list("milk.csv", "milk,1.50,,,\n")
     set_peer("north-1", :slow(2s))  // So register 2 has the cut well before it's checked.
     since = checkpoint()
-    run = start_command(journaled("milk.csv"))
+    run = start_command(command("milk.csv", [journaled]))
     wait(3s)
     set_peer("north-2", :status(503))
     expect run.wait_for_exit(3m) == 1 and sections_with(run.stdout(), "milk") == ["Held"]
@@ -1725,29 +1740,29 @@ test "a cut is held and carried if a register takes it, and then can't be checke
     expect Peers.charged("milk") == "150" and not was_sent("L1", since)
 
     set_peer("north-2", :ok)
-    expect run_command(journaled("empty.csv"))
+    expect run_command(command("empty.csv", [journaled]))
       == CommandResult { stdout: "North\n  Completed:\n    milk (carried): 1.50 -> 1.50\n" }
   })
 }
 
 test "a change isn't forgotten if its report was lost" {
   with_stores(() => {
-    run = start_command(quickly("tea.csv"), has_piped_output: true)
+    run = start_command(command("tea.csv", [quick, journaled]), has_piped_output: true)
     run.close_output()
     expect run.wait_for_exit(2m) == 3
-    expect run_command(quickly("empty.csv"))
+    expect run_command(command("empty.csv", [quick, journaled]))
       == CommandResult { stdout: "North\n  Completed:\n    tea (carried): 3.20 -> 3.20\n" }
   })
 }
 
 test "after Ctrl-C, just what wasn't reported as completed is carried" {
   with_stores(() => {
-    run = start_command(quickly("weekly.csv"))
+    run = start_command(command("weekly.csv", [quick, journaled]))
     wait(10s)
     run.signal(:int)
     expect run.wait_for_exit(1s) == 130 and sections_with(run.stdout(), "milk") == ["Completed"]
 
-    rerun = run_command(quickly("empty.csv"))
+    rerun = run_command(command("empty.csv", [quick, journaled]))
     expect rerun.exit_code == 0 and not rerun.stdout.contains("milk")
     expect_weekly_prices()
   })
@@ -1764,11 +1779,11 @@ test "a run that's taken over says so, whether or not the labels tell it" {
   with_stores(() => {
     leave_tea_one_label()
     write_list("milk.csv", "milk,1.50,,,\n")
-    first = start_command(quickly("tea.csv"))
+    first = start_command(command("tea.csv", [quick, journaled]))
     wait(20s)
     Peers.set_radio("L2", each(:works, :mute))
     set_peer("north-1", each(:ok, :slow(3s)))
-    second = start_command(quickly("milk.csv"))
+    second = start_command(command("milk.csv", [quick, journaled]))
     expect_taken_over(first)
     expect second.wait_for_exit(5m) is not none and not second.stdout().contains("Stopped")
   })
@@ -1777,12 +1792,12 @@ test "a run that's taken over says so, whether or not the labels tell it" {
 test "anyone else's write stops a run as it would without a journal" {
   with_stores(() => {
     write_list("milk.csv", "milk,1.50,,,\n")
-    first = start_command(quickly("tea.csv"))
+    first = start_command(command("tea.csv", [quick, journaled]))
     wait(20s)
     match each(0..3) {
       0 => Peers.set_by_hand("2", "milk", 150)
-      1 => _ = run_command(command("milk.csv"))
-      else => _ = run_command("{command("milk.csv")} --journal another")
+      1 => _ = run_command(command("milk.csv", [quick]))
+      else => _ = run_command(command("milk.csv", [quick, "--journal another"]))
     }
 
     expect first.wait_for_exit(1m) == 1 and first.stderr().contains("run the list again")
@@ -1794,13 +1809,14 @@ test "a later run that can't read the store stops an earlier one only by replaci
   with_stores(() => {
     (row, is_replaced) = each(("tea,3.10", true), ("tea,3.20", false), ("milk,1.50", false))
     write_list("later.csv", "{row},,,\n")
-    first = start_command(quickly("tea.csv"))
+    first = start_command(command("tea.csv", [quick, journaled]))
     wait(each(20s, 55s))
-    expect run_command(quickly("later.csv", "blind.json")).stdout.contains("Nothing was changed")
+    expect run_command(command("later.csv", [quick, journaled], "blind.json")).stdout
+      .contains("Nothing was changed")
     if is_replaced { expect_taken_over(first) } else { expect first.wait_for_exit(1m) == 0 }
     expect Peers.charged("tea") == if is_replaced { "300" } else { "320" }
 
-    last = run_command(quickly("empty.csv"))
+    last = run_command(command("empty.csv", [quick, journaled]))
     expect last.exit_code == 0 and sections_with(last.stdout, "(carried)") == ["Completed"]
     expect last.stdout.ends_with("-> {row.cut(',').1 else ""}\n")
   })
@@ -1809,12 +1825,12 @@ test "a later run that can't read the store stops an earlier one only by replaci
 test "a run that's slow to read the store doesn't undo what a later one has finished" {
   with_stores(() => {
     write_list("cut.csv", "tea,2.50,,,\n")
-    kill_after(10s, quickly("tea.csv"))
+    kill_after(10s, command("tea.csv", [quick, journaled]))
     for peer in ["north-1", "north-2"] { set_peer(peer, :slow(10s)) }
-    first = start_command(quickly(each("empty.csv", "tea.csv")))
+    first = start_command(command(each("empty.csv", "tea.csv"), [quick, journaled]))
     wait(1s)
     for peer in ["north-1", "north-2"] { set_peer(peer, :ok) }
-    expect run_command(quickly("cut.csv")).exit_code == 0
+    expect run_command(command("cut.csv", [quick, journaled])).exit_code == 0
 
     expect_taken_over(first)
     expect Peers.charged("tea") == "250" and Peers.shown("tea") == "250"
@@ -1825,7 +1841,7 @@ test "a run that's slow to read the store doesn't undo what a later one has fini
 test "an earlier run's write that gets there first doesn't stop a later run" {
   with_stores(() => {
     write_list("milk.csv", "milk,1.50,,,\n")
-    first = start_command(quickly("tea.csv"))
+    first = start_command(command("tea.csv", [quick, journaled]))
     wait(55s)
 
     // The rise reaches register 2 after the second run has read it, and before that run's write.
@@ -1835,7 +1851,7 @@ test "an earlier run's write that gets there first doesn't stop a later run" {
     if each(false, true) { first.signal(:kill) }
     set_peer("north-2", :ok)
     set_peer("north-gateway", :slow(12s))
-    second = run_command(quickly("milk.csv"))
+    second = run_command(command("milk.csv", [quick, journaled]))
 
     expect second.exit_code == 0 and second.stderr == ""
     expect Peers.charged("milk") == "150" and Peers.charged("tea") == "320"
@@ -1845,12 +1861,12 @@ test "an earlier run's write that gets there first doesn't stop a later run" {
 
 test "a rise that's written while a run reads the store isn't someone else's change" {
   with_stores(() => {
-    first = start_command(quickly("tea.csv"))
+    first = start_command(command("tea.csv", [quick, journaled]))
     wait(55s)
 
     // The second run reads the journal before the rise is sent, and register 2 after it has come.
     set_peer("north-2", :slow(10s))
-    second = start_command("{quickly("empty.csv")} {each("", "--dry-run")}")
+    second = start_command(command("empty.csv", [quick, journaled, each("", "--dry-run")]))
     wait(1s)
     set_peer("north-2", :ok)
     expect first.wait_for_exit(1m) == 0
@@ -1868,9 +1884,9 @@ test "a label that has confirmed a later run's screen isn't blamed" {
   )
   with_stores(() => {
     write_list("later.csv", "{row},,,\n")
-    first = start_command("tea.csv --stores north.json {flags}")
+    first = start_command(command("tea.csv", [flags]))
     wait(40m)
-    expect run_command("later.csv --stores north.json {flags} --grace 1m").exit_code == 0
+    expect run_command(command("later.csv", [flags, "--grace 1m"])).exit_code == 0
     expect first.wait_for_exit(1m) == 1 and first.stdout() == """
       North
         Stopped: {stop}
@@ -1889,9 +1905,9 @@ test "a run that's taken over names the label that has confirmed neither run's s
     Peers.set_radio(dead, :dead)
     write_list("yogurt.csv", "peach,0.90,{offer}\nplum,0.90,{offer}\n")
     write_list("milk.csv", "milk,1.50,,,\n")
-    first = start_command(journaled("yogurt.csv"))
+    first = start_command(command("yogurt.csv", [journaled]))
     wait(5m)
-    expect run_command(journaled("milk.csv")).exit_code == 1
+    expect run_command(command("milk.csv", [journaled])).exit_code == 1
     expect_taken_over(first)
     expect first.stdout().starts_with("{taken_over}    label {dead} hasn't confirmed\n")
   })
@@ -1901,9 +1917,9 @@ test "a run that's taken over still says that a product has no label" {
   with_stores(() => {
     take_down("L4")
     write_list("list.csv", "peach,0.90,Yogurt,3,2\nplum,0.90,Yogurt,3,2\ntea,3.20,,,\n")
-    first = start_command(quickly("list.csv"))
+    first = start_command(command("list.csv", [quick, journaled]))
     wait(20s)
-    expect run_command(quickly("empty.csv")).exit_code == 1
+    expect run_command(command("empty.csv", [quick, journaled])).exit_code == 1
     expect_taken_over(first)
     expect first.stdout().starts_with("{taken_over}    plum has no label\n")
   })
@@ -1916,10 +1932,10 @@ test "a run that's taken over before it checks the labels doesn't say that they 
 
     // The first run reads the label only once it has confirmed the second run's screen.
     set_peer("north-gateway", :slow(10s))
-    first = start_command("{command("tea.csv")} {flags}")
+    first = start_command(command("tea.csv", [quick, flags]))
     wait(1s)
     set_peer("north-gateway", :ok)
-    expect run_command("{command("cut.csv")} {flags}").exit_code == 0
+    expect run_command(command("cut.csv", [quick, flags])).exit_code == 0
 
     expect first.wait_for_exit(1m) == 1
     expect first.stdout().contains("  Held:\n    this run didn't check the labels\n      tea: ")
@@ -1930,20 +1946,20 @@ test "a run that's taken over forgets nothing that the later one is working on" 
   with_stores(() => {
     write_list("plum.csv", "plum,0.85,,,\ntea,3.20,,,\n")
     write_list("peach.csv", "peach,0.85,,,\n")
-    first = start_command(quickly("plum.csv"))
+    first = start_command(command("plum.csv", [quick, journaled]))
     wait(10s)
-    kill_after(10s, quickly("peach.csv"))
+    kill_after(10s, command("peach.csv", [quick, journaled]))
     expect_taken_over(first)
     expect sections_with(first.stdout(), "plum") == ["Refused"]
 
-    expect run_command(quickly("empty.csv")).exit_code == 0
+    expect run_command(command("empty.csv", [quick, journaled])).exit_code == 0
     expect Peers.charged("plum") == "85" and Peers.charged("peach") == "85"
   })
 }
 
 test "a store stops if its journal fails during the run" {
   with_stores(() => {
-    run = start_command(quickly("tea.csv"))
+    run = start_command(command("tea.csv", [quick, journaled]))
     wait(10s)
     [(name, _)] = journal_files() else panic("a file for the store")
     match each(0..3) {
@@ -1962,18 +1978,18 @@ test "a store stops if its journal fails during the run" {
 test "a carried change that someone else has changed is dropped, and no device is changed" {
   with_stores(() => {
     leave_tea_one_label()
-    kill_after(40m, journaled("tea.csv"))
+    kill_after(40m, command("tea.csv", [journaled]))
     Peers.set_by_hand("2", "tea", 350)
     tea_line = "tea: label L2 at aisle 2 shows 3.20, but register 2 charges 3.50"
     overcharging = "North\n  Overcharging:\n    {tea_line}\n"
     stdout = overcharging + "  Dropped:\n    tea: 3.20; someone else has changed it\n"
 
     since = checkpoint()
-    expect run_command("{journaled("empty.csv")} --dry-run")
+    expect run_command(command("empty.csv", [journaled, "--dry-run"]))
       == CommandResult { exit_code: 1, stdout }
-    expect run_command(journaled("empty.csv"))
+    expect run_command(command("empty.csv", [journaled]))
       == CommandResult { exit_code: 1, stdout, stderr: "North: {tea_line}\n" }
-    expect run_command(journaled("empty.csv"))
+    expect run_command(command("empty.csv", [journaled]))
       == CommandResult { exit_code: 1, stdout: overcharging, stderr: "North: {tea_line}\n" }
     expect since.outgoing_calls("POST").is_empty()
   })
@@ -1985,18 +2001,18 @@ test "a change is dropped whoever changed it, and even to the old terms or the w
     write_list("list.csv", "milk,1.50,,,\ntea,3.20,,,\n")
     write_list("old_tea.csv", "tea,3.00,,,\n")
     Peers.set_radio("L1", :dead)
-    kill_after(10s, quickly("list.csv"))
+    kill_after(10s, command("list.csv", [quick, journaled]))
     Peers.set_radio("L1", :works)
     match each(0..5) {
       0 => Peers.set_by_hand("2", "milk", 200)
       1 => Peers.show_by_hand("L1", Tag { cents: 190 })
       2 => Peers.set_by_hand("1", "tea", 320)
       3 => Peers.show_by_hand("L2", Tag { cents: 300 })
-      else => _ = run_command(command("old_tea.csv"))
+      else => _ = run_command(command("old_tea.csv", [quick]))
     }
 
     before = [Peers.snapshot("milk"), Peers.snapshot("tea")]
-    run = run_command(quickly("empty.csv"))
+    run = run_command(command("empty.csv", [quick, journaled]))
     expect run.exit_code == 1 and sections_with(run.stdout, "(carried)") == ["Completed"]
     if run.stdout.ends_with("  Dropped:\n    milk: 1.50; someone else has changed it\n") {
       expect Peers.snapshot("milk") == before[0] and Peers.snapshot("tea") != before[1]
@@ -2012,21 +2028,22 @@ test "a change is dropped if someone puts back the terms that it replaced" {
     Peers.set_radio("L1", :dead)
     for price in ["1.50", "1.40"] {
       write_list("milk.csv", "milk,{price},,,\n")
-      expect run_command(quickly("milk.csv")).exit_code == 1
+      expect run_command(command("milk.csv", [quick, journaled])).exit_code == 1
     }
 
     Peers.set_by_hand("2", "milk", 150)
     stdout = "North\n  Dropped:\n    milk: 1.40; someone else has changed it\n"
-    expect run_command(quickly("empty.csv")) == CommandResult { exit_code: 1, stdout }
+    expect run_command(command("empty.csv", [quick, journaled]))
+      == CommandResult { exit_code: 1, stdout }
   })
 }
 
 test "a dropped product counts as unlisted, so the offer that it keeps can't end" {
   with_stores(() => {
     write_list("list.csv", "peach,0.85,,,\nplum,0.85,,,\nkiwi,0.40,,,\n")
-    kill_after(10s, quickly("list.csv"))
+    kill_after(10s, command("list.csv", [quick, journaled]))
     Peers.set_by_hand("1", "plum", 80)
-    expect run_command(quickly("empty.csv")).stdout == """
+    expect run_command(command("empty.csv", [quick, journaled])).stdout == """
       North
         Refused:
           peach (carried): 0.85 (Yogurt 3 for 2.00) -> 0.85; Yogurt 3 for 2.00 can't end while plum keeps it
@@ -2044,30 +2061,31 @@ test "a dropped product counts as unlisted, so the offer that it keeps can't end
 
 test "a row that's listed after someone else's change isn't dropped" {
   with_stores(() => {
-    kill_after(10s, quickly("tea.csv"))
+    kill_after(10s, command("tea.csv", [quick, journaled]))
     Peers.set_by_hand("2", "tea", 350)
     if each(false, true) {
       set_peer("north-gateway", :down)
-      expect run_command(quickly("tea.csv")).exit_code == 1
+      expect run_command(command("tea.csv", [quick, journaled])).exit_code == 1
       set_peer("north-gateway", :ok)
     } else {
-      kill_after(10s, quickly("tea.csv"))
+      kill_after(10s, command("tea.csv", [quick, journaled]))
     }
 
-    expect run_command(quickly("empty.csv")).exit_code == 0 and Peers.charged("tea") == "320"
+    expect run_command(command("empty.csv", [quick, journaled])).exit_code == 0
+      and Peers.charged("tea") == "320"
   })
 }
 
 test "a write that only one register took isn't someone else's change" {
   with_stores(() => {
     if each(false, true) { Peers.jam_register("2") }
-    run = start_command(quickly("weekly.csv"))
+    run = start_command(command("weekly.csv", [quick, journaled]))
     wait(10s)
     Peers.jam_register("2")
     expect run.wait_for_exit(3m) == 1 and run.stdout().contains("Stopped: register 2 failed")
 
     Peers.mend_register("2")
-    expect run_command(quickly("empty.csv")).exit_code == 0
+    expect run_command(command("empty.csv", [quick, journaled])).exit_code == 0
     expect_weekly_prices()
   })
 }
@@ -2077,14 +2095,17 @@ test "a replaced change's screen that arrives late isn't someone else's change" 
     leave_tea_one_label()
     write_list("cut.csv", "tea,2.50,,,\n")
     Peers.set_radio("L2", :slow(5m))
-    expect run_command(each(quickly("cut.csv"), command("cut.csv"))).exit_code == 1
-    expect run_command(quickly("tea.csv")).exit_code == 1
+    expect run_command(
+      each(command("cut.csv", [quick, journaled]), command("cut.csv", [quick]))
+    ).exit_code == 1
+    expect run_command(command("tea.csv", [quick, journaled])).exit_code == 1
 
     wait(200s)
     Peers.set_radio("L2", :works)
-    expect run_command("{quickly("empty.csv")} --dry-run").exit_code == 0
+    expect run_command(command("empty.csv", [quick, journaled, "--dry-run"])).exit_code == 0
     expect Peers.shown("tea") == "250"
-    expect run_command(quickly("empty.csv")).exit_code == 0 and Peers.charged("tea") == "320"
+    expect run_command(command("empty.csv", [quick, journaled])).exit_code == 0
+      and Peers.charged("tea") == "320"
   })
 }
 
@@ -2097,7 +2118,7 @@ test "a label that's listed again drops a change just if someone else has change
     Peers.set_radio("L1", :dead)
     write_list("milk.csv", "milk,1.50,,,\n")
     Peers.list_labels(was_seen)
-    expect run_command(quickly("milk.csv")).exit_code == 1
+    expect run_command(command("milk.csv", [quick, journaled])).exit_code == 1
 
     Peers.list_labels(false)
     if is_changed {
@@ -2108,11 +2129,13 @@ test "a label that's listed again drops a change just if someone else has change
     }
 
     wait(1m)
-    for _ in 0..each(0..3) { expect run_command(quickly("empty.csv")).exit_code == 1 }
+    for _ in 0..each(0..3) {
+      expect run_command(command("empty.csv", [quick, journaled])).exit_code == 1
+    }
 
     Peers.list_labels(true)
     Peers.set_radio("L1", :works)
-    run = run_command(quickly("empty.csv"))
+    run = run_command(command("empty.csv", [quick, journaled]))
     expect sections_with(run.stdout, "milk") == [if is_changed { "Dropped" } else { "Completed" }]
     expect Peers.shown("milk") == if is_changed { "190" } else { "150" }
   })
@@ -2136,9 +2159,9 @@ fn expect_tea_to_rise(
 test "an urgent cut comes at once, and doesn't hold up a rise that's waiting" {
   with_stores(() => {
     write_list("milk.csv", "milk,1.50,,,\n")
-    first = start_command(journaled("tea.csv"))
+    first = start_command(command("tea.csv", [journaled]))
     wait(40m)
-    second = start_command(journaled("milk.csv"))
+    second = start_command(command("milk.csv", [journaled]))
     wait(1s)
     expect Peers.charged("milk") == "150" and Peers.shown("milk") == "150"
 
@@ -2157,12 +2180,12 @@ test "an urgent cut comes at once, and doesn't hold up a rise that's waiting" {
 
 test "the time before a crash counts toward the new grace period, and the time after it doesn't" {
   with_stores(() => {
-    kill_after(40m, journaled("tea.csv"))
+    kill_after(40m, command("tea.csv", [journaled]))
     wait(140m)
     list = each("empty.csv", "tea.csv")
     shortened = if list == "tea.csv" { 0s } else { 20m }
     (flags, left) = each(("", 20m), ("--grace 2h", 80m), ("--grace 10m", shortened))
-    run = start_command("{journaled(list)} {flags}")
+    run = start_command(command(list, [journaled, flags]))
     expect_tea_to_rise(run, left, left + 2m)
   })
 }
@@ -2170,23 +2193,23 @@ test "the time before a crash counts toward the new grace period, and the time a
 test "the time adds up over runs, even ones that end before the labels confirm again" {
   with_stores(() => {
     leave_tea_one_label()
-    for _ in 0..2 { kill_after(20m, journaled("tea.csv")) }
+    for _ in 0..2 { kill_after(20m, command("tea.csv", [journaled])) }
     Peers.set_radio("L2", each(:works, :slow(1m), :dead))
-    for time in [100ms, 10s] { kill_after(time, journaled("empty.csv")) }
+    for time in [100ms, 10s] { kill_after(time, command("empty.csv", [journaled])) }
     wait(5m)
     Peers.set_radio("L2", :works)
-    expect_tea_to_rise(start_command(journaled("empty.csv")), 20m, 22m)
+    expect_tea_to_rise(start_command(command("empty.csv", [journaled])), 20m, 22m)
   })
 }
 
 test "the time is kept if a run is killed before it hears that the registers took its write" {
   with_stores(() => {
-    kill_after(40m, journaled("tea.csv"))
+    kill_after(40m, command("tea.csv", [journaled]))
     set_peer("north-2", :slow(2s))
-    kill_after(3s, journaled("empty.csv"))
+    kill_after(3s, command("empty.csv", [journaled]))
     set_peer("north-2", :ok)
     wait(1m)
-    expect_tea_to_rise(start_command(journaled("empty.csv")), 20m, 22m)
+    expect_tea_to_rise(start_command(command("empty.csv", [journaled])), 20m, 22m)
   })
 }
 
@@ -2203,24 +2226,24 @@ test "the grace period starts again after a break, even if the run that found it
     leave_tea_one_label()
     write_list("milk.csv", "milk,1.50,,,\n")
     write_list("other.csv", "tea,3.10,,,\n")
-    kill_after(40m, journaled("tea.csv"))
+    kill_after(40m, command("tea.csv", [journaled]))
     wait(80m)
     match each(Break.all) {
       :cut_by_hand => Peers.set_by_hand("1", "milk", 150)
-      :run_without_journal => _ = run_command(command("milk.csv"))
+      :run_without_journal => _ = run_command(command("milk.csv", [quick]))
       :register_reset => Peers.reset_register("2")
       :new_label => Peers.link("L5", "tea")
       :blank_label => Peers.link("L2", "tea")
       :other_terms => {
         set_peer("north-gateway", :down)
-        for list in ["other.csv", "tea.csv"] { _ = run_command(journaled(list)) }
+        for list in ["other.csv", "tea.csv"] { _ = run_command(command(list, [journaled])) }
         set_peer("north-gateway", :ok)
       }
     }
 
     wait(1h)
-    if each(false, true) { kill_after(100ms, journaled("empty.csv")) }
-    expect_tea_to_rise(start_command(journaled("empty.csv")), 1h, 62m)
+    if each(false, true) { kill_after(100ms, command("empty.csv", [journaled])) }
+    expect_tea_to_rise(start_command(command("empty.csv", [journaled])), 1h, 62m)
   })
 }
 
@@ -2228,35 +2251,35 @@ test "a write that a run never heard back from doesn't hide someone else's" {
   with_stores(() => {
     // Revisions that are ahead of the clock are the easiest to mix up.
     for register in ["1", "2"] { Peers.set_register_revision(register, 1 << 50) }
-    kill_after(40m, journaled("tea.csv"))
+    kill_after(40m, command("tea.csv", [journaled]))
     if each(false, true) {
       // The change by hand comes first, and both registers take the write.
       Peers.set_by_hand("1", "milk", 150)
       set_peer("north-2", :slow(2s))
-      kill_after(3s, journaled("empty.csv"))
+      kill_after(3s, command("empty.csv", [journaled]))
       set_peer("north-2", :ok)
     } else {
       // Neither takes it, and the change by hand has the next revision.
       for register in ["1", "2"] { Peers.jam_register(register) }
-      kill_after(3s, journaled("empty.csv"))
+      kill_after(3s, command("empty.csv", [journaled]))
       for register in ["1", "2"] { Peers.mend_register(register) }
       Peers.set_by_hand("1", "milk", 150)
     }
 
     wait(1m)
-    expect_tea_to_rise(start_command(journaled("empty.csv")), 1h, 62m)
+    expect_tea_to_rise(start_command(command("empty.csv", [journaled])), 1h, 62m)
   })
 }
 
 test "a label that goes blank while a later run reads the store starts the grace period again" {
   with_stores(() => {
     leave_tea_one_label()
-    first = start_command(journaled("tea.csv"))
+    first = start_command(command("tea.csv", [journaled]))
     wait(40m)
 
     // The first run has mended the label before the second has heard from register 2.
     set_peer("north-2", :slow(35s))
-    second = start_command(journaled("empty.csv"))
+    second = start_command(command("empty.csv", [journaled]))
     wait(1s)
     set_peer("north-2", :ok)
     Peers.link("L2", "tea")
@@ -2268,10 +2291,10 @@ test "a label that goes blank while a later run reads the store starts the grace
 test "a row with other terms waits a whole grace period, and the old ones are never charged" {
   with_stores(() => {
     write_list("other.csv", "tea,3.10,,,\n")
-    kill_after(40m, journaled("tea.csv"))
+    kill_after(40m, command("tea.csv", [journaled]))
     wait(140m)
     since = checkpoint()
-    expect_tea_to_rise(start_command(journaled("other.csv")), 1h, 62m, "310")
+    expect_tea_to_rise(start_command(command("other.csv", [journaled])), 1h, 62m, "310")
     expect_nothing_remembered()
     expect not since.outgoing_calls("POST").any(call => call.contains(`"cents":320`))
   })
@@ -2281,14 +2304,14 @@ test "a cut that was forgotten for having no label keeps the time that it waits 
   with_stores(() => {
     take_down("L3")
     write_list("yogurt.csv", "peach,0.80,Yogurt,3,2\nplum,0.90,Yogurt,3,2\n")
-    first = start_command(journaled("yogurt.csv"))
+    first = start_command(command("yogurt.csv", [journaled]))
     wait(200ms)
     Peers.link("L3", "peach")
     wait(40m)
     kill(first)
-    expect not run_command("{journaled("empty.csv")} --dry-run").stdout.contains("peach")
+    expect not run_command(command("empty.csv", [journaled, "--dry-run"])).stdout.contains("peach")
 
-    second = start_command(journaled("yogurt.csv"))
+    second = start_command(command("yogurt.csv", [journaled]))
     expect second.wait_for_exit(20m) is none and second.wait_for_exit(2m) == 0
   })
 }
@@ -2296,12 +2319,12 @@ test "a cut that was forgotten for having no label keeps the time that it waits 
 test "a new start holds up the changes that are tied to it, and no others" {
   with_stores(() => {
     write_list("list.csv", "tea,3.20,,,\npeach,0.90,Yogurt,3,2\nplum,0.90,Yogurt,3,2\n")
-    kill_after(40m, journaled("list.csv"))
+    kill_after(40m, command("list.csv", [journaled]))
     row = each("plum,0.95,Yogurt,3,2\n", "milk,2.00,Yogurt,3,2\n", "")
     if row == "" { Peers.link("L4", "plum") }
     write_list("later.csv", row)
 
-    run = start_command(journaled("later.csv"))
+    run = start_command(command("later.csv", [journaled]))
     wait(22m)
     expect Peers.charged("tea") == "320"
     wait(38m)
@@ -2320,9 +2343,9 @@ test "a change of offer is carried, with its time, though the registers sort the
     for register in ["1", "2"] { Peers.set_order(register, :sorted) }
     write_list("yogurt.csv", new_yogurt_rows)
     write_list("milk.csv", "milk,1.50,,,\n")
-    first = start_command(journaled("yogurt.csv"))
+    first = start_command(command("yogurt.csv", [journaled]))
     wait(40m)
-    second = start_command(journaled("milk.csv"))
+    second = start_command(command("milk.csv", [journaled]))
     wait(20m)
     expect Peers.charged("peach") == "85 3/200 4/300" and Peers.charged("plum") == "85 3/200 4/300"
 
@@ -2344,7 +2367,7 @@ test "registers that list the same offers in different orders agree, until one i
     Peers.set_order("1", :sorted)
     Peers.set_order("2", :reverse_sorted)
     write_list("yogurt.csv", new_yogurt_rows)
-    kill_after(40m, journaled("yogurt.csv"))
+    kill_after(40m, command("yogurt.csv", [journaled]))
     plan = """
       North
         Planned:
@@ -2353,12 +2376,13 @@ test "registers that list the same offers in different orders agree, until one i
             plum (carried): {both_yogurts} -> 0.85 (Yogurt 4 for 3.00)
 
       """
-    expect run_command("{journaled("empty.csv")} --dry-run") == CommandResult { stdout: plan }
-    expect run_command("yogurt.csv --stores north.json --dry-run")
+    expect run_command(command("empty.csv", [journaled, "--dry-run"]))
+      == CommandResult { stdout: plan }
+    expect run_command(command("yogurt.csv", ["--dry-run"]))
       == CommandResult { stdout: plan.replace(" (carried)", "") }
 
     Peers.set_terms_by_hand("2", "plum", Tag { cents: 85, offers: [yogurt] })
-    run = run_command("{journaled("empty.csv")} --dry-run")
+    run = run_command(command("empty.csv", [journaled, "--dry-run"]))
     expect run.exit_code == 1 and sections_with(run.stdout, "peach") == ["Refused"]
     expect sections_with(run.stdout, " plum: ") == ["Overcharging", "Dropped"]
   })
@@ -2406,7 +2430,7 @@ test "however offers are listed, a change is dropped just if someone altered its
     write_list("peach.csv", "peach,0.90,{promotion.cells}\n")
     if was_label_dead { Peers.set_radio("L3", :dead) }
     set_orders(first_orders)
-    kill_after(5m, "{journaled("peach.csv")} --grace 8m")
+    kill_after(5m, command("peach.csv", [journaled, "--grace 8m"]))
 
     Peers.set_radio("L3", :works)
     set_orders(later_orders)
@@ -2423,7 +2447,7 @@ test "however offers are listed, a change is dropped just if someone altered its
       }
     }
 
-    run = start_command("{journaled("empty.csv")} --grace 8m")
+    run = start_command(command("empty.csv", [journaled, "--grace 8m"]))
     if meddling is not none {
       expect run.wait_for_exit(1s) == 1 and sections_with(run.stdout(), "someone") == ["Dropped"]
       return
@@ -2439,9 +2463,10 @@ test "however offers are listed, a change is dropped just if someone altered its
 
 // A run with an empty list finishes all that's left, and leaves nothing for another.
 fn finish_what_is_carried() {
-  run = run_command(quickly("empty.csv"))
+  run = run_command(command("empty.csv", [quick, journaled]))
   expect run.exit_code == 0 and run.stderr == ""
-  expect run_command(quickly("empty.csv")) == CommandResult { stdout: "North\n" }
+  expect run_command(command("empty.csv", [quick, journaled]))
+    == CommandResult { stdout: "North\n" }
 }
 
 // The faults strike a run that takes over the weekly list in its grace period, and lists milk
@@ -2449,9 +2474,9 @@ fn finish_what_is_carried() {
 fn play_handover_with_faults(kinds: [sim.FaultKind], waited: Duration) {
   with_stores(() => {
     write_list("milk.csv", "milk,1.50,,,\n")
-    kill_after(waited, quickly("weekly.csv"))
+    kill_after(waited, command("weekly.csv", [quick, journaled]))
     since = checkpoint()
-    run = simulate(only: kinds, () => run_command(quickly("milk.csv")))
+    run = simulate(only: kinds, () => run_command(command("milk.csv", [quick, journaled])))
     was_read = not since.outgoing_calls("GET").is_empty()
     if run.exit_code == 2 {
       culprits = ["milk.csv", "north.json", "can't use the journal"]
@@ -2480,10 +2505,10 @@ test "no change is lost or dropped when any three kinds of fault meet" (faults: 
   set_time_limit(120s)
   with_stores(() => {
     write_list("rises.csv", "milk,2.10,,,\ntea,3.20,,,\n")
-    kill_after(30s, quickly("rises.csv"))
-    first = start_command(quickly("weekly.csv"))
+    kill_after(30s, command("rises.csv", [quick, journaled]))
+    first = start_command(command("weekly.csv", [quick, journaled]))
     wait(1s)
-    _ = run_with_faults(quickly("empty.csv"), faults)
+    _ = run_with_faults(command("empty.csv", [quick, journaled]), faults)
     expect first.wait_for_exit(10m) is not none
 
     wait(30s)  // The last late request has arrived by then.
@@ -2500,7 +2525,7 @@ test "three runs at once lose nothing, and the last of them finishes it" (overla
     write_list("2.csv", "")
     runs = simulate(only: [], () => tasks.map_index(3, index => {
       if index > 0 { wait(overlap.delay) }
-      run_command(quickly("{index}.csv"))
+      run_command(command("{index}.csv", [quick, journaled]))
     }))
 
     for run in runs {
@@ -2565,7 +2590,11 @@ fn Ledger.play(edit self, turn: Turn) -> HostProcess {
   write_list("turn.csv", @list(turn))
   Peers.set_radio("L2", turn.health.radio)
   run = start_command(
-    quickly("turn.csv", if turn.fate is :blind { "blind.json" } else { "north.json" })
+    command(
+      "turn.csv",
+      [quick, journaled],
+      if turn.fate is :blind { "blind.json" } else { "north.json" },
+    )
   )
   if run.wait_for_exit(1s + 1s * turn.seconds) is none {
     if turn.fate is :killed { run.signal(:kill) }
@@ -2594,7 +2623,7 @@ test "over any runs, each product ends at the last price that anyone gave it" (t
     for turn in turns { runs.push(ledger.play(turn)) }
 
     Peers.set_radio("L2", :works)
-    runs.push(start_command(quickly("empty.csv")))
+    runs.push(start_command(command("empty.csv", [quick, journaled])))
     for run in runs { expect run.wait_for_exit(10m) is not none }
     for product, terms in ledger.expected {
       charged = Peers.charged(product)
@@ -2604,7 +2633,7 @@ test "over any runs, each product ends at the last price that anyone gave it" (t
     // Only a price that was raised by hand is dropped, and nothing is left to carry.
     is_raised = turns.any(turn => turn.meddling is some(:raise_milk | :raise_tea))
     expect is_raised or not runs.any(run => run.stdout().contains("Dropped"))
-    last = run_command(quickly("empty.csv"))
+    last = run_command(command("empty.csv", [quick, journaled]))
     expect not last.stdout.contains("(carried)") and not last.stdout.contains("Dropped")
   })
 }
@@ -2615,7 +2644,7 @@ test "over any runs, each product ends at the last price that anyone gave it" (t
 fn with_rise_to_call_off(scene: fn(HostProcess)) {
   with_stores(() => {
     write_list("off.csv", "tea,3.00,,,\n")
-    rise = start_command(quickly("tea.csv", "both.json"))
+    rise = start_command(command("tea.csv", [quick, journaled], "both.json"))
     wait(10s)
     scene(rise)
   })
@@ -2625,19 +2654,19 @@ test "a list that's called off just before Ctrl-C or a kill is called off in bot
   with_rise_to_call_off(rise => {
     kill(rise)
     set_disk_fault(:slow(1s))
-    run = start_command(quickly("off.csv", "both.json"))
+    run = start_command(command("off.csv", [quick, journaled], "both.json"))
     wait(500ms + 1s * each(0..8))
     run.signal(each(:int, :kill))
     set_disk_fault(:ok)
     expect run.wait_for_exit(1m) is not none
 
-    expect run_command(quickly("empty.csv", "both.json")).exit_code == 0
+    expect run_command(command("empty.csv", [quick, journaled], "both.json")).exit_code == 0
     expect Peers.charged("tea") == Peers.charged("tea", "South")
   })
 }
 
 fn is_called_off(config: Str) -> Bool {
-  run = run_command("{quickly("empty.csv", config)} --dry-run")
+  run = run_command(command("empty.csv", [quick, journaled, "--dry-run"], config))
   expect run.exit_code == 0 and sections_with(run.stdout, "tea (carried)") == ["Planned"]
   run.stdout.contains(" -> 3.00; ")
 }
@@ -2651,13 +2680,16 @@ test "whatever cuts a run off, later runs of any stores go by all of its list or
     // It can't read the stores, so every fault falls on the journal.
     gateways = ["north-gateway", "south-gateway"]
     for peer in gateways { set_peer(peer, :status(404), optional: true) }
-    run = simulate(only: [kind], () => run_command(quickly("off.csv", "both.json")))
+    run = simulate(
+      only: [kind],
+      () => run_command(command("off.csv", [quick, journaled], "both.json")),
+    )
     for peer in gateways { set_peer(peer, :ok) }
 
     is_off = is_called_off("north.json")
     expect is_called_off("south.json") == is_off and (is_off or run.stdout.is_empty())
     for (store, config) in [("North", "north.json"), ("South", "south.json")] {
-      expect run_command(quickly("empty.csv", config)).exit_code == 0
+      expect run_command(command("empty.csv", [quick, journaled], config)).exit_code == 0
       expect Peers.charged("tea", store) == if is_off { "300" } else { "320" }
     }
   })
@@ -2668,7 +2700,7 @@ fn leave_in_backlog(rows: Str, flags: Str = "") {
   write_list("list.csv", rows)
   before = journal_files().filter(((name, _)) => name.ends_with(".journal"))
   set_disk_fault(:error_after(3), checks_next_run: false)
-  expect run_command("list.csv --stores both.json --journal journal {flags}").exit_code == 2
+  expect run_command(command("list.csv", [journaled, flags], "both.json")).exit_code == 2
   set_disk_fault(:ok)
   expect journal_files().filter(((name, _)) => name.ends_with(".journal")) == before
 }
@@ -2680,7 +2712,7 @@ test "lists that were cut off keep their order, limits and grace periods, until 
     leave_in_backlog("tea,3.40,,,\n", "--grace 5m")
     for (store, config) in [("North", "north.json"), ("South", "south.json")] {
       expect journal_files().size == 3
-      run = start_command(quickly("empty.csv", config))
+      run = start_command(command("empty.csv", [quick, journaled], config))
       expect run.wait_for_exit(5m) is none and run.wait_for_exit(1m) == 1 and run.stdout() == """
         {store}
           Completed:
@@ -2692,7 +2724,7 @@ test "lists that were cut off keep their order, limits and grace periods, until 
     }
 
     expect journal_files().size == 2
-    expect run_command(quickly("empty.csv", "both.json"))
+    expect run_command(command("empty.csv", [quick, journaled], "both.json"))
       == CommandResult { stdout: "North\n\nSouth\n" }
   })
 }
@@ -2703,20 +2735,22 @@ test "after a run was cut off, a damaged file stops just the runs that need it" 
     leave_in_backlog("tea,3.00,,,\n")
     [_, (south, _), (backlog, _)] = journal_files().sorted() else panic("three files")
     write_file("journal/{south}", "damaged")
-    expect run_command(quickly("empty.csv")).exit_code == 0 and Peers.shown("tea") == "300"
+    expect run_command(command("empty.csv", [quick, journaled])).exit_code == 0
+      and Peers.shown("tea") == "300"
 
     write_file("journal/{backlog}", "damaged")
-    expect run_command("{quickly("empty.csv")} {each("", "--dry-run")}") == CommandResult {
-      exit_code: 2,
-      stderr: "reprice: can't use the journal: {backlog} is damaged\n",
-    }
+    expect run_command(command("empty.csv", [quick, journaled, each("", "--dry-run")]))
+      == CommandResult {
+        exit_code: 2,
+        stderr: "reprice: can't use the journal: {backlog} is damaged\n",
+      }
   })
 }
 
 test "a run that's waiting goes by all or none of a list whose run was killed" {
   with_rise_to_call_off(rise => {
     set_disk_fault(:slow(1s))
-    run = start_command(quickly("off.csv", "both.json"))
+    run = start_command(command("off.csv", [quick, journaled], "both.json"))
     wait(500ms + 1s * each(0..8))
     kill(run)
     set_disk_fault(:ok)
@@ -2728,9 +2762,6 @@ test "a run that's waiting goes by all or none of a list whose run was killed" {
 
 // ## The limit on a change
 
-// A run in North, with the default times.
-fn limited(list: Str) -> Text { "{list} --stores north.json --max-change 50" }
-
 const over_half = "the price changes by more than 50%"
 
 fn was_sent(product: Str, since: scenarios.Checkpoint) -> Bool {
@@ -2741,7 +2772,7 @@ test "a limit that isn't a whole number from 1 to 1000 is bad input" {
   value = each("0", "1001 --dry-run", "12.5", "-5", "50%", "half", "9".repeat(30), "--dry-run", "")
   with_stores(() => {
     since = checkpoint()
-    expect run_command("{journaled("tea.csv")} --max-change {value}") == CommandResult {
+    expect run_command(command("tea.csv", [journaled, "--max-change {value}"])) == CommandResult {
       exit_code: 2,
       stderr: "reprice: --max-change has to be a whole number from 1 to 1000 (see --help)\n",
     }
@@ -2753,7 +2784,7 @@ test "a limit that isn't a whole number from 1 to 1000 is bad input" {
 test "a bad list is bad input with the lowest limit or the highest" {
   with_stores(() => {
     write_list("twice.csv", "milk,1.89,,,\nmilk,189,,,\n")
-    run = run_command("twice.csv --stores north.json --max-change {each(1, 1000)}")
+    run = run_command(command("twice.csv", ["--max-change {each(1, 1000)}"]))
     expect run.exit_code == 2 and run.stdout == "" and run.stderr.contains("milk is listed twice")
   })
 }
@@ -2766,7 +2797,7 @@ test "rows that are over the limit are refused, and the rest go ahead" {
     )
     before = [Peers.snapshot("milk"), Peers.snapshot("plum")]
     since = checkpoint()
-    run = start_command(limited("list.csv"))
+    run = start_command(command("list.csv", ["--max-change 50"]))
     expect run.wait_for_exit(62m) == 1 and run.stderr() == "" and run.stdout() == """
       North
         Completed:
@@ -2786,7 +2817,7 @@ test "rows that are over the limit are refused, and the rest go ahead" {
 test "a change of exactly the limit passes" {
   with_stores(() => {
     write_list("list.csv", "tea,4.50,,,\nmilk,1.00,,,\n")
-    run = start_command(limited("list.csv"))
+    run = start_command(command("list.csv", ["--max-change 50"]))
     expect run.wait_for_exit(62m) == 0
     expect run.stdout() == "North\n  Completed:\n    tea: 3.00 -> 4.50\n    milk: 2.00 -> 1.00\n"
     expect Peers.charged("tea") == "450" and Peers.charged("milk") == "100"
@@ -2797,16 +2828,17 @@ test "a change of a cent more than the limit is refused, in a dry run too" {
   with_stores(() => {
     write_list("list.csv", "tea,4.51,,,\nmilk,0.99,,,\n")
     since = checkpoint()
-    expect run_command("{limited("list.csv")} {each("", "--dry-run")}") == CommandResult {
-      exit_code: 1,
-      stdout: """
-        North
-          Refused:
-            tea: 3.00 -> 4.51; {over_half}
-            milk: 2.00 -> 0.99; {over_half}
+    expect run_command(command("list.csv", ["--max-change 50", each("", "--dry-run")]))
+      == CommandResult {
+        exit_code: 1,
+        stdout: """
+          North
+            Refused:
+              tea: 3.00 -> 4.51; {over_half}
+              milk: 2.00 -> 0.99; {over_half}
 
-        """,
-    }
+          """,
+      }
 
     expect since.outgoing_calls("POST").is_empty()
   })
@@ -2816,7 +2848,7 @@ test "a product that's over the limit at one register is refused, and its overch
   with_stores(() => {
     Peers.set_by_hand("2", "milk", 250)
     write_list("list.csv", "milk,1.10,,,\ntea,2.90,,,\n")
-    expect run_command("{limited("list.csv")} --dry-run") == CommandResult {
+    expect run_command(command("list.csv", ["--max-change 50", "--dry-run"])) == CommandResult {
       exit_code: 1,
       stdout: """
         North
@@ -2836,26 +2868,27 @@ test "each store measures for itself" {
   with_stores(() => {
     for register in ["1", "2"] { Peers.set_by_hand(register, "milk", 100) }
     write_list("list.csv", "milk,1.80,,,\n")
-    expect run_command("{command("list.csv", "both.json")} --max-change 50") == CommandResult {
-      exit_code: 1,
-      stdout: """
-        North
-          Refused:
-            milk: 1.00 -> 1.80; {over_half}
+    expect run_command(command("list.csv", [quick, "--max-change 50"], "both.json"))
+      == CommandResult {
+        exit_code: 1,
+        stdout: """
+          North
+            Refused:
+              milk: 1.00 -> 1.80; {over_half}
 
-        South
-          Completed:
-            milk: 2.00 -> 1.80
+          South
+            Completed:
+              milk: 2.00 -> 1.80
 
-        """,
-    }
+          """,
+      }
   })
 }
 
 test "an offer isn't ended while a product that's over the limit has it" {
   with_stores(() => {
     write_list("list.csv", "peach,0.85,Yogurt,4,3\nplum,90,Yogurt,4,3\nmilk,1.80,,,\n")
-    expect run_command(limited("list.csv")) == CommandResult {
+    expect run_command(command("list.csv", ["--max-change 50"])) == CommandResult {
       exit_code: 1,
       stdout: """
         North
@@ -2876,7 +2909,7 @@ test "a label of a product that's over the limit is to be replaced if it keeps a
   with_stores(() => {
     for register in ["1", "2"] { Peers.set_terms_by_hand(register, "plum", Tag { cents: 85 }) }
     write_list("list.csv", "peach,0.85,,,\nplum,85,,,\n")
-    run = run_command(limited("list.csv"))
+    run = run_command(command("list.csv", ["--max-change 50"]))
     expect run.exit_code == 1 and sections_with(run.stdout, "peach") == ["Held"]
     expect sections_with(run.stdout, "plum") == ["Overcharging", "Refused", "Replace by hand"]
     expect Peers.charged("peach") == "85 3/200"
@@ -2889,7 +2922,7 @@ test "a label of a product that's over the limit is to be replaced if it keeps a
 fn list_while_unread(rows: Str, flags: Str) {
   write_list("list.csv", rows)
   set_peer("north-1", :down)
-  run = start_command("{journaled("list.csv")} {flags}")
+  run = start_command(command("list.csv", [journaled, flags]))
   expect run.wait_for_exit(3m) == 1 and run.stdout().contains("Nothing was changed")
   set_peer("north-1", :ok)
 }
@@ -2897,7 +2930,7 @@ fn list_while_unread(rows: Str, flags: Str) {
 test "a carried change that's over the limit is refused, and then forgotten" {
   with_stores(() => {
     list_while_unread("milk,189,,,\n", each("--max-change 50", ""))
-    arguments = "{limited("empty.csv")} --journal journal"
+    arguments = command("empty.csv", ["--max-change 50", journaled])
     refused = CommandResult {
       exit_code: 1,
       stdout: "North\n  Refused:\n    milk (carried): 2.00 -> 189.00; {over_half}\n",
@@ -2912,7 +2945,7 @@ test "a carried change that's over the limit is refused, and then forgotten" {
 test "a carried change isn't held to a limit that it was listed again without" {
   with_stores(() => {
     for flags in ["--max-change 50", ""] { list_while_unread("milk,0.50,,,\n", flags) }
-    expect run_command("{journaled("empty.csv")} {each("", "--max-change 75")}")
+    expect run_command(command("empty.csv", [journaled, each("", "--max-change 75")]))
       == CommandResult { stdout: "North\n  Completed:\n    milk (carried): 2.00 -> 0.50\n" }
   })
 }
@@ -2921,7 +2954,7 @@ test "carried changes that are over the limit come after the list's own, and bef
   with_stores(() => {
     list_while_unread("milk,189,,,\n", "")
     write_list("list.csv", "plum,0.85,,,\ntea,0,,,\n")
-    expect run_command("{limited("list.csv")} --journal journal").stdout == """
+    expect run_command(command("list.csv", ["--max-change 50", journaled])).stdout == """
       North
         Refused:
           tea: 3.00 -> 0.00; {over_half}
@@ -2937,9 +2970,9 @@ test "a run with a limit takes over a large rise that's waiting, and nobody fini
   with_stores(() => {
     write_list("large.csv", "tea,6.00,,,\n")
     write_list("later.csv", each("", "milk,1.50,,,\n"))
-    first = start_command(journaled("large.csv"))
+    first = start_command(command("large.csv", [journaled]))
     wait(40m)
-    second = run_command("{limited("later.csv")} --journal journal")
+    second = run_command(command("later.csv", ["--max-change 50", journaled]))
     expect second.exit_code == 1
     expect second.stdout.ends_with("  Refused:\n    tea (carried): 3.00 -> 6.00; {over_half}\n")
 
@@ -2952,11 +2985,11 @@ test "a run with a limit takes over a large rise that's waiting, and nobody fini
 test "a refusal that was never printed is carried, or dropped if someone else has changed it" {
   with_stores(() => {
     write_list("list.csv", "milk,189,,,\ntea,3.20,,,\n")
-    kill_after(10s, "{quickly("list.csv")} --max-change 50")
+    kill_after(10s, command("list.csv", [quick, journaled, "--max-change 50"]))
     is_changed = each(false, true)
     if is_changed { Peers.set_by_hand("1", "milk", 189) }
 
-    run = run_command("{quickly("empty.csv")} --max-change 50")
+    run = run_command(command("empty.csv", [quick, journaled, "--max-change 50"]))
     expect run.exit_code == 1 and sections_with(run.stdout, "tea") == ["Completed"]
     expect sections_with(run.stdout, "milk") == [if is_changed { "Dropped" } else { "Refused" }]
     expect_nothing_remembered()
@@ -2966,7 +2999,7 @@ test "a refusal that was never printed is carried, or dropped if someone else ha
 test "a run that has to read the store again measures by what it then reads" {
   with_stores(() => {
     write_list("cut.csv", "tea,1.55,,,\n")
-    first = start_command(quickly("tea.csv"))
+    first = start_command(command("tea.csv", [quick, journaled]))
     wait(55s)
 
     // The rise to 3.20 reaches the registers after the second run has read them at 3.00.
@@ -2976,7 +3009,7 @@ test "a run that has to read the store again measures by what it then reads" {
     first.signal(:kill)
     for peer in ["north-1", "north-2"] { set_peer(peer, :ok) }
     set_peer("north-gateway", :slow(12s))
-    expect run_command("{quickly("cut.csv")} --max-change 50") == CommandResult {
+    expect run_command(command("cut.csv", [quick, journaled, "--max-change 50"])) == CommandResult {
       exit_code: 1,
       stdout: "North\n  Refused:\n    tea: 3.20 -> 1.55; {over_half}\n",
     }
@@ -2994,8 +3027,8 @@ test "a slip that one run refused is refused by the run that carries it, until i
     write_list("slip.csv", "milk,0,,,\ntea,3.20,,,\n")
     write_list("plum.csv", "plum,0.80,Yogurt,3,2.00\n")
     before = Peers.snapshot("milk")
-    kill_after(10m, "{journaled("slip.csv")} --max-change 50")
-    run = start_command("{journaled("plum.csv")} {each("", "--max-change 200")}")
+    kill_after(10m, command("slip.csv", [journaled, "--max-change 50"]))
+    run = start_command(command("plum.csv", [journaled, each("", "--max-change 200")]))
     expect run.wait_for_exit(1h) == 1 and run.stdout() == """
       North
         Completed:
@@ -3008,7 +3041,7 @@ test "a slip that one run refused is refused by the run that carries it, until i
     expect Peers.snapshot("milk") == before
 
     write_list("milk.csv", "milk,0,,,\n")
-    expect run_command(journaled("milk.csv"))
+    expect run_command(command("milk.csv", [journaled]))
       == CommandResult { stdout: "North\n  Completed:\n    milk: 2.00 -> 0.00\n" }
   })
 }
@@ -3016,7 +3049,7 @@ test "a slip that one run refused is refused by the run that carries it, until i
 test "a slip keeps its limit in a store that was down" {
   with_stores(() => {
     list_while_unread("milk,0,,,\n", "--max-change 50")
-    expect run_command("{journaled("empty.csv")} {each("", "--dry-run")}") == CommandResult {
+    expect run_command(command("empty.csv", [journaled, each("", "--dry-run")])) == CommandResult {
       exit_code: 1,
       stdout: "North\n  Refused:\n    milk (carried): 2.00 -> 0.00; {over_half}\n",
     }
@@ -3030,19 +3063,20 @@ test "a row loses its limit once any register has begun the change" {
     Peers.set_radio("L1", :dead)
     if each(false, true) { Peers.jam_register("2") }
     write_list("milk.csv", "milk,2.00,,,\n")
-    expect run_command("{quickly("milk.csv")} --max-change 50").exit_code == 1
+    expect run_command(command("milk.csv", [quick, journaled, "--max-change 50"])).exit_code == 1
     expect Peers.item_prices("milk")[0] == 19
 
     Peers.mend_register("2")
     Peers.set_radio("L1", :works)
-    expect run_command(quickly("empty.csv")).exit_code == 0 and Peers.charged("milk") == "200"
+    expect run_command(command("empty.csv", [quick, journaled])).exit_code == 0
+      and Peers.charged("milk") == "200"
   })
 }
 
 test "a row keeps its limit if no register took the write for it" {
   with_stores(() => {
     write_list("cut.csv", "tea,1.55,,,\n")
-    first = start_command(quickly("tea.csv"))
+    first = start_command(command("tea.csv", [quick, journaled]))
     wait(55s)
 
     // The rise to 3.20 reaches the registers between the second run's reading and its write.
@@ -3052,11 +3086,11 @@ test "a row keeps its limit if no register took the write for it" {
     for peer in ["north-1", "north-2"] { set_peer(peer, :ok) }
     set_peer("north-gateway", :slow(12s))
     since = checkpoint()
-    kill_after(15s, "{quickly("cut.csv")} --max-change 50")
+    kill_after(15s, command("cut.csv", [quick, journaled, "--max-change 50"]))
     expect was_sent("tea", since) and Peers.charged("tea") == "320"
 
     set_peer("north-gateway", :ok)
-    expect run_command(quickly("empty.csv")) == CommandResult {
+    expect run_command(command("empty.csv", [quick, journaled])) == CommandResult {
       exit_code: 1,
       stdout: "North\n  Refused:\n    tea (carried): 3.20 -> 1.55; {over_half}\n",
     }
@@ -3124,7 +3158,7 @@ test "over any runs, a row is held to its own limit and to that of the run that 
     for attempt in attempts {
       write_list("list.csv", "tea,3.00,,,\n{attempt.milk.text}")
       since = checkpoint()
-      printed = attempt.course.run("{quickly("list.csv")} {attempt.caution.flags}")
+      printed = attempt.course.run(command("list.csv", [quick, journaled, attempt.caution.flags]))
 
       broken = ledger.play(attempt)
       expect Peers.charged("milk") == "{ledger.charged}"
@@ -3143,8 +3177,8 @@ test "over any runs, a row is held to its own limit and to that of the run that 
 test "a cut with no grace period doesn't shorten that of a rise which it carries" {
   with_stores(() => {
     write_list("milk.csv", "milk,1.50,,,\n")
-    kill_after(10m, journaled("tea.csv"))
-    run = start_command("{journaled("milk.csv")} --grace 0s")
+    kill_after(10m, command("tea.csv", [journaled]))
+    run = start_command(command("milk.csv", [journaled, "--grace 0s"]))
     wait(1s)
     expect Peers.charged("milk") == "150" and Peers.shown("milk") == "150"
 
@@ -3162,8 +3196,8 @@ test "a cut with no grace period doesn't shorten that of a rise which it carries
 test "listing a rise again gives it that run's grace period" {
   with_stores(() => {
     write_list("both.csv", "milk,1.50,,,\ntea,3.20,,,\n")
-    kill_after(10m, journaled("tea.csv"))
-    run = start_command("{journaled("both.csv")} --grace 0s")
+    kill_after(10m, command("tea.csv", [journaled]))
+    run = start_command(command("both.csv", [journaled, "--grace 0s"]))
     expect run.wait_for_exit(1s) == 0 and Peers.charged("tea") == "320"
   })
 }
@@ -3171,8 +3205,8 @@ test "listing a rise again gives it that run's grace period" {
 test "a run's own rise waits as long as one that it carries, in just that store" {
   with_stores(() => {
     write_list("milk.csv", "milk,2.10,,,\n")
-    kill_after(10s, "{journaled("tea.csv")} --grace 10m")
-    run = start_command(quickly("milk.csv", "both.json"))
+    kill_after(10s, command("tea.csv", [journaled, "--grace 10m"]))
+    run = start_command(command("milk.csv", [quick, journaled], "both.json"))
     wait(10m)
     expect Peers.charged("milk") == "200" and Peers.charged("milk", "South") == "210"
     expect run.wait_for_exit(1m) == 0 and Peers.charged("milk") == "210"
@@ -3182,17 +3216,17 @@ test "a run's own rise waits as long as one that it carries, in just that store"
 test "a dropped change's grace period holds nothing up" {
   with_stores(() => {
     write_list("milk.csv", "milk,2.10,,,\n")
-    kill_after(10s, journaled("tea.csv"))
+    kill_after(10s, command("tea.csv", [journaled]))
     Peers.set_by_hand("2", "tea", 290)
-    expect start_command(quickly("milk.csv")).wait_for_exit(2m) == 1
+    expect start_command(command("milk.csv", [quick, journaled])).wait_for_exit(2m) == 1
     expect Peers.charged("milk") == "210"
   })
 }
 
 test "a run that's waiting goes by a longer grace period, from one that couldn't read the store" {
   with_stores(() => {
-    kill_after(10m, journaled("tea.csv"))
-    run = start_command("{journaled("empty.csv")} --grace 0s")
+    kill_after(10m, command("tea.csv", [journaled]))
+    run = start_command(command("empty.csv", [journaled, "--grace 0s"]))
     wait(10m)
     list_while_unread("tea,3.20,,,\n", "--grace 2h --device-timeout 1s")
     expect_tea_to_rise(run, 100m - 10s, 102m)
@@ -3215,7 +3249,7 @@ const old_journal =
 test "a change in an old journal has no limit or grace period of its own" {
   with_stores(() => {
     write_hex(north_file, old_journal)
-    run = start_command(quickly("empty.csv"))
+    run = start_command(command("empty.csv", [quick, journaled]))
     expect run.wait_for_exit(2m) == 0 and run.stdout() == """
       North
         Completed:
@@ -3251,7 +3285,7 @@ fn restore_journal_with_a_wait() {
 test "an earlier build's journal keeps its limits, grace periods and time waited" {
   with_stores(() => {
     restore_journal_with_a_wait()
-    run = start_command("{journaled("empty.csv")} --grace 0s")
+    run = start_command(command("empty.csv", [journaled, "--grace 0s"]))
     expect_tea_to_rise(run, 80m, 82m, exit_code: 1)
     expect run.stdout() == """
       North
@@ -3268,7 +3302,8 @@ test "an earlier build's journal still shows that someone else has changed a pro
   with_stores(() => {
     restore_journal_with_a_wait()
     Peers.set_by_hand("2", "tea", 290)
-    expect sections_with(run_command(journaled("empty.csv")).stdout, "tea") == ["Dropped"]
+    expect sections_with(run_command(command("empty.csv", [journaled])).stdout, "tea")
+      == ["Dropped"]
   })
 }
 
@@ -3294,7 +3329,7 @@ test "an earlier build's journal keeps its backlog, and knows which change a reg
     Peers.set_by_hand("1", "milk", 19)
     Peers.set_register_revision("1", saved_revision)
 
-    run = start_command("{journaled("empty.csv")} --grace 0s")
+    run = start_command(command("empty.csv", [journaled, "--grace 0s"]))
     expect_tea_to_rise(run, 5m, 6m, exit_code: 1)
     expect run.stdout() == """
       North
@@ -3331,7 +3366,7 @@ test "over any runs, a rise waits out the grace period that it was last listed w
       if leg.lists_tea { grace = leg.patience.grace }
       list = if leg.lists_tea { "tea.csv" } else { "empty.csv" }
       stores = if leg.course is :blind { "blind.json" } else { "north.json" }
-      run = start_command("{list} --stores {stores} --journal journal --grace {leg.patience.grace}")
+      run = start_command(command(list, [journaled, "--grace {leg.patience.grace}"], stores))
       for _ in 0..=leg.minutes * 6 {
         wait(10s)
         waited += 10s
@@ -3341,7 +3376,7 @@ test "over any runs, a rise waits out the grace period that it was last listed w
     }
 
     // Nor does it wait for longer than anyone asked.
-    run = start_command("{journaled("empty.csv")} --grace 0s")
+    run = start_command(command("empty.csv", [journaled, "--grace 0s"]))
     if waited < grace { expect run.wait_for_exit(grace - waited) is none }
     expect run.wait_for_exit(min(waited, grace) + 1m) == 0 and Peers.charged("tea") == "320"
   })
@@ -3353,10 +3388,10 @@ test "over any runs, a rise waits out the grace period that it was last listed w
 // of tea, and only then answers. Returns both runs, while the later one is retrying register 2.
 fn read_across_a_rise(flags: Str) -> List<HostProcess> {
   write_list("milk.csv", "milk,1.50,,,\n")
-  earlier = start_command(quickly("tea.csv"))
+  earlier = start_command(command("tea.csv", [quick, journaled]))
   wait(55s)
   set_peer("north-1", :slow(10s))
-  later = start_command("{quickly("milk.csv")} {flags}")
+  later = start_command(command("milk.csv", [quick, journaled, flags]))
   wait(1s)
   set_peer("north-1", :ok)
   set_peer("north-2", :status(503))
@@ -3374,12 +3409,15 @@ test "a rise that only one register took during a reading isn't dropped, and the
   with_stores(() => {
     var runs = read_across_a_rise(flags)
     write_list("other.csv", "milk,1.40,,,\n")
-    if is_listed_again { runs.push(start_command(quickly("other.csv"))) }
+    if is_listed_again {
+      runs.push(start_command(command("other.csv", [quick, journaled])))
+    }
+
     for run in runs { expect run.wait_for_exit(2m) == 1 }
 
     set_peer("north-2", :ok)
     stdout = "North\n  Completed:\n{milk}    tea (carried): 3.20 or 3.00 -> 3.20\n"
-    expect run_command(quickly("empty.csv")) == CommandResult { stdout }
+    expect run_command(command("empty.csv", [quick, journaled])) == CommandResult { stdout }
     for run in runs { expect not run.stdout().contains("Dropped") }
   })
 }
@@ -3421,10 +3459,13 @@ test "a run that never took the store over forgets nothing, though a later one o
   with_stores(() => {
     later = read_across_a_rise("--max-change 20")[1]
     write_list("other.csv", "tea,3.10,,,\n")
-    expect run_command(quickly("other.csv")).exit_code == 1
+    expect run_command(command("other.csv", [quick, journaled])).exit_code == 1
     expect later.wait_for_exit(1m) == 1 and sections_with(later.stdout(), "milk") == ["Refused"]
 
     set_peer("north-2", :ok)
-    expect sections_with(run_command(quickly("empty.csv")).stdout, "milk (carried)") == ["Refused"]
+    expect sections_with(
+      run_command(command("empty.csv", [quick, journaled])).stdout,
+      "milk (carried)",
+    ) == ["Refused"]
   })
 }
