@@ -877,17 +877,17 @@ test "the changes go on in a store whose gateway lists no labels" {
   })
 }
 
-table Ticket | cents: Int | deals: List<Deal> | words: Str {
-  low        | 80         | []                | "0.80"
-  high       | 85         | []                | "0.85"
-  low_offer  | 80         | [yogurt]          | "0.80 (Yogurt 3 for 2.00)"
-  high_offer | 85         | [yogurt]          | "0.85 (Yogurt 3 for 2.00)"
+table PriceTag | cents: Int | deals: List<Deal> | words: Str {
+  low          | 80         | []                | "0.80"
+  high         | 85         | []                | "0.85"
+  low_offer    | 80         | [yogurt]          | "0.80 (Yogurt 3 for 2.00)"
+  high_offer   | 85         | [yogurt]          | "0.85 (Yogurt 3 for 2.00)"
 }
 
-fn Ticket.tag(self) -> Tag { Tag { cents: @cents, offers: @deals } }
+fn PriceTag.tag(self) -> Tag { Tag { cents: @cents, offers: @deals } }
 
 // One product, at registers that may not know it, on labels that may be blank, and in the list.
-data Stock { registers: [Ticket?; 2], labels: [Ticket?; 2], listed: Ticket? }
+data Stock { registers: [PriceTag?; 2], labels: [PriceTag?; 2], listed: PriceTag? }
 
 // These are in the order of the report, and the store is set up in the opposite one.
 const stocked_products: List<Text> = ["fig", "fig 2", "kiwi"]
@@ -896,18 +896,18 @@ const label_numbers: List<Int> = [10, 9]
 // Returns the product's row of the price list, if any.
 fn Stock.set_up(self, product: Str) -> Text {
   for index, charged in @registers {
-    if charged is some(ticket) {
-      Peers.set_terms_by_hand("{index + 1}", product, ticket.tag())
+    if charged is some(price_tag) {
+      Peers.set_terms_by_hand("{index + 1}", product, price_tag.tag())
     }
   }
 
   for index in reverse 0..2 {
-    tag = @labels[index].map(ticket => ticket.tag())
+    tag = @labels[index].map(price_tag => price_tag.tag())
     Peers.hang_by_hand("{product}/{label_numbers[index]}", product, "aisle {2 - index}", tag)
   }
 
-  ticket = @listed else return ""
-  "{product},0.{ticket.cents},{if ticket.deals.is_empty() { ",," } else { "Yogurt,3,2" }}\n"
+  price_tag = @listed else return ""
+  "{product},0.{price_tag.cents},{if price_tag.deals.is_empty() { ",," } else { "Yogurt,3,2" }}\n"
 }
 
 // What the report should say if the product is left alone, worked out from NOTES.md.
@@ -944,7 +944,7 @@ test "in any store, just the overcharges that are left alone are reported" (
     for index in reverse 0..3 { rows += stocks[index].set_up(stocked_products[index]) }
     write_list("list.csv", rows)
     before = stocked_products.map(product => Peers.snapshot(product))
-    run = run_command(command("list.csv", [quick]) + if is_dry_run { " --dry-run" } else { "" })
+    run = run_command(command("list.csv", [quick, if is_dry_run { "--dry-run" } else { "" }]))
 
     var expected = List<Text>()
     for index, product in stocked_products {
@@ -1117,7 +1117,7 @@ fn replace_register_1_and_expect_a_stop(run: HostProcess) {
 test "no label gets a cut that a register lost by being replaced during a retry" {
   with_stores(() => {
     write_list("milk.csv", "milk,1.50,,,\n")
-    arguments = command("milk.csv", [each("", "--journal journal")])
+    arguments = command("milk.csv", [each("", journaled)])
     Peers.jam_register("2")
     since = checkpoint()
     run = start_command(arguments)
@@ -1134,7 +1134,7 @@ test "no label gets a cut that a register lost by being replaced during a retry"
 
 test "a rise isn't completed if a register lost it by being replaced during a retry" {
   with_stores(() => {
-    run = start_command(command("tea.csv", [quick, each("", "--journal journal")]))
+    run = start_command(command("tea.csv", [quick, each("", journaled)]))
     wait(55s)
     Peers.jam_register("2")
     wait(15s)
@@ -1164,7 +1164,7 @@ test "whichever call a register is replaced during, nobody is overcharged and th
   set_time_limit(120s)
   (register, other) = each(("1", "2"), ("2", "1"))
   after = each(0..=most_posts)
-  (flags, rerun) = each(("", "weekly.csv"), ("--journal journal", "empty.csv"))
+  (flags, rerun) = each(("", "weekly.csv"), (journaled, "empty.csv"))
   with_stores(() => {
     Peers.plan_swap(Swap { register, other, after })
     run = run_command(command("weekly.csv", [quick, flags]))
@@ -1878,8 +1878,8 @@ const taken_over = "North\n  Stopped: a later run has taken over\n  Held:\n"
 
 test "a label that has confirmed a later run's screen isn't blamed" {
   (row, flags, stop) = each(
-    ("milk,1.50", "--journal journal", "a later run has taken over"),
-    ("tea,3.10", "--journal journal", "a later run has taken over"),
+    ("milk,1.50", journaled, "a later run has taken over"),
+    ("tea,3.10", journaled, "a later run has taken over"),
     ("tea,3.10", "", "a later run has changed the labels"),
   )
   with_stores(() => {
@@ -1928,7 +1928,7 @@ test "a run that's taken over still says that a product has no label" {
 test "a run that's taken over before it checks the labels doesn't say that they haven't confirmed" {
   with_stores(() => {
     write_list("cut.csv", "tea,2.50,,,\n")
-    flags = each("--journal journal", "")
+    flags = each(journaled, "")
 
     // The first run reads the label only once it has confirmed the second run's screen.
     set_peer("north-gateway", :slow(10s))
@@ -2538,8 +2538,19 @@ test "three runs at once lose nothing, and the last of them finishes it" (overla
   })
 }
 
-// How a run fares before the next one starts. A blind one can't read the gateway.
+// How a run fares once it has started. A blind one can't read the store.
 type Fate = goes_on | killed | interrupted | blind
+
+fn Fate.stores_file(self) -> Str {
+  if self is :blind { "blind.json" } else { "north.json" }
+}
+
+fn Fate.strike(self, run: HostProcess) {
+  if run.exit_code() is not none { return }
+  if self is :killed { run.signal(:kill) }
+  if self is :interrupted { run.signal(:int) }
+}
+
 type Meddling = raise_milk | raise_tea | blank_label | register_reset
 type Cents = Int where 10 <= it <= 13
 
@@ -2554,7 +2565,7 @@ data Turn {
   meddling: Meddling?,
 }
 
-// What each product should come to in the end, worked out from the ticket.
+// What each product should come to in the end, by README.md's "Carry unfinished changes".
 type Ledger {
   expected: Map<Text, Text> = Map(),
   unread: Set<Text> = Set(),  // listed since a run last read the store
@@ -2589,17 +2600,9 @@ fn Ledger.raise_by_hand(edit self, product: Str) {
 fn Ledger.play(edit self, turn: Turn) -> HostProcess {
   write_list("turn.csv", @list(turn))
   Peers.set_radio("L2", turn.health.radio)
-  run = start_command(
-    command(
-      "turn.csv",
-      [quick, journaled],
-      if turn.fate is :blind { "blind.json" } else { "north.json" },
-    )
-  )
-  if run.wait_for_exit(1s + 1s * turn.seconds) is none {
-    if turn.fate is :killed { run.signal(:kill) }
-    if turn.fate is :interrupted { run.signal(:int) }
-  }
+  run = start_command(command("turn.csv", [quick, journaled], turn.fate.stores_file()))
+  _ = run.wait_for_exit(1s + 1s * turn.seconds)
+  turn.fate.strike(run)
 
   match turn.meddling {
     some(:raise_milk) => @raise_by_hand("milk")
@@ -3097,9 +3100,6 @@ test "a row keeps its limit if no register took the write for it" {
   })
 }
 
-// A run that's cut short is killed while it waits. A blind one can't read the store.
-type Course = finishes | cut_short | blind
-
 // There are few of these, so that the runs of a history often disagree about one row.
 table MilkRow | text: Str        | cents: Int? {
   unlisted    | ""               | none
@@ -3114,9 +3114,9 @@ table Caution | flags: Str        | max_change: MaxChange? {
   tight       | "--max-change 20" | 20
 }
 
-data Attempt { milk: MilkRow, caution: Caution, course: Course }
+data Attempt { milk: MilkRow, caution: Caution, fate: Fate }
 
-// What becomes of milk, worked out from the ticket.
+// What becomes of milk, by README.md's "Catch a slip in the list".
 type MilkLedger { charged: Int = 200, wanted: Int? = none, max_change: MaxChange? = none }
 
 // Returns the limit that milk is refused by, if it is.
@@ -3127,23 +3127,29 @@ fn MilkLedger.play(edit self, attempt: Attempt) -> MaxChange? {
   }
 
   wanted = try @wanted
-  if attempt.course is :blind { return none }
-  if attempt.course is :finishes { @wanted = none }
+  if attempt.fate is :blind { return none }
 
   limits: List<MaxChange> = [@max_change, attempt.caution.max_change].filter_map(percent => percent)
   broken = limits.filter(percent => (wanted - @charged).abs() > @charged * percent / 100)
-  if not broken.is_empty() { return broken.min() }
+  if broken.is_empty() {
+    @max_change = none
+    if wanted < @charged or attempt.fate is :goes_on { @charged = wanted }
+  }
 
-  @max_change = none
-  if wanted < @charged or attempt.course is :finishes { @charged = wanted }
-  none
+  // It's forgotten once a report has called it refused or completed.
+  if attempt.fate is not :killed and (not broken.is_empty() or @charged == wanted) {
+    @wanted = none
+  }
+
+  broken.min()
 }
 
-// Returns the report, if there is one.
-fn Course.run(self, arguments: Str) -> Text {
-  set_peer("north-1", if self is :blind { :status(404) } else { :ok })
-  run = start_command(arguments)
-  if self is :cut_short and run.wait_for_exit(10s) is none { run.signal(:kill) }
+// Returns the report, if there is one. Here it's a register that a blind run can't read.
+fn Attempt.run(self) -> Text {
+  set_peer("north-1", if @fate is :blind { :status(404) } else { :ok })
+  run = start_command(command("list.csv", [quick, journaled, @caution.flags]))
+  _ = run.wait_for_exit(10s)
+  @fate.strike(run)
   expect run.wait_for_exit(10m) is not none
   run.stdout()
 }
@@ -3158,13 +3164,13 @@ test "over any runs, a row is held to its own limit and to that of the run that 
     for attempt in attempts {
       write_list("list.csv", "tea,3.00,,,\n{attempt.milk.text}")
       since = checkpoint()
-      printed = attempt.course.run(command("list.csv", [quick, journaled, attempt.caution.flags]))
+      printed = attempt.run()
 
       broken = ledger.play(attempt)
       expect Peers.charged("milk") == "{ledger.charged}"
       if broken is some(percent) {
         expect not was_sent("milk", since)
-        expect attempt.course is :cut_short or printed.contains("by more than {percent}%\n")
+        expect attempt.fate is :killed or printed.contains("by more than {percent}%\n")
       } else {
         expect not printed.contains("Refused")
       }
@@ -3349,9 +3355,10 @@ table Patience | grace: Duration {
   patient      | 6m
 }
 
-// The next run starts `minutes` after this one, which is still going unless it's cut short or
-// blind.
-data Leg { lists_tea: Bool, patience: Patience, course: Course, minutes: Misses }
+type MinutesApart = Int where 0 <= it <= 2
+
+// The next run starts `minutes` after this one, which may still be going.
+data Leg { lists_tea: Bool, patience: Patience, fate: Fate, minutes: MinutesApart }
 
 test "over any runs, a rise waits out the grace period that it was last listed with" (
   first: Patience,
@@ -3360,18 +3367,18 @@ test "over any runs, a rise waits out the grace period that it was last listed w
   set_time_limit(120s)
   with_stores(() => {
     var grace = first.grace, waited = 0s
-    opening = Leg { lists_tea: true, patience: first, course: :finishes, minutes: 0 }
+    opening = Leg { lists_tea: true, patience: first, fate: :goes_on, minutes: 0 }
     for leg in [opening] + legs[..] {
       if Peers.charged("tea") != "300" { break }
       if leg.lists_tea { grace = leg.patience.grace }
       list = if leg.lists_tea { "tea.csv" } else { "empty.csv" }
-      stores = if leg.course is :blind { "blind.json" } else { "north.json" }
+      stores = leg.fate.stores_file()
       run = start_command(command(list, [journaled, "--grace {leg.patience.grace}"], stores))
       for _ in 0..=leg.minutes * 6 {
         wait(10s)
         waited += 10s
         expect waited >= grace or Peers.charged("tea") == "300"
-        if leg.course is :cut_short and run.exit_code() is none { run.signal(:kill) }
+        leg.fate.strike(run)
       }
     }
 
