@@ -1,73 +1,22 @@
 // These tests run the real main against fake stores, which check the rules at every call.
 import codec
-import json
 import sim
 import server/scenarios {
-  CommandResult, HostProcess, PeerResponse, Peers, checkpoint, main_host, move_clock, peer_address,
-  read_file, remove_file, run_command, set_disk_fault, set_peer, start_command, wait, write_file,
+  CommandResult, HostProcess, Peers, checkpoint, read_file, remove_file, run_command,
+  set_disk_fault, set_peer, start_command, wait, write_file,
 }
-import ./fake_stores { Deal, FakeStores, Order, Radio, Swap, Tag, shopping_time, yogurt }
+import ./scenes/fake_stores { Deal, FakeStores, Order, Radio, Swap, Tag, shopping_time, yogurt }
+import ./scenes/faults { Fate, Fault, Health, Onset, Seconds, Target, run_with_faults }
+import ./scenes/helpers {
+  MaxChange, Promotion, command, expect_nothing_remembered, expect_taken_over, expect_tea_to_rise,
+  expect_weekly_prices, finish_what_is_carried, header, journal_files, journaled, kill, kill_after,
+  leave_tea_one_label, list_while_unread, milk_line, over_half, quick, reverse_list, sections_with,
+  take_down, times, was_sent, with_stores, write_list,
+}
 
 with scenarios
 
 with Peers = FakeStores.new()
-
-const header = "product,price,offer,offer_quantity,offer_price\n"
-
-// A cut, a rise, and an offer that's replaced.
-const weekly_list = "milk,1.80,,,\ntea,3.20,,,\npeach,0.85,Yogurt,4,3\nplum,0.90,Yogurt,4,3\n"
-
-// One store of a stores file. `store` is the fake that its registers belong to.
-fn store_json(name: Str, store: Str, gateway: Str) -> Text {
-  lanes = json.object().put("1", peer_address("{store}-1")).put("2", peer_address("{store}-2"))
-  devices = json.object().put("gateway", peer_address(gateway)).object("registers", lanes)
-  "\"{name}\": {devices.finish()}"
-}
-
-// North and South start alike. blind.json has North, with a gateway that can't be read.
-fn with_stores(scene: fn()) {
-  scenarios.run(main, autostart: false, () => {
-    north = store_json("North", "north", "north-gateway")
-    south = store_json("South", "south", "south-gateway")
-    write_file("north.json", "\{{north}}")
-    write_file("south.json", "\{{south}}")
-    write_file("both.json", "\{{north}, {south}}")
-    write_file("blind.json", "\{{store_json("North", "north", "nowhere")}}")
-    set_peer("nowhere", :status(404), optional: true)
-
-    write_list("weekly.csv", weekly_list)
-    write_list("tea.csv", "tea,3.20,,,\n")
-    write_list("empty.csv", "")
-    scene()
-  })
-}
-
-fn command(list: Str, flags: [Str] = [], stores: Str = "north.json") -> Text {
-  "{list} --stores {stores} {flags.join(" ")}"
-}
-
-// The flags for a run's three times, which are short unless they're given.
-fn times(
-  grace: Duration = shopping_time,
-  label_timeout: Duration = 40s,
-  device_timeout: Duration = 45s,
-) -> Text {
-  "--grace {grace} --label-timeout {label_timeout} --device-timeout {device_timeout}"
-}
-
-const quick: Text = times()
-const journaled = "--journal journal"
-
-fn expect_weekly_prices(store: Str = "North") {
-  for (product, terms) in [
-    ("milk", "180"),
-    ("tea", "320"),
-    ("peach", "85 4/300"),
-    ("plum", "90 4/300"),
-  ] {
-    expect Peers.charged(product, store) == terms and Peers.shown(product, store) == terms
-  }
-}
 
 test "the plan says which side changes first" {
   with_stores(() => {
@@ -339,9 +288,6 @@ test "a leftover label that keeps an offer from ending is to be replaced" {
 
 // ## Failures and other runs
 
-// Undoes the weekly list, and takes tea below where it started.
-const reverse_list = "milk,2.00,,,\ntea,2.50,,,\npeach,0.85,Yogurt,3,2\nplum,0.85,Yogurt,3,2\n"
-
 test "a store with a device down is left alone, and the other store doesn't wait for it" {
   with_stores(() => {
     (peer, name) = each(("north-2", "register 2"), ("north-gateway", "the label gateway"))
@@ -550,56 +496,6 @@ test "nobody is overcharged by drawn faults of every kind" (pause_seconds: u8) {
   play_two_lists_with_faults([], 1s * Int(pause_seconds))
 }
 
-// A simulation seldom mixes three kinds by itself, so these are set by hand. A reply is lost by
-// coming after the run has stopped waiting for it.
-table Trouble  | response: PeerResponse {
-  lost_request | :stall
-  late_request | :late(10s)
-  slow         | :slow(2s)
-  lost_reply   | :slow(20s)
-  outage       | :down
-  error        | :status(500)
-  crash        | :ok
-  power_loss   | :ok
-  clock_jump   | :ok
-}
-
-table Target | peer: Str {
-  first      | "north-1"
-  second     | "north-2"
-  gateway    | "north-gateway"
-}
-
-// It's timed to meet the start of a run, its grace period or its rises.
-type Onset = Int where 0 <= it <= 70
-type Seconds = Int where 1 <= it <= 60
-
-data Fault { trouble: Trouble, target: Target, onset: Onset, lasts: Seconds }
-
-fn Fault.strike(self, run: HostProcess) {
-  wait(1s * @onset)
-  match @trouble {
-    :crash => if run.exit_code() is none { run.signal(:kill) }
-    :power_loss => main_host().power_loss()
-    :clock_jump => {
-      move_clock(1m * (@lasts - 30))
-      Peers.allow_for_clock_jump(1m * (@lasts - 30))
-    }
-    else => {
-      set_peer(@target.peer, @trouble.response, optional: true)
-      wait(1s * @lasts)
-      set_peer(@target.peer, :ok)
-    }
-  }
-}
-
-// Returns the exit code of a run that has had all of the faults.
-fn run_with_faults(arguments: Str, faults: [Fault]) -> Int {
-  run = start_command(arguments)
-  _ = tasks.map(faults, fault => fault.strike(run))
-  run.wait_for_exit(10m) else panic("the run didn't end")
-}
-
 test "nobody is overcharged when any three kinds of fault meet in one run" (faults: [Fault; 3]) {
   set_time_limit(120s)
   with_stores(() => {
@@ -719,8 +615,6 @@ test "a cut isn't completed while a register can't say that it still has it" {
 }
 
 // ## Overcharges that a run leaves alone
-
-const milk_line = "milk: label L1 at aisle 1 shows 2.00, but register 2 charges 2.50"
 
 test "an overcharge on an unlisted product is announced at once, reported and left alone" {
   with_stores(() => {
@@ -1186,21 +1080,8 @@ test "whichever call a register is replaced during, nobody is overcharged and th
 
 // ## Generated weeks
 
-table Promotion | cells: Str   | summary: Str {
-  plain         | ",,"         | ""
-  three         | "Yogurt,3,2" | " 3/200"
-  four          | "Fruit,4,3"  | " 4/300"
-}
-
-table Health | radio: Radio | confirms: Bool {
-  good       | :works       | true
-  sluggish   | :slow(20s)   | true
-  too_late   | :slow(150s)  | false
-  mute       | :mute        | false
-}
-
 type Product = Int where 0 <= it < 3
-type MaxChange = Int where 1 <= it <= 150
+
 type Upset = killed | raised_by_hand(Product) | register_reset
 
 data Listing { cents: u8, promotion: Promotion }
@@ -1235,17 +1116,6 @@ fn play(week: Week, max_change: MaxChange?) -> (CommandResult, Upset?) {
 
   exit_code = run.wait_for_exit(10m) else panic("the run didn't end")
   (CommandResult { exit_code, stdout: run.stdout() }, happened)
-}
-
-// The title of the report's section that each line with `words` is in.
-fn sections_with(report: Str, words: Str) -> List<Text> {
-  var title = "", found = List<Text>()
-  for line in report.lines() {
-    if not line.starts_with("    ") { title = line.trim().trim_suffix(":") }
-    if line.contains(words) { found.push(title) }
-  }
-
-  found
 }
 
 // Whether the product is over the limit when the run reads the store, worked out from README.md.
@@ -1381,16 +1251,6 @@ test "whichever offers are listed, a silent label holds just the products that a
 
 // ## The journal's files
 
-// The name and the contents of each file in the journal.
-fn journal_files() -> List<(Text, List<u8>)> {
-  main_host().edit_disk(disk => {
-    disk.files.filter_map((path, contents) => {
-      name = try path.cut_text("journal/").1
-      (copy name, copy contents)
-    })
-  })
-}
-
 test "a journal that can't be made is bad input" {
   (list, flags) = each(
     ("tea.csv", "--journal notes.txt"),
@@ -1512,28 +1372,6 @@ test "a store with any name has a file of its own" {
 }
 
 // ## What's carried
-
-fn write_list(name: Str, rows: Str) { write_file(name, header + rows) }
-
-fn kill(run: HostProcess) {
-  run.signal(:kill)
-  expect run.wait_for_exit(1s) == 137
-}
-
-fn kill_after(time: Duration, arguments: Str) {
-  run = start_command(arguments)
-  wait(time)
-  kill(run)
-}
-
-fn expect_nothing_remembered() {
-  expect run_command(command("empty.csv", [journaled])) == CommandResult { stdout: "North\n" }
-}
-
-fn take_down(label: Str) { Peers.take_down(label, Moment.from_ms(checkpoint().at)) }
-
-// For a test that needs tea to have just the label L2.
-fn leave_tea_one_label() { Peers.take_down("L2b", Moment.epoch()) }
 
 fn replace_label(old_id: Str, id: Str, product: Str) {
   take_down(old_id)
@@ -1769,11 +1607,6 @@ test "after Ctrl-C, just what wasn't reported as completed is carried" {
 }
 
 // ## Runs that share a journal
-
-fn expect_taken_over(run: HostProcess) {
-  expect run.wait_for_exit(3m) == 1 and run.stderr() == ""
-  expect run.stdout().starts_with("North\n  Stopped: a later run has taken over\n")
-}
 
 test "a run that's taken over says so, whether or not the labels tell it" {
   with_stores(() => {
@@ -2143,19 +1976,6 @@ test "a label that's listed again drops a change just if someone else has change
 
 // ## The time already waited
 
-// The run has just started, and tea has to rise between `soonest` and `latest` from now.
-fn expect_tea_to_rise(
-  run: HostProcess,
-  soonest: Duration,
-  latest: Duration,
-  to: Str = "320",
-  exit_code: Int = 0,
-) {
-  wait(soonest)
-  expect Peers.charged("tea") == "300"
-  expect run.wait_for_exit(latest - soonest) == exit_code and Peers.charged("tea") == to
-}
-
 test "an urgent cut comes at once, and doesn't hold up a rise that's waiting" {
   with_stores(() => {
     write_list("milk.csv", "milk,1.50,,,\n")
@@ -2461,14 +2281,6 @@ test "however offers are listed, a change is dropped just if someone altered its
 
 // ## The journal, whatever happens
 
-// A run with an empty list finishes all that's left, and leaves nothing for another.
-fn finish_what_is_carried() {
-  run = run_command(command("empty.csv", [quick, journaled]))
-  expect run.exit_code == 0 and run.stderr == ""
-  expect run_command(command("empty.csv", [quick, journaled]))
-    == CommandResult { stdout: "North\n" }
-}
-
 // The faults strike a run that takes over the weekly list in its grace period, and lists milk
 // again.
 fn play_handover_with_faults(kinds: [sim.FaultKind], waited: Duration) {
@@ -2536,19 +2348,6 @@ test "three runs at once lose nothing, and the last of them finishes it" (overla
     expect_weekly_prices()
     finish_what_is_carried()
   })
-}
-
-// How a run fares once it has started. A blind one can't read the store.
-type Fate = goes_on | killed | interrupted | blind
-
-fn Fate.stores_file(self) -> Str {
-  if self is :blind { "blind.json" } else { "north.json" }
-}
-
-fn Fate.strike(self, run: HostProcess) {
-  if run.exit_code() is not none { return }
-  if self is :killed { run.signal(:kill) }
-  if self is :interrupted { run.signal(:int) }
 }
 
 type Meddling = raise_milk | raise_tea | blank_label | register_reset
@@ -2765,12 +2564,6 @@ test "a run that's waiting goes by all or none of a list whose run was killed" {
 
 // ## The limit on a change
 
-const over_half = "the price changes by more than 50%"
-
-fn was_sent(product: Str, since: scenarios.Checkpoint) -> Bool {
-  since.outgoing_calls("POST").any(call => call.contains("\"{product}\""))
-}
-
 test "a limit that isn't a whole number from 1 to 1000 is bad input" {
   value = each("0", "1001 --dry-run", "12.5", "-5", "50%", "half", "9".repeat(30), "--dry-run", "")
   with_stores(() => {
@@ -2920,15 +2713,6 @@ test "a label of a product that's over the limit is to be replaced if it keeps a
 }
 
 // ## The limit, with a journal
-
-// The run changes nothing, since register 1 is out of reach until it has ended.
-fn list_while_unread(rows: Str, flags: Str) {
-  write_list("list.csv", rows)
-  set_peer("north-1", :down)
-  run = start_command(command("list.csv", [journaled, flags]))
-  expect run.wait_for_exit(3m) == 1 and run.stdout().contains("Nothing was changed")
-  set_peer("north-1", :ok)
-}
 
 test "a carried change that's over the limit is refused, and then forgotten" {
   with_stores(() => {
