@@ -1,9 +1,9 @@
-// These tests run the real main against fake stores, which check the rules at every call.
+// The journal loses no change, whatever faults and runs are drawn.
 import sim
 import server/scenarios { HostProcess, Peers, checkpoint, run_command, start_command, wait }
-import ./scenes/fake_stores { FakeStores, yogurt }
-import ./scenes/faults { Fate, Fault, Health, Onset, Seconds, run_with_faults }
-import ./scenes/helpers {
+import ./fake_stores { FakeStores, yogurt }
+import ./faults { Fate, Fault, Health, Onset, Seconds, run_with_faults }
+import ./helpers {
   Promotion, command, expect_weekly_prices, finish_what_is_carried, journaled, kill_after, quick,
   with_stores, write_list,
 }
@@ -11,8 +11,6 @@ import ./scenes/helpers {
 with scenarios
 
 with Peers = FakeStores.new()
-
-// ## The journal, whatever happens
 
 // The faults strike a run that takes over the weekly list in its grace period, and lists milk
 // again.
