@@ -51,7 +51,7 @@ pub const header = "product,price,offer,offer_quantity,offer_price\n"
 pub fn write_list(name: Str, rows: Str) { write_file(name, header + rows) }
 
 // A cut, a rise, and an offer that's replaced.
-pub const weekly_list = "milk,1.80,,,\ntea,3.20,,,\npeach,0.85,Yogurt,4,3\nplum,0.90,Yogurt,4,3\n"
+const weekly_list = "milk,1.80,,,\ntea,3.20,,,\npeach,0.85,Yogurt,4,3\nplum,0.90,Yogurt,4,3\n"
 
 // Undoes the weekly list, and takes tea below where it started.
 pub const reverse_list = "milk,2.00,,,\ntea,2.50,,,\npeach,0.85,Yogurt,3,2\nplum,0.85,Yogurt,3,2\n"
@@ -104,8 +104,10 @@ pub fn list_while_unread(rows: Str, flags: Str) {
 
 // ## What a run printed, sent and saved
 
+// The overcharge that comes of setting milk to 2.50 at register 2.
 pub const milk_line = "milk: label L1 at aisle 1 shows 2.00, but register 2 charges 2.50"
 
+// Why `--max-change 50` refuses a row.
 pub const over_half = "the price changes by more than 50%"
 
 // The title of the report's section that each line with `words` is in.
