@@ -69,7 +69,7 @@ pub fn Account.of(plan: Plan, so_far: Progress) -> Account {
 pub fn Account.is_complete(self) -> Bool { @held.is_empty() and @refusals.is_empty() }
 
 // The products that are completed, refused or not sold.
-pub fn Account.settled(self) -> List<Text> {
+pub fn Account.products_not_held(self) -> List<Text> {
   claim every product: Text {
     result.has(product)
       == ((any change in @completed { change.product == product })

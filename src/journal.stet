@@ -157,7 +157,7 @@ pub fn Journal.take_over(self, survey: Survey, first_revision: Int) {
   @change((edit memory) => memory.take_over(@run, survey, first_revision))
 }
 
-pub fn Journal.is_taken_over(self) -> Bool { @read().owner > @run }
+pub fn Journal.has_later_owner(self) -> Bool { @read().owner > @run }
 
 // Call these before a write goes to any register, and once a check has found that they all have it.
 pub fn Journal.begin_write(self, prices: Prices, revision: Int, grace: Duration) {

@@ -96,13 +96,13 @@ fn open_journals(chain: [Store], wanted: Prices, options: Options) -> (List<Jour
   }
 
   folder = options.journal?.path()
-  (opened, remembered) = journal.open(folder, chain.map(store => store.name), wanted)
+  (opened, remembered_products) = journal.open(folder, chain.map(store => store.name), wanted)
   var journals = opened
   if folder is some(path) and not options.dry_run {
     journal.remember(path, edit journals, wanted, options.max_change, options.grace)
   }
 
-  (journals, remembered)
+  (journals, remembered_products)
 }
 
 // A store's failure ends up in its report, so it never cancels the other stores.
@@ -110,7 +110,7 @@ fn visit(
   store: Store,
   log: Journal,
   wanted: Prices,
-  remembered: [Text],
+  remembered_products: [Text],
   options: Options,
 ) -> Report {
   claim if options.dry_run {
@@ -181,7 +181,7 @@ fn visit(
     last Store.survey returned found and identical(reported, found)
   }
 
-  survey = store.survey(wanted, log, remembered, options.max_change) catch e {
+  survey = store.survey(wanted, log, remembered_products, options.max_change) catch e {
     return report.of_unread_store(store.name, match e {
       DeviceError(error) => Stop.after(:device(error))
       Setback(setback) => Stop.after(:journal(setback))
@@ -206,12 +206,12 @@ fn visit_until_current(
   store: Store,
   log: Journal,
   wanted: Prices,
-  remembered: [Text],
+  remembered_products: [Text],
   options: Options,
 ) -> Report {
-  var latest = visit(store, log, wanted, remembered, options)
+  var latest = visit(store, log, wanted, remembered_products, options)
   while latest.is_outdated {
-    next = visit(store, log, wanted, remembered, options)
+    next = visit(store, log, wanted, remembered_products, options)
     if not next.was_read { break }
     latest = next
   }
@@ -236,7 +236,7 @@ fn main() -> u8 {
   }
 
   chain = load_stores(options.device_timeout) catch e { return complain(2, "{e}") }
-  (journals, remembered) = open_journals(chain, wanted, options) catch e {
+  (journals, remembered_products) = open_journals(chain, wanted, options) catch e {
     return complain(2, "{e}")
   }
 
@@ -244,12 +244,12 @@ fn main() -> u8 {
   (reports, received) = with Http = client.new_pool(quiet: true) {
     sockets.until_signal([:int, :term, :hup], 30s, () => {
       tasks.map_index(chain.size, index => {
-        visit_until_current(chain[index], journals[index], wanted, remembered, options)
+        visit_until_current(chain[index], journals[index], wanted, remembered_products, options)
       })
     })
   }
 
-  summary = report.combine(reports, wanted.keys() + remembered)
+  summary = report.combine(reports, wanted.keys() + remembered_products)
   io.write_stdout(summary.text) catch e { return complain(3, "the report was lost: {e}") }
 
   var exit_code: u8 = if summary.is_complete { 0 } else { 1 }

@@ -15,12 +15,12 @@ import ./terms { Prices, Terms }
 import ./wait { Waits }
 
 // Why the journal doesn't let a run go on in a store.
-pub type Setback = taken_over | outdated | unusable(Text)
+pub type Setback = later_owner | outdated | unusable(Text)
 
 pub Setback is Shown {
   fn text(self) -> Text {
     match self {
-      :taken_over => "a later run has taken over"
+      :later_owner => "a later run has taken over"
       :outdated => "another run with this journal was changing the store"
       :unusable(problem) => "can't use the journal: {problem}"
     }
@@ -302,7 +302,7 @@ fn Memory.check_turn(self, run: Int) {
     fail Setback.unusable("it was removed or replaced during the run")
   }
 
-  if @owner > run { fail Setback.taken_over }
+  if @owner > run { fail Setback.later_owner }
 }
 
 fn Memory.note_sighting(edit self, change: Change, survey: Survey, first_revision: Int) {

@@ -68,12 +68,12 @@ pub type Plan {
     }
   }
 
-spec fn is_over(product: Text, wanted: Prices, books: [Prices], limits: Limits) -> Bool {
+spec fn is_row_over_limit(product: Text, wanted: Prices, books: [Prices], limits: Limits) -> Bool {
   wanted.get(product) is some(row) and limits.are_broken(product, row.cents, books)
 }
 
 pub spec fn Source.is_over_limit(self, product: Text) -> Bool {
-  is_over(product, @wanted, @books, @limits)
+  is_row_over_limit(product, @wanted, @books, @limits)
 }
 
 pub spec fn is_refused_as_over(product: Text, refusals: [Refusal]) -> Bool {
@@ -179,7 +179,7 @@ fn apply_limit(
   limits: Limits,
 ) -> (Prices, List<Refusal>) {
   claim every product: Text {
-    is_refused = is_over(product, wanted, books, limits)
+    is_refused = is_row_over_limit(product, wanted, books, limits)
     result.0.get(product) == (if is_refused { none } else { wanted.get(product) })
       and result.1.sum(refusal => times_in(refusal.group, product)) == Int(is_refused)
       and is_refused_as_over(product, result.1) == is_refused
@@ -196,7 +196,7 @@ fn apply_limit(
   for product, new_terms in wanted {
     invariant every listed: Text {
       is_done = not _rest.has(listed)
-      is_refused = is_done and is_over(listed, wanted, books, limits)
+      is_refused = is_done and is_row_over_limit(listed, wanted, books, limits)
       allowed.get(listed) == (if is_done and not is_refused { wanted.get(listed) } else { none })
         and refusals.sum(refusal => times_in(refusal.group, listed)) == Int(is_refused)
         and is_refused_as_over(listed, refusals) == is_refused

@@ -15,7 +15,7 @@ type Link = (Text, Text)
 // A label, and the screen that it hasn't confirmed.
 pub data Pending { label: Label, screen: Screen }
 
-fn Pending.is_overtaken(self) -> Bool { @label.is_past(@screen.revision) }
+fn Pending.has_later_screen(self) -> Bool { @label.is_past(@screen.revision) }
 
 pub type Progress {
   pub readonly rollouts: List<Rollout>,
@@ -147,7 +147,7 @@ pub fn Progress.check(edit self, take shelves: Shelf, now: MonotonicTime) {
   @shelves = shelves
 }
 
-pub fn Progress.is_overtaken(self) -> Bool { @pending().any(item => item.is_overtaken()) }
+pub fn Progress.has_later_screen(self) -> Bool { @pending().any(item => item.has_later_screen()) }
 
 pub fn Progress.is_in_grace_period(self) -> Bool {
   @rollouts.any(rollout => {
@@ -319,7 +319,7 @@ pub fn Progress.labels_to_replace(self) -> List<Label> {
   }
 
   silent = @pending()
-    .filter(item => @is_overdue(item.label) and not item.is_overtaken())
+    .filter(item => @is_overdue(item.label) and not item.has_later_screen())
     .map(item => item.label)
   silent + @leftovers.filter(label => @shelves.labels_of(label.product).has(label))
 }
@@ -372,8 +372,8 @@ pub proof fn no_holdup_is_hidden(so_far: Progress, rollout: Rollout, label: Labe
 }
 
 // Whether all that's left, if anything, needs a person.
-pub fn Progress.is_over(self) -> Bool {
-  claim if result and not @is_overtaken() { @is_settled() }
+pub fn Progress.can_end(self) -> Bool {
+  claim if result and not @has_later_screen() { @is_settled() }
   claim if @is_settled() { result }
 
   @rollouts.all(rollout => rollout.is_completed() or rollout.status is :in_doubt(_))

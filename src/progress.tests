@@ -30,35 +30,35 @@ fn Progress.step(edit self, minutes: Int, labels: [Label], pause: Duration = 1m)
 test "each group completes in its own time" {
   var progress = started()
   expect progress.step(1, [new_milk, new_tea]).is_empty()
-  expect progress.completed().map(change => change.product) == ["milk"] and not progress.is_over()
+  expect progress.completed().map(change => change.product) == ["milk"] and not progress.can_end()
   expect progress.step(61, [new_milk, new_tea]) == ["tea"]
-  expect progress.completed().size == 2 and progress.is_over()
+  expect progress.completed().size == 2 and progress.can_end()
 }
 
 test "a label is given up on at its timeout, however often it was sent" {
   var progress = started()
   _ = progress.step(9, [new_milk, old_tea], 9m)
-  expect progress.labels_to_replace().is_empty() and not progress.is_over()
+  expect progress.labels_to_replace().is_empty() and not progress.can_end()
   _ = progress.step(10, [new_milk, old_tea])
-  expect progress.labels_to_replace() == [old_tea] and progress.is_over()
+  expect progress.labels_to_replace() == [old_tea] and progress.can_end()
 }
 
 test "a label that keeps going blank is given up on once its waits add up to the timeout" {
   var progress = started()
   blank = Label { ..old_tea, confirmed: none }
   for round in 1..=10 {
-    expect not progress.is_over()
+    expect not progress.can_end()
     _ = progress.step(2 * round - 1, [new_milk, new_tea])
     _ = progress.step(2 * round, [new_milk, blank])
   }
 
-  expect progress.labels_to_replace() == [blank] and progress.is_over()
+  expect progress.labels_to_replace() == [blank] and progress.can_end()
 }
 
 test "a replacement gets a timeout of its own" {
   var progress = started()
   _ = progress.step(10, [new_milk, Label { ..old_tea, id: "spare", confirmed: none }], 10m)
-  expect progress.labels_to_replace().is_empty() and not progress.is_over()
+  expect progress.labels_to_replace().is_empty() and not progress.can_end()
 }
 
 test "a leftover label is to be replaced only while it's on the shelves as it was" {
@@ -76,11 +76,11 @@ test "a leftover label is to be replaced only while it's on the shelves as it wa
   expect progress.labels_to_replace().is_empty()
 }
 
-test "only a later revision means that another run has taken over" {
+test "only a later revision means that a screen is a later run's" {
   var progress = started()
-  expect not progress.is_overtaken()
+  expect not progress.has_later_screen()
   _ = progress.step(1, [new_milk, label("tea", price(110), this_run + 1)])
-  expect progress.is_overtaken()
+  expect progress.has_later_screen()
 }
 
 test "a label that has answered a later run doesn't need replacing" {

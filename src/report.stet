@@ -80,7 +80,7 @@ fn describe_stop(stop: Stop) -> Text {
       :changed_by_another => "someone else has changed the prices at {error.device}"
       :failed(why) => "{error.device} failed: {why}"
     }
-    :overtaken => "a later run has changed the labels"
+    :later_screen => "a later run has changed the labels"
     :interrupted => "the run was interrupted"
     :journal(setback) => setback.text()
   }
@@ -95,7 +95,7 @@ fn describe_status(status: Status, stop: Stop?) -> Text {
     :in_doubt(:no_label(product)) => "{product} has no label"
     :in_doubt(:unconfirmed(label)) => "label {label.id} hasn't confirmed"
     :in_doubt(:advertised(offer)) => "a label still advertises {offer.describe()}"
-    :in_doubt(:overtaken) => "a later run has changed the labels"
+    :in_doubt(:later_screen) => "a later run has changed the labels"
     :confirmed(_, _) => "the labels have changed, but the registers may not have"
   }
 }
@@ -145,7 +145,12 @@ pub fn of_plan(store: Str, survey: Survey) -> Report {
     )
     + left_out(plan.refusals, plan.not_sold, survey)
   is_complete = plan.refusals.is_empty() and survey.is_clean()
-  Report { text, is_complete, not_sold: Set.of(plan.not_sold + survey.unknown), is_outdated }
+  Report {
+    text,
+    is_complete,
+    not_sold: Set.of(plan.not_sold + survey.remembered_but_not_sold),
+    is_outdated,
+  }
 }
 
 pub fn of_account(store: Str, done: Account, survey: Survey, stop: Stop?) -> Report {
@@ -164,8 +169,8 @@ pub fn of_account(store: Str, done: Account, survey: Survey, stop: Stop?) -> Rep
   Report {
     text,
     is_complete,
-    not_sold: Set.of(done.not_sold + survey.unknown),
-    to_forget: done.settled() + survey.handover.dropped.keys(),
+    not_sold: Set.of(done.not_sold + survey.remembered_but_not_sold),
+    to_forget: done.products_not_held() + survey.handover.dropped.keys(),
     is_outdated: stop is some(:journal(:outdated)),
   }
 }

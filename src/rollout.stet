@@ -11,7 +11,7 @@ pub type Doubt =
   | no_label(product: Text)
   | unconfirmed(Label)
   | advertised(Offer)
-  | overtaken  // A later run has changed some of the labels, and nothing else is in doubt.
+  | later_screen  // A later run has changed some of the labels, and nothing else is in doubt.
 
 pub type Status = in_doubt(Doubt) | confirmed(since: MonotonicTime, until: MonotonicTime)
 
@@ -27,7 +27,8 @@ pub type Rollout {
   pub readonly head_start: Duration,  // the time from earlier runs that still counts
   pub readonly readings: ProofOnly<List<Reading>> = proof_only([]),
 }
-  claim @head_start >= 0s and is_carried(@head_start, @group, @revision, @readings, @earlier)
+  claim @head_start >= 0s
+    and is_earned_head_start(@head_start, @group, @revision, @readings, @earlier)
   claim if @status is :confirmed(since, until) {
     @readings.last() is some(latest) and latest.at == until and any first in 0..@readings.size {
       @readings[first].at == since and confirmed_from(first, @group, @revision, @readings)
@@ -53,7 +54,7 @@ spec fn confirmed_from(first: Int, group: Group, revision: Int, readings: [Readi
 }
 
 // Whether the group has waited for `time` in earlier runs, and no reading has found a break since.
-spec fn is_carried(
+spec fn is_earned_head_start(
   time: Duration,
   group: Group,
   revision: Int,
@@ -76,9 +77,9 @@ pub spec fn has_cleared(
   earlier: Waits,
 ) -> Bool {
   readings.last() is some(latest) and any first in 0..readings.size {
-    confirmed_from(first, group, revision, readings) and any carried: Duration {
-      is_carried(carried, group, revision, readings, earlier)
-        and latest.at - readings[first].at + carried >= grace
+    confirmed_from(first, group, revision, readings) and any head_start: Duration {
+      is_earned_head_start(head_start, group, revision, readings, earlier)
+        and latest.at - readings[first].at + head_start >= grace
     }
   }
 }
@@ -113,7 +114,7 @@ pub fn Rollout.new(
   Rollout { group, revision, earlier, head_start }
 }
 
-fn Rollout.is_overtaken(self, shelves: Shelf) -> Bool {
+fn Rollout.has_later_screen(self, shelves: Shelf) -> Bool {
   @group.any(change => shelves.labels_of(change.product).any(label => label.is_past(@revision)))
 }
 
@@ -123,10 +124,10 @@ fn Rollout.find_doubt(self, shelves: Shelf) -> Doubt? {
 
   // A later run never hides a label that needs looking at.
   claim every label: Label {
-    if result is some(:overtaken) { not is_behind(label, @group, @revision, shelves) }
+    if result is some(:later_screen) { not is_behind(label, @group, @revision, shelves) }
   }
 
-  if @is_overtaken(shelves) { return @find_doubt_after_later_run(shelves) }
+  if @has_later_screen(shelves) { return @find_doubt_after_later_run(shelves) }
 
   for change in @group {
     labels = shelves.labels_of(change.product)
@@ -162,7 +163,7 @@ fn Rollout.find_doubt_after_later_run(self, shelves: Shelf) -> Doubt {
     }
   }
 
-  :overtaken
+  :later_screen
 }
 
 // Records what the labels had confirmed by `now`. Any doubt starts the grace period again.
@@ -209,7 +210,7 @@ pub fn Rollout.wait_of(self, change: Change, shelves: Shelf) -> Wait? {
   // It's no more than runs have watched, without a break.
   claim if result is some(wait) {
     has_cleared(@group, @revision, @readings, wait.time, @earlier)
-      or is_carried(wait.time, @group, @revision, @readings, @earlier)
+      or is_earned_head_start(wait.time, @group, @revision, @readings, @earlier)
   }
 
   if @status is :confirmed(since, until) {

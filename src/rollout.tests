@@ -65,8 +65,8 @@ test "a later run is the reason only if nothing else holds the group" {
   later = label("milk", each(price(110), in_offer), this_run + 1)
   blank = Label { ..old_label, confirmed: none }
   (other, reason) = each<(Label, Doubt)>(
-    (new_label, :overtaken),
-    (label("cream", in_offer, this_run + 1), :overtaken),
+    (new_label, :later_screen),
+    (label("cream", in_offer, this_run + 1), :later_screen),
     (label("cream", in_offer, each(1, this_run)), :advertised(three_for_two)),
     (old_label, :unconfirmed(old_label)),
     (blank, :unconfirmed(blank)),
@@ -87,7 +87,7 @@ test "a later run's screen in the group puts its silent label first, and excuses
     ([old_label], :no_label("cream")),
     ([old_label, later_milk], :unconfirmed(old_label)),
     ([cream, new_label, later_kiwi], :advertised(three_for_two)),
-    ([cream, later_milk, later_kiwi], :overtaken),
+    ([cream, later_milk, later_kiwi], :later_screen),
   )
   var ending = Rollout.new(group, this_run, Frozen.of(Map()), Shelf.of([]))
   expect not ending.is_ready_at(0, labels) and ending.status == :in_doubt(reason)
@@ -96,13 +96,13 @@ test "a later run's screen in the group puts its silent label first, and excuses
 const earlier_label: Label = label("milk", price(110), this_run - 2)
 
 // The label confirmed the rise in an earlier run, 40 minutes before that ended.
-fn carried_rise(at_start: [Label]) -> Rollout {
+fn rise_with_head_start(at_start: [Label]) -> Rollout {
   waited = Wait { time: 40m, terms: price(110), labels: ["milk"], revisions: [this_run - 2] }
   rollout_of(price(100), price(110), Map.of_pairs([("milk", waited)]), at_start)
 }
 
-test "carried time counts once the labels have confirmed again" {
-  var rise = carried_rise([earlier_label])
+test "a head start counts once the labels have confirmed again" {
+  var rise = rise_with_head_start([earlier_label])
   expect not rise.is_ready_at(0, [earlier_label])
   expect not rise.is_ready_at(100, [earlier_label])
   expect not rise.is_ready_at(100, [new_label])
@@ -110,7 +110,7 @@ test "carried time counts once the labels have confirmed again" {
   expect rise.is_ready_at(120, [new_label])
 }
 
-test "carried time is lost for good to a break at any moment" {
+test "a head start is lost for good to a break at any moment" {
   broken = each<List<Label>>(
     [],
     [Label { ..earlier_label, confirmed: none }],
@@ -119,7 +119,7 @@ test "carried time is lost for good to a break at any moment" {
     [label("milk", price(100), this_run - 2)],
   )
   moment = each(0..3)
-  var rise = carried_rise(if moment == 0 { broken } else { [earlier_label] })
+  var rise = rise_with_head_start(if moment == 0 { broken } else { [earlier_label] })
   if moment == 2 { expect not rise.is_ready_at(0, [new_label]) }
   if moment > 0 { expect not rise.is_ready_at(0, broken) }
 

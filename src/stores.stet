@@ -67,7 +67,7 @@ pub type Survey {
   pub readonly revisions: List<Int>,
   pub readonly overcharges: List<Overcharge>,
   pub readonly handover: Handover,
-  pub readonly unknown: List<Text>,  // of the products that any store remembers
+  pub readonly remembered_but_not_sold: List<Text>,  // from any store's journal
 }
   claim identical(@shelves, @plan.source.shelves)
   claim are_all_left_by(@overcharges, @plan)
@@ -92,13 +92,13 @@ fn join_rows(listed: Prices, carried: Prices) -> Prices {
   rows
 }
 
-// Reads every device at once, and changes nothing. `remembered` has the unlisted products of every
-// store's memory, since one is only an error if no store sells it.
+// Reads every device at once, and changes nothing. `remembered_products` has the unlisted products
+// of every store's memory, since one is only an error if no store sells it.
 pub fn Store.survey(
   self,
   listed: Prices,
   journal: Journal,
-  remembered: [Text],
+  remembered_products: [Text],
   max_change: Percent?,
 ) -> Survey {
   claim devices.Device.post never called
@@ -174,8 +174,9 @@ pub fn Store.survey(
   plan = Plan.of(join_rows(listed, handover.carried), prices, shelves, limits)
   names = @registers.map(register => register.name())
   overcharges = overcharge.find_all(plan, shelves, prices, names)
-  unknown = remembered.filter(product => not prices.any(book => book.has(product)))
-  Survey { plan, shelves, revisions, overcharges, handover, unknown }
+  remembered_but_not_sold =
+    remembered_products.filter(product => not prices.any(book => book.has(product)))
+  Survey { plan, shelves, revisions, overcharges, handover, remembered_but_not_sold }
 }
 
 fn read_books(registers: [Register]) -> List<Book> {

@@ -22,7 +22,7 @@ const first_poll = 250ms
 const slowest_poll = 30s
 
 // Why a store's update ended early.
-pub type Stop = device(DeviceError) | overtaken | interrupted | journal(Setback)
+pub type Stop = device(DeviceError) | later_screen | interrupted | journal(Setback)
 
 // A call that we canceled ourselves isn't the fault of the device or the disk.
 pub fn Stop.after(take failure: Stop) -> Stop {
@@ -31,7 +31,7 @@ pub fn Stop.after(take failure: Stop) -> Stop {
 
 // Whether someone else may have undone what this run completed.
 pub fn Stop.is_by_another(self) -> Bool {
-  self is :overtaken | :journal(:taken_over)
+  self is :later_screen | :journal(:later_owner)
     or (self is :device(error) and error.problem is :changed_by_another)
 }
 
@@ -96,8 +96,8 @@ pub fn run(store: Store, survey: Survey, timing: Timing, journal: Journal) -> Ou
     }
 
     // If the journal can't be read, it may have been anyone.
-    if stop.is_by_another() and (journal.is_taken_over() catch _ { false }) {
-      stop = :journal(:taken_over)
+    if stop.is_by_another() and (journal.has_later_owner() catch _ { false }) {
+      stop = :journal(:later_owner)
     }
 
     if stop is :device(error) and error.problem is :changed_by_another {
@@ -240,7 +240,7 @@ fn carry_out(
 
     polls += 1
     check_labels(store.gateway, backoff.delay_after(polls, first_poll, slowest_poll), edit progress)
-    if progress.is_overtaken() { fail Stop.overtaken }
+    if progress.has_later_screen() { fail Stop.later_screen }
     journal.record(progress)
     announce_labels_to_replace(store.name, progress, edit announced)
 
@@ -261,7 +261,7 @@ fn carry_out(
     }
 
     progress.complete_ready()
-    if progress.is_over() { return }
+    if progress.can_end() { return }
     prove every group in progress.plan.groups {
       every change in group {
         survey.plan.source.wanted.get(change.product) == change.wanted
