@@ -127,43 +127,37 @@ fn Rollout.find_doubt(self, shelves: Shelf) -> Doubt? {
     if result is some(:later_screen) { not is_behind(label, @group, @revision, shelves) }
   }
 
-  if @has_later_screen(shelves) { return @find_doubt_after_later_run(shelves) }
-
-  for change in @group {
-    labels = shelves.labels_of(change.product)
-    if labels.is_empty() { return :no_label(change.product) }
-
-    // The right terms at an older revision won't do: an earlier run's screen may yet replace them.
-    screen = Screen { revision: @revision, terms: change.wanted }
-    for label in labels {
-      if label.confirmed != screen { return :unconfirmed(label) }
-    }
-
-    for offer in change.ending_offers() {
-      if shelves.advertises(offer) { return :advertised(offer) }
-    }
-  }
-
-  none
-}
-
-// The later run's screens are nobody's fault, even if they advertise an offer that this run ends.
-fn Rollout.find_doubt_after_later_run(self, shelves: Shelf) -> Doubt {
-  for change in @group {
-    screen = Screen { revision: @revision, terms: change.wanted }
-    for label in shelves.labels_of(change.product) {
-      if label.confirmed != screen and not label.is_past(@revision) { return :unconfirmed(label) }
+  // A later run's screen in the group changes three things. First, a label that's behind comes
+  // before any other doubt.
+  has_later_screen = @has_later_screen(shelves)
+  if has_later_screen {
+    for change in @group {
+      if @find_label_behind(change, shelves) is some(label) { return :unconfirmed(label) }
     }
   }
 
   for change in @group {
     if shelves.labels_of(change.product).is_empty() { return :no_label(change.product) }
+    if @find_label_behind(change, shelves) is some(label) { return :unconfirmed(label) }
     for offer in change.ending_offers() {
-      if shelves.advertises_up_to(offer, @revision) { return :advertised(offer) }
+      // Second, an offer that's only on that run's screens is nobody's fault.
+      if has_later_screen and not shelves.advertises_up_to(offer, @revision) { continue }
+      if shelves.advertises(offer) { return :advertised(offer) }
     }
   }
 
-  :later_screen
+  // Third, it's a doubt itself.
+  if has_later_screen { :later_screen } else { none }
+}
+
+// The right terms at an older revision won't do: an earlier run's screen may yet replace them.
+fn Rollout.find_label_behind(self, change: Change, shelves: Shelf) -> Label? {
+  screen = Screen { revision: @revision, terms: change.wanted }
+  for label in shelves.labels_of(change.product) {
+    if label.confirmed != screen and not label.is_past(@revision) { return label }
+  }
+
+  none
 }
 
 // Records what the labels had confirmed by `now`. Any doubt starts the grace period again.
