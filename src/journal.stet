@@ -5,9 +5,8 @@ import io
 import xxh
 import ./backlog { Backlog, Entry }
 import ./limit { Percent }
-import ./memory { Memory, Setback }
+import ./memory { Memory, Setback, Takeover }
 import ./progress { Progress }
-import ./stores { Survey }
 import ./terms { Prices }
 
 // A write that got no answer is later known by its revision. So those skip this many, to stay clear
@@ -153,8 +152,8 @@ pub fn Journal.revision_gap(self) -> Size {
 }
 
 // Call this before the store is changed.
-pub fn Journal.take_over(self, survey: Survey, first_revision: Int) {
-  @change((edit memory) => memory.take_over(@run, survey, first_revision))
+pub fn Journal.take_over(self, takeover: Takeover) {
+  @change((edit memory) => memory.take_over(@run, takeover))
 }
 
 pub fn Journal.has_later_owner(self) -> Bool { @read().owner > @run }

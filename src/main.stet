@@ -17,6 +17,7 @@ import ./progress { Timing }
 import ./report { Report }
 import ./shelf { Label }
 import ./stores { Config, Store }
+import ./survey { Survey }
 import ./terms { Prices }
 import ./update { Stop }
 
@@ -47,7 +48,7 @@ claim before visit(_, _, wanted, _, options) {
 }
 
 // There's no way to a device but the calls that the claims of these two are about.
-claim never uses network except [Store.survey, update.run]
+claim never uses network except [Survey.of, update.run]
 
 claim never uses network except [
   Register.read_book,
@@ -121,7 +122,7 @@ fn visit(
   // which it carries were listed with.
   claim before update.run(updated, planned, timing, _) {
     identical(updated, store)
-      and last Store.survey(read, listed, _, _, _) returned found
+      and last Survey.of(read, listed, _, _, _) returned found
       and identical(read, store)
       and identical(listed, wanted)
       and identical(planned, found)
@@ -139,7 +140,7 @@ fn visit(
   }
 
   claim update.run.calls.size <= 1
-  claim options.dry_run or Store.survey failed _ or update.run called
+  claim options.dry_run or Survey.of failed _ or update.run called
 
   // The report is of that update.
   claim before report.of_account(_, reported, _, _) {
@@ -154,34 +155,34 @@ fn visit(
 
   // A store never passes as clean while a shopper is known to be overcharged there.
   claim if result.is_complete {
-    last Store.survey returned found
+    last Survey.of returned found
       and every label: Label { not found.plan.leaves_overcharged(label) }
   }
 
   // Nor does it pass if there was no label to check, or a change was dropped.
   claim if result.is_complete {
-    last Store.survey returned found
+    last Survey.of returned found
       and not found.shelves.is_empty()
       and found.handover.dropped.is_empty()
   }
 
   // The store is measured by this run's limit, and doesn't pass if any product is over one.
-  claim before Store.survey(_, _, _, _, max_change) { max_change == options.max_change }
+  claim before Survey.of(_, _, _, _, max_change) { max_change == options.max_change }
   claim if result.is_complete {
-    last Store.survey returned found
+    last Survey.of returned found
       and every product: Text { not found.plan.source.is_over_limit(product) }
   }
 
   // Either report is given all that the survey found.
   claim before report.of_plan(_, reported) {
-    last Store.survey returned found and identical(reported, found)
+    last Survey.of returned found and identical(reported, found)
   }
 
   claim before report.of_account(_, _, reported, _) {
-    last Store.survey returned found and identical(reported, found)
+    last Survey.of returned found and identical(reported, found)
   }
 
-  survey = store.survey(wanted, log, remembered_products, options.max_change) catch e {
+  survey = Survey.of(store, wanted, log, remembered_products, options.max_change) catch e {
     return report.of_unread_store(store.name, match e {
       DeviceError(error) => Stop.after(:device(error))
       Setback(setback) => Stop.after(:journal(setback))

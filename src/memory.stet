@@ -7,10 +7,10 @@
 import bytes { Bytes }
 import ./change { Change }
 import ./limit { KeptLimit, Percent }
+import ./plan { Plan }
 import ./progress { Progress }
 import ./shelf { Shelf }
 import ./sighting { Sighting }
-import ./stores { Survey }
 import ./terms { Prices, Terms }
 import ./wait { Waits }
 
@@ -305,49 +305,61 @@ fn Memory.check_turn(self, run: Int) {
   if @owner > run { fail Setback.later_owner }
 }
 
-fn Memory.note_sighting(edit self, change: Change, survey: Survey, first_revision: Int) {
+// What a run has read and planned, as it takes the store over.
+pub data Takeover {
+  handover: read Handover,
+  plan: read Plan,
+  shelves: read Shelf,
+  revisions: [Int],     // that each register was at
+  first_revision: Int,  // of the run's first write, and of its screens
+}
+
+fn Memory.note_sighting(edit self, change: Change, takeover: Takeover) {
   // A gateway that lists no labels says nothing of them, so what was known still stands. If they've
   // never been seen, only a screen that outranks this run's is sure to have come since.
-  if survey.shelves.is_empty() {
-    edit seen = @sightings.get_or_insert(change.product, Sighting.of([], [], first_revision))
+  if takeover.shelves.is_empty() {
+    edit seen =
+      @sightings.get_or_insert(change.product, Sighting.of([], [], takeover.first_revision))
     seen.charged = change.charged
     return
   }
 
-  revision = survey.revisions.max() else panic("a store has a register")
-  labels = survey.shelves.labels_of(change.product)
+  revision = takeover.revisions.max() else panic("a store has a register")
+  labels = takeover.shelves.labels_of(change.product)
   @sightings[change.product] = Sighting.of(change.charged, labels, revision)
 }
 
-// `first_revision` is that of the run's first write, and of its screens.
-pub fn Memory.take_over(edit self, run: Int, survey: Survey, first_revision: Int) {
+pub fn Memory.take_over(edit self, run: Int, takeover: Takeover) {
   // The plan was made from the latest rows, and no later run has begun.
   claim if succeeds {
-    survey.handover.is_current and old @version == survey.handover.version and old @owner <= run
+    takeover.handover.is_current and old @version == takeover.handover.version and old @owner <= run
   }
 
   claim if succeeds { @owner == run }
-  claim @loses_only(old self, survey.handover.finished)
+  claim @loses_only(old self, takeover.handover.finished)
 
-  if not survey.handover.is_current or @version != survey.handover.version { fail Setback.outdated }
+  if not takeover.handover.is_current or @version != takeover.handover.version {
+    fail Setback.outdated
+  }
+
   @check_turn(run)
   @owner = run
   @version += 1
 
   // This run's first write will hide any that someone else has made.
-  @waits = survey.handover.waits
-  for group in survey.plan.groups {
+  @waits = takeover.handover.waits
+  for group in takeover.plan.groups {
     for change in group {
       if edit @changes.get(change.product) is some(taken) { taken.run = max(taken.run, run) }
-      @note_sighting(change, survey, first_revision)
+      @note_sighting(change, takeover)
     }
   }
 
-  for refusal in survey.plan.refusals {
-    for change in refusal.group { @note_sighting(change, survey, first_revision) }
+  for refusal in takeover.plan.refusals {
+    for change in refusal.group { @note_sighting(change, takeover) }
   }
 
-  @forget(run, survey.handover.finished)
+  @forget(run, takeover.handover.finished)
 }
 
 // `grace` is what the run goes by.

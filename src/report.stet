@@ -7,7 +7,7 @@ import ./overcharge { Overcharge }
 import ./plan { Refusal }
 import ./rollout { Rollout, Status }
 import ./shelf { Label }
-import ./stores { Survey }
+import ./survey { Survey }
 import ./terms { Prices, Terms }
 import ./ties { Group }
 import ./update { Stop }

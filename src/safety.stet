@@ -4,7 +4,8 @@ import ./change { Change, was_offered }
 import ./devices { LabelUpdate, Register }
 import ./progress { Progress }
 import ./rollout { has_cleared }
-import ./stores { Store, Survey }
+import ./stores { Store }
+import ./survey { Survey }
 import ./terms { Prices, Terms }
 
 // A register with these prices charges no more than a label might be showing, or a cart might hold.

@@ -15,7 +15,8 @@ import ./safety {
   are_marks_true, is_honored_everywhere, is_safe_to_charge, is_safe_to_show, is_written_everywhere,
 }
 import ./shelf { Label, Screen }
-import ./stores { Store, Survey }
+import ./stores { Store }
+import ./survey { Survey }
 import ./terms { Prices }
 
 const first_poll = 250ms
@@ -85,7 +86,7 @@ pub fn run(store: Store, survey: Survey, timing: Timing, journal: Journal) -> Ou
   var progress = Progress.new(survey.plan, revision, survey.shelves, timing, survey.handover.waits)
   var has_taken_over = false
   {
-    journal.take_over(survey, revision)
+    journal.take_over(survey.takeover(revision))
     has_taken_over = true
     carry_out(store, survey, journal, revision, edit progress)
   } catch e {
@@ -104,11 +105,16 @@ pub fn run(store: Store, survey: Survey, timing: Timing, journal: Journal) -> Ou
       announce_other_change(store.name, error.device)
     }
 
-    if stop.is_by_another() { progress.compare(store.read_prices_again()) }
+    if stop.is_by_another() { progress.compare(read_prices_again(store)) }
     return Outcome { progress, stop, has_taken_over }
   }
 
   Outcome { progress, stop: none, has_taken_over }
+}
+
+// A register that can't be read isn't known to have any price.
+fn read_prices_again(store: Store) -> List<Prices> {
+  tasks.map(store.registers, register => (register.read_book().prices) catch _ { Map() })
 }
 
 fn carry_out(
@@ -213,7 +219,7 @@ fn carry_out(
   journal.begin_write(interim, revision, progress.timing.grace)
   set_registers(store, interim, survey.revisions, revision) catch e {
     is_refused = e.problem is :changed_by_another
-    if is_refused and (store.took_earlier_write(e.device, survey) catch _ { false }) {
+    if is_refused and (survey.missed_earlier_write(store, e.device) catch _ { false }) {
       fail Setback.outdated
     }
 
