@@ -6,10 +6,24 @@
 import bytes { Bytes }
 import ./limit { Percent }
 import ./memory { Memory }
+import ./safeguards { Safeguards }
 import ./terms { Prices }
 
 // `runs` has the run's number in each store.
-pub data Entry { runs: Map<Text, Int>, rows: Prices, max_change: Percent?, grace: Duration }
+pub data Entry { runs: Map<Text, Int>, rows: Prices, safeguards: Safeguards }
+
+pub Entry is Bytes {
+  version = 2
+  fn upgrade(take old: EntryV1) -> Entry {
+    safeguards = Safeguards { max_change: old.max_change, grace: old.grace }
+    Entry { runs: old.runs, rows: old.rows, safeguards }
+  }
+}
+
+// An Entry as earlier builds saved it.
+data EntryV1 { runs: Map<Text, Int>, rows: Prices, max_change: Percent?, grace: Duration }
+
+pub EntryV1 is Bytes
 
 // The oldest comes first.
 pub data Backlog { entries: List<Entry> = [] }
@@ -26,7 +40,7 @@ pub fn Backlog.catch_up(self, edit memory: Memory) {
 
   for entry in @entries {
     if entry.runs.get(memory.store) is some(run) and run > memory.runs {
-      memory.remember(run, entry.rows, entry.max_change, entry.grace)
+      memory.remember(run, entry.rows, entry.safeguards)
     }
   }
 }

@@ -4,9 +4,9 @@ import crc
 import io
 import xxh
 import ./backlog { Backlog, Entry }
-import ./limit { Percent }
 import ./memory { Memory, Setback, Takeover }
 import ./progress { Progress }
+import ./safeguards { Safeguards }
 import ./terms { Prices }
 
 // A write that got no answer is later known by its revision. So those skip this many, to stay clear
@@ -108,20 +108,13 @@ pub fn open(folder: Path?, stores: [Text], listed: Prices) -> (List<Journal>, Li
   (journals, unlisted.keys().sorted())
 }
 
-pub fn remember(
-  folder: Path,
-  edit journals: [Journal],
-  listed: Prices,
-  max_change: Percent?,
-  grace: Duration,
-) {
+pub fn remember(folder: Path, edit journals: [Journal], listed: Prices, safeguards: Safeguards) {
   // No store's file has the list until the backlog has it.
   claim before Journal.change(_, _) {
     last save_backlog(_, saved) returned _
       and saved.entries.last() is some(entry)
       and identical(entry.rows, listed)
-      and entry.max_change == max_change
-      and entry.grace == grace
+      and entry.safeguards == safeguards
   }
 
   {
@@ -133,7 +126,7 @@ pub fn remember(
 
     var backlog = read_backlog(folder)
     runs = Map.of(journals, journal => (copy journal.store, journal.run))
-    backlog.entries.push(Entry { runs, rows: listed, max_change, grace })
+    backlog.entries.push(Entry { runs, rows: listed, safeguards })
     save_backlog(folder, backlog)
 
     for journal in journals {

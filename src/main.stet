@@ -15,6 +15,7 @@ import ./memory { Setback }
 import ./price_list
 import ./progress { Timing }
 import ./report { Report }
+import ./safeguards { Safeguards }
 import ./shelf { Label }
 import ./stores { Config, Store }
 import ./survey { Survey }
@@ -86,10 +87,10 @@ fn load_stores(timeout: Duration) -> List<Store> {
 fn open_journals(chain: [Store], wanted: Prices, options: Options) -> (List<Journal>, List<Text>) {
   claim if options.dry_run { journal.remember never called }
   claim if succeeds and options.journal is not none and not options.dry_run {
-    last journal.remember(_, _, listed, max_change, grace) returned _
+    last journal.remember(_, _, listed, kept) returned _
       and identical(listed, wanted)
-      and max_change == options.max_change
-      and grace == options.grace
+      and kept.max_change == options.max_change
+      and kept.grace == options.grace
   }
 
   claim if succeeds and options.journal is none {
@@ -100,7 +101,8 @@ fn open_journals(chain: [Store], wanted: Prices, options: Options) -> (List<Jour
   (opened, remembered_products) = journal.open(folder, chain.map(store => store.name), wanted)
   var journals = opened
   if folder is some(path) and not options.dry_run {
-    journal.remember(path, edit journals, wanted, options.max_change, options.grace)
+    safeguards = Safeguards { max_change: options.max_change, grace: options.grace }
+    journal.remember(path, edit journals, wanted, safeguards)
   }
 
   (journals, remembered_products)

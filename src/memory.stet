@@ -9,6 +9,7 @@ import ./change { Change }
 import ./limit { KeptLimit, Percent }
 import ./plan { Plan }
 import ./progress { Progress }
+import ./safeguards { Safeguards }
 import ./shelf { Shelf }
 import ./sighting { Sighting }
 import ./terms { Prices, Terms }
@@ -61,13 +62,13 @@ pub spec fn Memory.is_blank(self) -> Bool { @changes.is_empty() and @waits.is_em
 pub fn Memory.new(store: Str) -> Memory { Memory { store } }
 
 // Starts the run with this number.
-pub fn Memory.remember(edit self, run: Int, listed: Prices, max_change: Percent?, grace: Duration) {
+pub fn Memory.remember(edit self, run: Int, listed: Prices, safeguards: Safeguards) {
   proved require run > @runs
 
   // A row replaces any change of its product, and the other changes stay.
   claim @runs == run
   claim every product, wanted in listed {
-    @changes.get(product) == Remembered { wanted, run: @runs, grace }
+    @changes.get(product) == Remembered { wanted, run: @runs, grace: safeguards.grace }
   }
 
   claim every product: Text {
@@ -78,7 +79,7 @@ pub fn Memory.remember(edit self, run: Int, listed: Prices, max_change: Percent?
   claim every product: Text {
     @limits.get(product)
       == if listed.has(product) {
-        max_change.map(percent => KeptLimit { percent })
+        safeguards.max_change.map(percent => KeptLimit { percent })
       } else {
         (old @limits).get(product)
       }
@@ -109,9 +110,9 @@ pub fn Memory.remember(edit self, run: Int, listed: Prices, max_change: Percent?
       _ = @waits.swap_remove(product)
     }
 
-    @changes[product] = Remembered { wanted, run: @runs, grace }
+    @changes[product] = Remembered { wanted, run: @runs, grace: safeguards.grace }
     _ = @sightings.swap_remove(product)
-    match max_change {
+    match safeguards.max_change {
       some(percent) => @limits[product] = KeptLimit { percent }
       none => _ = @limits.swap_remove(product)
     }
