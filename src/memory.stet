@@ -4,6 +4,8 @@
 // if the memory's version is still the same. From then on, it checks before each write that it's
 // still the owner. That leaves at most one write of an earlier run on its way, which the registers
 // refuse unless it gets there first.
+part old_memory
+
 import bytes { Bytes }
 import ./change { Change }
 import ./limit { KeptLimit, Percent }
@@ -13,7 +15,7 @@ import ./safeguards { Safeguards }
 import ./shelf { Shelf }
 import ./sighting { Sighting }
 import ./terms { Prices, Terms }
-import ./wait { Waits }
+import ./wait { Wait, Waits }
 
 // Why the journal doesn't let a run go on in a store.
 pub type Setback = later_owner | outdated | unusable(Text)
@@ -28,9 +30,15 @@ pub Setback is Shown {
   }
 }
 
-// `run` is the latest that has listed the change or worked on it, and `grace` is what it was last
-// listed with. An old journal has none.
-pub data Remembered { wanted: Terms, run: Int, grace: Duration = 0s }
+// All that's kept of one product's unfinished change.
+pub data Remembered {
+  wanted: Terms,
+  run: Int,             // the latest that has listed it or worked on it
+  grace: Duration,      // that it was last listed with, or 0s if its journal kept none
+  limit: KeptLimit?,    // likewise, until every register has accepted a write for it
+  sighting: Sighting?,  // once a run has read the store since it was listed
+  wait: Wait?,
+}
 
 pub type Memory {
   pub readonly store: Text,
@@ -47,42 +55,64 @@ pub type Memory {
   // Each product's terms in the writes that have been sent since, which any register may have.
   unanswered: Map<Text, List<Terms>> = Map(),
 
-  // A change has none until a run has read the store after it was listed.
-  sightings: Map<Text, Sighting> = Map(),
-  waits: Waits = Map(),
-
-  // Of the changes that were listed with one, until every register has accepted a write for them.
-  limits: Map<Text, KeptLimit> = Map(),
+  // A cut with no label is forgotten at once, but may get one while its run goes on. It then waits
+  // with its group, and that time still counts if it's listed again.
+  waits_without_change: Waits = Map(),
 }
 
-pub Memory is Bytes { is_saved = true }
+pub Memory is Bytes {
+  is_saved = true
+  version = 2
+  fn upgrade(take old: MemoryV1) -> Memory { old.into_memory() }
+}
 
-pub spec fn Memory.is_blank(self) -> Bool { @changes.is_empty() and @waits.is_empty() }
+pub spec fn Memory.is_blank(self) -> Bool {
+  @changes.is_empty() and @waits_without_change.is_empty()
+}
+
+spec fn Memory.limit_of(self, product: Text) -> KeptLimit? { @changes.get(product)?.limit }
+
+spec fn Memory.wait_of(self, product: Text) -> Wait? {
+  @changes.get(product)?.wait else @waits_without_change.get(product)
+}
 
 pub fn Memory.new(store: Str) -> Memory { Memory { store } }
+
+fn Memory.waits(self) -> Waits {
+  claim every product: Text { result.get(product) == @wait_of(product) }
+
+  var waits = copy @waits_without_change
+  for product, change in @changes {
+    if change.wait is some(wait) { waits[product] = wait }
+  }
+
+  waits
+}
+
+fn Memory.replace_waits(edit self, take waits: Waits) {
+  claim every product: Text { @wait_of(product) == (old waits).get(product) }
+  claim @has_same_rows(old self) and @loses_only(old self, [])
+
+  for product, edit change in @changes { change.wait = waits.swap_remove(product) }
+  @waits_without_change = waits
+}
 
 // Starts the run with this number.
 pub fn Memory.remember(edit self, run: Int, listed: Prices, safeguards: Safeguards) {
   proved require run > @runs
 
-  // A row replaces any change of its product, and the other changes stay.
+  // A row replaces any change of its product, and its limit even if that's none. The others stay.
   claim @runs == run
   claim every product, wanted in listed {
-    @changes.get(product) == Remembered { wanted, run: @runs, grace: safeguards.grace }
+    @changes.get(product) is some(change)
+      and change.wanted == wanted
+      and change.run == run
+      and change.grace == safeguards.grace
+      and change.limit == safeguards.max_change.map(percent => KeptLimit { percent })
   }
 
   claim every product: Text {
     listed.has(product) or @changes.get(product) == (old @changes).get(product)
-  }
-
-  // So does its limit, even if that's none.
-  claim every product: Text {
-    @limits.get(product)
-      == if listed.has(product) {
-        safeguards.max_change.map(percent => KeptLimit { percent })
-      } else {
-        (old @limits).get(product)
-      }
   }
 
   // No earlier run goes on with a change that's replaced, even if this one can't read the store.
@@ -92,6 +122,7 @@ pub fn Memory.remember(edit self, run: Int, listed: Prices, safeguards: Safeguar
 
   @runs = run
   @version += 1
+  limit = safeguards.max_change.map(percent => KeptLimit { percent })
   for product, wanted in listed {
     invariant every other: Text {
       if not listed.has(other) or _rest.has(other) {
@@ -105,16 +136,18 @@ pub fn Memory.remember(edit self, run: Int, listed: Prices, safeguards: Safeguar
       }
     }
 
-    if @changes.get(product) is some(before) and before.wanted != wanted {
-      @owner = @runs
-      _ = @waits.swap_remove(product)
+    var wait = @waits_without_change.swap_remove(product)
+    if edit @changes.get(product) is some(before) {
+      if before.wanted == wanted { wait = before.wait.take() } else { @owner = run }
     }
 
-    @changes[product] = Remembered { wanted, run: @runs, grace: safeguards.grace }
-    _ = @sightings.swap_remove(product)
-    match safeguards.max_change {
-      some(percent) => @limits[product] = KeptLimit { percent }
-      none => _ = @limits.swap_remove(product)
+    @changes[product] = Remembered {
+      wanted,
+      run,
+      grace: safeguards.grace,
+      limit,
+      sighting: none,
+      wait,
     }
   }
 }
@@ -139,7 +172,7 @@ fn Memory.is_changed_by_another(
   books: [Prices],
   shelves: Shelf,
 ) -> Bool {
-  seen = @sightings.get(product) else return false
+  seen = @changes.get(product)?.sighting else return false
   ours = seen.charged + (@unanswered.get(product) else [])
   books.any(book => book.get(product) is some(charged) and not charged.is_among(ours))
     or shelves.labels_of(product).any(label => not seen.explains(label, wanted))
@@ -168,7 +201,8 @@ fn Memory.limits_of(self, carried: Prices, revisions: [Int]) -> Map<Text, Percen
   claim @are_limits_of(result, carried, revisions)
 
   var limits = Map<Text, Percent>()
-  for product, kept in @limits {
+  for product, change in @changes {
+    kept = change.limit else continue
     if carried.has(product) and kept.still_applies(revisions) { limits[product] = kept.percent }
   }
 
@@ -183,7 +217,7 @@ spec fn Memory.are_limits_of(
   revisions: [Int],
 ) -> Bool {
   every product: Text {
-    limits.get(product) == match @limits.get(product) {
+    limits.get(product) == match @limit_of(product) {
       some(kept) if carried.has(product) and kept.still_applies(revisions) => kept.percent
       else => none
     }
@@ -239,13 +273,13 @@ pub fn Memory.hand_over(
 
   // No time counts if anything else has written to any register.
   claim if every revision in revisions { @revisions.has(revision) } {
-    identical(result.waits, @waits)
+    every product: Text { result.waits.get(product) == @wait_of(product) }
   } else {
     result.waits.is_empty()
   }
 
   var handover = Handover { version: @version, is_current, revisions: @revisions }
-  if revisions.all(revision => @revisions.has(revision)) { handover.waits = @waits }
+  if revisions.all(revision => @revisions.has(revision)) { handover.waits = @waits() }
   unlisted = @changes.keys().filter(product => not listed.has(product)).sorted()
   for index, product in unlisted {
     invariant every done in unlisted[..index] {
@@ -282,6 +316,19 @@ pub fn Memory.hand_over(
   handover
 }
 
+// Whether it has just the changes of `before`, with the same terms, runs and grace periods.
+spec fn Memory.has_same_rows(self, before: Memory) -> Bool {
+  every product: Text {
+    match @changes.get(product) {
+      some(change) => before.changes.get(product) is some(was)
+        and was.wanted == change.wanted
+        and was.run == change.run
+        and was.grace == change.grace
+      none => not before.changes.has(product)
+    }
+  }
+}
+
 // Whether it has the same changes as `before`, with their limits and grace periods, apart from any
 // of `forgotten`.
 spec fn Memory.loses_only(self, before: Memory, forgotten: [Text]) -> Bool {
@@ -290,7 +337,7 @@ spec fn Memory.loses_only(self, before: Memory, forgotten: [Text]) -> Bool {
       some(change) => before.changes.get(product) is some(was)
         and was.wanted == change.wanted
         and was.grace == change.grace
-        and @limits.get(product) == before.limits.get(product)
+        and was.limit == change.limit
       none => forgotten.has(product) or not before.changes.has(product)
     }
   }
@@ -315,19 +362,17 @@ pub data Takeover {
   first_revision: Int,  // of the run's first write, and of its screens
 }
 
-fn Memory.note_sighting(edit self, change: Change, takeover: Takeover) {
+fn Remembered.note_sighting(edit self, change: Change, takeover: Takeover) {
   // A gateway that lists no labels says nothing of them, so what was known still stands. If they've
   // never been seen, only a screen that outranks this run's is sure to have come since.
   if takeover.shelves.is_empty() {
-    edit seen =
-      @sightings.get_or_insert(change.product, Sighting.of([], [], takeover.first_revision))
-    seen.charged = change.charged
+    seen = @sighting.take() else Sighting.of([], [], takeover.first_revision)
+    @sighting = Sighting { ..seen, charged: change.charged }
     return
   }
 
   revision = takeover.revisions.max() else panic("a store has a register")
-  labels = takeover.shelves.labels_of(change.product)
-  @sightings[change.product] = Sighting.of(change.charged, labels, revision)
+  @sighting = Sighting.of(change.charged, takeover.shelves.labels_of(change.product), revision)
 }
 
 pub fn Memory.take_over(edit self, run: Int, takeover: Takeover) {
@@ -348,16 +393,21 @@ pub fn Memory.take_over(edit self, run: Int, takeover: Takeover) {
   @version += 1
 
   // This run's first write will hide any that someone else has made.
-  @waits = takeover.handover.waits
+  @replace_waits(takeover.handover.waits)
   for group in takeover.plan.groups {
     for change in group {
-      if edit @changes.get(change.product) is some(taken) { taken.run = max(taken.run, run) }
-      @note_sighting(change, takeover)
+      edit taken = @changes.get(change.product) else continue
+      taken.run = max(taken.run, run)
+      taken.note_sighting(change, takeover)
     }
   }
 
   for refusal in takeover.plan.refusals {
-    for change in refusal.group { @note_sighting(change, takeover) }
+    for change in refusal.group {
+      if edit @changes.get(change.product) is some(refused) {
+        refused.note_sighting(change, takeover)
+      }
+    }
   }
 
   @forget(run, takeover.handover.finished)
@@ -366,15 +416,17 @@ pub fn Memory.take_over(edit self, run: Int, takeover: Takeover) {
 // `grace` is what the run goes by.
 pub fn Memory.begin_write(edit self, run: Int, prices: Prices, revision: Int, grace: Duration) {
   claim if succeeds { @owner <= run and @is_enough_grace(grace, prices) }
-  claim identical(@changes, old @changes)
+  claim @has_same_rows(old self)
 
   // The write may never reach a register, so it takes no limit away.
-  claim every product, before in old @limits {
-    @limits.get(product) is some(kept)
-      and kept.percent == before.percent
-      and every write in kept.writes {
-        before.writes.has(write) or (write == revision and prices.has(product))
-      }
+  claim every product: Text {
+    if (old self).limit_of(product) is some(before) {
+      @limit_of(product) is some(kept)
+        and kept.percent == before.percent
+        and every write in kept.writes {
+          before.writes.has(write) or (write == revision and prices.has(product))
+        }
+    }
   }
 
   @check_turn(run)
@@ -386,15 +438,16 @@ pub fn Memory.begin_write(edit self, run: Int, prices: Prices, revision: Int, gr
   @revisions.push(revision)
   for product, sent in prices {
     @unanswered.get_or_insert(product, []).push_unique(sent)
-    if edit @limits.get(product) is some(kept) { kept.writes.push(revision) }
+    edit change = @changes.get(product) else continue
+    if edit change.limit is some(kept) { kept.writes.push(revision) }
   }
 }
 
 // No earlier write can take effect now, since every register has moved on.
 pub fn Memory.end_write(edit self, run: Int, prices: Prices, revision: Int) {
-  claim identical(@changes, old @changes)
+  claim @has_same_rows(old self)
   claim every product: Text {
-    prices.has(product) or @limits.get(product) == (old @limits).get(product)
+    prices.has(product) or @limit_of(product) == (old self).limit_of(product)
   }
 
   @check_turn(run)
@@ -402,8 +455,9 @@ pub fn Memory.end_write(edit self, run: Int, prices: Prices, revision: Int) {
   @revisions = [revision]
   @unanswered = Map()
   for product, taken in prices {
-    if edit @sightings.get(product) is some(seen) { seen.charged = [taken] }
-    _ = @limits.swap_remove(product)
+    edit change = @changes.get(product) else continue
+    if edit change.sighting is some(seen) { seen.charged = [taken] }
+    change.limit = none
   }
 }
 
@@ -415,8 +469,11 @@ pub fn Memory.record(edit self, run: Int, so_far: Progress) {
 
   @check_turn(run)
   waits = so_far.waits()
-  if @waits.any((product, _) => not waits.has(product)) { @version += 1 }
-  @waits = waits
+  is_any_lost = @changes.any(
+    (product, change) => change.wait is not none and not waits.has(product)
+  ) or @waits_without_change.any((product, _) => not waits.has(product))
+  if is_any_lost { @version += 1 }
+  @replace_waits(waits)
   @forget(run, so_far.done_without_labels())
 }
 
@@ -426,15 +483,11 @@ pub fn Memory.forget(edit self, run: Int, products: [Text]) {
     before = (old @changes).get(product)
     is_forgotten = products.has(product) and before is some(change) and change.run <= run <= @owner
     @changes.get(product) == if is_forgotten { none } else { before }
-      and (is_forgotten or @limits.get(product) == (old @limits).get(product))
   }
 
   for product in products {
     if @changes.get(product) is some(change) and change.run <= run <= @owner {
       _ = @changes.swap_remove(product)
-      _ = @sightings.swap_remove(product)
-      _ = @waits.swap_remove(product)
-      _ = @limits.swap_remove(product)
       @version += 1
     }
   }
