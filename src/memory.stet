@@ -4,7 +4,7 @@
 // if the memory's version is still the same. From then on, it checks before each write that it's
 // still the owner. That leaves at most one write of an earlier run on its way, which the registers
 // refuse unless it gets there first.
-part old_memory
+part handover, old_memory
 
 import bytes { Bytes }
 import ./change { Change }
@@ -152,170 +152,6 @@ pub fn Memory.remember(edit self, run: Int, listed: Prices, safeguards: Safeguar
   }
 }
 
-// What a run takes on from the runs before it.
-pub data Handover {
-  carried: Prices = Map(),    // sorted by product
-  dropped: Prices = Map(),    // likewise, and changed by someone else
-  finished: List<Text> = [],  // products with no label, whose terms are on every register
-  waits: Waits = Map(),
-  limits: Map<Text, Percent> = Map(),  // of the carried changes that no run has begun
-  grace: Duration = 0s,                // the longest of any change that's carried or listed
-  version: Int,
-  is_current: Bool,  // whether that was still the version once the store had been read
-  revisions: List<Int>,
-}
-
-fn Memory.is_changed_by_another(
-  self,
-  product: Str,
-  wanted: Terms,
-  books: [Prices],
-  shelves: Shelf,
-) -> Bool {
-  seen = @changes.get(product)?.sighting else return false
-  ours = seen.charged + (@unanswered.get(product) else [])
-  books.any(book => book.get(product) is some(charged) and not charged.is_among(ours))
-    or shelves.labels_of(product).any(label => not seen.explains(label, wanted))
-}
-
-// Whether none of the products' changes was listed with a longer grace period.
-spec fn Memory.is_enough_grace(self, grace: Duration, products: Prices) -> Bool {
-  every product, change in @changes { not products.has(product) or change.grace <= grace }
-}
-
-fn Memory.longest_grace(self, products: Prices) -> Duration {
-  claim @is_enough_grace(result, products)
-  claim result == 0s
-    or any product, change in @changes { products.has(product) and change.grace == result }
-
-  var longest = 0s
-  for product, change in @changes {
-    if change.grace > longest and products.has(product) { longest = change.grace }
-  }
-
-  longest
-}
-
-// `revisions` has the one that each register is at.
-fn Memory.limits_of(self, carried: Prices, revisions: [Int]) -> Map<Text, Percent> {
-  claim @are_limits_of(result, carried, revisions)
-
-  var limits = Map<Text, Percent>()
-  for product, change in @changes {
-    kept = change.limit else continue
-    if carried.has(product) and kept.still_applies(revisions) { limits[product] = kept.percent }
-  }
-
-  limits
-}
-
-// Each carried change has the limit that it was listed with, until a register has begun it.
-spec fn Memory.are_limits_of(
-  self,
-  limits: Map<Text, Percent>,
-  carried: Prices,
-  revisions: [Int],
-) -> Bool {
-  every product: Text {
-    limits.get(product) == match @limit_of(product) {
-      some(kept) if carried.has(product) and kept.still_applies(revisions) => kept.percent
-      else => none
-    }
-  }
-}
-
-// `books` has each register's prices, and `revisions` the one that it's at. Unless this memory
-// `is_current`, they may have another run's write that it doesn't know of, so nothing is dropped.
-pub fn Memory.hand_over(
-  self,
-  listed: Prices,
-  books: [Prices],
-  revisions: [Int],
-  shelves: Shelf,
-  is_current: Bool,
-) -> Handover {
-  // What's carried is the latest that was listed, and never stands in for one of this run's rows.
-  claim every product, wanted in result.carried {
-    not listed.has(product) and @changes.get(product) is some(change) and change.wanted == wanted
-  }
-
-  // No other change is overlooked.
-  claim every product, _ in @changes {
-    listed.has(product)
-      or result.carried.has(product)
-      or result.dropped.has(product)
-      or result.finished.has(product)
-  }
-
-  claim every product, wanted in result.dropped {
-    not listed.has(product)
-      and not result.carried.has(product)
-      and @changes.get(product) is some(change)
-      and change.wanted == wanted
-  }
-
-  claim result.version == @version and (is_current or result.dropped.is_empty())
-  claim every product in result.finished {
-    shelves.labels_of(product).is_empty()
-      and @changes.get(product) is some(change)
-      and every book in books { book.get(product) == change.wanted }
-  }
-
-  // A gateway that lists no labels doesn't show that any product has none.
-  claim if shelves.is_empty() { result.finished.is_empty() }
-
-  // A carried change keeps what it was listed with, and nothing else makes the run wait.
-  claim @are_limits_of(result.limits, result.carried, revisions)
-  claim @is_enough_grace(result.grace, result.carried)
-  claim result.grace == 0s or any product, change in @changes {
-    (listed.has(product) or result.carried.has(product)) and change.grace == result.grace
-  }
-
-  // No time counts if anything else has written to any register.
-  claim if every revision in revisions { @revisions.has(revision) } {
-    every product: Text { result.waits.get(product) == @wait_of(product) }
-  } else {
-    result.waits.is_empty()
-  }
-
-  var handover = Handover { version: @version, is_current, revisions: @revisions }
-  if revisions.all(revision => @revisions.has(revision)) { handover.waits = @waits() }
-  unlisted = @changes.keys().filter(product => not listed.has(product)).sorted()
-  for index, product in unlisted {
-    invariant every done in unlisted[..index] {
-      handover.carried.has(done) or handover.dropped.has(done) or handover.finished.has(done)
-    }
-
-    invariant every done, row in handover.carried {
-      not listed.has(done)
-        and @changes.get(done) is some(change)
-        and change.wanted == row
-        and not (is_current and @is_changed_by_another(done, row, books, shelves))
-    }
-
-    invariant every done, row in handover.dropped {
-      not listed.has(done)
-        and @changes.get(done) is some(change)
-        and change.wanted == row
-        and is_current
-        and @is_changed_by_another(done, row, books, shelves)
-    }
-
-    wanted = @changes[product].wanted
-    if shelves.is_known_unlabeled(product) and books.all(book => book.get(product) == wanted) {
-      handover.finished.push(product)
-    } else if is_current and @is_changed_by_another(product, wanted, books, shelves) {
-      handover.dropped[product] = wanted
-    } else {
-      handover.carried[product] = wanted
-    }
-  }
-
-  handover.limits = @limits_of(handover.carried, revisions)
-  handover.grace = max(@longest_grace(listed), @longest_grace(handover.carried))
-  handover
-}
-
 // Whether it has just the changes of `before`, with the same terms, runs and grace periods.
 spec fn Memory.has_same_rows(self, before: Memory) -> Bool {
   every product: Text {
@@ -382,7 +218,7 @@ pub fn Memory.take_over(edit self, run: Int, takeover: Takeover) {
   }
 
   claim if succeeds { @owner == run }
-  claim @loses_only(old self, takeover.handover.finished)
+  claim @loses_only(old self, takeover.handover.done_without_labels)
 
   if not takeover.handover.is_current or @version != takeover.handover.version {
     fail Setback.outdated
@@ -410,7 +246,7 @@ pub fn Memory.take_over(edit self, run: Int, takeover: Takeover) {
     }
   }
 
-  @forget(run, takeover.handover.finished)
+  @forget(run, takeover.handover.done_without_labels)
 }
 
 // `grace` is what the run goes by.
