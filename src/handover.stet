@@ -9,28 +9,28 @@ pub data Handover {
   limits: Map<Text, Percent>,  // of the carried changes that no run has begun
   grace: Duration,             // the longest of any change that's carried or listed
   version: Int,
-  is_current: Bool,  // whether that was still the version once the store had been read
+  outdated: Outdated?,  // unless that was still the version after the reading
   revisions: List<Int>,
 }
 
-// `books` has each register's prices, and `revisions` the one that it's at. Unless this memory
-// `is_current`, they may have another run's write that it doesn't know of, so nothing is dropped.
+// `books` has each register's prices, and `revisions` the one that it's at. If this memory is
+// `outdated`, they may have another run's write that it doesn't know of, so nothing is dropped.
 pub fn Memory.hand_over(
   self,
   listed: Prices,
   books: [Prices],
   revisions: [Int],
   shelves: Shelf,
-  is_current: Bool,
+  outdated: Outdated?,
 ) -> Handover {
-  claim result.version == @version and result.is_current == is_current
+  claim result.version == @version and result.outdated == outdated
   claim identical(
     Sorted {
       carried: result.carried,
       dropped: result.dropped,
       done_without_labels: result.done_without_labels,
     },
-    @sort_changes(listed, books, shelves, is_current),
+    @sort_changes(listed, books, shelves, outdated),
   )
 
   // A carried change keeps what it was listed with, and nothing else makes the run wait.
@@ -47,8 +47,7 @@ pub fn Memory.hand_over(
     result.waits.is_empty()
   }
 
-  Sorted { carried, dropped, done_without_labels } =
-    @sort_changes(listed, books, shelves, is_current)
+  Sorted { carried, dropped, done_without_labels } = @sort_changes(listed, books, shelves, outdated)
   Handover {
     waits: @waits_that_count(revisions),
     limits: @limits_of(carried, revisions),
@@ -57,7 +56,7 @@ pub fn Memory.hand_over(
     dropped,
     done_without_labels,
     version: @version,
-    is_current,
+    outdated,
     revisions: @revisions,
   }
 }
@@ -74,7 +73,7 @@ fn Memory.sort_changes(
   listed: Prices,
   books: [Prices],
   shelves: Shelf,
-  is_current: Bool,
+  outdated: Outdated?,
 ) -> Sorted {
   // What's carried is the latest that was listed, and never stands in for one of this run's rows.
   claim every product, wanted in result.carried {
@@ -96,7 +95,7 @@ fn Memory.sort_changes(
       and change.wanted == wanted
   }
 
-  claim is_current or result.dropped.is_empty()
+  claim outdated is none or result.dropped.is_empty()
   claim every product in result.done_without_labels {
     shelves.labels_of(product).is_empty()
       and @changes.get(product) is some(change)
@@ -117,21 +116,21 @@ fn Memory.sort_changes(
       not listed.has(done)
         and @changes.get(done) is some(change)
         and change.wanted == row
-        and not (is_current and @is_changed_by_another(done, row, books, shelves))
+        and not (outdated is none and @is_changed_by_another(done, row, books, shelves))
     }
 
     invariant every done, row in sorted.dropped {
       not listed.has(done)
         and @changes.get(done) is some(change)
         and change.wanted == row
-        and is_current
+        and outdated is none
         and @is_changed_by_another(done, row, books, shelves)
     }
 
     wanted = @changes[product].wanted
     if shelves.is_known_unlabeled(product) and books.all(book => book.get(product) == wanted) {
       sorted.done_without_labels.push(product)
-    } else if is_current and @is_changed_by_another(product, wanted, books, shelves) {
+    } else if outdated is none and @is_changed_by_another(product, wanted, books, shelves) {
       sorted.dropped[product] = wanted
     } else {
       sorted.carried[product] = wanted

@@ -4,9 +4,10 @@ import crc
 import io
 import xxh
 import ./backlog { Backlog, Entry }
-import ./memory { Memory, Setback, Takeover }
+import ./memory { Memory, Takeover }
 import ./progress { Progress }
 import ./safeguards { Safeguards }
+import ./setback { Outdated, Setback }
 import ./terms { Prices }
 
 // A write that got no answer is later known by its revision. So those skip this many, to stay clear
@@ -75,6 +76,12 @@ pub fn Journal.read(self) -> Memory {
   folder = @folder else return Memory.new(@store)
   backlog = read_backlog(folder)
   @memory_from(read_if_there("{folder}/{file_name(@store)}"), backlog)
+}
+
+// `memory` is what an earlier `read` returned.
+pub fn Journal.find_outdated(self, memory: Memory) -> Outdated? {
+  is_unchanged = (@read().version == memory.version) catch _ { false }
+  if is_unchanged { none } else { :journal_changed }
 }
 
 // Runs take turns at this, and a crash leaves the old file or the new one.

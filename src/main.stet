@@ -11,11 +11,11 @@ import ./account { Account }
 import ./devices { DeviceError, Gateway, Register }
 import ./journal { Journal }
 import ./limit { Percent }
-import ./memory { Setback }
 import ./price_list
 import ./progress { Timing }
 import ./report { Report }
 import ./safeguards { Safeguards }
+import ./setback { Setback }
 import ./shelf { Label }
 import ./stores { Config, Store }
 import ./survey { Survey }

@@ -12,23 +12,11 @@ import ./limit { KeptLimit, Percent }
 import ./plan { Plan }
 import ./progress { Progress }
 import ./safeguards { Safeguards }
+import ./setback { Outdated, Setback }
 import ./shelf { Shelf }
 import ./sighting { Sighting }
 import ./terms { Prices, Terms }
 import ./wait { Wait, Waits }
-
-// Why the journal doesn't let a run go on in a store.
-pub type Setback = later_owner | outdated | unusable(Text)
-
-pub Setback is Shown {
-  fn text(self) -> Text {
-    match self {
-      :later_owner => "a later run has taken over"
-      :outdated => "another run with this journal was changing the store"
-      :unusable(problem) => "can't use the journal: {problem}"
-    }
-  }
-}
 
 // All that's kept of one product's unfinished change.
 pub data Remembered {
@@ -214,16 +202,16 @@ fn Remembered.note_sighting(edit self, change: Change, takeover: Takeover) {
 pub fn Memory.take_over(edit self, run: Int, takeover: Takeover) {
   // The plan was made from the latest rows, and no later run has begun.
   claim if succeeds {
-    takeover.handover.is_current and old @version == takeover.handover.version and old @owner <= run
+    takeover.handover.outdated is none
+      and old @version == takeover.handover.version
+      and old @owner <= run
   }
 
   claim if succeeds { @owner == run }
   claim @loses_only(old self, takeover.handover.done_without_labels)
 
-  if not takeover.handover.is_current or @version != takeover.handover.version {
-    fail Setback.outdated
-  }
-
+  if takeover.handover.outdated is some(cause) { fail Setback.outdated(cause) }
+  if @version != takeover.handover.version { fail Setback.outdated(:journal_changed) }
   @check_turn(run)
   @owner = run
   @version += 1
@@ -266,9 +254,7 @@ pub fn Memory.begin_write(edit self, run: Int, prices: Prices, revision: Int, gr
   }
 
   @check_turn(run)
-
-  // A later run may have listed one of these again, and then failed to read the store.
-  if @longest_grace(prices) > grace { fail Setback.outdated }
+  if @longest_grace(prices) > grace { fail Setback.outdated(:longer_grace) }
 
   @version += 1
   @revisions.push(revision)

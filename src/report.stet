@@ -135,7 +135,7 @@ pub fn of_plan(store: Str, survey: Survey) -> Report {
   claim result.is_complete == (survey.plan.refusals.is_empty() and survey.is_clean())
 
   plan = survey.plan
-  is_outdated = not survey.handover.is_current
+  is_outdated = survey.handover.outdated is not none
   text = line(store)
     + (if is_outdated { line("  This plan may be out of date") } else { "" })
     + findings(survey)
@@ -171,7 +171,7 @@ pub fn of_account(store: Str, done: Account, survey: Survey, stop: Stop?) -> Rep
     is_complete,
     not_sold: Set.of(done.not_sold + survey.remembered_but_not_sold),
     to_forget: done.products_not_held() + survey.handover.dropped.keys(),
-    is_outdated: stop is some(:journal(:outdated)),
+    is_outdated: stop is some(:journal(:outdated(_))),
   }
 }
 

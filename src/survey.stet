@@ -23,12 +23,12 @@ pub type Survey {
   claim are_all_left_by(@overcharges, @plan)
 
 // A gateway that lists no labels may have lost its list, which would hide any overcharge. A reading
-// that isn't current may hide someone else's change.
+// that's outdated may hide someone else's change.
 pub fn Survey.is_clean(self) -> Bool {
   @overcharges.is_empty()
     and not @shelves.is_empty()
     and @handover.dropped.is_empty()
-    and @handover.is_current
+    and @handover.outdated is none
 }
 
 // The rows of `listed`, and then those of `carried`.
@@ -117,10 +117,10 @@ pub fn Survey.of(
   memory = journal.read()
   (books, shelves) =
     tasks.all(() => read_books(store.registers), () => store.gateway.read_shelves())
-  is_current = (journal.read().version == memory.version) catch _ { false }
+  outdated = journal.find_outdated(memory)
   prices = books.map(book => book.prices)
   revisions = books.map(book => book.revision)
-  handover = memory.hand_over(listed, prices, revisions, shelves, is_current)
+  handover = memory.hand_over(listed, prices, revisions, shelves, outdated)
   limits = Limits { own: max_change, carried: handover.limits }
   plan = Plan.of(join_rows(listed, handover.carried), prices, shelves, limits)
   names = store.registers.map(register => register.name())

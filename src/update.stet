@@ -8,12 +8,12 @@ import system
 import tasks
 import ./devices { DeviceError, Gateway, LabelUpdate, Register }
 import ./journal { Journal }
-import ./memory { Setback }
 import ./plan { Plan }
 import ./progress { Progress, Timing }
 import ./safety {
   are_marks_true, is_honored_everywhere, is_safe_to_charge, is_safe_to_show, is_written_everywhere,
 }
+import ./setback { Setback }
 import ./shelf { Label, Screen }
 import ./stores { Store }
 import ./survey { Survey }
@@ -220,7 +220,7 @@ fn carry_out(
   set_registers(store, interim, survey.revisions, revision) catch e {
     is_refused = e.problem is :changed_by_another
     if is_refused and (survey.missed_earlier_write(store, e.device) catch _ { false }) {
-      fail Setback.outdated
+      fail Setback.outdated(:earlier_write)
     }
 
     fail e
