@@ -17,10 +17,11 @@ import ./report { Report }
 import ./safeguards { Safeguards }
 import ./setback { Setback }
 import ./shelf { Label }
+import ./stop { Stop }
 import ./stores { Config, Store }
 import ./survey { Survey }
 import ./terms { Prices }
-import ./update { Stop }
+import ./update
 
 type Grace = Duration where it >= 0s, "can't be negative"
 type Timeout = Duration where it > 0s, "must be more than 0s"
@@ -200,8 +201,8 @@ fn visit(
   timing = Timing { grace, label_timeout: options.label_timeout }
   outcome = update.run(store, survey, timing, log)
   done = Account.of(survey.plan, outcome.progress)
-  written = report.of_account(store.name, done, survey, outcome.stop)
-  if outcome.has_taken_over { written } else { Report { ..written, to_forget: [] } }
+  written = report.of_account(store.name, done, survey, outcome.ending.stop())
+  if outcome.ending is not :turned_away(_) { written } else { Report { ..written, to_forget: [] } }
 }
 
 // If the store then can't be read, the last report stands, since some registers may have changed.

@@ -7,10 +7,10 @@ import ./overcharge { Overcharge }
 import ./plan { Refusal }
 import ./rollout { Rollout, Status }
 import ./shelf { Label }
+import ./stop { Stop }
 import ./survey { Survey }
 import ./terms { Prices, Terms }
 import ./ties { Group }
-import ./update { Stop }
 
 pub data Report {
   text: Text,

@@ -15,6 +15,7 @@ import ./safety {
 }
 import ./setback { Setback }
 import ./shelf { Label, Screen }
+import ./stop { Stop }
 import ./stores { Store }
 import ./survey { Survey }
 import ./terms { Prices }
@@ -22,21 +23,19 @@ import ./terms { Prices }
 const first_poll = 250ms
 const slowest_poll = 30s
 
-// Why a store's update ended early.
-pub type Stop = device(DeviceError) | later_screen | interrupted | journal(Setback)
+pub type Ending =
+  | settled            // All that's left, if anything, needs a person.
+  | turned_away(Stop)  // It stopped before it took the store over.
+  | stopped(Stop)
 
-// A call that we canceled ourselves isn't the fault of the device or the disk.
-pub fn Stop.after(take failure: Stop) -> Stop {
-  if tasks.is_canceled() { :interrupted } else { failure }
+pub fn Ending.stop(self) -> Stop? {
+  match self {
+    :settled => none
+    :turned_away(stop) | :stopped(stop) => stop
+  }
 }
 
-// Whether someone else may have undone what this run completed.
-pub fn Stop.is_by_another(self) -> Bool {
-  self is :later_screen | :journal(:later_owner)
-    or (self is :device(error) and error.problem is :changed_by_another)
-}
-
-pub data Outcome { progress: Progress, stop: Stop?, has_taken_over: Bool }
+pub data Outcome { progress: Progress, ending: Ending }
 
 pub fn run(store: Store, survey: Survey, timing: Timing, journal: Journal) -> Outcome {
   // No register ever charges more than a label might be showing, or a cart might hold.
@@ -66,7 +65,7 @@ pub fn run(store: Store, survey: Survey, timing: Timing, journal: Journal) -> Ou
 
   // Nothing is written until the store is this run's.
   claim before set_registers(_, _, _, _) { Journal.take_over returned _ }
-  claim if result.has_taken_over { Journal.take_over returned _ }
+  claim if result.ending is not :turned_away(_) { Journal.take_over returned _ }
 
   // Its revisions start above all that it read.
   claim before carry_out(_, _, _, first, _) {
@@ -80,36 +79,35 @@ pub fn run(store: Store, survey: Survey, timing: Timing, journal: Journal) -> Ou
   claim every change in result.progress.completed() { is_written_everywhere(store, change) }
 
   // Unless it was stopped, it goes on until all that's left needs a person.
-  claim if result.stop is none { result.progress.is_settled() }
+  claim if result.ending.stop() is none { result.progress.is_settled() }
 
   revision = survey.next_revision(Clock.now()) + journal.revision_gap()
   var progress = Progress.new(survey.plan, revision, survey.shelves, timing, survey.handover.waits)
-  var has_taken_over = false
-  {
-    journal.take_over(survey.takeover(revision))
-    has_taken_over = true
-    carry_out(store, survey, journal, revision, edit progress)
-  } catch e {
-    var stop: Stop = match e {
+  journal.take_over(survey.takeover(revision)) catch setback {
+    stop = wind_up(store, journal, Stop.after(:journal(setback)), edit progress)
+    return Outcome { progress, ending: :turned_away(stop) }
+  }
+
+  carry_out(store, survey, journal, revision, edit progress) catch e {
+    failure: Stop = match e {
       DeviceError(error) => Stop.after(:device(error))
       Setback(setback) => Stop.after(:journal(setback))
       Stop(reason) => reason
     }
 
-    // If the journal can't be read, it may have been anyone.
-    if stop.is_by_another() and (journal.has_later_owner() catch _ { false }) {
-      stop = :journal(:later_owner)
-    }
-
-    if stop is :device(error) and error.problem is :changed_by_another {
-      announce_other_change(store.name, error.device)
-    }
-
-    if stop.is_by_another() { progress.compare(read_prices_again(store)) }
-    return Outcome { progress, stop, has_taken_over }
+    stop = wind_up(store, journal, failure, edit progress)
+    return Outcome { progress, ending: :stopped(stop) }
   }
 
-  Outcome { progress, stop: none, has_taken_over }
+  Outcome { progress, ending: :settled }
+}
+
+// Returns the reason to report, and takes back any completed change that someone else has undone.
+fn wind_up(store: Store, journal: Journal, failure: Stop, edit progress: Progress) -> Stop {
+  stop = failure.find_cause(journal)
+  stop.announce_other_change(store.name)
+  if stop.is_by_another() { progress.compare(read_prices_again(store)) }
+  stop
 }
 
 // A register that can't be read isn't known to have any price.
@@ -425,11 +423,4 @@ fn announce_labels_to_replace(store: Str, progress: Progress, edit announced: Se
       Log.line(system.unquoted_line(message))
     }
   }
-}
-
-// This can't wait for the report, which waits for the other stores.
-fn announce_other_change(store: Str, device: Str) {
-  message = "{store}: someone else has changed the prices at {device}. Unless that was a later run,"
-    + " it may now charge more than the labels show, so run the list again"
-  Log.line(system.unquoted_line(message))
 }
