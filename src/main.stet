@@ -13,7 +13,7 @@ import ./journal { Journal }
 import ./limit { Percent }
 import ./price_list
 import ./progress { Timing }
-import ./report { Report }
+import ./report
 import ./safeguards { Safeguards }
 import ./setback { Setback }
 import ./shelf { Label }
@@ -22,6 +22,7 @@ import ./stores { Config, Store }
 import ./survey { Survey }
 import ./terms { Prices }
 import ./update
+import ./verdict { Summary, Verdict }
 
 type Grace = Duration where it >= 0s, "can't be negative"
 type Timeout = Duration where it > 0s, "must be more than 0s"
@@ -109,14 +110,14 @@ fn open_journals(chain: [Store], wanted: Prices, options: Options) -> (List<Jour
   (journals, remembered_products)
 }
 
-// A store's failure ends up in its report, so it never cancels the other stores.
+// Fails with a Stop if the store can't be read.
 fn visit(
   store: Store,
   log: Journal,
   wanted: Prices,
   remembered_products: [Text],
   options: Options,
-) -> Report {
+) -> Verdict {
   claim if options.dry_run {
     Register.set_prices never called and Gateway.send never called and Journal.change never called
   }
@@ -154,16 +155,16 @@ fn visit(
   }
 
   // Nothing is forgotten on the word of a reading that the journal didn't accept.
-  claim result.to_forget.is_empty() or Journal.take_over returned _
+  claim if succeeds { result.to_forget.is_empty() or Journal.take_over returned _ }
 
   // A store never passes as clean while a shopper is known to be overcharged there.
-  claim if result.is_complete {
+  claim if succeeds and result.is_complete {
     last Survey.of returned found
       and every label: Label { not found.plan.leaves_overcharged(label) }
   }
 
   // Nor does it pass if there was no label to check, or a change was dropped.
-  claim if result.is_complete {
+  claim if succeeds and result.is_complete {
     last Survey.of returned found
       and not found.shelves.is_empty()
       and found.handover.dropped.is_empty()
@@ -171,7 +172,7 @@ fn visit(
 
   // The store is measured by this run's limit, and doesn't pass if any product is over one.
   claim before Survey.of(_, _, _, _, max_change) { max_change == options.max_change }
-  claim if result.is_complete {
+  claim if succeeds and result.is_complete {
     last Survey.of returned found
       and every product: Text { not found.plan.source.is_over_limit(product) }
   }
@@ -186,13 +187,13 @@ fn visit(
   }
 
   survey = Survey.of(store, wanted, log, remembered_products, options.max_change) catch e {
-    return report.of_unread_store(store.name, match e {
-      DeviceError(error) => Stop.after(:device(error))
-      Setback(setback) => Stop.after(:journal(setback))
-    })
+    match e {
+      DeviceError(error) => fail Stop.after(:device(error))
+      Setback(setback) => fail Stop.after(:journal(setback))
+    }
   }
 
-  if options.dry_run { return report.of_plan(store.name, survey) }
+  if options.dry_run { return Verdict.of_dry_run(store.name, survey) }
 
   // The report may be an hour away.
   for found in survey.overcharges { Log.line(report.warning(store.name, found)) }
@@ -201,23 +202,24 @@ fn visit(
   timing = Timing { grace, label_timeout: options.label_timeout }
   outcome = update.run(store, survey, timing, log)
   done = Account.of(survey.plan, outcome.progress)
-  written = report.of_account(store.name, done, survey, outcome.ending.stop())
-  if outcome.ending is not :turned_away(_) { written } else { Report { ..written, to_forget: [] } }
+  Verdict.of_update(store.name, done, survey, outcome.ending)
 }
 
-// If the store then can't be read, the last report stands, since some registers may have changed.
-fn visit_until_current(
+// A store's failure ends up in its report, so it never cancels the other stores.
+fn visit_while_outdated(
   store: Store,
   log: Journal,
   wanted: Prices,
   remembered_products: [Text],
   options: Options,
-) -> Report {
-  var latest = visit(store, log, wanted, remembered_products, options)
-  while latest.is_outdated {
-    next = visit(store, log, wanted, remembered_products, options)
-    if not next.was_read { break }
-    latest = next
+) -> Verdict {
+  var latest = visit(store, log, wanted, remembered_products, options) catch stop {
+    return Verdict.of_unread_store(store.name, stop)
+  }
+
+  // If it can't be read again, the last verdict stands, since some registers may have changed.
+  while latest.outdated is not none {
+    latest = visit(store, log, wanted, remembered_products, options) catch _ { break }
   }
 
   latest
@@ -245,20 +247,20 @@ fn main() -> u8 {
   }
 
   // The report names each failure, so the client needn't log it too.
-  (reports, received) = with Http = client.new_pool(quiet: true) {
+  (verdicts, received) = with Http = client.new_pool(quiet: true) {
     sockets.until_signal([:int, :term, :hup], 30s, () => {
       tasks.map_index(chain.size, index => {
-        visit_until_current(chain[index], journals[index], wanted, remembered_products, options)
+        visit_while_outdated(chain[index], journals[index], wanted, remembered_products, options)
       })
     })
   }
 
-  summary = report.combine(reports, wanted.keys() + remembered_products)
-  io.write_stdout(summary.text) catch e { return complain(3, "the report was lost: {e}") }
+  summary = Summary.of(verdicts, wanted.keys() + remembered_products)
+  io.write_stdout(summary.report) catch e { return complain(3, "the report was lost: {e}") }
 
   var exit_code: u8 = if summary.is_complete { 0 } else { 1 }
-  for index, printed in reports {
-    journals[index].forget(printed.to_forget) catch e { exit_code = complain(1, "{e}") }
+  for index, verdict in verdicts {
+    journals[index].forget(verdict.to_forget) catch e { exit_code = complain(1, "{e}") }
   }
 
   if received is some(signal) { Signals.exit_with_signal(signal) }

@@ -12,15 +12,6 @@ import ./survey { Survey }
 import ./terms { Prices, Terms }
 import ./ties { Group }
 
-pub data Report {
-  text: Text,
-  is_complete: Bool,
-  not_sold: Set<Text>,
-  to_forget: List<Text> = [],  // once it has been printed
-  was_read: Bool = true,
-  is_outdated: Bool = false,  // whether another run with the journal got in the way
-}
-
 // A device may put anything in a name or a place, so each line is made safe to print.
 fn line(text: Str) -> Text { printf.replace_control_chars(text) + "\n" }
 
@@ -131,12 +122,10 @@ fn findings(survey: Survey) -> Text {
   no_labels + section("Overcharging", survey.overcharges.map(describe_overcharge))
 }
 
-pub fn of_plan(store: Str, survey: Survey) -> Report {
-  claim result.is_complete == (survey.plan.refusals.is_empty() and survey.is_clean())
-
+pub fn of_plan(store: Str, survey: Survey) -> Text {
   plan = survey.plan
   is_outdated = survey.handover.outdated is not none
-  text = line(store)
+  line(store)
     + (if is_outdated { line("  This plan may be out of date") } else { "" })
     + findings(survey)
     + section(
@@ -144,19 +133,9 @@ pub fn of_plan(store: Str, survey: Survey) -> Report {
       plan.groups.flat_map(group => planned_lines(group, survey.handover.carried)),
     )
     + left_out(plan.refusals, plan.not_sold, survey)
-  is_complete = plan.refusals.is_empty() and survey.is_clean()
-  Report {
-    text,
-    is_complete,
-    not_sold: Set.of(plan.not_sold + survey.remembered_but_not_sold),
-    is_outdated,
-  }
 }
 
-pub fn of_account(store: Str, done: Account, survey: Survey, stop: Stop?) -> Report {
-  claim result.is_complete
-    == (done.is_complete() and survey.is_clean() and stop is not some(:journal(_)))
-
+pub fn of_account(store: Str, done: Account, survey: Survey, stop: Stop?) -> Text {
   carried = survey.handover.carried
   var text = line(store)
   if stop is some(reason) { text += line("  Stopped: {describe_stop(reason)}") }
@@ -165,32 +144,18 @@ pub fn of_account(store: Str, done: Account, survey: Survey, stop: Stop?) -> Rep
   text += section("Held", done.held.flat_map(rollout => held_lines(rollout, carried, stop)))
   text += left_out(done.refusals, done.not_sold, survey)
   text += section("Replace by hand", done.to_replace.map(describe_label).sorted())
-  is_complete = done.is_complete() and survey.is_clean() and stop is not some(:journal(_))
-  Report {
-    text,
-    is_complete,
-    not_sold: Set.of(done.not_sold + survey.remembered_but_not_sold),
-    to_forget: done.products_not_held() + survey.handover.dropped.keys(),
-    is_outdated: stop is some(:journal(:outdated(_))),
+  text
+}
+
+pub fn of_unread_store(store: Str, stop: Stop) -> Text {
+  line(store) + line("  Nothing was changed: {describe_stop(stop)}")
+}
+
+// `stores` has each one's own report.
+pub fn of_chain(take stores: List<Text>, sold_nowhere: [Text]) -> Text {
+  if not sold_nowhere.is_empty() {
+    stores.push(line("No store sells: {sold_nowhere.join(", ")}"))
   }
-}
 
-pub fn of_unread_store(store: Str, stop: Stop) -> Report {
-  text = line(store) + line("  Nothing was changed: {describe_stop(stop)}")
-  Report { text, is_complete: false, not_sold: Set(), was_read: false }
-}
-
-// Stores differ in what they sell, but a product that none of them knows is probably mistyped.
-pub fn combine(stores: [Report], products: [Text]) -> Report {
-  claim result.is_complete
-    == ((every store in stores { store.is_complete }) and every product in products {
-      any store in stores { not store.not_sold.has(product) }
-    })
-
-  unknown = products.filter(product => stores.all(store => store.not_sold.has(product)))
-  var parts = stores.map(store => store.text)
-  if not unknown.is_empty() { parts.push(line("No store sells: {unknown.join(", ")}")) }
-
-  is_complete = unknown.is_empty() and stores.all(store => store.is_complete)
-  Report { text: parts.join("\n"), is_complete, not_sold: Set.of(unknown) }
+  stores.join("\n")
 }
