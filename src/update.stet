@@ -19,6 +19,7 @@ import ./stop { Stop }
 import ./stores { Store }
 import ./survey { Survey }
 import ./terms { Prices }
+import ./writing { RefusedWrite, check_registers, write }
 
 const first_poll = 250ms
 const slowest_poll = 30s
@@ -64,7 +65,7 @@ pub fn run(store: Store, survey: Survey, timing: Timing, journal: Journal) -> Ou
   }
 
   // Nothing is written until the store is this run's.
-  claim before set_registers(_, _, _, _) { Journal.take_over returned _ }
+  claim before writing.set_registers(_, _, _, _) { Journal.take_over returned _ }
   claim if result.ending is not :turned_away(_) { Journal.take_over returned _ }
 
   // Its revisions start above all that it read.
@@ -91,6 +92,7 @@ pub fn run(store: Store, survey: Survey, timing: Timing, journal: Journal) -> Ou
   carry_out(store, survey, journal, revision, edit progress) catch e {
     failure: Stop = match e {
       DeviceError(error) => Stop.after(:device(error))
+      RefusedWrite(refused) => Stop.after(:device(refused.error))
       Setback(setback) => Stop.after(:journal(setback))
       Stop(reason) => reason
     }
@@ -145,11 +147,11 @@ fn carry_out(
   }
 
   // No label is sent anything until the registers have confirmed the interim prices.
-  claim before Gateway.send(_, _) { set_registers returned _ }
+  claim before Gateway.send(_, _) { writing.set_registers returned _ }
 
   // The first write has the interim prices, and the rest have only what was last found ready.
-  claim before set_registers(_, prices, _, _) {
-    if set_registers.calls.size == 0 {
+  claim before writing.set_registers(_, prices, _, _) {
+    if writing.set_registers.calls.size == 0 {
       last Plan.interim_prices returned interim and identical(prices, interim)
     } else {
       last Progress.final_prices returned final
@@ -160,11 +162,11 @@ fn carry_out(
 
   // Each write replaces what was read or last written, so a register refuses one that's out of
   // date.
-  claim before set_registers(_, _, replaces, revision) {
-    if set_registers.calls.size == 0 {
+  claim before writing.set_registers(_, _, replaces, revision) {
+    if writing.set_registers.calls.size == 0 {
       replaces == survey.revisions and revision == first_revision
     } else {
-      last set_registers(_, _, _, previous) returned _
+      last writing.set_registers(_, _, _, previous) returned _
         and revision > previous
         and every replaced in replaces { replaced == previous }
     }
@@ -192,44 +194,24 @@ fn carry_out(
   claim before Gateway.send(_, _) { are_registers_checked() }
   claim before Journal.end_write(_, _, _) { are_registers_checked() }
   claim before check_registers(_, revision) {
-    last set_registers(_, _, _, written) returned _ and written == revision
+    last writing.set_registers(_, _, _, written) returned _ and written == revision
   }
 
-  // The journal has let each write go ahead, and knows of it. It also knows what the labels said
-  // before any of them is sent a screen.
-  claim before set_registers(_, prices, _, revision) {
-    last Journal.begin_write(_, noted, number, grace) returned _
-      and identical(noted, prices)
-      and number == revision
-      and grace == (old progress).timing.grace
-  }
+  // Every write takes all of its steps, in order.
+  claim never uses writing.set_registers except [write]
 
+  // The journal knows what the labels said before any of them is sent a screen.
   claim before Gateway.send(_, _) {
     Journal.record returned _ and after check_labels returned _ { Journal.record returned _ }
   }
 
   if survey.plan.groups.is_empty() { return }
 
-  // This write is needed even if it changes no price. It shuts out earlier runs, and it makes later
-  // ones choose a higher revision than our screens have.
-  var revision = first_revision
-  interim = survey.plan.interim_prices()
-  journal.begin_write(interim, revision, progress.timing.grace)
-  set_registers(store, interim, survey.revisions, revision) catch e {
-    is_refused = e.problem is :changed_by_another
-    if is_refused and (survey.missed_earlier_write(store, e.device) catch _ { false }) {
-      fail Setback.outdated(:earlier_write)
-    }
-
-    fail e
-  }
-
-  check_registers(store, revision)
-  journal.end_write(interim, revision)
+  write_interim_prices(store, survey, journal, first_revision, progress.timing.grace)
   journal.record(progress)
   send_screens(store.gateway, edit progress)
 
-  var polls = 0, announced = Set<Text>()
+  var revision = first_revision, polls = 0, announced = Set<Text>()
   loop {
     invariant progress.is_same_run(old progress) and are_marks_true(store, progress)
     invariant every group in survey.plan.groups {
@@ -237,7 +219,7 @@ fn carry_out(
     }
 
     invariant progress.readings.size == check_labels.calls.size
-    invariant last set_registers(_, _, _, previous) returned _ and previous == revision
+    invariant last writing.set_registers(_, _, _, previous) returned _ and previous == revision
     invariant every group in survey.plan.groups {
       every change in group { is_honored_everywhere(store, change.product, change.wanted) }
     }
@@ -257,10 +239,8 @@ fn carry_out(
       }
     } else {
       next = revision + 1 + journal.revision_gap()
-      journal.begin_write(final, next, progress.timing.grace)
-      set_registers(store, final, List.filled(store.registers.size, revision), next)
-      check_registers(store, next)
-      journal.end_write(final, next)
+      replaces = List.filled(store.registers.size, revision)
+      write(store, journal, final, replaces, next, progress.timing.grace)
       revision = next
     }
 
@@ -277,60 +257,26 @@ fn carry_out(
   }
 }
 
+// This write is needed even if it changes no price. It shuts out earlier runs, and it makes later
+// ones choose a higher revision than our screens have.
+fn write_interim_prices(
+  store: Store,
+  survey: Survey,
+  journal: Journal,
+  revision: Int,
+  grace: Duration,
+) {
+  interim = survey.plan.interim_prices()
+  write(store, journal, interim, survey.revisions, revision, grace) catch RefusedWrite(refused) {
+    is_missed = survey.missed_earlier_write(store, refused.error.device) catch _ { false }
+    if is_missed { fail Setback.outdated(:earlier_write) }
+    fail refused
+  }
+}
+
 spec fn are_registers_checked() -> Bool {
   (after check_labels returned _ { check_registers returned _ })
-    and after set_registers returned _ { check_registers returned _ }
-}
-
-// Returns once every register has confirmed. `replaces` has the revision that each should be at.
-// One may have been replaced since, with the prices of another that had yet to take the write, so
-// check them all afterward.
-fn set_registers(store: Store, prices: Prices, replaces: [Int], revision: Int) {
-  claim before Register.set_prices(_, sent, _, _) { identical(sent, prices) }
-  claim if succeeds {
-    every i, register in store.registers {
-      any Register.set_prices(asked, sent, replaced, next) returned _ {
-        identical(asked, register)
-          and identical(sent, prices)
-          and replaces.get(i) == replaced
-          and next == revision
-      }
-    }
-  }
-
-  call_each_register(store, index => {
-    store.registers[index].set_prices(prices, replaces[index], revision)
-  })
-}
-
-// Fails unless every register is still as this run left it.
-fn check_registers(store: Store, revision: Int) {
-  claim if succeeds {
-    every register in store.registers {
-      any Register.check_unchanged(asked, expected) returned _ {
-        identical(asked, register) and expected == revision
-      }
-    }
-  }
-
-  call_each_register(store, index => store.registers[index].check_unchanged(revision))
-}
-
-// A refusal ends the other calls at once. Any other failure waits for them, since one of them may
-// yet be refused, and that matters more.
-fn call_each_register(store: Store, call: concurrent fn(Int) fails DeviceError) {
-  failures: List<DeviceError?> = tasks.map_index(store.registers.size, index => {
-    call(index) catch e {
-      if e.problem is :changed_by_another { fail e }
-      return e
-    }
-
-    none
-  })
-
-  for failure in failures {
-    if failure is some(error) { fail error }
-  }
+    and writing.is_checked_since_write()
 }
 
 // The claims name this and not the clock, which the HTTP client also reads.
