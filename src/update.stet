@@ -68,6 +68,15 @@ pub fn run(store: Store, survey: Survey, timing: Timing, journal: Journal) -> Ou
   claim before writing.set_registers(_, _, _, _) { Journal.take_over returned _ }
   claim if result.ending is not :turned_away(_) { Journal.take_over returned _ }
 
+  // Nothing else counts toward a grace period or a label's timeout.
+  claim never uses Gateway.read_shelves except [check_labels]
+  claim never uses Progress.check except [check_labels]
+  claim never uses Progress.count_wait except [check_labels]
+  claim never uses Progress.mark_sent except [send_screens]
+
+  // Every write takes all of its steps, in order.
+  claim never uses writing.set_registers except [write]
+
   // Its revisions start above all that it read.
   claim before carry_out(_, _, _, first, _) {
     last Survey.next_revision(asked, _) returned lowest
@@ -134,58 +143,27 @@ fn carry_out(
 
   claim before Register.set_prices(_, prices, _, _) {
     is_safe_to_charge(prices, survey, (old progress).timing.grace)
-  }
-
-  claim before Gateway.send(_, updates) { is_safe_to_show(updates, store, survey) }
-
-  claim before Register.set_prices(_, prices, _, _) {
-    every product, _ in prices { survey.plan.has_change_for(product) }
+      and every product, _ in prices { survey.plan.has_change_for(product) }
   }
 
   claim before Gateway.send(_, updates) {
-    every update in updates { survey.plan.has_change_for(update.product) }
-  }
-
-  // No label is sent anything until the registers have confirmed the interim prices.
-  claim before Gateway.send(_, _) { writing.set_registers returned _ }
-
-  // The first write has the interim prices, and the rest have only what was last found ready.
-  claim before writing.set_registers(_, prices, _, _) {
-    if writing.set_registers.calls.size == 0 {
-      last Plan.interim_prices returned interim and identical(prices, interim)
-    } else {
-      last Progress.final_prices returned final
-        and identical(prices, final)
-        and every product, terms in prices { survey.plan.source.wanted.get(product) == terms }
+    is_safe_to_show(updates, store, survey) and every update in updates {
+      survey.plan.has_change_for(update.product) and update.screen.revision == first_revision
     }
   }
 
-  // Each write replaces what was read or last written, so a register refuses one that's out of
-  // date.
+  // The writes come in order, and the journal is told the grace period that the run goes by.
+  claim before writing.set_registers(_, prices, _, _) { are_next_prices(prices, survey) }
   claim before writing.set_registers(_, _, replaces, revision) {
-    if writing.set_registers.calls.size == 0 {
-      replaces == survey.revisions and revision == first_revision
-    } else {
-      last writing.set_registers(_, _, _, previous) returned _
-        and revision > previous
-        and every replaced in replaces { replaced == previous }
-    }
+    follows_last_write(replaces, revision, survey, first_revision)
   }
 
-  claim before Gateway.send(_, updates) {
-    every update in updates { update.screen.revision == first_revision }
-  }
+  claim before write(grace: grace) { grace == (old progress).timing.grace }
 
   // What's ready is decided from every reading so far, and by this run's screens.
-  claim never uses Progress.check except [check_labels]
-  claim never uses Gateway.read_shelves except [check_labels]
   claim before Progress.final_prices(so_far) {
     so_far.readings.size == check_labels.calls.size and so_far.revision == first_revision
   }
-
-  // Nothing else counts toward a label's timeout.
-  claim never uses Progress.mark_sent except [send_screens]
-  claim never uses Progress.count_wait except [check_labels]
 
   // No group is marked as written, no screen is sent and the journal counts on no write, until
   // every register has said that nobody else has changed it. That's since the labels were last
@@ -197,13 +175,9 @@ fn carry_out(
     last writing.set_registers(_, _, _, written) returned _ and written == revision
   }
 
-  // Every write takes all of its steps, in order.
-  claim never uses writing.set_registers except [write]
-
-  // The journal knows what the labels said before any of them is sent a screen.
-  claim before Gateway.send(_, _) {
-    Journal.record returned _ and after check_labels returned _ { Journal.record returned _ }
-  }
+  // No label is sent anything until the registers have confirmed the interim prices, and the
+  // journal knows what the labels said.
+  claim before Gateway.send(_, _) { writing.set_registers returned _ and are_labels_recorded() }
 
   if survey.plan.groups.is_empty() { return }
 
@@ -272,6 +246,37 @@ fn write_interim_prices(
     if is_missed { fail Setback.outdated(:earlier_write) }
     fail refused
   }
+}
+
+// The first write has the interim prices, and the rest have only what was last found ready.
+spec fn are_next_prices(prices: Prices, survey: Survey) -> Bool {
+  if writing.set_registers.calls.size == 0 {
+    last Plan.interim_prices returned interim and identical(prices, interim)
+  } else {
+    last Progress.final_prices returned final
+      and identical(prices, final)
+      and every product, terms in prices { survey.plan.source.wanted.get(product) == terms }
+  }
+}
+
+// Each write replaces what was read or last written, so a register refuses one that's out of date.
+spec fn follows_last_write(
+  replaces: [Int],
+  revision: Int,
+  survey: Survey,
+  first_revision: Int,
+) -> Bool {
+  if writing.set_registers.calls.size == 0 {
+    replaces == survey.revisions and revision == first_revision
+  } else {
+    last writing.set_registers(_, _, _, previous) returned _
+      and revision > previous
+      and every replaced in replaces { replaced == previous }
+  }
+}
+
+spec fn are_labels_recorded() -> Bool {
+  Journal.record returned _ and after check_labels returned _ { Journal.record returned _ }
 }
 
 spec fn are_registers_checked() -> Bool {
