@@ -9,7 +9,7 @@ pub data Handover {
   limits: Map<Text, Percent>,  // of the carried changes that no run has begun
   grace: Duration,             // the longest of any change that's carried or listed
   version: Int,
-  outdated: Outdated?,  // unless that was still the version after the reading
+  outdated: Outdated?,  // none if that was still the version after the reading
   revisions: List<Int>,
 }
 
@@ -32,6 +32,8 @@ pub fn Memory.hand_over(
     },
     @sort_changes(listed, books, shelves, outdated),
   )
+
+  claim if @is_blank() { result.carried.is_empty() and result.waits.is_empty() }
 
   // A carried change keeps what it was listed with, and nothing else makes the run wait.
   claim @are_limits_of(result.limits, result.carried, revisions)

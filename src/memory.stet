@@ -77,6 +77,11 @@ fn Memory.waits(self) -> Waits {
   waits
 }
 
+fn Memory.has_wait_missing_from(self, waits: Waits) -> Bool {
+  @changes.any((product, change) => change.wait is not none and not waits.has(product))
+    or @waits_without_change.any((product, _) => not waits.has(product))
+}
+
 fn Memory.replace_waits(edit self, take waits: Waits) {
   claim every product: Text { @wait_of(product) == (old waits).get(product) }
   claim @has_same_rows(old self) and @loses_only(old self, [])
@@ -291,10 +296,7 @@ pub fn Memory.record(edit self, run: Int, so_far: Progress) {
 
   @check_turn(run)
   waits = so_far.waits()
-  is_any_lost = @changes.any(
-    (product, change) => change.wait is not none and not waits.has(product)
-  ) or @waits_without_change.any((product, _) => not waits.has(product))
-  if is_any_lost { @version += 1 }
+  if @has_wait_missing_from(waits) { @version += 1 }
   @replace_waits(waits)
   @forget(run, so_far.done_without_labels())
 }
