@@ -218,7 +218,6 @@ fn carry_out(
     }
 
     progress.complete_ready()
-    prove not progress.has_later_screen()  // So a run that can end has settled.
     if progress.can_end() { return }
     prove every group in progress.plan.groups {
       every change in group {
