@@ -109,6 +109,7 @@ fn Memory.sort_changes(
 
   var sorted = Sorted {}
   unlisted = @changes.keys().filter(product => not listed.has(product)).sorted()
+  sorted.carried.reserve(unlisted.size)
   for index, product in unlisted {
     invariant every done in unlisted[..index] {
       sorted.carried.has(done) or sorted.dropped.has(done) or sorted.done_without_labels.has(done)

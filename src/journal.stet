@@ -29,8 +29,11 @@ fn file_name(store: Str) -> Text {
 
 // A checksum comes first, since a damaged price would still decode.
 fn encode<T: Bytes<Anywhere>>(value: T) -> List<u8> {
-  body = bytes.encode(value)
-  concat([crc.crc32(0, body).be_bytes(), body])
+  var contents = List.filled(4, u8(0))
+  bytes.encode_to(value, edit contents)
+  checksum = crc.crc32(0, contents[4..])
+  for index, byte in checksum.be_bytes() { contents[index] = byte }
+  contents
 }
 
 fn decode<T: Bytes<Anywhere> + Owned>(contents: [u8]) -> T? {

@@ -70,6 +70,7 @@ fn Memory.waits(self) -> Waits {
   claim every product: Text { result.get(product) == @wait_of(product) }
 
   var waits = copy @waits_without_change
+  waits.reserve(@changes.count((_, change) => change.wait is not none))
   for product, change in @changes {
     if change.wait is some(wait) { waits[product] = wait }
   }
@@ -77,17 +78,20 @@ fn Memory.waits(self) -> Waits {
   waits
 }
 
-fn Memory.has_wait_missing_from(self, waits: Waits) -> Bool {
-  @changes.any((product, change) => change.wait is not none and not waits.has(product))
-    or @waits_without_change.any((product, _) => not waits.has(product))
-}
-
-fn Memory.replace_waits(edit self, take waits: Waits) {
+// Returns whether any product has lost its wait.
+fn Memory.replace_waits(edit self, take waits: Waits) -> Bool {
   claim every product: Text { @wait_of(product) == (old waits).get(product) }
   claim @has_same_rows(old self) and @loses_only(old self, [])
 
-  for product, edit change in @changes { change.wait = waits.swap_remove(product) }
+  var is_any_lost = @waits_without_change.any((product, _) => not waits.has(product))
+  for product, edit change in @changes {
+    wait = waits.swap_remove(product)
+    if wait is none and change.wait is not none { is_any_lost = true }
+    change.wait = wait
+  }
+
   @waits_without_change = waits
+  is_any_lost
 }
 
 // Starts the run with this number.
@@ -222,7 +226,7 @@ pub fn Memory.take_over(edit self, run: Int, takeover: Takeover) {
   @version += 1
 
   // This run's first write will hide any that someone else has made.
-  @replace_waits(takeover.handover.waits)
+  _ = @replace_waits(takeover.handover.waits)
   for group in takeover.plan.groups {
     for change in group {
       edit taken = @changes.get(change.product) else continue
@@ -295,9 +299,8 @@ pub fn Memory.record(edit self, run: Int, so_far: Progress) {
   claim if so_far.shelves.is_empty() { @loses_only(old self, []) }
 
   @check_turn(run)
-  waits = so_far.waits()
-  if @has_wait_missing_from(waits) { @version += 1 }
-  @replace_waits(waits)
+  is_any_lost = @replace_waits(so_far.waits())
+  if is_any_lost { @version += 1 }
   @forget(run, so_far.done_without_labels())
 }
 

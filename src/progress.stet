@@ -262,6 +262,7 @@ pub fn Progress.held(self) -> List<Rollout> {
 // The grace time that each change has waited so far, for a later run.
 pub fn Progress.waits(self) -> Waits {
   var waits: Waits = Map()
+  waits.reserve(@rollouts.sum(rollout => rollout.group.size))
   for rollout in @rollouts {
     for change in rollout.group {
       if rollout.wait_of(change, @shelves) is some(wait) { waits[change.product] = wait }

@@ -38,6 +38,7 @@ fn join_rows(listed: Prices, carried: Prices) -> Prices {
   }
 
   var rows = copy listed
+  rows.reserve(carried.size)
   for product, wanted in carried { rows[product] = wanted }
   rows
 }
