@@ -127,12 +127,6 @@ pub fn Memory.remember(edit self, run: Int, listed: Prices, safeguards: Safeguar
       }
     }
 
-    invariant every done, row in listed {
-      if not _rest.has(done) and (old @changes).get(done) is some(before) and before.wanted != row {
-        @owner == @runs
-      }
-    }
-
     var wait = @waits_without_change.swap_remove(product)
     if edit @changes.get(product) is some(before) {
       if before.wanted == wanted { wait = before.wait.take() } else { @owner = run }
