@@ -193,9 +193,10 @@ been replaced, run a list with only its header. Add `--dry-run` to see what it w
 
 ### Size
 
-Changing all 50,000 products in each of 4 stores with 10 registers took 1.3 s of CPU time and 360 MB of
-memory. Carrying them all from a journal, with a grace period of 5 s, took 3.6 s and 440 MB, and a file of
-4 MB for each store. Both runs lasted 40 s or less, most of it waiting for the pretend stores.
+Changing all 50,000 products in each of 4 stores with 10 registers, with no grace period, took 1.3 s of
+CPU time and 360 MB of memory. Carrying them all from a journal, with a grace period of 5 s, took 3.6 s and
+440 MB, and a file of 4 MB for each store. Both runs lasted 40 s or less, most of it waiting for the
+pretend stores.
 
 A large chain needs an open file for each device, and more. Under a hard limit of 1,024 open files, most
 of 300 stores with 10 registers failed.
